@@ -1,0 +1,69 @@
+// Puts generous and stingy raters on the same footing, by measuring each of a rater's ratings
+// against that rater's own average.
+
+part proofs/footing
+
+// An even share, which the page shows as 100%. Shares are whole numbers and not floats, so that
+// "changes nobody's mark" can be exactly true.
+pub const even = 100_000_000
+
+pub const max_members = 16
+
+// A share, or anything else that's to be turned into one.
+pub type Amount = Int where 0 <= it <= max_members * even
+
+// Divides each amount by the average of them all. Blanks stay blank, and aren't in the average.
+pub fn shares(amounts: [Amount?]) -> List<Amount?> {
+  require amounts.size <= max_members
+  claim result.size == amounts.size
+  claim every i in 0..amounts.size { (result[i] is none) == (amounts[i] is none) }
+  claim every i in 0..amounts.size {
+    if amounts[i] is some(amount) {
+      result[i] == exact_share(amount, given(amounts), total(amounts))
+    }
+  }
+
+  (count, sum) = count_and_sum(amounts)
+  amounts.map(entry => entry.map(amount => share(amount, count, sum)))
+}
+
+// Someone who gives everyone zero has treated them all alike, so those are even shares too.
+fn share(amount: Amount, count: Int, sum: Int) -> Amount {
+  require 0 <= count <= max_members and amount <= sum
+  claim result == exact_share(amount, count, sum)
+
+  if sum == 0 { even } else { amount * count * even / sum }
+}
+
+pub fn average(amounts: [Amount?]) -> Amount? {
+  require amounts.size <= max_members
+  claim (result is none) == amounts.all(amount => amount is none)
+
+  (count, sum) = count_and_sum(amounts)
+  if count == 0 { none } else { sum / count }
+}
+
+fn count_and_sum(amounts: [Amount?]) -> (Int, Int) {
+  require amounts.size <= max_members
+  claim result == (given(amounts), total(amounts))
+
+  (amounts.count(amount => amount is not none), amounts.sum(amount => amount else 0))
+}
+
+spec fn total(amounts: [Amount?]) -> Int { amounts.sum(amount => amount else 0) }
+
+spec fn given(amounts: [Amount?]) -> Int { amounts.count(amount => amount is not none) }
+
+spec fn exact_share(amount: Int, count: Int, sum: Int) -> Int {
+  if sum == 0 { even } else { amount * count * even / sum }
+}
+
+pub spec fn is_scaled(before: [Amount?], after: [Amount?], factor: Int) -> Bool {
+  before.size == after.size and every i in 0..before.size {
+    (after[i] is none) == (before[i] is none) and (after[i] else 0) == factor * (before[i] else 0)
+  }
+}
+
+pub spec fn are_all(amounts: [Amount?], value: Int) -> Bool {
+  every amount in amounts { amount is none or amount == value }
+}
