@@ -23,7 +23,7 @@ pub fn shares(amounts: [Amount?]) -> List<Amount?> {
     }
   }
 
-  (count, sum) = count_and_sum(amounts)
+  (count, sum) = (count_given(amounts), add_up(amounts))
   amounts.map(entry => entry.map(amount => share(amount, count, sum)))
 }
 
@@ -39,15 +39,20 @@ pub fn average(amounts: [Amount?]) -> Amount? {
   require amounts.size <= max_members
   claim (result is none) == amounts.all(amount => amount is none)
 
-  (count, sum) = count_and_sum(amounts)
+  (count, sum) = (count_given(amounts), add_up(amounts))
   if count == 0 { none } else { sum / count }
 }
 
-fn count_and_sum(amounts: [Amount?]) -> (Int, Int) {
-  require amounts.size <= max_members
-  claim result == (given(amounts), total(amounts))
+pub fn count_given(amounts: [Amount?]) -> Int {
+  claim result == given(amounts)
 
-  (amounts.count(amount => amount is not none), amounts.sum(amount => amount else 0))
+  amounts.count(amount => amount is not none)
+}
+
+fn add_up(amounts: [Amount?]) -> Int {
+  claim result == total(amounts)
+
+  amounts.sum(amount => amount else 0)
 }
 
 spec fn total(amounts: [Amount?]) -> Int { amounts.sum(amount => amount else 0) }

@@ -2,7 +2,7 @@ part of footing
 
 pub proof fn scale_is_ignored(before: [Amount?], after: [Amount?], factor: Int) {
   require before.size <= max_members and factor > 0 and is_scaled(before, after, factor)
-  claim shares(after) == shares(before)
+  claim shares(after) == shares(before) and count_given(after) == count_given(before)
 
   totals_scale(before, after, factor)
   prove every i in 0..before.size { shares(after)[i] == shares(before)[i] } by {

@@ -1,0 +1,68 @@
+// Who rated whom in one team. A grid has no names, so nothing that's worked out from it alone can
+// give one away. Members are known by their positions.
+import ./footing { Amount, max_members }
+
+part proofs/grid
+
+pub type Hundredths = Decimal(2)
+pub type Rating = Hundredths where 0 <= it <= 1_000_000, "must be from 0 to 1,000,000"
+
+// A comma may stand for the point. "1,000" could be either of two numbers, so it's refused.
+pub fn read_rating(text: Str) -> Rating? {
+  if text.cut(',') is (_, some(fraction)) and fraction.size > 2 { return none }
+  Rating.of(try Hundredths.read(text.trim().replace(",", ".")))
+}
+
+// One student's ratings of each member. A form that's missing is all blanks.
+pub data Form { ratings: List<Rating?>, is_set_aside: Bool = false }
+
+pub type Grid { pub readonly forms: List<Form> }
+  claim @forms.size <= max_members
+  claim every form in @forms { form.ratings.size == @forms.size }
+
+// Returns none unless there's a row and a column for each member of a team that isn't too large.
+pub fn Grid.of(rows: [List<Rating?>]) -> Grid? {
+  if rows.size > max_members or rows.any(row => row.size != rows.size) { return none }
+  Grid { forms: rows.map(ratings => Form { ratings }) }
+}
+
+pub fn Grid.size(self) -> Size { @forms.size }
+
+// Returns a rating in hundredths, or none if it's blank or isn't to be counted.
+pub fn Grid.counted(self, rater: Size, member: Size, counts_self: Bool) -> Amount? {
+  require rater < @forms.size and member < @forms.size
+
+  if @forms[rater].is_set_aside or (rater == member and not counts_self) { return none }
+  (try @forms[rater].ratings[member]).units
+}
+
+// Returns the rater's ratings as shares of their own average. A lone rating is left out, since it
+// compares its member with nobody.
+pub fn Grid.shares_from(self, rater: Size, counts_self: Bool) -> List<Amount?> {
+  require rater < @forms.size
+  claim result.size == @forms.size
+
+  amounts = @amounts_from(rater, counts_self)
+  if footing.count_given(amounts) < 2 {
+    List.filled(@size(), none)
+  } else {
+    footing.shares(amounts)
+  }
+}
+
+fn Grid.amounts_from(self, rater: Size, counts_self: Bool) -> List<Amount?> {
+  require rater < @forms.size
+  claim result.size == @forms.size
+  claim every member in 0..@forms.size { result[member] == @counted(rater, member, counts_self) }
+
+  List.filled_by(@size(), member => @counted(rater, member, counts_self))
+}
+
+// Returns a row of shares for each rater.
+pub fn Grid.shares(self, counts_self: Bool) -> List<List<Amount?>> {
+  claim result.size == @forms.size
+  claim every row in result { row.size == @forms.size }
+  claim every rater in 0..@forms.size { result[rater] == @shares_from(rater, counts_self) }
+
+  List.filled_by(@size(), rater => @shares_from(rater, counts_self))
+}

@@ -1,0 +1,10 @@
+test "a rating is a number from zero up, with a point or a comma" {
+  expect read_rating("4") == 4 and read_rating(" 3.25 ") == 3.25 and read_rating("3,5") == 3.5
+  expect read_rating(each("", "four", "-1", "1,000", "1.005", "1000001", "4 5")) is none
+}
+
+test "a grid has to be square, and no larger than a team may be" {
+  expect Grid.of([[1, 2], [3, none]]) is not none
+  expect Grid.of([[1, 2], [3]]) is none
+  expect Grid.of(List.filled(17, List<Rating?>.filled(17, 1))) is none
+}

@@ -1,0 +1,108 @@
+// Turns a team's mark into a mark for each member.
+import ./footing { Amount, even, max_members }
+import ./grid { Grid }
+
+part proofs/marks
+
+pub type Tenths = Decimal(1)
+pub type Mark = Tenths where 0 <= it <= 100, "must be from 0 to 100"
+pub type UpTo100 = Int where 0 <= it <= 100
+
+// A percentage of an even share.
+pub type Contribution = Tenths where 0 <= it <= 1600
+
+// What the lecturer has decided about marks. `weight` is the percentage of the team mark that
+// follows contribution, and the two limits are in marks.
+pub data Policy {
+  weight: UpTo100 = 50,
+  max_gain: UpTo100 = 10,
+  max_loss: UpTo100 = 15,
+  counts_self: Bool = false,
+}
+
+pub type Limit = max_gain | max_loss | full_marks
+
+// `contribution` is none for a member whom nobody rated.
+pub data Outcome { contribution: Contribution?, mark: Mark, held_by: Limit? = none }
+
+pub fn outcomes(grid: Grid, team_mark: Mark, policy: Policy) -> List<Outcome> {
+  claim result.size == grid.forms.size
+  claim every outcome in result { is_within_limits(outcome.mark, team_mark, policy) }
+
+  standings(grid.shares(policy.counts_self)).map(standing => outcome(standing, team_mark, policy))
+}
+
+// Averages the shares that each member received. Those averages are then put on the same footing
+// themselves, or a missing form could lift or lower the whole team.
+fn standings(shares: [List<Amount?>]) -> List<Amount?> {
+  require shares.size <= max_members and every row in shares { row.size == shares.size }
+  claim result.size == shares.size
+
+  footing.shares(List.filled_by(shares.size, member => footing.average(received(shares, member))))
+}
+
+fn received(shares: [List<Amount?>], member: Size) -> List<Amount?> {
+  require every row in shares { member < row.size }
+
+  shares.map(row => row[member])
+}
+
+fn outcome(standing: Amount?, team_mark: Mark, policy: Policy) -> Outcome {
+  claim is_within_limits(result.mark, team_mark, policy)
+  claim if standing is none or standing == even { result.mark == team_mark }
+
+  share = standing else return Outcome { contribution: none, mark: team_mark }
+  adjust(team_mark, as_percent(share), policy)
+}
+
+// Shares have been rounded down a few times by now. So a hair is added back, and one that's exactly
+// halfway between two tenths rounds up, as it would on paper.
+pub fn as_percent(share: Amount) -> Contribution {
+  (tenth, hair) = (even / 1000, 50)
+  Tenths.units((share + tenth / 2 + hair) / tenth)
+}
+
+// The mark is worked out from the rounded contribution that the page shows, so that anyone can
+// check it with a calculator.
+pub fn adjust(team_mark: Mark, contribution: Contribution, policy: Policy) -> Outcome {
+  spec change = result.mark.units - team_mark.units
+  spec earned = team_mark.units * policy.weight * (contribution.units - 1000)
+  claim is_within_limits(result.mark, team_mark, policy)
+  claim match result.held_by {
+    none => (change * 100_000 - earned).abs() <= 50_000
+    some(:max_gain) => change == policy.max_gain * 10 and earned > change * 100_000
+    some(:max_loss) => change == -policy.max_loss * 10 and earned < change * 100_000
+    some(:full_marks) => result.mark == 100 and earned > change * 100_000
+  }
+
+  // Nobody loses marks for doing their share, or gains by doing less.
+  claim if contribution >= 100 { result.mark >= team_mark }
+  claim if contribution <= 100 { result.mark <= team_mark }
+
+  wanted = team_mark + earned_change(team_mark, contribution, policy.weight)
+  highest = team_mark + Tenths.units(policy.max_gain * 10)
+  lowest = team_mark - Tenths.units(policy.max_loss * 10)
+  if wanted > highest and highest <= 100 {
+    return Outcome { contribution, mark: highest, held_by: :max_gain }
+  }
+
+  if wanted > 100 {
+    return Outcome { contribution, mark: 100, held_by: :full_marks }
+  }
+
+  if wanted < lowest {
+    return Outcome { contribution, mark: lowest, held_by: :max_loss }
+  }
+
+  Outcome { contribution, mark: wanted }
+}
+
+// Returns the change before any limit. A half rounds away from zero, so gains and losses are alike.
+pub fn earned_change(team_mark: Mark, contribution: Contribution, weight: UpTo100) -> Tenths {
+  exact = team_mark.units * weight * (contribution.units - 1000)
+  Tenths.units((if exact < 0 { exact - 50_000 } else { exact + 50_000 }) / 100_000)
+}
+
+pub spec fn is_within_limits(mark: Mark, team_mark: Mark, policy: Policy) -> Bool {
+  -policy.max_loss * 10 <= mark.units - team_mark.units <= policy.max_gain * 10
+}

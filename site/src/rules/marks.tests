@@ -1,0 +1,110 @@
+import ./grid { Rating }
+import ./helpers { Small, TeamSize, dealt, grid_of, square }
+
+const unlimited = Policy { weight: 100, max_gain: 100, max_loss: 100 }
+
+fn marks_of(text: Str, team_mark: Mark, policy: Policy) -> List<Mark> {
+  outcomes(grid_of(text), team_mark, policy).map(outcome => outcome.mark)
+}
+
+test "marks follow the average share that each member received" {
+  // The shares received are 1 and 1.5, then 1.5 and 0.5, and then 0.5 and 1.
+  ratings = "- 3 1 / 50 - 50 / 9 3 -"
+  expect marks_of(ratings, 60, unlimited) == [75, 60, 45]
+  expect marks_of(ratings, 60, Policy { ..unlimited, weight: 50 }) == [67.5, 60, 52.5]
+  expect marks_of(ratings, 60, Policy { ..unlimited, weight: 0 }) == [60, 60, 60]
+}
+
+test "each limit holds a mark, and says so" {
+  ratings = grid_of("- 3 1 / 50 - 50 / 9 3 -")
+  held = outcomes(ratings, 60, Policy { weight: 100, max_gain: 5, max_loss: 8 })
+  expect held.map(it => (it.mark, it.held_by)) == [(65, :max_gain), (60, none), (52, :max_loss)]
+  expect outcomes(ratings, 96, Policy {})[0]
+    == Outcome { contribution: 125, mark: 100, held_by: :full_marks }
+}
+
+test "self-ratings count only when the lecturer says so" {
+  ratings = "4 1 1 / 2 2 2 / 2 2 2"
+  expect marks_of(ratings, 60, unlimited) == [60, 60, 60]
+  expect marks_of(ratings, 60, Policy { ..unlimited, counts_self: true }) == [80, 50, 50]
+}
+
+test "equal ratings give exactly the team mark, with forms and ratings missing" {
+  expect marks_of("- 3 3 3 / - - - - / 3 3 - 3 / 3 - 3 -", 67.3, unlimited)
+    == [67.3, 67.3, 67.3, 67.3]
+  expect marks_of("- 0 0 / 0 - 0 / - - -", 67.3, unlimited) == [67.3, 67.3, 67.3]
+  expect marks_of("- - / - -", 67.3, unlimited) == [67.3, 67.3]
+}
+
+test "a missing form doesn't lift the whole team" {
+  // The averages are 4/3, 4/3, 4/3 and 1/3, which would give the team an average of 65.
+  expect marks_of("- 4 4 1 / 4 - 4 1 / 4 4 - 1 / - - - -", 60, unlimited)
+    == [73.9, 73.9, 73.9, 18.5]
+}
+
+test "a lone rating is left out, and a member whom nobody rated keeps the team mark" {
+  found = outcomes(grid_of("- 3 1 - / - - 5 - / - - - - / - - - -"), 60, unlimited)
+  expect found.map(it => it.contribution) == [none, 150, 50, none]
+  expect found.map(it => it.mark) == [60, 90, 30, 60]
+}
+
+test "a contribution that's exactly halfway rounds up" {
+  // The last member's shares are 2/3 and 35/24, whose average is 106.25%.
+  expect outcomes(grid_of("- 2 1 / 13 - 35 / 1 1 -"), 60, unlimited)[2].contribution == 106.3
+}
+
+test "the largest team can give the largest ratings" {
+  row: List<Rating?> = List.filled_by(16, member => if member == 0 { 1_000_000 } else { 0 })
+  found = outcomes(square(List.filled(16, row)), 100, Policy { ..unlimited, counts_self: true })
+  expect found[0].contribution == 1600 and found[0].mark == 100 and found[1].mark == 0
+}
+
+test "doubling one student's ratings changes nobody's mark" (
+  size: TeamSize,
+  ratings: List<Small?>,
+  rater: u8,
+  team_mark: Mark,
+  policy: Policy,
+) {
+  var rows = dealt(size, ratings)
+  before = outcomes(square(rows), team_mark, policy)
+  for edit rating in rows[Int(rater) % size] { rating = rating.map(it => it * 2) }
+  expect outcomes(square(rows), team_mark, policy) == before
+}
+
+// The method as it would be done in a spreadsheet.
+fn plain_contributions(rows: [List<Rating?>], counts_self: Bool) -> List<F64?> {
+  var received = List.filled(rows.size, List<F64>())
+  for rater, row in rows {
+    var given = List<(Int, F64)>()
+    for member, cell in row {
+      if cell is some(rating) and (counts_self or member != rater) {
+        given.push((member, F64(rating.units)))
+      }
+    }
+
+    if given.size < 2 { continue }
+    usual = mean(given.map(it => it.1))
+    for (member, rating) in given {
+      received[member].push(if usual == 0.0 { 1.0 } else { rating / usual })
+    }
+  }
+
+  means: List<F64?> = received.map(it => if it.is_empty() { none } else { mean(it) })
+  means.map(it => it.map(own => 100.0 * own / mean(means.filter_map(other => other))))
+}
+
+fn mean(numbers: [F64]) -> F64 { numbers.sum() / F64(numbers.size) }
+
+test "contributions match the plain method" (
+  size: TeamSize,
+  ratings: List<Small?>,
+  counts_self: Bool,
+) {
+  rows = dealt(size, ratings)
+  found = outcomes(square(rows), 60, Policy { counts_self })
+  for member, plain in plain_contributions(rows, counts_self) {
+    tenths = plain.map(it => (it * 10.0 + 0.500_001).floor())
+    expect found[member].contribution.map(it => F64(it.units)) == tenths
+  }
+}

@@ -1,0 +1,42 @@
+part of grid
+
+pub spec fn is_scaled(before: Form, after: Form, factor: Int) -> Bool {
+  after.is_set_aside == before.is_set_aside
+    and after.ratings.size == before.ratings.size
+    and every member in 0..before.ratings.size {
+      match before.ratings[member] {
+        some(rating) =>
+          after.ratings[member] is some(scaled) and scaled.units == factor * rating.units
+        none => after.ratings[member] is none
+      }
+    }
+}
+
+pub spec fn is_flat(form: Form, level: Rating) -> Bool {
+  every rating in form.ratings { rating is none or rating == level }
+}
+
+pub proof fn scale_is_ignored(
+  before: Grid,
+  after: Grid,
+  rater: Size,
+  factor: Int,
+  counts_self: Bool,
+) {
+  require rater < before.forms.size and after.forms.size == before.forms.size
+  require factor > 0 and is_scaled(before.forms[rater], after.forms[rater], factor)
+  claim after.shares_from(rater, counts_self) == before.shares_from(rater, counts_self)
+
+  footing.scale_is_ignored(
+    before.amounts_from(rater, counts_self),
+    after.amounts_from(rater, counts_self),
+    factor,
+  )
+}
+
+pub proof fn flat_form_is_even(grid: Grid, rater: Size, level: Rating, counts_self: Bool) {
+  require rater < grid.forms.size and is_flat(grid.forms[rater], level)
+  claim footing.are_all(grid.shares_from(rater, counts_self), footing.even)
+
+  footing.equal_amounts_are_even(grid.amounts_from(rater, counts_self), level.units)
+}

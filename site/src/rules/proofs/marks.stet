@@ -1,0 +1,83 @@
+part of marks
+
+// Multiplying all of one student's ratings by a whole number, such as two, changes nobody's mark.
+pub proof fn scaling_a_form_changes_nothing(
+  before: Grid,
+  after: Grid,
+  rater: Size,
+  factor: Int,
+  team_mark: Mark,
+  policy: Policy,
+) {
+  require factor > 0 and is_one_form_scaled(before, after, rater, factor)
+  claim outcomes(after, team_mark, policy) == outcomes(before, team_mark, policy)
+
+  counts_self = policy.counts_self
+  prove every other in 0..before.forms.size {
+    after.shares_from(other, counts_self) == before.shares_from(other, counts_self)
+  } by {
+    grid.scale_is_ignored(
+      before,
+      after,
+      other,
+      if other == rater { factor } else { 1 },
+      counts_self,
+    )
+  }
+
+  prove after.shares(counts_self) == before.shares(counts_self)
+}
+
+spec fn is_one_form_scaled(before: Grid, after: Grid, rater: Size, factor: Int) -> Bool {
+  after.forms.size == before.forms.size and every other in 0..before.forms.size {
+    if other == rater {
+      grid.is_scaled(before.forms[other], after.forms[other], factor)
+    } else {
+      after.forms[other] == before.forms[other]
+    }
+  }
+}
+
+// If nobody tells their teammates apart, everyone gets exactly the team mark. Each rater may have a
+// level of their own, and any form or rating may be missing.
+pub proof fn equal_ratings_give_the_team_mark(
+  ratings: Grid,
+  levels: [grid.Rating],
+  team_mark: Mark,
+  policy: Policy,
+) {
+  require levels.size == ratings.forms.size
+  require every rater, form in ratings.forms { grid.is_flat(form, levels[rater]) }
+  claim every outcome in outcomes(ratings, team_mark, policy) { outcome.mark == team_mark }
+
+  shares = ratings.shares(policy.counts_self)
+  prove every rater in 0..shares.size { footing.are_all(shares[rater], even) } by {
+    grid.flat_form_is_even(ratings, rater, levels[rater], policy.counts_self)
+  }
+
+  even_shares_stand_even(shares)
+}
+
+proof fn even_shares_stand_even(shares: [List<Amount?>]) {
+  require shares.size <= max_members
+  require every row in shares { row.size == shares.size and footing.are_all(row, even) }
+  claim footing.are_all(standings(shares), even)
+
+  averages = List.filled_by(shares.size, member => footing.average(received(shares, member)))
+  prove every member in 0..shares.size { averages[member] is none or averages[member] == even } by {
+    footing.equal_amounts_are_even(received(shares, member), even)
+  }
+
+  footing.equal_amounts_are_even(averages, even)
+}
+
+// Of two teammates, the one with the greater contribution never gets the lower mark.
+pub proof fn more_never_earns_less(
+  less: Contribution,
+  more: Contribution,
+  team_mark: Mark,
+  policy: Policy,
+) {
+  require less <= more
+  claim adjust(team_mark, less, policy).mark <= adjust(team_mark, more, policy).mark
+}
