@@ -28,12 +28,19 @@ pub fn Grid.of(rows: [List<Rating?>]) -> Grid? {
 
 pub fn Grid.size(self) -> Size { @forms.size }
 
-// Returns a rating in hundredths, or none if it's blank or isn't to be counted.
+// Returns a rating in hundredths, or none if it's blank or is a self-rating that doesn't count.
+pub fn Grid.given(self, rater: Size, member: Size, counts_self: Bool) -> Amount? {
+  require rater < @forms.size and member < @forms.size
+
+  if rater == member and not counts_self { return none }
+  (try @forms[rater].ratings[member]).units
+}
+
+// The same, but none too if the lecturer has set the form aside.
 pub fn Grid.counted(self, rater: Size, member: Size, counts_self: Bool) -> Amount? {
   require rater < @forms.size and member < @forms.size
 
-  if @forms[rater].is_set_aside or (rater == member and not counts_self) { return none }
-  (try @forms[rater].ratings[member]).units
+  if @forms[rater].is_set_aside { none } else { @given(rater, member, counts_self) }
 }
 
 // Returns the rater's ratings as shares of their own average. A lone rating is left out, since it

@@ -1,0 +1,51 @@
+import ./helpers { Small, TeamSize, dealt, grid_of, square }
+
+fn flagged(text: Str, gap: Int = 20) -> List<(Int, Int)> {
+  find(grid_of(text), false, gap).map(pair => (pair.first, pair.second))
+}
+
+const friends = "- 3 3 3 / 4 - 2 6 / 3 3 - 3 / 3 5 3 -"
+
+test "two who put each other on top are flagged, with both views" {
+  [pair] = find(grid_of(friends), false, 20) else panic("there's one pair")
+  expect (pair.first, pair.second) == (1, 3)
+
+  // Beside the first member it's 6 against 2, and beside the third it's 6 against 4.
+  expect (points(pair.to_second.own), points(pair.to_second.others)) == (135, 100)
+  expect (points(pair.to_first.own), points(pair.to_first.others)) == (125, 100)
+}
+
+test "the smaller of the two gaps has to reach the lecturer's threshold" {
+  expect flagged(friends, gap: 25) == [(1, 3)]
+  expect flagged(friends, gap: 26) == []
+}
+
+test "a favor that isn't returned is no pair" {
+  expect flagged("- 3 3 3 / 4 - 2 6 / 3 3 - 3 / 3 3 3 -") == []
+}
+
+test "two strong members whom everyone rates highly aren't flagged" {
+  expect flagged("- 5 2 2 / 5 - 2 2 / 5 5 - 2 / 5 5 2 -", gap: 1) == []
+}
+
+test "two weak members who rate everyone the same aren't flagged" {
+  expect flagged("- 4 4 4 / 4 - 4 4 / 1 1 - 5 / 1 1 5 -").all(pair => pair != (0, 1))
+}
+
+test "a team of three can be checked only if self-ratings count" {
+  trio = grid_of("3 5 1 / 5 3 1 / 3 3 3")
+  expect not can_check(trio, false) and find(trio, false, 20).is_empty()
+  expect can_check(trio, true) and find(trio, true, 20).size == 1
+}
+
+test "doubling one student's ratings changes no flag" (
+  size: TeamSize,
+  ratings: List<Small?>,
+  rater: u8,
+  counts_self: Bool,
+) {
+  var rows = dealt(size, ratings)
+  before = find(square(rows), counts_self, 10)
+  for edit rating in rows[Int(rater) % size] { rating = rating.map(it => it * 2) }
+  expect find(square(rows), counts_self, 10) == before
+}
