@@ -28,6 +28,25 @@ pub fn Grid.of(rows: [List<Rating?>]) -> Grid? {
 
 pub fn Grid.size(self) -> Size { @forms.size }
 
+// Returns the grid as it would be if the lecturer set this form aside.
+pub fn Grid.without(self, rater: Size) -> Grid {
+  require rater < @forms.size
+  claim result.forms.size == @forms.size
+  claim every other, form in @forms {
+    result.forms[other] == if other == rater { Form { ..form, is_set_aside: true } } else { form }
+  }
+
+  var rest = copy self
+  rest.set_aside(rater, true)
+  rest
+}
+
+pub fn Grid.set_aside(edit self, rater: Size, is_set_aside: Bool) {
+  require rater < @forms.size
+
+  @forms[rater].is_set_aside = is_set_aside
+}
+
 // Returns a rating in hundredths, or none if it's blank or is a self-rating that doesn't count.
 pub fn Grid.given(self, rater: Size, member: Size, counts_self: Bool) -> Amount? {
   require rater < @forms.size and member < @forms.size
@@ -73,3 +92,17 @@ pub fn Grid.shares(self, counts_self: Bool) -> List<List<Amount?>> {
 
   List.filled_by(@size(), rater => @shares_from(rater, counts_self))
 }
+
+pub type Status = complete | partial | too_few | missing | set_aside
+
+pub fn Grid.status(self, rater: Size, counts_self: Bool) -> Status {
+  require rater < @forms.size
+
+  count = footing.count_given(@amounts_from(rater, counts_self))
+  if @forms[rater].is_set_aside { return :set_aside }
+  if @forms[rater].ratings.all(rating => rating is none) { return :missing }
+  if count < 2 { return :too_few }
+  if count < (if counts_self { @size() } else { @size() - 1 }) { :partial } else { :complete }
+}
+
+pub fn Status.is_counted(self) -> Bool { self is :complete | :partial }

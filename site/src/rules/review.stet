@@ -1,0 +1,98 @@
+// All that the lecturer sees about one team: its marks, and the reasons to look at them twice.
+import ./grid { Grid }
+import ./marks { Mark, Outcome, Policy, Tenths }
+import ./pairs { Pair }
+
+pub type Gap = Int where 1 <= it <= 100
+
+// When to raise a flag. It's kept apart from the Policy, so that marks can't come to depend on it.
+// `pair_gap` is in percentage points, and `swing` is in marks.
+pub data Sensitivity { pair_gap: Gap = 20, swing: Gap = 3 }
+
+// Everyone's marks with one rater's form left out.
+pub data WhatIf { rater: Size, outcomes: List<Outcome> }
+
+// A rater who's driving the result, the member whom they move most, and that member's mark without
+// them.
+pub data Driver { rater: Size, member: Size, mark_without: Mark }
+
+pub data Review {
+  outcomes: List<Outcome>,
+  what_ifs: List<WhatIf>,
+  pairs: List<Pair>,
+  drivers: List<Driver>,
+}
+
+pub fn review(grid: Grid, team_mark: Mark, policy: Policy, sensitivity: Sensitivity) -> Review {
+  // A flag alone never changes a mark. The marks are these, whatever is flagged.
+  claim result.outcomes == marks.outcomes(grid, team_mark, policy)
+
+  outcomes = marks.outcomes(grid, team_mark, policy)
+  what_ifs = each_rater_removed(grid, team_mark, policy)
+  drivers = what_ifs.filter_map(what_if => driver(outcomes, what_ifs, what_if, sensitivity.swing))
+  Review {
+    outcomes,
+    what_ifs,
+    pairs: pairs.find(grid, policy.counts_self, sensitivity.pair_gap),
+    drivers,
+  }
+}
+
+fn each_rater_removed(grid: Grid, team_mark: Mark, policy: Policy) -> List<WhatIf> {
+  claim every what_if in result {
+    what_if.rater < grid.forms.size
+      and what_if.outcomes == marks.outcomes(grid.without(what_if.rater), team_mark, policy)
+  }
+
+  var what_ifs = List<WhatIf>()
+  for rater in 0..grid.size() {
+    if not grid.status(rater, policy.counts_self).is_counted() { continue }
+    what_ifs.push(WhatIf {
+      rater,
+      outcomes: marks.outcomes(grid.without(rater), team_mark, policy),
+    })
+  }
+
+  what_ifs
+}
+
+fn driver(outcomes: [Outcome], what_ifs: [WhatIf], what_if: WhatIf, swing: Gap) -> Driver? {
+  var found: Driver? = none, largest: Tenths = 0
+  for member, outcome in outcomes {
+    mark_without = what_if.outcomes[member].mark
+    own_pull = pull(outcome, what_if.outcomes[member])
+    if not is_swing(mark_without - outcome.mark, swing) or own_pull <= largest { continue }
+
+    // Removing a fair rater gives an unfair one more say, and so moves the mark too. Only the one
+    // with the most pull on a member is blamed for it.
+    if what_ifs.any(other => pull(outcome, other.outcomes[member]) > own_pull) { continue }
+    found = Driver { rater: what_if.rater, member, mark_without }
+    largest = own_pull
+  }
+
+  found
+}
+
+// Pull is measured in contribution, since a limit can hide it in the mark.
+fn pull(before: Outcome, after: Outcome) -> Tenths {
+  ((after.contribution else 100) - (before.contribution else 100)).abs()
+}
+
+pub fn is_swing(move: Tenths, swing: Gap) -> Bool { move.units.abs() >= swing * 10 }
+
+pub fn Review.flag_count(self) -> Int { @pairs.size + @drivers.size }
+
+pub fn Review.is_paired(self, one: Size, other: Size) -> Bool {
+  one != other and @pairs.any(pair => pair.has(one) and pair.has(other))
+}
+
+pub fn Review.is_flagged(self, rater: Size) -> Bool {
+  @pairs.any(pair => pair.has(rater)) or @drivers.any(it => it.rater == rater)
+}
+
+// Returns the lowest and highest mark that a member gets, with every form or with any one removed.
+pub fn Review.spread(self, member: Size) -> (Mark, Mark) {
+  mark = @outcomes[member].mark
+  others = @what_ifs.map(what_if => what_if.outcomes[member].mark)
+  (min(mark, others.min() else mark), max(mark, others.max() else mark))
+}
