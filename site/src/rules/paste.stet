@@ -1,0 +1,152 @@
+// Reads a team's ratings from pasted cells. Whatever could put a rating against the wrong student
+// is refused, and never guessed at.
+import unicode
+import ./footing { max_members }
+import ./grid { Grid, Rating, read_rating }
+import ./sheet { Cells, Layout }
+
+// `members` is none if the cells had no names.
+pub data Pasted { members: List<Text>?, grid: Grid }
+
+pub type Problem =
+  | too_few
+  | too_many(Int)
+  | short_row(Int)
+  | not_square(rows: Int, columns: Int)
+  | blank_name
+  | repeated_name(Text)
+  | unknown_rater(Text)
+  | not_a_rating(Text)
+
+pub fn Problem.message(self) -> Text {
+  match self {
+    :too_few => "A team needs at least two students."
+    :too_many(count) =>
+      "That's {count} students, and a team can have up to {max_members}. Paste one team at a time."
+    :short_row(row) =>
+      "Row {row} is shorter than the others. Put a dash wherever a rating is missing."
+    :not_square(rows, columns) => "The grid isn't square: it has {rows.with_noun("row", "rows")} of ratings and {columns.with_noun("column", "columns")}. Put dashes for a missing form, or give names along both edges."
+    :blank_name => "Some ratings have no name beside them."
+    :repeated_name(name) =>
+      "“{name}” appears twice along one edge. Give each student a different name."
+    :unknown_rater(name) =>
+      "“{name}” gave ratings, but isn't among those who were rated. Check the spelling."
+    :not_a_rating(cell) =>
+      "“{cell}” isn't a rating. Use a number from 0 to 1,000,000, with up to two decimals."
+  }
+}
+
+// A list of names is none if that edge doesn't have any.
+data Table { row_names: List<Text>?, column_names: List<Text>?, body: Cells, width: Int }
+
+pub fn read(cells: Cells, layout: Layout) -> Pasted {
+  var table = take_names_off(without_margins(evened(cells, layout), layout), layout)
+  if layout.raters_are_columns { table = table.transposed() }
+  members = if table.column_names is none { table.row_names } else { table.column_names }
+  size = members?.size else table.width
+  if size < 2 { fail Problem.too_few }
+  if size > max_members { fail Problem.too_many(size) }
+  check_names(table.column_names else [])
+  check_names(table.row_names else [])
+
+  rows = table.in_order(size).map(row => row.map(cell => read_cell(cell)))
+  Pasted { members, grid: Grid.of(rows) else panic("the rows are square by now") }
+}
+
+// Gives every row the same width. A row with ratings can't be short, since there's no telling which
+// of them is missing. The last row may lack one cell, as its blank self-rating is often trimmed.
+fn evened(cells: Cells, layout: Layout) -> Cells {
+  width = cells.map(row => row.size).max() else 0
+  var rows = Cells()
+  for index, row in cells {
+    lacking = width - row.size
+    padding = List.filled(lacking, Text(""))
+    if index == 0 and layout.has_name_row {
+      rows.push(
+        if lacking == 1 and layout.has_name_column and not row[0].is_empty() {
+          padding + row
+        } else {
+          row + padding
+        }
+      )
+      continue
+    }
+
+    has_ratings =
+      row[if layout.has_name_column { 1 } else { 0 }..].any(cell => not sheet.is_blank(cell))
+    if has_ratings and lacking > (if index == cells.size - 1 { 1 } else { 0 }) {
+      fail Problem.short_row(index + 1)
+    }
+
+    rows.push(row + padding)
+  }
+
+  rows
+}
+
+// Drops the empty rows and columns that come of selecting too much, where names make that safe.
+fn without_margins(cells: Cells, layout: Layout) -> Cells {
+  rows = if layout.has_name_column { without_empty_rows(cells) } else { cells }
+  if layout.has_name_row { flipped(without_empty_rows(flipped(rows))) } else { rows }
+}
+
+fn without_empty_rows(cells: Cells) -> Cells {
+  cells.filter(row => row.any(cell => not cell.is_empty()))
+}
+
+fn flipped(cells: Cells) -> Cells {
+  List.filled_by(cells.first()?.size else 0, column => cells.map(row => row[column]))
+}
+
+fn take_names_off(cells: Cells, layout: Layout) -> Table {
+  first_row = cells.first() else fail Problem.too_few
+  top = if layout.has_name_row { 1 } else { 0 }
+  left = if layout.has_name_column { 1 } else { 0 }
+  Table {
+    row_names: if layout.has_name_column { cells[top..].map(row => row[0]) } else { none },
+    column_names: if layout.has_name_row { first_row[left..].list() } else { none },
+    body: cells[top..].map(row => row[left..].list()),
+    width: first_row.size - left,
+  }
+}
+
+fn Table.transposed(self) -> Table {
+  body = List.filled_by(@width, column => @body.map(row => row[column]))
+  Table { row_names: @column_names, column_names: @row_names, body, width: @body.size }
+}
+
+// Returns a row for each member. With names on both edges, forms can be in any order or left out.
+fn Table.in_order(self, size: Int) -> Cells {
+  var rows = List.filled(size, List.filled(size, Text("")))
+  if @body.is_empty() or @width == 0 { return rows }
+  if @row_names is some(raters) and @column_names is some(members) {
+    for index, rater in raters {
+      place = members.find_where(member => is_same_name(member, rater))
+        else fail Problem.unknown_rater(rater)
+      rows[place] = @body[index]
+    }
+
+    return rows
+  }
+
+  if @body.size != @width { fail Problem.not_square(@body.size, @width) }
+  @body
+}
+
+fn check_names(names: [Text]) {
+  for index, name in names {
+    if name.is_empty() { fail Problem.blank_name }
+    if names[..index].any(earlier => is_same_name(earlier, name)) {
+      fail Problem.repeated_name(name)
+    }
+  }
+}
+
+pub fn is_same_name(one: Str, other: Str) -> Bool {
+  unicode.name_key(one) == unicode.name_key(other)
+}
+
+pub fn read_cell(cell: Str) -> Rating? {
+  if sheet.is_blank(cell) { return none }
+  read_rating(cell) else fail Problem.not_a_rating(cell)
+}

@@ -1,0 +1,92 @@
+import ./helpers { Small, TeamSize, dealt, grid_of, square }
+
+fn pasted(text: Str, raters_are_columns: Bool = false) -> Pasted {
+  cells = sheet.split(text)
+  read(cells, Layout { ..sheet.guess_layout(cells), raters_are_columns })
+}
+
+fn trio(ratings: Str) -> Pasted {
+  Pasted { members: ["Ana", "Ben", "Cy"], grid: grid_of(ratings) }
+}
+
+test "cells can be separated by tabs, commas, semicolons or spaces" {
+  text = each(
+    "\tAna\tBen\tCy\r\nAna\t\t4\t2.5\r\nBen\t3\t\t3\r\nCy\t5\t1\t\r\n",
+    "Rater,Ana,Ben,Cy\nAna,,4,2.5\nBen, 3, x, 3\n\"Cy\",5,1",
+    ";Ana;Ben;Cy\n\nAna;n/a;4;2,5\nBen;3;;3\nCy;5;1;\n\n",
+    "Ana Ben Cy\nAna - 4 2.5\nBen 3 - 3\nCy  5 1 -",
+  )
+  expect pasted(text) == trio("- 4 2.5 / 3 - 3 / 5 1 -")
+}
+
+test "names can be along one edge, or neither" {
+  expect pasted(each("Ana,Ben,Cy\n,4,2\n,,\n5,1,", "Ana,,4,2\nBen\nCy,5,1,"))
+    == trio("- 4 2 / - - - / 5 1 -")
+  expect pasted("\t4\t2\n3\t\t1\n\t\t\n")
+    == Pasted { members: none, grid: grid_of("- 4 2 / 3 - 1 / - - -") }
+}
+
+test "forms are matched by name, in any order, and one can be left out" {
+  expect pasted(",Ana,Ben,Cy\ncy,5,1,\nANA ,,4,2") == trio("- 4 2 / - - - / 5 1 -")
+}
+
+test "raters can be in columns" {
+  expect pasted(",Cy,Ana\nAna,5,\nBen,1,4\nCy,,2", raters_are_columns: true)
+    == trio("- 4 2 / - - - / 5 1 -")
+}
+
+test "empty rows and columns around named ones are dropped" {
+  expect pasted(",Ana,Ben,Cy,,\nAna,,4,2,,\n,,,,,\nCy,5,1,,,\n,,,,,")
+    == trio("- 4 2 / - - - / 5 1 -")
+}
+
+test "a list of names makes an empty grid" {
+  expect pasted(each("Ana\nBen\nCy\n", "Ana, Ben, Cy")) == trio("- - - / - - - / - - -")
+  expect pasted("Ana de Luca\nBen Okoro").members == ["Ana de Luca", "Ben Okoro"]
+}
+
+test "student numbers are names, but a symmetrical grid of ratings has none" {
+  expect pasted(",2041,2042\n2041,,4\n2042,3,").members == ["2041", "2042"]
+  expect pasted(",4,5\n4,,3\n5,3,").members is none
+}
+
+test "what could be misread is refused" {
+  expect pasted(each("", "Ana", "4")) fails :too_few
+  expect pasted("Ana\n".repeat(17)) fails :too_many(17)
+  expect pasted(",Ana,Ben,Cy\nAna,4,2\nBen,3,,3\nCy,5,1,") fails :short_row(2)
+  expect pasted(",4,2\n3,,1") fails :not_square(2, 3)
+  expect pasted("Ana,4,2\nBen,3,3\nCy,5,1") fails :not_square(3, 2)
+  expect pasted(",Ana,Ben,\nAna,,4,2") fails :blank_name
+  expect pasted(",Ana,Ben,Cy\nAna,,4,2\nana,,5,1") fails :repeated_name("ana")
+  expect pasted(",Ana,Ben,Cy\nAna,,4,2\nBne,3,,1") fails :unknown_rater("Bne")
+  expect pasted(",4o,2\n3,,1\n5,1,") fails :not_a_rating("4o")
+  expect pasted(",-4,2\n3,,1\n5,1,") fails :not_a_rating("-4")
+}
+
+test "a grid that's written out reads back the same" (size: TeamSize, ratings: List<Small?>) {
+  rows = dealt(size, ratings)
+  names = List.filled_by(size, index => "Student {index}")
+  separator = each("\t", ",", ";")
+  var text = separator + names.join(separator)
+  for index, row in rows {
+    text.add(
+      "\n{names[index]}{separator}{row.map(cell => cell.map(it => "{it}") else "").join(separator)}"
+    )
+  }
+
+  expect pasted(text) == Pasted { members: names, grid: square(rows) }
+}
+
+type Piece = Int where 0 <= it < 10
+
+test "any jumble of cells is read or refused, with any layout" (
+  pieces: List<Piece>,
+  layout: Layout,
+) {
+  words = ["\t", "\n", ",", "\n", " ", "4", "-", "Ana", "Ben", "\""]
+  cells = sheet.split(pieces.map(piece => words[piece]).join(""))
+  _ = sheet.guess_layout(cells)
+  found = read(cells, layout) catch _ { return }
+  expect found.grid.size() >= 2
+    and (found.members?.size else found.grid.size()) == found.grid.size()
+}
