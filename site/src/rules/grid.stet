@@ -1,5 +1,6 @@
 // Who rated whom in one team. A grid has no names, so nothing that's worked out from it alone can
 // give one away. Members are known by their positions.
+import json { Json }
 import ./footing { Amount, max_members }
 
 part proofs/grid
@@ -20,6 +21,8 @@ pub type Grid { pub readonly forms: List<Form> }
   claim @forms.size <= max_members
   claim every form in @forms { form.ratings.size == @forms.size }
 
+pub Grid is Json
+
 // Returns none unless there's a row and a column for each member of a team that isn't too large.
 pub fn Grid.of(rows: [List<Rating?>]) -> Grid? {
   if rows.size > max_members or rows.any(row => row.size != rows.size) { return none }
@@ -39,6 +42,12 @@ pub fn Grid.without(self, rater: Size) -> Grid {
   var rest = copy self
   rest.set_aside(rater, true)
   rest
+}
+
+pub fn Grid.rate(edit self, rater: Size, member: Size, rating: Rating?) {
+  require rater < @forms.size and member < @forms.size
+
+  @forms[rater].ratings[member] = rating
 }
 
 pub fn Grid.set_aside(edit self, rater: Size, is_set_aside: Bool) {

@@ -1,5 +1,6 @@
 // A team's names, beside the grid that has its ratings.
-import ./grid { Grid }
+import json { Json }
+import ./grid { Grid, Rating }
 import ./marks { Mark }
 
 pub type Team {
@@ -7,11 +8,21 @@ pub type Team {
   pub mark: Mark,
   pub readonly members: List<Text>,
   pub readonly grid: Grid,
+  pub id: Int = 0,
+  pub is_example: Bool = false,
 }
   claim @members.size == @grid.forms.size
+
+pub Team is Json
 
 pub fn Team.new(take name: Text, mark: Mark, take members: List<Text>, take grid: Grid) -> Team {
   require members.size == grid.forms.size
 
   Team { name, mark, members, grid }
+}
+
+pub fn Team.rate(edit self, rater: Size, member: Size, rating: Rating?) {
+  require rater < @members.size and member < @members.size
+
+  @grid.rate(rater, member, rating)
 }

@@ -1,0 +1,33 @@
+// The page's state. Every change to the class goes through here, and is saved at once.
+import storage
+import ./rules/course { Course }
+import ./rules/examples { example_course }
+import ./rules/grid { Rating }
+import ./rules/marks { Mark }
+import ./rules/team { Team }
+
+live saved = storage.slot("course", example_course)
+pub live course: Course = @saved.value
+
+var chosen_id = 0
+
+// The first team stands in until one is chosen, and whenever the chosen one has gone.
+pub live team: Team? = @course.teams.get(@course.teams.find_where(it => it.id == @chosen_id) else 0)
+
+pub fn show_team(id: Int) { @chosen_id = id }
+
+pub fn set_team_mark(id: Int, mark: Mark) { change_team(id, it => it.mark = mark) }
+
+pub fn rate(id: Int, rater: Size, member: Size, rating: Rating?) {
+  change_team(id, it => it.rate(rater, member, rating))
+}
+
+fn change_team(id: Int, make_change: pure fn(edit Team)) {
+  change(
+    it => for edit each_team in it.teams {
+      if each_team.id == id { make_change(edit each_team) }
+    }
+  )
+}
+
+fn change(make_change: pure fn(edit Course)) { @saved.change(it => make_change(edit it)) }

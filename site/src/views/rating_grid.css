@@ -1,0 +1,67 @@
+.ratings { flex: 3 1 30rem; }
+.scroller { overflow-x: auto; position: relative; }
+
+table { width: 100%; border-collapse: separate; border-spacing: 4px; font-variant-numeric: tabular-nums; }
+tr, tr:hover { background: none; }
+th, td { padding: 0; border: 0; text-align: center; vertical-align: middle; }
+th { color: var(--foreground); font-size: 0.9rem; font-weight: 600; line-height: 1.2; }
+thead th, .corner { padding-bottom: 0.3rem; vertical-align: bottom; }
+thead th { max-width: 6rem; overflow: hidden; text-overflow: ellipsis; white-space: normal; }
+
+th[scope="row"], .corner {
+  position: sticky;
+  left: 0;
+  z-index: 1;
+  width: 6.5rem;
+  padding-inline-end: 0.5rem;
+  background: var(--card);
+  text-align: start;
+  white-space: normal;
+}
+
+.corner, .form-status { color: var(--muted-foreground); font-size: 0.72rem; font-weight: 400; }
+.form-status { display: block; }
+
+.cell {
+  --hue: var(--above);
+  height: 2.9rem;
+  min-width: 3.2rem;
+  border-radius: 7px;
+  background: color-mix(in oklab, var(--hue) calc(var(--heat) * 0.62), var(--secondary));
+  transition: background-color 0.2s;
+}
+
+.cell.below { --hue: var(--below); }
+.cell.uncounted { background: none; box-shadow: inset 0 0 0 1px var(--border); color: var(--muted-foreground); }
+.cell.self.uncounted { background: repeating-linear-gradient(135deg, var(--secondary) 0 2px, transparent 2px 7px); }
+
+.cell input {
+  width: 100%;
+  min-width: 0;
+  height: 100%;
+  padding: 0;
+  border: 0;
+  border-radius: inherit;
+  background: none;
+  box-shadow: none;
+  color: inherit;
+  text-align: center;
+}
+
+.cell input, .share { font-size: 1rem; font-weight: 600; }
+.cell.uncounted input { font-weight: 400; }
+.cell input::placeholder { font-size: 0.75rem; }
+.cell input:focus { outline: 2px solid var(--ring); background: var(--card); }
+
+.contributions > * { padding-top: 0.6rem; color: var(--muted-foreground); font-size: 0.85rem; font-weight: 400; }
+.marks strong { display: block; font-size: 1.35rem; line-height: 1.2; }
+.marks small { font-size: 0.8rem; font-weight: 600; }
+
+.ramp {
+  display: inline-block;
+  width: 4rem;
+  height: 0.55rem;
+  margin-inline: 0.4rem;
+  border-radius: 1rem;
+  background: linear-gradient(to right in oklab, var(--below), var(--secondary), var(--above));
+}

@@ -1,0 +1,132 @@
+// The who-rated-whom grid, with a row for each rater and each member's result under their column.
+import widgets/toasts
+import ../rules/footing { Amount, even }
+import ../rules/grid { Status }
+import ../rules/pairs { points }
+import ../rules/paste
+import ../rules/review { Review }
+import ../rules/team { Team }
+import ../store
+import ./words
+
+pub view RatingGrid(team: Team, review: Review) {
+  var shows_shares = false
+  live shares = team.grid.shares(store.course.policy.counts_self)
+
+  <section class="panel ratings" aria-label="Who rated whom">
+    <header>
+      <h2>"Who rated whom"</h2>
+      <div class="segmented" role="group" aria-label="Show ratings">
+        <button class="small" aria-pressed={not @shows_shares} on.click={@shows_shares = false}>
+          "As given"
+        </button>
+        <button class="small" aria-pressed={@shows_shares} on.click={@shows_shares = true}>
+          "Same footing"
+        </button>
+      </div>
+    </header>
+    <div class="scroller">
+      <table>
+        <thead>
+          <tr>
+            <td class="corner">"Rater ↓ rated →"</td>
+            for member, name in team.members key member { <th scope="col">{name}</th> }
+          </tr>
+        </thead>
+        <tbody>
+          for rater, row in @shares key rater {
+            <tr>
+              <RaterName team={team} rater={rater}/>
+              for member, share in row key member {
+                <Cell
+                  team={team}
+                  rater={rater}
+                  member={member}
+                  share={share}
+                  shows_share={@shows_shares}
+                />
+              }
+            </tr>
+          }
+        </tbody>
+        <Results team={team} review={review}/>
+      </table>
+    </div>
+    <p class="legend">
+      <span>"Below"</span><span class="ramp"></span><span>"above that rater’s own average"</span>
+      if @shows_shares { <span>", which is 100%"</span> }
+    </p>
+  </section>
+}
+
+table status_note(status: Status) -> Str {
+  :complete  => ""
+  :partial   => "Partly filled"
+  :too_few   => "Too few ratings"
+  :missing   => "No form"
+  :set_aside => "Set aside"
+}
+
+view RaterName(team: Team, rater: Size) {
+  live status = team.grid.status(rater, store.course.policy.counts_self)
+
+  <th scope="row">
+    {team.members[rater]}
+    if @status != :complete { <small class="form-status">{status_note(@status)}</small> }
+  </th>
+}
+
+view Cell(team: Team, rater: Size, member: Size, share: Amount?, shows_share: Bool) {
+  fn enter(text: Str) {
+    rating = paste.read_cell(text) catch problem {
+      return toasts.show(problem.message(), kind: :error)
+    }
+
+    store.rate(team.id, rater, member, rating)
+  }
+
+  <td
+    class="cell"
+    class.self={rater == member}
+    class.uncounted={share is none}
+    class.below={(share else even) < even}
+    style.--heat="{heat(share)}%"
+  >
+    if shows_share {
+      <span class="share">{share.map(it => "{points(it)}%") else "–"}</span>
+    } else {
+      <input
+        inputmode="decimal"
+        autocomplete="off"
+        placeholder={if rater == member { "self" } else { "–" }}
+        aria-label="{team.members[rater]}’s rating of {team.members[member]}"
+        value={words.rating(team.grid.forms[rater].ratings[member])}
+        on.change={enter(value)}
+      />
+    }
+  </td>
+}
+
+// The color is at its deepest once a share is 60 points from even.
+fn heat(share: Amount?) -> Int { min((points(share else even) - 100).abs(), 60) * 100 / 60 }
+
+view Results(team: Team, review: Review) {
+  <tfoot>
+    <tr class="contributions">
+      <th scope="row">"Contribution"</th>
+      for member, outcome in review.outcomes key member {
+        <td>{words.contribution(outcome.contribution)}</td>
+      }
+    </tr>
+    <tr class="marks">
+      <th scope="row">"Mark"</th>
+      for member, outcome in review.outcomes key member {
+        change = outcome.mark - team.mark
+        <td>
+          <strong>"{outcome.mark}"</strong>
+          <small class={words.direction(change)}>{words.change(change)}</small>
+        </td>
+      }
+    </tr>
+  </tfoot>
+}

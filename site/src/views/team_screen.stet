@@ -1,0 +1,32 @@
+import widgets/toasts
+import ../rules/feedback { plain }
+import ../rules/marks { read_mark }
+import ../rules/team { Team }
+import ../store
+import ./rating_grid { RatingGrid }
+
+pub view TeamScreen(team: Team) {
+  live review = store.course.review_of(team)
+
+  <TeamHeader team={team}/>
+  <div class="overview"><RatingGrid team={team} review={@review}/></div>
+}
+
+view TeamHeader(team: Team) {
+  fn enter_mark(text: Str) {
+    mark = read_mark(text) else return toasts.show(
+      "A team mark is a number from 0 to 100, with up to one decimal.",
+      kind: :error,
+    )
+
+    store.set_team_mark(team.id, mark)
+  }
+
+  <header class="screen-header">
+    <h1>{team.name}</h1>
+    <label class="team-mark">
+      "Team mark"
+      <input inputmode="decimal" value={plain(team.mark)} on.change={enter_mark(value)}/>
+    </label>
+  </header>
+}

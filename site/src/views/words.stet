@@ -1,0 +1,20 @@
+// How numbers are written on the page.
+import ../rules/grid { Rating }
+import ../rules/marks { Contribution, Tenths }
+
+// Writes 4.50 as "4.5", and a blank as nothing.
+pub fn rating(value: Rating?) -> Text {
+  number = value else return ""
+  if number.units % 100 == 0 { return "{number.units / 100}" }
+  if number.units % 10 == 0 { "{Tenths.units(number.units / 10)}" } else { "{number}" }
+}
+
+pub fn contribution(value: Contribution?) -> Text { value.map(it => "{it}%") else "Unrated" }
+
+pub fn change(marks: Tenths) -> Text {
+  if marks > 0 { "+{marks}" } else if marks < 0 { "−{marks.abs()}" } else { "±0" }
+}
+
+pub fn direction(marks: Tenths) -> Literal {
+  if marks > 0 { "up" } else if marks < 0 { "down" } else { "level" }
+}
