@@ -4,13 +4,13 @@ import ./grid { Grid }
 
 part proofs/pairs
 
-// The share that a rater gave a member, and the share that the other raters gave them.
-pub data Lean { own: Amount, others: Amount }
+// The share that a rater gave a member, and the share that another rater gave them.
+pub data Lean { own: Amount, other: Amount }
 
 // `to_second` is how the first rated the second.
 pub data Pair { first: Size, second: Size, to_second: Lean, to_first: Lean }
 
-// `gap` is how far above the others' view both ratings have to be, in percentage points.
+// `gap` is how far above everyone else's view both ratings have to be, in percentage points.
 pub fn find(grid: Grid, counts_self: Bool, gap: Int) -> List<Pair> {
   claim every pair in result {
     pair.first < pair.second < grid.forms.size
@@ -32,48 +32,54 @@ pub fn find(grid: Grid, counts_self: Bool, gap: Int) -> List<Pair> {
 
 pub fn Pair.has(self, member: Size) -> Bool { @first == member or @second == member }
 
-// To favor someone is to put them above one's other teammates, and well above where the rest do.
+// To favor someone is to put them above one's other teammates, and well above where each other
+// rater does. An average of the others wouldn't do, since a real pair drags it down for everyone
+// else. Returns the comparison with whoever comes closest.
 fn favor(grid: Grid, rater: Size, member: Size, counts_self: Bool, gap: Int) -> Lean? {
   require rater < grid.forms.size and member < grid.forms.size
+  claim if result is some(closest) {
+    any witness in 0..grid.forms.size {
+      compare(grid, rater, member, witness, counts_self) == closest
+    } and closest.is_favor(gap)
+  }
 
-  own = try view_of(grid, rater, member, counts_self, :own)
-  others = try view_of(grid, rater, member, counts_self, :others)
-  if own > even and points(own) - points(others) >= gap { Lean { own, others } } else { none }
+  claim if result is not none {
+    every witness in 0..grid.forms.size {
+      compare(grid, rater, member, witness, counts_self)?.is_favor(gap) else true
+    }
+  }
+
+  var closest: Lean? = none
+  for witness in 0..grid.size() {
+    lean = compare(grid, rater, member, witness, counts_self) else continue
+    if not lean.is_favor(gap) { return none }
+    if closest is some(best) and best.lead() <= lean.lead() { continue }
+    closest = lean
+  }
+
+  closest
 }
 
-// The gap is between the whole percentages that the page shows.
+fn Lean.is_favor(self, gap: Int) -> Bool { @own > even and @lead() >= gap }
+
+// The lead is between the whole percentages that the page shows.
+fn Lean.lead(self) -> Int { points(@own) - points(@other) }
+
 pub fn points(share: Amount) -> Int { (share + even / 200) / (even / 100) }
 
-type Side = own | others
-
-// Compares the rater with each other rater in turn, and averages one side of those comparisons.
-// The rater's own form is read even if it's set aside, so that a flag stays in view while the
-// lecturer deals with it.
-fn view_of(grid: Grid, rater: Size, member: Size, counts_self: Bool, side: Side) -> Amount? {
-  require rater < grid.forms.size and member < grid.forms.size
-
-  footing.average(
-    List.filled_by(
-      grid.size(),
-      witness => share_beside(grid, rater, member, witness, counts_self, side),
-    )
-  )
-}
-
-fn share_beside(
-  grid: Grid,
-  rater: Size,
-  member: Size,
-  witness: Size,
-  counts_self: Bool,
-  side: Side,
-) -> Amount? {
+// Compares how the rater and a witness rated the member. The rater's own form is read even if it's
+// set aside, so that a flag stays in view while the lecturer deals with it.
+fn compare(grid: Grid, rater: Size, member: Size, witness: Size, counts_self: Bool) -> Lean? {
   require rater < grid.forms.size and member < grid.forms.size and witness < grid.forms.size
 
   if witness == rater or witness == member { return none }
-  amounts = common_ground(grid, rater, witness, counts_self, side)
-  if footing.count_given(amounts) < 2 { none } else { footing.shares(amounts)[member] }
+  own = common_ground(grid, rater, witness, counts_self, :own)
+  other = common_ground(grid, rater, witness, counts_self, :other)
+  if footing.count_given(own) < 2 { return none }
+  Lean { own: try footing.shares(own)[member], other: try footing.shares(other)[member] }
 }
+
+type Side = own | other
 
 // Two forms are compared only on the people whom both rated. Otherwise a team's two best members
 // would look like friends, since each one's form leaves out a strong member and nobody else's does.
@@ -99,9 +105,19 @@ fn common_ground(
 pub fn can_check(grid: Grid, counts_self: Bool) -> Bool {
   for first in 0..grid.size() {
     for second in first + 1..grid.size() {
-      if view_of(grid, first, second, counts_self, :own) is none { continue }
-      if view_of(grid, second, first, counts_self, :own) is not none { return true }
+      if has_witness(grid, first, second, counts_self)
+          and has_witness(grid, second, first, counts_self) {
+        return true
+      }
     }
+  }
+
+  false
+}
+
+fn has_witness(grid: Grid, rater: Size, member: Size, counts_self: Bool) -> Bool {
+  for witness in 0..grid.size() {
+    if compare(grid, rater, member, witness, counts_self) is not none { return true }
   }
 
   false

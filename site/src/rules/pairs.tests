@@ -1,6 +1,6 @@
 import ./helpers { Small, TeamSize, dealt, grid_of, square }
 
-fn flagged(text: Str, gap: Int = 20) -> List<(Int, Int)> {
+fn flagged(text: Str, gap: Int = 15) -> List<(Int, Int)> {
   find(grid_of(text), false, gap).map(pair => (pair.first, pair.second))
 }
 
@@ -10,14 +10,15 @@ test "two who put each other on top are flagged, with both views" {
   [pair] = find(grid_of(friends), false, 20) else panic("there's one pair")
   expect (pair.first, pair.second) == (1, 3)
 
-  // Beside the first member it's 6 against 2, and beside the third it's 6 against 4.
-  expect (points(pair.to_second.own), points(pair.to_second.others)) == (135, 100)
-  expect (points(pair.to_first.own), points(pair.to_first.others)) == (125, 100)
+  // The third member comes closest, and their common ground is the first: 6 against 4, and 5
+  // against 3.
+  expect (points(pair.to_second.own), points(pair.to_second.other)) == (120, 100)
+  expect (points(pair.to_first.own), points(pair.to_first.other)) == (125, 100)
 }
 
 test "the smaller of the two gaps has to reach the lecturer's threshold" {
-  expect flagged(friends, gap: 25) == [(1, 3)]
-  expect flagged(friends, gap: 26) == []
+  expect flagged(friends, gap: 20) == [(1, 3)]
+  expect flagged(friends, gap: 21) == []
 }
 
 test "a favor that isn't returned is no pair" {
@@ -48,4 +49,8 @@ test "doubling one student's ratings changes no flag" (
   before = find(square(rows), counts_self, 10)
   for edit rating in rows[Int(rater) % size] { rating = rating.map(it => it * 2) }
   expect find(square(rows), counts_self, 10) == before
+}
+
+test "a real pair doesn't make two fair raters look like one" {
+  expect flagged("- 8 10 8 9 / 6 - 6 10 5 / 5 3 - 3 4 / 6 10 7 - 6 / 8 6 9 5 -") == [(1, 3)]
 }
