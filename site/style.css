@@ -12,7 +12,7 @@
   --flag: light-dark(#d98200, #ffb23e);
 }
 
-body { background: var(--paper); }
+html, body { background: var(--paper); }
 h1, h2 { font-family: var(--font-heading); }
 
 .app {

@@ -4,6 +4,7 @@ import ./rules/course { Course }
 import ./rules/examples { example_course }
 import ./rules/grid { Rating }
 import ./rules/marks { Mark }
+import ./rules/review { Review }
 import ./rules/team { Team }
 
 live saved = storage.slot("course", example_course)
@@ -14,12 +15,18 @@ var chosen_id = 0
 // The first team stands in until one is chosen, and whenever the chosen one has gone.
 pub live team: Team? = @course.teams.get(@course.teams.find_where(it => it.id == @chosen_id) else 0)
 
+pub live reviews: List<Review> = @course.teams.map(it => @course.review_of(it))
+
 pub fn show_team(id: Int) { @chosen_id = id }
 
 pub fn set_team_mark(id: Int, mark: Mark) { change_team(id, it => it.mark = mark) }
 
 pub fn rate(id: Int, rater: Size, member: Size, rating: Rating?) {
   change_team(id, it => it.rate(rater, member, rating))
+}
+
+pub fn set_aside(id: Int, raters: [Size], is_set_aside: Bool) {
+  change_team(id, it => for rater in raters { it.set_aside(rater, is_set_aside) })
 }
 
 fn change_team(id: Int, make_change: pure fn(edit Team)) {

@@ -101,18 +101,18 @@ fn common_ground(
   })
 }
 
-// Returns false if there are too few ratings to check any pair, as in a team of three.
+// Returns false if two members rated each other and there's nobody to compare them with, as in a
+// team of three.
 pub fn can_check(grid: Grid, counts_self: Bool) -> Bool {
-  for first in 0..grid.size() {
-    for second in first + 1..grid.size() {
-      if has_witness(grid, first, second, counts_self)
-          and has_witness(grid, second, first, counts_self) {
-        return true
-      }
+  for rater, form in grid.forms {
+    for member, rating in form.ratings {
+      is_mutual =
+        member != rater and rating is not none and grid.forms[member].ratings[rater] is not none
+      if is_mutual and not has_witness(grid, rater, member, counts_self) { return false }
     }
   }
 
-  false
+  true
 }
 
 fn has_witness(grid: Grid, rater: Size, member: Size, counts_self: Bool) -> Bool {

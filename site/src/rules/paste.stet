@@ -110,7 +110,7 @@ fn take_names_off(cells: Cells, layout: Layout) -> Table {
   }
 }
 
-fn Table.transposed(self) -> Table {
+fn Table.transposed(take self) -> Table {
   body = List.filled_by(@width, column => @body.map(row => row[column]))
   Table { row_names: @column_names, column_names: @row_names, body, width: @body.size }
 }

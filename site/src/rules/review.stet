@@ -7,7 +7,7 @@ pub type Gap = Int where 1 <= it <= 100
 
 // When to raise a flag. It's kept apart from the Policy, so that marks can't come to depend on it.
 // `pair_gap` is in percentage points, and `swing` is in marks.
-pub data Sensitivity { pair_gap: Gap = 20, swing: Gap = 3 }
+pub data Sensitivity { pair_gap: Gap = 15, swing: Gap = 4 }
 
 // Everyone's marks with one rater's form left out.
 pub data WhatIf { rater: Size, outcomes: List<Outcome> }
@@ -80,7 +80,12 @@ fn pull(before: Outcome, after: Outcome) -> Tenths {
 
 pub fn is_swing(move: Tenths, swing: Gap) -> Bool { move.units.abs() >= swing * 10 }
 
-pub fn Review.flag_count(self) -> Int { @pairs.size + @drivers.size }
+// A rater who only lifts their partner is already covered by the pair's flag.
+pub fn Review.unpaired_drivers(self) -> List<Driver> {
+  @drivers.filter(it => not @is_paired(it.rater, it.member))
+}
+
+pub fn Review.flag_count(self) -> Int { @pairs.size + @unpaired_drivers().size }
 
 pub fn Review.is_paired(self, one: Size, other: Size) -> Bool {
   one != other and @pairs.any(pair => pair.has(one) and pair.has(other))

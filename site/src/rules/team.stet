@@ -26,3 +26,9 @@ pub fn Team.rate(edit self, rater: Size, member: Size, rating: Rating?) {
 
   @grid.rate(rater, member, rating)
 }
+
+pub fn Team.set_aside(edit self, rater: Size, is_set_aside: Bool) {
+  require rater < @members.size
+
+  @grid.set_aside(rater, is_set_aside)
+}

@@ -35,6 +35,11 @@ th[scope="row"], .corner {
 .cell.uncounted { background: none; box-shadow: inset 0 0 0 1px var(--border); color: var(--muted-foreground); }
 .cell.self.uncounted { background: repeating-linear-gradient(135deg, var(--secondary) 0 2px, transparent 2px 7px); }
 
+.cell.paired { outline: 2.5px solid var(--flag); outline-offset: -1px; }
+
+.count { width: 3rem; }
+th.count { color: var(--muted-foreground); font-size: 0.72rem; font-weight: 400; }
+
 .cell input {
   width: 100%;
   min-width: 0;
@@ -61,7 +66,7 @@ th[scope="row"], .corner {
   display: inline-block;
   width: 4rem;
   height: 0.55rem;
-  margin-inline: 0.4rem;
+  margin-inline: 0.1rem;
   border-radius: 1rem;
   background: linear-gradient(to right in oklab, var(--below), var(--secondary), var(--above));
 }

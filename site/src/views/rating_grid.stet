@@ -31,6 +31,7 @@ pub view RatingGrid(team: Team, review: Review) {
           <tr>
             <td class="corner">"Rater ↓ rated →"</td>
             for member, name in team.members key member { <th scope="col">{name}</th> }
+            <th scope="col" class="count">"Use form"</th>
           </tr>
         </thead>
         <tbody>
@@ -43,9 +44,11 @@ pub view RatingGrid(team: Team, review: Review) {
                   rater={rater}
                   member={member}
                   share={share}
+                  is_paired={review.is_paired(rater, member)}
                   shows_share={@shows_shares}
                 />
               }
+              <UseForm team={team} rater={rater}/>
             </tr>
           }
         </tbody>
@@ -53,8 +56,8 @@ pub view RatingGrid(team: Team, review: Review) {
       </table>
     </div>
     <p class="legend">
-      <span>"Below"</span><span class="ramp"></span><span>"above that rater’s own average"</span>
-      if @shows_shares { <span>", which is 100%"</span> }
+      "Below " <span class="ramp"></span> " above that rater’s own average"
+      if @shows_shares { ", which is 100%" }
     </p>
   </section>
 }
@@ -76,7 +79,28 @@ view RaterName(team: Team, rater: Size) {
   </th>
 }
 
-view Cell(team: Team, rater: Size, member: Size, share: Amount?, shows_share: Bool) {
+view UseForm(team: Team, rater: Size) {
+  <td class="count">
+    if team.grid.status(rater, store.course.policy.counts_self) != :missing {
+      <input
+        type="checkbox"
+        role="switch"
+        aria-label="Use {team.members[rater]}’s form"
+        checked={not team.grid.forms[rater].is_set_aside}
+        on.change={store.set_aside(team.id, [rater], not checked)}
+      />
+    }
+  </td>
+}
+
+view Cell(
+  team: Team,
+  rater: Size,
+  member: Size,
+  share: Amount?,
+  is_paired: Bool,
+  shows_share: Bool,
+) {
   fn enter(text: Str) {
     rating = paste.read_cell(text) catch problem {
       return toasts.show(problem.message(), kind: :error)
@@ -87,6 +111,7 @@ view Cell(team: Team, rater: Size, member: Size, share: Amount?, shows_share: Bo
 
   <td
     class="cell"
+    class.paired={is_paired}
     class.self={rater == member}
     class.uncounted={share is none}
     class.below={(share else even) < even}

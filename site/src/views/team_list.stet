@@ -1,10 +1,12 @@
+import icons { Icon }
 import ../store
 
 pub view TeamList() {
   <nav aria-label="Teams">
     <h2 class="eyebrow">"Teams"</h2>
     <ul>
-      for team in store.course.teams key team.id {
+      for index, team in store.course.teams key team.id {
+        flags = store.reviews[index].flag_count()
         <li>
           <button
             class="plain entry"
@@ -13,6 +15,11 @@ pub view TeamList() {
             on.click={store.show_team(team.id)}
           >
             <span class="name">{team.name}</span>
+            if flags > 0 {
+              <span class="badge warning" title={flags.with_noun("flag", "flags")}>
+                <Icon name={icons.flag}/>"{flags}"
+              </span>
+            }
           </button>
         </li>
       }

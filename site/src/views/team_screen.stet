@@ -3,13 +3,17 @@ import ../rules/feedback { plain }
 import ../rules/marks { read_mark }
 import ../rules/team { Team }
 import ../store
+import ./findings { Findings }
 import ./rating_grid { RatingGrid }
 
 pub view TeamScreen(team: Team) {
   live review = store.course.review_of(team)
 
   <TeamHeader team={team}/>
-  <div class="overview"><RatingGrid team={team} review={@review}/></div>
+  <div class="overview">
+    <RatingGrid team={team} review={@review}/>
+    <Findings team={team} review={@review}/>
+  </div>
 }
 
 view TeamHeader(team: Team) {

@@ -1,0 +1,102 @@
+// The reasons to look at a team twice. They only inform: a mark moves when a button is pressed.
+import icons { Icon }
+import ../rules/marks
+import ../rules/pairs { Lean, Pair, points }
+import ../rules/review { Driver, Review }
+import ../rules/team { Team }
+import ../store
+
+pub view Findings(team: Team, review: Review) {
+  live can_check_pairs = pairs.can_check(team.grid, store.course.policy.counts_self)
+  live forms_used = review.what_ifs.size
+
+  <section class="panel findings" aria-label="Flags">
+    <header><h2>"Flags"</h2><p class="legend">"A flag alone never changes a mark."</p></header>
+    for pair in review.pairs key (pair.first, pair.second) {
+      <PairFlag team={team} review={review} pair={pair}/>
+    }
+    for driver in review.unpaired_drivers() key driver.rater {
+      <DriverFlag team={team} review={review} driver={driver}/>
+    }
+    if @forms_used == 0 {
+      <p class="note">"There are no ratings to compare, so everyone has the team mark."</p>
+    } else {
+      if review.flag_count() == 0 {
+        <p class="clear">
+          <Icon name={icons.circle_check}/>
+          if @can_check_pairs {
+            "No pair or single rater is driving these marks."
+          } else {
+            "No single rater is driving these marks."
+          }
+        </p>
+      }
+      if not @can_check_pairs {
+        <p class="note">
+          "There are too few ratings to check every pair. That usually takes a team of four, or three if self-ratings count."
+        </p>
+      }
+    }
+  </section>
+}
+
+view PairFlag(team: Team, review: Review, pair: Pair) {
+  live first = team.members[pair.first]
+  live second = team.members[pair.second]
+  live is_set_aside =
+    team.grid.forms[pair.first].is_set_aside and team.grid.forms[pair.second].is_set_aside
+  live without = marks.outcomes(
+    team.grid.without(pair.first).without(pair.second),
+    team.mark,
+    store.course.policy,
+  )
+
+  <article class="flag" class.settled={@is_set_aside}>
+    <h3><Icon name={icons.heart_handshake}/>"{@first} and {@second} favor each other"</h3>
+    <p>"{compare(@first, @second, pair.to_second)} {compare(@second, @first, pair.to_first)}"</p>
+    if @is_set_aside {
+      <p>"You’ve set both forms aside."</p>
+    } else {
+      <p>
+        "Without their forms, {@first} would get " <b>"{@without[pair.first].mark}"</b>
+        " and {@second} " <b>"{@without[pair.second].mark}"</b>
+        ", not {review.outcomes[pair.first].mark} and {review.outcomes[pair.second].mark}."
+      </p>
+    }
+    <button
+      class="small"
+      on.click={store.set_aside(team.id, [pair.first, pair.second], not @is_set_aside)}
+    >
+      if @is_set_aside { "Use both forms again" } else { "Set both forms aside" }
+    </button>
+  </article>
+}
+
+fn compare(rater: Str, member: Str, lean: Lean) -> Text {
+  "{rater} puts {member} at {points(lean.own)}% where the next kindest rater says {points(lean.other)}%."
+}
+
+view DriverFlag(team: Team, review: Review, driver: Driver) {
+  live rater = team.members[driver.rater]
+  live mark = review.outcomes[driver.member].mark
+  live whose = if driver.member == driver.rater {
+    "their own"
+  } else {
+    "{team.members[driver.member]}’s"
+  }
+
+  <article class="flag">
+    <h3>
+      <Icon name={icons.scale}/>
+      "{@rater} is {if driver.mark_without > @mark { "lowering" } else { "raising" }} {@whose} mark"
+    </h3>
+    <p>
+      "Without {@rater}’s form, {team.members[driver.member]} would get "
+      <b>"{driver.mark_without}"</b>
+      ", not {@mark}."
+    </p>
+    <button class="small" on.click={store.set_aside(team.id, [driver.rater], true)}>
+      "Set {@rater}’s form aside"
+    </button>
+  </article>
+}

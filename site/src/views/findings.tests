@@ -1,0 +1,53 @@
+import test_tabs { css, open_tab }
+import ../helpers { enter, kiln_marks, marks_shown }
+
+with test_tabs
+
+test "a friendly pair is flagged, and their two ratings are outlined" {
+  tab = open_tab("/")
+  expect tab.texts(css(".flag h3")) == ["Ben and Dev favor each other"]
+  expect tab.texts(css(".flag p")) == [
+    "Ben puts Dev at 143% where the next kindest rater says 89%. Dev puts Ben at 130% where the next kindest rater says 89%.",
+    "Without their forms, Ben would get 62.2 and Dev 60.6, not 67.6 and 67.3.",
+  ]
+  expect tab.count(css(".paired")) == 2
+  expect tab.is_visible(css(".paired [aria-label='Ben’s rating of Dev']"))
+  expect tab.is_visible(css(".paired [aria-label='Dev’s rating of Ben']"))
+}
+
+test "setting a pair aside gives the marks that the flag promised, and can be taken back" {
+  tab = open_tab("/")
+  tab.click("Set both forms aside")
+  expect marks_shown(tab) == ["74.7", "62.2", "74.0", "60.6", "68.5"]
+  expect tab.texts(css(".form-status")) == ["Set aside", "Set aside"]
+  expect not tab.is_checked("Use Ben’s form") and tab.is_checked("Use Amara’s form")
+  tab.click("Use both forms again")
+  expect marks_shown(tab) == kiln_marks
+}
+
+test "one rater's grudge is flagged" {
+  tab = open_tab("/")
+  expect tab.texts(css("nav .badge")) == ["1", "1"]
+  tab.click("Tide Tables")
+  expect tab.texts(css(".flag h3")) == ["Hugo is lowering Grace’s mark"]
+  expect tab.texts(css(".flag p")) == ["Without Hugo’s form, Grace would get 77.5, not 68.8."]
+  tab.click("Set Hugo’s form aside")
+  expect marks_shown(tab) == ["73.5", "77.5", "73.0", "74.9", "71.2"]
+  expect tab.is_visible("No pair or single rater is driving these marks.")
+  tab.click("Use Hugo’s form")
+  expect marks_shown(tab)[1] == "68.8"
+}
+
+test "the page doesn't give the all clear on what it couldn't check" {
+  tab = open_tab("/")
+  tab.click("Seed Bank")
+  expect tab.is_visible("No pair or single rater is driving these marks.")
+  tab.click("Use Omar’s form")
+  tab.click("Use Priya’s form")
+  expect tab.is_visible("No single rater is driving these marks.")
+  expect tab.has_text(css(".findings"), "too few ratings to check every pair")
+  enter(tab, "Rosa’s rating of Omar", "")
+  enter(tab, "Rosa’s rating of Priya", "")
+  expect tab.texts(css(".findings > p"))
+    == ["There are no ratings to compare, so everyone has the team mark."]
+}
