@@ -1,10 +1,11 @@
 // The reasons to look at a team twice. They only inform: a mark moves when a button is pressed.
 import icons { Icon }
 import ../rules/marks
-import ../rules/pairs { Lean, Pair, points }
+import ../rules/pairs { Pair, points }
 import ../rules/review { Driver, Review }
 import ../rules/team { Team }
 import ../store
+import ./web { Web }
 
 pub view Findings(team: Team, review: Review) {
   live can_check_pairs = pairs.can_check(team.grid, store.course.policy.counts_self)
@@ -12,6 +13,7 @@ pub view Findings(team: Team, review: Review) {
 
   <section class="panel findings" aria-label="Flags">
     <header><h2>"Flags"</h2><p class="legend">"A flag alone never changes a mark."</p></header>
+    <Web team={team} review={review}/>
     for pair in review.pairs key (pair.first, pair.second) {
       <PairFlag team={team} review={review} pair={pair}/>
     }
@@ -53,7 +55,7 @@ view PairFlag(team: Team, review: Review, pair: Pair) {
 
   <article class="flag" class.settled={@is_set_aside}>
     <h3><Icon name={icons.heart_handshake}/>"{@first} and {@second} favor each other"</h3>
-    <p>"{compare(@first, @second, pair.to_second)} {compare(@second, @first, pair.to_first)}"</p>
+    <p>{evidence(@first, @second, pair)}</p>
     if @is_set_aside {
       <p>"You’ve set both forms aside."</p>
     } else {
@@ -72,8 +74,10 @@ view PairFlag(team: Team, review: Review, pair: Pair) {
   </article>
 }
 
-fn compare(rater: Str, member: Str, lean: Lean) -> Text {
-  "{rater} puts {member} at {points(lean.own)}% where the next kindest rater says {points(lean.other)}%."
+fn evidence(first: Str, second: Str, pair: Pair) -> Text {
+  (there, back) = (pair.to_second, pair.to_first)
+  "Like for like, {first} gives {second} {points(there.own)}% of an even share, where the nearest other rater gives {points(there.other)}%. "
+    + "{second} gives {first} {points(back.own)}%, against {points(back.other)}%."
 }
 
 view DriverFlag(team: Team, review: Review, driver: Driver) {

@@ -7,7 +7,7 @@ test "a friendly pair is flagged, and their two ratings are outlined" {
   tab = open_tab("/")
   expect tab.texts(css(".flag h3")) == ["Ben and Dev favor each other"]
   expect tab.texts(css(".flag p")) == [
-    "Ben puts Dev at 143% where the next kindest rater says 89%. Dev puts Ben at 130% where the next kindest rater says 89%.",
+    "Like for like, Ben gives Dev 143% of an even share, where the nearest other rater gives 89%. Dev gives Ben 130%, against 89%.",
     "Without their forms, Ben would get 62.2 and Dev 60.6, not 67.6 and 67.3.",
   ]
   expect tab.count(css(".paired")) == 2
@@ -50,4 +50,25 @@ test "the page doesn't give the all clear on what it couldn't check" {
   enter(tab, "Rosa’s rating of Priya", "")
   expect tab.texts(css(".findings > p"))
     == ["There are no ratings to compare, so everyone has the team mark."]
+}
+
+test "the ring has an arrow for each rating well above its rater's average" {
+  tab = open_tab("/")
+  mutual = ["Ben → Dev: 148%", "Dev → Ben: 138%"]
+  one_way = [
+    "Amara → Chloe: 114%",
+    "Chloe → Amara: 133%",
+    "Chloe → Elif: 107%",
+    "Elif → Amara: 114%",
+    "Elif → Chloe: 129%",
+  ]
+  for label in mutual {
+    expect tab.count(css(".arrow.mutual[aria-label='{label}']")) == 1
+  }
+
+  for label in one_way { expect tab.count(css(".arrow[aria-label='{label}']")) == 1 }
+  expect tab.count(css(".arrow")) == 7 and tab.count(css(".arrow.mutual")) == 2
+  expect tab.texts(css(".seat.flagged")) == ["Ben", "Dev"]
+  tab.click("Seed Bank")
+  expect tab.count(css(".arrow")) == 0 and tab.count(css(".seat")) == 4
 }
