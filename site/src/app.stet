@@ -1,6 +1,7 @@
 import icons { Icon }
 import widgets/toasts
 import ./store
+import ./views/settings { Settings }
 import ./views/team_list { TeamList }
 import ./views/team_screen { TeamScreen }
 
@@ -9,7 +10,7 @@ view Page() {
     <header class="top-bar">
       <p class="title"><Icon name={icons.grid_3x3}/>"Peer Rating Grid"</p>
     </header>
-    <aside class="sidebar"><TeamList/></aside>
+    <aside class="sidebar"><TeamList/><Settings/></aside>
     <main>
       if store.team is some(team) { <TeamScreen key={team.id} team={team}/> }
     </main>

@@ -3,8 +3,8 @@ import storage
 import ./rules/course { Course }
 import ./rules/examples { example_course }
 import ./rules/grid { Rating }
-import ./rules/marks { Mark }
-import ./rules/review { Review }
+import ./rules/marks { Mark, Policy }
+import ./rules/review { Review, Sensitivity }
 import ./rules/team { Team }
 
 live saved = storage.slot("course", example_course)
@@ -18,6 +18,10 @@ pub live team: Team? = @course.teams.get(@course.teams.find_where(it => it.id ==
 pub live reviews: List<Review> = @course.teams.map(it => @course.review_of(it))
 
 pub fn show_team(id: Int) { @chosen_id = id }
+
+pub fn set_policy(policy: Policy) { change(it => it.policy = policy) }
+
+pub fn set_sensitivity(sensitivity: Sensitivity) { change(it => it.sensitivity = sensitivity) }
 
 pub fn set_team_mark(id: Int, mark: Mark) { change_team(id, it => it.mark = mark) }
 
