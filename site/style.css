@@ -45,6 +45,7 @@ h1, h2 { font-family: var(--font-heading); }
 .screen-header h1 { margin: 0; margin-inline-end: auto; font-size: 2rem; overflow-wrap: anywhere; }
 
 .panel {
+  --background: var(--card);
   display: flex;
   flex-direction: column;
   gap: 0.9rem;

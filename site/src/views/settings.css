@@ -7,4 +7,4 @@ summary { padding: 0.2rem 0; }
 .setting input { width: 100%; min-width: 0; }
 .amount { min-height: 1.8rem; padding: 0; font-weight: 600; text-align: center; }
 .unit { color: var(--muted-foreground); font-size: 0.8rem; }
-.switch { margin-top: 0.9rem; }
+.switch { margin-block: 0.9rem 0.4rem; }

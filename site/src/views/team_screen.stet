@@ -5,6 +5,7 @@ import ../rules/team { Team }
 import ../store
 import ./findings { Findings }
 import ./rating_grid { RatingGrid }
+import ./what_ifs { WhatIfs }
 
 pub view TeamScreen(team: Team) {
   live review = store.course.review_of(team)
@@ -14,6 +15,7 @@ pub view TeamScreen(team: Team) {
     <RatingGrid team={team} review={@review}/>
     <Findings team={team} review={@review}/>
   </div>
+  <WhatIfs team={team} review={@review}/>
 }
 
 view TeamHeader(team: Team) {
