@@ -45,7 +45,6 @@ h1, h2 { font-family: var(--font-heading); }
 .screen-header h1 { margin: 0; margin-inline-end: auto; font-size: 2rem; overflow-wrap: anywhere; }
 
 .panel {
-  --background: var(--card);
   display: flex;
   flex-direction: column;
   gap: 0.9rem;
@@ -57,6 +56,7 @@ h1, h2 { font-family: var(--font-heading); }
 }
 
 .panel > header { display: flex; flex-wrap: wrap; align-items: center; justify-content: space-between; gap: 0.5rem; }
+.panel :is(table, tr) { --row-background: var(--card); }
 .panel h2 { margin: 0; font-size: 1.25rem; }
 .legend { margin: 0; color: var(--muted-foreground); font-size: 0.8rem; }
 

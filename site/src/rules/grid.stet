@@ -102,6 +102,18 @@ pub fn Grid.shares(self, counts_self: Bool) -> List<List<Amount?>> {
   List.filled_by(@size(), rater => @shares_from(rater, counts_self))
 }
 
+// Returns how many other members' ratings of this one are counted.
+pub fn Grid.teammates_rating(self, member: Size, counts_self: Bool) -> Int {
+  require member < @forms.size
+
+  var count = 0
+  for rater, row in @shares(counts_self) {
+    if rater != member and row[member] is not none { count += 1 }
+  }
+
+  count
+}
+
 pub type Status = complete | partial | too_few | missing | set_aside
 
 pub fn Grid.status(self, rater: Size, counts_self: Bool) -> Status {

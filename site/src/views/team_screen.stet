@@ -4,6 +4,7 @@ import ../rules/marks { read_mark }
 import ../rules/team { Team }
 import ../store
 import ./findings { Findings }
+import ./notes { Notes }
 import ./rating_grid { RatingGrid }
 import ./what_ifs { WhatIfs }
 
@@ -16,6 +17,7 @@ pub view TeamScreen(team: Team) {
     <Findings team={team} review={@review}/>
   </div>
   <WhatIfs team={team} review={@review}/>
+  <Notes team={team}/>
 }
 
 view TeamHeader(team: Team) {
