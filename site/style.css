@@ -60,6 +60,8 @@ h1, h2 { font-family: var(--font-heading); }
 .panel h2 { margin: 0; font-size: 1.25rem; }
 .legend { margin: 0; color: var(--muted-foreground); font-size: 0.8rem; }
 
+dialog h2 { margin: 0; font-size: 1.5rem; }
+
 .up { color: var(--above-text); }
 .down { color: var(--below-text); }
 .level { color: var(--muted-foreground); }

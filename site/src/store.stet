@@ -23,6 +23,17 @@ pub fn set_policy(policy: Policy) { change(it => it.policy = policy) }
 
 pub fn set_sensitivity(sensitivity: Sensitivity) { change(it => it.sensitivity = sensitivity) }
 
+pub fn add_team(added: Team) { @chosen_id = @saved.change(it => it.add(added)) }
+
+pub fn replace_team(id: Int, replacement: Team) {
+  change_team(id, it => {
+    var next = copy replacement
+    next.id = id
+    next.keep_decisions_of(it)
+    it = next
+  })
+}
+
 pub fn set_team_mark(id: Int, mark: Mark) { change_team(id, it => it.mark = mark) }
 
 pub fn rate(id: Int, rater: Size, member: Size, rating: Rating?) {

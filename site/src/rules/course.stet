@@ -1,6 +1,7 @@
 // Everything that the page saves: a class's teams, and the rules that apply to them all.
 import json { Json }
 import ./marks { Policy }
+import ./paste { is_same_name }
 import ./review { Review, Sensitivity }
 import ./team { Team }
 
@@ -26,4 +27,17 @@ pub fn Course.review_of(self, team: Team) -> Review {
   claim result.outcomes == marks.outcomes(team.grid, team.mark, @policy)
 
   review.review(team.grid, team.mark, @policy, @sensitivity)
+}
+
+// `id` is the team that wants the name, or none for a new one.
+pub fn Course.name_problem(self, name: Str, id: Int?) -> Str? {
+  if name.is_blank() { return "Give the team a name." }
+  if @teams.any(it => it.id != id and is_same_name(it.name, name)) { return "Another team has that name." }
+  none
+}
+
+pub fn Course.unused_name(self) -> Text {
+  var number = @teams.count(it => not it.is_example) + 1
+  while @name_problem("Team {number}", none) is not none { number += 1 }
+  "Team {number}"
 }

@@ -8,6 +8,8 @@ pub type Tenths = Decimal(1)
 pub type Mark = Tenths where 0 <= it <= 100, "must be from 0 to 100"
 pub type UpTo100 = Int where 0 <= it <= 100
 
+pub const mark_hint = "A team mark is a number from 0 to 100, with up to one decimal."
+
 pub fn read_mark(text: Str) -> Mark? { Mark.of(try Tenths.read(text.trim().replace(",", "."))) }
 
 // A percentage of an even share.

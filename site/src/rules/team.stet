@@ -2,6 +2,7 @@
 import json { Json }
 import ./grid { Grid, Rating }
 import ./marks { Mark }
+import ./paste { is_same_name }
 
 pub type Team {
   pub name: Text,
@@ -31,4 +32,13 @@ pub fn Team.set_aside(edit self, rater: Size, is_set_aside: Bool) {
   require rater < @members.size
 
   @grid.set_aside(rater, is_set_aside)
+}
+
+// A late form often means pasting the whole grid again, which shouldn't bring back a form that the
+// lecturer has set aside.
+pub fn Team.keep_decisions_of(edit self, earlier: Team) {
+  for index, name in earlier.members {
+    if not earlier.grid.forms[index].is_set_aside { continue }
+    @set_aside(@members.find_where(it => is_same_name(it, name)) else continue, true)
+  }
 }

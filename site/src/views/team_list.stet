@@ -1,5 +1,6 @@
 import icons { Icon }
 import ../store
+import ./paste_dialog
 
 pub view TeamList() {
   <nav aria-label="Teams">
@@ -24,5 +25,6 @@ pub view TeamList() {
         </li>
       }
     </ul>
+    <button class="primary" on.click={paste_dialog.open(none)}><Icon name={icons.plus}/>"Add a team"</button>
   </nav>
 }

@@ -1,10 +1,12 @@
+import icons { Icon }
 import widgets/toasts
 import ../rules/feedback { plain }
-import ../rules/marks { read_mark }
+import ../rules/marks { mark_hint, read_mark }
 import ../rules/team { Team }
 import ../store
 import ./findings { Findings }
 import ./notes { Notes }
+import ./paste_dialog
 import ./rating_grid { RatingGrid }
 import ./what_ifs { WhatIfs }
 
@@ -22,10 +24,7 @@ pub view TeamScreen(team: Team) {
 
 view TeamHeader(team: Team) {
   fn enter_mark(text: Str) {
-    mark = read_mark(text) else return toasts.show(
-      "A team mark is a number from 0 to 100, with up to one decimal.",
-      kind: :error,
-    )
+    mark = read_mark(text) else return toasts.show(mark_hint, kind: :error)
 
     store.set_team_mark(team.id, mark)
   }
@@ -36,5 +35,6 @@ view TeamHeader(team: Team) {
       "Team mark"
       <input inputmode="decimal" value={plain(team.mark)} on.change={enter_mark(value)}/>
     </label>
+    <button on.click={paste_dialog.open(team.id)}><Icon name={icons.clipboard_paste}/>"Paste ratings"</button>
   </header>
 }

@@ -1,0 +1,180 @@
+// Takes a pasted grid, shows how it was read, and then adds a team or replaces one's ratings.
+import widgets/dialog
+import ../rules/feedback { plain }
+import ../rules/marks { mark_hint, read_mark }
+import ../rules/paste { Pasted }
+import ../rules/sheet { Cells, Layout }
+import ../rules/team { Team }
+import ../store
+import ./words
+
+// `team_id` is none for a new team.
+data Request { team_id: Int?, text: Text }
+
+type Reading = nothing | refused(Text) | ready(Team)
+
+const sample = "\tAna\tBen\tCy\nAna\t\t4\t3\nBen\t5\t\t2\nCy\t4\t4"
+
+var request: Request? = none
+
+pub fn open(team_id: Int?, text: Str = "") {
+  if @request is none { @request = Request { team_id, text } }
+}
+
+pub view PasteDialog() {
+  if @request is some(request) {
+    <dialog.AlertDialog class="paste" aria-label="Paste ratings" on.close={@request = none}>
+      <PasteForm
+        earlier={store.course.teams.first_where(it => it.id == request.team_id)}
+        first_text={request.text}
+      />
+    </dialog.AlertDialog>
+  }
+}
+
+view PasteForm(earlier: Team?, first_text: Str) {
+  var name = earlier?.name else store.course.unused_name()
+  var mark = earlier.map(it => plain(it.mark)) else ""
+  var text = Text(first_text)
+  var chosen_layout: Layout? = none
+  var problem = ""
+
+  live cells = sheet.split(@text)
+  live layout = @chosen_layout else sheet.guess_layout(@cells)
+  live reading = read(@cells, @layout, earlier)
+
+  fn refuse(reason: Str) { @problem = reason }
+
+  fn submit() {
+    :ready(found) =
+      @reading else return refuse("Paste a grid that can be read, or a list of names.")
+    if store.course.name_problem(@name, earlier?.id) is some(reason) { return refuse(reason) }
+    team_mark = read_mark(@mark) else return refuse(mark_hint)
+    team = Team(@name.trim(), team_mark, found.members, found.grid)
+    if earlier is some(replaced) {
+      store.replace_team(replaced.id, team)
+    } else {
+      store.add_team(team)
+    }
+
+    @request = none
+  }
+
+  <form on.submit={submit()} on.input={@problem = ""}>
+    <h2>
+      if earlier is none { "Add a team" } else { "Replace this team’s ratings" }
+    </h2>
+    <label>
+      "Ratings"
+      <textarea
+        autofocus
+        wrap="off"
+        spellcheck="false"
+        aria-label="Ratings"
+        placeholder={sample}
+        value={edit @text}
+      ></textarea>
+      <small>
+        "Paste a square of cells from a spreadsheet, with a row for each rater. Any scale will do. Leave out a missing form, or list just the names to start with an empty grid."
+      </small>
+    </label>
+    if not @cells.is_empty() {
+      <LayoutChoices layout={@layout} on.choose={@chosen_layout = value}/>
+    }
+    match @reading {
+      :nothing => {}
+      :refused(reason) => <p class="alert warning" role="status">{reason}</p>
+      :ready(found) => <Preview team={found}/>
+    }
+    <div class="fields">
+      <label>"Team name" <input autocomplete="off" value={edit @name}/></label>
+      <label>
+        "Mark out of 100" <input inputmode="decimal" autocomplete="off" value={edit @mark}/>
+      </label>
+    </div>
+    if not @problem.is_empty() { <p class="alert danger" role="alert">{@problem}</p> }
+    <footer>
+      <button type="button" on.click={@request = none}>"Cancel"</button>
+      <button class="primary">
+        if earlier is none { "Add team" } else { "Replace ratings" }
+      </button>
+    </footer>
+  </form>
+}
+
+// The team that's returned has only its members and their ratings so far.
+fn read(cells: Cells, layout: Layout, earlier: Team?) -> Reading {
+  if cells.is_empty() { return :nothing }
+  Pasted { members, grid } = paste.read(cells, layout) catch problem {
+    return :refused(problem.message())
+  }
+
+  names =
+    members else (earlier?.members else List.filled_by(grid.size(), index => "Student {index + 1}"))
+  if names.size != grid.size() {
+    return :refused(
+      "This team has {names.size} students, but that grid has {grid.size()} and no names."
+    )
+  }
+
+  :ready(Team("", 0, names, grid))
+}
+
+view LayoutChoices(layout: Layout, on.choose: Layout) {
+  <div class="choices">
+    <label>
+      <input
+        type="checkbox"
+        checked={layout.has_name_row}
+        on.change={on.choose(Layout { ..layout, has_name_row: checked })}
+      />
+      "Names along the top"
+    </label>
+    <label>
+      <input
+        type="checkbox"
+        checked={layout.has_name_column}
+        on.change={on.choose(Layout { ..layout, has_name_column: checked })}
+      />
+      "Names down the side"
+    </label>
+    <label>
+      <input
+        type="checkbox"
+        checked={layout.raters_are_columns}
+        on.change={on.choose(Layout { ..layout, raters_are_columns: checked })}
+      />
+      "Raters are in columns"
+    </label>
+  </div>
+}
+
+view Preview(team: Team) {
+  <div class="preview">
+    <table aria-label="How it was read">
+      <thead>
+        <tr>
+          <td>"Rater ↓ rated →"</td> for index, name in team.members key index {
+            <th scope="col">{name}</th>
+          }
+        </tr>
+      </thead>
+      <tbody>
+        for rater, form in team.grid.forms key rater {
+          <tr>
+            <th scope="row">{team.members[rater]}</th>
+            if form.ratings.all(rating => rating is none) {
+              <td colspan={form.ratings.size} class="muted">"No form"</td>
+            } else {
+              for member, rating in form.ratings key member {
+                <td>
+                  if rating is none { "–" } else { {words.rating(rating)} }
+                </td>
+              }
+            }
+          </tr>
+        }
+      </tbody>
+    </table>
+  </div>
+}

@@ -1,0 +1,85 @@
+import test_tabs { css, open_tab }
+import ../helpers { add_team, kiln_marks, marks_shown, trio }
+
+with test_tabs
+
+test "a pasted grid becomes a team" {
+  tab = open_tab("/")
+  add_team(tab, "Lanterns", "60", trio)
+  expect tab.texts(css("h1")) == ["Lanterns"] and tab.count(css("dialog")) == 0
+  expect marks_shown(tab) == ["67.5", "60.0", "52.5"]
+}
+
+test "pasting onto the page opens the dialog, which shows how the grid was read" {
+  tab = open_tab("/")
+  tab.paste(css("h1"), ",Ana,Bo,Cy\nCy,9,3,\nAna,,3,1")
+  expect tab.value("Team name") == "Team 1"
+  expect tab.texts(css(".preview tbody td")) == ["–", "3", "1", "No form", "9", "3", "–"]
+}
+
+test "a grid whose raters are in columns can be turned round" {
+  tab = open_tab("/")
+  tab.click("Add a team")
+  tab.type("Ratings", ",50,9\n3,,3\n1,50,")
+  tab.click("Raters are in columns")
+  tab.type("Mark out of 100", "60")
+  tab.click("Add team")
+  expect marks_shown(tab) == ["67.5", "60.0", "52.5"]
+  expect tab.value("Student 1’s rating of Student 2") == "3"
+}
+
+test "small student numbers can be marked as names" {
+  tab = open_tab("/")
+  tab.click("Add a team")
+  tab.type("Ratings", ",1,2\n1,,4\n2,3,")
+  tab.click("Names along the top")
+  tab.click("Names down the side")
+  expect tab.texts(css(".preview tbody td")) == ["–", "4", "3", "–"]
+}
+
+test "a half-filled form says what's lacking, and keeps what was typed" {
+  tab = open_tab("/")
+  add_team(tab, "night bus", "", trio.replace("50\t\t", "5o\t\t"))
+  expect tab.has_text(css(".paste .warning"), "“5o” isn't a rating")
+  tab.type("Ratings", trio)
+  tab.click("Add team")
+  expect tab.texts(css(".paste .danger")) == ["Another team has that name."]
+  tab.type("Team name", "Day Bus")
+  tab.click("Add team")
+  expect tab.has_text(css(".paste .danger"), "A team mark is a number")
+  tab.type("Mark out of 100", "60")
+  tab.click("Add team")
+  expect marks_shown(tab) == ["67.5", "60.0", "52.5"]
+}
+
+test "a dialog that's canceled changes nothing, and starts afresh" {
+  tab = open_tab("/")
+  tab.click("Paste ratings")
+  tab.type("Ratings", trio)
+  tab.press("escape")
+  expect marks_shown(tab) == kiln_marks
+  tab.click("Add a team")
+  expect tab.value("Ratings") == "" and tab.value("Mark out of 100") == ""
+}
+
+test "pasting again keeps a form set aside, wherever its row now is" {
+  tab = open_tab("/")
+  add_team(tab, "Lanterns", "60", trio)
+  tab.click("Use Cy’s form")
+  tab.click("Paste ratings")
+  tab.type("Ratings", ",Cy,Ana,Bo\nCy,,9,3\nAna,2,,2\nBo,5,5,")
+  tab.click("Replace ratings")
+  expect not tab.is_checked("Use Cy’s form") and tab.is_checked("Use Ana’s form")
+  expect marks_shown(tab) == ["60.0", "60.0", "60.0"] and tab.count(css("nav li")) == 5
+}
+
+test "a grid without names keeps the team's, if it's the right size" {
+  tab = open_tab("/")
+  add_team(tab, "Lanterns", "60", "Ana\nBo\nCy")
+  tab.click("Paste ratings")
+  tab.type("Ratings", ",3\n4,")
+  expect tab.has_text(css(".paste .warning"), "This team has 3 students, but that grid has 2")
+  tab.type("Ratings", ",3,1\n50,,50\n9,3,")
+  tab.click("Replace ratings")
+  expect tab.value("Cy’s rating of Ana") == "9"
+}
