@@ -14,7 +14,7 @@ pub const kiln_marks: List<Text> = ["69.6", "67.6", "70.4", "67.3", "65.1"]
 // With a team mark of 60, the marks are 67.5, 60 and 52.5.
 pub const trio = "\tAna\tBo\tCy\nAna\t\t3\t1\nBo\t50\t\t50\nCy\t9\t3\t\n"
 
-pub fn add_team(tab: BrowserTab, name: Str, mark: Str, ratings: Str) {
+pub fn paste_team(tab: BrowserTab, name: Str, mark: Str, ratings: Str) {
   tab.click("Add a team")
   tab.type("Ratings", ratings)
   tab.type("Team name", name)

@@ -1,29 +1,41 @@
-// The page's state. Every change to the class goes through here, and is saved at once.
+// The page's state. Every change to the class goes through here, is saved at once and can be
+// undone.
 import storage
+import extra/undo
 import ./rules/course { Course }
 import ./rules/examples { example_course }
 import ./rules/grid { Rating }
-import ./rules/marks { Mark, Policy }
-import ./rules/review { Review, Sensitivity }
+import ./rules/marks { Mark }
+import ./rules/review { Review }
+import ./rules/setting { Setting }
 import ./rules/team { Team }
 
-live saved = storage.slot("course", example_course)
+live saved = storage.slot("course", example_course, on.outside_change: forget_history())
 pub live course: Course = @saved.value
+pub live reviews: List<Review> = @course.teams.map(it => @course.review_of(it))
 
 var chosen_id = 0
 
 // The first team stands in until one is chosen, and whenever the chosen one has gone.
 pub live team: Team? = @course.teams.get(@course.teams.find_where(it => it.id == @chosen_id) else 0)
 
-pub live reviews: List<Review> = @course.teams.map(it => @course.review_of(it))
+pub var history = undo.History<Course>.new(max_steps: 200)
+
+// The setting that the latest step changed. More changes to it join that step, as a slider's do.
+var last_setting: Setting? = none
 
 pub fn show_team(id: Int) { @chosen_id = id }
 
-pub fn set_policy(policy: Policy) { change(it => it.policy = policy) }
+pub fn set(setting: Setting, amount: Int) {
+  change(it => setting.apply(amount, edit it), setting: setting)
+}
 
-pub fn set_sensitivity(sensitivity: Sensitivity) { change(it => it.sensitivity = sensitivity) }
+pub fn count_self_ratings(counts_self: Bool) { change(it => it.policy.counts_self = counts_self) }
 
-pub fn add_team(added: Team) { @chosen_id = @saved.change(it => it.add(added)) }
+pub fn add_team(added: Team) {
+  change(it => _ = it.add(added))
+  if @course.teams.last() is some(newest) { show_team(newest.id) }
+}
 
 pub fn replace_team(id: Int, replacement: Team) {
   change_team(id, it => {
@@ -52,4 +64,40 @@ fn change_team(id: Int, make_change: pure fn(edit Team)) {
   )
 }
 
-fn change(make_change: pure fn(edit Course)) { @saved.change(it => make_change(edit it)) }
+fn change(make_change: pure fn(edit Course), setting: Setting? = none) {
+  before = @saved.change(it => {
+    earlier = copy it
+    make_change(edit it)
+    earlier
+  })
+
+  if before == @course { return }
+  if setting is none or setting != @last_setting { @history.record(before) }
+  @last_setting = setting
+}
+
+pub fn undo_step() {
+  var restored = copy @course
+  if @history.undo(edit restored) { go_back_to(restored) }
+}
+
+pub fn redo_step() {
+  var restored = copy @course
+  if @history.redo(edit restored) { go_back_to(restored) }
+}
+
+// The team that's affected is brought into view, so that no mark changes unseen.
+fn go_back_to(restored: Course) {
+  if restored.teams.first_where(it => not @course.teams.has(it)) is some(changed) {
+    show_team(changed.id)
+  }
+
+  @last_setting = none
+  @saved.set(restored)
+}
+
+// Another tab has changed the class, and to undo now would erase its work.
+fn forget_history() {
+  @history.clear()
+  @last_setting = none
+}

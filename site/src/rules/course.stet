@@ -32,7 +32,10 @@ pub fn Course.review_of(self, team: Team) -> Review {
 // `id` is the team that wants the name, or none for a new one.
 pub fn Course.name_problem(self, name: Str, id: Int?) -> Str? {
   if name.is_blank() { return "Give the team a name." }
-  if @teams.any(it => it.id != id and is_same_name(it.name, name)) { return "Another team has that name." }
+  if @teams.any(it => it.id != id and is_same_name(it.name, name)) {
+    return "Another team has that name."
+  }
+
   none
 }
 

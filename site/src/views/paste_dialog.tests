@@ -1,11 +1,11 @@
 import test_tabs { css, open_tab }
-import ../helpers { add_team, kiln_marks, marks_shown, trio }
+import ../helpers { paste_team, kiln_marks, marks_shown, trio }
 
 with test_tabs
 
 test "a pasted grid becomes a team" {
   tab = open_tab("/")
-  add_team(tab, "Lanterns", "60", trio)
+  paste_team(tab, "Lanterns", "60", trio)
   expect tab.texts(css("h1")) == ["Lanterns"] and tab.count(css("dialog")) == 0
   expect marks_shown(tab) == ["67.5", "60.0", "52.5"]
 }
@@ -39,7 +39,7 @@ test "small student numbers can be marked as names" {
 
 test "a half-filled form says what's lacking, and keeps what was typed" {
   tab = open_tab("/")
-  add_team(tab, "night bus", "", trio.replace("50\t\t", "5o\t\t"))
+  paste_team(tab, "night bus", "", trio.replace("50\t\t", "5o\t\t"))
   expect tab.has_text(css(".paste .warning"), "“5o” isn't a rating")
   tab.type("Ratings", trio)
   tab.click("Add team")
@@ -64,7 +64,7 @@ test "a dialog that's canceled changes nothing, and starts afresh" {
 
 test "pasting again keeps a form set aside, wherever its row now is" {
   tab = open_tab("/")
-  add_team(tab, "Lanterns", "60", trio)
+  paste_team(tab, "Lanterns", "60", trio)
   tab.click("Use Cy’s form")
   tab.click("Paste ratings")
   tab.type("Ratings", ",Cy,Ana,Bo\nCy,,9,3\nAna,2,,2\nBo,5,5,")
@@ -75,7 +75,7 @@ test "pasting again keeps a form set aside, wherever its row now is" {
 
 test "a grid without names keeps the team's, if it's the right size" {
   tab = open_tab("/")
-  add_team(tab, "Lanterns", "60", "Ana\nBo\nCy")
+  paste_team(tab, "Lanterns", "60", "Ana\nBo\nCy")
   tab.click("Paste ratings")
   tab.type("Ratings", ",3\n4,")
   expect tab.has_text(css(".paste .warning"), "This team has 3 students, but that grid has 2")

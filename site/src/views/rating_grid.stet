@@ -149,7 +149,9 @@ view Results(team: Team, review: Review) {
         change = outcome.mark - team.mark
         <td>
           <strong>"{outcome.mark}"</strong>
-          <small class={words.direction(change)}>{words.change(change)} if outcome.held_by is not none { " limit" }</small>
+          <small class={words.direction(change)}>
+            {words.change(change)} if outcome.held_by is not none { " limit" }
+          </small>
         </td>
       }
     </tr>

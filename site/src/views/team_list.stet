@@ -25,6 +25,8 @@ pub view TeamList() {
         </li>
       }
     </ul>
-    <button class="primary" on.click={paste_dialog.open(none)}><Icon name={icons.plus}/>"Add a team"</button>
+    <button class="primary" on.click={paste_dialog.open(none)}>
+      <Icon name={icons.plus}/>"Add a team"
+    </button>
   </nav>
 }

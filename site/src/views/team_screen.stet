@@ -35,6 +35,8 @@ view TeamHeader(team: Team) {
       "Team mark"
       <input inputmode="decimal" value={plain(team.mark)} on.change={enter_mark(value)}/>
     </label>
-    <button on.click={paste_dialog.open(team.id)}><Icon name={icons.clipboard_paste}/>"Paste ratings"</button>
+    <button on.click={paste_dialog.open(team.id)}>
+      <Icon name={icons.clipboard_paste}/>"Paste ratings"
+    </button>
   </header>
 }

@@ -5,7 +5,8 @@ import ../rules/review { Review }
 import ../rules/team { Team }
 import ../store
 
-// A rating has to be this far above its rater's average to be drawn, so that the ring stays legible.
+// A rating has to be this far above its rater's average to be drawn, so that the ring stays
+// legible.
 const least_points = 105
 
 const center = Point { x: 160.0, y: 106.0 }
@@ -26,32 +27,54 @@ pub view Web(team: Team, review: Review) {
           percent = points(share else continue)
           is_paired = review.is_paired(rater, member)
           if rater == member or (percent < least_points and not is_paired) { continue }
-          <Arrow from={seat(rater, @size)} to={seat(member, @size)} percent={percent} is_paired={is_paired} label="{team.members[rater]} → {team.members[member]}"/>
+          <Arrow
+            from={seat(rater, @size)}
+            to={seat(member, @size)}
+            percent={percent}
+            is_paired={is_paired}
+            label="{team.members[rater]} → {team.members[member]}"
+          />
         }
       }
       for member, name in team.members key member {
         <Seat name={name} at={seat(member, @size)} is_flagged={review.is_flagged(member)}/>
       }
     </svg>
-    <figcaption class="legend">"An arrow is a rating at least {least_points - 100}% above its rater’s average."</figcaption>
+    <figcaption class="legend">
+      "An arrow is a rating at least {least_points - 100}% above its rater’s average."
+    </figcaption>
   </figure>
 }
 
 view Seat(name: Str, at: Point, is_flagged: Bool) {
   live label = at.toward(center, -16.0)
-  live anchor: Literal = if @label.x < center.x - 10.0 { "end" } else if @label.x > center.x + 10.0 { "start" } else { "middle" }
+  live anchor: Literal = if @label.x < center.x - 10.0 {
+    "end"
+  } else if @label.x > center.x + 10.0 {
+    "start"
+  } else {
+    "middle"
+  }
 
   <g class="seat" class.flagged={is_flagged}>
     <circle cx={at.x} cy={at.y} r={dot_radius}/>
-    <text x={@label.x} y={@label.y} text-anchor={@anchor} dominant-baseline="central">{shortened(name)}</text>
+    <text x={@label.x} y={@label.y} text-anchor={@anchor} dominant-baseline="central">
+      {shortened(name)}
+    </text>
   </g>
 }
 
-fn shortened(name: Str) -> Text { if name.char_count() <= 11 { name } else { "{name.first_bytes(10).trim()}…" } }
+fn shortened(name: Str) -> Text {
+  if name.char_count() <= 11 { name } else { "{name.first_bytes(10).trim()}…" }
+}
 
 // An arrow bows to its own side, so that it doesn't lie on the one that's coming back.
 view Arrow(from: Point, to: Point, percent: Int, is_paired: Bool, label: Str) {
-  live bend = Point { x: (from.x + to.x) / 2.0 + (to.y - from.y) * 0.14, y: (from.y + to.y) / 2.0 - (to.x - from.x) * 0.14 }
+  live bend = Point {
+    x: (from.x + to.x) / 2.0 + (to.y - from.y) * 0.14,
+    y: (from.y + to.y) / 2.0 - (to.x - from.x) * 0.14,
+  }
+
   live width = 1.0 + F64((percent - 100).clamp(0, 50)) / 16.0
   live start = from.toward(@bend, dot_radius + 2.0)
   live tip = to.toward(@bend, dot_radius + 2.0)
@@ -59,7 +82,10 @@ view Arrow(from: Point, to: Point, percent: Int, is_paired: Bool, label: Str) {
 
   <g class="arrow" role="img" aria-label="{label}: {percent}%" class.mutual={is_paired}>
     <title>"{label}: {percent}%"</title>
-    <path d="M {@start.x} {@start.y} Q {@bend.x} {@bend.y} {@neck.x} {@neck.y}" stroke-width={@width}/>
+    <path
+      d="M {@start.x} {@start.y} Q {@bend.x} {@bend.y} {@neck.x} {@neck.y}"
+      stroke-width={@width}
+    />
     <polygon points={head(@neck, @tip)}/>
   </g>
 }

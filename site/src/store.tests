@@ -1,0 +1,50 @@
+import test_tabs { css, open_tab }
+import ./helpers { paste_team, enter, kiln_marks, marks_shown, trio }
+
+with test_tabs
+
+test "undo and redo bring the team that they change into view" {
+  tab = open_tab("/")
+  expect tab.is_disabled("Undo")
+  tab.click("Set both forms aside")
+  tab.click("Night Bus")
+  tab.click("Undo")
+  expect marks_shown(tab) == kiln_marks and tab.is_disabled("Undo")
+  tab.click("Night Bus")
+  tab.press("ctrl+shift+z")
+  expect marks_shown(tab) == ["74.7", "62.2", "74.0", "60.6", "68.5"]
+  tab.press("ctrl+z")
+  tab.reload()
+  expect marks_shown(tab) == kiln_marks
+}
+
+test "one slide is one step" {
+  tab = open_tab("/")
+  tab.type("Most that anyone can gain, slider", "2")
+  for weight in ["60", "70", "80"] {
+    tab.type("Part of the mark that follows ratings, slider", weight)
+  }
+
+  tab.click("Undo")
+  expect tab.value("Part of the mark that follows ratings") == "50"
+  expect tab.value("Most that anyone can gain") == "2"
+  tab.type("Most that anyone can gain, slider", "3")
+  tab.click("Undo")
+  expect tab.value("Most that anyone can gain") == "2"
+}
+
+test "an entry that changes nothing is no step" {
+  tab = open_tab("/")
+  enter(tab, "Amara’s rating of Ben", "8.0")
+  expect tab.is_disabled("Undo")
+}
+
+test "two tabs keep each other's work, and neither can undo it" {
+  first = open_tab("/")
+  second = open_tab("/")
+  enter(first, "Amara’s rating of Ben", "4")
+  paste_team(second, "Lanterns", "60", trio)
+  expect first.is_disabled("Undo") and first.count(css("nav li")) == 5
+  second.click("Undo")
+  expect second.value("Amara’s rating of Ben") == "4" and first.count(css("nav li")) == 4
+}
