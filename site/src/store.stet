@@ -48,8 +48,11 @@ pub fn replace_team(id: Int, replacement: Team) {
 
 pub fn set_team_mark(id: Int, mark: Mark) { change_team(id, it => it.mark = mark) }
 
-pub fn rate(id: Int, rater: Size, member: Size, rating: Rating?) {
-  change_team(id, it => it.rate(rater, member, rating))
+// `block` has a row for each rater from `top` down, with their ratings of members from `left` on.
+pub fn rate(id: Int, top: Size, left: Size, block: [List<Rating?>]) {
+  change_team(id, it => for down, row in block {
+    for across, rating in row { it.rate(top + down, left + across, rating) }
+  })
 }
 
 pub fn set_aside(id: Int, raters: [Size], is_set_aside: Bool) {

@@ -1,4 +1,5 @@
 // The who-rated-whom grid, with a row for each rater and each member's result under their column.
+import extra/data_table/cells
 import widgets/toasts
 import ../rules/footing { Amount, even }
 import ../rules/grid { Status }
@@ -7,6 +8,7 @@ import ../rules/paste
 import ../rules/review { Review }
 import ../rules/team { Team }
 import ../store
+import ./grid_input
 import ./words
 
 pub view RatingGrid(team: Team, review: Review) {
@@ -101,12 +103,14 @@ view Cell(
   is_paired: Bool,
   shows_share: Bool,
 ) {
+  live place = cells.Cell { line: rater, column: member }
+
   fn enter(text: Str) {
     rating = paste.read_cell(text) catch problem {
       return toasts.show(problem.message(), kind: :error)
     }
 
-    store.rate(team.id, rater, member, rating)
+    store.rate(team.id, rater, member, [[rating]])
   }
 
   <td
@@ -121,12 +125,15 @@ view Cell(
       <span class="share">{share.map(it => "{points(it)}%") else "–"}</span>
     } else {
       <input
+        id={grid_input.id_of(@place)}
         inputmode="decimal"
         autocomplete="off"
         placeholder={if rater == member { "self" } else { "–" }}
         aria-label="{team.members[rater]}’s rating of {team.members[member]}"
         value={words.rating(team.grid.forms[rater].ratings[member])}
         on.change={enter(value)}
+        on.keydown={grid_input.press(event, @place, team)}
+        on.paste={grid_input.paste_at(event, @place, team)}
       />
     }
   </td>

@@ -1,0 +1,56 @@
+// What the keyboard and the clipboard do in a cell of the grid.
+import browser
+import extra/data_table/cells { Cell, Move }
+import extra/data_table/clipboard_text
+import widgets/toasts
+import ../rules/paste
+import ../rules/team { Team }
+import ../store
+import ./paste_dialog
+
+pub fn id_of(cell: Cell) -> HtmlName { "rating-{cell.line}-{cell.column}" }
+
+pub fn press(key: KeyEvent, cell: Cell, team: Team) {
+  input = browser.event_of(key.handle)?.target?.as<HTMLInputElement>() else return
+  move = move_for(key, input.value.size) else return
+  last = Cell { line: team.members.size - 1, column: team.members.size - 1 }
+  next = cell.after(move, last, 1)
+  if next == cell { return }
+
+  key.prevent_default()
+  if document.get_element_by_id(id_of(next))?.as<HTMLInputElement>() is some(target) {
+    target.focus()
+    target.select()
+  }
+}
+
+// Left and Right move the caret until it reaches an end of the text.
+fn move_for(key: KeyEvent, text_size: Size) -> Move? {
+  if key.shift or key.ctrl or key.alt or key.meta { return none }
+  (start, end) = key.selection else (0, text_size)
+  match key.key {
+    "ArrowUp" => :up
+    "ArrowDown" | "Enter" => :down
+    "ArrowLeft" if start == 0 => :back
+    "ArrowRight" if end == text_size => :forward
+    else => none
+  }
+}
+
+// A block of ratings goes in from this cell on. Anything with names in it needs the dialog.
+pub fn paste_at(pasted: TextEvent, cell: Cell, team: Team) {
+  if not pasted.text.has('\t') and pasted.text.trim().lines().size <= 1 { return }
+  pasted.prevent_default()
+
+  rows = clipboard_text.read(pasted.text)
+  block = rows.map(row => row.map(text => paste.read_cell(text))) catch _ {
+    return paste_dialog.open(team.id, text: pasted.text)
+  }
+
+  size = team.members.size
+  if cell.line + block.size > size or block.any(row => cell.column + row.size > size) {
+    return toasts.show("Those cells don’t fit from here, so nothing was pasted.", kind: :error)
+  }
+
+  store.rate(team.id, cell.line, cell.column, block)
+}

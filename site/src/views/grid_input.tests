@@ -1,0 +1,48 @@
+import test_tabs { css, open_tab }
+import ../helpers { kiln_marks, marks_shown, trio }
+
+with test_tabs
+
+test "the arrow keys and Enter move round the grid, keeping what was typed" {
+  tab = open_tab("/")
+  tab.type("Amara’s rating of Ben", "4")
+  tab.press("right")
+  expect tab.is_focused("Amara’s rating of Chloe") and marks_shown(tab)[1] == "64.2"
+  tab.press("up")
+  tab.press("enter")
+  tab.press("left")
+  expect tab.is_focused("Ben’s rating of Ben")
+  tab.press("down")
+  tab.press("6")
+  expect tab.value("Chloe’s rating of Ben") == "6"
+}
+
+test "a late form can be pasted into its row, and undone in one step" {
+  tab = open_tab("/")
+  tab.click("Seed Bank")
+  tab.paste("Quinn’s rating of Omar", "4\t1\t\t1\r\n")
+  expect tab.value("Quinn’s rating of Omar") == "4" and tab.value("Quinn’s rating of Rosa") == "1"
+  expect marks_shown(tab) == ["81.5", "65.5", "71.5", "65.5"]
+  tab.click("Undo")
+  expect tab.texts(css(".form-status")) == ["No form"]
+}
+
+test "a blank in a pasted column keeps the ratings below it in line" {
+  tab = open_tab("/")
+  tab.paste("Amara’s rating of Ben", "1\n\n2\n")
+  expect tab.value("Ben’s rating of Ben") == "" and tab.value("Chloe’s rating of Ben") == "2"
+}
+
+test "a block that doesn't fit changes nothing" {
+  tab = open_tab("/")
+  tab.paste("Dev’s rating of Dev", each("1\t2\t3", "1\n2\n3"))
+  expect tab.has_text(css(".toasts"), "don’t fit") and marks_shown(tab) == kiln_marks
+}
+
+test "a grid with names is offered as a replacement" {
+  tab = open_tab("/")
+  tab.paste("Amara’s rating of Ben", trio)
+  expect marks_shown(tab) == kiln_marks
+  tab.click("Replace ratings")
+  expect marks_shown(tab) == ["76.5", "68.0", "59.5"]
+}
