@@ -7,6 +7,7 @@ import ./views/settings { Settings }
 import ./views/team_list { TeamList }
 import ./views/team_screen { TeamScreen }
 import ./views/top_bar { TopBar }
+import ./views/welcome { NoTeams }
 
 type Shortcut = undo | redo
 
@@ -34,7 +35,7 @@ view Page() {
     <TopBar/>
     <aside class="sidebar"><TeamList/><Settings/></aside>
     <main>
-      if store.team is some(team) { <TeamScreen key={team.id} team={team}/> }
+      if store.team is some(team) { <TeamScreen key={team.id} team={team}/> } else { <NoTeams/> }
     </main>
     <PasteDialog/>
     <toasts.ToastList/>

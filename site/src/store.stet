@@ -8,7 +8,7 @@ import ./rules/grid { Rating }
 import ./rules/marks { Mark }
 import ./rules/review { Review }
 import ./rules/setting { Setting }
-import ./rules/team { Team }
+import ./rules/team { Seat, Team }
 
 live saved = storage.slot("course", example_course, on.outside_change: forget_history())
 pub live course: Course = @saved.value
@@ -45,6 +45,21 @@ pub fn replace_team(id: Int, replacement: Team) {
     it = next
   })
 }
+
+// An example that the lecturer has reshaped is hers now, and isn't removed with the others.
+pub fn edit_team(id: Int, name: Str, seats: [Seat]) {
+  change_team(id, it => {
+    it.name = name
+    it.is_example = false
+    it.regroup(seats)
+  })
+}
+
+pub fn delete_team(id: Int) { change(it => it.teams.retain(other => other.id != id)) }
+
+pub fn remove_examples() { change(it => it.teams.retain(other => not other.is_example)) }
+
+pub fn add_examples() { change(it => for example in example_course.teams { _ = it.add(example) }) }
 
 pub fn set_team_mark(id: Int, mark: Mark) { change_team(id, it => it.mark = mark) }
 

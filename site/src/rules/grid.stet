@@ -44,6 +44,22 @@ pub fn Grid.without(self, rater: Size) -> Grid {
   rest
 }
 
+// Returns the grid of a changed team. `sources` has each member's position in this grid, or none
+// for a newcomer.
+pub fn Grid.regrouped(self, sources: [Size?]) -> Grid {
+  require sources.size <= max_members
+  claim result.forms.size == sources.size
+
+  Grid { forms: sources.map(rater => @regrouped_form(rater, sources)) }
+}
+
+fn Grid.regrouped_form(self, rater: Size?, sources: [Size?]) -> Form {
+  claim result.ratings.size == sources.size
+
+  form = @forms[rater else return Form { ratings: List.filled(sources.size, none) }]
+  Form { ..form, ratings: sources.map(member => form.ratings[try member]) }
+}
+
 pub fn Grid.rate(edit self, rater: Size, member: Size, rating: Rating?) {
   require rater < @forms.size and member < @forms.size
 

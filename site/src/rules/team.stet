@@ -22,6 +22,14 @@ pub fn Team.new(take name: Text, mark: Mark, take members: List<Text>, take grid
   Team { name, mark, members, grid }
 }
 
+// A member of a changed team. `was` is their position before, or none for a newcomer.
+pub data Seat { name: Text, was: Size? }
+
+pub fn Team.regroup(edit self, seats: [Seat]) {
+  @grid = @grid.regrouped(seats.map(seat => seat.was))
+  @members = seats.map(seat => seat.name)
+}
+
 pub fn Team.rate(edit self, rater: Size, member: Size, rating: Rating?) {
   require rater < @members.size and member < @members.size
 

@@ -8,11 +8,14 @@ import ./findings { Findings }
 import ./notes { Notes }
 import ./paste_dialog
 import ./rating_grid { RatingGrid }
+import ./team_dialog { TeamDialog }
+import ./welcome { ExampleNotice }
 import ./what_ifs { WhatIfs }
 
 pub view TeamScreen(team: Team) {
   live review = store.course.review_of(team)
 
+  if team.is_example { <ExampleNotice/> }
   <TeamHeader team={team}/>
   <div class="overview">
     <RatingGrid team={team} review={@review}/>
@@ -23,6 +26,8 @@ pub view TeamScreen(team: Team) {
 }
 
 view TeamHeader(team: Team) {
+  var is_editing = false
+
   fn enter_mark(text: Str) {
     mark = read_mark(text) else return toasts.show(mark_hint, kind: :error)
 
@@ -38,5 +43,8 @@ view TeamHeader(team: Team) {
     <button on.click={paste_dialog.open(team.id)}>
       <Icon name={icons.clipboard_paste}/>"Paste ratings"
     </button>
+    <button on.click={@is_editing = true}><Icon name={icons.pencil}/>"Edit team"</button>
   </header>
+  // The dialog knows students by their positions, so it starts over if another tab changes those.
+  if @is_editing { <TeamDialog key={team.members} team={team} on.close={@is_editing = false}/> }
 }

@@ -1,0 +1,101 @@
+// Renames a team and its students, and adds or removes a student. Nothing changes until Save.
+import icons { Icon }
+import widgets/dialog
+import widgets/toasts
+import ../rules/footing { max_members }
+import ../rules/paste
+import ../rules/team { Seat, Team }
+import ../store
+
+// `was` is the student's position in the saved team, or none for one who's being added.
+data Entry { key id: Int, name: Text, was: Size? }
+
+pub view TeamDialog(team: Team, on.close) {
+  var name = team.name
+  var entries = List.filled_by(team.members.size, member => Entry {
+    id: member,
+    name: team.members[member],
+    was: member,
+  })
+
+  var next_id: Int = team.members.size
+  var problem = ""
+
+  fn add_student() {
+    @entries.push(Entry { id: @next_id, name: "", was: none })
+    @next_id += 1
+  }
+
+  fn refuse(reason: Str) { @problem = reason }
+
+  fn save() {
+    seats = @entries.map(entry => Seat { name: entry.name.trim(), was: entry.was })
+    if store.course.name_problem(@name, team.id) is some(reason) { return refuse(reason) }
+    if roster_problem(seats.map(seat => seat.name)) is some(reason) { return refuse(reason) }
+    store.edit_team(team.id, @name.trim(), seats)
+    on.close()
+  }
+
+  fn delete() {
+    on.close()
+    toasts.show("Deleted {team.name}. Undo brings it back.")
+    store.delete_team(team.id)
+  }
+
+  <dialog.AlertDialog aria-label="Edit team" on.close={on.close()}>
+    <form on.submit={save()} on.input={@problem = ""}>
+      <h2>"Edit team"</h2>
+      <label>"Team name" <input autocomplete="off" value={edit @name}/></label>
+      <div class="students" role="group" aria-label="Students" tabindex="-1">
+        <span>"Students"</span>
+        for index, entry in @entries {
+          <div class="student">
+            <input
+              autocomplete="off"
+              autofocus={entry.was is none}
+              aria-label="Student {index + 1}"
+              value={edit @entries[index].name}
+            />
+            <button
+              type="button"
+              class="ghost icon"
+              aria-label="Remove student {index + 1}"
+              disabled={@entries.size <= 2}
+              on.click={@entries.retain(other => other.id != entry.id)}
+            >
+              <Icon name={icons.x}/>
+            </button>
+          </div>
+        }
+        <button
+          type="button"
+          class="ghost small"
+          disabled={@entries.size >= max_members}
+          on.click={add_student()}
+        >
+          <Icon name={icons.plus}/>"Add a student"
+        </button>
+        <small class="muted">
+          "Removing a student also removes the ratings that they gave and received."
+        </small>
+      </div>
+      if not @problem.is_empty() { <p class="alert danger" role="alert">{@problem}</p> }
+      <footer>
+        <button type="button" class="ghost delete" on.click={delete()}>"Delete team"</button>
+        <button type="button" on.click={on.close()}>"Cancel"</button>
+        <button class="primary">"Save"</button>
+      </footer>
+    </form>
+  </dialog.AlertDialog>
+}
+
+fn roster_problem(names: [Text]) -> Text? {
+  for index, name in names {
+    if name.is_empty() { return "Give every student a name." }
+    if names[..index].any(earlier => paste.is_same_name(earlier, name)) {
+      return "Two students are called “{name}”."
+    }
+  }
+
+  none
+}

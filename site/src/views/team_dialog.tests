@@ -1,0 +1,79 @@
+import test_tabs { css, open_tab }
+import ../helpers { enter, kiln_marks, marks_shown, paste_team, trio }
+
+with test_tabs
+
+test "ratings stay with their students as others are removed, added and renamed" {
+  tab = open_tab("/")
+  tab.click("Use Dev’s form")
+  tab.click("Edit team")
+  tab.type("Team name", "Kiln")
+  tab.click("Remove student 2")
+  tab.type("Student 2", "Chloë")
+  tab.click("Add a student")
+  expect tab.is_focused("Student 5")
+  tab.type("Student 5", "Zed")
+  tab.click("Save")
+  expect tab.texts(css("h1")) == ["Kiln"] and tab.value("Dev’s rating of Chloë") == "7"
+  expect tab.value("Elif’s rating of Dev") == "5" and tab.value("Elif’s rating of Zed") == ""
+  expect tab.texts(css(".form-status"))
+    == ["Partly filled", "Partly filled", "Set aside", "Partly filled", "No form"]
+  expect not tab.is_checked("Use Dev’s form")
+  expect tab.texts(css(".contributions td"))[4] == "Unrated" and marks_shown(tab)[4] == "68.0"
+}
+
+test "a blank or repeated name is refused, and Cancel changes nothing" {
+  tab = open_tab("/")
+  tab.click("Edit team")
+  tab.click("Add a student")
+  tab.click("Save")
+  expect tab.texts(css("dialog .danger")) == ["Give every student a name."]
+  tab.type("Student 6", " ben")
+  tab.click("Save")
+  expect tab.texts(css("dialog .danger")) == ["Two students are called “ben”."]
+  tab.click("Cancel")
+  expect marks_shown(tab) == kiln_marks and tab.is_disabled("Undo")
+}
+
+test "a dialog that's open follows another tab's change to the students" {
+  first = open_tab("/")
+  second = open_tab("/")
+  first.click("Edit team")
+  second.click("Edit team")
+  second.click("Remove student 1")
+  second.click("Save")
+  first.click("Save")
+  expect first.value("Ben’s rating of Dev") == "10" and marks_shown(first).size == 4
+}
+
+test "a team that's deleted can be brought back" {
+  tab = open_tab("/")
+  tab.click("Edit team")
+  tab.click("Delete team")
+  expect tab.texts(css("h1")) == ["Tide Tables"] and tab.count(css("dialog")) == 0
+  tab.click("Undo")
+  expect marks_shown(tab) == kiln_marks
+}
+
+test "removing the examples leaves the lecturer's own teams" {
+  tab = open_tab("/")
+  paste_team(tab, "Lanterns", "60", trio)
+  expect not tab.is_visible("Remove the examples")
+  tab.click("Night Bus")
+  tab.click("Paste ratings")
+  tab.type("Ratings", trio)
+  tab.click("Replace ratings")
+  tab.click("Seed Bank")
+  tab.click("Remove the examples")
+  expect tab.texts(css("nav .name")) == ["Night Bus", "Lanterns"]
+}
+
+test "with no teams, the page invites a paste, and can show the examples again" {
+  tab = open_tab("/")
+  enter(tab, "Team mark", "50")
+  tab.click("Remove the examples")
+  tab.reload()
+  expect tab.texts(css("h1")) == ["Paste your first team"]
+  tab.click("Show the examples")
+  expect marks_shown(tab) == kiln_marks
+}

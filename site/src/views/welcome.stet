@@ -1,0 +1,23 @@
+// What a newcomer sees: a word about the examples, or an invitation if there are no teams.
+import icons { Icon }
+import ../store
+import ./paste_dialog
+
+pub view ExampleNotice() {
+  <div class="notice">
+    <p><b>"Turn a team’s mark into a fair mark for each member."</b> " This team is an example: change any rating and watch."</p>
+    <button class="small" on.click={store.remove_examples()}>"Remove the examples"</button>
+  </div>
+}
+
+pub view NoTeams() {
+  <section class="panel invitation">
+    <Icon name={icons.clipboard_paste}/>
+    <h1>"Paste your first team"</h1>
+    <p>"Copy a square of ratings from your spreadsheet, with a row for each rater, and paste it anywhere on this page."</p>
+    <div class="row">
+      <button on.click={paste_dialog.open(none)}>"Paste ratings"</button>
+      <button class="ghost" on.click={store.add_examples()}>"Show the examples"</button>
+    </div>
+  </section>
+}
