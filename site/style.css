@@ -72,3 +72,10 @@ dialog h2 { margin: 0; font-size: 1.5rem; }
   .sidebar { gap: 0.5rem; margin-bottom: 1rem; }
   .panel { padding: 0.9rem 0.75rem; }
 }
+
+@media print {
+  html, body { background: none; }
+  .app { display: block; padding: 0; }
+  .top-bar, .sidebar { display: none; }
+  .panel { break-inside: avoid; }
+}

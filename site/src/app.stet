@@ -2,6 +2,7 @@ import widgets/shortcuts
 import widgets/toasts
 import widgets/tooltips
 import ./store
+import ./views/class_screen { ClassScreen }
 import ./views/paste_dialog { PasteDialog }
 import ./views/settings { Settings }
 import ./views/team_list { TeamList }
@@ -35,7 +36,7 @@ view Page() {
     <TopBar/>
     <aside class="sidebar"><TeamList/><Settings/></aside>
     <main>
-      if store.team is some(team) { <TeamScreen key={team.id} team={team}/> } else { <NoTeams/> }
+      if store.shows_class { <ClassScreen/> } else if store.team is some(team) { <TeamScreen key={team.id} team={team}/> } else { <NoTeams/> }
     </main>
     <PasteDialog/>
     <toasts.ToastList/>

@@ -15,6 +15,7 @@ pub live course: Course = @saved.value
 pub live reviews: List<Review> = @course.teams.map(it => @course.review_of(it))
 
 var chosen_id = 0
+pub var shows_class = false
 
 // The first team stands in until one is chosen, and whenever the chosen one has gone.
 pub live team: Team? = @course.teams.get(@course.teams.find_where(it => it.id == @chosen_id) else 0)
@@ -24,7 +25,12 @@ pub var history = undo.History<Course>.new(max_steps: 200)
 // The setting that the latest step changed. More changes to it join that step, as a slider's do.
 var last_setting: Setting? = none
 
-pub fn show_team(id: Int) { @chosen_id = id }
+pub fn show_team(id: Int) {
+  @chosen_id = id
+  @shows_class = false
+}
+
+pub fn show_class() { @shows_class = true }
 
 pub fn set(setting: Setting, amount: Int) {
   change(it => setting.apply(amount, edit it), setting: setting)

@@ -1,4 +1,5 @@
 nav { display: grid; gap: 0.4rem; }
+h2 { margin-top: 0.5rem; }
 ul { list-style: none; margin: 0; padding: 0; display: grid; gap: 2px; }
 li { min-width: 0; margin: 0; }
 

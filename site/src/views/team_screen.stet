@@ -15,7 +15,9 @@ import ./what_ifs { WhatIfs }
 pub view TeamScreen(team: Team) {
   live review = store.course.review_of(team)
 
-  if team.is_example { <ExampleNotice/> }
+  if team.is_example { 
+    <ExampleNotice><b>"Turn a team’s mark into a fair mark for each member."</b> " This team is an example: change any rating and watch."</ExampleNotice>
+  }
   <TeamHeader team={team}/>
   <div class="overview">
     <RatingGrid team={team} review={@review}/>

@@ -3,9 +3,9 @@ import icons { Icon }
 import ../store
 import ./paste_dialog
 
-pub view ExampleNotice() {
+pub view ExampleNotice(children: view()) {
   <div class="notice">
-    <p><b>"Turn a team’s mark into a fair mark for each member."</b> " This team is an example: change any rating and watch."</p>
+    <p>children()</p>
     <button class="small" on.click={store.remove_examples()}>"Remove the examples"</button>
   </div>
 }

@@ -1,0 +1,61 @@
+import csv
+import test_tabs { becomes_true, css, open_tab }
+import ../helpers { kiln_marks, paste_team, trio }
+
+with test_tabs
+
+test "the class's totals and marks are those of its teams" {
+  tab = open_tab("/")
+  tab.click("Whole class")
+  expect tab.texts(css(".stats dd")) == ["18", "2 of 4", "2", "1"]
+  expect tab.texts(css(".final"))
+    == kiln_marks + [
+      "76.7", "68.8", "73.0", "77.8", "73.6", "70.3", "69.3", "47.0", "68.3", "71.5", "71.5",
+      "71.5", "71.5",
+    ]
+  expect tab.texts(css("tr:has(.badge.warning) b:not(.final)")) == ["Ben", "Dev", "Hugo"]
+}
+
+test "a student can be found, and leads to their team" {
+  tab = open_tab("/")
+  tab.click("Whole class")
+  tab.type("Find a student or team", "mateo")
+  expect becomes_true(1s, () => tab.count(css(".final")) == 1)
+  expect tab.texts(css("tbody td"))[..6] == ["Mateo", "Night Bus", "62.0", "29.1%", "−15.0", "47.0"]
+  expect tab.texts(css("tbody .badge")) == ["No form", "At a limit"]
+  tab.click(css("tbody .link"))
+  expect tab.texts(css("h1")) == ["Night Bus"]
+}
+
+test "marks are sorted as numbers" {
+  tab = open_tab("/")
+  paste_team(tab, "Lanterns", "8", trio)
+  tab.click("Whole class")
+  tab.click(css("th button", text: "Mark"))
+  expect tab.texts(css(".final"))[..4] == ["7.0", "8.0", "9.0", "47.0"]
+}
+
+test "the download has each mark and its feedback, and can't run a formula" {
+  tab = open_tab("/")
+  tab.click("Remove the examples")
+  paste_team(tab, "=Lanterns", "60", trio)
+  tab.click("Whole class")
+  tab.click("Download marks")
+  [file] = tab.downloads() else panic("there's one download")
+  rows = csv.rows(file.text(), ',')
+  expect rows.map(row => row[..5].join("|")) == [
+    "Team|Student|Team mark|Contribution (%)|Mark",
+    "'=Lanterns|Ana|60.0|125.0|67.5",
+    "'=Lanterns|Bo|60.0|100.0|60.0",
+    "'=Lanterns|Cy|60.0|75.0|52.5",
+  ]
+  expect rows[3][5].starts_with("Your mark is 52.5.")
+}
+
+test "a class with no teams has nothing to hand out" {
+  tab = open_tab("/")
+  tab.click("Whole class")
+  tab.click("Remove the examples")
+  expect tab.texts(css(".stats dd")) == ["0", "0 of 0", "0", "0"]
+    and tab.is_disabled("Download marks")
+}
