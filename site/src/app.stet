@@ -1,3 +1,4 @@
+import widgets/dialog
 import widgets/shortcuts
 import widgets/toasts
 import widgets/tooltips
@@ -39,6 +40,7 @@ view Page() {
       if store.shows_class { <ClassScreen/> } else if store.team is some(team) { <TeamScreen key={team.id} team={team}/> } else { <NoTeams/> }
     </main>
     <PasteDialog/>
+    <dialog.ConfirmDialog/>
     <toasts.ToastList/>
     <tooltips.Tooltips/>
   </div>

@@ -63,6 +63,16 @@ pub fn edit_team(id: Int, name: Str, seats: [Seat]) {
 
 pub fn delete_team(id: Int) { change(it => it.teams.retain(other => other.id != id)) }
 
+pub fn delete_all_teams() { change(it => it.teams.clear()) }
+
+// The teams are numbered afresh, since a file's ids can't be trusted to differ.
+pub fn restore(backup: Course) {
+  change(it => {
+    it = Course { ..backup, teams: [] }
+    for restored in backup.teams { _ = it.add(restored) }
+  })
+}
+
 pub fn remove_examples() { change(it => it.teams.retain(other => not other.is_example)) }
 
 pub fn add_examples() { change(it => for example in example_course.teams { _ = it.add(example) }) }

@@ -4,6 +4,7 @@ import icons { Icon }
 import extra/data_table
 import ../rules/mark_sheet { Line }
 import ../store
+import ./backup { Backup }
 import ./welcome { ExampleNotice }
 import ./words
 
@@ -44,6 +45,7 @@ pub view ClassScreen() {
     </dl>
   </section>
   <section class="panel on-screen" aria-label="Marks"><MarkTable lines={@lines}/></section>
+  <div class="on-screen"><Backup/></div>
   <div class="slips">
     for line in @lines key (line.team_id, line.member) {
       <article class="slip"><h2>{line.student}</h2><p>{line.explanation}</p></article>

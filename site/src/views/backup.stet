@@ -1,0 +1,73 @@
+// The class as a file, to keep as a record or to carry to another computer.
+import browser
+import json
+import uploads
+import widgets/dialog
+import widgets/toasts
+import ../rules/course { Course }
+import ../store
+
+pub view Backup() {
+  <section class="panel" aria-label="Backup">
+    <header>
+      <p class="legend">
+        "This class is saved in this browser only. A backup has every rating, so keep it from students."
+      </p>
+      <div class="row">
+        <button
+          class="small"
+          on.click={Files.download(File([json.encode(store.course)], "peer-ratings.json"))}
+        >
+          "Save a backup"
+        </button>
+        <uploads.FileButton
+          class="small"
+          accept=".json"
+          on.files={if value.first() is some(file) { open(file) }}
+        >
+          "Open a backup"
+        </uploads.FileButton>
+        <button
+          class="small ghost"
+          disabled={store.course.teams.is_empty()}
+          on.click={delete_all()}
+        >
+          "Delete all teams"
+        </button>
+      </div>
+    </header>
+  </section>
+}
+
+action open(file: File) {
+  skip if running
+
+  text = await Files.read_text(file)
+  course = json.try_decode<Course>(text else "") else return toasts.show(
+    "That isn’t a backup from this page, so nothing has changed.",
+    kind: :error,
+  )
+
+  has_work = store.course.teams.any(team => not team.is_example)
+  detail = "The backup’s teams and limits will replace those that are here."
+  if has_work
+      and not await dialog.confirm("Replace this class?", detail: detail, accept: "Replace") {
+    return
+  }
+
+  store.restore(course)
+}
+
+action delete_all() {
+  skip if running
+
+  detail = "Their names and ratings will be removed from this browser."
+  if await dialog.confirm(
+    "Delete all teams?",
+    detail: detail,
+    accept: "Delete",
+    is_destructive: true,
+  ) {
+    store.delete_all_teams()
+  }
+}

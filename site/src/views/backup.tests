@@ -1,0 +1,50 @@
+import test_tabs { css, open_tab }
+import ../helpers { enter, marks_shown, paste_team, trio }
+
+with test_tabs
+
+test "a backup carries the teams, the limits and the decisions to another browser" {
+  tab = open_tab("/")
+  tab.click("Set both forms aside")
+  enter(tab, "Most that anyone can gain", "6")
+  tab.click("Whole class")
+  tab.click("Save a backup")
+
+  laptop = open_tab("/", browser: "laptop")
+  laptop.click("Whole class")
+  laptop.add_file("class.json", "application/json", tab.downloads()[0].text().bytes)
+  laptop.type(css("input[type=file]"), "class.json")
+  laptop.click(css("nav .name", text: "Solar Kiln"))
+  expect marks_shown(laptop) == ["74.0", "62.2", "74.0", "60.6", "68.5"]
+}
+
+test "a backup replaces the lecturer's own teams only if she agrees" {
+  tab = open_tab("/")
+  paste_team(tab, "Lanterns", "60", trio)
+  tab.click("Whole class")
+  tab.add_file("class.json", "application/json", `{"teams":[]}`.bytes)
+  tab.type(css("input[type=file]"), "class.json")
+  agrees = each(true, false)
+  tab.click(if agrees { "Replace" } else { "Cancel" })
+  expect tab.count(css("nav li")) == if agrees { 0 } else { 5 }
+}
+
+test "a file that isn't a sound backup changes nothing" {
+  lopsided =
+    `{"teams":[{"name":"A","mark":60,"members":["B"],"grid":{"forms":[{"ratings":[1,2]}]}}]}`
+  tab = open_tab("/")
+  tab.click("Whole class")
+  tab.add_file("class.json", "application/json", each("Ana,Ben", "\{}", lopsided).bytes)
+  tab.type(css("input[type=file]"), "class.json")
+  expect tab.has_text(css(".toasts"), "isn’t a backup") and tab.count(css("nav li")) == 4
+}
+
+test "deleting all teams leaves no name in the browser" {
+  tab = open_tab("/")
+  tab.click("Set both forms aside")
+  tab.click("Whole class")
+  expect (tab.stored(:local, "course") else "").contains("Amara")
+  tab.click("Delete all teams")
+  tab.click("Delete")
+  expect not (tab.stored(:local, "course") else "").contains("Amara")
+}
