@@ -1,7 +1,10 @@
 import icons { Icon }
 import ../store
+import ./method { MethodDialog }
 
 pub view TopBar() {
+  var shows_method = false
+
   <header class="top-bar">
     <p class="title"><Icon name={icons.grid_3x3}/>"Peer Rating Grid"</p>
     <button
@@ -22,5 +25,7 @@ pub view TopBar() {
     >
       <Icon name={icons.redo_2}/>
     </button>
+    <button class="ghost" aria-label="How it works" on.click={@shows_method = true}><Icon name={icons.book_open}/><span class="wide-only">"How it works"</span></button>
   </header>
+  if @shows_method { <MethodDialog on.close={@shows_method = false}/> }
 }

@@ -1,0 +1,52 @@
+// The method in plain words, with the lecturer's own limits filled in.
+import widgets/dialog
+import ../rules/feedback { plain }
+import ../rules/marks
+import ../store
+
+pub view MethodDialog(on.close) {
+  live policy = store.course.policy
+  live sensitivity = store.course.sensitivity
+  live example: marks.Tenths = 60 + marks.earned_change(60, 110, @policy.weight)
+
+  <dialog.Dialog class="method" aria-label="How it works" on.close={on.close()}>
+    <h2 tabindex="-1" autofocus>"How a mark is made"</h2>
+    <ol>
+      <li>
+        <b>"Raters are put on the same footing. "</b>
+        "Each rating is divided by its rater’s own average, so 9, 6, 3 says just what 3, 2, 1 does. "
+        "Blanks and missing forms are left out, and nobody loses marks for not handing one in. "
+        if @policy.counts_self { "Self-ratings count." } else { "Self-ratings don’t count." }
+      </li>
+      <li>
+        <b>"Contribution is the average share that a student received, "</b>
+        "scaled so that the team averages 100%. A student whom nobody rated keeps the team mark."
+      </li>
+      <li>
+        <b>"{@policy.weight}% of the team mark follows contribution. "</b>
+        "With a team mark of 60, a contribution of 110% gives "
+        <span class="sum">"60 + 60 × {@policy.weight}% × 10% = {plain(@example)}"</span> "."
+      </li>
+      <li>
+        <b>"Your limits come last. "</b>
+        "Nobody gains more than {@policy.max_gain}, loses more than {@policy.max_loss} or goes above 100."
+      </li>
+    </ol>
+    <h2>"When a flag is raised"</h2>
+    <ul>
+      <li>
+        <b>"A friendly pair. "</b>
+        "Each puts the other above their other teammates, and at least {@sensitivity.pair_gap} percentage points above where every other rater does. "
+        "Two forms are compared only on the people whom both rated, so these figures can differ from the grid’s."
+      </li>
+      <li>
+        <b>"One rater driving the result. "</b>
+        "Leaving out their form moves someone’s mark by {@sensitivity.swing} or more, and no other rater has more pull on that person."
+      </li>
+    </ul>
+    <p>
+      "A flag is a reason to ask, and not proof: two students may just have seen more of each other’s work. It changes no mark unless you set a form aside."
+    </p>
+    <footer><button on.click={on.close()}>"Close"</button></footer>
+  </dialog.Dialog>
+}

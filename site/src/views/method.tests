@@ -1,0 +1,12 @@
+import test_tabs { css, open_tab }
+import ../helpers { enter }
+
+test "the method is explained with the lecturer's own numbers" with test_tabs {
+  tab = open_tab("/")
+  enter(tab, "Part of the mark that follows ratings", "25")
+  tab.click("How it works")
+  expect tab.texts(css(".sum")) == ["60 + 60 × 25% × 10% = 61.5"]
+  expect tab.has_text(css(".method"), "Nobody gains more than 10, loses more than 15")
+  tab.click("Close")
+  expect tab.count(css("dialog")) == 0
+}
