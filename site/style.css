@@ -39,6 +39,10 @@ h1, h2 { font-family: var(--font-heading); }
 
 .sidebar, main { display: grid; grid-template-columns: minmax(0, 1fr); gap: 1.25rem; align-content: start; }
 
+@media screen and (min-width: 52.01rem) {
+  .sidebar { position: sticky; top: 0.75rem; align-self: start; max-height: calc(100dvh - 1.5rem); margin: -4px; padding: 4px; overflow-y: auto; }
+}
+
 .eyebrow { margin: 0; color: var(--muted-foreground); font: 600 0.72rem var(--font-sans); letter-spacing: 0.07em; text-transform: uppercase; }
 
 .screen-header { display: flex; flex-wrap: wrap; align-items: center; gap: 0.6rem; }

@@ -37,7 +37,13 @@ view Page() {
     <TopBar/>
     <aside class="sidebar"><TeamList/><Settings/></aside>
     <main>
-      if store.shows_class { <ClassScreen/> } else if store.team is some(team) { <TeamScreen key={team.id} team={team}/> } else { <NoTeams/> }
+      if store.shows_class {
+        <ClassScreen/>
+      } else if store.team is some(team) {
+        <TeamScreen key={team.id} team={team}/>
+      } else {
+        <NoTeams/>
+      }
     </main>
     <PasteDialog/>
     <dialog.ConfirmDialog/>

@@ -60,3 +60,17 @@ test "a rating or a team mark that isn't one is refused, with the reason" {
   expect tab.value("Amara’s rating of Ben") == "8" and tab.value("Team mark") == "68"
   expect marks_shown(tab) == kiln_marks
 }
+
+test "every screen fits a phone" {
+  tab = open_tab("/")
+  tab.resize(390, 800)
+  expect not tab.overflows_horizontally(css("html"))
+    and not tab.overflows_horizontally(css(".ratings .scroller"))
+  tab.click("Whole class")
+  expect not tab.overflows_horizontally(css("html"))
+}
+
+test "clicking and typing at random never breaks the page" {
+  set_time_limit(2m)
+  open_tab("/").run_random_steps(120)
+}

@@ -1,4 +1,5 @@
-.stats { margin: 0; border: 0; padding: 0; }
+.stats { margin: 0; }
+.stats > div { padding-top: 0; border: 0; }
 .badges { display: inline-flex; flex-wrap: wrap; gap: 0.3rem; }
 .slips { display: none; }
 

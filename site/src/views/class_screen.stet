@@ -70,7 +70,7 @@ view MarkTable(lines: List<Line>) {
     view cell(line, field) {
       match field {
         "student" => <b>{line.student}</b>
-        "team" => <button class="link" on.click={store.show_team(line.team_id)}>{line.team}</button>
+        "team" => <button class="link" on.click={open_team(line.team_id)}>{line.team}</button>
         "team_mark" => "{line.team_mark}"
         "contribution" => "{words.contribution(line.contribution)}"
         "change" => <span class={words.direction(line.change)}>{words.change(line.change)}</span>
@@ -80,6 +80,11 @@ view MarkTable(lines: List<Line>) {
     }
   </data_table.Table>
   <data_table.Footer table={@table}/>
+}
+
+fn open_team(id: Int) {
+  store.show_team(id)
+  Window.scroll_into_view("top")
 }
 
 view Badges(line: Line) {

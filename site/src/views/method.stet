@@ -15,7 +15,7 @@ pub view MethodDialog(on.close) {
       <li>
         <b>"Raters are put on the same footing. "</b>
         "Each rating is divided by its rater’s own average, so 9, 6, 3 says just what 3, 2, 1 does. "
-        "Blanks and missing forms are left out, and nobody loses marks for not handing one in. "
+        "Blanks and missing forms are left out, and there’s no penalty for not handing one in. "
         if @policy.counts_self { "Self-ratings count." } else { "Self-ratings don’t count." }
       </li>
       <li>
@@ -36,7 +36,7 @@ pub view MethodDialog(on.close) {
     <ul>
       <li>
         <b>"A friendly pair. "</b>
-        "Each puts the other above their other teammates, and at least {@sensitivity.pair_gap} percentage points above where every other rater does. "
+        "Each puts the other above their own average, and at least {@sensitivity.pair_gap} percentage points above where every other rater does. "
         "Two forms are compared only on the people whom both rated, so these figures can differ from the grid’s."
       </li>
       <li>

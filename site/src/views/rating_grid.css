@@ -1,19 +1,27 @@
-.ratings { flex: 3 1 30rem; }
+/* A large team's grid asks for more room, which moves the flags below it. */
+.ratings { --name-width: 7rem; --cell-width: 3.7rem; flex: 3 1 calc(14rem + var(--members) * 4rem); }
 .scroller { overflow-x: auto; position: relative; }
 
-table { width: 100%; border-collapse: separate; border-spacing: 4px; font-variant-numeric: tabular-nums; }
+table {
+  width: 100%;
+  min-width: calc(var(--name-width) + 3.5rem + var(--members) * var(--cell-width));
+  table-layout: fixed;
+  border-collapse: separate;
+  border-spacing: 4px;
+  font-variant-numeric: tabular-nums;
+}
+
 tr, tr:hover { background: none; }
 th, td { padding: 0; border: 0; text-align: center; vertical-align: middle; }
 th { color: var(--foreground); font-size: 0.9rem; font-weight: 600; line-height: 1.2; }
 thead th, .corner { padding-bottom: 0.3rem; vertical-align: bottom; }
-thead th { max-width: 6rem; overflow: hidden; text-overflow: ellipsis; white-space: normal; }
+th { overflow: hidden; text-overflow: ellipsis; white-space: normal; }
 
 th[scope="row"], .corner {
   position: sticky;
   left: 0;
   z-index: 1;
-  width: 6.5rem;
-  padding-inline-end: 0.5rem;
+  width: var(--name-width);
   background: var(--card);
   text-align: start;
   white-space: normal;
@@ -25,7 +33,6 @@ th[scope="row"], .corner {
 .cell {
   --hue: var(--above);
   height: 2.9rem;
-  min-width: 3.2rem;
   border-radius: 7px;
   background: color-mix(in oklab, var(--hue) calc(var(--heat) * 0.62), var(--secondary));
   transition: background-color 0.2s;
@@ -37,7 +44,7 @@ th[scope="row"], .corner {
 
 .cell.paired { outline: 2.5px solid var(--flag); outline-offset: -1px; }
 
-.count { width: 3rem; }
+.count { width: 3.2rem; }
 th.count { color: var(--muted-foreground); font-size: 0.72rem; font-weight: 400; }
 
 .cell input {
@@ -69,4 +76,13 @@ th.count { color: var(--muted-foreground); font-size: 0.72rem; font-weight: 400;
   margin-inline: 0.1rem;
   border-radius: 1rem;
   background: linear-gradient(to right in oklab, var(--below), var(--secondary), var(--above));
+}
+
+@media (max-width: 30rem) {
+  .ratings { --name-width: 3.9rem; --cell-width: 2.7rem; }
+  table { border-spacing: 2px; }
+  th { font-size: 0.78rem; }
+  .count { width: 2.5rem; }
+  .contributions > * { font-size: 0.66rem; }
+  .marks strong { font-size: 1.05rem; }
 }

@@ -15,7 +15,7 @@ pub view RatingGrid(team: Team, review: Review) {
   var shows_shares = false
   live shares = team.grid.shares(store.course.policy.counts_self)
 
-  <section class="panel ratings" aria-label="Who rated whom">
+  <section class="panel ratings" style.--members="{team.members.size}" aria-label="Who rated whom">
     <header>
       <h2>"Who rated whom"</h2>
       <div class="segmented" role="group" aria-label="Show ratings">
@@ -32,7 +32,7 @@ pub view RatingGrid(team: Team, review: Review) {
         <thead>
           <tr>
             <td class="corner">"Rater ↓ rated →"</td>
-            for member, name in team.members key member { <th scope="col">{name}</th> }
+            for member, name in team.members key member { <th scope="col" title={name}>{name}</th> }
             <th scope="col" class="count">"Use form"</th>
           </tr>
         </thead>

@@ -1,11 +1,12 @@
-nav { display: grid; gap: 0.4rem; }
-h2 { margin-top: 0.5rem; }
-ul { list-style: none; margin: 0; padding: 0; display: grid; gap: 2px; }
+nav { display: grid; grid-template-columns: minmax(0, 1fr); gap: 0.4rem; }
+h2.eyebrow { padding-top: 0.6rem; }
+ul { list-style: none; margin: -2px; padding: 2px; display: grid; gap: 2px; max-height: 40vh; overflow-y: auto; }
 li { min-width: 0; margin: 0; }
 
 .entry {
   display: flex;
   align-items: center;
+  justify-content: start;
   gap: 0.5rem;
   width: 100%;
   min-height: 2.2rem;
@@ -19,6 +20,8 @@ li { min-width: 0; margin: 0; }
 .name { flex: 1; overflow: hidden; text-overflow: ellipsis; white-space: nowrap; }
 
 @media (max-width: 52rem) {
-  ul { display: flex; overflow-x: auto; padding: 2px; }
+  nav { grid-template-columns: 1fr 1fr; }
+  h2 { display: none; }
+  ul { display: flex; grid-area: 2 / 1 / 3 / -1; overflow-x: auto; }
   li { flex: none; }
 }

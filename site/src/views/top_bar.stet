@@ -5,7 +5,7 @@ import ./method { MethodDialog }
 pub view TopBar() {
   var shows_method = false
 
-  <header class="top-bar">
+  <header id="top" class="top-bar">
     <p class="title"><Icon name={icons.grid_3x3}/>"Peer Rating Grid"</p>
     <button
       class="ghost icon"

@@ -19,7 +19,7 @@ pub view Web(team: Team, review: Review) {
   live shares = team.grid.shares(store.course.policy.counts_self)
   live size = team.members.size
 
-  <figure class="web">
+  <figure class="web" class.crowded={@size > 7}>
     <svg viewBox="0 0 320 212" role="group" aria-label="Who rates whom above their own average">
       <circle class="ring" cx={center.x} cy={center.y} r={ring_radius}/>
       for rater, row in @shares key rater {

@@ -11,3 +11,8 @@
 .tick { width: 2px; height: 0.75rem; background: var(--ring); }
 .team-line { height: 1rem; border-inline-start: 1px dashed var(--muted-foreground); }
 .spread .team-line { height: 2.2rem; }
+
+@media (max-width: 30rem) { .spread { min-width: 8rem; } }
+
+/* Full names would make the table too wide if its headings didn't wrap. */
+.what-ifs :global(thead th), .what-ifs :global(thead th *) { white-space: normal; vertical-align: bottom; }
