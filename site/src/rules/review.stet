@@ -59,22 +59,24 @@ fn each_rater_removed(grid: Grid, team_mark: Mark, policy: Policy) -> List<WhatI
 fn driver(outcomes: [Outcome], what_ifs: [WhatIf], what_if: WhatIf, swing: Gap) -> Driver? {
   var found: Driver? = none, largest: Tenths = 0
   for member, outcome in outcomes {
-    mark_without = what_if.outcomes[member].mark
-    own_pull = pull(outcome, what_if.outcomes[member])
-    if not is_swing(mark_without - outcome.mark, swing) or own_pull <= largest { continue }
+    without = what_if.outcomes[member]
+    own_pull = pull(outcome, without, swing)
+    if own_pull <= largest { continue }
 
     // Removing a fair rater gives an unfair one more say, and so moves the mark too. Only the one
     // with the most pull on a member is blamed for it.
-    if what_ifs.any(other => pull(outcome, other.outcomes[member]) > own_pull) { continue }
-    found = Driver { rater: what_if.rater, member, mark_without }
+    if what_ifs.any(other => pull(outcome, other.outcomes[member], swing) > own_pull) { continue }
+    found = Driver { rater: what_if.rater, member, mark_without: without.mark }
     largest = own_pull
   }
 
   found
 }
 
-// Pull is measured in contribution, since a limit can hide it in the mark.
-fn pull(before: Outcome, after: Outcome) -> Tenths {
+// A rater has no pull unless the mark swings without them. It's then measured in contribution,
+// since a limit can hide some of it in the mark.
+fn pull(before: Outcome, after: Outcome, swing: Gap) -> Tenths {
+  if not is_swing(after.mark - before.mark, swing) { return 0 }
   ((after.contribution else 100) - (before.contribution else 100)).abs()
 }
 

@@ -1,4 +1,4 @@
-import ./helpers { grid_of }
+import ./helpers { Small, TeamSize, dealt, grid_of, square }
 
 // The first rater marks the second down, and the rest see an even team.
 const grudge = "- 1 4 4 / 3 - 3 3 / 3 3 - 3 / 3 3 3 -"
@@ -42,4 +42,27 @@ test "a rater who shields a free rider is driving the result too" {
 test "the only rater in a team is driving all of it" {
   expect review_of("- 6 3 3 / - - - - / - - - - / - - - -").drivers
     == [Driver { rater: 0, member: 1, mark_without: 72 }]
+}
+
+test "no mark swings without someone being flagged for it" (
+  size: TeamSize,
+  ratings: List<Small?>,
+  team_mark: Mark,
+  max_loss: Small,
+) {
+  found =
+    review(square(dealt(size, ratings)), team_mark, Policy { max_loss }, Sensitivity { swing: 2 })
+  has_swing = found.what_ifs.any(what_if => {
+    List
+      .filled_by(size, member => what_if.outcomes[member].mark - found.outcomes[member].mark)
+      .any(move => move.abs() >= 2)
+  })
+
+  expect has_swing == not found.drivers.is_empty()
+}
+
+test "a rater whose pull is hidden by a limit doesn't hide another's" {
+  ratings = square(dealt(4, [0, 1, none]))
+  found = review(ratings, 12.6, Policy { max_loss: 0 }, Sensitivity { swing: 2 })
+  expect not found.drivers.is_empty()
 }

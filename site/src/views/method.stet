@@ -41,7 +41,7 @@ pub view MethodDialog(on.close) {
       </li>
       <li>
         <b>"One rater driving the result. "</b>
-        "Leaving out their form moves someone’s mark by {@sensitivity.swing} or more, and no other rater has more pull on that person."
+        "Leaving out their form moves someone’s mark by {@sensitivity.swing} or more, and of the raters who do that, they have the most pull on that person."
       </li>
     </ul>
     <p>
