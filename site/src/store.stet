@@ -75,15 +75,20 @@ pub fn restore(backup: Course) {
 
 pub fn remove_examples() { change(it => it.teams.retain(other => not other.is_example)) }
 
-pub fn add_examples() { change(it => for example in example_course.teams { _ = it.add(example) }) }
+pub fn add_examples() {
+  change(it => for example in example_course.teams { _ = it.add(example) })
+}
 
 pub fn set_team_mark(id: Int, mark: Mark) { change_team(id, it => it.mark = mark) }
 
 // `block` has a row for each rater from `top` down, with their ratings of members from `left` on.
 pub fn rate(id: Int, top: Size, left: Size, block: [List<Rating?>]) {
-  change_team(id, it => for down, row in block {
-    for across, rating in row { it.rate(top + down, left + across, rating) }
-  })
+  change_team(
+    id,
+    it => for down, row in block {
+      for across, rating in row { it.rate(top + down, left + across, rating) }
+    },
+  )
 }
 
 pub fn set_aside(id: Int, raters: [Size], is_set_aside: Bool) {

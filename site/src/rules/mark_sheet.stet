@@ -22,12 +22,16 @@ pub data Line {
 
 pub Line is fields.Fields
 
-pub fn lines(course: Course) -> List<Line> { course.teams.flat_map(team => lines_for(team, course.policy)) }
+pub fn lines(course: Course) -> List<Line> {
+  course.teams.flat_map(team => lines_for(team, course.policy))
+}
 
 fn lines_for(team: Team, policy: marks.Policy) -> List<Line> {
   spec outcomes = marks.outcomes(team.grid, team.mark, policy)
   claim result.size == team.members.size
-  claim every member, line in result { line.student == team.members[member] and line.mark == outcomes[member].mark }
+  claim every member, line in result {
+    line.student == team.members[member] and line.mark == outcomes[member].mark
+  }
 
   found = marks.outcomes(team.grid, team.mark, policy)
   explanations = feedback.explanations(team, policy)
@@ -52,7 +56,14 @@ pub fn as_csv(course: Course) -> Text {
   out.write_row(["Team", "Student", "Team mark", "Contribution (%)", "Mark", "Feedback"])
   for line in lines(course) {
     contribution = line.contribution.map(it => "{it}") else ""
-    out.write_row([line.team, line.student, "{line.team_mark}", contribution, "{line.mark}", line.explanation])
+    out.write_row([
+      line.team,
+      line.student,
+      "{line.team_mark}",
+      contribution,
+      "{line.mark}",
+      line.explanation,
+    ])
   }
 
   "\u{feff}{out.take_text()}"

@@ -4,7 +4,13 @@ import ./paste_dialog
 
 pub view TeamList() {
   <nav aria-label="Teams">
-    <button class="plain entry" aria-current={if store.shows_class { "page" } else { "false" }} on.click={store.show_class()}><Icon name={icons.table_2}/>"Whole class"</button>
+    <button
+      class="plain entry"
+      aria-current={if store.shows_class { "page" } else { "false" }}
+      on.click={store.show_class()}
+    >
+      <Icon name={icons.table_2}/>"Whole class"
+    </button>
     <h2 class="eyebrow">"Teams"</h2>
     <ul>
       for index, team in store.course.teams key team.id {
@@ -13,7 +19,9 @@ pub view TeamList() {
           <button
             class="plain entry"
             aria-label={team.name}
-            aria-current={if not store.shows_class and store.team?.id == team.id { "page" } else { "false" }}
+            aria-current={
+              if not store.shows_class and store.team?.id == team.id { "page" } else { "false" }
+            }
             on.click={store.show_team(team.id)}
           >
             <span class="name">{team.name}</span>

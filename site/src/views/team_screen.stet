@@ -15,8 +15,11 @@ import ./what_ifs { WhatIfs }
 pub view TeamScreen(team: Team) {
   live review = store.course.review_of(team)
 
-  if team.is_example { 
-    <ExampleNotice><b>"Turn a team’s mark into a fair mark for each member."</b> " This team is an example: change any rating and watch."</ExampleNotice>
+  if team.is_example {
+    <ExampleNotice>
+      <b>"Turn a team’s mark into a fair mark for each member."</b>
+      " This team is an example: change any rating and watch."
+    </ExampleNotice>
   }
   <TeamHeader team={team}/>
   <div class="overview">
@@ -47,6 +50,9 @@ view TeamHeader(team: Team) {
     </button>
     <button on.click={@is_editing = true}><Icon name={icons.pencil}/>"Edit team"</button>
   </header>
+
   // The dialog knows students by their positions, so it starts over if another tab changes those.
-  if @is_editing { <TeamDialog key={team.members} team={team} on.close={@is_editing = false}/> }
+  if @is_editing {
+    <TeamDialog key={team.members} team={team} on.close={@is_editing = false}/>
+  }
 }

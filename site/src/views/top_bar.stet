@@ -25,7 +25,9 @@ pub view TopBar() {
     >
       <Icon name={icons.redo_2}/>
     </button>
-    <button class="ghost" aria-label="How it works" on.click={@shows_method = true}><Icon name={icons.book_open}/><span class="wide-only">"How it works"</span></button>
+    <button class="ghost" aria-label="How it works" on.click={@shows_method = true}>
+      <Icon name={icons.book_open}/><span class="wide-only">"How it works"</span>
+    </button>
   </header>
   if @shows_method { <MethodDialog on.close={@shows_method = false}/> }
 }

@@ -14,7 +14,9 @@ pub view NoTeams() {
   <section class="panel invitation">
     <Icon name={icons.clipboard_paste}/>
     <h1>"Paste your first team"</h1>
-    <p>"Copy a square of ratings from your spreadsheet, with a row for each rater, and paste it anywhere on this page."</p>
+    <p>
+      "Copy a square of ratings from your spreadsheet, with a row for each rater, and paste it anywhere on this page."
+    </p>
     <div class="row">
       <button on.click={paste_dialog.open(none)}>"Paste ratings"</button>
       <button class="ghost" on.click={store.add_examples()}>"Show the examples"</button>
