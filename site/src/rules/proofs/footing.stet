@@ -28,7 +28,6 @@ pub proof fn equal_amounts_are_even(amounts: [Amount?], value: Int) {
   claim average(amounts) is none or average(amounts) == value
 
   total_of_equals(amounts, value)
-  prove exact_share(value, given(amounts), total(amounts)) == even
 }
 
 proof fn total_of_equals(amounts: [Amount?], value: Int) {

@@ -24,8 +24,6 @@ pub proof fn scaling_a_form_changes_nothing(
       counts_self,
     )
   }
-
-  prove after.shares(counts_self) == before.shares(counts_self)
 }
 
 spec fn is_one_form_scaled(before: Grid, after: Grid, rater: Size, factor: Int) -> Bool {

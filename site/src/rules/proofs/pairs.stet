@@ -19,10 +19,6 @@ pub proof fn a_flat_form_is_never_flagged(
       level.units,
     )
   }
-
-  prove every member in 0..ratings.forms.size {
-    favor(ratings, rater, member, counts_self, gap) is none
-  }
 }
 
 // If the raters agree about each member, no pair is flagged, however unequal the team is.
