@@ -59,3 +59,15 @@ test "a class with no teams has nothing to hand out" {
   expect tab.texts(css(".stats dd")) == ["0", "0 of 0", "0", "0"]
     and tab.is_disabled("Download marks")
 }
+
+test "the printout has a slip for each student, and nothing that's only for the lecturer" {
+  tab = open_tab("/")
+  tab.click("Whole class")
+  expect tab.screen().contains("Form flagged") and not tab.screen().contains("Your mark is")
+  tab.set_printing(true)
+  expect tab.texts(css(".slip h2")).size == 18 and tab.texts(css(".slip h2"))[1] == "Ben"
+  expect tab.texts(css(".slip p"))[1].starts_with("Your mark is 67.6.")
+  for word in ["flag", "Solar Kiln", "backup", "Students"] {
+    expect not tab.screen().contains(word)
+  }
+}

@@ -41,7 +41,7 @@ pub view Web(team: Team, review: Review) {
       }
     </svg>
     <figcaption class="legend">
-      "An arrow is a rating at least {least_points - 100}% above its rater’s average."
+      "Arrows: {least_points - 100}% or more above the rater’s average."
     </figcaption>
   </figure>
 }

@@ -15,4 +15,4 @@
 @media (max-width: 30rem) { .spread { min-width: 8rem; } }
 
 /* Full names would make the table too wide if its headings didn't wrap. */
-.what-ifs :global(thead th), .what-ifs :global(thead th *) { white-space: normal; vertical-align: bottom; }
+.what-ifs :global(thead th), .what-ifs :global(thead th *) { white-space: normal; }
