@@ -43,6 +43,8 @@ test "the grid can show each rating as a share of its rater's average" {
   expect tab.texts(css(".share")).chunks(4).list().map(row => row.join(" "))
     == ["– 135% 30% 135%", "142% – 32% 126%", "– – – –", "133% 133% 33% –"]
   expect tab.texts(css(".cell.below")) == ["30%", "32%", "33%"]
+  expect tab.attribute(css(".cell", text: "30%"), "style") == "--heat: 100%;"
+  expect tab.attribute(css(".cell", text: "142%"), "style") == "--heat: 70%;"
 }
 
 test "the team mark can be changed" {

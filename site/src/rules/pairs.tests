@@ -54,3 +54,10 @@ test "doubling one student's ratings changes no flag" (
 test "a real pair doesn't make two fair raters look like one" {
   expect flagged("- 8 10 8 9 / 6 - 6 10 5 / 5 3 - 3 4 / 6 10 7 - 6 / 8 6 9 5 -") == [(1, 3)]
 }
+
+test "a form that's set aside is no witness" {
+  // The last rater sides with the pair, until their form is set aside.
+  ratings = grid_of("- 6 2 2 / 6 - 2 2 / 3 3 - 3 / 6 6 2 -")
+  expect find(ratings, false, 15).is_empty()
+  expect find(ratings.without(3), false, 15).map(pair => (pair.first, pair.second)) == [(0, 1)]
+}

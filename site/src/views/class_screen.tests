@@ -71,3 +71,13 @@ test "the printout has a slip for each student, and nothing that's only for the 
     expect not tab.screen().contains(word)
   }
 }
+
+test "a form that's been set aside is noted beside its student" {
+  tab = open_tab("/")
+  tab.click("Use Elif’s form")
+  tab.click("Whole class")
+  expect tab.texts(css("tbody tr"))
+      .filter(row => row.contains("Form set aside"))
+      .map(row => row.starts_with("Elif"))
+    == [true]
+}

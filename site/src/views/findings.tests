@@ -1,5 +1,5 @@
 import test_tabs { css, open_tab }
-import ../helpers { enter, kiln_marks, marks_shown }
+import ../helpers { enter, kiln_marks, marks_shown, paste_team }
 
 with test_tabs
 
@@ -71,4 +71,12 @@ test "the ring has an arrow for each rating well above its rater's average" {
   expect tab.texts(css(".seat.flagged")) == ["Ben", "Dev"]
   tab.click("Seed Bank")
   expect tab.count(css(".arrow")) == 0 and tab.count(css(".seat")) == 4
+}
+
+test "a student who inflates a self-rating that counts is flagged for it" {
+  tab = open_tab("/")
+  paste_team(tab, "Lanterns", "60", "Ana,4,1,1\nBo,2,2,2\nCy,2,2,2")
+  tab.click("Count self-ratings")
+  expect tab.texts(css(".flag h3")) == ["Ana is raising their own mark"]
+  expect tab.texts(css(".flag p")) == ["Without Ana’s form, Ana would get 60.0, not 70.0."]
 }

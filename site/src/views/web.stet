@@ -56,7 +56,7 @@ view Seat(name: Str, at: Point, is_flagged: Bool) {
     "middle"
   }
 
-  <g class="seat" class.flagged={is_flagged}>
+  <g class="seat" role="img" aria-label={name} class.flagged={is_flagged}>
     <circle cx={at.x} cy={at.y} r={dot_radius}/>
     <text x={@label.x} y={@label.y} text-anchor={@anchor} dominant-baseline="central">
       {shortened(name)}

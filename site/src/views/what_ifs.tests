@@ -27,6 +27,8 @@ test "a mark and its spread are drawn to scale between the limits" {
   tab = open_tab("/")
   dev = ".spread[aria-label='From 61.5 to 70.0']"
   expect tab.attribute(css("{dev} .dot"), "style") == "left: 57%;"
+  expect tab.count(css("{dev} .tick")) == 5
+    and tab.count(css("{dev} .tick[style='left: 34%;']")) == 1
   expect tab.attribute(css("{dev} .team-line"), "style") == "left: 60%;"
   expect tab.attribute(css("{dev} .band"), "style") == "left: 34%; right: 32%;"
 }
