@@ -49,8 +49,7 @@ fn examples() -> Course {
 }
 
 fn example(name: Str, mark: Mark, text: Str) -> Team {
-  cells = sheet.split(text)
-  pasted = paste.read(cells, sheet.guess_layout(cells)) catch _ { panic("an example reads") }
+  pasted = paste.read(sheet.split(text), sheet.both_edges) catch _ { panic("an example reads") }
   var team = Team(name, mark, pasted.members else panic("an example has names"), pasted.grid)
   team.is_example = true
   team

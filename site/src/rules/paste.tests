@@ -1,8 +1,21 @@
 import ./helpers { Small, TeamSize, dealt, grid_of, square }
 
+// Reads text that the dialog wouldn't ask about.
 fn pasted(text: Str, raters_are_columns: Bool = false) -> Pasted {
   cells = sheet.split(text)
-  read(cells, Layout { ..sheet.guess_layout(cells), raters_are_columns })
+  :sure(layout) = sheet.guess_layout(cells) else panic("the layout is in doubt")
+  read(cells, Layout { ..layout, raters_are_columns })
+}
+
+// Reads text that it would ask about, with its numbers as labels and then as ratings.
+fn either_way(text: Str) -> (Pasted?, Pasted?) {
+  cells = sheet.split(text)
+  :unsure(doubt) = sheet.guess_layout(cells) else panic("the layout isn't in doubt")
+  (read_if_sound(cells, doubt.as_labels), read_if_sound(cells, doubt.as_ratings))
+}
+
+fn read_if_sound(cells: Cells, layout: Layout) -> Pasted? {
+  read(cells, layout) catch _ { return none }
 }
 
 fn trio(ratings: Str) -> Pasted {
@@ -45,9 +58,63 @@ test "a list of names makes an empty grid" {
   expect pasted("Ana de Luca\nBen Okoro").members == ["Ana de Luca", "Ben Okoro"]
 }
 
-test "student numbers are names, but a symmetrical grid of ratings has none" {
+test "student numbers that dwarf the ratings are names" {
   expect pasted(",2041,2042\n2041,,4\n2042,3,").members == ["2041", "2042"]
-  expect pasted(",4,5\n4,,3\n5,3,").members is none
+}
+
+test "numbers that match along both edges may be labels or ratings" {
+  (labeled, bare) = either_way(",1,2,3,4\n1,,4,4,4\n2,4,,4,4\n3,4,4,,4\n4,4,4,4,")
+  expect labeled == Pasted {
+    members: ["1", "2", "3", "4"],
+    grid: grid_of("- 4 4 4 / 4 - 4 4 / 4 4 - 4 / 4 4 4 -"),
+  }
+
+  expect bare?.grid.size() == 5
+  expect either_way(",4,5\n4,,3\n5,3,").1
+    == Pasted { members: none, grid: grid_of("- 4 5 / 4 - 3 / 5 3 -") }
+  expect either_way(",110,120\n110,,90\n120,95,").1?.grid.size() == 3
+  expect either_way(",7,3,9,\n9,4,4,,\n7,,4,4,\n3,4,,4,\n,,,,").0?.members == ["7", "3", "9"]
+}
+
+test "so may numbers that count from one along either edge" {
+  expect either_way(each("1,2,3\n,4,2\n3,,3\n5,1,", "1,,4,4\n2,3,,3\n3,5,1,")).0?.members
+    == ["1", "2", "3"]
+
+  // These have a mistyped label, or a form left out, and would be square if the labels were
+  // ratings.
+  text = each(
+    ",1,2,3\n1,,4,4\n2,4,,4\n5,4,4,",
+    ",1,2,5\n1,,4,4\n2,4,,4\n3,4,4,",
+    "1,2,3\n,4,4\n4,,4",
+    "Rater,1,2,3\nAna,,4,4\nBen,4,,4",
+  )
+  expect either_way(text) is (none, some(_))
+}
+
+type Label = Int where 0 <= it <= 3000
+
+test "a team that's labeled by numbers is never taken for another" (
+  size: TeamSize,
+  ratings: List<Small?>,
+  first: Label,
+  step: Small,
+  first_rater: Small,
+) {
+  rows = dealt(size, ratings)
+  labels = List.filled_by(size, index => "{first + index * (step + 1)}")
+  var text = each("", "Rater", "0") + "," + labels.join(",")
+  for index in 0..size {
+    rater = (first_rater + index) % size
+    text.add("\n{labels[rater]},{written(rows[rater], ",")}")
+  }
+
+  is_sure = sheet.guess_layout(sheet.split(text)) is :sure(_)
+  found = if is_sure { pasted(text) } else { either_way(text).0 }
+  expect found == Pasted { members: labels, grid: square(rows) }
+}
+
+fn written(row: [Rating?], separator: Str) -> Text {
+  row.map(cell => cell.map(it => "{it}") else "").join(separator)
 }
 
 test "what could be misread is refused" {
@@ -69,9 +136,7 @@ test "a grid that's written out reads back the same" (size: TeamSize, ratings: L
   separator = each("\t", ",", ";")
   var text = separator + names.join(separator)
   for index, row in rows {
-    text.add(
-      "\n{names[index]}{separator}{row.map(cell => cell.map(it => "{it}") else "").join(separator)}"
-    )
+    text.add("\n{names[index]}{separator}{written(row, separator)}")
   }
 
   expect pasted(text) == Pasted { members: names, grid: square(rows) }

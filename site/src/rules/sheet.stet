@@ -8,6 +8,8 @@ pub type Cells = List<List<Text>>
 
 pub data Layout { has_name_row: Bool, has_name_column: Bool, raters_are_columns: Bool = false }
 
+pub const both_edges = Layout { has_name_row: true, has_name_column: true }
+
 // An empty line is dropped, but a row of empty cells is kept, since it may be a missing form.
 pub fn split(text: Str) -> Cells {
   rows = split_rows(text).map(row => row.map(cell => Text(unicode.trim(cell))))
@@ -32,15 +34,25 @@ fn split_at(text: Str, separator: csv.Separator) -> Cells {
   csv.rows(csv.repair(text, separator), separator) catch _ { [[Text(text)]] }
 }
 
-pub fn guess_layout(cells: Cells) -> Layout {
-  top = cells.first() else return Layout { has_name_row: false, has_name_column: false }
+pub type Guess = sure(Layout) | unsure(Doubt)
+
+// Some numbers along an edge could as well be students' labels as ratings, so the lecturer has to
+// choose between the two layouts.
+pub data Doubt { numbers: List<Text>, as_labels: Layout, as_ratings: Layout }
+
+pub fn guess_layout(cells: Cells) -> Guess {
+  top = cells.first() else return :sure(Layout { has_name_row: false, has_name_column: false })
   side = cells.map(row => row[0])
-  if are_student_numbers(top[1..], side[1..]) {
-    return Layout { has_name_row: true, has_name_column: true }
+  has_name_row = are_names(top[1..])
+  as_ratings = Layout {
+    has_name_row,
+    has_name_column: are_names(if has_name_row { side[1..] } else { side }),
   }
 
-  has_name_row = are_names(top[1..])
-  Layout { has_name_row, has_name_column: are_names(if has_name_row { side[1..] } else { side }) }
+  if as_ratings == both_edges or has_student_numbers(cells) { return :sure(both_edges) }
+
+  (numbers, as_labels) = possible_labels(top, side) else return :sure(as_ratings)
+  :unsure(Doubt { numbers, as_labels, as_ratings })
 }
 
 // It goes by the majority, so that one mistyped rating doesn't turn its row into names.
@@ -48,12 +60,64 @@ fn are_names(cells: [Text]) -> Bool {
   cells.count(cell => is_name(cell)) > cells.count(cell => is_rating(cell))
 }
 
-// Student numbers read as ratings, but they're large and distinct, and run along both edges.
-fn are_student_numbers(top: [Text], side: [Text]) -> Bool {
-  side.size >= 2
-    and Set.of(top).size == top.size
-    and side.all(cell => top.has(cell))
-    and top.all(cell => (read_rating(cell) else 0) > 100)
+// Student numbers read as ratings, but they run along both edges and dwarf all that's between.
+fn has_student_numbers(cells: Cells) -> Bool {
+  if not has_matching_edges(cells) { return false }
+  least = cells[0][1..].map(cell => hundredths(cell)).min() else return false
+  least > 100_00 and cells[1..].all(row => row[1..].all(cell => hundredths(cell) * 10 < least))
+}
+
+fn hundredths(cell: Str) -> Int { read_rating(cell)?.units else 0 }
+
+// Numbers may be labels if they match along both edges, or count up from 1 along either. Both lists
+// start at the corner.
+fn possible_labels(top: [Text], side: [Text]) -> (List<Text>, Layout)? {
+  (across, down) = (top[1..], side[1..])
+  if counts_from_one(across) or (not are_names(across) and are_matching(across, down)) {
+    return (across.list(), both_edges)
+  }
+
+  if counts_from_one(down) { return (down.list(), both_edges) }
+  if counts_from_one(top) {
+    return (top.list(), Layout { ..both_edges, has_name_column: false })
+  }
+
+  if counts_from_one(side) {
+    return (side.list(), Layout { ..both_edges, has_name_row: false })
+  }
+
+  none
+}
+
+fn counts_from_one(cells: [Text]) -> Bool {
+  for index, cell in cells {
+    if cell.to_int() != index + 1 { return false }
+  }
+
+  cells.size >= 3
+}
+
+// Returns true if the top and the side could be the same students' labels.
+pub fn has_matching_edges(cells: Cells) -> Bool {
+  top = cells.first() else return false
+  are_matching(top[1..], cells[1..].map(row => row[0]))
+}
+
+// Either edge may be the raters', which lacks anyone whose form is missing.
+fn are_matching(across: [Text], down: [Text]) -> Bool {
+  top = distinct_labels(across) else return false
+  side = distinct_labels(down) else return false
+  side.all(label => top.has(label)) or top.all(label => side.has(label))
+}
+
+// Returns none unless there are several labels, all different. An empty cell is only a margin.
+fn distinct_labels(cells: [Text]) -> List<Text>? {
+  labels = cells.filter(cell => not cell.is_empty())
+  for index, label in labels {
+    if labels[..index].has(label) { return none }
+  }
+
+  if labels.size < 2 { none } else { labels }
 }
 
 pub fn is_rating(cell: Str) -> Bool { read_rating(cell) is not none }

@@ -4,6 +4,7 @@ import extra/data_table/cells { Cell, Move }
 import extra/data_table/clipboard_text
 import widgets/toasts
 import ../rules/paste
+import ../rules/sheet
 import ../rules/team { Team }
 import ../store
 import ./paste_dialog
@@ -37,10 +38,15 @@ fn move_for(key: KeyEvent, text_size: Size) -> Move? {
   }
 }
 
-// A block of ratings goes in from this cell on. Anything with names in it needs the dialog.
+// A block of ratings goes in from this cell on. Anything that may have names in it needs the
+// dialog.
 pub fn paste_at(pasted: TextEvent, cell: Cell, team: Team) {
   if not pasted.text.has('\t') and pasted.text.trim().lines().size <= 1 { return }
   pasted.prevent_default()
+
+  if sheet.has_matching_edges(sheet.split(pasted.text)) {
+    return paste_dialog.open(team.id, text: pasted.text)
+  }
 
   rows = clipboard_text.read(pasted.text)
   block = rows.map(row => row.map(text => paste.read_cell(text))) catch _ {

@@ -46,3 +46,9 @@ test "a grid with names is offered as a replacement" {
   tab.click("Replace ratings")
   expect marks_shown(tab) == ["76.5", "68.0", "59.5"]
 }
+
+test "a block whose edges may be labels isn't taken for ratings" {
+  tab = open_tab("/")
+  tab.paste("Amara’s rating of Amara", "\t1\t2\t3\n1\t\t4\t4\n2\t4\t\t4\n3\t4\t4\t")
+  expect marks_shown(tab) == kiln_marks and tab.is_visible("They’re labels")
+}

@@ -3,7 +3,7 @@ import widgets/dialog
 import ../rules/feedback { plain }
 import ../rules/marks { mark_hint, read_mark }
 import ../rules/paste { Pasted }
-import ../rules/sheet { Cells, Layout }
+import ../rules/sheet { Cells, Doubt, Layout }
 import ../rules/team { Team }
 import ../store
 import ./words
@@ -11,7 +11,10 @@ import ./words
 // `team_id` is none for a new team.
 data Request { team_id: Int?, text: Text }
 
-type Reading = nothing | refused(Text) | ready(Team)
+// Where the lecturer says the names are. It lapses if other text brings a different guess.
+data Choice { guess: sheet.Guess, edges: Layout }
+
+type Reading = nothing | unclear(Doubt) | refused(Text) | ready(Team)
 
 const sample = "\tAna\tBen\tCy\nAna\t\t4\t3\nBen\t5\t\t2\nCy\t4\t4"
 
@@ -36,16 +39,37 @@ view PasteForm(earlier: Team?, first_text: Str) {
   var name = earlier?.name else store.course.unused_name()
   var mark = earlier.map(it => plain(it.mark)) else ""
   var text = Text(first_text)
-  var chosen_layout: Layout? = none
+  var choice: Choice? = none
+  var raters_are_columns = false
   var problem = ""
 
   live cells = sheet.split(@text)
-  live layout = @chosen_layout else sheet.guess_layout(@cells)
-  live reading = read(@cells, @layout, earlier)
+  live guess = sheet.guess_layout(@cells)
+  live chosen_edges: Layout? = if @choice?.guess == @guess { @choice?.edges } else { none }
+  live edges = @chosen_edges else match @guess {
+    :sure(found) => found
+    :unsure(doubt) => doubt.as_ratings
+  }
+
+  live layout = Layout { ..@edges, raters_are_columns: @raters_are_columns }
+  live reading = if @guess is :unsure(doubt) and @chosen_edges is none {
+    Reading.unclear(doubt)
+  } else {
+    read(@cells, @layout, earlier)
+  }
+
+  fn choose(chosen: Layout) {
+    @choice = Choice { guess: @guess, edges: chosen }
+    @problem = ""
+  }
 
   fn refuse(reason: Str) { @problem = reason }
 
   fn submit() {
+    if @reading is :unclear(_) {
+      return refuse("Say whether those numbers are labels or ratings.")
+    }
+
     :ready(found) =
       @reading else return refuse("Paste a grid that can be read, or a list of names.")
     if store.course.name_problem(@name, earlier?.id) is some(reason) { return refuse(reason) }
@@ -79,10 +103,15 @@ view PasteForm(earlier: Team?, first_text: Str) {
       </small>
     </label>
     if not @cells.is_empty() {
-      <LayoutChoices layout={@layout} on.choose={@chosen_layout = value}/>
+      <LayoutChoices
+        layout={@edges}
+        raters_are_columns={edit @raters_are_columns}
+        on.choose={choose(value)}
+      />
     }
     match @reading {
       :nothing => {}
+      :unclear(doubt) => <Question doubt={doubt} on.choose={choose(value)}/>
       :refused(reason) => <p class="alert warning" role="status">{reason}</p>
       :ready(found) => <Preview team={found}/>
     }
@@ -120,7 +149,17 @@ fn read(cells: Cells, layout: Layout, earlier: Team?) -> Reading {
   :ready(Team("", 0, names, grid))
 }
 
-view LayoutChoices(layout: Layout, on.choose: Layout) {
+view Question(doubt: Doubt, on.choose: Layout) {
+  <p class="alert warning" role="status">
+    "The numbers {doubt.numbers.join(", ")} run along an edge. Are they students’ labels, or ratings?"
+  </p>
+  <div class="row">
+    <button type="button" on.click={on.choose(doubt.as_labels)}>"They’re labels"</button>
+    <button type="button" on.click={on.choose(doubt.as_ratings)}>"They’re ratings"</button>
+  </div>
+}
+
+view LayoutChoices(layout: Layout, edit raters_are_columns: Bool, on.choose: Layout) {
   <div class="choices">
     <label>
       <input
@@ -139,11 +178,7 @@ view LayoutChoices(layout: Layout, on.choose: Layout) {
       "Names down the side"
     </label>
     <label>
-      <input
-        type="checkbox"
-        checked={layout.raters_are_columns}
-        on.change={on.choose(Layout { ..layout, raters_are_columns: checked })}
-      />
+      <input type="checkbox" checked={edit @raters_are_columns}/>
       "Raters are in columns"
     </label>
   </div>

@@ -37,6 +37,39 @@ test "small student numbers can be marked as names" {
   expect tab.texts(css(".preview tbody td")) == ["–", "4", "3", "–"]
 }
 
+const numbered = ",1,2,3,4\n1,,4,4,4\n2,4,,4,4\n3,4,4,,4\n4,4,4,4,"
+
+test "a team that's labeled 1 to 4 isn't added until the lecturer says what the numbers are" {
+  tab = open_tab("/")
+  paste_team(tab, "Lanterns", "65", numbered)
+  expect tab.has_text(css(".paste .warning"), "The numbers 1, 2, 3, 4 run along an edge.")
+  tab.click("Raters are in columns")
+  tab.click("Add team")
+  expect tab.texts(css(".paste .danger")) == ["Say whether those numbers are labels or ratings."]
+
+  are_labels = each(true, false)
+  tab.click(if are_labels { "They’re labels" } else { "They’re ratings" })
+  expect tab.count(css(".paste .alert")) == 0
+  tab.click("Add team")
+  if are_labels {
+    expect marks_shown(tab) == ["65.0", "65.0", "65.0", "65.0"]
+  } else {
+    expect marks_shown(tab).size == 5
+  }
+}
+
+test "her answer outlasts a corrected rating, but not other numbers along the edge" {
+  tab = open_tab("/")
+  tab.paste(css("h1"), ",4,5\n4,,3\n5,3,")
+  tab.click("They’re ratings")
+  tab.type("Ratings", ",4,5\n4,,2\n5,3,")
+  expect tab.count(css(".preview tbody tr")) == 3
+  tab.type("Ratings", numbered)
+  expect tab.is_visible("They’re labels") and tab.count(css(".preview")) == 0
+  tab.type("Ratings", ",2041,2042\n2041,,4\n2042,3,")
+  expect tab.texts(css(".preview tbody th")) == ["2041", "2042"]
+}
+
 test "a half-filled form says what's lacking, and keeps what was typed" {
   tab = open_tab("/")
   paste_team(tab, "night bus", "", trio.replace("50\t\t", "5o\t\t"))
