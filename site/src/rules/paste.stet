@@ -12,6 +12,7 @@ pub type Problem =
   | too_few
   | too_many(Int)
   | short_row(Int)
+  | short_top(Text)
   | not_square(rows: Int, columns: Int)
   | blank_name
   | repeated_name(Text)
@@ -25,6 +26,7 @@ pub fn Problem.message(self) -> Text {
       "That's {count} students, and a team can have up to {max_members}. Paste one team at a time."
     :short_row(row) =>
       "Row {row} is shorter than the others. Put a dash wherever a rating is missing."
+    :short_top(first) => "The top row is one cell short. If “{first}” is a student, start that row with a dash for the corner. If not, remove the last cell of the other rows."
     :not_square(rows, columns) => "The grid isn't square: it has {rows.with_noun("row", "rows")} of ratings and {columns.with_noun("column", "columns")}. Put dashes for a missing form, or give names along both edges."
     :blank_name => "Some ratings have no name beside them."
     :repeated_name(name) =>
@@ -54,7 +56,7 @@ pub fn read(cells: Cells, layout: Layout) -> Pasted {
 }
 
 // Gives every row the same width. A row with ratings can't be short, since there's no telling which
-// of them is missing. The last row may lack one cell, as its blank self-rating is often trimmed.
+// of them is missing.
 fn evened(cells: Cells, layout: Layout) -> Cells {
   width = cells.map(row => row.size).max() else 0
   var rows = Cells()
@@ -62,26 +64,33 @@ fn evened(cells: Cells, layout: Layout) -> Cells {
     lacking = width - row.size
     padding = List.filled(lacking, Text(""))
     if index == 0 and layout.has_name_row {
-      rows.push(
-        if lacking == 1 and layout.has_name_column and not row[0].is_empty() {
-          padding + row
-        } else {
-          row + padding
-        }
-      )
+      may_lack_corner = lacking == 1 and layout.has_name_column and not row[0].is_empty()
+
+      // Unless the first name is a rater's, it could be the corner itself, such as "Rater".
+      if may_lack_corner and not cells[1..].any(other => is_same_name(other[0], row[0])) {
+        fail Problem.short_top(row[0])
+      }
+
+      rows.push(if may_lack_corner { padding + row } else { row + padding })
       continue
     }
 
     has_ratings =
       row[if layout.has_name_column { 1 } else { 0 }..].any(cell => not sheet.is_blank(cell))
-    if has_ratings and lacking > (if index == cells.size - 1 { 1 } else { 0 }) {
-      fail Problem.short_row(index + 1)
-    }
-
+    is_trimmed = lacking == 1 and index == cells.size - 1 and may_end_blank(row, rows, layout)
+    if has_ratings and lacking > 0 and not is_trimmed { fail Problem.short_row(index + 1) }
     rows.push(row + padding)
   }
 
   rows
+}
+
+// The very last cell is often trimmed away if it's blank. That's only assumed where it's a
+// self-rating, or in a margin.
+fn may_end_blank(last_row: [Text], above: Cells, layout: Layout) -> Bool {
+  if not (layout.has_name_row and layout.has_name_column) { return true }
+  last_name = above.first()?.last() else return false
+  last_name.is_empty() or is_same_name(last_name, last_row[0])
 }
 
 // Drops the empty rows and columns that come of selecting too much, where names make that safe.

@@ -130,6 +130,18 @@ test "what could be misread is refused" {
   expect pasted(",-4,2\n3,,1\n5,1,") fails :not_a_rating("-4")
 }
 
+test "the last row may only lack a self-rating or a margin" {
+  expect pasted("Ana Ben Cy\nCy 5 1 -\nAna 4 2") fails :short_row(3)
+  expect pasted(",Ana,Ben,Cy,\nCy,5,1,,\nAna,,4,2") == trio("- 4 2 / - - - / 5 1 -")
+  expect pasted("Ana,,4,2\nBen,,,\nCy,5,1") == trio("- 4 2 / - - - / 5 1 -")
+}
+
+test "a corner isn't taken for a student, though the other rows have a cell to spare" {
+  expect pasted("Rater,Ana,Ben,Cy\nAna,,4,2,\nBen,3,,3,\nCy,5,1,,") fails :short_top("Rater")
+  expect pasted("Ana Ben Cy\nBen 3 - 3\nCy 5 1 -") fails :short_top("Ana")
+  expect pasted("- Ana Ben Cy\nBen 3 - 3\nCy 5 1 -") == trio("- - - / 3 - 3 / 5 1 -")
+}
+
 test "a grid that's written out reads back the same" (size: TeamSize, ratings: List<Small?>) {
   rows = dealt(size, ratings)
   names = List.filled_by(size, index => "Student {index}")
