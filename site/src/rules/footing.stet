@@ -1,5 +1,6 @@
 // Puts generous and stingy raters on the same footing, by measuring each of a rater's ratings
 // against that rater's own average.
+import ./method
 
 part proofs/footing
 
@@ -16,6 +17,7 @@ pub type Amount = Int where 0 <= it <= max_members * even
 pub fn shares(amounts: [Amount?]) -> List<Amount?> {
   require amounts.size <= max_members
   claim result.size == amounts.size
+  claim result == method.leveled(amounts)
   claim every i in 0..amounts.size { (result[i] is none) == (amounts[i] is none) }
   claim every i in 0..amounts.size {
     if amounts[i] is some(amount) {
@@ -38,6 +40,7 @@ fn share(amount: Amount, count: Int, sum: Int) -> Amount {
 pub fn average(amounts: [Amount?]) -> Amount? {
   require amounts.size <= max_members
   claim (result is none) == amounts.all(amount => amount is none)
+  claim result == method.average(amounts)
 
   (count, sum) = (count_given(amounts), add_up(amounts))
   if count == 0 { none } else { sum / count }

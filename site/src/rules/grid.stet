@@ -2,6 +2,7 @@
 // give one away. Members are known by their positions.
 import json { Json }
 import ./footing { Amount, max_members }
+import ./method
 
 part proofs/grid
 
@@ -92,6 +93,7 @@ pub fn Grid.counted(self, rater: Size, member: Size, counts_self: Bool) -> Amoun
 pub fn Grid.shares_from(self, rater: Size, counts_self: Bool) -> List<Amount?> {
   require rater < @forms.size
   claim result.size == @forms.size
+  claim result == method.shares(self, rater, counts_self)
 
   amounts = @amounts_from(rater, counts_self)
   if footing.count_given(amounts) < 2 {

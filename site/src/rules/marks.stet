@@ -1,6 +1,7 @@
 // Turns a team's mark into a mark for each member.
 import ./footing { Amount, even, max_members }
 import ./grid { Grid }
+import ./method
 
 part proofs/marks
 
@@ -33,6 +34,15 @@ pub fn outcomes(grid: Grid, team_mark: Mark, policy: Policy) -> List<Outcome> {
   claim result.size == grid.forms.size
   claim every outcome in result { is_within_limits(outcome.mark, team_mark, policy) }
 
+  // Each contribution is the one that the method gives, and each mark follows from its own.
+  spec exact = method.contributions(grid, policy.counts_self)
+  claim every member, outcome in result {
+    method.rounds_to(exact[member], outcome.contribution?.units)
+  }
+
+  claim every outcome in result { follows_contribution(outcome, team_mark, policy) }
+
+  proof standings_follow_the_method(grid, policy.counts_self)
   standings(grid.shares(policy.counts_self)).map(standing => outcome(standing, team_mark, policy))
 }
 
@@ -53,6 +63,7 @@ fn received(shares: [List<Amount?>], member: Size) -> List<Amount?> {
 
 fn outcome(standing: Amount?, team_mark: Mark, policy: Policy) -> Outcome {
   claim is_within_limits(result.mark, team_mark, policy)
+  claim method.rounds_to(standing, result.contribution?.units)
   claim if standing is none or standing == even { result.mark == team_mark }
 
   share = standing else return Outcome { contribution: none, mark: team_mark }
@@ -109,4 +120,11 @@ pub fn earned_change(team_mark: Mark, contribution: Contribution, weight: UpTo10
 
 pub spec fn is_within_limits(mark: Mark, team_mark: Mark, policy: Policy) -> Bool {
   -policy.max_loss * 10 <= mark.units - team_mark.units <= policy.max_gain * 10
+}
+
+pub spec fn follows_contribution(outcome: Outcome, team_mark: Mark, policy: Policy) -> Bool {
+  match outcome.contribution {
+    some(contribution) => outcome == adjust(team_mark, contribution, policy)
+    none => outcome.mark == team_mark and outcome.held_by is none
+  }
 }

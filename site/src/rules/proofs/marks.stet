@@ -1,5 +1,13 @@
 part of marks
 
+proof fn standings_follow_the_method(ratings: Grid, counts_self: Bool) {
+  claim standings(ratings.shares(counts_self)) == method.contributions(ratings, counts_self)
+
+  prove every member in 0..ratings.forms.size {
+    received(ratings.shares(counts_self), member) == method.received(ratings, member, counts_self)
+  }
+}
+
 // Multiplying all of one student's ratings by a whole number, such as two, changes nobody's mark.
 pub proof fn scaling_a_form_changes_nothing(
   before: Grid,

@@ -1,0 +1,56 @@
+// What a contribution is, from the ratings up. The claims hold the code to this, so it calls none
+// of that code, and a slip there can't change both.
+import ./grid { Grid }
+
+// 100%, in the units that each division rounds down to.
+pub const whole = 100_000_000
+
+// Returns a rating as it's written, in hundredths, unless it's a self-rating that doesn't count.
+pub spec fn rating(grid: Grid, rater: Int, member: Int, counts_self: Bool) -> Int? {
+  if rater == member and not counts_self { return none }
+  form = try grid.forms.get(rater)
+  (try try form.ratings.get(member)).units
+}
+
+pub spec fn count(values: [Int?]) -> Int { values.count(value => value is not none) }
+
+pub spec fn total(values: [Int?]) -> Int { values.sum(value => value else 0) }
+
+// Divides each value by the average of those that aren't blank. If they're all zero, they're equal.
+pub spec fn leveled(values: [Int?]) -> [Int?] {
+  values.map(value => share(value, count(values), total(values)))
+}
+
+pub spec fn share(value: Int?, among: Int, sum: Int) -> Int? {
+  amount = try value
+  if sum == 0 { whole } else { amount * among * whole / sum }
+}
+
+// A form gives no shares if it's set aside, or has fewer than two ratings.
+pub spec fn shares(grid: Grid, rater: Int, counts_self: Bool) -> [Int?] {
+  ratings = range_list(0, grid.forms.size).map(member => rating(grid, rater, member, counts_self))
+  is_set_aside = grid.forms.get(rater)?.is_set_aside else true
+  if is_set_aside or count(ratings) < 2 { ratings.map(_ => none) } else { leveled(ratings) }
+}
+
+pub spec fn received(grid: Grid, member: Int, counts_self: Bool) -> [Int?] {
+  range_list(0, grid.forms.size).map(rater => try shares(grid, rater, counts_self).get(member))
+}
+
+pub spec fn average(values: [Int?]) -> Int? {
+  if count(values) == 0 { none } else { total(values) / count(values) }
+}
+
+// Each member's average share, scaled so that the team averages 100%.
+pub spec fn contributions(grid: Grid, counts_self: Bool) -> [Int?] {
+  leveled(
+    range_list(0, grid.forms.size).map(member => average(received(grid, member, counts_self)))
+  )
+}
+
+// A contribution is rounded to the nearest tenth of a point. A half rounds up, and so does anything
+// within 0.00005 of a point below it.
+pub spec fn rounds_to(exact: Int?, tenths: Int?) -> Bool {
+  shown = tenths else return exact is none
+  exact is some(value) and -50_050 <= value - shown * 100_000 < 49_950
+}
