@@ -21,7 +21,11 @@ the browser. It's written in Stet, whose pages are experimental, and has been tr
 ## How a mark is made
 
 Each rating is divided by its rater's own average. A student's *contribution* is the average of the
-shares that they received, scaled so that the team averages 100%. Then
+shares that they received, scaled so that the team averages 100%. It's rounded to a tenth of a
+point before it's used, so that a mark can be checked from the figure on the page. A half rounds up,
+and so can a figure that's just under one: 79.94998% is shown, and used, as 80.0%. That's because each
+division drops what's below a millionth of a point, and 0.00005 is added back so that a true half
+isn't lost. Then
 
     mark = team mark + team mark × weight × (contribution − 100%)
 

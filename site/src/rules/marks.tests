@@ -53,6 +53,16 @@ test "a contribution that's exactly halfway rounds up" {
   expect outcomes(grid_of("- 2 1 / 13 - 35 / 1 1 -"), 60, unlimited)[2].contribution == 106.3
 }
 
+test "so does one that's within 0.00005 of halfway, and the mark follows the rounded figure" {
+  // The last member's contribution is 79.94998%, which would give a mark of 79.9.
+  close = outcomes(grid_of("- 91 57 / 106 - 75 / 1 1 -"), 100, unlimited)[2]
+  expect close == Outcome { contribution: 80, mark: 80 }
+
+  // Here it's 79.9499%.
+  expect outcomes(grid_of("- 600501 399499 / 3 - 2 / 1 1 -"), 100, unlimited)[2].contribution
+    == 79.9
+}
+
 test "the largest team can give the largest ratings" {
   row: List<Rating?> = List.filled_by(16, member => if member == 0 { 1_000_000 } else { 0 })
   found = outcomes(square(List.filled(16, row)), 100, Policy { ..unlimited, counts_self: true })

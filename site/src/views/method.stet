@@ -20,7 +20,7 @@ pub view MethodDialog(on.close) {
       </li>
       <li>
         <b>"Contribution is the average share that a student received, "</b>
-        "scaled so that the team averages 100%. A student whom nobody rated keeps the team mark."
+        "scaled so that the team averages 100%, and rounded to a tenth. A student whom nobody rated keeps the team mark."
       </li>
       <li>
         <b>"{@policy.weight}% of the team mark follows contribution. "</b>
