@@ -43,3 +43,51 @@ pub proof fn order_is_kept(amounts: [Amount?], lower: Int, higher: Int) {
   require amounts[lower] is some(low) and amounts[higher] is some(high) and low <= high
   claim (shares(amounts)[lower] else 0) <= (shares(amounts)[higher] else 0)
 }
+
+// A blank can only be compared with another.
+pub spec fn is_at_most(low: Int?, high: Int?) -> Bool {
+  (low is none) == (high is none) and (low else 0) <= (high else 0)
+}
+
+pub proof fn averages_keep_order(lower: [Amount?], higher: [Amount?]) {
+  require lower.size == higher.size <= max_members
+  require every i in 0..lower.size { is_at_most(lower[i], higher[i]) }
+  claim is_at_most(average(lower), average(higher))
+
+  totals_keep_order(lower, higher)
+}
+
+proof fn totals_keep_order(lower: [Amount?], higher: [Amount?]) {
+  require lower.size == higher.size and every i in 0..lower.size { is_at_most(lower[i], higher[i]) }
+  claim total(lower) <= total(higher) and given(lower) == given(higher)
+
+  if lower.size > 0 { totals_keep_order(lower[1..], higher[1..]) }
+}
+
+pub proof fn shares_surround_even(amounts: [Amount?]) {
+  require amounts.size <= max_members and any amount in amounts { amount is not none }
+  claim any entry in shares(amounts) { entry is some(it) and it >= even }
+  claim any entry in shares(amounts) { entry is some(it) and it <= even }
+
+  (count, sum) = (given(amounts), total(amounts))
+  total_is_bounded(amounts, count, sum)
+  prove every i, entry in amounts {
+    if entry is some(amount) {
+      shares(amounts)[i] is some(it)
+        and (amount * count < sum or it >= even)
+        and (amount * count > sum or it <= even)
+    }
+  }
+}
+
+proof fn total_is_bounded(amounts: [Amount?], factor: Int, bound: Int) {
+  claim if every entry in amounts { entry is none or (entry else 0) * factor < bound } {
+    total(amounts) * factor <= (bound - 1) * given(amounts)
+  }
+
+  claim if every entry in amounts { entry is none or (entry else 0) * factor > bound } {
+    total(amounts) * factor >= (bound + 1) * given(amounts)
+  }
+
+  if amounts.size > 0 { total_is_bounded(amounts[1..], factor, bound) }
+}

@@ -40,3 +40,17 @@ pub proof fn flat_form_is_even(grid: Grid, rater: Size, level: Rating, counts_se
 
   footing.equal_amounts_are_even(grid.amounts_from(rater, counts_self), level.units)
 }
+
+pub proof fn order_is_kept(grid: Grid, rater: Size, lower: Size, higher: Size, counts_self: Bool) {
+  require rater < grid.forms.size and lower < grid.forms.size and higher < grid.forms.size
+  require footing.is_at_most(
+    method.rating(grid, rater, lower, counts_self),
+    method.rating(grid, rater, higher, counts_self),
+  )
+
+  spec shares = grid.shares_from(rater, counts_self)
+  claim footing.is_at_most(shares[lower], shares[higher])
+
+  amounts = grid.amounts_from(rater, counts_self)
+  if amounts[lower] is not none { footing.order_is_kept(amounts, lower, higher) }
+}

@@ -87,3 +87,72 @@ pub proof fn more_never_earns_less(
   require less <= more
   claim adjust(team_mark, less, policy).mark <= adjust(team_mark, more, policy).mark
 }
+
+// A student whom every form rates at least as highly as a teammate never gets the lower mark.
+pub proof fn better_ratings_never_earn_less(
+  ratings: Grid,
+  worse: Size,
+  better: Size,
+  team_mark: Mark,
+  policy: Policy,
+) {
+  require worse < ratings.forms.size and better < ratings.forms.size
+  require every rater in 0..ratings.forms.size {
+    footing.is_at_most(
+      method.rating(ratings, rater, worse, policy.counts_self),
+      method.rating(ratings, rater, better, policy.counts_self),
+    )
+  }
+
+  spec found = outcomes(ratings, team_mark, policy)
+  claim found[worse].mark <= found[better].mark
+
+  shares = ratings.shares(policy.counts_self)
+  prove every rater in 0..shares.size {
+    footing.is_at_most(shares[rater][worse], shares[rater][better])
+  } by {
+    grid.order_is_kept(ratings, rater, worse, better, policy.counts_self)
+  }
+
+  standings_keep_order(shares, worse, better)
+  (low, high) = (standings(shares)[worse] else even, standings(shares)[better] else even)
+  more_never_earns_less(as_percent(low), as_percent(high), team_mark, policy)
+}
+
+proof fn standings_keep_order(shares: [List<Amount?>], worse: Size, better: Size) {
+  require shares.size <= max_members and worse < shares.size and better < shares.size
+  require every row in shares {
+    row.size == shares.size and footing.is_at_most(row[worse], row[better])
+  }
+
+  claim footing.is_at_most(standings(shares)[worse], standings(shares)[better])
+
+  footing.averages_keep_order(received(shares, worse), received(shares, better))
+  averages = List.filled_by(shares.size, member => footing.average(received(shares, member)))
+  if averages[worse] is not none { footing.order_is_kept(averages, worse, better) }
+}
+
+// Whichever forms are missing, the ratings never lift the whole team or lower it: of those who were
+// rated, someone gets at least the team mark, and someone gets at most that.
+pub proof fn the_whole_team_never_moves(ratings: Grid, team_mark: Mark, policy: Policy) {
+  spec found = outcomes(ratings, team_mark, policy)
+
+  require any it in found { it.contribution is not none }
+
+  claim any it in found { it.contribution is not none and it.mark >= team_mark }
+  claim any it in found { it.contribution is not none and it.mark <= team_mark }
+
+  shares = ratings.shares(policy.counts_self)
+  averages = List.filled_by(shares.size, member => footing.average(received(shares, member)))
+  stood = standings(shares)
+  prove stood == footing.shares(averages)
+  prove every member, standing in stood { found[member] == outcome(standing, team_mark, policy) }
+  rated = found.find_where(it => it.contribution is not none) else return
+  prove stood[rated] is not none and averages[rated] is not none
+  footing.shares_surround_even(averages)
+
+  high = stood.find_where(it => it is some(share) and share >= even) else return
+  prove found[high].contribution is not none and found[high].mark >= team_mark
+  low = stood.find_where(it => it is some(share) and share <= even) else return
+  prove found[low].contribution is not none and found[low].mark <= team_mark
+}
