@@ -1,5 +1,5 @@
-// What a contribution is, from the ratings up. The claims hold the code to this, so it calls none
-// of that code, and a slip there can't change both.
+// What a contribution and a friendly pair are, from the ratings up. The claims hold the code to
+// this, so it calls none of that code, and a slip there can't change both.
 import ./grid { Grid }
 
 // 100%, in the units that each division rounds down to.
@@ -10,6 +10,10 @@ pub spec fn rating(grid: Grid, rater: Int, member: Int, counts_self: Bool) -> In
   if rater == member and not counts_self { return none }
   form = try grid.forms.get(rater)
   (try try form.ratings.get(member)).units
+}
+
+pub spec fn is_set_aside(grid: Grid, rater: Int) -> Bool {
+  grid.forms.get(rater)?.is_set_aside else false
 }
 
 pub spec fn count(values: [Int?]) -> Int { values.count(value => value is not none) }
@@ -29,8 +33,11 @@ pub spec fn share(value: Int?, among: Int, sum: Int) -> Int? {
 // A form gives no shares if it's set aside, or has fewer than two ratings.
 pub spec fn shares(grid: Grid, rater: Int, counts_self: Bool) -> [Int?] {
   ratings = range_list(0, grid.forms.size).map(member => rating(grid, rater, member, counts_self))
-  is_set_aside = grid.forms.get(rater)?.is_set_aside else true
-  if is_set_aside or count(ratings) < 2 { ratings.map(_ => none) } else { leveled(ratings) }
+  if is_set_aside(grid, rater) or count(ratings) < 2 {
+    ratings.map(_ => none)
+  } else {
+    leveled(ratings)
+  }
 }
 
 pub spec fn received(grid: Grid, member: Int, counts_self: Bool) -> [Int?] {
@@ -53,4 +60,71 @@ pub spec fn contributions(grid: Grid, counts_self: Bool) -> [Int?] {
 pub spec fn rounds_to(exact: Int?, tenths: Int?) -> Bool {
   shown = tenths else return exact is none
   exact is some(value) and -50_050 <= value - shown * 100_000 < 49_950
+}
+
+// Returns one of two forms, with just the people whom both rate, apart from the rater.
+pub spec fn in_common(
+  grid: Grid,
+  form: Int,
+  rater: Int,
+  witness: Int,
+  counts_self: Bool,
+) -> [Int?] {
+  range_list(0, grid.forms.size).map(member => {
+    is_common = member != rater
+      and rating(grid, rater, member, counts_self) is not none
+      and rating(grid, witness, member, counts_self) is not none
+    if is_common { rating(grid, form, member, counts_self) } else { none }
+  })
+}
+
+// A witness is a third student whose form is in use, and who also rated the member and someone
+// else.
+pub spec fn is_witness(
+  grid: Grid,
+  rater: Int,
+  member: Int,
+  witness: Int,
+  counts_self: Bool,
+) -> Bool {
+  common = in_common(grid, rater, rater, witness, counts_self)
+  witness != rater
+    and witness != member
+    and not is_set_aside(grid, witness)
+    and count(common) >= 2
+    and common.get(member) is some(some(_))
+}
+
+// The rater puts the member above their own average, and `gap` whole points above the witness.
+pub spec fn leads(
+  grid: Grid,
+  rater: Int,
+  member: Int,
+  witness: Int,
+  counts_self: Bool,
+  gap: Int,
+) -> Bool {
+  some(some(own)) =
+    leveled(in_common(grid, rater, rater, witness, counts_self)).get(member) else return false
+  some(some(other)) =
+    leveled(in_common(grid, witness, rater, witness, counts_self)).get(member) else return false
+  own > whole and nearest_point(own) - nearest_point(other) >= gap
+}
+
+pub spec fn nearest_point(value: Int) -> Int { (value + 500_000) / 1_000_000 }
+
+pub spec fn has_witness(grid: Grid, rater: Int, member: Int, counts_self: Bool) -> Bool {
+  any witness in 0..grid.forms.size { is_witness(grid, rater, member, witness, counts_self) }
+}
+
+pub spec fn favors(grid: Grid, rater: Int, member: Int, counts_self: Bool, gap: Int) -> Bool {
+  has_witness(grid, rater, member, counts_self) and every witness in 0..grid.forms.size {
+    if is_witness(grid, rater, member, witness, counts_self) {
+      leads(grid, rater, member, witness, counts_self, gap)
+    }
+  }
+}
+
+pub spec fn are_friendly(grid: Grid, first: Int, second: Int, counts_self: Bool, gap: Int) -> Bool {
+  favors(grid, first, second, counts_self, gap) and favors(grid, second, first, counts_self, gap)
 }

@@ -1,6 +1,7 @@
 // Finds pairs who favor each other against everyone else's view.
 import ./footing { Amount, even }
 import ./grid { Grid }
+import ./method
 
 part proofs/pairs
 
@@ -18,9 +19,23 @@ pub fn find(grid: Grid, counts_self: Bool, gap: Int) -> List<Pair> {
       and favor(grid, pair.second, pair.first, counts_self, gap) == pair.to_first
   }
 
+  claim are_the_friendly_pairs(result, grid, counts_self, gap)
+
   var pairs = List<Pair>()
   for first in 0..grid.size() {
+    invariant every one in 0..first {
+      every other in one + 1..grid.forms.size {
+        if method.are_friendly(grid, one, other, counts_self, gap) { lists(pairs, one, other) }
+      }
+    }
+
     for second in first + 1..grid.size() {
+      invariant every one in 0..=first {
+        every other in one + 1..(if one == first { second } else { grid.forms.size }) {
+          if method.are_friendly(grid, one, other, counts_self, gap) { lists(pairs, one, other) }
+        }
+      }
+
       to_second = favor(grid, first, second, counts_self, gap) else continue
       to_first = favor(grid, second, first, counts_self, gap) else continue
       pairs.push(Pair { first, second, to_second, to_first })
@@ -30,6 +45,24 @@ pub fn find(grid: Grid, counts_self: Bool, gap: Int) -> List<Pair> {
   pairs
 }
 
+// Two students are flagged if they meet the rule, and only then.
+pub spec fn are_the_friendly_pairs(found: [Pair], grid: Grid, counts_self: Bool, gap: Int) -> Bool {
+  every pair in found {
+    method.are_friendly(grid, pair.first, pair.second, counts_self, gap)
+  }
+    and every first in 0..grid.forms.size {
+      every second in first + 1..grid.forms.size {
+        if method.are_friendly(grid, first, second, counts_self, gap) {
+          lists(found, first, second)
+        }
+      }
+    }
+}
+
+pub spec fn lists(found: [Pair], first: Int, second: Int) -> Bool {
+  any pair in found { pair.first == first and pair.second == second }
+}
+
 pub fn Pair.has(self, member: Size) -> Bool { @first == member or @second == member }
 
 // To favor someone is to put them above one's other teammates, and well above where each other
@@ -37,6 +70,7 @@ pub fn Pair.has(self, member: Size) -> Bool { @first == member or @second == mem
 // else. Returns the comparison with whoever comes closest.
 fn favor(grid: Grid, rater: Size, member: Size, counts_self: Bool, gap: Int) -> Lean? {
   require rater < grid.forms.size and member < grid.forms.size
+  claim (result is not none) == method.favors(grid, rater, member, counts_self, gap)
   claim if result is some(closest) {
     any witness in 0..grid.forms.size {
       compare(grid, rater, member, witness, counts_self) == closest
@@ -71,6 +105,12 @@ pub fn points(share: Amount) -> Int { (share + even / 200) / (even / 100) }
 // set aside, so that a flag stays in view while the lecturer deals with it.
 fn compare(grid: Grid, rater: Size, member: Size, witness: Size, counts_self: Bool) -> Lean? {
   require rater < grid.forms.size and member < grid.forms.size and witness < grid.forms.size
+  claim (result is not none) == method.is_witness(grid, rater, member, witness, counts_self)
+  claim if result is some(lean) {
+    method.leveled(method.in_common(grid, rater, rater, witness, counts_self))[member] == lean.own
+      and method.leveled(method.in_common(grid, witness, rater, witness, counts_self))[member]
+        == lean.other
+  }
 
   if witness == rater or witness == member { return none }
   own = common_ground(grid, rater, witness, counts_self, :own)
@@ -92,6 +132,17 @@ fn common_ground(
 ) -> List<Amount?> {
   require rater < grid.forms.size and witness < grid.forms.size
   claim result.size == grid.forms.size
+  claim if grid.forms[witness].is_set_aside {
+    result.all(amount => amount is none)
+  } else {
+    result == method.in_common(
+      grid,
+      if side == :own { rater } else { witness },
+      rater,
+      witness,
+      counts_self,
+    )
+  }
 
   List.filled_by(grid.size(), member => {
     if member == rater { return none }
@@ -104,6 +155,14 @@ fn common_ground(
 // Returns false if two members rated each other and there's nobody to compare them with, as in a
 // team of three.
 pub fn can_check(grid: Grid, counts_self: Bool) -> Bool {
+  claim result == every rater, form in grid.forms {
+    every member, rating in form.ratings {
+      if member != rater and rating is not none and grid.forms[member].ratings[rater] is not none {
+        method.has_witness(grid, rater, member, counts_self)
+      }
+    }
+  }
+
   for rater, form in grid.forms {
     for member, rating in form.ratings {
       is_mutual =
@@ -116,6 +175,9 @@ pub fn can_check(grid: Grid, counts_self: Bool) -> Bool {
 }
 
 fn has_witness(grid: Grid, rater: Size, member: Size, counts_self: Bool) -> Bool {
+  require rater < grid.forms.size and member < grid.forms.size
+  claim result == method.has_witness(grid, rater, member, counts_self)
+
   for witness in 0..grid.size() {
     if compare(grid, rater, member, witness, counts_self) is not none { return true }
   }

@@ -26,6 +26,7 @@ pub data Review {
 pub fn review(grid: Grid, team_mark: Mark, policy: Policy, sensitivity: Sensitivity) -> Review {
   // A flag alone never changes a mark. The marks are these, whatever is flagged.
   claim result.outcomes == marks.outcomes(grid, team_mark, policy)
+  claim pairs.are_the_friendly_pairs(result.pairs, grid, policy.counts_self, sensitivity.pair_gap)
 
   outcomes = marks.outcomes(grid, team_mark, policy)
   what_ifs = each_rater_removed(grid, team_mark, policy)
