@@ -54,3 +54,19 @@ pub proof fn order_is_kept(grid: Grid, rater: Size, lower: Size, higher: Size, c
   amounts = grid.amounts_from(rater, counts_self)
   if amounts[lower] is not none { footing.order_is_kept(amounts, lower, higher) }
 }
+
+pub proof fn uncounted_form_gives_nothing(grid: Grid, rater: Size, counts_self: Bool) {
+  require rater < grid.forms.size and not grid.status(rater, counts_self).is_counted()
+  claim grid.without(rater).shares(counts_self) == grid.shares(counts_self)
+
+  rest = grid.without(rater)
+  prove every other in 0..grid.forms.size {
+    other == rater or rest.amounts_from(other, counts_self) == grid.amounts_from(other, counts_self)
+  }
+
+  prove footing.count_given(rest.amounts_from(rater, counts_self)) < 2
+  prove footing.count_given(grid.amounts_from(rater, counts_self)) < 2
+  prove every other in 0..grid.forms.size {
+    rest.shares_from(other, counts_self) == grid.shares_from(other, counts_self)
+  }
+}
