@@ -4,11 +4,10 @@ import storage
 import extra/undo
 import ./rules/course { Course }
 import ./rules/examples { example_course }
-import ./rules/grid { Rating }
 import ./rules/marks { Mark }
 import ./rules/review { Review }
 import ./rules/setting { Setting }
-import ./rules/team { Seat, Team }
+import ./rules/team { Block, Seat, Team }
 
 live saved = storage.slot("course", example_course, on.outside_change: forget_history())
 pub live course: Course = @saved.value
@@ -43,18 +42,11 @@ pub fn add_team(added: Team) {
   if @course.teams.last() is some(newest) { show_team(newest.id) }
 }
 
-pub fn replace_team(id: Int, replacement: Team) {
-  change_team(id, it => {
-    var next = copy replacement
-    next.id = id
-    next.keep_decisions_of(it)
-    it = next
-  })
-}
+pub fn replace_team(seen: Team, pasted: Team) { change_team(seen, it => it.paste_again(pasted)) }
 
 // An example that the lecturer has reshaped is hers now, and isn't removed with the others.
-pub fn edit_team(id: Int, name: Str, seats: [Seat]) {
-  change_team(id, it => {
+pub fn edit_team(seen: Team, name: Str, seats: [Seat]) {
+  change_team(seen, it => {
     it.name = name
     it.is_example = false
     it.regroup(seats)
@@ -79,28 +71,16 @@ pub fn add_examples() {
   change(it => for example in example_course.teams { _ = it.add(example) })
 }
 
-pub fn set_team_mark(id: Int, mark: Mark) { change_team(id, it => it.mark = mark) }
+pub fn set_team_mark(seen: Team, mark: Mark) { change_team(seen, it => it.mark = mark) }
 
-// `block` has a row for each rater from `top` down, with their ratings of members from `left` on.
-pub fn rate(id: Int, top: Size, left: Size, block: [List<Rating?>]) {
-  change_team(
-    id,
-    it => for down, row in block {
-      for across, rating in row { it.rate(top + down, left + across, rating) }
-    },
-  )
+pub fn rate(seen: Team, block: Block) { change_team(seen, it => it.rate(block)) }
+
+pub fn set_aside(seen: Team, raters: [Size], is_set_aside: Bool) {
+  change_team(seen, it => it.set_aside(raters, is_set_aside))
 }
 
-pub fn set_aside(id: Int, raters: [Size], is_set_aside: Bool) {
-  change_team(id, it => for rater in raters { it.set_aside(rater, is_set_aside) })
-}
-
-fn change_team(id: Int, make_change: pure fn(edit Team)) {
-  change(
-    it => for edit each_team in it.teams {
-      if each_team.id == id { make_change(edit each_team) }
-    }
-  )
+fn change_team(seen: Team, make_change: pure fn(edit Team)) {
+  change(it => it.change_team(seen, make_change))
 }
 
 fn change(make_change: pure fn(edit Course), setting: Setting? = none) {

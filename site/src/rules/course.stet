@@ -16,11 +16,29 @@ pub Course is Json
 // Returns the id that the team is given.
 pub fn Course.add(edit self, take team: Team) -> Int {
   claim every other in old @teams { other.id != result }
+  claim @teams.size == old @teams.size + 1 and (old @teams).is_prefix_of(@teams)
+  claim @teams.last() is some(added)
+    and added.id == result
+    and added.mark == team.mark
+    and added.members == team.members
+    and added.grid == team.grid
 
   id = (@teams.map(it => it.id).max() else 0) + 1
   team.id = id
   @teams.push(team)
   id
+}
+
+// `seen` is the team as the lecturer saw it. A change knows students by their positions, so it
+// isn't made if another tab has just moved them.
+pub inline fn Course.change_team(edit self, seen: Team, make_change: pure fn(edit Team)) {
+  claim @teams.size == old @teams.size and @policy == old @policy
+  claim every place, team in old @teams {
+    (team.id == seen.id and team.members == seen.members) or @teams[place] == team
+  }
+
+  place = @teams.find_where(it => it.id == seen.id) else return
+  if @teams[place].members == seen.members { make_change(edit @teams[place]) }
 }
 
 pub fn Course.review_of(self, team: Team) -> Review {

@@ -48,27 +48,59 @@ pub fn Grid.without(self, rater: Size) -> Grid {
 // Returns the grid of a changed team. `sources` has each member's position in this grid, or none
 // for a newcomer.
 pub fn Grid.regrouped(self, sources: [Size?]) -> Grid {
-  require sources.size <= max_members
+  require sources.size <= max_members and sources.all(source => @is_source(source))
   claim result.forms.size == sources.size
+  claim every place, rater in sources { @is_regrouped(result.forms[place], rater, sources) }
 
   Grid { forms: sources.map(rater => @regrouped_form(rater, sources)) }
 }
 
+pub fn Grid.is_source(self, source: Size?) -> Bool {
+  if source is some(place) { place < @forms.size } else { true }
+}
+
 fn Grid.regrouped_form(self, rater: Size?, sources: [Size?]) -> Form {
-  claim result.ratings.size == sources.size
+  require @is_source(rater) and sources.all(source => @is_source(source))
+  claim @is_regrouped(result, rater, sources)
 
   form = @forms[rater else return Form { ratings: List.filled(sources.size, none) }]
   Form { ..form, ratings: sources.map(member => form.ratings[try member]) }
 }
 
-pub fn Grid.rate(edit self, rater: Size, member: Size, rating: Rating?) {
-  require rater < @forms.size and member < @forms.size
+spec fn Grid.is_regrouped(self, form: Form, rater: Size?, sources: [Size?]) -> Bool {
+  form.is_set_aside == @is_aside(rater)
+    and form.ratings.size == sources.size
+    and every place, member in sources { form.ratings[place] == @written(rater, member) }
+}
 
-  @forms[rater].ratings[member] = rating
+// In these two, none is a newcomer, who has no ratings and isn't set aside.
+pub spec fn Grid.written(self, rater: Size?, member: Size?) -> Rating? {
+  try (try @forms.get(try rater)).ratings.get(try member)
+}
+
+pub spec fn Grid.is_aside(self, rater: Size?) -> Bool {
+  rater is some(place) and (@forms.get(place)?.is_set_aside else false)
+}
+
+// Replaces a rater's ratings of the members from `left` on.
+pub fn Grid.rate(edit self, rater: Size, left: Size, ratings: [Rating?]) {
+  require rater < @forms.size and left + ratings.size <= @forms.size
+  spec before = old @forms
+  claim @forms.size == before.size
+  claim every other, form in @forms {
+    form.is_set_aside == before[other].is_set_aside and every member, rating in form.ratings {
+      is_replaced = other == rater and left <= member < left + ratings.size
+      rating == if is_replaced { ratings[member - left] } else { before[other].ratings[member] }
+    }
+  }
+
+  edit row = @forms[rater].ratings
+  for across, rating in ratings { row[left + across] = rating }
 }
 
 pub fn Grid.set_aside(edit self, rater: Size, is_set_aside: Bool) {
   require rater < @forms.size
+  claim @forms.size == old @forms.size
 
   @forms[rater].is_set_aside = is_set_aside
 }

@@ -1,5 +1,6 @@
 // A team's names, beside the grid that has its ratings.
 import json { Json }
+import ./footing { max_members }
 import ./grid { Grid, Rating }
 import ./marks { Mark }
 import ./paste { is_same_name }
@@ -25,28 +26,122 @@ pub fn Team.new(take name: Text, mark: Mark, take members: List<Text>, take grid
 // A member of a changed team. `was` is their position before, or none for a newcomer.
 pub data Seat { name: Text, was: Size? }
 
+pub fn Team.can_seat(self, seats: [Seat]) -> Bool {
+  seats.size <= max_members and seats.all(seat => @grid.is_source(seat.was))
+}
+
+// Each rating stays with its two students, and each form that's set aside with its own.
 pub fn Team.regroup(edit self, seats: [Seat]) {
+  require @can_seat(seats)
+  claim @has_heading_of(old self) and @members == seats.map(seat => seat.name)
+  claim every rater, from in seats {
+    @grid.forms[rater].is_set_aside == (old @grid).is_aside(from.was)
+      and every member, to in seats {
+        @grid.forms[rater].ratings[member] == (old @grid).written(from.was, to.was)
+      }
+  }
+
   @grid = @grid.regrouped(seats.map(seat => seat.was))
   @members = seats.map(seat => seat.name)
 }
 
-pub fn Team.rate(edit self, rater: Size, member: Size, rating: Rating?) {
-  require rater < @members.size and member < @members.size
+// It has a row for each rater from `top` down, with their ratings of members from `left` on.
+pub data Block { top: Size, left: Size, rows: List<List<Rating?>> }
 
-  @grid.rate(rater, member, rating)
+pub fn Block.fits(self, size: Size) -> Bool {
+  @top + @rows.size <= size and @rows.all(row => @left + row.size <= size)
 }
 
-pub fn Team.set_aside(edit self, rater: Size, is_set_aside: Bool) {
-  require rater < @members.size
+// Returns what a cell holds once the block has been laid over it.
+spec fn Block.over(self, rater: Int, member: Int, under: Rating?) -> Rating? {
+  row = @rows.get(rater - @top) else return under
+  row.get(member - @left) else under
+}
 
-  @grid.set_aside(rater, is_set_aside)
+// Only the block's own cells change.
+pub fn Team.rate(edit self, block: Block) {
+  require block.fits(@members.size)
+  spec before = old @grid.forms
+  claim @has_heading_of(old self) and @members == old @members
+  claim every rater, form in @grid.forms {
+    form.is_set_aside == before[rater].is_set_aside and every member, rating in form.ratings {
+      rating == block.over(rater, member, before[rater].ratings[member])
+    }
+  }
+
+  for down, row in block.rows {
+    invariant @grid.forms.size == before.size
+    invariant every rater, form in @grid.forms {
+      form.is_set_aside == before[rater].is_set_aside and every member, rating in form.ratings {
+        under = before[rater].ratings[member]
+        rating == if rater < block.top + down { block.over(rater, member, under) } else { under }
+      }
+    }
+
+    @grid.rate(block.top + down, block.left, row)
+  }
+}
+
+// Only these raters' forms are affected, and they keep their ratings.
+pub fn Team.set_aside(edit self, raters: [Size], is_set_aside: Bool) {
+  require raters.all(rater => rater < @members.size)
+  spec before = old @grid.forms
+  claim @has_heading_of(old self) and @members == old @members
+  claim every rater, form in @grid.forms {
+    form.ratings == before[rater].ratings
+      and form.is_set_aside
+        == if raters.has(rater) { is_set_aside } else { before[rater].is_set_aside }
+  }
+
+  for done, chosen in raters {
+    invariant @grid.forms.size == before.size
+    invariant every rater, form in @grid.forms {
+      form.ratings == before[rater].ratings
+        and form.is_set_aside
+          == if raters[..done].has(rater) { is_set_aside } else { before[rater].is_set_aside }
+    }
+
+    @grid.set_aside(chosen, is_set_aside)
+  }
 }
 
 // A late form often means pasting the whole grid again, which shouldn't bring back a form that the
-// lecturer has set aside.
-pub fn Team.keep_decisions_of(edit self, earlier: Team) {
-  for index, name in earlier.members {
-    if not earlier.grid.forms[index].is_set_aside { continue }
-    @set_aside(@members.find_where(it => is_same_name(it, name)) else continue, true)
+// lecturer has set aside. Her decisions follow the students' names, wherever their rows now are.
+pub fn Team.paste_again(edit self, pasted: Team) {
+  claim @id == old @id
+    and @name == pasted.name
+    and @mark == pasted.mark
+    and @members == pasted.members
+  claim every rater, form in @grid.forms {
+    form.ratings == pasted.grid.forms[rater].ratings
+      and form.is_set_aside == (old self).has_set_aside(@members[rater])
   }
+
+  var next = copy pasted.grid
+  for done, name in pasted.members {
+    invariant next.forms.size == pasted.members.size
+    invariant every rater, form in next.forms {
+      form.ratings == pasted.grid.forms[rater].ratings
+        and (rater >= done or form.is_set_aside == @has_set_aside(pasted.members[rater]))
+    }
+
+    next.set_aside(done, @has_set_aside(name))
+  }
+
+  self = Team { ..pasted, id: @id, grid: next }
+}
+
+fn Team.has_set_aside(self, name: Str) -> Bool {
+  claim result
+    == any rater, form in @grid.forms { form.is_set_aside and is_same_name(@members[rater], name) }
+
+  for rater, form in @grid.forms {
+    if form.is_set_aside and is_same_name(@members[rater], name) { return true }
+  }
+
+  false
+}
+
+spec fn Team.has_heading_of(self, other: Team) -> Bool {
+  @id == other.id and @name == other.name and @mark == other.mark
 }

@@ -67,7 +67,7 @@ view PairFlag(team: Team, review: Review, pair: Pair) {
     }
     <button
       class="small"
-      on.click={store.set_aside(team.id, [pair.first, pair.second], not @is_set_aside)}
+      on.click={store.set_aside(team, [pair.first, pair.second], not @is_set_aside)}
     >
       if @is_set_aside { "Use both forms again" } else { "Set both forms aside" }
     </button>
@@ -99,7 +99,7 @@ view DriverFlag(team: Team, review: Review, driver: Driver) {
       <b>"{driver.mark_without}"</b>
       ", not {@mark}."
     </p>
-    <button class="small" on.click={store.set_aside(team.id, [driver.rater], true)}>
+    <button class="small" on.click={store.set_aside(team, [driver.rater], true)}>
       "Set {@rater}’s form aside"
     </button>
   </article>

@@ -5,7 +5,7 @@ import extra/data_table/clipboard_text
 import widgets/toasts
 import ../rules/paste
 import ../rules/sheet
-import ../rules/team { Team }
+import ../rules/team { Block, Team }
 import ../store
 import ./paste_dialog
 
@@ -49,14 +49,14 @@ pub fn paste_at(pasted: TextEvent, cell: Cell, team: Team) {
   }
 
   rows = clipboard_text.read(pasted.text)
-  block = rows.map(row => row.map(text => paste.read_cell(text))) catch _ {
+  ratings = rows.map(row => row.map(text => paste.read_cell(text))) catch _ {
     return paste_dialog.open(team.id, text: pasted.text)
   }
 
-  size = team.members.size
-  if cell.line + block.size > size or block.any(row => cell.column + row.size > size) {
+  block = Block { top: cell.line, left: cell.column, rows: ratings }
+  if not block.fits(team.members.size) {
     return toasts.show("Those cells don’t fit from here, so nothing was pasted.", kind: :error)
   }
 
-  store.rate(team.id, cell.line, cell.column, block)
+  store.rate(team, block)
 }

@@ -76,7 +76,7 @@ view PasteForm(earlier: Team?, first_text: Str) {
     team_mark = read_mark(@mark) else return refuse(mark_hint)
     team = Team(@name.trim(), team_mark, found.members, found.grid)
     if earlier is some(replaced) {
-      store.replace_team(replaced.id, team)
+      store.replace_team(replaced, team)
     } else {
       store.add_team(team)
     }

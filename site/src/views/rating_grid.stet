@@ -6,7 +6,7 @@ import ../rules/grid { Status }
 import ../rules/pairs { points }
 import ../rules/paste
 import ../rules/review { Review }
-import ../rules/team { Team }
+import ../rules/team { Block, Team }
 import ../store
 import ./grid_input
 import ./words
@@ -89,7 +89,7 @@ view UseForm(team: Team, rater: Size) {
         role="switch"
         aria-label="Use {team.members[rater]}’s form"
         checked={not team.grid.forms[rater].is_set_aside}
-        on.change={store.set_aside(team.id, [rater], not checked)}
+        on.change={store.set_aside(team, [rater], not checked)}
       />
     }
   </td>
@@ -110,7 +110,7 @@ view Cell(
       return toasts.show(problem.message(), kind: :error)
     }
 
-    store.rate(team.id, rater, member, [[rating]])
+    store.rate(team, Block { top: rater, left: member, rows: [[rating]] })
   }
 
   <td

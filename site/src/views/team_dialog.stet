@@ -32,7 +32,7 @@ pub view TeamDialog(team: Team, on.close) {
     seats = @entries.map(entry => Seat { name: entry.name.trim(), was: entry.was })
     if store.course.name_problem(@name, team.id) is some(reason) { return refuse(reason) }
     if roster_problem(seats.map(seat => seat.name)) is some(reason) { return refuse(reason) }
-    store.edit_team(team.id, @name.trim(), seats)
+    store.edit_team(team, @name.trim(), seats)
     on.close()
   }
 

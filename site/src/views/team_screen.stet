@@ -36,7 +36,7 @@ view TeamHeader(team: Team) {
   fn enter_mark(text: Str) {
     mark = read_mark(text) else return toasts.show(mark_hint, kind: :error)
 
-    store.set_team_mark(team.id, mark)
+    store.set_team_mark(team, mark)
   }
 
   <header class="screen-header">
