@@ -2,14 +2,22 @@ import widgets/dialog
 import widgets/shortcuts
 import widgets/toasts
 import widgets/tooltips
+import ./rules/team { Team }
 import ./store
 import ./views/class_screen { ClassScreen }
+import ./views/findings
 import ./views/paste_dialog { PasteDialog }
+import ./views/rating_grid
 import ./views/settings { Settings }
 import ./views/team_list { TeamList }
 import ./views/team_screen { TeamScreen }
 import ./views/top_bar { TopBar }
 import ./views/welcome { NoTeams }
+
+// A flag alone never changes a mark, since only the lecturer's own act sets a form aside. She has a
+// switch on each row of the grid, and a button on each flag.
+claim never uses Team.set_aside except [store.set_aside]
+claim never uses store.set_aside except [rating_grid.UseForm, findings.SetAsideButton]
 
 type Shortcut = undo | redo
 

@@ -26,6 +26,12 @@ pub Grid is Json
 
 // Returns none unless there's a row and a column for each member of a team that isn't too large.
 pub fn Grid.of(rows: [List<Rating?>]) -> Grid? {
+  claim (result is not none)
+    == (rows.size <= max_members and every row in rows { row.size == rows.size })
+  claim if result is some(made) {
+    made.uses_every_form() and made.forms.map(it => it.ratings) == rows
+  }
+
   if rows.size > max_members or rows.any(row => row.size != rows.size) { return none }
   Grid { forms: rows.map(ratings => Form { ratings }) }
 }
@@ -177,3 +183,7 @@ pub fn Grid.status(self, rater: Size, counts_self: Bool) -> Status {
 }
 
 pub fn Status.is_counted(self) -> Bool { self is :complete | :partial }
+
+pub spec fn Grid.uses_every_form(self) -> Bool {
+  every form in @forms { not form.is_set_aside }
+}

@@ -42,6 +42,8 @@ pub fn Problem.message(self) -> Text {
 data Table { row_names: List<Text>?, column_names: List<Text>?, body: Cells, width: Int }
 
 pub fn read(cells: Cells, layout: Layout) -> Pasted {
+  claim if succeeds { result.grid.uses_every_form() }
+
   var table = take_names_off(without_margins(evened(cells, layout), layout), layout)
   if layout.raters_are_columns { table = table.transposed() }
   members = if table.column_names is none { table.row_names } else { table.column_names }

@@ -14,11 +14,18 @@ pub type Team {
   pub is_example: Bool = false,
 }
   claim @members.size == @grid.forms.size
+  // No other method starts setting forms aside, including one that's added later.
+  claim every method except [set_aside] {
+    if (old @grid).uses_every_form() { @grid.uses_every_form() }
+  }
 
 pub Team is Json
 
 pub fn Team.new(take name: Text, mark: Mark, take members: List<Text>, take grid: Grid) -> Team {
   require members.size == grid.forms.size
+
+  // So a grid that was made to show a mark without some rater can't become a team's.
+  proved require grid.uses_every_form()
 
   Team { name, mark, members, grid }
 }

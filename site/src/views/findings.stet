@@ -65,12 +65,9 @@ view PairFlag(team: Team, review: Review, pair: Pair) {
         ", not {review.outcomes[pair.first].mark} and {review.outcomes[pair.second].mark}."
       </p>
     }
-    <button
-      class="small"
-      on.click={store.set_aside(team, [pair.first, pair.second], not @is_set_aside)}
-    >
+    <SetAsideButton team={team} raters={[pair.first, pair.second]} sets_aside={not @is_set_aside}>
       if @is_set_aside { "Use both forms again" } else { "Set both forms aside" }
-    </button>
+    </SetAsideButton>
   </article>
 }
 
@@ -99,8 +96,13 @@ view DriverFlag(team: Team, review: Review, driver: Driver) {
       <b>"{driver.mark_without}"</b>
       ", not {@mark}."
     </p>
-    <button class="small" on.click={store.set_aside(team, [driver.rater], true)}>
+    <SetAsideButton team={team} raters={[driver.rater]} sets_aside={true}>
       "Set {@rater}’s form aside"
-    </button>
+    </SetAsideButton>
   </article>
+}
+
+// This is a view of its own so that app.stet can let it set a form aside, and not a whole flag.
+view SetAsideButton(team: Team, raters: List<Size>, sets_aside: Bool, children: view()) {
+  <button class="small" on.click={store.set_aside(team, raters, sets_aside)}>children()</button>
 }

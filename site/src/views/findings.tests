@@ -1,4 +1,4 @@
-import test_tabs { css, open_tab }
+import test_tabs { css, open_tab, wait }
 import ../helpers { enter, kiln_marks, marks_shown, paste_team }
 
 with test_tabs
@@ -79,4 +79,21 @@ test "a student who inflates a self-rating that counts is flagged for it" {
   tab.click("Count self-ratings")
   expect tab.texts(css(".flag h3")) == ["Ana is raising their own mark"]
   expect tab.texts(css(".flag p")) == ["Without Ana’s form, Ana would get 60.0, not 70.0."]
+}
+
+test "a flag that's drawn, pointed at and left alone sets no form aside" {
+  tab = open_tab("/")
+  (name, button) =
+    each(("Solar Kiln", "Set both forms aside"), ("Tide Tables", "Set Hugo’s form aside"))
+  tab.click(name)
+  before = marks_shown(tab)
+  for control in [css(".flag button"), css("tbody tr:first-child .count input")] {
+    tab.hover(control)
+    tab.focus(control)
+  }
+
+  wait(24h)
+  expect marks_shown(tab) == before and tab.stored(:local, "course") is none
+  tab.click(button)
+  expect marks_shown(tab) != before and tab.stored(:local, "course") is not none
 }

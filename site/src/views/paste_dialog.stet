@@ -74,7 +74,9 @@ view PasteForm(earlier: Team?, first_text: Str) {
       @reading else return refuse("Paste a grid that can be read, or a list of names.")
     if store.course.name_problem(@name, earlier?.id) is some(reason) { return refuse(reason) }
     team_mark = read_mark(@mark) else return refuse(mark_hint)
-    team = Team(@name.trim(), team_mark, found.members, found.grid)
+    var team = copy found
+    team.name = @name.trim()
+    team.mark = team_mark
     if earlier is some(replaced) {
       store.replace_team(replaced, team)
     } else {
