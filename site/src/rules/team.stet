@@ -149,6 +149,13 @@ fn Team.has_set_aside(self, name: Str) -> Bool {
   false
 }
 
+// Returns those whose forms are set aside, but who aren't among these names.
+pub fn Team.set_aside_but_not_in(self, names: [Text]) -> List<Text> {
+  @members.filter(
+    member => @has_set_aside(member) and not names.any(it => is_same_name(it, member))
+  )
+}
+
 spec fn Team.has_heading_of(self, other: Team) -> Bool {
   @id == other.id and @name == other.name and @mark == other.mark
 }

@@ -115,7 +115,14 @@ view PasteForm(earlier: Team?, first_text: Str) {
       :nothing => {}
       :unclear(doubt) => <Question doubt={doubt} on.choose={choose(value)}/>
       :refused(reason) => <p class="alert warning" role="status">{reason}</p>
-      :ready(found) => <Preview team={found}/>
+      :ready(found) => {
+        <Preview team={found}/>
+        for index, student in earlier?.set_aside_but_not_in(found.members) else [] key index {
+          <p class="alert warning" role="status">
+            "You set {student}’s form aside, but that name isn’t in this grid. If it’s spelled differently here, their form will count again."
+          </p>
+        }
+      }
     }
     <div class="fields">
       <label>"Team name" <input autocomplete="off" value={edit @name}/></label>

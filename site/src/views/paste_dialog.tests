@@ -106,6 +106,17 @@ test "pasting again keeps a form set aside, wherever its row now is" {
   expect marks_shown(tab) == ["60.0", "60.0", "60.0"] and tab.count(css("nav li")) == 5
 }
 
+test "she's warned if a form that she set aside could come back under another name" {
+  tab = open_tab("/")
+  paste_team(tab, "Lanterns", "60", trio)
+  tab.click("Use Cy’s form")
+  tab.click("Paste ratings")
+  tab.type("Ratings", trio.replace("Cy", "CY").replace("Bo", "Bob"))
+  expect tab.count(css(".paste .warning")) == 0
+  tab.type("Ratings", trio.replace("Cy", "Cyrus"))
+  expect tab.has_text(css(".paste .warning"), "You set Cy’s form aside, but that name isn’t")
+}
+
 test "a grid without names keeps the team's, if it's the right size" {
   tab = open_tab("/")
   paste_team(tab, "Lanterns", "60", "Ana\nBo\nCy")
