@@ -22,8 +22,41 @@ pub data Line {
 
 pub Line is fields.Fields
 
+// There's a line for each student, in order, and everything on it is that student's own.
 pub fn lines(course: Course) -> List<Line> {
-  course.teams.flat_map(team => lines_for(team, course.policy))
+  claim are_the_lines(result, course.teams, course.policy)
+
+  var all = List<Line>()
+  for done, team in course.teams {
+    invariant are_the_lines(all, course.teams[..done], course.policy)
+
+    all.append(lines_for(team, course.policy))
+  }
+
+  all
+}
+
+spec fn are_the_lines(found: [Line], teams: [Team], policy: marks.Policy) -> Bool {
+  team = teams.last() else return found.is_empty()
+  start = found.size - team.members.size
+  start >= 0
+    and are_the_lines(found[..start], teams[..teams.size - 1], policy)
+    and every member in 0..team.members.size {
+      is_line_of(found[start + member], team, member, policy)
+    }
+}
+
+spec fn is_line_of(line: Line, team: Team, member: Int, policy: marks.Policy) -> Bool {
+  outcome = marks.outcomes(team.grid, team.mark, policy).get(member) else return false
+  line.team_id == team.id
+    and line.team == team.name
+    and line.team_mark == team.mark
+    and line.member == member
+    and line.student == team.members.get(member)
+    and line.contribution == outcome.contribution
+    and line.mark == outcome.mark
+    and line.change.units == line.mark.units - team.mark.units
+    and feedback.tells(line.explanation, outcome, team.mark)
 }
 
 fn lines_for(team: Team, policy: marks.Policy) -> List<Line> {
@@ -32,6 +65,8 @@ fn lines_for(team: Team, policy: marks.Policy) -> List<Line> {
   claim every member, line in result {
     line.student == team.members[member] and line.mark == outcomes[member].mark
   }
+
+  claim every member, line in result { is_line_of(line, team, member, policy) }
 
   found = marks.outcomes(team.grid, team.mark, policy)
   explanations = feedback.explanations(team, policy)
@@ -50,21 +85,35 @@ fn lines_for(team: Team, policy: marks.Policy) -> List<Line> {
   })
 }
 
+const headings: List<Text> = [
+  "Team", "Student", "Team mark", "Contribution (%)", "Mark", "Feedback",
+]
+
 // It has no ratings and no flags. The byte-order mark lets Excel read accented names.
 pub fn as_csv(course: Course) -> Text {
-  var out = csv.Writer.for_people(',', columns: [:words, :words])
-  out.write_row(["Team", "Student", "Team mark", "Contribution (%)", "Mark", "Feedback"])
-  for line in lines(course) {
-    contribution = line.contribution.map(it => "{it}") else ""
-    out.write_row([
-      line.team,
-      line.student,
-      "{line.team_mark}",
-      contribution,
-      "{line.mark}",
-      line.explanation,
-    ])
+  claim before csv.Writer.write_row(_, cells) {
+    cells == headings or any line in lines(course) { cells == cells_of(line) }
   }
 
+  var out = csv.Writer.for_people(',', columns: [:words, :words])
+  out.write_row(headings)
+  for line in lines(course) { out.write_row(cells_of(line)) }
+
   "\u{feff}{out.take_text()}"
+}
+
+fn cells_of(line: Line) -> List<Text> {
+  claim result is [team, student, team_mark, _, mark, explanation]
+    and team == line.team
+    and student == line.student
+    and explanation == line.explanation
+    and team_mark == to_one_place(line.team_mark)
+    and mark == to_one_place(line.mark)
+
+  contribution = line.contribution.map(it => "{it}") else ""
+  [line.team, line.student, "{line.team_mark}", contribution, "{line.mark}", line.explanation]
+}
+
+spec fn to_one_place(mark: Mark) -> [u8] {
+  signed_decimal(mark.units / 10) + "." + signed_decimal(mark.units % 10)
 }

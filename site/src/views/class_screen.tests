@@ -1,6 +1,6 @@
 import csv
 import test_tabs { becomes_true, css, open_tab }
-import ../helpers { kiln_marks, paste_team, trio }
+import ../helpers { kiln_marks, marks_shown, paste_team, trio }
 
 with test_tabs
 
@@ -80,4 +80,28 @@ test "a form that's been set aside is noted beside its student" {
       .filter(row => row.contains("Form set aside"))
       .map(row => row.starts_with("Elif"))
     == [true]
+}
+
+test "each student has the same mark and feedback on their team's screen, their slip and the download" {
+  tab = open_tab("/")
+  tab.click("Set both forms aside")
+  paste_team(tab, "Lanterns", "60", trio.replace("Ana", "Ben").replace("Bo", "Li, Bo \"Jr\""))
+  var told = List<(Text, Text, Text)>()
+  for team in tab.texts(css("nav .name")) {
+    tab.click(team)
+    (marks, notes) = (marks_shown(tab), tab.texts(css(".explanation")))
+    for member, name in tab.texts(css(".note h3")) {
+      expect notes[member].starts_with("Your mark is {marks[member].replace(".0", "")}. ")
+      told.push((name, marks[member], notes[member]))
+    }
+  }
+
+  expect told.size == 21
+  tab.click("Whole class")
+  tab.click(css("th button", text: "Mark"))
+  tab.click("Download marks")
+  expect csv.rows(tab.downloads()[0].text(), ',')[1..].map(row => (row[1], row[4], row[5])) == told
+  tab.set_printing(true)
+  expect tab.texts(css(".slip h2")) == told.map(it => it.0)
+  expect tab.texts(css(".slip p")) == told.map(it => it.2)
 }
