@@ -3,7 +3,7 @@ import json { Json }
 import ./marks { Policy }
 import ./paste { is_same_name }
 import ./review { Review, Sensitivity }
-import ./team { Team }
+import ./team { Team, roster_problem }
 
 pub data Course {
   teams: List<Team>,
@@ -12,6 +12,16 @@ pub data Course {
 }
 
 pub Course is Json
+
+// A backup may have been edited, so its teams have to be ones that the page could have made.
+pub fn read_backup(text: Str) -> Course? {
+  claim if result is some(course) {
+    every it in course.teams { paste.is_roster(it.members) }
+  }
+
+  course = try json.try_decode<Course>(text)
+  if course.teams.any(it => roster_problem(it.members) is not none) { none } else { course }
+}
 
 // Returns the id that the team is given.
 pub fn Course.add(edit self, take team: Team) -> Int {

@@ -1,4 +1,4 @@
-import ./helpers { grid_of }
+import ./helpers { Small, TeamSize, dealt, grid_of, square }
 import ./team { Block, Seat }
 
 fn lanterns() -> Team {
@@ -19,4 +19,43 @@ test "a change goes to its own team, unless another tab has just moved the stude
   course.change_team(seen, it => it.set_aside([0], true))
   course.change_team(seen, it => it.rate(Block { top: 2, left: 0, rows: [[7]] }))
   expect course.teams[1].grid == grid_of("- 5 / 3 -")
+}
+
+test "a backup reads back the same" (
+  size: TeamSize,
+  ratings: List<Small?>,
+  mark: marks.Mark,
+  policy: Policy,
+  sensitivity: Sensitivity,
+) {
+  var saved = Team(
+    "Lanterns",
+    mark,
+    List.filled_by(size, index => "Zoë \"{index}\""),
+    square(dealt(size, ratings)),
+  )
+  saved.set_aside([1], true)
+  course = Course { teams: [saved], policy, sensitivity }
+  expect read_backup(json.encode(course)) == course
+}
+
+test "a backup that's been edited into something that the page couldn't make is refused" {
+  students = `["Ana","Bo"],"grid":{"forms":[{"ratings":[1,2]},{"ratings":[3,4]}]}`
+  sound = `{"policy":{"weight":50},"teams":[{"name":"A","mark":60,"members":` + students + `}]}`
+  expect read_backup(sound) is not none
+  (part, edited) = each(
+    (students, `[],"grid":{"forms":[]}`),
+    (students, `["Ana"],"grid":{"forms":[{"ratings":[1]}]}`),
+    ("Bo", " ANA"),
+    ("Bo", ""),
+    (`,"Bo"`, ""),
+    ("60", "100.1"),
+    ("60", "60.55"),
+    ("50", "101"),
+    ("3,4", "3"),
+    ("3,4", "3,-4"),
+    ("3,4", "3,4.005"),
+    ("3,4", "3,1e30"),
+  )
+  expect read_backup(sound.replace(part, edited)) is none
 }

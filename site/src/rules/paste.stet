@@ -153,6 +153,14 @@ fn check_names(names: [Text]) {
   }
 }
 
+pub spec fn is_roster(names: [Text]) -> Bool { 2 <= names.size <= 16 and are_distinct(names) }
+
+spec fn are_distinct(names: [Text]) -> Bool {
+  every later, name in names {
+    not name.is_empty() and every earlier in 0..later { not is_same_name(names[earlier], name) }
+  }
+}
+
 pub fn is_same_name(one: Str, other: Str) -> Bool {
   unicode.name_key(one) == unicode.name_key(other)
 }

@@ -30,6 +30,21 @@ pub fn Team.new(take name: Text, mark: Mark, take members: List<Text>, take grid
   Team { name, mark, members, grid }
 }
 
+// Returns why these can't be a team's students, if they can't.
+pub fn roster_problem(names: [Text]) -> Text? {
+  claim (result is none) == paste.is_roster(names)
+
+  if not (2 <= names.size <= max_members) { return "A team has 2 to {max_members} students." }
+  for index, name in names {
+    if name.is_empty() { return "Give every student a name." }
+    if names[..index].any(earlier => is_same_name(earlier, name)) {
+      return "Two students are called “{name}”."
+    }
+  }
+
+  none
+}
+
 // A member of a changed team. `was` is their position before, or none for a newcomer.
 pub data Seat { name: Text, was: Size? }
 

@@ -4,7 +4,7 @@ import json
 import uploads
 import widgets/dialog
 import widgets/toasts
-import ../rules/course { Course }
+import ../rules/course { read_backup }
 import ../store
 
 pub view Backup() {
@@ -43,7 +43,7 @@ action open(file: File) {
   skip if running
 
   text = await Files.read_text(file)
-  course = json.try_decode<Course>(text else "") else return toasts.show(
+  course = read_backup(text else "") else return toasts.show(
     "That isn’t a backup from this page, so nothing has changed.",
     kind: :error,
   )

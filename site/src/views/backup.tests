@@ -32,9 +32,10 @@ test "a backup replaces the lecturer's own teams only if she agrees" {
 test "a file that isn't a sound backup changes nothing" {
   lopsided =
     `{"teams":[{"name":"A","mark":60,"members":["B"],"grid":{"forms":[{"ratings":[1,2]}]}}]}`
+  alone = `{"teams":[{"name":"A","mark":60,"members":["B"],"grid":{"forms":[{"ratings":[1]}]}}]}`
   tab = open_tab("/")
   tab.click("Whole class")
-  tab.add_file("class.json", "application/json", each("Ana,Ben", "\{}", lopsided).bytes)
+  tab.add_file("class.json", "application/json", each("Ana,Ben", "\{}", lopsided, alone).bytes)
   tab.type(css("input[type=file]"), "class.json")
   expect tab.has_text(css(".toasts"), "isn’t a backup") and tab.count(css("nav li")) == 4
 }

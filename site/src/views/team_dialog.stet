@@ -3,8 +3,7 @@ import icons { Icon }
 import widgets/dialog
 import widgets/toasts
 import ../rules/footing { max_members }
-import ../rules/paste
-import ../rules/team { Seat, Team }
+import ../rules/team { Seat, Team, roster_problem }
 import ../store
 
 // `was` is the student's position in the saved team, or none for one who's being added.
@@ -87,15 +86,4 @@ pub view TeamDialog(team: Team, on.close) {
       </footer>
     </form>
   </dialog.AlertDialog>
-}
-
-fn roster_problem(names: [Text]) -> Text? {
-  for index, name in names {
-    if name.is_empty() { return "Give every student a name." }
-    if names[..index].any(earlier => paste.is_same_name(earlier, name)) {
-      return "Two students are called “{name}”."
-    }
-  }
-
-  none
 }
