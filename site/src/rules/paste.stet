@@ -1,5 +1,5 @@
-// Reads a team's ratings from pasted cells. Whatever could put a rating against the wrong student
-// is refused, and never guessed at.
+// Reads a team's ratings from pasted cells. It's told where the names are, and refuses a row that
+// it can't place.
 import unicode
 import ./footing { max_members }
 import ./grid { Grid, Rating, read_rating }
@@ -38,31 +38,89 @@ pub fn Problem.message(self) -> Text {
   }
 }
 
+type Rows = List<List<Text>>
+
 // A list of names is none if that edge doesn't have any.
-data Table { row_names: List<Text>?, column_names: List<Text>?, body: Cells, width: Int }
+type Table { row_names: List<Text>?, column_names: List<Text>?, body: Rows, width: Size }
+  claim every row in @body { row.size == @width }
+  claim if @row_names is some(names) { names.size == @body.size }
+  claim if @column_names is some(names) { names.size == @width }
 
 pub fn read(cells: Cells, layout: Layout) -> Pasted {
-  claim if succeeds { result.grid.uses_every_form() }
+  claim if succeeds { result.is_sound() }
 
   var table = take_names_off(without_margins(evened(cells, layout), layout), layout)
   if layout.raters_are_columns { table = table.transposed() }
-  members = if table.column_names is none { table.row_names } else { table.column_names }
-  size = members?.size else table.width
+  table.read_team()
+}
+
+spec fn Pasted.is_sound(self) -> Bool {
+  @grid.uses_every_form()
+    and @grid.forms.size >= 2
+    and if @members is some(names) { is_roster(names) and names.size == @grid.forms.size }
+}
+
+fn Table.read_team(self) -> Pasted {
+  claim if succeeds { result.is_sound() }
+  claim if succeeds {
+    result.members == if @column_names is none { @row_names } else { @column_names }
+  }
+
+  // Each cell becomes the rating by its row's student of its column's, and nothing else does.
+  claim if succeeds and @width > 0 {
+    every index, row in @body {
+      any rater, form in result.grid.forms {
+        @is_row_of(index, rater) and is_read_from(form.ratings, row)
+      }
+    }
+  }
+
+  claim if succeeds {
+    every rater, form in result.grid.forms {
+      every rating in form.ratings { rating is none }
+        or any index in 0..@body.size { @is_row_of(index, rater) }
+    }
+  }
+
+  members = if @column_names is none { @row_names } else { @column_names }
+  size = members?.size else @width
   if size < 2 { fail Problem.too_few }
   if size > max_members { fail Problem.too_many(size) }
-  check_names(table.column_names else [])
-  check_names(table.row_names else [])
+  check_names(@column_names else [])
+  check_names(@row_names else [])
 
-  rows = table.in_order(size).map(row => row.map(cell => read_cell(cell)))
-  Pasted { members, grid: Grid.of(rows) else panic("the rows are square by now") }
+  rows = @in_order(size).map(row => read_row(row))
+  Pasted { members, grid: Grid.of(rows) else never }
+}
+
+// A row is known by its name if both edges have names, and otherwise by its position.
+spec fn Table.is_row_of(self, index: Int, rater: Int) -> Bool {
+  (some(raters), some(members)) = (@row_names, @column_names) else return index == rater
+  raters.get(index) is some(name)
+    and members.get(rater) is some(member)
+    and is_same_name(member, name)
+}
+
+spec fn is_read_from(ratings: [Rating?], row: [Text]) -> Bool {
+  ratings.size == row.size and every member, cell in row {
+    if sheet.is_blank(cell) {
+      ratings[member] is none
+    } else {
+      ratings[member] is not none and ratings[member] == read_rating(cell)
+    }
+  }
 }
 
 // Gives every row the same width. A row with ratings can't be short, since there's no telling which
 // of them is missing.
-fn evened(cells: Cells, layout: Layout) -> Cells {
+fn evened(cells: Cells, layout: Layout) -> Rows {
+  claim if succeeds { is_rectangle(result) }
+
   width = cells.map(row => row.size).max() else 0
-  var rows = Cells()
+  var rows = Rows()
   for index, row in cells {
+    invariant every done in rows { done.size == width > 0 }
+
     lacking = width - row.size
     padding = List.filled(lacking, Text(""))
     if index == 0 and layout.has_name_row {
@@ -89,27 +147,41 @@ fn evened(cells: Cells, layout: Layout) -> Cells {
 
 // The very last cell is often trimmed away if it's blank. That's only assumed where it's a
 // self-rating, or in a margin.
-fn may_end_blank(last_row: [Text], above: Cells, layout: Layout) -> Bool {
+fn may_end_blank(last_row: sheet.Row, above: Rows, layout: Layout) -> Bool {
   if not (layout.has_name_row and layout.has_name_column) { return true }
   last_name = above.first()?.last() else return false
   last_name.is_empty() or is_same_name(last_name, last_row[0])
 }
 
 // Drops the empty rows and columns that come of selecting too much, where names make that safe.
-fn without_margins(cells: Cells, layout: Layout) -> Cells {
+fn without_margins(cells: Rows, layout: Layout) -> Rows {
+  proved require is_rectangle(cells)
+  claim is_rectangle(result)
+
   rows = if layout.has_name_column { without_empty_rows(cells) } else { cells }
   if layout.has_name_row { flipped(without_empty_rows(flipped(rows))) } else { rows }
 }
 
-fn without_empty_rows(cells: Cells) -> Cells {
+fn without_empty_rows(cells: Rows) -> Rows {
+  claim if is_rectangle(cells) { is_rectangle(result) }
+
   cells.filter(row => row.any(cell => not cell.is_empty()))
 }
 
-fn flipped(cells: Cells) -> Cells {
+fn flipped(cells: Rows) -> Rows {
+  proved require is_rectangle(cells)
+  claim is_rectangle(result)
+
   List.filled_by(cells.first()?.size else 0, column => cells.map(row => row[column]))
 }
 
-fn take_names_off(cells: Cells, layout: Layout) -> Table {
+spec fn is_rectangle(rows: [List<Text>]) -> Bool {
+  every row in rows { row.size == rows[0].size > 0 }
+}
+
+fn take_names_off(cells: Rows, layout: Layout) -> Table {
+  proved require is_rectangle(cells)
+
   first_row = cells.first() else fail Problem.too_few
   top = if layout.has_name_row { 1 } else { 0 }
   left = if layout.has_name_column { 1 } else { 0 }
@@ -127,11 +199,23 @@ fn Table.transposed(take self) -> Table {
 }
 
 // Returns a row for each member. With names on both edges, forms can be in any order or left out.
-fn Table.in_order(self, size: Int) -> Cells {
+fn Table.in_order(self, size: Size) -> Rows {
+  proved require size == (@column_names?.size else (@row_names?.size else @width))
+  proved require if @row_names is some(names) { are_distinct(names) }
+  claim if succeeds {
+    result.size == size and every row in result { row.size == size }
+  }
+
+  claim if succeeds and @width > 0 { @has_placed(result, @body.size) }
+  claim if succeeds { @has_added_nothing(result) }
+
   var rows = List.filled(size, List.filled(size, Text("")))
   if @body.is_empty() or @width == 0 { return rows }
   if @row_names is some(raters) and @column_names is some(members) {
     for index, rater in raters {
+      invariant rows.size == size and every row in rows { row.size == size }
+      invariant @has_placed(rows, index) and @has_added_nothing(rows)
+
       place = members.find_where(member => is_same_name(member, rater))
         else fail Problem.unknown_rater(rater)
       rows[place] = @body[index]
@@ -144,7 +228,21 @@ fn Table.in_order(self, size: Int) -> Cells {
   @body
 }
 
+spec fn Table.has_placed(self, rows: [List<Text>], count: Int) -> Bool {
+  every index, row in @body {
+    index >= count or any rater in 0..rows.size { @is_row_of(index, rater) and rows[rater] == row }
+  }
+}
+
+spec fn Table.has_added_nothing(self, rows: [List<Text>]) -> Bool {
+  every rater, row in rows {
+    every cell in row { cell == "" } or any index in 0..@body.size { @is_row_of(index, rater) }
+  }
+}
+
 fn check_names(names: [Text]) {
+  claim succeeds == are_distinct(names)
+
   for index, name in names {
     if name.is_empty() { fail Problem.blank_name }
     if names[..index].any(earlier => is_same_name(earlier, name)) {
@@ -163,6 +261,12 @@ spec fn are_distinct(names: [Text]) -> Bool {
 
 pub fn is_same_name(one: Str, other: Str) -> Bool {
   unicode.name_key(one) == unicode.name_key(other)
+}
+
+pub fn read_row(row: [Text]) -> List<Rating?> {
+  claim if succeeds { is_read_from(result, row) }
+
+  row.map(cell => read_cell(cell))
 }
 
 pub fn read_cell(cell: Str) -> Rating? {

@@ -4,7 +4,8 @@ import unicode
 import extra/data_table/clipboard_text
 import ./grid { read_rating }
 
-pub type Cells = List<List<Text>>
+pub type Row = List<Text> where it.size > 0
+pub type Cells = List<Row>
 
 pub data Layout { has_name_row: Bool, has_name_column: Bool, raters_are_columns: Bool = false }
 
@@ -13,10 +14,12 @@ pub const both_edges = Layout { has_name_row: true, has_name_column: true }
 // An empty line is dropped, but a row of empty cells is kept, since it may be a missing form.
 pub fn split(text: Str) -> Cells {
   rows = split_rows(text).map(row => row.map(cell => Text(unicode.trim(cell))))
-  rows.filter(row => row.size > 1 or row.any(cell => not cell.is_empty()))
+  rows
+    .filter(row => row.size > 1 or row.any(cell => not cell.is_empty()))
+    .filter_map(row => Row.of(row))
 }
 
-fn split_rows(text: Str) -> Cells {
+fn split_rows(text: Str) -> List<List<Text>> {
   if text.has('\t') { return clipboard_text.read(text) }
   if text.has(';') { return split_at(text, ';') }
   if text.has(',') { return split_at(text, ',') }
@@ -30,7 +33,7 @@ fn split_rows(text: Str) -> Cells {
   })
 }
 
-fn split_at(text: Str, separator: csv.Separator) -> Cells {
+fn split_at(text: Str, separator: csv.Separator) -> List<List<Text>> {
   csv.rows(csv.repair(text, separator), separator) catch _ { [[Text(text)]] }
 }
 

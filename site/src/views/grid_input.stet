@@ -49,7 +49,7 @@ pub fn paste_at(pasted: TextEvent, cell: Cell, team: Team) {
   }
 
   rows = clipboard_text.read(pasted.text)
-  ratings = rows.map(row => row.map(text => paste.read_cell(text))) catch _ {
+  ratings = rows.map(row => paste.read_row(row)) catch _ {
     return paste_dialog.open(team.id, text: pasted.text)
   }
 
