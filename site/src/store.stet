@@ -80,7 +80,16 @@ pub fn set_aside(seen: Team, raters: [Size], is_set_aside: Bool) {
 }
 
 fn change_team(seen: Team, make_change: pure fn(edit Team)) {
-  change(it => it.change_team(seen, make_change))
+  change(it => change_one(edit it, seen, make_change))
+}
+
+fn change_one(edit latest: Course, seen: Team, make_change: pure fn(edit Team)) {
+  claim latest.teams.size == old latest.teams.size and latest.policy == old latest.policy
+  claim every place, it in old latest.teams {
+    (it.id == seen.id and it.members == seen.members) or latest.teams[place] == it
+  }
+
+  if latest.place_of(seen) is some(place) { make_change(edit latest.teams[place]) }
 }
 
 fn change(make_change: pure fn(edit Course), setting: Setting? = none) {

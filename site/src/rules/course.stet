@@ -1,4 +1,6 @@
 // Everything that the page saves: a class's teams, and the rules that apply to them all.
+must not panic
+
 import json { Json }
 import ./marks { Policy }
 import ./paste { is_same_name }
@@ -15,6 +17,7 @@ pub Course is Json
 
 // A backup may have been edited, so its teams have to be ones that the page could have made.
 pub fn read_backup(text: Str) -> Course? {
+  claim terminates
   claim if result is some(course) {
     every it in course.teams { paste.is_roster(it.members) }
   }
@@ -33,25 +36,42 @@ pub fn Course.add(edit self, take team: Team) -> Int {
     and added.members == team.members
     and added.grid == team.grid
 
-  id = (@teams.map(it => it.id).max() else 0) + 1
+  id = @unused_id()
   team.id = id
   @teams.push(team)
   id
 }
 
-// `seen` is the team as the lecturer saw it. A change knows students by their positions, so it
-// isn't made if another tab has just moved them.
-pub inline fn Course.change_team(edit self, seen: Team, make_change: pure fn(edit Team)) {
-  claim @teams.size == old @teams.size and @policy == old @policy
-  claim every place, team in old @teams {
-    (team.id == seen.id and team.members == seen.members) or @teams[place] == team
+// The highest id only has no next if what's saved has been edited by hand.
+fn Course.unused_id(self) -> Int {
+  claim every it in @teams { it.id != result }
+
+  ids = @teams.map(it => it.id)
+  if (ids.max() else 0).checked_add(1) is some(next) { return next }
+  sorted = ids.sorted()
+  var lowest = 1
+  for done, id in sorted {
+    invariant 1 <= lowest <= done + 1 and every earlier in sorted[..done] { earlier != lowest }
+
+    if id == lowest { lowest += 1 }
   }
 
-  place = @teams.find_where(it => it.id == seen.id) else return
-  if @teams[place].members == seen.members { make_change(edit @teams[place]) }
+  lowest
+}
+
+// `seen` is a team as the lecturer saw it. A change knows students by their positions, so the team
+// isn't found if another tab has just moved them.
+pub fn Course.place_of(self, seen: Team) -> Size? {
+  claim match result {
+    some(place) => @teams.get(place) is some(it) and it.id == seen.id and it.members == seen.members
+    none => every it in @teams { it.id != seen.id or it.members != seen.members }
+  }
+
+  @teams.find_where(it => it.id == seen.id and it.members == seen.members)
 }
 
 pub fn Course.review_of(self, team: Team) -> Review {
+  claim terminates
   claim result.outcomes == marks.outcomes(team.grid, team.mark, @policy)
 
   review.review(team.grid, team.mark, @policy, @sensitivity)
@@ -69,6 +89,12 @@ pub fn Course.name_problem(self, name: Str, id: Int?) -> Str? {
 
 pub fn Course.unused_name(self) -> Text {
   var number = @teams.count(it => not it.is_example) + 1
-  while @name_problem("Team {number}", none) is not none { number += 1 }
+
+  // Each team can have taken only one name.
+  for _ in 0..@teams.size {
+    if @name_problem("Team {number}", none) is none { break }
+    number += 1
+  }
+
   "Team {number}"
 }

@@ -9,16 +9,13 @@ test "a change goes to its own team, unless another tab has just moved the stude
   var course = Course { teams: [] }
   for _ in 0..2 { _ = course.add(lanterns()) }
   seen = copy course.teams[1]
-  course.change_team(seen, it => it.rate(Block { top: 0, left: 1, rows: [[7]] }))
+  course.teams[1].rate(Block { top: 0, left: 1, rows: [[7]] })
   expect course.teams.map(it => it.grid) == [lanterns().grid, grid_of("- 7 1 / 5 - 5 / 9 3 -")]
+  expect course.place_of(seen) == 1
 
-  course.change_team(seen, it => it.regroup([
-    Seat { name: "Bo", was: 1 },
-    Seat { name: "Cy", was: 2 },
-  ]))
-  course.change_team(seen, it => it.set_aside([0], true))
-  course.change_team(seen, it => it.rate(Block { top: 2, left: 0, rows: [[7]] }))
+  course.teams[1].regroup([Seat { name: "Bo", was: 1 }, Seat { name: "Cy", was: 2 }])
   expect course.teams[1].grid == grid_of("- 5 / 3 -")
+  expect course.place_of(seen) is none
 }
 
 test "a backup reads back the same" (
@@ -58,4 +55,18 @@ test "a backup that's been edited into something that the page couldn't make is 
     ("3,4", "3,1e30"),
   )
   expect read_backup(sound.replace(part, edited)) is none
+}
+
+test "a team can be added after one whose id was edited to the largest there is" {
+  var course = Course { teams: [lanterns(), lanterns()] }
+  course.teams[0].id = Int.max_value()
+  course.teams[1].id = 1
+  expect course.add(lanterns()) == 2
+}
+
+test "the name that's offered for a new team isn't taken" {
+  var course = Course { teams: [lanterns(), lanterns()] }
+  course.teams[0].name = "team 4"
+  course.teams[1].name = "Team 3"
+  expect course.unused_name() == "Team 5"
 }

@@ -107,6 +107,9 @@ pub fn Grid.rate(edit self, rater: Size, left: Size, ratings: [Rating?]) {
 pub fn Grid.set_aside(edit self, rater: Size, is_set_aside: Bool) {
   require rater < @forms.size
   claim @forms.size == old @forms.size
+  claim every other, form in old @forms {
+    @forms[other] == if other == rater { Form { ..form, is_set_aside } } else { form }
+  }
 
   @forms[rater].is_set_aside = is_set_aside
 }

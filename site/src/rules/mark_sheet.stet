@@ -1,4 +1,6 @@
 // The whole class, with a line for each student.
+must not panic
+
 import csv
 import fields
 import ./course { Course }
@@ -91,6 +93,7 @@ const headings: List<Text> = [
 
 // It has no ratings and no flags. The byte-order mark lets Excel read accented names.
 pub fn as_csv(course: Course) -> Text {
+  claim terminates
   claim before csv.Writer.write_row(_, cells) {
     cells == headings or any line in lines(course) { cells == cells_of(line) }
   }

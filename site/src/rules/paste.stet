@@ -1,5 +1,7 @@
 // Reads a team's ratings from pasted cells. It's told where the names are, and refuses a row that
 // it can't place.
+must not panic
+
 import unicode
 import ./footing { max_members }
 import ./grid { Grid, Rating, read_rating }
@@ -47,6 +49,7 @@ type Table { row_names: List<Text>?, column_names: List<Text>?, body: Rows, widt
   claim if @column_names is some(names) { names.size == @width }
 
 pub fn read(cells: Cells, layout: Layout) -> Pasted {
+  claim terminates
   claim if succeeds { result.is_sound() }
 
   var table = take_names_off(without_margins(evened(cells, layout), layout), layout)

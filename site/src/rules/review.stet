@@ -189,7 +189,7 @@ fn pull(before: Outcome, after: Outcome, swing: Gap) -> Tenths {
   ((after.contribution else 100) - (before.contribution else 100)).abs()
 }
 
-pub fn is_swing(move: Tenths, swing: Gap) -> Bool { move.units.abs() >= swing * 10 }
+pub fn is_swing(move: Tenths, swing: Gap) -> Bool { not (-swing * 10 < move.units < swing * 10) }
 
 // A rater who only lifts their partner is already covered by the pair's flag.
 pub fn Review.unpaired_drivers(self) -> List<Driver> {
@@ -218,6 +218,8 @@ pub fn Review.is_flagged(self, rater: Size) -> Bool {
 
 // Returns the lowest and highest mark that a member gets, with every form or with any one removed.
 pub fn Review.spread(self, member: Size) -> (Mark, Mark) {
+  require member < @outcomes.size
+
   mark = @outcomes[member].mark
   others = @what_ifs.map(what_if => what_if.outcomes[member].mark)
   (min(mark, others.min() else mark), max(mark, others.max() else mark))

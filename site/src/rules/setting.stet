@@ -1,4 +1,6 @@
 // The numbers that the lecturer can set. Each is a whole number from `least` to 100.
+must not panic
+
 import ./course { Course }
 
 pub table Setting | label: Str                              | unit: Str | least: Int {

@@ -13,6 +13,8 @@ pub const both_edges = Layout { has_name_row: true, has_name_column: true }
 
 // An empty line is dropped, but a row of empty cells is kept, since it may be a missing form.
 pub fn split(text: Str) -> Cells {
+  claim terminates
+
   rows = split_rows(text).map(row => row.map(cell => Text(unicode.trim(cell))))
   rows
     .filter(row => row.size > 1 or row.any(cell => not cell.is_empty()))
@@ -44,6 +46,8 @@ pub type Guess = sure(Layout) | unsure(Doubt)
 pub data Doubt { numbers: List<Text>, as_labels: Layout, as_ratings: Layout }
 
 pub fn guess_layout(cells: Cells) -> Guess {
+  claim terminates
+
   top = cells.first() else return :sure(Layout { has_name_row: false, has_name_column: false })
   side = cells.map(row => row[0])
   has_name_row = are_names(top[1..])
@@ -75,6 +79,8 @@ fn hundredths(cell: Str) -> Int { read_rating(cell)?.units else 0 }
 // Numbers may be labels if they match along both edges, or count up from 1 along either. Both lists
 // start at the corner.
 fn possible_labels(top: [Text], side: [Text]) -> (List<Text>, Layout)? {
+  require top.size > 0 and side.size > 0
+
   (across, down) = (top[1..], side[1..])
   if counts_from_one(across) or (not are_names(across) and are_matching(across, down)) {
     return (across.list(), both_edges)
