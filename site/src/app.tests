@@ -1,5 +1,10 @@
+import json
 import test_tabs { css, open_tab }
 import ./helpers { enter, kiln_marks, marks_shown }
+import ./rules/course { Course }
+import ./rules/grid { Grid, Rating }
+import ./rules/marks { Mark, Policy }
+import ./rules/review { Sensitivity }
 
 with test_tabs
 
@@ -75,4 +80,44 @@ test "every screen fits a phone" {
 test "clicking and typing at random never breaks the page" {
   set_time_limit(2m)
   open_tab("/").run_random_steps(120)
+}
+
+// The views aren't proved not to crash. So this draws them for a team that's been saved by hand,
+// which may have any names and as few students as it likes.
+fn draw_saved_team(size: Size, ratings: [Rating?], name: Str, mark: Mark, policy: Policy) {
+  rows = List.filled_by(size, rater => List.filled_by(size, member => {
+    try ratings.get((rater * size + member) % max(ratings.size, 1))
+  }))
+
+  saved = Team(name, mark, List.filled(size, Text(name)), Grid.of(rows) else panic("it's square"))
+  tab = open_tab("/")
+  sensitivity = Sensitivity { pair_gap: 1, swing: 1 }
+  tab.store(:local, "course", json.encode(Course { teams: [saved], policy, sensitivity }))
+
+  expected = marks.outcomes(saved.grid, mark, policy).map(it => "{it.mark}")
+  expect marks_shown(tab) == expected
+  tab.click("Same footing")
+  tab.click("Edit team")
+  tab.click("Cancel")
+  tab.click("Whole class")
+  expect tab.texts(css(".final")) == expected
+}
+
+type Few = Int where 0 <= it <= 5
+
+test "any team that could have been saved is drawn, with its marks" (
+  size: Few,
+  ratings: List<Rating?>,
+  mark: Mark,
+  policy: Policy,
+) {
+  set_time_limit(2m)
+  draw_saved_team(size, ratings, "Ana", mark, policy)
+}
+
+test "so is one at the extremes" {
+  set_time_limit(2m)
+  (name, mark, limit) = each(("", Mark(0), 0), ("👩‍🎓".repeat(40), Mark(100), 100))
+  policy = Policy { weight: 100, max_gain: limit, max_loss: limit }
+  draw_saved_team(each(0, 1, 16), [1_000_000, 0, 0.01, none, 0], name, mark, policy)
 }
