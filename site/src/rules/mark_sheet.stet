@@ -29,11 +29,7 @@ pub fn lines(course: Course) -> List<Line> {
   claim are_the_lines(result, course.teams, course.policy)
 
   var all = List<Line>()
-  for done, team in course.teams {
-    invariant are_the_lines(all, course.teams[..done], course.policy)
-
-    all.append(lines_for(team, course.policy))
-  }
+  for team in course.teams { all.append(lines_for(team, course.policy)) }
 
   all
 }

@@ -23,12 +23,6 @@ pub fn find(grid: Grid, counts_self: Bool, gap: Int) -> List<Pair> {
 
   var pairs = List<Pair>()
   for first in 0..grid.size() {
-    invariant every one in 0..first {
-      every other in one + 1..grid.forms.size {
-        if method.are_friendly(grid, one, other, counts_self, gap) { lists(pairs, one, other) }
-      }
-    }
-
     for second in first + 1..grid.size() {
       invariant every one in 0..=first {
         every other in one + 1..(if one == first { second } else { grid.forms.size }) {

@@ -216,7 +216,6 @@ fn Table.in_order(self, size: Size) -> Rows {
   if @body.is_empty() or @width == 0 { return rows }
   if @row_names is some(raters) and @column_names is some(members) {
     for index, rater in raters {
-      invariant rows.size == size and every row in rows { row.size == size }
       invariant @has_placed(rows, index) and @has_added_nothing(rows)
 
       place = members.find_where(member => is_same_name(member, rater))

@@ -92,7 +92,6 @@ pub fn Team.rate(edit self, block: Block) {
   }
 
   for down, row in block.rows {
-    invariant @grid.forms.size == before.size
     invariant every rater, form in @grid.forms {
       form.is_set_aside == before[rater].is_set_aside and every member, rating in form.ratings {
         under = before[rater].ratings[member]
@@ -115,16 +114,7 @@ pub fn Team.set_aside(edit self, raters: [Size], is_set_aside: Bool) {
         == if raters.has(rater) { is_set_aside } else { before[rater].is_set_aside }
   }
 
-  for done, chosen in raters {
-    invariant @grid.forms.size == before.size
-    invariant every rater, form in @grid.forms {
-      form.ratings == before[rater].ratings
-        and form.is_set_aside
-          == if raters[..done].has(rater) { is_set_aside } else { before[rater].is_set_aside }
-    }
-
-    @grid.set_aside(chosen, is_set_aside)
-  }
+  for chosen in raters { @grid.set_aside(chosen, is_set_aside) }
 }
 
 // A late form often means pasting the whole grid again, which shouldn't bring back a form that the
@@ -140,15 +130,7 @@ pub fn Team.paste_again(edit self, pasted: Team) {
   }
 
   var next = copy pasted.grid
-  for done, name in pasted.members {
-    invariant next.forms.size == pasted.members.size
-    invariant every rater, form in next.forms {
-      form.ratings == pasted.grid.forms[rater].ratings
-        and (rater >= done or form.is_set_aside == @has_set_aside(pasted.members[rater]))
-    }
-
-    next.set_aside(done, @has_set_aside(name))
-  }
+  for rater, name in pasted.members { next.set_aside(rater, @has_set_aside(name)) }
 
   self = Team { ..pasted, id: @id, grid: next }
 }

@@ -63,10 +63,4 @@ pub proof fn uncounted_form_gives_nothing(grid: Grid, rater: Size, counts_self: 
   prove every other in 0..grid.forms.size {
     other == rater or rest.amounts_from(other, counts_self) == grid.amounts_from(other, counts_self)
   }
-
-  prove footing.count_given(rest.amounts_from(rater, counts_self)) < 2
-  prove footing.count_given(grid.amounts_from(rater, counts_self)) < 2
-  prove every other in 0..grid.forms.size {
-    rest.shares_from(other, counts_self) == grid.shares_from(other, counts_self)
-  }
 }

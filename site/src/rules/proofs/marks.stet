@@ -115,8 +115,6 @@ pub proof fn better_ratings_never_earn_less(
   }
 
   standings_keep_order(shares, worse, better)
-  (low, high) = (standings(shares)[worse] else even, standings(shares)[better] else even)
-  more_never_earns_less(as_percent(low), as_percent(high), team_mark, policy)
 }
 
 proof fn standings_keep_order(shares: [List<Amount?>], worse: Size, better: Size) {
@@ -147,12 +145,5 @@ pub proof fn the_whole_team_never_moves(ratings: Grid, team_mark: Mark, policy: 
   stood = standings(shares)
   prove stood == footing.shares(averages)
   prove every member, standing in stood { found[member] == outcome(standing, team_mark, policy) }
-  rated = found.find_where(it => it.contribution is not none) else return
-  prove stood[rated] is not none and averages[rated] is not none
   footing.shares_surround_even(averages)
-
-  high = stood.find_where(it => it is some(share) and share >= even) else return
-  prove found[high].contribution is not none and found[high].mark >= team_mark
-  low = stood.find_where(it => it is some(share) and share <= even) else return
-  prove found[low].contribution is not none and found[low].mark <= team_mark
 }

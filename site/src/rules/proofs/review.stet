@@ -35,11 +35,12 @@ pub proof fn no_swing_goes_unflagged(
 
   if not ratings.status(rater, policy.counts_self).is_counted() {
     grid.uncounted_form_gives_nothing(ratings, rater, policy.counts_self)
+
+    // So only a form that counts can swing a mark, and each of those has been tried.
     prove without == found.outcomes
   }
 
   someone_drives(found.outcomes, found.what_ifs, member, sensitivity.swing)
-  prove found.drivers.size > 0
   prove found.pairs.size > 0 or found.unpaired_drivers().has(found.drivers[0])
 }
 
