@@ -58,7 +58,11 @@ test "so does one that's within 0.00005 of halfway, and the mark follows the rou
   close = outcomes(grid_of("- 91 57 / 106 - 75 / 1 1 -"), 100, unlimited)[2]
   expect close == Outcome { contribution: 80, mark: 80 }
 
-  // Here it's 79.9499%.
+  // This one is 50.54996%.
+  six = square(dealt(6, [none, none, 4, 0, 4, 0, 0, 8, none, 4]))
+  expect outcomes(six, 60, unlimited)[1].contribution == 50.6
+
+  // But 79.9499% isn't close enough.
   expect outcomes(grid_of("- 600501 399499 / 3 - 2 / 1 1 -"), 100, unlimited)[2].contribution
     == 79.9
 }
@@ -115,6 +119,10 @@ test "contributions match the plain method" (
   found = outcomes(square(rows), 60, Policy { counts_self })
   for member, plain in plain_contributions(rows, counts_self) {
     tenths = plain.map(it => (it * 10.0 + 0.500_001).floor())
-    expect found[member].contribution.map(it => F64(it.units)) == tenths
+
+    // This only differs within 0.0001 of a point below a half, where the page may round up.
+    or_up = plain.map(it => (it * 10.0 + 0.501).floor())
+    shown = found[member].contribution.map(it => F64(it.units))
+    expect shown == tenths or shown == or_up
   }
 }
