@@ -154,6 +154,32 @@ test "a grid that's written out reads back the same" (size: TeamSize, ratings: L
   expect pasted(text) == Pasted { members: names, grid: square(rows) }
 }
 
+test "so does one that has margins, lacks a form, is out of order or is turned round" (
+  size: TeamSize,
+  ratings: List<Small?>,
+  absent: Small,
+  raters_are_columns: Bool,
+) {
+  var rows = dealt(size, ratings)
+  rows[absent % size].fill(none)
+  names = List.filled_by(size, index => "Student {index}")
+  var lines: List<Text> = ["Rater,{names.join(",")},", ",".repeat(size + 1)]
+  for index in 1..size {
+    rater = (absent + index) % size
+    lines.push("{names[rater].upper_ascii()},{written(rows[rater], ",")},")
+  }
+
+  if raters_are_columns {
+    lines = List.filled_by(
+      size + 2,
+      column => lines.map(line => Text(line.split(',').list()[column])).join(","),
+    )
+  }
+
+  expect pasted(lines.join("\n"), raters_are_columns: raters_are_columns)
+    == Pasted { members: names, grid: square(rows) }
+}
+
 type Piece = Int where 0 <= it < 10
 
 test "any jumble of cells is read or refused, with any layout" (
