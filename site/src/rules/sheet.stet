@@ -122,8 +122,9 @@ fn are_matching(across: [Text], down: [Text]) -> Bool {
 // Returns none unless there are several labels, all different. An empty cell is only a margin.
 fn distinct_labels(cells: [Text]) -> List<Text>? {
   labels = cells.filter(cell => not cell.is_empty())
-  for index, label in labels {
-    if labels[..index].has(label) { return none }
+  sorted = labels.sorted()
+  for index in 1..sorted.size {
+    if sorted[index - 1] == sorted[index] { return none }
   }
 
   if labels.size < 2 { none } else { labels }
