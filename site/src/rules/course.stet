@@ -73,6 +73,7 @@ pub fn Course.place_of(self, seen: Team) -> Size? {
 pub fn Course.review_of(self, team: Team) -> Review {
   claim terminates
   claim result.outcomes == marks.outcomes(team.grid, team.mark, @policy)
+  claim result == review.review(team.grid, team.mark, @policy, @sensitivity)
 
   review.review(team.grid, team.mark, @policy, @sensitivity)
 }
