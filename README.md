@@ -21,48 +21,105 @@ the browser. It's written in Stet, whose pages are experimental, and has been tr
 ## How a mark is made
 
 Each rating is divided by its rater's own average. A student's *contribution* is the average of the
-shares that they received, scaled so that the team averages 100%. It's rounded to a tenth of a
-point before it's used, so that a mark can be checked from the figure on the page. A half rounds up,
-and so can a figure that's just under one: 79.94998% is shown, and used, as 80.0%. That's because each
-division drops what's below a millionth of a point, and 0.00005 is added back so that a true half
-isn't lost. Then
+shares that they received, scaled so that the team averages 100%, and **rounded to a tenth** of a
+point. The formula uses that rounded figure, so a mark can be checked from what the page shows:
 
     mark = team mark + team mark × weight × (contribution − 100%)
 
-rounded to a tenth, and held within the limits and at most 100.
+The mark is rounded to a tenth too, with a half going away from the team mark, and is held within
+the limits and at most 100.
+
+A contribution that's exactly halfway rounds up, and so can one that's just under: 79.94998% is
+shown, and used, as 80.0%. That's because each division drops what's below a millionth of a point,
+and 0.00005 of a point is added back so that a true half isn't lost.
 
 A **pair** is flagged if each puts the other above their own average, and well above where every
-other rater does, comparing only the people whom both forms rate. A **rater** is flagged if removing
-their form moves someone's mark by the threshold. Where several raters do, it's the one with the most
-pull on that person.
+other rater does, comparing only the people whom both forms rate. There has to be at least one such
+rater. A **rater** is flagged if removing their form moves someone's mark by the threshold. Where
+several raters do, it's whoever moves that person's contribution furthest. A rater is flagged once,
+and if the person whom they move most is their partner in a pair, the pair's flag stands for it.
 
 ## The rules that it keeps
 
-These are proved for every grid and setting, about the code in site/src/rules. The proofs cover
-calls that return, so they don't rule out a crash.
+### Proved
+
+These hold for every grid and setting. They're about the code in site/src/rules, and stop short of
+what the page draws from it.
+
+**Marks**
 
 - **Doubling all of one student's ratings changes nobody's mark.** Nor does multiplying them by any
   other positive whole number.
 - **A team whose ratings are all equal gets exactly the team mark,** whichever forms or ratings are
   missing. That holds even if each rater has a level of their own.
-- **Feedback never names a rater.** It's the same, word for word, whatever the team and its members
-  are called.
-- **A flag alone never changes a mark.** The marks beside the flags are those that come from the
-  ratings, the forms that were set aside, the team mark and the limits, at any flag threshold.
+- Each contribution is the one described above, and each mark follows from its own student's by the
+  formula. method.stet states the method, with its rounding, and shares no code with the marking.
 - No mark goes past the lecturer's limits, or outside 0 to 100.
-- Given a contribution, the mark follows the formula above. A greater contribution never earns a
-  lower mark, and 100% or more never loses marks.
-- A mark "with one rater removed" is the mark that setting that form aside would give.
+- A greater contribution never earns a lower mark, and 100% or more never loses marks.
+- If the same forms rate two students, and each puts one at least as high, that one never gets the
+  lower mark.
+- The ratings never lift a whole team, or lower it. Of those who were rated, someone gets at least
+  the team mark, and someone at most that.
+
+**Flags**
+
+- A pair, or a rater, is flagged if they meet the rule above, and only then. If a rater drives
+  several marks, the flag names one of them, and that it's the one moved most is only tested.
+- A team always has a flag if removing any one form would move any mark by the threshold.
+- Each form that counts has its marks "with one rater removed", and they're the marks that setting
+  it aside would give.
 - A student who rates everyone the same is never flagged as half of a pair, and no pair is flagged
   if all the raters give each member the same rating.
+- **A flag alone never changes a mark.** The marks beside the flags are those that come from the
+  ratings, the forms that were set aside, the team mark and the limits, at any flag threshold.
+- **Only the lecturer sets a form aside.** A new team has none set aside, and in the whole page only
+  the "Use form" switch and a flag's button can reach the code that does it. That those two wait to
+  be pressed is only tested. Pasting again carries her decisions over, and undo, a backup and
+  another tab bring their own.
 
-These are only tested:
+**Feedback**
 
-- That contributions are right. They're compared with a plain version on generated grids, and with
-  figures that were worked out separately.
-- That the pairs and raters who ought to be flagged are.
-- What the feedback says, including that it doesn't mention a flag or a form that was set aside.
-- Reading pasted text, editing a team, saving, undo, the download, the printout and all that's drawn.
+- **Feedback never names a rater.** It's the same, word for word, whatever the team and its members
+  are called.
+- A student's feedback states their own mark, their team's, where they stood and what that changed,
+  and nothing else. So it never mentions a flag, or a form that was set aside.
+- The class list, from which the slips are printed, has one line for each student, with their own
+  name, mark and feedback. Each row of the CSV below its headings is made from one such line. That
+  none is left out of the CSV, and how its cells are quoted, are only tested.
+
+**Changes**
+
+- Changing a rating, or pasting a block of them, changes only those cells. Setting a form aside
+  changes no rating and no other form. A change to one team leaves the others alone.
+- When students are renamed, added or removed, each rating and set-aside form stays with its
+  students. That the dialog reports who was who is only tested.
+- Pasting again takes the new ratings, and sets aside just the forms whose students' names were set
+  aside before. Whether two spellings are one name is only tested.
+- Once pasted text has been cut into names and cells, each cell becomes the rating by its row's
+  student of its column's, and a student with no row has no ratings. Cutting it up, finding the
+  names, turning it round and reading a number are only tested.
+- A paste or a backup that's accepted has 2 to 16 students in a team, and no blank or repeated name.
+
+**Crashes**
+
+- The rules' code can't crash, on any pasted text, backup or grid, unless memory runs out. Reading a
+  paste or a backup, reviewing a team and writing the CSV always come to an end.
+
+### Checked as it runs
+
+The views and the store aren't proved not to crash. The positions that they look up, and the
+positions and settings that they pass to the rules, are checked each time. The examples are checked
+when the page is built.
+
+### Only tested
+
+Besides what's named above:
+
+- That dropping the millionths doesn't change a contribution, except just under a half. It's
+  compared with a plain version on generated grids, and with figures worked out separately.
+- That a sound paste or backup is accepted, and that the page asks when numbers could be labels.
+- That each control asks for the right change, and saving, undo, the download and the printout.
+- All that's drawn, which is also tried on generated teams and by random clicks.
 
 ## Where the brief was silent
 
@@ -74,13 +131,22 @@ These are only tested:
   for pairs. The page says so in place of an all clear.
 - Marks are out of 100, to one decimal. Ratings are from 0 to 1,000,000, to two decimals, and a team
   has 2 to 16 students. Anything else is refused, and not rounded.
+- The page guesses which edges of a paste have names, and shows how it read them. If numbers match
+  along both edges, or count 1, 2, 3 along one, it asks whether they're labels or ratings. It only
+  takes them for labels unasked if they match, and are over 100 and over ten times every rating. For
+  other numbers along just one edge, the lecturer has to tick the box that says they're names.
+- A pasted row that's short is refused, since its ratings could land on the wrong students. The last
+  row may lack its last cell if that's a self-rating, and the top row may lack its corner if it
+  starts with a name that's down the side too.
+- A form that's set aside is known by its student's name. If a new paste lacks that name, the
+  lecturer is warned that the form could count again.
 - In a small team, a student may guess from their mark what others said. The lecturer is warned when
   a mark rests on just one teammate's rating.
 
 ## The code
 
-site/src/rules has the rules, with no state or views, and their proofs. Start at footing.stet and
-marks.stet. site/src/store.stet has the state, and site/src/views draws it.
+site/src/rules has the rules, with no state or views, and their proofs. Start at method.stet,
+footing.stet and marks.stet. site/src/store.stet has the state, and site/src/views draws it.
 
 The page uses Stet's look, data tables, dialogs, toasts, tooltips, shortcuts, uploads, icons and
 undo. The ratings grid and its preview are plain tables, and not extra/data_table's grid, which
