@@ -1,4 +1,4 @@
-import test_tabs { css, open_tab }
+import test_tabs { BrowserTab, css, open_tab }
 import ./helpers { paste_team, enter, kiln_marks, marks_shown, trio }
 
 with test_tabs
@@ -47,4 +47,30 @@ test "two tabs keep each other's work, and neither can undo it" {
   expect first.is_disabled("Undo") and first.count(css("nav li")) == 5
   second.click("Undo")
   expect second.value("Amara’s rating of Ben") == "4" and first.count(css("nav li")) == 4
+}
+
+// A tab that the browser has frozen isn't told of another tab's saves.
+fn rename_unheard(tab: BrowserTab, name: Str, new_name: Str) {
+  text = tab.stored(:local, "course") else panic("the class has been saved")
+  tab.store(:local, "course", text.replace(name, new_name), is_heard: false)
+}
+
+test "undo doesn't erase work that this tab hadn't heard of" {
+  tab = open_tab("/")
+  enter(tab, "Team mark", "50")
+  rename_unheard(tab, "Night Bus", "Day Bus")
+  tab.click("Undo")
+  tab.reload()
+  expect tab.texts(css("nav .name"))[2] == "Day Bus"
+}
+
+test "a paste that can't be applied stays in its dialog, and she's told" {
+  tab = open_tab("/")
+  enter(tab, "Team mark", "50")
+  tab.click("Paste ratings")
+  tab.type("Ratings", trio)
+  rename_unheard(tab, "Elif", "Elifa")
+  tab.click("Replace ratings")
+  expect tab.count(css("dialog")) == 1 and tab.value("Ratings") == trio
+  expect tab.has_text(css(".toasts"), "Another tab")
 }
