@@ -74,3 +74,33 @@ test "a paste that can't be applied stays in its dialog, and she's told" {
   expect tab.count(css("dialog")) == 1 and tab.value("Ratings") == trio
   expect tab.has_text(css(".toasts"), "Another tab")
 }
+
+test "no control changes a class that this tab hasn't shown, and each says so" {
+  tab = open_tab("/")
+  enter(tab, "Team mark", "50")
+  enter(tab, "Team mark", "55")
+  tab.click("Undo")
+  rename_unheard(tab, "Night Bus", "Day Bus")
+  theirs = tab.stored(:local, "course")
+  steps: List<Text> = each(
+    ["Undo"],
+    ["Redo"],
+    ["Count self-ratings"],
+    ["Most that anyone can gain=3"],
+    ["Team mark=70"],
+    ["Amara’s rating of Ben=1"],
+    ["Use Ben’s form"],
+    ["Remove the examples"],
+    ["Edit team", "Team name=Kiln", "Save"],
+    ["Edit team", "Delete team"],
+    ["Paste ratings", "Ratings={trio}", "Replace ratings"],
+    ["Add a team", "Ratings={trio}", "Mark out of 100=60", "Add team"],
+    ["Whole class", "Delete all teams", "Delete"],
+  )
+  for step in steps {
+    if step.cut('=') is (field, some(text)) { enter(tab, field, text) } else { tab.click(step) }
+  }
+
+  expect tab.stored(:local, "course") == theirs and tab.texts(css("nav .name"))[2] == "Day Bus"
+  expect tab.has_text(css(".toasts"), "Another tab") and not tab.has_text(css(".toasts"), "Deleted")
+}
