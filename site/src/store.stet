@@ -1,7 +1,8 @@
 // The page's state. Every change to the class goes through here, is saved at once and can be
-// undone.
+// undone. A change that gives a Bool returns false if it was refused, and she's then been told.
 import storage
 import extra/undo
+import widgets/toasts
 import ./rules/course { Course }
 import ./rules/examples { example_course }
 import ./rules/marks { Mark }
@@ -37,15 +38,18 @@ pub fn set(setting: Setting, amount: Int) {
 
 pub fn count_self_ratings(counts_self: Bool) { change(it => it.policy.counts_self = counts_self) }
 
-pub fn add_team(added: Team) {
-  change(it => _ = it.add(added))
+pub fn add_team(added: Team) -> Bool {
+  if not change(it => _ = it.add(added)) { return false }
   if @course.teams.last() is some(newest) { show_team(newest.id) }
+  true
 }
 
-pub fn replace_team(seen: Team, pasted: Team) { change_team(seen, it => it.paste_again(pasted)) }
+pub fn replace_team(seen: Team, pasted: Team) -> Bool {
+  change_team(seen, it => it.paste_again(pasted))
+}
 
 // An example that the lecturer has reshaped is hers now, and isn't removed with the others.
-pub fn edit_team(seen: Team, name: Str, seats: [Seat]) {
+pub fn edit_team(seen: Team, name: Str, seats: [Seat]) -> Bool {
   change_team(seen, it => {
     it.name = name
     it.is_example = false
@@ -53,7 +57,7 @@ pub fn edit_team(seen: Team, name: Str, seats: [Seat]) {
   })
 }
 
-pub fn delete_team(id: Int) { change(it => it.teams.retain(other => other.id != id)) }
+pub fn delete_team(id: Int) -> Bool { change(it => it.teams.retain(other => other.id != id)) }
 
 pub fn delete_all_teams() { change(it => it.teams.clear()) }
 
@@ -79,7 +83,8 @@ pub fn set_aside(seen: Team, raters: [Size], is_set_aside: Bool) {
   change_team(seen, it => it.set_aside(raters, is_set_aside))
 }
 
-fn change_team(seen: Team, make_change: pure fn(edit Team)) {
+fn change_team(seen: Team, make_change: pure fn(edit Team)) -> ignorable Bool {
+  if @course.place_of(seen) is none { return refuse() }
   change(it => change_one(edit it, seen, make_change))
 }
 
@@ -89,19 +94,42 @@ fn change_one(edit latest: Course, seen: Team, make_change: pure fn(edit Team)) 
     (it.id == seen.id and it.members == seen.members) or latest.teams[place] == it
   }
 
-  if latest.place_of(seen) is some(place) { make_change(edit latest.teams[place]) }
+  place = latest.place_of(seen) else panic("the team has just been found")
+  make_change(edit latest.teams[place])
 }
 
-fn change(make_change: pure fn(edit Course), setting: Setting? = none) {
-  before = @saved.change(it => {
-    earlier = copy it
-    make_change(edit it)
-    earlier
-  })
+fn change(make_change: pure fn(edit Course), setting: Setting? = none) -> ignorable Bool {
+  before = copy @course
+  var after = copy before
+  make_change(edit after)
+  if not save(after) { return false }
+  if after == before { return true }
 
-  if before == @course { return }
   if setting is none or setting != @last_setting { @history.record(before) }
   @last_setting = setting
+  true
+}
+
+// A tab that the browser has frozen misses other tabs' saves. So nothing is saved over a class that
+// this tab hasn't shown.
+fn save(next: Course) -> Bool {
+  shown = copy @course
+  was_shown = @saved.change(latest => {
+    if latest != shown { return false }
+    latest = copy next
+    true
+  })
+
+  was_shown or refuse()
+}
+
+fn refuse() -> Bool {
+  toasts.show(
+    "Another tab had changed this class, so that wasn’t done. Check, and try again.",
+    kind: :error,
+    duration: 15s,
+  )
+  false
 }
 
 pub fn undo_step() {
@@ -116,12 +144,9 @@ pub fn redo_step() {
 
 // The team that's affected is brought into view, so that no mark changes unseen.
 fn go_back_to(restored: Course) {
-  if restored.teams.first_where(it => not @course.teams.has(it)) is some(changed) {
-    show_team(changed.id)
-  }
-
+  changed_id = restored.teams.first_where(it => not @course.teams.has(it))?.id
   @last_setting = none
-  @saved.set(restored)
+  if save(restored) and changed_id is some(id) { show_team(id) }
 }
 
 // Another tab has changed the class, and to undo now would erase its work.

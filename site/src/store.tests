@@ -60,6 +60,7 @@ test "undo doesn't erase work that this tab hadn't heard of" {
   enter(tab, "Team mark", "50")
   rename_unheard(tab, "Night Bus", "Day Bus")
   tab.click("Undo")
+  expect tab.is_disabled("Undo") and tab.is_disabled("Redo")
   tab.reload()
   expect tab.texts(css("nav .name"))[2] == "Day Bus"
 }
@@ -73,6 +74,21 @@ test "a paste that can't be applied stays in its dialog, and she's told" {
   tab.click("Replace ratings")
   expect tab.count(css("dialog")) == 1 and tab.value("Ratings") == trio
   expect tab.has_text(css(".toasts"), "Another tab")
+}
+
+test "a change that's refused can be made again, and so can one while the browser's storage is full" {
+  tab = open_tab("/")
+  enter(tab, "Team mark", "50")
+  rename_unheard(tab, "Night Bus", "Day Bus")
+  paste_team(tab, "Lanterns", "60", trio)
+  tab.set_storage_full(true)
+  tab.click("Add team")
+  enter(tab, "Team mark", "8")
+  tab.set_storage_full(false)
+  enter(tab, "Most that anyone can lose", "0")
+  tab.reload()
+  tab.click("Lanterns")
+  expect marks_shown(tab) == ["9.0", "8.0", "8.0"] and tab.texts(css("nav .name"))[2] == "Day Bus"
 }
 
 test "no control changes a class that this tab hasn't shown, and each says so" {

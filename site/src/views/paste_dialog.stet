@@ -77,13 +77,13 @@ view PasteForm(earlier: Team?, first_text: Str) {
     var team = copy found
     team.name = @name.trim()
     team.mark = team_mark
-    if earlier is some(replaced) {
+    is_saved = if earlier is some(replaced) {
       store.replace_team(replaced, team)
     } else {
       store.add_team(team)
     }
 
-    @request = none
+    if is_saved { @request = none }
   }
 
   <form on.submit={submit()} on.input={@problem = ""}>

@@ -31,14 +31,12 @@ pub view TeamDialog(team: Team, on.close) {
     seats = @entries.map(entry => Seat { name: entry.name.trim(), was: entry.was })
     if store.course.name_problem(@name, team.id) is some(reason) { return refuse(reason) }
     if roster_problem(seats.map(seat => seat.name)) is some(reason) { return refuse(reason) }
-    store.edit_team(team, @name.trim(), seats)
-    on.close()
+    if store.edit_team(team, @name.trim(), seats) { on.close() }
   }
 
   fn delete() {
     on.close()
-    toasts.show("Deleted {team.name}. Undo brings it back.")
-    store.delete_team(team.id)
+    if store.delete_team(team.id) { toasts.show("Deleted {team.name}. Undo brings it back.") }
   }
 
   <dialog.AlertDialog aria-label="Edit team" on.close={on.close()}>
