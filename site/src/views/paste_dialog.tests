@@ -1,5 +1,5 @@
 import test_tabs { css, open_tab }
-import ../helpers { paste_team, kiln_marks, marks_shown, trio }
+import ../helpers { enter, paste_team, kiln_marks, marks_shown, trio }
 
 with test_tabs
 
@@ -126,4 +126,28 @@ test "a grid without names keeps the team's, if it's the right size" {
   tab.type("Ratings", ",3,1\n50,,50\n9,3,")
   tab.click("Replace ratings")
   expect tab.value("Cy’s rating of Ana") == "9"
+}
+
+test "a dialog that was opened for one team doesn't replace another that's taken its id" {
+  first = open_tab("/")
+  second = open_tab("/")
+  paste_team(first, "Lanterns", "60", trio)
+  first.click("Paste ratings")
+  first.type("Ratings", trio)
+  second.click("Lanterns")
+  second.click("Edit team")
+  second.click("Delete team")
+  paste_team(second, "Kites", "80", "Di\nEd\nFlo")
+  first.click("Replace ratings")
+  expect second.texts(css("h1")) == ["Kites"] and marks_shown(second) == ["80.0", "80.0", "80.0"]
+}
+
+test "nor does it put back a team mark that another tab has corrected" {
+  first = open_tab("/")
+  second = open_tab("/")
+  first.click("Paste ratings")
+  first.type("Ratings", trio)
+  enter(second, "Team mark", "80")
+  first.click("Replace ratings")
+  expect second.value("Team mark") == "80"
 }
