@@ -91,6 +91,13 @@ test "a change that's refused can be made again, and so can one while the browse
   expect marks_shown(tab) == ["9.0", "8.0", "8.0"] and tab.texts(css("nav .name"))[2] == "Day Bus"
 }
 
+// A step is a control to click, or a field and what to enter in it, as in "Team mark=70".
+fn take_steps(tab: BrowserTab, steps: [Text]) {
+  for step in steps {
+    if step.cut('=') is (field, some(text)) { enter(tab, field, text) } else { tab.click(step) }
+  }
+}
+
 test "no control changes a class that this tab hasn't shown, and each says so" {
   tab = open_tab("/")
   enter(tab, "Team mark", "50")
@@ -113,10 +120,29 @@ test "no control changes a class that this tab hasn't shown, and each says so" {
     ["Add a team", "Ratings={trio}", "Mark out of 100=60", "Add team"],
     ["Whole class", "Delete all teams", "Delete"],
   )
-  for step in steps {
-    if step.cut('=') is (field, some(text)) { enter(tab, field, text) } else { tab.click(step) }
-  }
-
+  take_steps(tab, steps)
   expect tab.stored(:local, "course") == theirs and tab.texts(css("nav .name"))[2] == "Day Bus"
   expect tab.has_text(css(".toasts"), "Another tab") and not tab.has_text(css(".toasts"), "Deleted")
+}
+
+test "a dialog that's left open never undoes what another tab does to its team" {
+  first = open_tab("/")
+  second = open_tab("/")
+  paste_team(first, "Lanterns", "60", trio)
+  second.click("Lanterns")
+  (opens, submits) = each(("Paste ratings", "Replace ratings"), ("Edit team", "Save"))
+  first.click(opens)
+  if opens == "Paste ratings" { first.type("Ratings", trio) }
+  steps: List<Text> = each(
+    ["Team mark=70"],
+    ["Ana’s rating of Bo=1"],
+    ["Use Bo’s form"],
+    ["Edit team", "Team name=Kites", "Save"],
+    ["Edit team", "Student 2=Bob", "Save"],
+    ["Edit team", "Delete team", "Add a team", "Ratings={trio}", "Mark out of 100=80", "Add team"],
+  )
+  take_steps(second, steps)
+  theirs = second.stored(:local, "course")
+  if first.is_visible(submits) { first.click(submits) }
+  expect first.stored(:local, "course") == theirs
 }
