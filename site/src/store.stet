@@ -44,7 +44,9 @@ pub fn add_team(added: Team) -> Bool {
   true
 }
 
+// All of the team is replaced, so all of it has to be as she saw it.
 pub fn replace_team(seen: Team, pasted: Team) -> Bool {
+  if not @course.teams.has(seen) { return refuse() }
   change_team(seen, it => it.paste_again(pasted))
 }
 

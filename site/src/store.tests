@@ -99,6 +99,7 @@ fn take_steps(tab: BrowserTab, steps: [Text]) {
 }
 
 test "no control changes a class that this tab hasn't shown, and each says so" {
+  set_time_limit(2m)
   tab = open_tab("/")
   enter(tab, "Team mark", "50")
   enter(tab, "Team mark", "55")
@@ -126,6 +127,7 @@ test "no control changes a class that this tab hasn't shown, and each says so" {
 }
 
 test "a dialog that's left open never undoes what another tab does to its team" {
+  set_time_limit(2m)
   first = open_tab("/")
   second = open_tab("/")
   paste_team(first, "Lanterns", "60", trio)

@@ -45,12 +45,12 @@ pub fn paste_at(pasted: TextEvent, cell: Cell, team: Team) {
   pasted.prevent_default()
 
   if sheet.has_matching_edges(sheet.split(pasted.text)) {
-    return paste_dialog.open(team.id, text: pasted.text)
+    return paste_dialog.open(team, text: pasted.text)
   }
 
   rows = clipboard_text.read(pasted.text)
   ratings = rows.map(row => paste.read_row(row)) catch _ {
-    return paste_dialog.open(team.id, text: pasted.text)
+    return paste_dialog.open(team, text: pasted.text)
   }
 
   block = Block { top: cell.line, left: cell.column, rows: ratings }

@@ -8,8 +8,8 @@ import ../rules/team { Team }
 import ../store
 import ./words
 
-// `team_id` is none for a new team.
-data Request { team_id: Int?, text: Text }
+// `earlier` is the team to replace, as it was when the dialog opened, or none for a new team.
+data Request { earlier: Team?, text: Text }
 
 // Where the lecturer says the names are. It lapses if other text brings a different guess.
 data Choice { guess: sheet.Guess, edges: Layout }
@@ -20,17 +20,14 @@ const sample = "\tAna\tBen\tCy\nAna\t\t4\t3\nBen\t5\t\t2\nCy\t4\t4"
 
 var request: Request? = none
 
-pub fn open(team_id: Int?, text: Str = "") {
-  if @request is none { @request = Request { team_id, text } }
+pub fn open(take earlier: Team?, text: Str = "") {
+  if @request is none { @request = Request { earlier, text } }
 }
 
 pub view PasteDialog() {
   if @request is some(request) {
     <dialog.AlertDialog class="paste" aria-label="Paste ratings" on.close={@request = none}>
-      <PasteForm
-        earlier={store.course.teams.first_where(it => it.id == request.team_id)}
-        first_text={request.text}
-      />
+      <PasteForm earlier={request.earlier} first_text={request.text}/>
     </dialog.AlertDialog>
   }
 }
@@ -90,6 +87,11 @@ view PasteForm(earlier: Team?, first_text: Str) {
     <h2>
       if earlier is none { "Add a team" } else { "Replace this team’s ratings" }
     </h2>
+    if earlier is some(team) and not store.course.teams.has(team) {
+      <p class="alert warning" role="status">
+        "Another tab has changed or deleted this team. Cancel, check it, and paste again."
+      </p>
+    }
     <label>
       "Ratings"
       <textarea

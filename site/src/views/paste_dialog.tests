@@ -150,4 +150,5 @@ test "nor does it put back a team mark that another tab has corrected" {
   enter(second, "Team mark", "80")
   first.click("Replace ratings")
   expect second.value("Team mark") == "80"
+  expect first.has_text(css(".paste .warning"), "Another tab has changed or deleted this team")
 }

@@ -45,14 +45,14 @@ view TeamHeader(team: Team) {
       "Team mark"
       <input inputmode="decimal" value={plain(team.mark)} on.change={enter_mark(value)}/>
     </label>
-    <button on.click={paste_dialog.open(team.id)}>
+    <button on.click={paste_dialog.open(team)}>
       <Icon name={icons.clipboard_paste}/>"Paste ratings"
     </button>
     <button on.click={@is_editing = true}><Icon name={icons.pencil}/>"Edit team"</button>
   </header>
 
-  // The dialog knows students by their positions, so it starts over if another tab changes those.
+  // The dialog saves all the names that it shows, so it starts over if another tab changes one.
   if @is_editing {
-    <TeamDialog key={team.members} team={team} on.close={@is_editing = false}/>
+    <TeamDialog key={(team.name, team.members)} team={team} on.close={@is_editing = false}/>
   }
 }
