@@ -193,3 +193,14 @@ test "any jumble of cells is read or refused, with any layout" (
   expect found.grid.size() >= 2
     and (found.members?.size else found.grid.size()) == found.grid.size()
 }
+
+test "student numbers aren't taken for ratings because one is mistyped, or they're on one edge" {
+  // Each of these is square if its labels are read as ratings.
+  text = each(
+    ",2041,2042,2043\n2041,,4,4\n2024,4,,4\n2043,4,4,",
+    "2041,2047,2043,2044\n,4,4,4\n4,,4,4\n4,4,,4",
+    "2041,4,4,4\n2047,4,4,4\n2043,4,4,4\n2044,4,4,4",
+    "5,6,7,8\n,9,4,4\n4,,4,4\n4,4,,4",
+  )
+  expect either_way(text) is (none, some(_))
+}
