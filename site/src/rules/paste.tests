@@ -204,3 +204,47 @@ test "student numbers aren't taken for ratings because one is mistyped, or they'
   )
   expect either_way(text) is (none, some(_))
 }
+
+type Edges = top | side | both
+
+// Labels can only be told from ratings if they count up, or are higher than all of them.
+test "whatever is amiss in a grid that's labeled by numbers, no label becomes a rating unasked" (
+  size: TeamSize,
+  ratings: List<Small?>,
+  first: Label,
+  step: Small,
+  edges: Edges,
+  odd_one: Small,
+) {
+  count = max(size, 3)
+  var rows = dealt(count, ratings)
+
+  // There has to be some rating for the labels to be higher than.
+  rows[1][2] = 1
+  rows[2][1] = 1
+  start = if step == 0 { first } else { first + 10 }
+  labels = List.filled_by(count, index => "{start + index * (step + 1)}")
+  flaw = each("none", "form left out", "no self-ratings", "mistyped")
+  var lines = List<Text>()
+  if edges != :side {
+    lines.push((if edges == :both { "," } else { "" }) + labels.join(","))
+  }
+
+  for rater, row in rows {
+    is_odd = rater == odd_one % count
+    if flaw == "form left out" and is_odd and edges != :side { continue }
+    label = if flaw == "mistyped" and is_odd and edges == :both { "9999" } else { labels[rater] }
+    given = if flaw == "no self-ratings" and edges == :side {
+      row[..rater] + row[rater + 1..]
+    } else {
+      row
+    }
+
+    lines.push((if edges == :top { "" } else { "{label}," }) + written(given, ","))
+  }
+
+  cells = sheet.split(lines.join("\n"))
+  :sure(layout) = sheet.guess_layout(cells) else return
+  found = read_if_sound(cells, layout)
+  expect found is none or found?.members == labels
+}
