@@ -132,9 +132,10 @@ Besides what's named above:
 - Marks are out of 100, to one decimal. Ratings are from 0 to 1,000,000, to two decimals, and a team
   has 2 to 16 students. Anything else is refused, and not rounded.
 - The page guesses which edges of a paste have names, and shows how it read them. If numbers match
-  along both edges, or count 1, 2, 3 along one, it asks whether they're labels or ratings. It only
-  takes them for labels unasked if they match, and are over 100 and over ten times every rating. For
-  other numbers along just one edge, the lecturer has to tick the box that says they're names.
+  along both edges, it asks whether they're labels or ratings. It also asks if one edge has three or
+  more different numbers that count up, or are all above every rating. It only takes them for labels
+  unasked if they match, and are over 100 and over ten times every rating. Other numbers along an
+  edge look just like ratings, so the lecturer has to tick the box that says they're names.
 - A pasted row that's short is refused, since its ratings could land on the wrong students. The last
   row may lack its last cell if that's a self-rating, and the top row may lack its corner if it
   starts with a name that's down the side too.

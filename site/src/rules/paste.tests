@@ -205,6 +205,10 @@ test "student numbers aren't taken for ratings because one is mistyped, or they'
   expect either_way(text) is (none, some(_))
 }
 
+test "a generous first rater doesn't hide the labels down the side" {
+  expect either_way("11,,8,9\n15,5,,3\n13,5,1,").0?.members == ["11", "15", "13"]
+}
+
 type Edges = top | side | both
 
 // Labels can only be told from ratings if they count up, or are higher than all of them.

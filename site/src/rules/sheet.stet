@@ -2,7 +2,7 @@
 import csv
 import unicode
 import extra/data_table/clipboard_text
-import ./grid { read_rating }
+import ./grid { Rating, read_rating }
 
 pub type Row = List<Text> where it.size > 0
 pub type Cells = List<Row>
@@ -58,7 +58,7 @@ pub fn guess_layout(cells: Cells) -> Guess {
 
   if as_ratings == both_edges or has_student_numbers(cells) { return :sure(both_edges) }
 
-  (numbers, as_labels) = possible_labels(top, side) else return :sure(as_ratings)
+  (numbers, as_labels) = possible_labels(cells, top, side) else return :sure(as_ratings)
   :unsure(Doubt { numbers, as_labels, as_ratings })
 }
 
@@ -76,34 +76,46 @@ fn has_student_numbers(cells: Cells) -> Bool {
 
 fn hundredths(cell: Str) -> Int { read_rating(cell)?.units else 0 }
 
-// Numbers may be labels if they match along both edges, or count up from 1 along either. Both lists
-// start at the corner.
-fn possible_labels(top: [Text], side: [Text]) -> (List<Text>, Layout)? {
-  require top.size > 0 and side.size > 0
+// Numbers may be labels if they match along both edges, or stand out along either. Both lists start
+// at the corner.
+fn possible_labels(cells: Cells, top: [Text], side: [Text]) -> (List<Text>, Layout)? {
+  require cells.size > 0 and top.size > 0 and side.size > 0
 
   (across, down) = (top[1..], side[1..])
-  if counts_from_one(across) or (not are_names(across) and are_matching(across, down)) {
-    return (across.list(), both_edges)
-  }
+  if not are_names(across) and are_matching(across, down) { return (across.list(), both_edges) }
 
-  if counts_from_one(down) { return (down.list(), both_edges) }
-  if counts_from_one(top) {
+  highest = cells[1..].flat_map(row => row[1..].filter_map(cell => read_rating(cell))).max()
+  is_side = stand_out(side, highest)
+
+  // If both stand out, the labels are along the shorter edge, since the rest is then square.
+  if stand_out(top, highest) and not (is_side and top.size > side.size) {
     return (top.list(), Layout { ..both_edges, has_name_column: false })
   }
 
-  if counts_from_one(side) {
+  if is_side {
     return (side.list(), Layout { ..both_edges, has_name_row: false })
   }
 
-  none
+  if stand_out(across, highest) { return (across.list(), both_edges) }
+  if stand_out(down, highest) { (down.list(), both_edges) } else { none }
 }
 
-fn counts_from_one(cells: [Text]) -> Bool {
-  for index, cell in cells {
-    if cell.to_int() != index + 1 { return false }
+// Three or more different numbers stand out if they count up, or are all above `highest`, which is
+// the highest rating that's on neither edge.
+fn stand_out(edge: [Text], highest: Rating?) -> Bool {
+  if edge.first() == "" { return false }
+  labels = distinct_labels(edge) else return false
+  numbers = labels.filter_map(label => read_rating(label))
+  if numbers.size < 3 or numbers.size < labels.size { return false }
+  counts_up(numbers) or (highest is some(rating) and numbers.all(number => number > rating))
+}
+
+fn counts_up(numbers: [Rating]) -> Bool {
+  for index in 1..numbers.size {
+    if numbers[index] != numbers[index - 1] + 1 { return false }
   }
 
-  cells.size >= 3
+  true
 }
 
 // Returns true if the top and the side could be the same students' labels.
