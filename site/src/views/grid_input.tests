@@ -52,3 +52,25 @@ test "a block whose edges may be labels isn't taken for ratings" {
   tab.paste("Amara’s rating of Amara", "\t1\t2\t3\n1\t\t4\t4\n2\t4\t\t4\n3\t4\t4\t")
   expect marks_shown(tab) == kiln_marks and tab.is_visible("They’re labels")
 }
+
+test "nor is one with labels along just the top" {
+  tab = open_tab("/")
+  tab.click("Seed Bank")
+  tab.paste("Omar’s rating of Omar", "1\t2\t3\t4\n\t4\t4\t4\n4\t\t4\t4\n4\t4\t\t4\n")
+  expect marks_shown(tab) == ["71.5", "71.5", "71.5", "71.5"] and tab.is_visible("They’re labels")
+}
+
+test "a block goes where it was pasted once she says that it's all ratings" {
+  tab = open_tab("/")
+  tab.paste("Ben’s rating of Amara", "3\t\t4\t5\t2\n4\t5\t\t3\t3\n2\t4\t4\t\t5")
+  tab.click("They’re ratings")
+  expect tab.count(css("dialog")) == 0 and tab.value("Dev’s rating of Elif") == "5"
+}
+
+test "what was half typed in a cell doesn't overwrite a block that's pasted there" {
+  tab = open_tab("/")
+  tab.type("Amara’s rating of Amara", "8")
+  tab.paste("Amara’s rating of Amara", "\t1\t1\t1\t1")
+  tab.press("tab")
+  expect tab.value("Amara’s rating of Amara") == "" and tab.value("Amara’s rating of Ben") == "1"
+}
