@@ -1,5 +1,6 @@
 import test_tabs { css, open_tab }
 import ../helpers { kiln_marks, marks_shown, trio }
+import ../rules/sheet
 
 with test_tabs
 
@@ -74,3 +75,35 @@ test "what was half typed in a cell doesn't overwrite a block that's pasted ther
   tab.press("tab")
   expect tab.value("Amara’s rating of Amara") == "" and tab.value("Amara’s rating of Ben") == "1"
 }
+
+type Side = Int where 2 <= it <= 4
+type Score = Int where 1 <= it <= 4
+
+test "any block that fits lands just there, after any question that the dialog would ask" (
+  height: Side,
+  width: Side,
+  scores: List<Score?>,
+  has_typed: Bool,
+) {
+  set_time_limit(2m)
+  block = List.filled_by(height, down => List.filled_by(width, across => {
+    (scores.get((down * width + across) % max(scores.size, 1)) else none).map(it => "{it}") else ""
+  }))
+
+  text = block.map(row => row.join("\t")).join("\n") + "\n"
+  (top, left) = (4 - height, 4 - width)
+  tab = open_tab("/")
+  tab.click("Seed Bank")
+  before = List.filled_by(16, at => tab.value(cell_at(at / 4, at % 4)))
+  if has_typed { tab.type(cell_at(top, left), "9") }
+  tab.paste(cell_at(top, left), text)
+  if sheet.guess_layout(sheet.split(text)) is :unsure(_) { tab.click("They’re ratings") }
+  tab.focus("Team mark")
+
+  for at, earlier in before {
+    pasted = block.get(at / 4 - top)?.get(at % 4 - left)
+    expect tab.value(cell_at(at / 4, at % 4)) == (pasted else earlier)
+  }
+}
+
+fn cell_at(line: Int, column: Int) -> Text { css("#rating-{line}-{column}") }
