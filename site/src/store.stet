@@ -79,7 +79,7 @@ pub fn add_examples() {
 
 pub fn set_team_mark(seen: Team, mark: Mark) { change_team(seen, it => it.mark = mark) }
 
-pub fn rate(seen: Team, block: Block) { change_team(seen, it => it.rate(block)) }
+pub fn rate(seen: Team, block: Block) -> ignorable Bool { change_team(seen, it => it.rate(block)) }
 
 pub fn set_aside(seen: Team, raters: [Size], is_set_aside: Bool) {
   change_team(seen, it => it.set_aside(raters, is_set_aside))

@@ -10,6 +10,7 @@ pub type Cells = List<Row>
 pub data Layout { has_name_row: Bool, has_name_column: Bool, raters_are_columns: Bool = false }
 
 pub const both_edges = Layout { has_name_row: true, has_name_column: true }
+pub const no_names = Layout { has_name_row: false, has_name_column: false }
 
 // An empty line is dropped, but a row of empty cells is kept, since it may be a missing form.
 pub fn split(text: Str) -> Cells {
@@ -48,7 +49,7 @@ pub data Doubt { numbers: List<Text>, as_labels: Layout, as_ratings: Layout }
 pub fn guess_layout(cells: Cells) -> Guess {
   claim terminates
 
-  top = cells.first() else return :sure(Layout { has_name_row: false, has_name_column: false })
+  top = cells.first() else return :sure(no_names)
   side = cells.map(row => row[0])
   has_name_row = are_names(top[1..])
   as_ratings = Layout {
@@ -119,7 +120,7 @@ fn counts_up(numbers: [Rating]) -> Bool {
 }
 
 // Returns true if the top and the side could be the same students' labels.
-pub fn has_matching_edges(cells: Cells) -> Bool {
+fn has_matching_edges(cells: Cells) -> Bool {
   top = cells.first() else return false
   are_matching(top[1..], cells[1..].map(row => row[0]))
 }

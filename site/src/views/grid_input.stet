@@ -8,8 +8,13 @@ import ../rules/sheet
 import ../rules/team { Block, Team }
 import ../store
 import ./paste_dialog
+import ./words
 
 pub fn id_of(cell: Cell) -> HtmlName { "rating-{cell.line}-{cell.column}" }
+
+fn input_at(cell: Cell) -> HTMLInputElement? {
+  document.get_element_by_id(id_of(cell))?.as<HTMLInputElement>()
+}
 
 pub fn press(key: KeyEvent, cell: Cell, team: Team) {
   input = browser.event_of(key.handle)?.target?.as<HTMLInputElement>() else return
@@ -19,7 +24,7 @@ pub fn press(key: KeyEvent, cell: Cell, team: Team) {
   if next == cell { return }
 
   key.prevent_default()
-  if document.get_element_by_id(id_of(next))?.as<HTMLInputElement>() is some(target) {
+  if input_at(next) is some(target) {
     target.focus()
     target.select()
   }
@@ -44,8 +49,9 @@ pub fn paste_at(pasted: TextEvent, cell: Cell, team: Team) {
   if not pasted.text.has('\t') and pasted.text.trim().lines().size <= 1 { return }
   pasted.prevent_default()
 
-  if sheet.has_matching_edges(sheet.split(pasted.text)) {
-    return paste_dialog.open(team, text: pasted.text)
+  // Anything that's half typed would otherwise be entered over the paste, when the focus leaves.
+  if input_at(cell) is some(input) {
+    input.value = words.rating(team.grid.forms[cell.line].ratings[cell.column])
   }
 
   rows = clipboard_text.read(pasted.text)
@@ -54,7 +60,15 @@ pub fn paste_at(pasted: TextEvent, cell: Cell, team: Team) {
   }
 
   block = Block { top: cell.line, left: cell.column, rows: ratings }
-  if not block.fits(team.members.size) {
+  fits = block.fits(team.members.size)
+
+  // A single row or column has no edge for labels to run along.
+  is_grid = rows.size > 1 and rows.any(row => row.size > 1)
+  if is_grid and sheet.guess_layout(sheet.split(pasted.text)) != :sure(sheet.no_names) {
+    return paste_dialog.open(team, text: pasted.text, block: if fits { block } else { none })
+  }
+
+  if not fits {
     return toasts.show("Those cells don’t fit from here, so nothing was pasted.", kind: :error)
   }
 

@@ -4,12 +4,13 @@ import ../rules/feedback { plain }
 import ../rules/marks { mark_hint, read_mark }
 import ../rules/paste { Pasted }
 import ../rules/sheet { Cells, Doubt, Layout }
-import ../rules/team { Team }
+import ../rules/team { Block, Team }
 import ../store
 import ./words
 
 // `earlier` is the team to replace, as it was when the dialog opened, or none for a new team.
-data Request { earlier: Team?, text: Text }
+// `block` is where the text goes if it was pasted into a cell, and she says that it's all ratings.
+data Request { earlier: Team?, text: Text, block: Block? }
 
 // Where the lecturer says the names are. It lapses if other text brings a different guess.
 data Choice { guess: sheet.Guess, edges: Layout }
@@ -20,19 +21,19 @@ const sample = "\tAna\tBen\tCy\nAna\t\t4\t3\nBen\t5\t\t2\nCy\t4\t4"
 
 var request: Request? = none
 
-pub fn open(take earlier: Team?, text: Str = "") {
-  if @request is none { @request = Request { earlier, text } }
+pub fn open(take earlier: Team?, text: Str = "", take block: Block? = none) {
+  if @request is none { @request = Request { earlier, text, block } }
 }
 
 pub view PasteDialog() {
   if @request is some(request) {
     <dialog.AlertDialog class="paste" aria-label="Paste ratings" on.close={@request = none}>
-      <PasteForm earlier={request.earlier} first_text={request.text}/>
+      <PasteForm earlier={request.earlier} first_text={request.text} block={request.block}/>
     </dialog.AlertDialog>
   }
 }
 
-view PasteForm(earlier: Team?, first_text: Str) {
+view PasteForm(earlier: Team?, first_text: Str, block: Block?) {
   var name = earlier?.name else store.course.unused_name()
   var mark = earlier.map(it => plain(it.mark)) else ""
   var text = Text(first_text)
@@ -40,6 +41,7 @@ view PasteForm(earlier: Team?, first_text: Str) {
   var raters_are_columns = false
   var problem = ""
 
+  live is_outdated = earlier is some(team) and not store.course.teams.has(team)
   live cells = sheet.split(@text)
   live guess = sheet.guess_layout(@cells)
   live chosen_edges: Layout? = if @choice?.guess == @guess { @choice?.edges } else { none }
@@ -58,6 +60,15 @@ view PasteForm(earlier: Team?, first_text: Str) {
   fn choose(chosen: Layout) {
     @choice = Choice { guess: @guess, edges: chosen }
     @problem = ""
+  }
+
+  fn answer(chosen: Layout) {
+    is_block = chosen == sheet.no_names and @text == first_text and not @is_outdated
+    if is_block and earlier is some(team) and block is some(ratings) {
+      if store.rate(team, ratings) { @request = none }
+    } else {
+      choose(chosen)
+    }
   }
 
   fn refuse(reason: Str) { @problem = reason }
@@ -87,7 +98,7 @@ view PasteForm(earlier: Team?, first_text: Str) {
     <h2>
       if earlier is none { "Add a team" } else { "Replace this team’s ratings" }
     </h2>
-    if earlier is some(team) and not store.course.teams.has(team) {
+    if @is_outdated {
       <p class="alert warning" role="status">
         "Another tab has changed or deleted this team. Cancel, check it, and paste again."
       </p>
@@ -115,7 +126,7 @@ view PasteForm(earlier: Team?, first_text: Str) {
     }
     match @reading {
       :nothing => {}
-      :unclear(doubt) => <Question doubt={doubt} on.choose={choose(value)}/>
+      :unclear(doubt) => <Question doubt={doubt} on.choose={answer(value)}/>
       :refused(reason) => <p class="alert warning" role="status">{reason}</p>
       :ready(found) => {
         <Preview team={found}/>
