@@ -5,6 +5,10 @@ test "a rating is a number from zero up, with a point or a comma" {
   expect read_rating(each("", "four", "-1", "1,000", "1.005", "1000001", "4 5")) is none
 }
 
+test "a thousand that's written with a point isn't read as one" {
+  expect read_rating("1.000") is none
+}
+
 test "a grid has to be square, and no larger than a team may be" {
   expect Grid.of([[1, 2], [3, none]]) is not none
   expect Grid.of([[1, 2], [3]]) is none
