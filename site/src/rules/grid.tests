@@ -9,6 +9,14 @@ test "a thousand that's written with a point isn't read as one" {
   expect read_rating("1.000") is none
 }
 
+type Tens = Int where 0 <= it <= 100_000
+
+test "a number whose thousands are marked off is read as itself, or refused" (tens: Tens) {
+  number = tens * each(1, 10)
+  text = number.with_commas().replace(",", each(",", ".", " ", "'"))
+  expect (read_rating(text)?.units else (number * 100)) == number * 100
+}
+
 test "a grid has to be square, and no larger than a team may be" {
   expect Grid.of([[1, 2], [3, none]]) is not none
   expect Grid.of([[1, 2], [3]]) is none
