@@ -9,10 +9,12 @@ part proofs/grid
 pub type Hundredths = Decimal(2)
 pub type Rating = Hundredths where 0 <= it <= 1_000_000, "must be from 0 to 1,000,000"
 
-// A comma may stand for the point. "1,000" could be either of two numbers, so it's refused.
+// A comma may stand for the point. "1,000" or "1.000" could be either of two numbers, so it's
+// refused.
 pub fn read_rating(text: Str) -> Rating? {
-  if text.cut(',') is (_, some(fraction)) and fraction.size > 2 { return none }
-  Rating.of(try Hundredths.read(text.trim().replace(",", ".")))
+  number = text.trim().replace(",", ".")
+  if number.cut('.') is (_, some(fraction)) and fraction.size > 2 { return none }
+  Rating.of(try Hundredths.read(number))
 }
 
 // One student's ratings of each member. A form that's missing is all blanks.
