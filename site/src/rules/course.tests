@@ -45,6 +45,7 @@ test "a backup that's been edited into something that the page couldn't make is 
     (students, `["Ana"],"grid":{"forms":[{"ratings":[1]}]}`),
     ("Bo", " ANA"),
     ("Bo", ""),
+    ("Bo", " "),
     (`,"Bo"`, ""),
     ("60", "100.1"),
     ("60", "60.55"),

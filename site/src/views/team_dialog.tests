@@ -26,6 +26,7 @@ test "a blank or repeated name is refused, and Cancel changes nothing" {
   tab = open_tab("/")
   tab.click("Edit team")
   tab.click("Add a student")
+  if each(false, true) { tab.type("Student 6", "\u{a0}") }
   tab.click("Save")
   expect tab.texts(css("dialog .danger")) == ["Give every student a name."]
   tab.type("Student 6", " ben")
