@@ -257,7 +257,7 @@ pub spec fn is_roster(names: [Text]) -> Bool { 2 <= names.size <= 16 and are_dis
 
 spec fn are_distinct(names: [Text]) -> Bool {
   every later, name in names {
-    not name.is_empty() and every earlier in 0..later { not is_same_name(names[earlier], name) }
+    not name.is_blank() and every earlier in 0..later { not is_same_name(names[earlier], name) }
   }
 }
 
