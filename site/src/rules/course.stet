@@ -15,7 +15,8 @@ pub data Course {
 
 pub Course is Json
 
-// A backup may have been edited, so its teams have to be ones that the page could have made.
+// A backup may have been edited, so each team's students have to be ones that the page would
+// accept.
 pub fn read_backup(text: Str) -> Course? {
   claim terminates
   claim if result is some(course) {

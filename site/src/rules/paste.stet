@@ -246,7 +246,7 @@ fn check_names(names: [Text]) {
   claim succeeds == are_distinct(names)
 
   for index, name in names {
-    if name.is_empty() { fail Problem.blank_name }
+    if name.is_blank() { fail Problem.blank_name }
     if names[..index].any(earlier => is_same_name(earlier, name)) {
       fail Problem.repeated_name(name)
     }

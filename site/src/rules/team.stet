@@ -36,7 +36,7 @@ pub fn roster_problem(names: [Text]) -> Text? {
 
   if not (2 <= names.size <= max_members) { return "A team has 2 to {max_members} students." }
   for index, name in names {
-    if name.is_empty() { return "Give every student a name." }
+    if name.is_blank() { return "Give every student a name." }
     if names[..index].any(earlier => is_same_name(earlier, name)) {
       return "Two students are called “{name}”."
     }
