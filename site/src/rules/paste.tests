@@ -252,3 +252,9 @@ test "whatever is amiss in a grid that's labeled by numbers, no label becomes a 
   found = read_if_sound(cells, layout)
   expect found is none or found?.members == labels
 }
+
+test "a name can have a quote in it, or a semicolon between quotes" {
+  (written_name, name) =
+    each((`Bo "Jr"`, `Bo "Jr"`), (`"Li; Bo"`, "Li; Bo"), (` "Li, Bo"`, "Li, Bo"))
+  expect pasted("Rater,Ana,{written_name}\nAna,4,2").members == ["Ana", name]
+}
