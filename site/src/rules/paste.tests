@@ -258,3 +258,12 @@ test "a name can have a quote in it, or a semicolon between quotes" {
     each((`Bo "Jr"`, `Bo "Jr"`), (`"Li; Bo"`, "Li; Bo"), (` "Li, Bo"`, "Li, Bo"))
   expect pasted("Rater,Ana,{written_name}\nAna,4,2").members == ["Ana", name]
 }
+
+type Sign = Int where 0 <= it < 5
+
+test "any name that a spreadsheet writes out reads back the same" (signs: List<Sign>) {
+  name = "B" + signs.map(sign => [",", ";", "\"", " ", "'"][sign]).join("") + "o"
+  quoted = "\"" + name.replace("\"", "\"\"") + "\""
+  text = ["Rater", "Ana", quoted + "\n" + quoted, "4", "2"].join(each("\t", ",", ";"))
+  expect pasted(text) == Pasted { members: ["Ana", name], grid: grid_of("- - / 4 2") }
+}
