@@ -24,7 +24,7 @@ pub fn split(text: Str) -> Cells {
 
 fn split_rows(text: Str) -> List<List<Text>> {
   if text.has('\t') { return clipboard_text.read(text) }
-  if text.has(';') { return split_at(text, ';') }
+  if has_outside_quotes(text, ';') { return split_at(text, ';') }
   if text.has(',') { return split_at(text, ',') }
 
   // Without any ratings it's a list of names, whose spaces don't separate anything.
@@ -36,8 +36,19 @@ fn split_rows(text: Str) -> List<List<Text>> {
   })
 }
 
+fn has_outside_quotes(text: Str, sign: u8) -> Bool {
+  var is_quoted = false
+  for byte in text.bytes {
+    if byte == '"' { is_quoted = not is_quoted }
+    if byte == sign and not is_quoted { return true }
+  }
+
+  false
+}
+
 fn split_at(text: Str, separator: csv.Separator) -> List<List<Text>> {
-  csv.rows(csv.repair(text, separator), separator) catch _ { [[Text(text)]] }
+  leniency = csv.Leniency { quotes: :allow_stray, trim_around_quotes: true }
+  csv.rows(csv.repair(text, separator, leniency), separator) catch _ { [[Text(text)]] }
 }
 
 pub type Guess = sure(Layout) | unsure(Doubt)
