@@ -24,6 +24,13 @@ test "a changed rating changes the marks, and is still there after a reload" {
   expect marks_shown(tab) == ["69.6", "64.2", "71.7", "68.2", "66.3"]
 }
 
+test "so is one that she's typed and not yet left" {
+  tab = open_tab("/")
+  tab.type("Amara’s rating of Ben", "4")
+  tab.reload()
+  expect tab.value("Amara’s rating of Ben") == "4"
+}
+
 test "doubling all of one student's ratings changes nobody's mark" {
   tab = open_tab("/")
   enter(tab, "Chloe’s rating of Amara", "10")
