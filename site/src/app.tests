@@ -31,6 +31,14 @@ test "so is one that she's typed and not yet left" {
   expect tab.value("Amara’s rating of Ben") == "4"
 }
 
+test "every kind of field keeps what was typed when the page goes" {
+  tab = open_tab("/")
+  field = each("Team mark", "Most that anyone can gain", "Elif’s rating of Dev")
+  tab.type(field, "7")
+  tab.close()
+  expect open_tab("/").value(field) == "7"
+}
+
 test "doubling all of one student's ratings changes nobody's mark" {
   tab = open_tab("/")
   enter(tab, "Chloe’s rating of Amara", "10")
