@@ -1,3 +1,4 @@
+import browser
 import widgets/dialog
 import widgets/shortcuts
 import widgets/toasts
@@ -25,6 +26,14 @@ const commands: List<shortcuts.Command<Shortcut>> = [
   shortcuts.Command { id: :undo, label: "Undo", keys: "mod+z" },
   shortcuts.Command { id: :redo, label: "Redo", keys: "mod+shift+z" },
 ]
+
+// A number is only entered when its field is left, which a browser doesn't do as it closes a page.
+task enter_before_leaving {
+  loop {
+    await Window.wait_for(["pagehide"])
+    if document.active_element?.as<HTMLInputElement>() is some(field) { field.blur() }
+  }
+}
 
 view Page() {
   var listener = shortcuts.Listener()
