@@ -49,3 +49,12 @@ test "deleting all teams leaves no name in the browser" {
   tab.click("Delete")
   expect not (tab.stored(:local, "course") else "").contains("Amara")
 }
+
+test "a backup doesn't replace her limits unasked, though she has no team of her own yet" {
+  tab = open_tab("/")
+  enter(tab, "Most that anyone can gain", "3")
+  tab.click("Whole class")
+  tab.add_file("class.json", "application/json", `{"teams":[]}`.bytes)
+  tab.type(css("input[type=file]"), "class.json")
+  expect tab.is_visible("Replace this class?") and tab.value("Most that anyone can gain") == "3"
+}
