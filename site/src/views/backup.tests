@@ -58,3 +58,20 @@ test "a backup doesn't replace her limits unasked, though she has no team of her
   tab.type(css("input[type=file]"), "class.json")
   expect tab.is_visible("Replace this class?") and tab.value("Most that anyone can gain") == "3"
 }
+
+test "whatever she has changed, she's asked before a backup replaces it" {
+  tab = open_tab("/")
+  tab.click("When to flag")
+  field = each(
+    "Team mark",
+    "Amara’s rating of Ben",
+    "Most that anyone can lose",
+    "One rater moves a mark by",
+  )
+  enter(tab, field, "7")
+  hers = tab.stored(:local, "course")
+  tab.click("Whole class")
+  tab.add_file("class.json", "application/json", `{"teams":[]}`.bytes)
+  tab.type(css("input[type=file]"), "class.json")
+  expect tab.stored(:local, "course") == hers and tab.is_visible("Replace this class?")
+}
