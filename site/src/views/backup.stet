@@ -4,7 +4,8 @@ import json
 import uploads
 import widgets/dialog
 import widgets/toasts
-import ../rules/course { read_backup }
+import ../rules/course { Course, read_backup }
+import ../rules/examples { example_course }
 import ../store
 
 pub view Backup() {
@@ -48,7 +49,9 @@ action open(file: File) {
     kind: :error,
   )
 
-  has_work = store.course.teams.any(team => not team.is_example)
+  // Anything is her work, apart from the usual settings and examples that she hasn't touched.
+  untouched = Course { teams: store.course.teams.filter(team => example_course.teams.has(team)) }
+  has_work = store.course != untouched
   detail = "The backup’s teams and limits will replace those that are here."
   if has_work
       and not await dialog.confirm("Replace this class?", detail: detail, accept: "Replace") {
