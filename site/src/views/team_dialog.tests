@@ -78,3 +78,12 @@ test "with no teams, the page invites a paste, and can show the examples again" 
   tab.click("Show the examples")
   expect marks_shown(tab) == kiln_marks
 }
+
+test "an example that's saved as it was is still an example" {
+  tab = open_tab("/")
+  tab.click("Edit team")
+  tab.click("Save")
+  tab.click("Whole class")
+  tab.click("Remove the examples")
+  expect tab.count(css("nav li")) == 0
+}
