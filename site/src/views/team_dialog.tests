@@ -79,11 +79,18 @@ test "with no teams, the page invites a paste, and can show the examples again" 
   expect marks_shown(tab) == kiln_marks
 }
 
-test "an example that's saved as it was is still an example" {
+test "an example becomes hers if she changes a name or a student, and only then" {
   tab = open_tab("/")
   tab.click("Edit team")
+  changed = each("", "Team name", "Student 1", "Remove student 1")
+  if changed.starts_with("Remove") {
+    tab.click(changed)
+  } else if changed != "" {
+    tab.type(changed, "Zed")
+  }
+
   tab.click("Save")
   tab.click("Whole class")
   tab.click("Remove the examples")
-  expect tab.count(css("nav li")) == 0
+  expect tab.count(css("nav li")) == if changed == "" { 0 } else { 1 }
 }
