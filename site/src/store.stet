@@ -54,8 +54,8 @@ pub fn replace_team(seen: Team, pasted: Team) -> Bool {
 pub fn edit_team(seen: Team, name: Str, seats: [Seat]) -> Bool {
   change_team(seen, it => {
     it.name = name
-    it.is_example = false
     it.regroup(seats)
+    if it.name != seen.name or it.members != seen.members { it.is_example = false }
   })
 }
 
