@@ -1,4 +1,4 @@
-import test_tabs { css, open_tab }
+import test_tabs { BrowserTab, css, open_tab }
 import ../helpers { enter, marks_shown, paste_team, trio }
 
 with test_tabs
@@ -74,4 +74,28 @@ test "whatever she has changed, she's asked before a backup replaces it" {
   tab.add_file("class.json", "application/json", `{"teams":[]}`.bytes)
   tab.type(css("input[type=file]"), "class.json")
   expect tab.stored(:local, "course") == hers and tab.is_visible("Replace this class?")
+}
+
+// Saves a class that the page can't read, as another version of it might.
+fn open_unreadable() -> BrowserTab {
+  tab = open_tab("/")
+  paste_team(tab, "Lanterns", "60", trio)
+  text = tab.stored(:local, "course") else panic("the class has been saved")
+  tab.store(:local, "course", text.replace(`"weight":50`, `"weight":500`))
+  tab.reload()
+  tab
+}
+
+test "if her class can't be read, she's told, and can download it" {
+  tab = open_unreadable()
+  tab.click("Download what was saved")
+  expect tab.downloads()[0].text().contains("Lanterns")
+}
+
+test "deleting all teams doesn't leave the copy of a class that couldn't be read" {
+  tab = open_unreadable()
+  tab.click("Whole class")
+  tab.click("Delete all teams")
+  tab.click("Delete")
+  expect tab.stored(:local, "course.unread") is none
 }
