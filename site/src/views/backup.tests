@@ -76,26 +76,29 @@ test "whatever she has changed, she's asked before a backup replaces it" {
   expect tab.stored(:local, "course") == hers and tab.is_visible("Replace this class?")
 }
 
-// Saves a class that the page can't read, as another version of it might.
-fn open_unreadable() -> BrowserTab {
+// Edits the saved class, as another version of the page might.
+fn open_edited(part: Str, edited: Str) -> BrowserTab {
   tab = open_tab("/")
   paste_team(tab, "Lanterns", "60", trio)
   text = tab.stored(:local, "course") else panic("the class has been saved")
-  tab.store(:local, "course", text.replace(`"weight":50`, `"weight":500`))
+  tab.store(:local, "course", text.replace(part, edited))
   tab.reload()
   tab
 }
 
 test "if her class can't be read, she's told, and can download it" {
-  tab = open_unreadable()
+  (part, edited) = each((`"weight":50`, `"weight":500`), (`"teams"`, `"groups"`), ("]}", ""))
+  tab = open_edited(part, edited)
   tab.click("Download what was saved")
   expect tab.downloads()[0].text().contains("Lanterns")
 }
 
-test "deleting all teams doesn't leave the copy of a class that couldn't be read" {
-  tab = open_unreadable()
+test "deleting all teams leaves no name under any key, whatever was saved" {
+  tab = open_edited(`"weight":50`, each(`"weight":500`, `"weight":50,"later":1`))
   tab.click("Whole class")
   tab.click("Delete all teams")
   tab.click("Delete")
-  expect tab.stored(:local, "course.unread") is none
+  for key in tab.stored_keys(:local) {
+    expect not (tab.stored(:local, key) else "").contains("Lanterns")
+  }
 }
