@@ -5,6 +5,7 @@ import widgets/toasts
 import widgets/tooltips
 import ./rules/team { Team }
 import ./store
+import ./views/backup { UnreadableNotice }
 import ./views/class_screen { ClassScreen }
 import ./views/findings
 import ./views/paste_dialog { PasteDialog }
@@ -54,6 +55,7 @@ view Page() {
     <TopBar/>
     <aside class="sidebar"><TeamList/><Settings/></aside>
     <main>
+      if store.is_unreadable { <UnreadableNotice/> }
       if store.shows_class {
         <ClassScreen/>
       } else if store.team is some(team) {

@@ -10,9 +10,14 @@ import ./rules/review { Review }
 import ./rules/setting { Setting }
 import ./rules/team { Block, Seat, Team }
 
-live saved = storage.slot("course", example_course, on.outside_change: forget_history())
+const storage_key = "course"
+
+live saved = storage.slot(storage_key, example_course, on.outside_change: forget_history())
 pub live course: Course = @saved.value
 pub live reviews: List<Review> = @course.teams.map(it => @course.review_of(it))
+
+// The examples stand in for a saved class that can't be read, until the next change replaces it.
+pub live is_unreadable = @saved.is_unreadable
 
 var chosen_id = 0
 pub var shows_class = false
@@ -61,7 +66,14 @@ pub fn edit_team(seen: Team, name: Str, seats: [Seat]) -> Bool {
 
 pub fn delete_team(id: Int) -> Bool { change(it => it.teams.retain(other => other.id != id)) }
 
-pub fn delete_all_teams() { change(it => it.teams.clear()) }
+// The slot keeps a copy of any text that it couldn't read in full, and that has names in it too.
+pub fn delete_all_teams() {
+  if not change(it => it.teams.clear()) { return }
+  _ = Storage.set(:local, "{storage_key}.unread", none)
+  _ = Storage.set(:local, "{storage_key}.replaced", none)
+}
+
+pub fn saved_text() -> Text? { Storage.get(:local, storage_key) }
 
 // The teams are numbered afresh, since a file's ids can't be trusted to differ.
 pub fn restore(backup: Course) {

@@ -40,6 +40,20 @@ pub view Backup() {
   </section>
 }
 
+pub view UnreadableNotice() {
+  fn download() {
+    text = store.saved_text() else return
+    Files.download(File([text], "peer-ratings-unreadable.json"))
+  }
+
+  <div class="alert danger" role="alert">
+    <p>
+      "The class that’s saved in this browser can’t be read, so these are the examples. Your next change will replace it."
+    </p>
+    <button class="small" on.click={download()}>"Download what was saved"</button>
+  </div>
+}
+
 action open(file: File) {
   skip if running
 
