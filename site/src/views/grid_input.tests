@@ -111,11 +111,12 @@ fn cell_at(line: Int, column: Int) -> Text { css("#rating-{line}-{column}") }
 test "in a grid that scrolls, the cell that the keys move to isn't hidden under the names" {
   set_time_limit(2m)
   tab = open_tab("/")
-  tab.resize(900, 800)
+  (width, key) = each((900, "left"), (900, "shift+tab"), (390, "left"))
+  tab.resize(width, 800)
   paste_team(tab, "Lanterns", "60", List.filled_by(16, index => "S{index}").join(","))
   tab.focus(cell_at(0, 15))
   for column in reverse 0..15 {
-    tab.press("left")
+    tab.press(key)
     name = tab.bounding_box(css(".ratings tbody tr:first-child th"))
     cell = tab.bounding_box(cell_at(0, column))
     expect tab.is_focused(cell_at(0, column)) and cell.x + cell.width / 2.0 > name.x + name.width
