@@ -1,6 +1,8 @@
 /* A large team's grid asks for more room, which moves the flags below it. */
 .ratings { --name-width: 7rem; --cell-width: 3.7rem; flex: 3 1 calc(14rem + var(--members) * 4rem); }
-.scroller { overflow-x: auto; position: relative; }
+
+/* The names stay put as it scrolls, so a cell that gets the focus has to be brought clear of them. */
+.scroller { overflow-x: auto; position: relative; scroll-padding-left: calc(var(--name-width) + 0.5rem); }
 
 table {
   width: 100%;
