@@ -33,6 +33,7 @@ pub fn Course.add(edit self, take team: Team) -> Int {
   claim @teams.size == old @teams.size + 1 and (old @teams).is_prefix_of(@teams)
   claim @teams.last() is some(added)
     and added.id == result
+    and added.name == team.name
     and added.mark == team.mark
     and added.members == team.members
     and added.grid == team.grid

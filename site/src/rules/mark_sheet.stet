@@ -54,6 +54,7 @@ spec fn is_line_of(line: Line, team: Team, member: Int, policy: marks.Policy) ->
     and line.contribution == outcome.contribution
     and line.mark == outcome.mark
     and line.change.units == line.mark.units - team.mark.units
+    and line.is_at_limit == (outcome.held_by is not none)
     and feedback.tells(line.explanation, outcome, team.mark)
 }
 
@@ -102,17 +103,21 @@ pub fn as_csv(course: Course) -> Text {
 }
 
 fn cells_of(line: Line) -> List<Text> {
-  claim result is [team, student, team_mark, _, mark, explanation]
+  claim result is [team, student, team_mark, percent, mark, explanation]
     and team == line.team
     and student == line.student
     and explanation == line.explanation
     and team_mark == to_one_place(line.team_mark)
     and mark == to_one_place(line.mark)
+    and match line.contribution {
+      some(it) => percent == to_one_place(it)
+      none => percent == ""
+    }
 
   contribution = line.contribution.map(it => "{it}") else ""
   [line.team, line.student, "{line.team_mark}", contribution, "{line.mark}", line.explanation]
 }
 
-spec fn to_one_place(mark: Mark) -> [u8] {
-  signed_decimal(mark.units / 10) + "." + signed_decimal(mark.units % 10)
+spec fn to_one_place(number: Tenths) -> [u8] {
+  signed_decimal(number.units / 10) + "." + signed_decimal(number.units % 10)
 }

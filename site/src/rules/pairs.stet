@@ -77,6 +77,15 @@ fn favor(grid: Grid, rater: Size, member: Size, counts_self: Bool, gap: Int) -> 
     }
   }
 
+  // The flag calls this "the nearest other rater".
+  claim if result is some(closest) {
+    every witness in 0..grid.forms.size {
+      if compare(grid, rater, member, witness, counts_self) is some(it) {
+        closest.lead() <= it.lead()
+      }
+    }
+  }
+
   var closest: Lean? = none
   for witness in 0..grid.size() {
     lean = compare(grid, rater, member, witness, counts_self) else continue

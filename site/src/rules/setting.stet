@@ -26,6 +26,10 @@ pub fn Setting.amount_in(self, course: Course) -> Int {
 pub fn Setting.apply(self, amount: Int, edit course: Course) {
   require @allows(amount)
   claim @amount_in(course) == amount and course.teams == old course.teams
+  claim course.policy.counts_self == old course.policy.counts_self
+  claim every other: Setting {
+    other == self or other.amount_in(course) == other.amount_in(old course)
+  }
 
   // Changing when to flag leaves alone everything that a mark is made from.
   claim if self is :pair_gap | :swing { course.policy == old course.policy }

@@ -26,6 +26,10 @@ pub fn Team.new(take name: Text, mark: Mark, take members: List<Text>, take grid
 
   // So a grid that was made to show a mark without some rater can't become a team's.
   proved require grid.uses_every_form()
+  claim result.name == name
+    and result.mark == mark
+    and result.members == members
+    and result.grid == grid
 
   Team { name, mark, members, grid }
 }

@@ -53,6 +53,10 @@ view TeamHeader(team: Team) {
 
   // The dialog saves all the names that it shows, so it starts over if another tab changes one.
   if @is_editing {
-    <TeamDialog key={(copy team.name, copy team.members)} team={team} on.close={@is_editing = false}/>
+    <TeamDialog
+      key={(copy team.name, copy team.members)}
+      team={team}
+      on.close={@is_editing = false}
+    />
   }
 }
