@@ -7,6 +7,34 @@ the browser. It's written in Stet, whose pages are experimental, and has been tr
     stet run --watch    # serves it at http://127.0.0.1:8080, and needs Node 22.15 or later
     stet release        # writes the site to site/dist
 
+## Open questions for the owner
+
+The brief doesn't settle these, so the page still does what's described. **The first changes real
+marks, and should be decided before release.**
+
+1. **Should holding back a form be able to pay?** Say that everyone rates Ana 9, Bo 10 and Cy 2,
+   with a team mark of 50. Ana gets 57.3 and Bo 59. If Ana hands in no form, she gets 60 and Bo
+   54.2. Bo's only rating is then from Cy, who compares him with Ana, while Ana is also compared
+   with Cy. It's largest in a team of three, and about a mark in a team of four. The alternative
+   is to fit each rater's generosity and each contribution together, which would change most marks
+   a little, and couldn't be checked by hand.
+2. **Should a blank for someone who did nothing count against them?** A student whom everyone leaves
+   blank is "Unrated" and keeps the team mark, where zeros would cost them the full limit. The
+   alternative is to ask the lecturer for that mark.
+3. **Should a slip name the team?** It has only the student's name, since a team may be named after
+   a rater. So two students called Ben, or each team's "Student 1", can only be told apart by the
+   slips' order and team mark. The alternative is to print the team's name, or a number.
+4. **Should a paste be questioned more?** A column headed "Total" becomes a student, and lowers the
+   real ones' marks. Pasting one late form with its row of names replaces all the team's forms.
+   Labels such as 7, 3, 9 along one edge are read as ratings. The preview shows each of these, but
+   doesn't warn. The alternative is a warning for the first two, and always asking about a grid that
+   has no names.
+5. **Is it all right that 79.94998% rounds to 80.0%?** See "How a mark is made". The alternative is
+   exact fractions.
+6. **Is a minute's work worth moving the saved class for?** A browser that's killed can lose that
+   much. The alternative is Stet's `:unsent` storage, to which saved classes would have to be moved.
+   What's in a dialog that hasn't been submitted isn't kept at all.
+
 ## Using it
 
 1. **Paste a team's ratings** from a spreadsheet, with a row for each rater, and give the team's
@@ -14,7 +42,7 @@ the browser. It's written in Stet, whose pages are experimental, and has been tr
 2. **Set your limits:** how much of the mark follows the ratings, and the most that anyone can gain
    or lose.
 3. **Read the flags,** and each mark with one rater removed. If you decide that a form is unfair,
-   set it aside. Any change can be undone until the page is reloaded or another tab makes one.
+   set it aside. The last 200 changes can be undone, until a reload or a change in another tab.
 4. **Hand out the marks.** Copy a student's explanation, or go to Whole class to download a CSV,
    print feedback slips or save a backup.
 
@@ -57,14 +85,16 @@ what the page draws from it.
 - No mark goes past the lecturer's limits, or outside 0 to 100.
 - A greater contribution never earns a lower mark, and 100% or more never loses marks.
 - If the same forms rate two students, and each puts one at least as high, that one never gets the
-  lower mark.
+  lower mark. Without self-ratings this seldom applies, since neither may have rated the other, and
+  a student who's rated higher can get the lower mark (open question 1).
 - The ratings never lift a whole team, or lower it. Of those who were rated, someone gets at least
-  the team mark, and someone at most that.
+  the team mark, and someone at most that. The limits can still move the team's average.
 
 **Flags**
 
 - A pair, or a rater, is flagged if they meet the rule above, and only then. If a rater drives
   several marks, the flag names one of them, and that it's the one moved most is only tested.
+- The "nearest other rater" that a pair's flag quotes is the one whom they lead by least.
 - A team always has a flag if removing any one form would move any mark by the threshold.
 - Each form that counts has its marks "with one rater removed", and they're the marks that setting
   it aside would give.
@@ -119,6 +149,8 @@ Besides what's named above:
   compared with a plain version on generated grids, and with figures worked out separately.
 - That a sound paste or backup is accepted, and that the page asks when numbers could be labels.
 - That each control asks for the right change, and saving, undo, the download and the printout.
+- That a tab never saves over a class that it hasn't shown, and an open dialog never undoes another
+  tab's change. The lecturer is told instead. Two saves within a few milliseconds can still collide.
 - All that's drawn, which is also tried on generated teams and by random clicks.
 
 ## Where the brief was silent
@@ -126,16 +158,21 @@ Besides what's named above:
 - Self-ratings don't count unless the lecturer switches them on.
 - A blank is left out, but a zero counts. A form that's all zeros treats everyone equally, and a form
   with just one rating is left out, since it compares nobody.
-- There's no penalty for a missing form. A student whom nobody rated keeps the team mark.
+- There's no penalty for a missing form, though it can move marks either way. A student whom nobody
+  rated keeps the team mark.
 - Without self-ratings, a team of two always gets the team mark, and a team of three can't be checked
   for pairs. The page says so in place of an all clear.
 - Marks are out of 100, to one decimal. Ratings are from 0 to 1,000,000, to two decimals, and a team
-  has 2 to 16 students. Anything else is refused, and not rounded.
+  has 2 to 16 students. Anything else is refused, and not rounded. That includes 1,000 and 1.000,
+  which could be one or a thousand.
 - The page guesses which edges of a paste have names, and shows how it read them. If numbers match
   along both edges, it asks whether they're labels or ratings. It also asks if one edge has three or
   more different numbers that count up, or are all above every rating. It only takes them for labels
   unasked if they match, and are over 100 and over ten times every rating. Other numbers along an
   edge look just like ratings, so the lecturer has to tick the box that says they're names.
+- A block that's pasted into a cell is checked for labels in the same way, unless it's a single row
+  or column.
+- If the saved class can't be read, the page says so and offers it as a download.
 - A pasted row that's short is refused, since its ratings could land on the wrong students. The last
   row may lack its last cell if that's a self-rating, and the top row may lack its corner if it
   starts with a name that's down the side too.

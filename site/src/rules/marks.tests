@@ -42,6 +42,12 @@ test "a missing form doesn't lift the whole team" {
     == [73.9, 73.9, 73.9, 18.5]
 }
 
+// README.md puts this to the owner.
+test "a missing form can lift its student above a teammate who was rated higher" {
+  expect marks_of("- 10 2 / 9 - 2 / 9 10 -", 50, Policy {}) == [57.3, 59, 35]
+  expect marks_of("- - - / 9 - 2 / 9 10 -", 50, Policy {}) == [60, 54.2, 35.1]
+}
+
 test "a lone rating is left out, and a member whom nobody rated keeps the team mark" {
   found = outcomes(grid_of("- 3 1 - / - - 5 - / - - - - / - - - -"), 60, unlimited)
   expect found.map(it => it.contribution) == [none, 150, 50, none]
