@@ -26,9 +26,9 @@ marks, and should be decided before release.**
    slips' order and team mark. The alternative is to print the team's name, or a number.
 4. **Should a paste be questioned more?** A column headed "Total" becomes a student, and lowers the
    real ones' marks. Pasting one late form with its row of names replaces all the team's forms.
-   Labels such as 7, 3, 9 along one edge are read as ratings. The preview shows each of these, but
-   doesn't warn. The alternative is a warning for the first two, and always asking about a grid that
-   has no names.
+   Labels such as 7, 3, 9 along one edge can be read as ratings. The preview shows each of these,
+   but doesn't warn. The alternative is a warning for the first two, and always asking about a grid
+   that has no names.
 5. **Is it all right that 79.94998% rounds to 80.0%?** See "How a mark is made". The alternative is
    exact fractions.
 6. **Is a minute's work worth moving the saved class for?** A browser that's killed can lose that
@@ -85,8 +85,8 @@ what the page draws from it.
 - No mark goes past the lecturer's limits, or outside 0 to 100.
 - A greater contribution never earns a lower mark, and 100% or more never loses marks.
 - If the same forms rate two students, and each puts one at least as high, that one never gets the
-  lower mark. Without self-ratings this seldom applies, since neither may have rated the other, and
-  a student who's rated higher can get the lower mark (open question 1).
+  lower mark. Without self-ratings, that only covers two who didn't rate each other. Otherwise a
+  student who's rated higher can get the lower mark (open question 1).
 - The ratings never lift a whole team, or lower it. Of those who were rated, someone gets at least
   the team mark, and someone at most that. The limits can still move the team's average.
 

@@ -152,3 +152,18 @@ test "nor does it put back a team mark that another tab has corrected" {
   expect second.value("Team mark") == "80"
   expect first.has_text(css(".paste .warning"), "Another tab has changed or deleted this team")
 }
+
+test "her own last entry isn't taken for another tab's change" {
+  tab = open_tab("/")
+  tab.type("Team mark", "60")
+  if each(true, false) {
+    tab.click("Paste ratings")
+    tab.type("Ratings", trio)
+  } else {
+    tab.type("Amara’s rating of Ben", "1")
+    tab.paste("Amara’s rating of Ben", trio)
+  }
+
+  tab.click("Replace ratings")
+  expect marks_shown(tab) == ["67.5", "60.0", "52.5"]
+}
