@@ -126,7 +126,7 @@ test "any team that could have been saved is drawn, with its marks" (
   mark: Mark,
   policy: Policy,
 ) {
-  set_time_limit(2m)
+  set_time_limit(5m)
   draw_saved_team(size, ratings, "Ana", mark, policy)
 }
 

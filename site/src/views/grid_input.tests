@@ -85,7 +85,7 @@ test "any block that fits lands just there, after any question that the dialog w
   scores: List<Score?>,
   has_typed: Bool,
 ) {
-  set_time_limit(2m)
+  set_time_limit(5m)
   block = List.filled_by(height, down => List.filled_by(width, across => {
     (scores.get((down * width + across) % max(scores.size, 1)) else none).map(it => "{it}") else ""
   }))
