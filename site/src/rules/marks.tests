@@ -42,10 +42,32 @@ test "a missing form doesn't lift the whole team" {
     == [73.9, 73.9, 73.9, 18.5]
 }
 
-// README.md puts this to the owner.
-test "a missing form can lift its student above a teammate who was rated higher" {
-  expect marks_of("- 10 2 / 9 - 2 / 9 10 -", 50, Policy {}) == [57.3, 59, 35]
-  expect marks_of("- - - / 9 - 2 / 9 10 -", 50, Policy {}) == [60, 54.2, 35.1]
+// Returns each contribution and mark, under the usual limits.
+fn figures(ratings: Grid, team_mark: Mark) -> List<(Contribution?, Mark)> {
+  outcomes(ratings, team_mark, Policy {}).map(it => (it.contribution, it.mark))
+}
+
+test "a student gains nothing by a form that's missing, set aside or has one rating" {
+  full = grid_of("- 10 2 / 9 - 2 / 9 10 -")
+  expect figures(full, 50).map(it => it.1) == [57.3, 59, 35]
+  held_back =
+    each(grid_of("- - - / 9 - 2 / 9 10 -"), full.without(0), grid_of("- 7 - / 9 - 2 / 9 10 -"))
+  expect figures(held_back, 50) == [(129.2, 57.3), (127, 56.8), (43.9, 36)]
+}
+
+test "nor by leaving a blank" {
+  expect marks_of("- 4 4 1 / 4 - 4 1 / 4 4 - 1 / 4 4 4 -", 65, Policy {}) == [72.2, 72.2, 72.2, 50]
+  expect figures(grid_of("- 4 4 - / 4 - 4 1 / 4 4 - 1 / 4 4 4 -"), 65)
+    == [(122.2, 72.2), (121.3, 71.9), (121.3, 71.9), (35.3, 50)]
+}
+
+test "two missing forms are both filled from the real ones alone" {
+  expect figures(grid_of("- - - - / - - - - / 5 3 - 4 / 5 3 4 -"), 60)
+    == [(121.8, 66.5), (77.3, 53.2), (100.5, 60.2), (100.5, 60.2)]
+}
+
+test "someone whom no form rates isn't filled in, and a filled form needs two entries" {
+  expect figures(grid_of("- - - / - - - / 9 10 -"), 50) == [(94.7, 48.7), (105.3, 51.3), (none, 50)]
 }
 
 test "a lone rating is left out, and a member whom nobody rated keeps the team mark" {
