@@ -4,6 +4,7 @@ import ./grid { Grid }
 import ./method
 
 part proofs/marks
+part proofs/own_form
 
 pub type Tenths = Decimal(1)
 pub type Mark = Tenths where 0 <= it <= 100, "must be from 0 to 100"

@@ -114,6 +114,23 @@ test "doubling one student's ratings changes nobody's mark" (
   expect outcomes(square(rows), team_mark, policy) == before
 }
 
+test "whatever a student does with their own form, their contribution is what teammates gave them" (
+  size: TeamSize,
+  ratings: List<Small>,
+  own_ratings: List<Small?>,
+  chosen: Small,
+  is_set_aside: Bool,
+) {
+  student = chosen % size
+  var rows = dealt(size, ratings.map(it => some(it)) + [some(1)])
+  before = outcomes(square(rows), 60, Policy {})[student].contribution
+  rows[student] = dealt(size, own_ratings)[0]
+  changed = if is_set_aside { square(rows).without(student) } else { square(rows) }
+  after = outcomes(changed, 60, Policy {})[student].contribution
+  expect (after is none) == (before is none)
+  expect ((after else 0) - (before else 0)).abs() <= 0.1
+}
+
 // The method as it would be done in a spreadsheet.
 fn plain_contributions(rows: [List<Rating?>], counts_self: Bool) -> List<F64?> {
   var received = List.filled(rows.size, List<F64>())

@@ -16,6 +16,13 @@ pub spec fn is_set_aside(grid: Grid, rater: Int) -> Bool {
   grid.forms.get(rater)?.is_set_aside else false
 }
 
+// The form is in use, and rates every teammate, and its own student too if that counts.
+pub spec fn is_complete(grid: Grid, rater: Int, counts_self: Bool) -> Bool {
+  not is_set_aside(grid, rater) and every member in 0..grid.forms.size {
+    rating(grid, rater, member, counts_self) is not none or (member == rater and not counts_self)
+  }
+}
+
 pub spec fn count(values: [Int?]) -> Int { values.count(value => value is not none) }
 
 pub spec fn total(values: [Int?]) -> Int { values.sum(value => value else 0) }
