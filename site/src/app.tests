@@ -1,6 +1,6 @@
 import json
 import test_tabs { css, open_tab }
-import ./helpers { enter, kiln_marks, marks_shown }
+import ./helpers { enter, kiln_marks, marks_shown, paste_team }
 import ./rules/course { Course }
 import ./rules/grid { Grid, Rating }
 import ./rules/marks { Mark, Policy }
@@ -54,6 +54,35 @@ test "equal ratings give exactly the team mark, with a form missing" {
   tab.click("Seed Bank")
   expect tab.texts(css(".form-status")) == ["No form"]
   expect marks_shown(tab) == ["71.5", "71.5", "71.5", "71.5"]
+}
+
+test "a blank that's filled in for the marks is still shown and saved as a blank" {
+  tab = open_tab("/")
+  paste_team(tab, "Lanterns", "65", "Ana,,4,4,1\nBo,4,,4,1\nCy,4,4,,1\nDee,4,4,4,")
+  enter(tab, "Ana’s rating of Dee", "")
+  tab.reload()
+  tab.click("Lanterns")
+  expect tab.texts(css(".contributions td")) == ["122.2%", "121.3%", "121.3%", "35.3%"]
+  expect marks_shown(tab) == ["72.2", "71.9", "71.9", "50.0"]
+  expect tab.value("Ana’s rating of Dee") == ""
+  tab.click("Same footing")
+  expect tab.texts(css(".share"))[..4] == ["–", "100%", "100%", "–"]
+}
+
+test "a form that's filled in is still no form" {
+  tab = open_tab("/")
+  paste_team(tab, "Lanterns", "60", ",Ana,Bo,Cy,Dee\nCy,5,3,,4\nDee,5,3,4,")
+  expect marks_shown(tab) == ["66.5", "53.2", "60.2", "60.2"]
+  expect tab.texts(css(".form-status")) == ["No form", "No form"]
+  expect tab.texts(css(".note:has(.caution) h3")) == ["Cy", "Dee"]
+}
+
+test "with one form, its student is unrated and the others rest on one rating" {
+  tab = open_tab("/")
+  paste_team(tab, "Lanterns", "50", ",Ana,Bo,Cy\nCy,9,10,")
+  expect marks_shown(tab) == ["48.7", "51.3", "50.0"]
+  expect tab.texts(css(".contributions td"))[2] == "Unrated"
+  expect tab.texts(css(".note:has(.caution) h3")) == ["Ana", "Bo"]
 }
 
 test "the grid can show each rating as a share of its rater's average" {

@@ -12,7 +12,7 @@ test "undo and redo bring the team that they change into view" {
   expect marks_shown(tab) == kiln_marks and tab.is_disabled("Undo")
   tab.click("Night Bus")
   tab.press("ctrl+shift+z")
-  expect marks_shown(tab) == ["74.7", "62.2", "74.0", "60.6", "68.5"]
+  expect marks_shown(tab) == ["74.5", "62.6", "73.7", "61.0", "68.2"]
   tab.press("ctrl+z")
   tab.reload()
   expect marks_shown(tab) == kiln_marks

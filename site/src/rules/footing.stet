@@ -37,6 +37,22 @@ fn share(amount: Amount, count: Int, sum: Int) -> Amount {
   if sum == 0 { even } else { amount * count * even / sum }
 }
 
+// Divides a pool among those that aren't blank, in proportion to their amounts.
+pub fn portions(pool: Amount, amounts: [Amount?]) -> List<Amount?> {
+  require amounts.size <= max_members
+  claim result.size == amounts.size
+  claim result == method.divided(pool, amounts)
+
+  (count, sum) = (count_given(amounts), add_up(amounts))
+  amounts.map(entry => entry.map(amount => portion(pool, amount, count, sum)))
+}
+
+fn portion(pool: Amount, amount: Amount, count: Int, sum: Int) -> Amount {
+  require count > 0 and amount <= sum
+
+  if sum == 0 { pool / count } else { pool * amount / sum }
+}
+
 pub fn average(amounts: [Amount?]) -> Amount? {
   require amounts.size <= max_members
   claim (result is none) == amounts.all(amount => amount is none)
@@ -52,7 +68,7 @@ pub fn count_given(amounts: [Amount?]) -> Int {
   amounts.count(amount => amount is not none)
 }
 
-fn add_up(amounts: [Amount?]) -> Int {
+pub fn add_up(amounts: [Amount?]) -> Int {
   claim result == total(amounts)
 
   amounts.sum(amount => amount else 0)

@@ -1,4 +1,5 @@
 // Turns a team's mark into a mark for each member.
+import ./filling
 import ./footing { Amount, even, max_members }
 import ./grid { Grid }
 import ./method
@@ -44,22 +45,17 @@ pub fn outcomes(grid: Grid, team_mark: Mark, policy: Policy) -> List<Outcome> {
   claim every outcome in result { follows_contribution(outcome, team_mark, policy) }
 
   proof standings_follow_the_method(grid, policy.counts_self)
-  standings(grid.shares(policy.counts_self)).map(standing => outcome(standing, team_mark, policy))
+  forms = filling.filled(grid.shares(policy.counts_self), policy.counts_self)
+  standings(forms).map(standing => outcome(standing, team_mark, policy))
 }
 
 // Averages the shares that each member received. Those averages are then put on the same footing
-// themselves, or a missing form could lift or lower the whole team.
+// themselves, so that the team's is always an even share.
 fn standings(shares: [List<Amount?>]) -> List<Amount?> {
-  require shares.size <= max_members and every row in shares { row.size == shares.size }
+  proved require filling.is_square(shares)
   claim result.size == shares.size
 
-  footing.shares(List.filled_by(shares.size, member => footing.average(received(shares, member))))
-}
-
-fn received(shares: [List<Amount?>], member: Size) -> List<Amount?> {
-  require every row in shares { member < row.size }
-
-  shares.map(row => row[member])
+  footing.shares(filling.averages(shares))
 }
 
 fn outcome(standing: Amount?, team_mark: Mark, policy: Policy) -> Outcome {

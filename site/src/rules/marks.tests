@@ -38,8 +38,7 @@ test "equal ratings give exactly the team mark, with forms and ratings missing" 
 
 test "a missing form doesn't lift the whole team" {
   // The averages are 4/3, 4/3, 4/3 and 1/3, which would give the team an average of 65.
-  expect marks_of("- 4 4 1 / 4 - 4 1 / 4 4 - 1 / - - - -", 60, unlimited)
-    == [73.9, 73.9, 73.9, 18.5]
+  expect marks_of("- 4 4 1 / 4 - 4 1 / 4 4 - 1 / - - - -", 60, unlimited) == [73.3, 73.3, 73.3, 20]
 }
 
 // Returns each contribution and mark, under the usual limits.
@@ -70,6 +69,12 @@ test "someone whom no form rates isn't filled in, and a filled form needs two en
   expect figures(grid_of("- - - / - - - / 9 10 -"), 50) == [(94.7, 48.7), (105.3, 51.3), (none, 50)]
 }
 
+test "a student's own cell is filled in only if self-ratings count" {
+  ratings = "- 3 1 / 2 2 2 / 1 1 4"
+  expect marks_of(ratings, 60, unlimited) == [60, 75, 45]
+  expect marks_of(ratings, 60, Policy { ..unlimited, counts_self: true }) == [45.4, 63.4, 71.2]
+}
+
 test "a lone rating is left out, and a member whom nobody rated keeps the team mark" {
   found = outcomes(grid_of("- 3 1 - / - - 5 - / - - - - / - - - -"), 60, unlimited)
   expect found.map(it => it.contribution) == [none, 150, 50, none]
@@ -86,9 +91,9 @@ test "so does one that's within 0.00005 of halfway, and the mark follows the rou
   close = outcomes(grid_of("- 91 57 / 106 - 75 / 1 1 -"), 100, unlimited)[2]
   expect close == Outcome { contribution: 80, mark: 80 }
 
-  // This one is 50.54996%.
-  six = square(dealt(6, [none, none, 4, 0, 4, 0, 0, 8, none, 4]))
-  expect outcomes(six, 60, unlimited)[1].contribution == 50.6
+  // This one is 90.24996%.
+  with_gaps = grid_of("- 3 - 2 / 1 - 1 1 / 2 4 - - / 0 0 - -")
+  expect outcomes(with_gaps, 60, unlimited)[0].contribution == 90.3
 
   // But 79.9499% isn't close enough.
   expect outcomes(grid_of("- 600501 399499 / 3 - 2 / 1 1 -"), 100, unlimited)[2].contribution
@@ -133,24 +138,46 @@ test "whatever a student does with their own form, their contribution is what te
 
 // The method as it would be done in a spreadsheet.
 fn plain_contributions(rows: [List<Rating?>], counts_self: Bool) -> List<F64?> {
-  var received = List.filled(rows.size, List<F64>())
+  var forms = List<List<F64?>>()
   for rater, row in rows {
-    var given = List<(Int, F64)>()
-    for member, cell in row {
-      if cell is some(rating) and (counts_self or member != rater) {
-        given.push((member, F64(rating.units)))
+    forms.push(plain_form(List.filled_by(rows.size, member => {
+      if member == rater and not counts_self { none } else { row[member].map(it => F64(it.units)) }
+    })))
+  }
+
+  usual = column_means(forms)
+  var filled = List<List<F64?>>()
+  for rater, form in forms {
+    var entries = copy usual, pool = 0.0
+    for member, share in form {
+      if share is not none { pool += usual[member] else panic("they were rated") }
+    }
+
+    for member, share in form {
+      if share is some(it) {
+        entries[member] = pool * it / form.sum(other => other else 0.0)
       }
     }
 
-    if given.size < 2 { continue }
-    usual = mean(given.map(it => it.1))
-    for (member, rating) in given {
-      received[member].push(if usual == 0.0 { 1.0 } else { rating / usual })
-    }
+    if not counts_self { entries[rater] = none }
+    filled.push(plain_form(entries))
   }
 
-  means: List<F64?> = received.map(it => if it.is_empty() { none } else { mean(it) })
+  means = column_means(filled)
   means.map(it => it.map(own => 100.0 * own / mean(means.filter_map(other => other))))
+}
+
+fn plain_form(entries: [F64?]) -> List<F64?> {
+  given = entries.filter_map(it => it)
+  if given.size < 2 { return entries.map(_ => none) }
+  entries.map(entry => entry.map(it => if mean(given) == 0.0 { 1.0 } else { it / mean(given) }))
+}
+
+fn column_means(forms: [List<F64?>]) -> List<F64?> {
+  List.filled_by(forms.size, member => {
+    column = forms.filter_map(form => form[member])
+    if column.is_empty() { none } else { mean(column) }
+  })
 }
 
 fn mean(numbers: [F64]) -> F64 { numbers.sum() / F64(numbers.size) }

@@ -55,10 +55,54 @@ pub spec fn average(values: [Int?]) -> Int? {
   if count(values) == 0 { none } else { total(values) / count(values) }
 }
 
-// Each member's average share, scaled so that the team averages 100%.
+// Divides a pool in proportion to the values that aren't blank. If they're all zero, they're equal.
+pub spec fn divided(pool: Int, values: [Int?]) -> [Int?] {
+  values.map(value => part_of(pool, value, count(values), total(values)))
+}
+
+pub spec fn part_of(pool: Int, value: Int?, among: Int, sum: Int) -> Int? {
+  amount = try value
+  if sum == 0 { pool / among } else { pool * amount / sum }
+}
+
+// What a rater's form would hold if it were all blanks: each member's average share from the forms
+// that count.
+pub spec fn all_blanks(grid: Grid, rater: Int, counts_self: Bool) -> [Int?] {
+  range_list(0, grid.forms.size).map(member => {
+    if member == rater and not counts_self {
+      none
+    } else {
+      average(received(grid, member, counts_self))
+    }
+  })
+}
+
+// A form once it's filled and leveled. A blank gets its average share, and those who were rated
+// divide the sum of theirs. That keeps the form's total, so it's leveled first. Nothing is filled
+// in on a form with no gaps, or on one that would have fewer than two entries.
+pub spec fn filled(grid: Grid, rater: Int, counts_self: Bool) -> [Int?] {
+  given = shares(grid, rater, counts_self)
+  blanks = leveled(all_blanks(grid, rater, counts_self))
+  if count(blanks) < 2 or count(blanks) == count(given) { return given }
+
+  members = range_list(0, grid.forms.size)
+  pool = total(members.map(member => if given[member] is none { none } else { blanks[member] }))
+  members.map(member => if given[member] is none {
+    blanks[member]
+  } else {
+    divided(pool, given)[member]
+  })
+}
+
+pub spec fn received_once_filled(grid: Grid, member: Int, counts_self: Bool) -> [Int?] {
+  range_list(0, grid.forms.size).map(rater => try filled(grid, rater, counts_self).get(member))
+}
+
+// Each member's average share from the filled forms, scaled so that the team averages 100%.
 pub spec fn contributions(grid: Grid, counts_self: Bool) -> [Int?] {
   leveled(
-    range_list(0, grid.forms.size).map(member => average(received(grid, member, counts_self)))
+    range_list(0, grid.forms.size)
+      .map(member => average(received_once_filled(grid, member, counts_self)))
   )
 }
 

@@ -11,7 +11,13 @@ test "each mark is worked out again with each rater removed" {
   found = review_of(grudge)
   expect found.outcomes.map(it => it.mark) == [72, 64, 76, 76]
   expect found.what_ifs[0].outcomes.map(it => it.mark) == [72, 72, 72, 72]
-  expect found.spread(1) == (60.3, 72)
+  expect found.spread(1) == (60.5, 72)
+}
+
+test "a rater's removal is filled in like a missing form, and leaves their own mark alone" {
+  found = review(grid_of("- 10 2 / 9 - 2 / 9 10 -"), 50, Policy {}, Sensitivity {})
+  expect found.what_ifs[0].outcomes.map(it => it.mark) == [57.3, 56.8, 36]
+  expect found.flag_count() == 0
 }
 
 test "a rater who moves a mark as far as the threshold is driving the result" {
@@ -30,7 +36,7 @@ test "a team that agrees about a free rider raises no flag" {
 
 test "fair raters aren't blamed for diluting an unfair one" {
   found = review_of(grudge, swing: 3)
-  expect found.what_ifs[2].outcomes[1].mark == 60.3
+  expect found.what_ifs[2].outcomes[1].mark == 60.5
   expect found.drivers.map(it => it.rater) == [0]
 }
 

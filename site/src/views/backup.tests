@@ -15,7 +15,7 @@ test "a backup carries the teams, the limits and the decisions to another browse
   laptop.add_file("class.json", "application/json", tab.downloads()[0].text().bytes)
   laptop.type(css("input[type=file]"), "class.json")
   laptop.click(css("nav .name", text: "Solar Kiln"))
-  expect marks_shown(laptop) == ["74.0", "62.2", "74.0", "60.6", "68.5"]
+  expect marks_shown(laptop) == ["74.0", "62.6", "73.7", "61.0", "68.2"]
 }
 
 test "a backup replaces the lecturer's own teams only if she agrees" {

@@ -10,7 +10,7 @@ test "the class's totals and marks are those of its teams" {
   expect tab.texts(css(".stats dd")) == ["18", "2 of 4", "2", "1"]
   expect tab.texts(css(".final"))
     == kiln_marks + [
-      "76.7", "68.8", "73.0", "77.8", "73.6", "70.3", "69.3", "47.0", "68.3", "71.5", "71.5",
+      "76.7", "68.8", "73.0", "77.8", "73.6", "70.1", "69.1", "47.0", "68.1", "71.5", "71.5",
       "71.5", "71.5",
     ]
   expect tab.texts(css("tr:has(.badge.warning) b:not(.final)")) == ["Ben", "Dev", "Hugo"]
@@ -21,7 +21,7 @@ test "a student can be found, and leads to their team" {
   tab.click("Whole class")
   tab.type("Find a student or team", "mateo")
   expect becomes_true(1s, () => tab.count(css(".final")) == 1)
-  expect tab.texts(css("tbody td"))[..6] == ["Mateo", "Night Bus", "62.0", "29.1%", "−15.0", "47.0"]
+  expect tab.texts(css("tbody td"))[..6] == ["Mateo", "Night Bus", "62.0", "31.6%", "−15.0", "47.0"]
   expect tab.texts(css("tbody .badge")) == ["No form", "At a limit"]
   tab.click(css("tbody .link"))
   expect tab.texts(css("h1")) == ["Night Bus"]

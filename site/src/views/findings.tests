@@ -8,7 +8,7 @@ test "a friendly pair is flagged, and their two ratings are outlined" {
   expect tab.texts(css(".flag h3")) == ["Ben and Dev favor each other"]
   expect tab.texts(css(".flag p")) == [
     "Like for like, Ben gives Dev 143% of an even share, where the nearest other rater gives 89%. Dev gives Ben 130%, against 89%.",
-    "Without their forms, Ben would get 62.2 and Dev 60.6, not 67.6 and 67.3.",
+    "Without their forms, Ben would get 62.6 and Dev 61.0, not 67.6 and 67.3.",
   ]
   expect tab.count(css(".paired")) == 2
   expect tab.is_visible(css(".paired [aria-label='Ben’s rating of Dev']"))
@@ -18,7 +18,7 @@ test "a friendly pair is flagged, and their two ratings are outlined" {
 test "setting a pair aside gives the marks that the flag promised, and can be taken back" {
   tab = open_tab("/")
   tab.click("Set both forms aside")
-  expect marks_shown(tab) == ["74.7", "62.2", "74.0", "60.6", "68.5"]
+  expect marks_shown(tab) == ["74.5", "62.6", "73.7", "61.0", "68.2"]
   expect tab.texts(css(".form-status")) == ["Set aside", "Set aside"]
   expect not tab.is_checked("Use Ben’s form") and tab.is_checked("Use Amara’s form")
   tab.click("Use both forms again")
@@ -32,7 +32,7 @@ test "one rater's grudge is flagged" {
   expect tab.texts(css(".flag h3")) == ["Hugo is lowering Grace’s mark"]
   expect tab.texts(css(".flag p")) == ["Without Hugo’s form, Grace would get 77.5, not 68.8."]
   tab.click("Set Hugo’s form aside")
-  expect marks_shown(tab) == ["73.5", "77.5", "73.0", "74.9", "71.2"]
+  expect marks_shown(tab) == ["73.4", "77.5", "73.0", "74.9", "71.2"]
   expect tab.is_visible("No pair or single rater is driving these marks.")
   tab.click("Use Hugo’s form")
   expect marks_shown(tab)[1] == "68.8"

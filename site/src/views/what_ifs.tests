@@ -14,11 +14,11 @@ test "each mark is shown without each rater, and the large moves stand out" {
     "Without Elif",
   ]
   expect tab.texts(css(".without")).chunks(5).list().map(row => row.join(" | ")) == [
-    "69.8 +0.2 | 71.4 +1.8 | 66.6 −3.0 | 72.1 +2.5 | 68.4 −1.2",
-    "68.5 +0.9 | 67.6 ±0 | 69.9 +2.3 | 63.1 −4.5 | 68.9 +1.3",
-    "69.7 −0.7 | 72.4 +2.0 | 70.6 +0.2 | 71.5 +1.1 | 67.8 −2.6",
-    "68.1 +0.8 | 61.5 −5.8 | 69.4 +2.1 | 67.2 −0.1 | 70.0 +2.7",
-    "64.0 −1.1 | 67.1 +2.0 | 63.6 −1.5 | 66.1 +1.0 | 65.0 −0.1",
+    "69.6 ±0 | 71.4 +1.8 | 66.6 −3.0 | 72.1 +2.5 | 68.3 −1.3",
+    "68.5 +0.9 | 67.6 ±0 | 69.9 +2.3 | 63.1 −4.5 | 68.8 +1.2",
+    "69.7 −0.7 | 72.4 +2.0 | 70.4 ±0 | 71.5 +1.1 | 67.7 −2.7",
+    "68.1 +0.8 | 61.5 −5.8 | 69.5 +2.2 | 67.3 ±0 | 70.0 +2.7",
+    "64.0 −1.1 | 67.1 +2.0 | 63.6 −1.5 | 66.1 +1.0 | 65.1 ±0",
   ]
   expect tab.texts(css(".swing")) == ["63.1 −4.5", "61.5 −5.8"]
 }
@@ -38,7 +38,7 @@ test "a form that's missing or set aside has no column" {
   tab.click("Night Bus")
   expect tab.texts(css(".what-ifs thead th"))[3..]
     == ["Without Kofi", "Without Lena", "Without Nia"]
-  expect tab.texts(css(".without"))[..3] == ["70.7 +0.4", "69.1 −1.2", "71.2 +0.9"]
+  expect tab.texts(css(".without"))[..3] == ["70.2 +0.1", "68.8 −1.3", "70.8 +0.7"]
   tab.click("Use Lena’s form")
   expect tab.texts(css(".what-ifs thead th"))[3..] == ["Without Kofi", "Without Nia"]
 }

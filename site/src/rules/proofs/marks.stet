@@ -4,7 +4,8 @@ proof fn standings_follow_the_method(ratings: Grid, counts_self: Bool) {
   claim standings(ratings.shares(counts_self)) == method.contributions(ratings, counts_self)
 
   prove every member in 0..ratings.forms.size {
-    received(ratings.shares(counts_self), member) == method.received(ratings, member, counts_self)
+    filling.received(ratings.shares(counts_self), member)
+      == method.received(ratings, member, counts_self)
   }
 }
 
@@ -69,9 +70,10 @@ proof fn even_shares_stand_even(shares: [List<Amount?>]) {
   require every row in shares { row.size == shares.size and footing.are_all(row, even) }
   claim footing.are_all(standings(shares), even)
 
-  averages = List.filled_by(shares.size, member => footing.average(received(shares, member)))
+  averages =
+    List.filled_by(shares.size, member => footing.average(filling.received(shares, member)))
   prove every member in 0..shares.size { averages[member] is none or averages[member] == even } by {
-    footing.equal_amounts_are_even(received(shares, member), even)
+    footing.equal_amounts_are_even(filling.received(shares, member), even)
   }
 
   footing.equal_amounts_are_even(averages, even)
@@ -125,8 +127,9 @@ proof fn standings_keep_order(shares: [List<Amount?>], worse: Size, better: Size
 
   claim footing.is_at_most(standings(shares)[worse], standings(shares)[better])
 
-  footing.averages_keep_order(received(shares, worse), received(shares, better))
-  averages = List.filled_by(shares.size, member => footing.average(received(shares, member)))
+  footing.averages_keep_order(filling.received(shares, worse), filling.received(shares, better))
+  averages =
+    List.filled_by(shares.size, member => footing.average(filling.received(shares, member)))
   if averages[worse] is not none { footing.order_is_kept(averages, worse, better) }
 }
 
@@ -141,7 +144,8 @@ pub proof fn the_whole_team_never_moves(ratings: Grid, team_mark: Mark, policy: 
   claim any it in found { it.contribution is not none and it.mark <= team_mark }
 
   shares = ratings.shares(policy.counts_self)
-  averages = List.filled_by(shares.size, member => footing.average(received(shares, member)))
+  averages =
+    List.filled_by(shares.size, member => footing.average(filling.received(shares, member)))
   stood = standings(shares)
   prove stood == footing.shares(averages)
   prove every member, standing in stood { found[member] == outcome(standing, team_mark, policy) }
