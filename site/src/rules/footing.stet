@@ -42,6 +42,7 @@ pub fn portions(pool: Amount, amounts: [Amount?]) -> List<Amount?> {
   require amounts.size <= max_members
   claim result.size == amounts.size
   claim result == method.divided(pool, amounts)
+  claim every i in 0..amounts.size { (result[i] is none) == (amounts[i] is none) }
 
   (count, sum) = (count_given(amounts), add_up(amounts))
   amounts.map(entry => entry.map(amount => portion(pool, amount, count, sum)))
@@ -74,9 +75,9 @@ pub fn add_up(amounts: [Amount?]) -> Int {
   amounts.sum(amount => amount else 0)
 }
 
-spec fn total(amounts: [Amount?]) -> Int { amounts.sum(amount => amount else 0) }
+pub spec fn total(amounts: [Amount?]) -> Int { amounts.sum(amount => amount else 0) }
 
-spec fn given(amounts: [Amount?]) -> Int { amounts.count(amount => amount is not none) }
+pub spec fn given(amounts: [Amount?]) -> Int { amounts.count(amount => amount is not none) }
 
 spec fn exact_share(amount: Int, count: Int, sum: Int) -> Int {
   if sum == 0 { even } else { amount * count * even / sum }

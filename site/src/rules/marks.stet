@@ -1,6 +1,6 @@
 // Turns a team's mark into a mark for each member.
 import ./filling
-import ./footing { Amount, even, max_members }
+import ./footing { Amount, even }
 import ./grid { Grid }
 import ./method
 
@@ -52,7 +52,7 @@ pub fn outcomes(grid: Grid, team_mark: Mark, policy: Policy) -> List<Outcome> {
 // Averages the shares that each member received. Those averages are then put on the same footing
 // themselves, so that the team's is always an even share.
 fn standings(shares: [List<Amount?>]) -> List<Amount?> {
-  proved require filling.is_square(shares)
+  require filling.is_square(shares)
   claim result.size == shares.size
 
   footing.shares(filling.averages(shares))

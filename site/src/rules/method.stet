@@ -80,18 +80,24 @@ pub spec fn all_blanks(grid: Grid, rater: Int, counts_self: Bool) -> [Int?] {
 // A form once it's filled and leveled. A blank gets its average share, and those who were rated
 // divide the sum of theirs. That keeps the form's total, so it's leveled first. Nothing is filled
 // in on a form with no gaps, or on one that would have fewer than two entries.
-pub spec fn filled(grid: Grid, rater: Int, counts_self: Bool) -> [Int?] {
-  given = shares(grid, rater, counts_self)
-  blanks = leveled(all_blanks(grid, rater, counts_self))
-  if count(blanks) < 2 or count(blanks) == count(given) { return given }
+pub spec fn filled_form(given: [Int?], blanks: [Int?]) -> [Int?] {
+  if count(blanks) < 2 or not has_gap(given, blanks) { return given }
+  as_rated = divided(total(of_rated(leveled(blanks), given)), given)
+  range_list(0, given.size)
+    .map(member => try (if given[member] is none { leveled(blanks) } else { as_rated }).get(member))
+}
 
-  members = range_list(0, grid.forms.size)
-  pool = total(members.map(member => if given[member] is none { none } else { blanks[member] }))
-  members.map(member => if given[member] is none {
-    blanks[member]
-  } else {
-    divided(pool, given)[member]
-  })
+pub spec fn has_gap(given: [Int?], blanks: [Int?]) -> Bool {
+  any member, value in given { value is none and blanks.get(member) is some(some(_)) }
+}
+
+pub spec fn of_rated(values: [Int?], given: [Int?]) -> [Int?] {
+  range_list(0, given.size)
+    .map(member => if given[member] is none { none } else { try values.get(member) })
+}
+
+pub spec fn filled(grid: Grid, rater: Int, counts_self: Bool) -> [Int?] {
+  filled_form(shares(grid, rater, counts_self), all_blanks(grid, rater, counts_self))
 }
 
 pub spec fn received_once_filled(grid: Grid, member: Int, counts_self: Bool) -> [Int?] {

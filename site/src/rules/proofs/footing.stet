@@ -91,3 +91,100 @@ proof fn total_is_bounded(amounts: [Amount?], factor: Int, bound: Int) {
 
   if amounts.size > 0 { total_is_bounded(amounts[1..], factor, bound) }
 }
+
+// Portions add up to their pool, but for what each division drops.
+pub proof fn portions_add_up(pool: Amount, amounts: [Amount?]) {
+  require amounts.size <= max_members
+
+  spec parts = portions(pool, amounts)
+  claim if given(amounts) == 0 {
+    total(parts) == 0
+  } else {
+    pool - max_members <= total(parts) <= pool
+  }
+
+  same_blanks(parts, amounts)
+  if given(amounts) == 0 {
+    total_of_equals(parts, 0)
+  } else if total(amounts) == 0 {
+    total_of_equals(parts, pool / given(amounts))
+  } else {
+    quotients_add_up(parts, amounts, pool, total(amounts))
+  }
+}
+
+proof fn quotients_add_up(parts: [Amount?], amounts: [Amount?], factor: Int, divisor: Int) {
+  require parts.size == amounts.size and factor >= 0 and divisor > 0
+  require every i in 0..parts.size { (parts[i] else 0) == factor * (amounts[i] else 0) / divisor }
+  claim total(parts) * divisor <= factor * total(amounts) <= (total(parts) + parts.size) * divisor
+
+  if parts.size > 0 { quotients_add_up(parts[1..], amounts[1..], factor, divisor) }
+}
+
+pub proof fn same_blanks(one: [Amount?], other: [Amount?]) {
+  require one.size == other.size
+    and every i in 0..one.size { (one[i] is none) == (other[i] is none) }
+  claim given(one) == given(other)
+
+  if one.size > 0 { same_blanks(one[1..], other[1..]) }
+}
+
+pub proof fn shares_add_up(amounts: [Amount?]) {
+  require amounts.size <= max_members
+  claim given(amounts) * even - max_members <= total(shares(amounts)) <= given(amounts) * even
+
+  prove shares(amounts) == portions(given(amounts) * even, amounts)
+
+  portions_add_up(given(amounts) * even, amounts)
+}
+
+pub proof fn portions_keep_order(pool: Amount, amounts: [Amount?], lower: Size, higher: Size) {
+  require amounts.size <= max_members and lower < amounts.size and higher < amounts.size
+  require is_at_most(amounts[lower], amounts[higher])
+  claim is_at_most(portions(pool, amounts)[lower], portions(pool, amounts)[higher])
+}
+
+pub proof fn one_is_left_out(all: [Amount?], rest: [Amount?], at: Size) {
+  require at < all.size == rest.size and all[at] is not none
+  require every i in 0..all.size {
+    rest[i] == if i == at { none } else { all[i] }
+  }
+
+  claim total(rest) == total(all) - (all[at] else 0) and given(rest) == given(all) - 1
+
+  prove rest == all.with_item_at(at, none)
+}
+
+// Each of two amounts is leveled among all but the other.
+pub proof fn shares_of_the_rest_keep_order(low: Int, high: Int, count: Int, sum: Int) {
+  require 0 <= low <= high and low + high <= sum and count >= 1
+  claim exact_share(low, count, sum - high) <= exact_share(high, count, sum - low)
+
+  if sum > high {
+    prove low * (sum - low) <= high * (sum - high)
+    quotients_keep_order(low * count * even, sum - high, high * count * even, sum - low)
+  }
+}
+
+proof fn quotients_keep_order(less: Int, under_less: Int, more: Int, under_more: Int) {
+  require less >= 0 and more >= 0 and under_less > 0 and under_more > 0
+  require less * under_more <= more * under_less
+  claim less / under_less <= more / under_more
+}
+
+// As averages_keep_order, where each list has a blank in place of one of the other's amounts.
+pub proof fn averages_keep_order_crosswise(
+  lower: [Amount?],
+  higher: [Amount?],
+  one: Size,
+  other: Size,
+) {
+  require lower.size == higher.size <= max_members and one < lower.size and other < lower.size
+  require lower[one] is none and higher[other] is none and is_at_most(lower[other], higher[one])
+  require every i in 0..lower.size { i == one or i == other or is_at_most(lower[i], higher[i]) }
+  claim is_at_most(average(lower), average(higher))
+
+  swapped = lower.with_item_at(one, lower[other]).with_item_at(other, none)
+  prove total(swapped) == total(lower) and given(swapped) == given(lower)
+  totals_keep_order(swapped, higher)
+}

@@ -1,12 +1,10 @@
 part of marks
 
 proof fn standings_follow_the_method(ratings: Grid, counts_self: Bool) {
-  claim standings(ratings.shares(counts_self)) == method.contributions(ratings, counts_self)
+  claim standings(filling.filled(ratings.shares(counts_self), counts_self))
+    == method.contributions(ratings, counts_self)
 
-  prove every member in 0..ratings.forms.size {
-    filling.received(ratings.shares(counts_self), member)
-      == method.received(ratings, member, counts_self)
-  }
+  filling.follows_the_method(ratings, counts_self)
 }
 
 // Multiplying all of one student's ratings by a whole number, such as two, changes nobody's mark.
@@ -62,21 +60,10 @@ pub proof fn equal_ratings_give_the_team_mark(
     grid.flat_form_is_even(ratings, rater, levels[rater], policy.counts_self)
   }
 
-  even_shares_stand_even(shares)
-}
-
-proof fn even_shares_stand_even(shares: [List<Amount?>]) {
-  require shares.size <= max_members
-  require every row in shares { row.size == shares.size and footing.are_all(row, even) }
-  claim footing.are_all(standings(shares), even)
-
-  averages =
-    List.filled_by(shares.size, member => footing.average(filling.received(shares, member)))
-  prove every member in 0..shares.size { averages[member] is none or averages[member] == even } by {
-    footing.equal_amounts_are_even(filling.received(shares, member), even)
-  }
-
-  footing.equal_amounts_are_even(averages, even)
+  filling.even_shares_stay_even(shares, policy.counts_self)
+  forms = filling.filled(shares, policy.counts_self)
+  filling.even_shares_average_even(forms)
+  footing.equal_amounts_are_even(filling.averages(forms), even)
 }
 
 // Of two teammates, the one with the greater contribution never gets the lower mark.
@@ -116,20 +103,8 @@ pub proof fn better_ratings_never_earn_less(
     grid.order_is_kept(ratings, rater, worse, better, policy.counts_self)
   }
 
-  standings_keep_order(shares, worse, better)
-}
-
-proof fn standings_keep_order(shares: [List<Amount?>], worse: Size, better: Size) {
-  require shares.size <= max_members and worse < shares.size and better < shares.size
-  require every row in shares {
-    row.size == shares.size and footing.is_at_most(row[worse], row[better])
-  }
-
-  claim footing.is_at_most(standings(shares)[worse], standings(shares)[better])
-
-  footing.averages_keep_order(filling.received(shares, worse), filling.received(shares, better))
-  averages =
-    List.filled_by(shares.size, member => footing.average(filling.received(shares, member)))
+  filling.order_is_kept(shares, worse, better, policy.counts_self)
+  averages = filling.averages(filling.filled(shares, policy.counts_self))
   if averages[worse] is not none { footing.order_is_kept(averages, worse, better) }
 }
 
@@ -143,10 +118,9 @@ pub proof fn the_whole_team_never_moves(ratings: Grid, team_mark: Mark, policy: 
   claim any it in found { it.contribution is not none and it.mark >= team_mark }
   claim any it in found { it.contribution is not none and it.mark <= team_mark }
 
-  shares = ratings.shares(policy.counts_self)
-  averages =
-    List.filled_by(shares.size, member => footing.average(filling.received(shares, member)))
-  stood = standings(shares)
+  forms = filling.filled(ratings.shares(policy.counts_self), policy.counts_self)
+  averages = filling.averages(forms)
+  stood = standings(forms)
   prove stood == footing.shares(averages)
   prove every member, standing in stood { found[member] == outcome(standing, team_mark, policy) }
   footing.shares_surround_even(averages)
