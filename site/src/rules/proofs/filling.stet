@@ -182,3 +182,177 @@ proof fn each_other_keeps_order(
     footing.shares_of_the_rest_keep_order(low, high, given(usual) - 1, total(usual))
   }
 }
+
+pub proof fn average_is_from_its_column(
+  one: [List<Amount?>],
+  other: [List<Amount?>],
+  member: Size,
+) {
+  require is_square(one) and is_square(other) and member < one.size == other.size
+  require every rater in 0..one.size { one[rater][member] == other[rater][member] }
+  claim averages(one)[member] == averages(other)[member]
+
+  prove received(one, member) == received(other, member)
+}
+
+pub proof fn nothing_is_made_from_nothing(shares: [List<Amount?>], counts_self: Bool) {
+  require is_square(shares) and every row in shares { row.all(share => share is none) }
+  claim averages(shares).all(share => share is none) and filled(shares, counts_self) == shares
+
+  prove every member in 0..shares.size { averages(shares)[member] is none }
+  prove every rater in 0..shares.size { filled(shares, counts_self)[rater] == shares[rater] }
+}
+
+// The form gives a share to every teammate, and those average an even share.
+pub spec fn is_whole(form: [Amount?], rater: Int) -> Bool {
+  footing.is_blank_only_at(form, rater) and footing.is_leveled(form, 2 * max_members)
+}
+
+pub proof fn one_form_is_made_whole(shares: [List<Amount?>], student: Size) {
+  require are_shares(shares, false) and student < shares.size and shares.size >= 3
+  require every rater, row in shares {
+    footing.is_leveled(row, max_members)
+      and (rater == student or footing.is_blank_only_at(row, rater))
+  }
+
+  spec forms = filled(shares, false)
+  claim every rater, form in forms { is_whole(form, rater) }
+  claim every rater in 0..shares.size { forms[rater][student] == shares[rater][student] }
+
+  everyone_is_rated(shares, student)
+  prove every rater in 0..shares.size {
+    is_whole(forms[rater], rater) and forms[rater][student] == shares[rater][student]
+  } by {
+    form_is_made_whole(shares[rater], averages(shares), rater)
+  }
+}
+
+proof fn form_is_made_whole(shares: [Amount?], usual: [Amount?], rater: Size) {
+  require rater < shares.size == usual.size and 3 <= usual.size <= max_members
+  require shares[rater] is none and footing.is_leveled(shares, max_members)
+  require every share in usual { share is not none }
+
+  spec form = filled_form(shares, stand_ins(usual, rater, false))
+  claim is_whole(form, rater)
+  claim if footing.is_blank_only_at(shares, rater) { form == shares }
+
+  blanks = stand_ins(usual, rater, false)
+  footing.all_but_one_are_given(blanks, rater)
+  filled_form_is_leveled(shares, blanks)
+}
+
+proof fn everyone_is_rated(shares: [List<Amount?>], student: Size) {
+  require is_square(shares) and shares.size >= 3
+  require every rater, row in shares { rater == student or footing.is_blank_only_at(row, rater) }
+  claim every usual in averages(shares) { usual is not none }
+
+  // One of the first three is neither the member nor the student.
+  prove every member in 0..shares.size {
+    column = received(shares, member)
+    column[0] is not none or column[1] is not none or column[2] is not none
+  }
+}
+
+proof fn filled_form_is_leveled(shares: [Amount?], blanks: [Amount?]) {
+  require is_covered(shares, blanks)
+    and given(blanks) >= 2
+    and footing.is_leveled(shares, max_members)
+
+  spec form = filled_form(shares, blanks)
+  claim every member, blank in blanks { (form[member] is none) == (blank is none) }
+  claim footing.is_leveled(form, 2 * max_members)
+
+  cells_of_filled(shares, blanks)
+  if not has_gap(shares, blanks) { return }
+  as_blanks = footing.shares(blanks)
+  pooled = of_rated(as_blanks, shares)
+  footing.shares_add_up(blanks)
+  footing.portions_add_up(total(pooled), shares)
+  footing.same_blanks(form, blanks)
+  footing.same_blanks(pooled, shares)
+  totals_are_exchanged(form, pooled, as_blanks, footing.portions(total(pooled), shares))
+}
+
+proof fn totals_are_exchanged(
+  after: [Amount?],
+  taken: [Amount?],
+  before: [Amount?],
+  added: [Amount?],
+) {
+  require after.size == taken.size == before.size == added.size
+  require every i in 0..after.size {
+    (after[i] else 0) + (taken[i] else 0) == (before[i] else 0) + (added[i] else 0)
+  }
+
+  claim total(after) + total(taken) == total(before) + total(added)
+
+  if after.size > 0 {
+    totals_are_exchanged(after[1..], taken[1..], before[1..], added[1..])
+  }
+}
+
+// The columns add up to what the rows do, and each has a share from every teammate.
+pub proof fn whole_forms_average_even(forms: [List<Amount?>]) {
+  require is_square(forms) and forms.size >= 3
+  require every rater, form in forms { is_whole(form, rater) }
+  claim footing.is_leveled(averages(forms), 1000)
+
+  (size, means) = (forms.size, averages(forms))
+  prove every rater in 0..size { given(forms[rater]) == size - 1 } by {
+    footing.all_but_one_are_given(forms[rater], rater)
+  }
+
+  prove every member in 0..size {
+    means[member] is some(mean) and mean == column_total(forms, member) / (size - 1)
+  } by {
+    footing.all_but_one_are_given(received(forms, member), member)
+    prove column_total(forms, member) == total(received(forms, member))
+  }
+
+  footing.all_but_one_are_given(means, -1)
+  members = range_list(0, size)
+  prove every row in forms { total(row) == members.sum(member => cell(row, member)) } by {
+    total_by_position(row, size)
+  }
+
+  sum_by_rows_or_columns(
+    forms,
+    members,
+    (row, member) => cell(row, member),
+    row => total(row),
+    member => column_total(forms, member),
+  )
+  sum_bounds(forms, row => total(row), (size - 1) * even - 2 * max_members, (size - 1) * even)
+  means_add_up(forms, means, size - 1, size)
+  prove means[..size] == means
+  prove (size * even - 1000) * (size - 1)
+      <= total(means) * (size - 1)
+      <= size * even * (size - 1) by {
+    cases size
+  }
+}
+
+spec fn cell(row: [Amount?], member: Int) -> Int { (row.get(member) else none) else 0 }
+
+spec fn column_total(forms: [List<Amount?>], member: Int) -> Int {
+  forms.sum(row => cell(row, member))
+}
+
+proof fn total_by_position(row: [Amount?], count: Int) {
+  require 0 <= count <= row.size
+  claim total(row[..count]) == range_list(0, count).sum(member => cell(row, member))
+
+  if count > 0 { total_by_position(row, count - 1) }
+}
+
+proof fn means_add_up(forms: [List<Amount?>], means: [Amount?], raters: Int, count: Int) {
+  require 0 <= count <= means.size and raters > 0
+  require every member, mean in means {
+    column_total(forms, member) >= 0 and mean == column_total(forms, member) / raters
+  }
+
+  spec sum = range_list(0, count).sum(member => column_total(forms, member))
+  claim total(means[..count]) * raters <= sum <= (total(means[..count]) + count) * raters
+
+  if count > 0 { means_add_up(forms, means, raters, count - 1) }
+}

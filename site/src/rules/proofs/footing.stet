@@ -131,8 +131,9 @@ pub proof fn same_blanks(one: [Amount?], other: [Amount?]) {
 
 pub proof fn shares_add_up(amounts: [Amount?]) {
   require amounts.size <= max_members
-  claim given(amounts) * even - max_members <= total(shares(amounts)) <= given(amounts) * even
+  claim given(shares(amounts)) == given(amounts) and is_leveled(shares(amounts), max_members)
 
+  same_blanks(shares(amounts), amounts)
   prove shares(amounts) == portions(given(amounts) * even, amounts)
 
   portions_add_up(given(amounts) * even, amounts)
@@ -187,4 +188,31 @@ pub proof fn averages_keep_order_crosswise(
   swapped = lower.with_item_at(one, lower[other]).with_item_at(other, none)
   prove total(swapped) == total(lower) and given(swapped) == given(lower)
   totals_keep_order(swapped, higher)
+}
+
+// The amounts average an even share, but for what a few divisions have dropped.
+pub spec fn is_leveled(amounts: [Amount?], slack: Int) -> Bool {
+  given(amounts) * even - slack <= total(amounts) <= given(amounts) * even
+}
+
+pub spec fn is_blank_only_at(amounts: [Amount?], at: Int) -> Bool {
+  every i, amount in amounts { (amount is none) == (i == at) }
+}
+
+pub proof fn all_but_one_are_given(amounts: [Amount?], at: Int) {
+  require is_blank_only_at(amounts, at)
+  claim given(amounts) == if 0 <= at < amounts.size { amounts.size - 1 } else { amounts.size }
+
+  if amounts.size > 0 { all_but_one_are_given(amounts[1..], at - 1) }
+}
+
+pub proof fn leveling_again_changes_little(amounts: [Amount?], at: Size) {
+  require at < amounts.size <= max_members and is_leveled(amounts, 1000)
+  claim 0 <= (shares(amounts)[at] else 0) - (amounts[at] else 0) <= 1000
+
+  if amounts[at] is some(amount) {
+    (full, sum) = (given(amounts) * even, total(amounts))
+    prove amount <= sum and sum > 0
+    prove amount * sum <= amount * full <= (amount + 1000) * sum
+  }
 }

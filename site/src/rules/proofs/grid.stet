@@ -64,3 +64,28 @@ pub proof fn uncounted_form_gives_nothing(grid: Grid, rater: Size, counts_self: 
     other == rater or rest.amounts_from(other, counts_self) == grid.amounts_from(other, counts_self)
   }
 }
+
+pub proof fn form_is_leveled(grid: Grid, rater: Size, counts_self: Bool) {
+  require rater < grid.forms.size
+  claim footing.is_leveled(grid.shares_from(rater, counts_self), max_members)
+
+  footing.shares_add_up(grid.amounts_from(rater, counts_self))
+}
+
+pub proof fn team_of_two_has_no_shares(grid: Grid, rater: Size) {
+  require rater < grid.forms.size <= 2
+  claim every share in grid.shares_from(rater, false) { share is none }
+
+  prove grid.amounts_from(rater, false)[rater] is none
+  prove footing.given(grid.amounts_from(rater, false)) < 2
+}
+
+pub proof fn complete_form_has_every_share(grid: Grid, rater: Size, counts_self: Bool) {
+  require rater < grid.forms.size and method.is_complete(grid, rater, counts_self)
+  require grid.forms.size >= if counts_self { 2 } else { 3 }
+
+  spec own_cell = if counts_self { -1 } else { rater }
+  claim footing.is_blank_only_at(grid.shares_from(rater, counts_self), own_cell)
+
+  footing.all_but_one_are_given(grid.amounts_from(rater, counts_self), own_cell)
+}
