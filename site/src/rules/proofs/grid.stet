@@ -89,3 +89,17 @@ pub proof fn complete_form_has_every_share(grid: Grid, rater: Size, counts_self:
 
   footing.all_but_one_are_given(grid.amounts_from(rater, counts_self), own_cell)
 }
+
+pub proof fn complete_form_needs_no_filling(grid: Grid, rater: Size, counts_self: Bool) {
+  require rater < grid.forms.size and method.is_complete(grid, rater, counts_self)
+  claim method.filled(grid, rater, counts_self) == method.shares(grid, rater, counts_self)
+
+  blanks = method.all_blanks(grid, rater, counts_self)
+  if grid.forms.size >= (if counts_self { 2 } else { 3 }) {
+    complete_form_has_every_share(grid, rater, counts_self)
+    prove not method.has_gap(grid.shares_from(rater, counts_self), blanks)
+  } else {
+    prove counts_self or blanks[rater] is none
+    prove method.count(blanks) < 2
+  }
+}

@@ -7,6 +7,35 @@ proof fn standings_follow_the_method(ratings: Grid, counts_self: Bool) {
   filling.follows_the_method(ratings, counts_self)
 }
 
+// If every form is complete and in use, filling changes nothing, even by rounding. Each
+// contribution is from the average of the shares as they were given.
+pub proof fn complete_forms_are_used_as_given(ratings: Grid, team_mark: Mark, policy: Policy) {
+  spec members = range_list(0, ratings.forms.size)
+
+  require every rater in members { method.is_complete(ratings, rater, policy.counts_self) }
+
+  spec as_given = method.leveled(
+    members.map(member => method.average(method.received(ratings, member, policy.counts_self)))
+  )
+  claim every member, outcome in outcomes(ratings, team_mark, policy) {
+    method.rounds_to(as_given[member], outcome.contribution?.units)
+  }
+
+  counts_self = policy.counts_self
+  prove every rater in members {
+    method.filled(ratings, rater, counts_self) == method.shares(ratings, rater, counts_self)
+  } by {
+    grid.complete_form_needs_no_filling(ratings, rater, counts_self)
+  }
+
+  prove every member in members {
+    method.received_once_filled(ratings, member, counts_self)
+      == method.received(ratings, member, counts_self)
+  }
+
+  prove method.contributions(ratings, counts_self) == as_given
+}
+
 // Multiplying all of one student's ratings by a whole number, such as two, changes nobody's mark.
 pub proof fn scaling_a_form_changes_nothing(
   before: Grid,
