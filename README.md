@@ -7,34 +7,6 @@ the browser. It's written in Stet, whose pages are experimental, and has been tr
     stet run --watch    # serves it at http://127.0.0.1:8080, and needs Node 22.15 or later
     stet release        # writes the site to site/dist
 
-## Open questions for the owner
-
-The brief doesn't settle these, so the page still does what's described. **The first changes real
-marks, and should be decided before release.**
-
-1. **Should holding back a form be able to pay?** Say that everyone rates Ana 9, Bo 10 and Cy 2,
-   with a team mark of 50. Ana gets 57.3 and Bo 59. If Ana hands in no form, she gets 60 and Bo
-   54.2. Bo's only rating is then from Cy, who compares him with Ana, while Ana is also compared
-   with Cy. It's largest in a team of three, and about a mark in a team of four. The alternative
-   is to fit each rater's generosity and each contribution together, which would change most marks
-   a little, and couldn't be checked by hand.
-2. **Should a blank for someone who did nothing count against them?** A student whom everyone leaves
-   blank is "Unrated" and keeps the team mark, where zeros would cost them the full limit. The
-   alternative is to ask the lecturer for that mark.
-3. **Should a slip name the team?** It has only the student's name, since a team may be named after
-   a rater. So two students called Ben, or each team's "Student 1", can only be told apart by the
-   slips' order and team mark. The alternative is to print the team's name, or a number.
-4. **Should a paste be questioned more?** A column headed "Total" becomes a student, and lowers the
-   real ones' marks. Pasting one late form with its row of names replaces all the team's forms.
-   Labels such as 7, 3, 9 along one edge can be read as ratings. The preview shows each of these,
-   but doesn't warn. The alternative is a warning for the first two, and always asking about a grid
-   that has no names.
-5. **Is it all right that 79.94998% rounds to 80.0%?** See "How a mark is made". The alternative is
-   exact fractions.
-6. **Is a minute's work worth moving the saved class for?** A browser that's killed can lose that
-   much. The alternative is Stet's `:unsent` storage, to which saved classes would have to be moved.
-   What's in a dialog that hasn't been submitted isn't kept at all.
-
 ## Using it
 
 1. **Paste a team's ratings** from a spreadsheet, with a row for each rater, and give the team's
@@ -48,9 +20,31 @@ marks, and should be decided before release.**
 
 ## How a mark is made
 
-Each rating is divided by its rater's own average. A student's *contribution* is the average of the
-shares that they received, scaled so that the team averages 100%, and **rounded to a tenth** of a
-point. The formula uses that rounded figure, so a mark can be checked from what the page shows:
+Each rating is divided by its rater's own average, which makes it a *share*. Then the gaps are
+filled, once, so that holding ratings back doesn't pay:
+
+1. Work out each student's average share from the forms that count.
+2. On every student's form, a teammate who's left blank gets that average share. Those who were rated
+   divide the sum of their average shares, in proportion to the shares that the form gave them. A form
+   that's missing, set aside or has just one rating is all blanks.
+3. A student's own cell takes part only if self-ratings count. Someone whom no counted form rates
+   stays blank, is "Unrated", and keeps the team mark.
+4. Divide each filled form by its own average. One with fewer than two entries is left out.
+
+Say that Bo gives Ana 9 and Cy 2, Cy gives Ana 9 and Bo 10, and Ana has no form. The average shares
+are 129.19%, 105.26% and 36.36%, so Ana's filled form gives Bo 148.65% and Cy 51.35%.
+
+What's filled in isn't a rating. It isn't saved or shown as one, and plays no part in pair flags, in
+"No form", or in the warning that a mark rests on one rating. The marks with one rater removed are
+filled in the same way, and the rater flags follow from those.
+
+**A missing form can still move teammates' marks, and can put two close students out of order.**
+With a team mark of 50, Ana gets 57.3 above and Bo 56.8, though Cy rated Bo higher. Had Ana given Bo
+10 and Cy 2, she'd still get 57.3, and Bo 59.
+
+A student's *contribution* is the average of their shares on the filled forms, scaled so that the
+team averages 100%, and **rounded to a tenth** of a point. The formula uses that rounded figure, so a
+mark can be checked from what the page shows:
 
     mark = team mark + team mark × weight × (contribution − 100%)
 
@@ -59,7 +53,9 @@ the limits and at most 100.
 
 A contribution that's exactly halfway rounds up, and so can one that's just under: 79.94998% is
 shown, and used, as 80.0%. That's because each division drops what's below a millionth of a point,
-and 0.00005 of a point is added back so that a true half isn't lost.
+and 0.00005 of a point is added back so that a true half isn't lost. Filling magnifies what was
+dropped if all of a student's teammates get next to nothing, as with ratings of 1 beside 1,000,000,
+and their contributions can then differ from those that exact fractions give.
 
 A **pair** is flagged if each puts the other above their own average, and well above where every
 other rater does, comparing only the people whom both forms rate. There has to be at least one such
@@ -80,13 +76,18 @@ what the page draws from it.
   other positive whole number.
 - **A team whose ratings are all equal gets exactly the team mark,** whichever forms or ratings are
   missing. That holds even if each rater has a level of their own.
+- **Holding back ratings doesn't pay, if the others' forms are all in.** When self-ratings are off
+  and every teammate's form is complete and in use, nothing about a student's own form changes their
+  contribution: not its ratings, its blanks, its absence or its being set aside. Rounding may move it
+  by a tenth of a point at most. If a teammate's form has gaps too, it can move further.
+- If every form is complete and in use, filling changes no contribution, even by rounding.
 - Each contribution is the one described above, and each mark follows from its own student's by the
   formula. method.stet states the method, with its rounding, and shares no code with the marking.
 - No mark goes past the lecturer's limits, or outside 0 to 100.
 - A greater contribution never earns a lower mark, and 100% or more never loses marks.
 - If the same forms rate two students, and each puts one at least as high, that one never gets the
   lower mark. Without self-ratings, that only covers two who didn't rate each other. Otherwise a
-  student who's rated higher can get the lower mark (open question 1).
+  student who's rated higher can get the lower mark, as Bo does above.
 - The ratings never lift a whole team, or lower it. Of those who were rated, someone gets at least
   the team mark, and someone at most that. The limits can still move the team's average.
 
@@ -146,7 +147,9 @@ when the page is built.
 Besides what's named above:
 
 - That dropping the millionths doesn't change a contribution, except just under a half. It's
-  compared with a plain version on generated grids, and with figures worked out separately.
+  compared with a plain version on generated grids of ratings from 0 to 9, and with figures worked
+  out separately. That also tests that leveling a form before it's divided, as method.stet and the
+  code do, comes to the same as the steps above.
 - That a sound paste or backup is accepted, and that the page asks when numbers could be labels.
 - That each control asks for the right change, and saving, undo, the download and the printout.
 - That a tab never saves over a class that it hasn't shown, and an open dialog never undoes another
@@ -156,10 +159,11 @@ Besides what's named above:
 ## Where the brief was silent
 
 - Self-ratings don't count unless the lecturer switches them on.
-- A blank is left out, but a zero counts. A form that's all zeros treats everyone equally, and a form
-  with just one rating is left out, since it compares nobody.
-- There's no penalty for a missing form, though it can move marks either way. A student whom nobody
-  rated keeps the team mark.
+- A blank is filled in, but a zero counts. A form that's all zeros treats everyone equally, and a
+  form's only rating is left out, since it compares nobody.
+- There's no penalty for a missing form. A student whom everyone leaves blank keeps the team mark,
+  where zeros would cost them marks.
+- A slip has the student's name and not the team's, since a team may be named after a rater.
 - Without self-ratings, a team of two always gets the team mark, and a team of three can't be checked
   for pairs. The page says so in place of an all clear.
 - Marks are out of 100, to one decimal. Ratings are from 0 to 1,000,000, to two decimals, and a team
@@ -169,9 +173,13 @@ Besides what's named above:
   along both edges, it asks whether they're labels or ratings. It also asks if one edge has three or
   more different numbers that count up, or are all above every rating. It only takes them for labels
   unasked if they match, and are over 100 and over ten times every rating. Other numbers along an
-  edge look just like ratings, so the lecturer has to tick the box that says they're names.
+  edge, such as 7, 3, 9, look just like ratings and get only the preview, so the lecturer has to tick
+  the box that says they're names.
 - A block that's pasted into a cell is checked for labels in the same way, unless it's a single row
   or column.
+- The class is saved in the browser's local storage, so a browser that's killed can lose a minute's
+  work. What's in a dialog that hasn't been submitted isn't kept.
+- A backup may repeat a team's name.
 - If the saved class can't be read, the page says so and offers it as a download.
 - A pasted row that's short is refused, since its ratings could land on the wrong students. The last
   row may lack its last cell if that's a self-rating, and the top row may lack its corner if it
@@ -184,7 +192,7 @@ Besides what's named above:
 ## The code
 
 site/src/rules has the rules, with no state or views, and their proofs. Start at method.stet,
-footing.stet and marks.stet. site/src/store.stet has the state, and site/src/views draws it.
+footing.stet, filling.stet and marks.stet. site/src/store.stet has the state, and site/src/views draws it.
 
 The page uses Stet's look, data tables, dialogs, toasts, tooltips, shortcuts, uploads, icons and
 undo. The ratings grid and its preview are plain tables, and not extra/data_table's grid, which

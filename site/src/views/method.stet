@@ -15,12 +15,20 @@ pub view MethodDialog(on.close) {
       <li>
         <b>"Raters are put on the same footing. "</b>
         "Each rating is divided by its rater’s own average, so 9, 6, 3 says just what 3, 2, 1 does. "
-        "Blanks and missing forms are left out, and there’s no penalty for not handing one in. "
         if @policy.counts_self { "Self-ratings count." } else { "Self-ratings don’t count." }
       </li>
       <li>
-        <b>"Contribution is the average share that a student received, "</b>
-        "scaled so that the team averages 100%, and rounded to a tenth. A student whom nobody rated keeps the team mark."
+        <b>"Gaps are filled, once. "</b>
+        "A teammate who’s left blank gets their average share from the forms that count. "
+        "Those who were rated divide the sum of their average shares, in the proportions that the form gave them. "
+        "A form that’s missing, set aside or has just one rating is all blanks. "
+        "Each filled form with at least two entries is then divided by its own average. "
+        "What’s filled in isn’t saved or shown as a rating."
+      </li>
+      <li>
+        <b>"Contribution is a student’s average share on the filled forms, "</b>
+        "scaled so that the team averages 100%, and rounded to a tenth. A student whom nobody rated keeps the team mark. "
+        "There’s no penalty for a missing form, though it can move teammates’ marks."
       </li>
       <li>
         <b>"{@policy.weight}% of the team mark follows contribution. "</b>

@@ -7,6 +7,7 @@ test "the method is explained with the lecturer's own numbers" with test_tabs {
   tab.click("How it works")
   expect tab.texts(css(".sum")) == ["60 + 60 × 25% × 10% = 61.5"]
   expect tab.has_text(css(".method"), "Nobody gains more than 10, loses more than 15")
+  expect tab.has_text(css(".method"), "A teammate who’s left blank gets their average share")
   tab.click("Close")
   expect tab.count(css("dialog")) == 0
 }
