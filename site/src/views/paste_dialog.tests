@@ -167,3 +167,39 @@ test "her own last entry isn't taken for another tab's change" {
   tab.click("Replace ratings")
   expect marks_shown(tab) == ["67.5", "60.0", "52.5"]
 }
+
+test "a Total column and an AVERAGE row aren't students, and the dialog says that they're left out" {
+  is_turned = each(false, true)
+  tab = open_tab("/")
+  tab.click("Add a team")
+  if is_turned {
+    tab.type(
+      "Ratings",
+      ",Ana,Bo,Cy,AVERAGE\nAna,,50,50,50\nBo,60,,50,55\nCy,40,50,,45\nTotal,100,100,100,#DIV/0!",
+    )
+    tab.click("Raters are in columns")
+  } else {
+    tab.type(
+      "Ratings",
+      ",Ana,Bo,Cy,Total\nAna,,60,40,100\nBo,50,,50,100\nCy,50,50,,100\nAVERAGE,50,55,45,#DIV/0!",
+    )
+  }
+
+  headings = if is_turned { "AVERAGE and Total" } else { "Total and AVERAGE" }
+  expect tab.texts(css(".paste .alert"))
+    == ["{headings} were left out, since they aren’t students."]
+  tab.type("Mark out of 100", "65")
+  tab.click("Add team")
+  expect marks_shown(tab) == ["65.0", "68.3", "61.7"]
+}
+
+test "a Total column takes no marks from an even team" {
+  tab = open_tab("/")
+  paste_team(
+    tab,
+    "Lanterns",
+    "65",
+    ",Ana,Bo,Cy,Total\nAna,,50,50,100\nBo,50,,50,100\nCy,50,50,,100",
+  )
+  expect marks_shown(tab) == ["65.0", "65.0", "65.0"]
+}
