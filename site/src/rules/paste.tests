@@ -267,3 +267,52 @@ test "any name that a spreadsheet writes out reads back the same" (signs: List<S
   text = ["Rater", "Ana", quoted + "\n" + quoted, "4", "2"].join(each("\t", ",", ";"))
   expect pasted(text) == Pasted { members: ["Ana", name], grid: grid_of("- - / 4 2") }
 }
+
+// A row or a column to put among the students'. `at` and `cells` wrap round.
+data Summary { is_row: Bool, at: Small, heading: Small, cells: List<Small> }
+
+const headings: List<Text> = ["Total", "TOTALS", "average", "tOtAl", "Totals", "AVERAGE"]
+const junk: List<Text> = ["100", "#DIV/0!", "", "-5", "33.333", "Ana", "1", "2", "50%", "9999"]
+
+fn Summary.line(self, size: Size) -> List<Text> {
+  List.filled_by(size, index => if index == 0 {
+    headings[@heading % headings.size]
+  } else {
+    junk[@cells.get(index % max(@cells.size, 1)) else 0]
+  })
+}
+
+test "totals and averages change nothing that's read, wherever they are and whatever they hold" (
+  size: TeamSize,
+  ratings: List<Small?>,
+  summaries: List<Summary>,
+  has_numbers: Bool,
+  raters_are_columns: Bool,
+) {
+  names =
+    List.filled_by(size, index => if has_numbers { "{2041 + index}" } else { "Student {index}" })
+  var lines: List<List<Text>> = [[Text("Rater")] + names]
+  for rater, row in dealt(size, ratings) {
+    lines.push([names[rater]] + row.map(cell => cell.map(it => "{it}") else ""))
+  }
+
+  separator = each("\t", ",")
+  plain = pasted(
+    lines.map(line => line.join(separator)).join("\n"),
+    raters_are_columns: raters_are_columns,
+  )
+  for summary in summaries {
+    (height, width) = (lines.size, lines[0].size)
+    if summary.is_row {
+      lines.insert(1 + summary.at % height, summary.line(width))
+    } else {
+      for index, cell in summary.line(height) { lines[index].insert(1 + summary.at % width, cell) }
+    }
+  }
+
+  found = pasted(
+    lines.map(line => line.join(separator)).join("\n"),
+    raters_are_columns: raters_are_columns,
+  )
+  expect found.members == names and found.grid == plain.grid
+}
