@@ -127,8 +127,8 @@ what the page draws from it.
 - Pasting again takes the new ratings, and sets aside just the forms whose students' names were set
   aside before. Whether two spellings are one name is only tested.
 - Once pasted text has been cut into names and cells, each cell becomes the rating by its row's
-  student of its column's, and a student with no row has no ratings. Cutting it up, finding the
-  names, turning it round and reading a number are only tested.
+  student of its column's, and a student with no row has no ratings. Cutting it up, leaving out
+  totals, finding the names, turning it round and reading a number are only tested.
 - A paste or a backup that's accepted has 2 to 16 students in a team, and no blank or repeated name.
 
 **Crashes**
@@ -175,15 +175,19 @@ Besides what's named above:
   unasked if they match, and are over 100 and over ten times every rating. Other numbers along an
   edge, such as 7, 3, 9, look just like ratings and get only the preview, so the lecturer has to tick
   the box that says they're names.
+- A pasted row or column that's headed Total, Totals or Average, in any letter case, is left out
+  whatever it holds, and the dialog says so. **Any other heading, such as Sum or Mean, becomes a
+  student.** The corner between two edges of names heads nothing. Saved teams and the edit dialog
+  can have a student of any name.
 - A block that's pasted into a cell is checked for labels in the same way, unless it's a single row
   or column.
 - The class is saved in the browser's local storage, so a browser that's killed can lose a minute's
   work. What's in a dialog that hasn't been submitted isn't kept.
 - A backup may repeat a team's name.
 - If the saved class can't be read, the page says so and offers it as a download.
-- A pasted row that's short is refused, since its ratings could land on the wrong students. The last
-  row may lack its last cell if that's a self-rating, and the top row may lack its corner if it
-  starts with a name that's down the side too.
+- A pasted row that's short is refused, since its ratings could land on the wrong students. That goes
+  for one that may only lack its total. The last row may lack its last cell if that's a self-rating,
+  and the top row may lack its corner if its first student is down the side too.
 - A form that's set aside is known by its student's name. If a new paste lacks that name, the
   lecturer is warned that the form could count again.
 - In a small team, a student may guess from their mark what others said. The lecturer is warned when

@@ -5,10 +5,11 @@ must not panic
 import unicode
 import ./footing { max_members }
 import ./grid { Grid, Rating, read_rating }
-import ./sheet { Cells, Layout }
+import ./sheet { Cells, Layout, is_rectangle, is_summary }
 
-// `members` is none if the cells had no names.
-pub data Pasted { members: List<Text>?, grid: Grid }
+// `members` is none if the cells had no names. `left_out` has the headings of any totals or
+// averages.
+pub data Pasted { members: List<Text>?, grid: Grid, left_out: List<Text> = [] }
 
 pub type Problem =
   | too_few
@@ -52,9 +53,11 @@ pub fn read(cells: Cells, layout: Layout) -> Pasted {
   claim terminates
   claim if succeeds { result.is_sound() }
 
-  var table = take_names_off(without_margins(evened(cells, layout), layout), layout)
+  // A margin can hide the headings, and a summary can run on into a margin.
+  (rows, left_out) = sheet.without_summaries(without_margins(evened(cells, layout), layout), layout)
+  var table = take_names_off(without_margins(rows, layout), layout)
   if layout.raters_are_columns { table = table.transposed() }
-  table.read_team()
+  Pasted { ..table.read_team(), left_out }
 }
 
 spec fn Pasted.is_sound(self) -> Bool {
@@ -115,9 +118,14 @@ spec fn is_read_from(ratings: [Rating?], row: [Text]) -> Bool {
 }
 
 // Gives every row the same width. A row with ratings can't be short, since there's no telling which
-// of them is missing.
-fn evened(cells: Cells, layout: Layout) -> Rows {
+// of them is missing. A row of totals can be any length, so only its heading is kept.
+fn evened(pasted: Cells, layout: Layout) -> Rows {
   claim if succeeds { is_rectangle(result) }
+
+  var cells = copy pasted
+  for index, edit row in cells {
+    if is_summary(row[0]) and not (index == 0 and layout.has_name_row) { row = [row[0]] }
+  }
 
   width = cells.map(row => row.size).max() else 0
   var rows = Rows()
@@ -130,16 +138,17 @@ fn evened(cells: Cells, layout: Layout) -> Rows {
       may_lack_corner = lacking == 1 and layout.has_name_column and not row[0].is_empty()
 
       // Unless the first name is a rater's, it could be the corner itself, such as "Rater".
-      if may_lack_corner and not cells[1..].any(other => is_same_name(other[0], row[0])) {
-        fail Problem.short_top(row[0])
+      first = row.first_where(cell => not is_summary(cell)) else row[0]
+      if may_lack_corner and not cells[1..].any(other => is_same_name(other[0], first)) {
+        fail Problem.short_top(first)
       }
 
       rows.push(if may_lack_corner { padding + row } else { row + padding })
       continue
     }
 
-    has_ratings =
-      row[if layout.has_name_column { 1 } else { 0 }..].any(cell => not sheet.is_blank(cell))
+    has_ratings = not is_summary(row[0])
+      and row[if layout.has_name_column { 1 } else { 0 }..].any(cell => not sheet.is_blank(cell))
     is_trimmed = lacking == 1 and index == cells.size - 1 and may_end_blank(row, rows, layout)
     if has_ratings and lacking > 0 and not is_trimmed { fail Problem.short_row(index + 1) }
     rows.push(row + padding)
@@ -151,8 +160,9 @@ fn evened(cells: Cells, layout: Layout) -> Rows {
 // The very last cell is often trimmed away if it's blank. That's only assumed where it's a
 // self-rating, or in a margin.
 fn may_end_blank(last_row: sheet.Row, above: Rows, layout: Layout) -> Bool {
-  if not (layout.has_name_row and layout.has_name_column) { return true }
+  if not layout.has_name_row { return true }
   last_name = above.first()?.last() else return false
+  if not layout.has_name_column { return not is_summary(last_name) }
   last_name.is_empty() or is_same_name(last_name, last_row[0])
 }
 
@@ -176,10 +186,6 @@ fn flipped(cells: Rows) -> Rows {
   claim is_rectangle(result)
 
   List.filled_by(cells.first()?.size else 0, column => cells.map(row => row[column]))
-}
-
-spec fn is_rectangle(rows: [List<Text>]) -> Bool {
-  every row in rows { row.size == rows[0].size > 0 }
 }
 
 fn take_names_off(cells: Rows, layout: Layout) -> Table {

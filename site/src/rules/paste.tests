@@ -315,4 +315,54 @@ test "totals and averages change nothing that's read, wherever they are and what
     raters_are_columns: raters_are_columns,
   )
   expect found.members == names and found.grid == plain.grid
+  expect found.left_out.sorted() == summaries.map(it => it.line(1)[0]).sorted()
+}
+
+test "a summary is left out wherever the names are, with or without a corner" {
+  text = each(
+    "Ana Ben Cy Total\nAna - 4 2 6\nBen 3 - 3 6\nCy 5 1 - 6",
+    "Total Ana Ben Cy\nAna 6 - 4 2\nBen 6 3 - 3\nCy 6 5 1 -",
+    "Ana,Ben,Cy,Total\n,4,2,6\n3,,3,6\n5,1,,6",
+    "Total,Ana,Ben,Cy\n6,,4,2\n6,3,,3\n6,5,1,",
+    ",Ana,Ben,Cy\n,,4,2\n,3,,3\n,5,1,\nTotal,8,5,5",
+    "Ana,,4,2\nBen,3,,3\nCy,5,1,\nTotal,8,5,5",
+    "Total,8,5,5\nAna,,4,2\nBen,3,,3\nCy,5,1,",
+    ",,,,Total\nAna,,4,2,6\nBen,3,,3,6\nCy,5,1,,6",
+  )
+  expect pasted(text) == Pasted { ..trio("- 4 2 / 3 - 3 / 5 1 -"), left_out: ["Total"] }
+}
+
+test "so is one in a list of names, or in a grid that has none" {
+  expect pasted(each("Ana\nBen\nCy\nTotal", "Total\nAna\nBen\nCy", "Ana, Ben, Total, Cy"))
+    == Pasted { ..trio("- - - / - - - / - - -"), left_out: ["Total"] }
+  expect pasted(each(",,Total\n,4,4\n3,,3", ",,4\n,3,\nTotal,3,4"))
+    == Pasted { members: none, grid: grid_of("- 4 / 3 -"), left_out: ["Total"] }
+  expect pasted("Ana\nTotal") fails :too_few
+}
+
+test "a row of averages can be any length, and a summary can run through a margin" {
+  text = each(
+    ",Ana,Ben,Cy,Total\nAna,,4,2,6\nAverage,5\nCy,5,1,,6",
+    ",Ana,Ben,Cy,Total\nAna,,4,2,6\nCy,5,1,,6\nAverage,5,2.5,2,6,see,below",
+    ",Ana,Ben,Cy,,Total\nAna,,4,2,,6\nCy,5,1,,,6\n,,,,,0\nAverage,5,2.5,2,#DIV/0!,6",
+  )
+  expect pasted(text) == Pasted { ..trio("- 4 2 / - - - / 5 1 -"), left_out: ["Total", "Average"] }
+}
+
+test "a short row is still refused, so that its total can't become a rating" {
+  expect pasted(",Ana,Ben,Cy,Total\nAverage,4\nAna,4,2,6\nBen,3,,3,6") fails :short_row(3)
+  expect pasted(",Ana,Ben,Cy,Total\nCy,5,1,6") fails :short_row(2)
+  expect pasted("Ana,Ben,Cy,Total\n,4,2,6\n3,,3,6\n5,1,6") fails :short_row(4)
+}
+
+test "a corner heads nothing, and other headings stay students" {
+  expect pasted("Average,Ana,Ben,Cy\nAna,,4,2") == trio("- 4 2 / - - - / - - -")
+  heading = each("Sum", "Mean", "Averages", "Total score", "Subtotal")
+  expect pasted(",Ana,Ben,{heading}\nAna,,4,4").members == ["Ana", "Ben", heading]
+}
+
+test "totals don't count towards the largest team, or hide that numbers may be labels" {
+  names = List.filled_by(16, index => "Student {index}")
+  expect pasted(names.join(",") + ",Total").members == names
+  expect either_way("11,15,13,Total\n,8,9,17\n5,,3,8\n5,1,,6").0?.members == ["11", "15", "13"]
 }

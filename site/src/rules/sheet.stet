@@ -1,4 +1,4 @@
-// Splits pasted text into cells, and guesses where its names are.
+// Splits pasted text into cells, finds its totals, and guesses where its names are.
 import csv
 import unicode
 import extra/data_table/clipboard_text
@@ -51,15 +51,54 @@ fn split_at(text: Str, separator: csv.Separator) -> List<List<Text>> {
   csv.rows(csv.repair(text, separator, leniency), separator) catch _ { [[Text(text)]] }
 }
 
+// A summary is a row or a column of totals or averages, which is known only by its heading.
+pub fn is_summary(heading: Str) -> Bool { heading.lower_ascii() is "total" | "totals" | "average" }
+
+// Returns what's left without the summaries, and their headings.
+pub fn without_summaries(rows: [List<Text>], layout: Layout) -> (List<List<Text>>, List<Text>) {
+  claim if is_rectangle(rows) { is_rectangle(result.0) }
+
+  top = rows.first() else return ([], [])
+  side: List<Text> = rows.map(row => row.first() else "")
+  (columns, column_headings) = sort_out(top, layout.has_name_column, side)
+  (lines, row_headings) = sort_out(side, layout.has_name_row, top)
+  kept = lines.map(line => columns.filter_map(column => rows[line].get(column)))
+  (kept.filter(row => not row.is_empty()), column_headings + row_headings)
+}
+
+// Returns the positions along one edge that are kept, and the headings of its summaries. The other
+// edge is at the first position. It's kept if it has the names, whatever the corner says, but not if
+// it was only there to head summaries.
+fn sort_out(edge: [Text], other_has_names: Bool, other: [Text]) -> (List<Size>, List<Text>) {
+  claim every place in result.0 { place < edge.size }
+
+  other_is_spare = other.any(cell => is_summary(cell)) and other.all(cell => cell.is_empty() or is_summary(cell))
+  var kept = List<Size>(), headings = List<Text>()
+  for place, heading in edge {
+    if is_summary(heading) and not (place == 0 and other_has_names) {
+      headings.push(heading)
+    } else if not (place == 0 and other_is_spare) {
+      kept.push(place)
+    }
+  }
+
+  (kept, headings)
+}
+
+pub spec fn is_rectangle(rows: [List<Text>]) -> Bool {
+  every row in rows { row.size == rows[0].size > 0 }
+}
+
 pub type Guess = sure(Layout) | unsure(Doubt)
 
 // Some numbers along an edge could as well be students' labels as ratings, so the lecturer has to
 // choose between the two layouts.
 pub data Doubt { numbers: List<Text>, as_labels: Layout, as_ratings: Layout }
 
-pub fn guess_layout(cells: Cells) -> Guess {
+pub fn guess_layout(pasted: Cells) -> Guess {
   claim terminates
 
+  cells = without_summaries(pasted, both_edges).0.filter_map(row => Row.of(row))
   top = cells.first() else return :sure(no_names)
   side = cells.map(row => row[0])
   has_name_row = are_names(top[1..])

@@ -15,7 +15,7 @@ data Request { earlier: Team?, text: Text, block: Block? }
 // Where the lecturer says the names are. It lapses if other text brings a different guess.
 data Choice { guess: sheet.Guess, edges: Layout }
 
-type Reading = nothing | unclear(Doubt) | refused(Text) | ready(Team)
+type Reading = nothing | unclear(Doubt) | refused(Text) | ready(Team, left_out: List<Text>)
 
 const sample = "\tAna\tBen\tCy\nAna\t\t4\t3\nBen\t5\t\t2\nCy\t4\t4"
 
@@ -78,7 +78,7 @@ view PasteForm(earlier: Team?, first_text: Str, block: Block?) {
       return refuse("Say whether those numbers are labels or ratings.")
     }
 
-    :ready(found) =
+    :ready(found, _) =
       @reading else return refuse("Paste a grid that can be read, or a list of names.")
     if store.course.name_problem(@name, earlier?.id) is some(reason) { return refuse(reason) }
     team_mark = read_mark(@mark) else return refuse(mark_hint)
@@ -128,8 +128,11 @@ view PasteForm(earlier: Team?, first_text: Str, block: Block?) {
       :nothing => {}
       :unclear(doubt) => <Question doubt={doubt} on.choose={answer(value)}/>
       :refused(reason) => <p class="alert warning" role="status">{reason}</p>
-      :ready(found) => {
+      :ready(found, left_out) => {
         <Preview team={found}/>
+        if not left_out.is_empty() {
+          <p class="alert" role="status">{left_out_notice(left_out)}</p>
+        }
         for index, student in earlier?.set_aside_but_not_in(found.members) else [] key index {
           <p class="alert warning" role="status">
             "You set {student}’s form aside, but that name isn’t in this grid. If it’s spelled differently here, their form will count again."
@@ -156,7 +159,7 @@ view PasteForm(earlier: Team?, first_text: Str, block: Block?) {
 // The team that's returned has only its members and their ratings so far.
 fn read(cells: Cells, layout: Layout, earlier: Team?) -> Reading {
   if cells.is_empty() { return :nothing }
-  Pasted { members, grid } = paste.read(cells, layout) catch problem {
+  Pasted { members, grid, left_out } = paste.read(cells, layout) catch problem {
     return :refused(problem.message())
   }
 
@@ -168,7 +171,14 @@ fn read(cells: Cells, layout: Layout, earlier: Team?) -> Reading {
     )
   }
 
-  :ready(Team("", 0, names, grid))
+  :ready(Team("", 0, names, grid), left_out)
+}
+
+// A row and a column often have the same heading, which is only given once.
+fn left_out_notice(left_out: [Text]) -> Text {
+  headings = Set.of(left_out).keys()
+  if headings is [only] { return "{only} was left out, since it isn’t a student." }
+  "{words.listed(headings)} were left out, since they aren’t students."
 }
 
 view Question(doubt: Doubt, on.choose: Layout) {

@@ -203,3 +203,22 @@ test "a Total column takes no marks from an even team" {
   )
   expect marks_shown(tab) == ["65.0", "65.0", "65.0"]
 }
+
+test "a student who's called Total in the edit dialog stays one" {
+  tab = open_tab("/")
+  paste_team(tab, "Lanterns", "60", trio)
+  tab.click("Edit team")
+  tab.type("Student 3", "Total")
+  tab.click("Save")
+  tab.reload()
+  tab.click("Lanterns")
+  expect tab.value("Total’s rating of Ana") == "9" and marks_shown(tab) == ["67.5", "60.0", "52.5"]
+}
+
+test "a heading that's on both edges is given once, and a grid with none gets no notice" {
+  tab = open_tab("/")
+  tab.paste(css("h1"), ",Ana,Bo,Total\nAna,,4,4\nBo,3,,3\nTotal,3,4,7")
+  expect tab.texts(css(".paste .alert")) == ["Total was left out, since it isn’t a student."]
+  tab.type("Ratings", trio)
+  expect tab.count(css(".paste .alert")) == 0
+}

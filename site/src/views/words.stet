@@ -1,4 +1,4 @@
-// How numbers are written on the page.
+// How numbers and lists are written on the page.
 import ../rules/grid { Rating }
 import ../rules/marks { Contribution, Tenths }
 
@@ -17,4 +17,10 @@ pub fn change(marks: Tenths) -> Text {
 
 pub fn direction(marks: Tenths) -> Literal {
   if marks > 0 { "up" } else if marks < 0 { "down" } else { "level" }
+}
+
+// Writes "Ana, Bo and Cy".
+pub fn listed(items: [Text]) -> Text {
+  if items.size < 2 { return items.join("") }
+  "{items[..items.size - 1].join(", ")} and {items[items.size - 1]}"
 }
