@@ -222,3 +222,19 @@ test "a heading that's on both edges is given once, and a grid with none gets no
   tab.type("Ratings", trio)
   expect tab.count(css(".paste .alert")) == 0
 }
+
+test "she's warned before a late form replaces the others, and can cancel or go ahead" {
+  tab = open_tab("/")
+  paste_team(tab, "Lanterns", "50", ",Ana,Bo,Cy\nBo,9,,2\nCy,9,10,")
+  tab.click("Paste ratings")
+  tab.type("Ratings", ",Ana,Bo,Cy\nAna,,10,2\nBo,9,,2\nCy,9,10,")
+  expect tab.count(css(".paste .warning")) == 0
+  tab.type("Ratings", ",Ana,Bo,Cy\nAna,,10,2")
+  expect tab.has_text(css(".paste .warning"), "Bo and Cy would lose their ratings")
+
+  goes_ahead = each(false, true)
+  tab.click(if goes_ahead { "Replace ratings" } else { "Cancel" })
+  cells = ["Ana’s rating of Bo", "Bo’s rating of Ana", "Cy’s rating of Bo"]
+  expect cells.map(cell => tab.value(cell))
+    == if goes_ahead { ["10", "", ""] } else { ["", "9", "10"] }
+}
