@@ -1,4 +1,4 @@
-import test_tabs { css, open_tab }
+import test_tabs { BrowserTab, css, open_tab }
 import ../helpers { enter, paste_team, kiln_marks, marks_shown, trio }
 
 with test_tabs
@@ -237,4 +237,58 @@ test "she's warned before a late form replaces the others, and can cancel or go 
   cells = ["Ana’s rating of Bo", "Bo’s rating of Ana", "Cy’s rating of Bo"]
   expect cells.map(cell => tab.value(cell))
     == if goes_ahead { ["10", "", ""] } else { ["", "9", "10"] }
+}
+
+type Before = no_form | one_rating | in_use | set_aside
+type After = no_row | blank_row | rated | in_capitals | renamed
+data Student { before: Before, after: After }
+
+test "the warning names just those whose ratings are gone once she goes ahead" (
+  ana: Student,
+  bo: Student,
+  cy: Student,
+) {
+  set_time_limit(5m)
+  students = [("Ana", ana), ("Bo", bo), ("Cy", cy)]
+  var first = ",Ana,Bo,Cy,Dee\nDee,1,2,3,", top = "", rows = "\nDee,1,2,3,"
+  for (name, student) in students {
+    if student.before != :no_form {
+      first.add(if student.before == :one_rating { "\n{name},,,,0" } else { "\n{name},4,4,4,4" })
+    }
+
+    new_name = match student.after {
+      :in_capitals => name.upper_ascii()
+      :renamed => "New {name}"
+      else => Text(name)
+    }
+
+    top.add(",{new_name}")
+    if student.after != :no_row {
+      rows = "\n{new_name}," + (if student.after == :blank_row { ",,," } else { ",,,5" }) + rows
+    }
+  }
+
+  tab = open_tab("/")
+  paste_team(tab, "Lanterns", "60", first)
+  for (name, student) in students {
+    if student.before == :set_aside { tab.click("Use {name}’s form") }
+  }
+
+  had_ratings = raters_shown(tab)
+  tab.click("Paste ratings")
+  tab.type("Ratings", "{top},Dee{rows}")
+  warning = tab.texts(css(".paste .warning")).filter(it => it.contains("would lose")).join("")
+  tab.click("Replace ratings")
+  expect tab.count(css("dialog")) == 0
+  for name in ["ANA", "BO", "CY", "DEE"] {
+    is_named = warning.upper_ascii().replace(",", "").words().list().has(name)
+    expect is_named == (had_ratings.has(name) and not raters_shown(tab).has(name))
+  }
+}
+
+// Those who have a form, in capitals.
+fn raters_shown(tab: BrowserTab) -> List<Text> {
+  tab.texts(css(".note h3"))
+    .filter(name => tab.count("Use {name}’s form") > 0)
+    .map(name => name.upper_ascii())
 }
