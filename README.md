@@ -126,6 +126,8 @@ what the page draws from it.
   students. That the dialog reports who was who is only tested.
 - Pasting again takes the new ratings, and sets aside just the forms whose students' names were set
   aside before. Whether two spellings are one name is only tested.
+- The warning before pasting again lists just the students who have given ratings and will have none
+  afterwards. That the dialog shows that list is only tested.
 - Once pasted text has been cut into names and cells, each cell becomes the rating by its row's
   student of its column's, and a student with no row has no ratings. Cutting it up, leaving out
   totals, finding the names, turning it round and reading a number are only tested.
@@ -188,6 +190,9 @@ Besides what's named above:
 - A pasted row that's short is refused, since its ratings could land on the wrong students. That goes
   for one that may only lack its total. The last row may lack its last cell if that's a self-rating,
   and the top row may lack its corner if its first student is down the side too.
+- Pasting again replaces all of a team's ratings. The dialog first names each student whose form would
+  be lost, even one that's set aside, and the lecturer can still go ahead. A student whose name is
+  spelled differently in the new paste is named too.
 - A form that's set aside is known by its student's name. If a new paste lacks that name, the
   lecturer is warned that the form could count again.
 - In a small team, a student may guess from their mark what others said. The lecturer is warned when

@@ -133,6 +133,12 @@ pub fn Team.paste_again(edit self, pasted: Team) {
       and form.is_set_aside == (old self).has_set_aside(@members[rater])
   }
 
+  // The warning that she's given first names just those whose ratings are now gone.
+  claim every name: Text {
+    (old self).losing_ratings_to(pasted).has(name)
+      == ((old @members).has(name) and (old self).has_ratings_by(name) and not @has_ratings_by(name))
+  }
+
   var next = copy pasted.grid
   for rater, name in pasted.members { next.set_aside(rater, @has_set_aside(name)) }
 
@@ -155,6 +161,23 @@ pub fn Team.set_aside_but_not_in(self, names: [Text]) -> List<Text> {
   @members.filter(
     member => @has_set_aside(member) and not names.any(it => is_same_name(it, member))
   )
+}
+
+// Returns those who have given ratings, and would have given none if this were pasted over them.
+pub fn Team.losing_ratings_to(self, pasted: Team) -> List<Text> {
+  @members.filter(member => @has_ratings_by(member) and not pasted.has_ratings_by(member))
+}
+
+fn Team.has_ratings_by(self, name: Str) -> Bool {
+  claim result == any rater, form in @grid.forms {
+    is_same_name(@members[rater], name) and any rating in form.ratings { rating is not none }
+  }
+
+  for rater, form in @grid.forms {
+    if is_same_name(@members[rater], name) and form.ratings.any(it => it is not none) { return true }
+  }
+
+  false
 }
 
 spec fn Team.has_heading_of(self, other: Team) -> Bool {

@@ -133,6 +133,12 @@ view PasteForm(earlier: Team?, first_text: Str, block: Block?) {
         if not left_out.is_empty() {
           <p class="alert" role="status">{left_out_notice(left_out)}</p>
         }
+        losing = earlier?.losing_ratings_to(found) else []
+        if not losing.is_empty() {
+          <p class="alert warning" role="status">
+            "{words.listed(losing)} would lose their ratings, since this grid has none from them. To add a late form and keep the rest, cancel and paste its ratings into that student’s row."
+          </p>
+        }
         for index, student in earlier?.set_aside_but_not_in(found.members) else [] key index {
           <p class="alert warning" role="status">
             "You set {student}’s form aside, but that name isn’t in this grid. If it’s spelled differently here, their form will count again."

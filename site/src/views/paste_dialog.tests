@@ -112,7 +112,8 @@ test "she's warned if a form that she set aside could come back under another na
   tab.click("Use Cy’s form")
   tab.click("Paste ratings")
   tab.type("Ratings", trio.replace("Cy", "CY").replace("Bo", "Bob"))
-  expect tab.count(css(".paste .warning")) == 0
+  expect tab.count(css(".paste .warning")) == 1
+  expect tab.texts(css(".paste .warning"))[0].starts_with("Bo would lose their ratings")
   tab.type("Ratings", trio.replace("Cy", "Cyrus"))
   expect tab.has_text(css(".paste .warning"), "You set Cy’s form aside, but that name isn’t")
 }
@@ -280,15 +281,17 @@ test "the warning names just those whose ratings are gone once she goes ahead" (
   warning = tab.texts(css(".paste .warning")).filter(it => it.contains("would lose")).join("")
   tab.click("Replace ratings")
   expect tab.count(css("dialog")) == 0
+  has_ratings = raters_shown(tab)
   for name in ["ANA", "BO", "CY", "DEE"] {
     is_named = warning.upper_ascii().replace(",", "").words().list().has(name)
-    expect is_named == (had_ratings.has(name) and not raters_shown(tab).has(name))
+    expect is_named == (had_ratings.has(name) and not has_ratings.has(name))
   }
 }
 
-// Those who have a form, in capitals.
+// Those who have a rating in their row, in capitals.
 fn raters_shown(tab: BrowserTab) -> List<Text> {
-  tab.texts(css(".note h3"))
-    .filter(name => tab.count("Use {name}’s form") > 0)
-    .map(name => name.upper_ascii())
+  names = tab.texts(css(".note h3"))
+  names
+    .filter(rater => names.any(member => tab.value("{rater}’s rating of {member}") != ""))
+    .map(rater => rater.upper_ascii())
 }
