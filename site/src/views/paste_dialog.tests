@@ -295,3 +295,11 @@ fn raters_shown(tab: BrowserTab) -> List<Text> {
     .filter(rater => names.any(member => tab.value("{rater}’s rating of {member}") != ""))
     .map(rater => rater.upper_ascii())
 }
+
+test "an unclosed quotation mark is refused as one" {
+  tab = open_tab("/")
+  paste_team(tab, "Lanterns", "60", ",Ana,\"Bo,Cy\nAna,,4,4\nBo,4,,4\nCy,4,4,")
+  expect tab.texts(css(".paste .warning"))
+    == ["A quotation mark isn't closed. Close it, or remove it."]
+  expect tab.count(css("nav li")) == 4
+}
