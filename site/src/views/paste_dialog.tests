@@ -303,3 +303,24 @@ test "an unclosed quotation mark is refused as one" {
     == ["A quotation mark isn't closed. Close it, or remove it."]
   expect tab.count(css("nav li")) == 4
 }
+
+test "wherever a quotation mark is left open, and whatever else is quoted, that's what she's told" {
+  set_time_limit(2m)
+  (separator, quotes_names) = (each(",", ";"), each(false, true))
+  tab = open_tab("/")
+  tab.click("Add a team")
+  cells: List<Text> = ["Rater", "Ana", "Bo", "Ana", "", "4", "Bo", "3", ""]
+  for open_at in 0..cells.size {
+    written = List.filled_by(cells.size, at => if at == open_at {
+      "\"{cells[at]}"
+    } else if quotes_names and cells[at].size > 1 {
+      "\"{cells[at]}\""
+    } else {
+      cells[at]
+    })
+
+    tab.type("Ratings", written.chunks(3).list().map(row => row.join(separator)).join("\n"))
+    expect tab.texts(css(".paste .warning"))
+      == ["A quotation mark isn't closed. Close it, or remove it."]
+  }
+}
