@@ -187,6 +187,8 @@ Besides what's named above:
   work. What's in a dialog that hasn't been submitted isn't kept.
 - A backup may repeat a team's name.
 - If the saved class can't be read, the page says so and offers it as a download.
+- Where commas or semicolons separate the cells, a quotation mark that opens a cell has to close it,
+  or the paste is refused. Elsewhere, as in a spreadsheet's tabs, an unclosed one is part of the name.
 - A pasted row that's short is refused, since its ratings could land on the wrong students. That goes
   for one that may only lack its total. The last row may lack its last cell if that's a self-rating,
   and the top row may lack its corner if its first student is down the side too.

@@ -180,14 +180,19 @@ test "so does one that has margins, lacks a form, is out of order or is turned r
     == Pasted { members: names, grid: square(rows) }
 }
 
-type Piece = Int where 0 <= it < 10
+type Piece = Int where 0 <= it < 11
 
 test "any jumble of cells is read or refused, with any layout" (
   pieces: List<Piece>,
   layout: Layout,
 ) {
-  words = ["\t", "\n", ",", "\n", " ", "4", "-", "Ana", "Ben", "\""]
-  cells = sheet.split(pieces.map(piece => words[piece]).join(""))
+  words = ["\t", "\n", ",", "\n", " ", "4", "-", "Ana", "Ben", "\"", "Total"]
+  text = pieces.map(piece => words[piece]).join("")
+  cells = sheet.split(text) catch error {
+    expect text.has('"') and sheet.advice(error).starts_with("A quotation mark isn't closed.")
+    return
+  }
+
   _ = sheet.guess_layout(cells)
   found = read(cells, layout) catch _ { return }
   expect found.grid.size() >= 2
@@ -257,6 +262,14 @@ test "a name can have a quote in it, or a semicolon between quotes" {
   (written_name, name) =
     each((`Bo "Jr"`, `Bo "Jr"`), (`"Li; Bo"`, "Li; Bo"), (` "Li, Bo"`, "Li, Bo"))
   expect pasted("Rater,Ana,{written_name}\nAna,4,2").members == ["Ana", name]
+}
+
+test "text that isn't sound CSV for another reason is refused with that reason" {
+  refusal = (sheet.split(",Ana,Ben\nAna,,4\rBen,4,").first()?.first() else "") catch error {
+    sheet.advice(error)
+  }
+
+  expect refusal == "That can't be read, since a CR isn't followed by an LF."
 }
 
 type Sign = Int where 0 <= it < 5

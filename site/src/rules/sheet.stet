@@ -12,7 +12,8 @@ pub data Layout { has_name_row: Bool, has_name_column: Bool, raters_are_columns:
 pub const both_edges = Layout { has_name_row: true, has_name_column: true }
 pub const no_names = Layout { has_name_row: false, has_name_column: false }
 
-// An empty line is dropped, but a row of empty cells is kept, since it may be a missing form.
+// An empty line is dropped, but a row of empty cells is kept, since it may be a missing form. It
+// fails on commas or semicolons that aren't sound CSV.
 pub fn split(text: Str) -> Cells {
   claim terminates
 
@@ -26,6 +27,9 @@ fn split_rows(text: Str) -> List<List<Text>> {
   if text.has('\t') { return clipboard_text.read(text) }
   if has_outside_quotes(text, ';') { return split_at(text, ';') }
   if text.has(',') { return split_at(text, ',') }
+
+  // A quote that's left open in the first cell hides every semicolon.
+  if text.has(';') and text.bytes.count(byte => byte == '"') % 2 == 1 { return split_at(text, ';') }
 
   // Without any ratings it's a list of names, whose spaces don't separate anything.
   has_ratings = text.lines().any(line => line.words().list().count(word => not is_name(word)) >= 2)
@@ -48,7 +52,15 @@ fn has_outside_quotes(text: Str, sign: u8) -> Bool {
 
 fn split_at(text: Str, separator: csv.Separator) -> List<List<Text>> {
   leniency = csv.Leniency { quotes: :allow_stray, trim_around_quotes: true }
-  csv.rows(csv.repair(text, separator, leniency), separator) catch _ { [[Text(text)]] }
+  csv.rows(csv.repair(text, separator, leniency), separator)
+}
+
+pub fn advice(error: csv.ParseError) -> Text {
+  match error.kind {
+    // A later cell's opening quote can seem to close the one that was left open.
+    :unclosed_quote | :text_after_quote => "A quotation mark isn't closed. Close it, or remove it."
+    else => "That can't be read, since {error.kind.message()}."
+  }
 }
 
 // A summary is a row or a column of totals or averages, which is known only by its heading.

@@ -15,6 +15,9 @@ data Request { earlier: Team?, text: Text, block: Block? }
 // Where the lecturer says the names are. It lapses if other text brings a different guess.
 data Choice { guess: sheet.Guess, edges: Layout }
 
+// There are no cells if the text couldn't be split, and `refusal` then says why.
+data Split { cells: Cells, refusal: Text? = none }
+
 type Reading = nothing | unclear(Doubt) | refused(Text) | ready(Team, left_out: List<Text>)
 
 const sample = "\tAna\tBen\tCy\nAna\t\t4\t3\nBen\t5\t\t2\nCy\t4\t4"
@@ -42,7 +45,8 @@ view PasteForm(earlier: Team?, first_text: Str, block: Block?) {
   var problem = ""
 
   live is_outdated = earlier is some(team) and not store.course.teams.has(team)
-  live cells = sheet.split(@text)
+  live split = split_up(@text)
+  live cells = @split.cells
   live guess = sheet.guess_layout(@cells)
   live chosen_edges: Layout? = if @choice?.guess == @guess { @choice?.edges } else { none }
   live edges = @chosen_edges else match @guess {
@@ -51,7 +55,9 @@ view PasteForm(earlier: Team?, first_text: Str, block: Block?) {
   }
 
   live layout = Layout { ..@edges, raters_are_columns: @raters_are_columns }
-  live reading = if @guess is :unsure(doubt) and @chosen_edges is none {
+  live reading = if @split.refusal is some(reason) {
+    Reading.refused(reason)
+  } else if @guess is :unsure(doubt) and @chosen_edges is none {
     Reading.unclear(doubt)
   } else {
     read(@cells, @layout, earlier)
@@ -160,6 +166,11 @@ view PasteForm(earlier: Team?, first_text: Str, block: Block?) {
       </button>
     </footer>
   </form>
+}
+
+fn split_up(text: Str) -> Split {
+  cells = sheet.split(text) catch error { return Split { cells: [], refusal: sheet.advice(error) } }
+  Split { cells }
 }
 
 // The team that's returned has only its members and their ratings so far.
