@@ -242,47 +242,47 @@ test "she's warned before a late form replaces the others, and can cancel or go 
 
 type Before = no_form | one_rating | in_use | set_aside
 type After = no_row | blank_row | rated | in_capitals | renamed
-data Student { before: Before, after: After }
 
-test "the warning names just those whose ratings are gone once she goes ahead" (
-  ana: Student,
-  bo: Student,
-  cy: Student,
-) {
-  set_time_limit(5m)
-  students = [("Ana", ana), ("Bo", bo), ("Cy", cy)]
-  var first = ",Ana,Bo,Cy,Dee\nDee,1,2,3,", top = "", rows = "\nDee,1,2,3,"
-  for (name, student) in students {
-    if student.before != :no_form {
-      first.add(if student.before == :one_rating { "\n{name},,,,0" } else { "\n{name},4,4,4,4" })
+test "the warning names just those whose ratings are gone once she goes ahead" {
+  set_time_limit(2m)
+
+  // Over the four runs, each kind of form meets each kind of row.
+  turn = each(0..Before.all.size)
+  names = ["Ana", "Bo", "Cy", "Di", "Ed"]
+  befores = List.filled_by(names.size, at => Before.all[(turn + at) % Before.all.size])
+  var first = ",{names.join(",")},Flo\nFlo,1,2,3,4,5,", top = "", rows = "\nFlo,1,2,3,4,5,"
+  for at, name in names {
+    if befores[at] != :no_form {
+      first.add(if befores[at] == :one_rating { "\n{name},,,,,,0" } else { "\n{name},4,4,4,4,4,4" })
     }
 
-    new_name = match student.after {
+    after = After.all[at]
+    new_name = match after {
       :in_capitals => name.upper_ascii()
       :renamed => "New {name}"
       else => Text(name)
     }
 
     top.add(",{new_name}")
-    if student.after != :no_row {
-      rows = "\n{new_name}," + (if student.after == :blank_row { ",,," } else { ",,,5" }) + rows
+    if after != :no_row {
+      rows = "\n{new_name},,,,,," + (if after == :blank_row { "" } else { "5" }) + rows
     }
   }
 
   tab = open_tab("/")
   paste_team(tab, "Lanterns", "60", first)
-  for (name, student) in students {
-    if student.before == :set_aside { tab.click("Use {name}’s form") }
+  for at, name in names {
+    if befores[at] == :set_aside { tab.click("Use {name}’s form") }
   }
 
   had_ratings = raters_shown(tab)
   tab.click("Paste ratings")
-  tab.type("Ratings", "{top},Dee{rows}")
+  tab.type("Ratings", "{top},Flo{rows}")
   warning = tab.texts(css(".paste .warning")).filter(it => it.contains("would lose")).join("")
   tab.click("Replace ratings")
   expect tab.count(css("dialog")) == 0
   has_ratings = raters_shown(tab)
-  for name in ["ANA", "BO", "CY", "DEE"] {
+  for name in ["ANA", "BO", "CY", "DI", "ED", "FLO"] {
     is_named = warning.upper_ascii().replace(",", "").words().list().has(name)
     expect is_named == (had_ratings.has(name) and not has_ratings.has(name))
   }
