@@ -21,3 +21,6 @@ pub fn paste_team(tab: BrowserTab, name: Str, mark: Str, ratings: Str) {
   tab.type("Mark out of 100", mark)
   tab.click("Add team")
 }
+
+// A team's button is labeled with its flags too, so this goes by the name that it shows.
+pub fn show_team(tab: BrowserTab, name: Str) { tab.click(css("nav .name", text: name)) }
