@@ -197,6 +197,7 @@ Besides what's named above:
   spelled differently in the new paste is named too.
 - A form that's set aside is known by its student's name. If a new paste lacks that name, the
   lecturer is warned that the form could count again.
+- A screen reader hears a flagged team in the list with its number of flags, as in "Lanterns, 1 flag".
 - In a small team, a student may guess from their mark what others said. The lecturer is warned when
   a mark rests on just one teammate's rating.
 

@@ -1,6 +1,6 @@
 import json
 import test_tabs { css, open_tab }
-import ./helpers { enter, kiln_marks, marks_shown, paste_team }
+import ./helpers { enter, kiln_marks, marks_shown, paste_team, pick_team }
 import ./rules/course { Course }
 import ./rules/grid { Grid, Rating }
 import ./rules/marks { Mark, Policy }
@@ -61,7 +61,7 @@ test "a blank that's filled in for the marks is still shown and saved as a blank
   paste_team(tab, "Lanterns", "65", "Ana,,4,4,1\nBo,4,,4,1\nCy,4,4,,1\nDee,4,4,4,")
   enter(tab, "Ana’s rating of Dee", "")
   tab.reload()
-  tab.click("Lanterns")
+  pick_team(tab, "Lanterns")
   expect tab.texts(css(".contributions td")) == ["122.2%", "121.3%", "121.3%", "35.3%"]
   expect marks_shown(tab) == ["72.2", "71.9", "71.9", "50.0"]
   expect tab.value("Ana’s rating of Dee") == ""

@@ -23,4 +23,4 @@ pub fn paste_team(tab: BrowserTab, name: Str, mark: Str, ratings: Str) {
 }
 
 // A team's button is labeled with its flags too, so this goes by the name that it shows.
-pub fn show_team(tab: BrowserTab, name: Str) { tab.click(css("nav .name", text: name)) }
+pub fn pick_team(tab: BrowserTab, name: Str) { tab.click(css("nav .name", text: name)) }

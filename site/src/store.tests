@@ -1,5 +1,5 @@
 import test_tabs { BrowserTab, css, open_tab }
-import ./helpers { paste_team, enter, kiln_marks, marks_shown, trio }
+import ./helpers { paste_team, enter, kiln_marks, marks_shown, pick_team, trio }
 
 with test_tabs
 
@@ -87,7 +87,7 @@ test "a change that's refused can be made again, and so can one while the browse
   tab.set_storage_full(false)
   enter(tab, "Most that anyone can lose", "0")
   tab.reload()
-  tab.click("Lanterns")
+  pick_team(tab, "Lanterns")
   expect marks_shown(tab) == ["9.0", "8.0", "8.0"] and tab.texts(css("nav .name"))[2] == "Day Bus"
 }
 
@@ -131,7 +131,7 @@ test "a dialog that's left open never undoes what another tab does to its team" 
   first = open_tab("/")
   second = open_tab("/")
   paste_team(first, "Lanterns", "60", trio)
-  second.click("Lanterns")
+  pick_team(second, "Lanterns")
   (opens, submits) = each(("Paste ratings", "Replace ratings"), ("Edit team", "Save"))
   first.click(opens)
   if opens == "Paste ratings" { first.type("Ratings", trio) }

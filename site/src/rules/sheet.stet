@@ -79,12 +79,13 @@ pub fn without_summaries(rows: [List<Text>], layout: Layout) -> (List<List<Text>
 }
 
 // Returns the positions along one edge that are kept, and the headings of its summaries. The other
-// edge is at the first position. It's kept if it has the names, whatever the corner says, but not if
-// it was only there to head summaries.
+// edge is at the first position. It's kept if it has the names, whatever the corner says, but not
+// if it was only there to head summaries.
 fn sort_out(edge: [Text], other_has_names: Bool, other: [Text]) -> (List<Size>, List<Text>) {
   claim every place in result.0 { place < edge.size }
 
-  other_is_spare = other.any(cell => is_summary(cell)) and other.all(cell => cell.is_empty() or is_summary(cell))
+  other_is_spare =
+    other.any(cell => is_summary(cell)) and other.all(cell => cell.is_empty() or is_summary(cell))
   var kept = List<Size>(), headings = List<Text>()
   for place, heading in edge {
     if is_summary(heading) and not (place == 0 and other_has_names) {

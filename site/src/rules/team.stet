@@ -136,7 +136,9 @@ pub fn Team.paste_again(edit self, pasted: Team) {
   // The warning that she's given first names just those whose ratings are now gone.
   claim every name: Text {
     (old self).losing_ratings_to(pasted).has(name)
-      == ((old @members).has(name) and (old self).has_ratings_by(name) and not @has_ratings_by(name))
+      == ((old @members).has(name)
+        and (old self).has_ratings_by(name)
+        and not @has_ratings_by(name))
   }
 
   var next = copy pasted.grid
@@ -174,7 +176,9 @@ fn Team.has_ratings_by(self, name: Str) -> Bool {
   }
 
   for rater, form in @grid.forms {
-    if is_same_name(@members[rater], name) and form.ratings.any(it => it is not none) { return true }
+    if is_same_name(@members[rater], name) and form.ratings.any(it => it is not none) {
+      return true
+    }
   }
 
   false

@@ -1,5 +1,5 @@
 import test_tabs { BrowserTab, css, open_tab }
-import ../helpers { enter, marks_shown, paste_team, trio }
+import ../helpers { enter, marks_shown, paste_team, pick_team, trio }
 
 with test_tabs
 
@@ -14,7 +14,7 @@ test "a backup carries the teams, the limits and the decisions to another browse
   laptop.click("Whole class")
   laptop.add_file("class.json", "application/json", tab.downloads()[0].text().bytes)
   laptop.type(css("input[type=file]"), "class.json")
-  laptop.click(css("nav .name", text: "Solar Kiln"))
+  pick_team(laptop, "Solar Kiln")
   expect marks_shown(laptop) == ["74.0", "62.6", "73.7", "61.0", "68.2"]
 }
 

@@ -1,6 +1,6 @@
 import csv
 import test_tabs { becomes_true, css, open_tab }
-import ../helpers { kiln_marks, marks_shown, paste_team, trio }
+import ../helpers { kiln_marks, marks_shown, paste_team, pick_team, trio }
 
 with test_tabs
 
@@ -88,7 +88,7 @@ test "each student has the same mark and feedback on their team's screen, their 
   paste_team(tab, "Lanterns", "60", trio.replace("Ana", "Ben").replace("Bo", "Li, Bo \"Jr\""))
   var told = List<(Text, Text, Text)>()
   for team in tab.texts(css("nav .name")) {
-    tab.click(team)
+    pick_team(tab, team)
     (marks, notes) = (marks_shown(tab), tab.texts(css(".explanation")))
     for member, name in tab.texts(css(".note h3")) {
       expect notes[member].starts_with("Your mark is {marks[member].replace(".0", "")}. ")

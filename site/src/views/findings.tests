@@ -1,5 +1,5 @@
 import test_tabs { css, open_tab, wait }
-import ../helpers { enter, kiln_marks, marks_shown, paste_team }
+import ../helpers { enter, kiln_marks, marks_shown, paste_team, pick_team }
 
 with test_tabs
 
@@ -28,7 +28,7 @@ test "setting a pair aside gives the marks that the flag promised, and can be ta
 test "one rater's grudge is flagged" {
   tab = open_tab("/")
   expect tab.texts(css("nav .badge")) == ["1", "1"]
-  tab.click("Tide Tables")
+  pick_team(tab, "Tide Tables")
   expect tab.texts(css(".flag h3")) == ["Hugo is lowering Grace’s mark"]
   expect tab.texts(css(".flag p")) == ["Without Hugo’s form, Grace would get 77.5, not 68.8."]
   tab.click("Set Hugo’s form aside")
@@ -85,7 +85,7 @@ test "a flag that's drawn, pointed at and left alone sets no form aside" {
   tab = open_tab("/")
   (name, button) =
     each(("Solar Kiln", "Set both forms aside"), ("Tide Tables", "Set Hugo’s form aside"))
-  tab.click(name)
+  pick_team(tab, name)
   before = marks_shown(tab)
   for control in [css(".flag button"), css("tbody tr:first-child .count input")] {
     tab.hover(control)

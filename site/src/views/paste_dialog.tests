@@ -1,5 +1,5 @@
 import test_tabs { BrowserTab, css, open_tab }
-import ../helpers { enter, paste_team, kiln_marks, marks_shown, trio }
+import ../helpers { enter, paste_team, kiln_marks, marks_shown, pick_team, trio }
 
 with test_tabs
 
@@ -135,7 +135,7 @@ test "a dialog that was opened for one team doesn't replace another that's taken
   paste_team(first, "Lanterns", "60", trio)
   first.click("Paste ratings")
   first.type("Ratings", trio)
-  second.click("Lanterns")
+  pick_team(second, "Lanterns")
   second.click("Edit team")
   second.click("Delete team")
   paste_team(second, "Kites", "80", "Di\nEd\nFlo")
@@ -212,7 +212,7 @@ test "a student who's called Total in the edit dialog stays one" {
   tab.type("Student 3", "Total")
   tab.click("Save")
   tab.reload()
-  tab.click("Lanterns")
+  pick_team(tab, "Lanterns")
   expect tab.value("Total’s rating of Ana") == "9" and marks_shown(tab) == ["67.5", "60.0", "52.5"]
 }
 

@@ -1,5 +1,5 @@
 import test_tabs { css, open_tab }
-import ../helpers { enter, kiln_marks, marks_shown }
+import ../helpers { enter, kiln_marks, marks_shown, pick_team }
 
 with test_tabs
 
@@ -24,7 +24,7 @@ test "the limits hold marks in every team" {
 
 test "self-ratings can be counted" {
   tab = open_tab("/")
-  tab.click("Tide Tables")
+  pick_team(tab, "Tide Tables")
   tab.click("Count self-ratings")
   expect marks_shown(tab) == ["75.9", "70.2", "76.0", "75.9", "72.0"]
 }

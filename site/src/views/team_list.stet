@@ -18,7 +18,9 @@ pub view TeamList() {
         <li>
           <button
             class="plain entry"
-            aria-label={team.name}
+            aria-label={
+              if flags > 0 { "{team.name}, {flags.with_noun("flag", "flags")}" } else { team.name }
+            }
             aria-current={
               if not store.shows_class and store.team?.id == team.id { "page" } else { "false" }
             }

@@ -1,5 +1,5 @@
 import test_tabs { css, open_tab }
-import ../helpers { enter, paste_team, show_team }
+import ../helpers { enter, paste_team, pick_team }
 
 with test_tabs
 
@@ -17,7 +17,7 @@ test "each team's button gives as many flags as its screen has, at any threshold
   tab.click("When to flag")
   enter(tab, "One rater moves a mark by", each("1", "4", "100"))
   for name in tab.texts(css("nav .name")) {
-    show_team(tab, name)
+    pick_team(tab, name)
     heard = match tab.count(css(".flag")) {
       0 => name
       1 => "{name}, 1 flag"
