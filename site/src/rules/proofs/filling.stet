@@ -34,13 +34,6 @@ spec fn is_covered(shares: [Amount?], blanks: [Amount?]) -> Bool {
     and every member, share in shares { share is none or blanks[member] is not none }
 }
 
-proof fn stand_ins_cover(shares: [List<Amount?>], rater: Size, counts_self: Bool) {
-  require are_shares(shares, counts_self) and rater < shares.size
-  claim is_covered(shares[rater], stand_ins(averages(shares), rater, counts_self))
-
-  prove every member in 0..shares.size { received(shares, member)[rater] == shares[rater][member] }
-}
-
 // What each cell of a filled form holds.
 proof fn cells_of_filled(shares: [Amount?], blanks: [Amount?]) {
   require shares.size == blanks.size <= max_members
@@ -84,7 +77,6 @@ pub proof fn even_shares_stay_even(shares: [List<Amount?>], counts_self: Bool) {
   prove every rater in 0..shares.size {
     footing.are_all(filled(shares, counts_self)[rater], even)
   } by {
-    stand_ins_cover(shares, rater, counts_self)
     even_form_stays_even(shares[rater], stand_ins(averages(shares), rater, counts_self))
   }
 }
@@ -96,7 +88,6 @@ proof fn even_form_stays_even(shares: [Amount?], blanks: [Amount?]) {
   claim footing.are_all(filled_form(shares, blanks), even)
 
   cells_of_filled(shares, blanks)
-  footing.equal_amounts_are_even(blanks, even)
   pooled = of_rated(footing.shares(blanks), shares)
   prove pooled == shares
   prove footing.portions(total(shares), shares) == shares
@@ -144,7 +135,6 @@ proof fn form_keeps_order(shares: [Amount?], blanks: [Amount?], worse: Size, bet
   claim footing.is_at_most(filled_form(shares, blanks)[worse], filled_form(shares, blanks)[better])
 
   cells_of_filled(shares, blanks)
-  if blanks[worse] is not none { footing.order_is_kept(blanks, worse, better) }
   footing.portions_keep_order(
     total(of_rated(footing.shares(blanks), shares)),
     shares,
@@ -178,7 +168,6 @@ proof fn each_other_keeps_order(
     footing.one_is_left_out(usual, for_worse, worse)
     footing.one_is_left_out(usual, for_better, better)
     prove has_gap(by_worse, for_worse) and has_gap(by_better, for_better)
-    prove high <= total(for_worse)
     footing.shares_of_the_rest_keep_order(low, high, given(usual) - 1, total(usual))
   }
 }
@@ -191,16 +180,11 @@ pub proof fn average_is_from_its_column(
   require is_square(one) and is_square(other) and member < one.size == other.size
   require every rater in 0..one.size { one[rater][member] == other[rater][member] }
   claim averages(one)[member] == averages(other)[member]
-
-  prove received(one, member) == received(other, member)
 }
 
 pub proof fn nothing_is_made_from_nothing(shares: [List<Amount?>], counts_self: Bool) {
   require is_square(shares) and every row in shares { row.all(share => share is none) }
   claim averages(shares).all(share => share is none) and filled(shares, counts_self) == shares
-
-  prove every member in 0..shares.size { averages(shares)[member] is none }
-  prove every rater in 0..shares.size { filled(shares, counts_self)[rater] == shares[rater] }
 }
 
 // The form gives a share to every teammate, and those average an even share.
@@ -298,9 +282,7 @@ pub proof fn whole_forms_average_even(forms: [List<Amount?>]) {
   claim footing.is_leveled(averages(forms), 1000)
 
   (size, means) = (forms.size, averages(forms))
-  prove every rater in 0..size { given(forms[rater]) == size - 1 } by {
-    footing.all_but_one_are_given(forms[rater], rater)
-  }
+  prove every rater in 0..size { given(forms[rater]) == size - 1 }
 
   prove every member in 0..size {
     means[member] is some(mean) and mean == column_total(forms, member) / (size - 1)
@@ -311,10 +293,6 @@ pub proof fn whole_forms_average_even(forms: [List<Amount?>]) {
 
   footing.all_but_one_are_given(means, -1)
   members = range_list(0, size)
-  prove every row in forms { total(row) == members.sum(member => cell(row, member)) } by {
-    total_by_position(row, size)
-  }
-
   sum_by_rows_or_columns(
     forms,
     members,
@@ -324,25 +302,13 @@ pub proof fn whole_forms_average_even(forms: [List<Amount?>]) {
   )
   sum_bounds(forms, row => total(row), (size - 1) * even - 2 * max_members, (size - 1) * even)
   means_add_up(forms, means, size - 1, size)
-  prove means[..size] == means
-  prove (size * even - 1000) * (size - 1)
-      <= total(means) * (size - 1)
-      <= size * even * (size - 1) by {
-    cases size
-  }
+  prove (size * even - 1000) * (size - 1) <= total(means) * (size - 1) <= size * even * (size - 1)
 }
 
 spec fn cell(row: [Amount?], member: Int) -> Int { (row.get(member) else none) else 0 }
 
 spec fn column_total(forms: [List<Amount?>], member: Int) -> Int {
   forms.sum(row => cell(row, member))
-}
-
-proof fn total_by_position(row: [Amount?], count: Int) {
-  require 0 <= count <= row.size
-  claim total(row[..count]) == range_list(0, count).sum(member => cell(row, member))
-
-  if count > 0 { total_by_position(row, count - 1) }
 }
 
 proof fn means_add_up(forms: [List<Amount?>], means: [Amount?], raters: Int, count: Int) {

@@ -104,9 +104,8 @@ pub proof fn portions_add_up(pool: Amount, amounts: [Amount?]) {
   }
 
   same_blanks(parts, amounts)
-  if given(amounts) == 0 {
-    total_of_equals(parts, 0)
-  } else if total(amounts) == 0 {
+  if given(amounts) == 0 { return }
+  if total(amounts) == 0 {
     total_of_equals(parts, pool / given(amounts))
   } else {
     quotients_add_up(parts, amounts, pool, total(amounts))
@@ -133,7 +132,6 @@ pub proof fn shares_add_up(amounts: [Amount?]) {
   require amounts.size <= max_members
   claim given(shares(amounts)) == given(amounts) and is_leveled(shares(amounts), max_members)
 
-  same_blanks(shares(amounts), amounts)
   prove shares(amounts) == portions(given(amounts) * even, amounts)
 
   portions_add_up(given(amounts) * even, amounts)
@@ -152,8 +150,6 @@ pub proof fn one_is_left_out(all: [Amount?], rest: [Amount?], at: Size) {
   }
 
   claim total(rest) == total(all) - (all[at] else 0) and given(rest) == given(all) - 1
-
-  prove rest == all.with_item_at(at, none)
 }
 
 // Each of two amounts is leveled among all but the other.
@@ -162,6 +158,7 @@ pub proof fn shares_of_the_rest_keep_order(low: Int, high: Int, count: Int, sum:
   claim exact_share(low, count, sum - high) <= exact_share(high, count, sum - low)
 
   if sum > high {
+    // The two sides differ by (high - low) × (sum - low - high), which can't be negative.
     prove low * (sum - low) <= high * (sum - high)
     quotients_keep_order(low * count * even, sum - high, high * count * even, sum - low)
   }
@@ -210,9 +207,5 @@ pub proof fn leveling_again_changes_little(amounts: [Amount?], at: Size) {
   require at < amounts.size <= max_members and is_leveled(amounts, 1000)
   claim 0 <= (shares(amounts)[at] else 0) - (amounts[at] else 0) <= 1000
 
-  if amounts[at] is some(amount) {
-    (full, sum) = (given(amounts) * even, total(amounts))
-    prove amount <= sum and sum > 0
-    prove amount * sum <= amount * full <= (amount + 1000) * sum
-  }
+  if amounts[at] is some(amount) { prove amount <= total(amounts) and total(amounts) > 0 }
 }

@@ -75,9 +75,6 @@ pub proof fn form_is_leveled(grid: Grid, rater: Size, counts_self: Bool) {
 pub proof fn team_of_two_has_no_shares(grid: Grid, rater: Size) {
   require rater < grid.forms.size <= 2
   claim every share in grid.shares_from(rater, false) { share is none }
-
-  prove grid.amounts_from(rater, false)[rater] is none
-  prove footing.given(grid.amounts_from(rater, false)) < 2
 }
 
 pub proof fn complete_form_has_every_share(grid: Grid, rater: Size, counts_self: Bool) {
@@ -97,9 +94,7 @@ pub proof fn complete_form_needs_no_filling(grid: Grid, rater: Size, counts_self
   blanks = method.all_blanks(grid, rater, counts_self)
   if grid.forms.size >= (if counts_self { 2 } else { 3 }) {
     complete_form_has_every_share(grid, rater, counts_self)
-    prove not method.has_gap(grid.shares_from(rater, counts_self), blanks)
   } else {
-    prove counts_self or blanks[rater] is none
     prove method.count(blanks) < 2
   }
 }
