@@ -2,7 +2,8 @@
 
 A page for a lecturer that turns a group project's shared mark into individual marks, and shows when
 one rater or a friendly pair is driving the result. It has no server, and the class is saved only in
-the browser. It's written in Stet, whose pages are experimental, and has been tried only in Chromium.
+the browser. It's written in Stet, whose pages are experimental, and has been tried only in
+Chromium.
 
     stet run --watch    # serves it at http://127.0.0.1:8080, and needs Node 22.15 or later
     stet release        # writes the site to site/dist
@@ -24,9 +25,9 @@ Each rating is divided by its rater's own average, which makes it a *share*. The
 filled, once, so that holding ratings back doesn't pay:
 
 1. Work out each student's average share from the forms that count.
-2. On every student's form, a teammate who's left blank gets that average share. Those who were rated
-   divide the sum of their average shares, in proportion to the shares that the form gave them. A form
-   that's missing, set aside or has just one rating is all blanks.
+2. On every student's form, a teammate who's left blank gets that average share. Those who were
+   rated divide the sum of their average shares, in proportion to the shares that the form gave
+   them. A form that's missing, set aside or has just one rating is all blanks.
 3. A student's own cell takes part only if self-ratings count. Someone whom no counted form rates
    stays blank, is "Unrated", and keeps the team mark.
 4. Divide each filled form by its own average. One with fewer than two entries is left out.
@@ -43,8 +44,8 @@ With a team mark of 50, Ana gets 57.3 above and Bo 56.8, though Cy rated Bo high
 10 and Cy 2, she'd still get 57.3, and Bo 59.
 
 A student's *contribution* is the average of their shares on the filled forms, scaled so that the
-team averages 100%, and **rounded to a tenth** of a point. The formula uses that rounded figure, so a
-mark can be checked from what the page shows:
+team averages 100%, and **rounded to a tenth** of a point. The formula uses that rounded figure, so
+a mark can be checked from what the page shows:
 
     mark = team mark + team mark × weight × (contribution − 100%)
 
@@ -78,8 +79,8 @@ what the page draws from it.
   missing. That holds even if each rater has a level of their own.
 - **Holding back ratings doesn't pay, if the others' forms are all in.** When self-ratings are off
   and every teammate's form is complete and in use, nothing about a student's own form changes their
-  contribution: not its ratings, its blanks, its absence or its being set aside. Rounding may move it
-  by a tenth of a point at most. If a teammate's form has gaps too, it can move further.
+  contribution: not its ratings, its blanks, its absence or its being set aside. Rounding may move
+  it by a tenth of a point at most. If a teammate's form has gaps too, it can move further.
 - If every form is complete and in use, filling changes no contribution, even by rounding.
 - Each contribution is the one described above, and each mark follows from its own student's by the
   formula. method.stet states the method, with its rounding, and shares no code with the marking.
@@ -166,8 +167,8 @@ Besides what's named above:
 - There's no penalty for a missing form. A student whom everyone leaves blank keeps the team mark,
   where zeros would cost them marks.
 - A slip has the student's name and not the team's, since a team may be named after a rater.
-- Without self-ratings, a team of two always gets the team mark, and a team of three can't be checked
-  for pairs. The page says so in place of an all clear.
+- Without self-ratings, a team of two always gets the team mark, and a team of three can't be
+  checked for pairs. The page says so in place of an all clear.
 - Marks are out of 100, to one decimal. Ratings are from 0 to 1,000,000, to two decimals, and a team
   has 2 to 16 students. Anything else is refused, and not rounded. That includes 1,000 and 1.000,
   which could be one or a thousand.
@@ -175,8 +176,8 @@ Besides what's named above:
   along both edges, it asks whether they're labels or ratings. It also asks if one edge has three or
   more different numbers that count up, or are all above every rating. It only takes them for labels
   unasked if they match, and are over 100 and over ten times every rating. Other numbers along an
-  edge, such as 7, 3, 9, look just like ratings and get only the preview, so the lecturer has to tick
-  the box that says they're names.
+  edge, such as 7, 3, 9, look just like ratings and get only the preview, so the lecturer has to
+  tick the box that says they're names.
 - A pasted row or column that's headed Total, Totals or Average, in any letter case, is left out
   whatever it holds, and the dialog says so. **Any other heading, such as Sum or Mean, becomes a
   student.** The corner between two edges of names heads nothing. Saved teams and the edit dialog
@@ -188,23 +189,26 @@ Besides what's named above:
 - A backup may repeat a team's name.
 - If the saved class can't be read, the page says so and offers it as a download.
 - Where commas or semicolons separate the cells, a quotation mark that opens a cell has to close it,
-  or the paste is refused. Elsewhere, as in a spreadsheet's tabs, an unclosed one is part of the name.
-- A pasted row that's short is refused, since its ratings could land on the wrong students. That goes
-  for one that may only lack its total. The last row may lack its last cell if that's a self-rating,
-  and the top row may lack its corner if its first student is down the side too.
-- Pasting again replaces all of a team's ratings. The dialog first names each student whose form would
-  be lost, even one that's set aside, and the lecturer can still go ahead. A student whose name is
-  spelled differently in the new paste is named too.
+  or the paste is refused. Elsewhere, as in a spreadsheet's tabs, an unclosed one is part of the
+  name.
+- A pasted row that's short is refused, since its ratings could land on the wrong students. That
+  goes for one that may only lack its total. The last row may lack its last cell if that's a
+  self-rating, and the top row may lack its corner if its first student is down the side too.
+- Pasting again replaces all of a team's ratings. The dialog first names each student whose form
+  would be lost, even one that's set aside, and the lecturer can still go ahead. A student whose
+  name is spelled differently in the new paste is named too.
 - A form that's set aside is known by its student's name. If a new paste lacks that name, the
   lecturer is warned that the form could count again.
-- A screen reader hears a flagged team in the list with its number of flags, as in "Lanterns, 1 flag".
+- A screen reader hears a flagged team in the list with its number of flags, as in "Lanterns, 1
+  flag".
 - In a small team, a student may guess from their mark what others said. The lecturer is warned when
   a mark rests on just one teammate's rating.
 
 ## The code
 
 site/src/rules has the rules, with no state or views, and their proofs. Start at method.stet,
-footing.stet, filling.stet and marks.stet. site/src/store.stet has the state, and site/src/views draws it.
+footing.stet, filling.stet and marks.stet. site/src/store.stet has the state, and site/src/views
+draws it.
 
 The page uses Stet's look, data tables, dialogs, toasts, tooltips, shortcuts, uploads, icons and
 undo. The ratings grid and its preview are plain tables, and not extra/data_table's grid, which
