@@ -11,13 +11,47 @@ Chromium.
 ## Using it
 
 1. **Paste a team's ratings** from a spreadsheet, with a row for each rater, and give the team's
-   mark. Any scale will do, and a missing form can be left out. Four examples show the way.
+   mark. Any scale will do, and a missing form can be left out. Four examples show the way. Or use
+   **Import class** for a whole class list, and then for its forms as they come in.
 2. **Set your limits:** how much of the mark follows the ratings, and the most that anyone can gain
    or lose.
 3. **Read the flags,** and each mark with one rater removed. If you decide that a form is unfair,
    set it aside. The last 200 changes can be undone, until a reload or a change in another tab.
 4. **Hand out the marks.** Copy a student's explanation, or go to Whole class to download a CSV,
    print feedback slips or save a backup.
+
+## Importing a class
+
+Import class takes a pasted table or a CSV file, whose top row says which of two kinds it is.
+Headings may be in any order and letter case, and other columns and empty rows are ignored. The
+usual limits apply, and example teams are never matched. A preview first lists every problem, with
+its line, and what would change. One Undo takes back a whole import.
+
+**A class list** has Team, Student and, optionally, ID and Team mark.
+
+- A row means the student with its ID, who takes the row's name; or else that team's student of that
+  name, who takes the ID; or else a new student, who's added last.
+- A new team needs a mark. A team's marks must agree, and replace its old one. A blank ID or mark
+  keeps what's there.
+- Nobody is removed or moved. It's a problem if an ID is in another team, a student is listed twice,
+  or a row would replace someone's ID.
+- Any problem refuses the whole list. An accepted list removes the examples.
+
+**A table of forms** has a row for each submission, under Rater, Teammate 1, Rating 1, Teammate 2,
+Rating 2 and so on.
+
+- People are given by ID or, failing that, by name. The rater is sought in the whole class, and
+  teammates in the rater's team, which includes the rater.
+- A row is skipped whole if it has an unknown or ambiguous person, a teammate listed twice, a rating
+  of nobody, a bad rating, or no ratings. The page never guesses at a name, but the lecturer can
+  pick who was meant, for that row alone.
+- A student's last sound row replaces their whole form. Other students keep theirs, and a form
+  that's set aside stays so.
+
+**An ID** is text, and is unique in the class, ignoring letter case. IDs are edited with the team,
+and stay with their students. When a grid is pasted again they go by name, with a warning if one
+would be lost. Once anyone has an ID, the class table and the download have an ID column, and each
+slip shows its own student's.
 
 ## How a mark is made
 
