@@ -24,3 +24,17 @@ pub fn paste_team(tab: BrowserTab, name: Str, mark: Str, ratings: Str) {
 
 // A team's button is labeled with its flags too, so this goes by the name that it shows.
 pub fn pick_team(tab: BrowserTab, name: Str) { tab.click(css("nav .name", text: name)) }
+
+// These two go through the edit dialog of the team that's showing.
+pub fn give_ids(tab: BrowserTab, ids: [Text]) {
+  tab.click("Edit team")
+  for index, id in ids { tab.type("ID of student {index + 1}", id) }
+  tab.click("Save")
+}
+
+pub fn ids_shown(tab: BrowserTab) -> List<Text> {
+  tab.click("Edit team")
+  ids = List.filled_by(tab.count(css(".student")), index => tab.value("ID of student {index + 1}"))
+  tab.click("Cancel")
+  ids
+}

@@ -60,7 +60,9 @@ pub fn edit_team(seen: Team, name: Str, seats: [Seat]) -> Bool {
   change_team(seen, it => {
     it.name = name
     it.regroup(seats)
-    if it.name != seen.name or it.members != seen.members { it.is_example = false }
+    if it.name != seen.name or it.members != seen.members or it.ids() != seen.ids() {
+      it.is_example = false
+    }
   })
 }
 

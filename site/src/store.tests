@@ -141,6 +141,7 @@ test "a dialog that's left open never undoes what another tab does to its team" 
     ["Use Bo’s form"],
     ["Edit team", "Team name=Kites", "Save"],
     ["Edit team", "Student 2=Bob", "Save"],
+    ["Edit team", "ID of student 2=008", "Save"],
     ["Edit team", "Delete team", "Add a team", "Ratings={trio}", "Mark out of 100=80", "Add team"],
   )
   take_steps(second, steps)

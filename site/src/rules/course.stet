@@ -2,10 +2,11 @@
 must not panic
 
 import json { Json }
+import unicode
 import ./marks { Policy }
 import ./paste { is_same_name }
 import ./review { Review, Sensitivity }
-import ./team { Team, roster_problem }
+import ./team { Team, is_same_id, roster_problem }
 
 pub data Course {
   teams: List<Team>,
@@ -20,11 +21,32 @@ pub Course is Json
 pub fn read_backup(text: Str) -> Course? {
   claim terminates
   claim if result is some(course) {
-    every it in course.teams { paste.is_roster(it.members) }
+    every it in course.teams { paste.is_roster(it.members) } and are_distinct(course.ids())
   }
 
   course = try json.try_decode<Course>(text)
-  if course.teams.any(it => roster_problem(it.members) is not none) { none } else { course }
+  if course.teams.any(it => roster_problem(it.members) is not none) { return none }
+  if repeated_id(course.ids()) is none { course } else { none }
+}
+
+// Returns each student's ID, blank or not.
+pub fn Course.ids(self) -> List<Text> { @teams.flat_map(it => it.ids()) }
+
+spec fn are_distinct(ids: [Text]) -> Bool {
+  every later, id in ids {
+    every earlier in 0..later { not is_same_id(ids[earlier], id) }
+  }
+}
+
+fn repeated_id(ids: [Text]) -> Text? {
+  claim (result is none) == are_distinct(ids)
+
+  var seen = Set<Text>()
+  for id in ids {
+    if not id.is_empty() and not seen.add(unicode.name_key(id)) { return id }
+  }
+
+  none
 }
 
 // Returns the id that the team is given.
@@ -36,6 +58,7 @@ pub fn Course.add(edit self, take team: Team) -> Int {
     and added.name == team.name
     and added.mark == team.mark
     and added.members == team.members
+    and added.ids() == team.ids()
     and added.grid == team.grid
 
   id = @unused_id()
@@ -85,6 +108,28 @@ pub fn Course.name_problem(self, name: Str, id: Int?) -> Str? {
   if name.is_blank() { return "Give the team a name." }
   if @teams.any(it => it.id != id and is_same_name(it.name, name)) {
     return "Another team has that name."
+  }
+
+  none
+}
+
+// Returns why a team's students can't have these IDs, if they can't.
+pub fn Course.id_problem(self, ids: [Text], team_id: Int) -> Text? {
+  claim (result is none)
+    == (are_distinct(ids) and every other in @teams {
+      other.id == team_id or every theirs in other.ids() {
+        every id in ids { not is_same_id(id, theirs) }
+      }
+    })
+
+  if repeated_id(ids) is some(id) { return "Two students have the ID “{id}”." }
+  for other in @teams {
+    if other.id == team_id { continue }
+    for member, theirs in other.ids() {
+      if ids.any(id => is_same_id(id, theirs)) {
+        return "{other.members[member]} of {other.name} already has the ID “{theirs}”."
+      }
+    }
   }
 
   none

@@ -13,7 +13,10 @@ test "a change goes to its own team, unless another tab has just moved the stude
   expect course.teams.map(it => it.grid) == [lanterns().grid, grid_of("- 7 1 / 5 - 5 / 9 3 -")]
   expect course.place_of(seen) == 1
 
-  course.teams[1].regroup([Seat { name: "Bo", was: 1 }, Seat { name: "Cy", was: 2 }])
+  course.teams[1].regroup([
+    Seat { name: "Bo", id: "", was: 1 },
+    Seat { name: "Cy", id: "", was: 2 },
+  ])
   expect course.teams[1].grid == grid_of("- 5 / 3 -")
   expect course.place_of(seen) is none
 }
@@ -70,4 +73,18 @@ test "the name that's offered for a new team isn't taken" {
   course.teams[0].name = "team 4"
   course.teams[1].name = "Team 3"
   expect course.unused_name() == "Team 5"
+}
+
+test "a backup keeps its IDs, and is refused if one is repeated or they don't match its students" {
+  grid = `"mark":60,"members":["Ana","Bo"],"grid":{"forms":[{"ratings":[1,2]},{"ratings":[3,4]}]}`
+  sound = `{"teams":[{"name":"A","student_ids":["é1",""],`
+    + grid
+    + `},{"name":"B","student_ids":["","007"],`
+    + grid
+    + `},{"name":"Old",`
+    + grid
+    + `}]}`
+  expect read_backup(sound)?.ids() == ["é1", "", "", "007", "", ""]
+  (part, edited) = each(("007", "É1"), (`"","007"`, `"007","007"`), (`"","007"`, `"007"`))
+  expect read_backup(sound.replace(part, edited)) is none
 }

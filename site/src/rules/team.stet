@@ -1,4 +1,4 @@
-// A team's names, beside the grid that has its ratings.
+// A team's names and IDs, beside the grid that has its ratings.
 import json { Json }
 import ./footing { max_members }
 import ./grid { Grid, Rating }
@@ -12,8 +12,11 @@ pub type Team {
   pub readonly grid: Grid,
   pub id: Int = 0,
   pub is_example: Bool = false,
+  // It's empty if no member has an ID, as in a class that was saved before there were any.
+  student_ids: List<Text> = [],
 }
   claim @members.size == @grid.forms.size
+  claim @student_ids.is_empty() or @student_ids.size == @members.size
   // No other method starts setting forms aside, including one that's added later.
   claim every method except [set_aside] {
     if (old @grid).uses_every_form() { @grid.uses_every_form() }
@@ -34,6 +37,29 @@ pub fn Team.new(take name: Text, mark: Mark, take members: List<Text>, take grid
   Team { name, mark, members, grid }
 }
 
+// A member who has no ID has a blank one.
+pub fn Team.id_of(self, member: Size) -> Text {
+  require member < @members.size
+
+  if @student_ids.is_empty() { "" } else { @student_ids[member] }
+}
+
+pub fn Team.ids(self) -> List<Text> {
+  claim result.size == @members.size and every member, id in result { id == @id_of(member) }
+
+  List.filled_by(@members.size, member => @id_of(member))
+}
+
+// Letter case doesn't matter in an ID, and a blank isn't anyone's.
+pub fn is_same_id(one: Str, other: Str) -> Bool {
+  not one.is_empty() and not other.is_empty() and is_same_name(one, other)
+}
+
+// A team with no IDs is only saved one way, so that it never seems to have changed.
+fn as_saved(take ids: List<Text>) -> List<Text> {
+  if ids.all(id => id.is_empty()) { [] } else { ids }
+}
+
 // Returns why these can't be a team's students, if they can't.
 pub fn roster_problem(names: [Text]) -> Text? {
   claim (result is none) == paste.is_roster(names)
@@ -50,7 +76,7 @@ pub fn roster_problem(names: [Text]) -> Text? {
 }
 
 // A member of a changed team. `was` is their position before, or none for a newcomer.
-pub data Seat { name: Text, was: Size? }
+pub data Seat { name: Text, id: Text, was: Size? }
 
 pub fn Team.can_seat(self, seats: [Seat]) -> Bool {
   seats.size <= max_members and seats.all(seat => @grid.is_source(seat.was))
@@ -60,6 +86,7 @@ pub fn Team.can_seat(self, seats: [Seat]) -> Bool {
 pub fn Team.regroup(edit self, seats: [Seat]) {
   require @can_seat(seats)
   claim @has_heading_of(old self) and @members == seats.map(seat => seat.name)
+  claim every member, seat in seats { @id_of(member) == seat.id }
   claim every rater, from in seats {
     @grid.forms[rater].is_set_aside == (old @grid).is_aside(from.was)
       and every member, to in seats {
@@ -69,6 +96,7 @@ pub fn Team.regroup(edit self, seats: [Seat]) {
 
   @grid = @grid.regrouped(seats.map(seat => seat.was))
   @members = seats.map(seat => seat.name)
+  @student_ids = as_saved(seats.map(seat => seat.id))
 }
 
 // It has a row for each rater from `top` down, with their ratings of members from `left` on.
@@ -88,7 +116,7 @@ spec fn Block.over(self, rater: Int, member: Int, under: Rating?) -> Rating? {
 pub fn Team.rate(edit self, block: Block) {
   require block.fits(@members.size)
   spec before = old @grid.forms
-  claim @has_heading_of(old self) and @members == old @members
+  claim @has_heading_of(old self) and @has_students_of(old self)
   claim every rater, form in @grid.forms {
     form.is_set_aside == before[rater].is_set_aside and every member, rating in form.ratings {
       rating == block.over(rater, member, before[rater].ratings[member])
@@ -111,7 +139,7 @@ pub fn Team.rate(edit self, block: Block) {
 pub fn Team.set_aside(edit self, raters: [Size], is_set_aside: Bool) {
   require raters.all(rater => rater < @members.size)
   spec before = old @grid.forms
-  claim @has_heading_of(old self) and @members == old @members
+  claim @has_heading_of(old self) and @has_students_of(old self)
   claim every rater, form in @grid.forms {
     form.ratings == before[rater].ratings
       and form.is_set_aside
@@ -122,7 +150,8 @@ pub fn Team.set_aside(edit self, raters: [Size], is_set_aside: Bool) {
 }
 
 // A late form often means pasting the whole grid again, which shouldn't bring back a form that the
-// lecturer has set aside. Her decisions follow the students' names, wherever their rows now are.
+// lecturer has set aside. Her decisions and the IDs follow the students' names, wherever their rows
+// now are.
 pub fn Team.paste_again(edit self, pasted: Team) {
   claim @id == old @id
     and @name == pasted.name
@@ -132,6 +161,8 @@ pub fn Team.paste_again(edit self, pasted: Team) {
     form.ratings == pasted.grid.forms[rater].ratings
       and form.is_set_aside == (old self).has_set_aside(@members[rater])
   }
+
+  claim every member, name in @members { @id_of(member) == (old self).id_by_name(name) }
 
   // The warning that she's given first names just those whose ratings are now gone.
   claim every name: Text {
@@ -144,7 +175,19 @@ pub fn Team.paste_again(edit self, pasted: Team) {
   var next = copy pasted.grid
   for rater, name in pasted.members { next.set_aside(rater, @has_set_aside(name)) }
 
-  self = Team { ..pasted, id: @id, grid: next }
+  student_ids = as_saved(pasted.members.map(name => @id_by_name(name)))
+  self = Team { ..pasted, id: @id, grid: next, student_ids }
+}
+
+fn Team.id_by_name(self, name: Str) -> Text { @id_of(@member_called(name) else return "") }
+
+pub fn Team.member_called(self, name: Str) -> Size? {
+  claim match result {
+    some(member) => @members.get(member) is some(it) and is_same_name(it, name)
+    none => every it in @members { not is_same_name(it, name) }
+  }
+
+  @members.find_where(it => is_same_name(it, name))
 }
 
 fn Team.has_set_aside(self, name: Str) -> Bool {
@@ -186,4 +229,8 @@ fn Team.has_ratings_by(self, name: Str) -> Bool {
 
 spec fn Team.has_heading_of(self, other: Team) -> Bool {
   @id == other.id and @name == other.name and @mark == other.mark
+}
+
+spec fn Team.has_students_of(self, other: Team) -> Bool {
+  @members == other.members and @student_ids == other.student_ids
 }

@@ -1,5 +1,7 @@
-// Renames a team and its students, and adds or removes a student. Nothing changes until Save.
+// Renames a team and its students, edits their IDs, and adds or removes a student. Nothing changes
+// until Save.
 import icons { Icon }
+import unicode
 import widgets/dialog
 import widgets/toasts
 import ../rules/footing { max_members }
@@ -7,13 +9,14 @@ import ../rules/team { Seat, Team, roster_problem }
 import ../store
 
 // `was` is the student's position in the saved team, or none for one who's being added.
-data Entry { key id: Int, name: Text, was: Size? }
+data Entry { key id: Int, name: Text, student_id: Text, was: Size? }
 
 pub view TeamDialog(team: Team, on.close) {
   var name = team.name
   var entries = List.filled_by(team.members.size, member => Entry {
     id: member,
     name: team.members[member],
+    student_id: team.id_of(member),
     was: member,
   })
 
@@ -21,16 +24,25 @@ pub view TeamDialog(team: Team, on.close) {
   var problem = ""
 
   fn add_student() {
-    @entries.push(Entry { id: @next_id, name: "", was: none })
+    @entries.push(Entry { id: @next_id, name: "", student_id: "", was: none })
     @next_id += 1
   }
 
   fn refuse(reason: Str) { @problem = reason }
 
   fn save() {
-    seats = @entries.map(entry => Seat { name: entry.name.trim(), was: entry.was })
+    seats = @entries.map(entry => Seat {
+      name: entry.name.trim(),
+      id: unicode.trim(entry.student_id),
+      was: entry.was,
+    })
+
     if store.course.name_problem(@name, team.id) is some(reason) { return refuse(reason) }
     if roster_problem(seats.map(seat => seat.name)) is some(reason) { return refuse(reason) }
+    if store.course.id_problem(seats.map(seat => seat.id), team.id) is some(reason) {
+      return refuse(reason)
+    }
+
     if store.edit_team(team, @name.trim(), seats) { on.close() }
   }
 
@@ -44,7 +56,7 @@ pub view TeamDialog(team: Team, on.close) {
       <h2>"Edit team"</h2>
       <label>"Team name" <input autocomplete="off" value={edit @name}/></label>
       <div class="students" role="group" aria-label="Students" tabindex="-1">
-        <span>"Students"</span>
+        <span>"Students, and their IDs if you use any"</span>
         for index, entry in @entries {
           <div class="student">
             <input
@@ -52,6 +64,13 @@ pub view TeamDialog(team: Team, on.close) {
               autofocus={entry.was is none}
               aria-label="Student {index + 1}"
               value={edit @entries[index].name}
+            />
+            <input
+              autocomplete="off"
+              spellcheck="false"
+              placeholder="ID"
+              aria-label="ID of student {index + 1}"
+              value={edit @entries[index].student_id}
             />
             <button
               type="button"

@@ -1,5 +1,7 @@
 import test_tabs { css, open_tab }
-import ../helpers { enter, kiln_marks, marks_shown, paste_team, trio }
+import ../helpers {
+  enter, give_ids, ids_shown, kiln_marks, marks_shown, paste_team, pick_team, trio,
+}
 
 with test_tabs
 
@@ -79,10 +81,10 @@ test "with no teams, the page invites a paste, and can show the examples again" 
   expect marks_shown(tab) == kiln_marks
 }
 
-test "an example becomes hers if she changes a name or a student, and only then" {
+test "an example becomes hers if she changes a name, an ID or a student, and only then" {
   tab = open_tab("/")
   tab.click("Edit team")
-  changed = each("", "Team name", "Student 1", "Remove student 1")
+  changed = each("", "Team name", "Student 1", "ID of student 1", "Remove student 1")
   if changed.starts_with("Remove") {
     tab.click(changed)
   } else if changed != "" {
@@ -93,4 +95,39 @@ test "an example becomes hers if she changes a name or a student, and only then"
   tab.click("Whole class")
   tab.click("Remove the examples")
   expect tab.count(css("nav li")) == if changed == "" { 0 } else { 1 }
+}
+
+test "IDs are saved, and stay with their students as others are removed, added and renamed" {
+  tab = open_tab("/")
+  paste_team(tab, "Lanterns", "60", trio)
+  give_ids(tab, ["007", " bo@example.edu\u{a0}", "009"])
+  tab.click("Edit team")
+  tab.click("Remove student 1")
+  tab.type("Student 2", "Cyrus")
+  tab.click("Add a student")
+  tab.type("Student 3", "Ana")
+  tab.click("Save")
+  tab.reload()
+  pick_team(tab, "Lanterns")
+  expect ids_shown(tab) == ["bo@example.edu", "009", ""]
+}
+
+test "an ID that anyone else in the class has is refused, in any letter case" {
+  tab = open_tab("/")
+  give_ids(tab, ["", "b2"])
+  paste_team(tab, "Lanterns", "60", trio)
+  (id, reason) = each(
+    ("A1", "Two students have the ID “A1”."),
+    ("B2", "Ben of Solar Kiln already has the ID “b2”."),
+  )
+  give_ids(tab, ["a1", id])
+  expect tab.texts(css("dialog .danger")) == [reason]
+  tab.click("Cancel")
+  expect ids_shown(tab) == ["", "", ""]
+}
+
+test "saving a team that has no IDs, unchanged, is no step" {
+  tab = open_tab("/")
+  give_ids(tab, [" "])
+  expect tab.count(css("dialog")) == 0 and tab.is_disabled("Undo")
 }

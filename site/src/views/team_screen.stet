@@ -51,10 +51,11 @@ view TeamHeader(team: Team) {
     <button on.click={@is_editing = true}><Icon name={icons.pencil}/>"Edit team"</button>
   </header>
 
-  // The dialog saves all the names that it shows, so it starts over if another tab changes one.
+  // The dialog saves all the names and IDs that it shows, so it starts over if another tab changes
+  // one.
   if @is_editing {
     <TeamDialog
-      key={(copy team.name, copy team.members)}
+      key={(copy team.name, copy team.members, team.ids())}
       team={team}
       on.close={@is_editing = false}
     />
