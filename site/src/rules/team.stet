@@ -208,6 +208,19 @@ pub fn Team.set_aside_but_not_in(self, names: [Text]) -> List<Text> {
   )
 }
 
+// Returns the positions of those who have an ID, but aren't among these names.
+pub fn Team.losing_ids_to(self, names: [Text]) -> List<Size> {
+  claim every member in result { member < @members.size }
+  claim every member, name in @members {
+    result.has(member)
+      == (not @id_of(member).is_empty() and every it in names { not is_same_name(name, it) })
+  }
+
+  List.filled_by(@members.size, member => Size(member)).filter(member => {
+    not @id_of(member).is_empty() and not names.any(it => is_same_name(@members[member], it))
+  })
+}
+
 // Returns those who have given ratings, and would have given none if this were pasted over them.
 pub fn Team.losing_ratings_to(self, pasted: Team) -> List<Text> {
   @members.filter(member => @has_ratings_by(member) and not pasted.has_ratings_by(member))

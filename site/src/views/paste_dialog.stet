@@ -150,6 +150,13 @@ view PasteForm(earlier: Team?, first_text: Str, block: Block?) {
             "You set {student}’s form aside, but that name isn’t in this grid. If it’s spelled differently here, their form will count again."
           </p>
         }
+        if earlier is some(team) {
+          for member in team.losing_ids_to(found.members) {
+            <p class="alert warning" role="status">
+              "{team.members[member]}’s ID, {team.id_of(member)}, would be lost, since that name isn’t in this grid."
+            </p>
+          }
+        }
       }
     }
     <div class="fields">

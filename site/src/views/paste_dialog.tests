@@ -1,5 +1,7 @@
 import test_tabs { BrowserTab, css, open_tab }
-import ../helpers { enter, paste_team, kiln_marks, marks_shown, pick_team, trio }
+import ../helpers {
+  enter, give_ids, ids_shown, paste_team, kiln_marks, marks_shown, pick_team, trio,
+}
 
 with test_tabs
 
@@ -323,4 +325,24 @@ test "wherever a quotation mark is left open, and whatever else is quoted, that'
     expect tab.texts(css(".paste .warning"))
       == ["A quotation mark isn't closed. Close it, or remove it."]
   }
+}
+
+test "IDs go by name when a grid is pasted again, and she's warned of one that would be lost" {
+  tab = open_tab("/")
+  paste_team(tab, "Owls", "60", trio)
+  give_ids(tab, ["007", "", "009"])
+  tab.click("Paste ratings")
+  (names, warnings, ids): (Text, List<Text>, List<Text>) = each(
+    ("Cy,Bo,Ana", [], ["009", "", "007"]),
+    ("CY,Bob,ana", [], ["009", "", "007"]),
+    (
+      "Cyrus,Bo,Ana",
+      ["Cy’s ID, 009, would be lost, since that name isn’t in this grid."],
+      ["", "", "007"],
+    ),
+  )
+  tab.type("Ratings", "{names}\n-,1,2\n3,-,4\n5,6,-")
+  expect tab.texts(css(".paste .warning")).filter(it => it.contains("ID")) == warnings
+  tab.click("Replace ratings")
+  expect ids_shown(tab) == ids
 }
