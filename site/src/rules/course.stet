@@ -32,6 +32,8 @@ pub fn read_backup(text: Str) -> Course? {
 // Returns each student's ID, blank or not.
 pub fn Course.ids(self) -> List<Text> { @teams.flat_map(it => it.ids()) }
 
+pub fn Course.has_ids(self) -> Bool { @ids().any(id => not id.is_empty()) }
+
 spec fn are_distinct(ids: [Text]) -> Bool {
   every later, id in ids {
     every earlier in 0..later { not is_same_id(ids[earlier], id) }

@@ -13,6 +13,7 @@ pub data Line {
   member: Size,
   team: Text,
   student: Text,
+  student_id: Text,
   team_mark: Mark,
   contribution: Contribution?,
   change: Tenths,
@@ -51,6 +52,7 @@ spec fn is_line_of(line: Line, team: Team, member: Int, policy: marks.Policy) ->
     and line.team_mark == team.mark
     and line.member == member
     and line.student == team.members.get(member)
+    and line.student_id == team.ids().get(member)
     and line.contribution == outcome.contribution
     and line.mark == outcome.mark
     and line.change.units == line.mark.units - team.mark.units
@@ -74,6 +76,7 @@ fn lines_for(team: Team, policy: marks.Policy) -> List<Line> {
     member,
     team: team.name,
     student: team.members[member],
+    student_id: team.id_of(member),
     team_mark: team.mark,
     contribution: found[member].contribution,
     change: found[member].mark - team.mark,
@@ -92,14 +95,26 @@ const headings: List<Text> = [
 pub fn as_csv(course: Course) -> Text {
   claim terminates
   claim before csv.Writer.write_row(_, cells) {
-    cells == headings or any line in lines(course) { cells == cells_of(line) }
+    cells == with_id(headings, "ID", course.has_ids()) or any line in lines(course) {
+      cells == with_id(cells_of(line), line.student_id, course.has_ids())
+    }
   }
 
+  // The IDs' column is left general, so that 007 isn't written as '007 and can still be matched.
   var out = csv.Writer.for_people(',', columns: [:words, :words])
-  out.write_row(headings)
-  for line in lines(course) { out.write_row(cells_of(line)) }
+  has_ids = course.has_ids()
+  out.write_row(with_id(headings, "ID", has_ids))
+  for line in lines(course) { out.write_row(with_id(cells_of(line), line.student_id, has_ids)) }
 
   "\u{feff}{out.take_text()}"
+}
+
+// The ID goes after the student, once anyone in the class has one.
+fn with_id(take cells: List<Text>, id: Str, has_ids: Bool) -> List<Text> {
+  require cells.size >= 2
+
+  if has_ids { cells.insert(2, id) }
+  cells
 }
 
 fn cells_of(line: Line) -> List<Text> {

@@ -9,5 +9,6 @@
   .slips { display: block; }
   .slip { padding: 1.4rem 0; border-bottom: 1px dashed gray; break-inside: avoid; }
   .slip h2 { margin: 0 0 0.4rem; font-size: 1.1rem; }
+  .student-id { margin-bottom: 0.4rem; }
   .slip p { margin: 0; }
 }

@@ -48,21 +48,27 @@ pub view ClassScreen() {
   <div class="on-screen"><Backup/></div>
   <div class="slips">
     for line in @lines key (line.team_id, line.member) {
-      <article class="slip"><h2>{line.student}</h2><p>{line.explanation}</p></article>
+      <article class="slip">
+        <h2>{line.student}</h2>
+        if not line.student_id.is_empty() { <div class="student-id">"ID: {line.student_id}"</div> }
+        <p>{line.explanation}</p>
+      </article>
     }
   </div>
 }
 
 view MarkTable(lines: List<Line>) {
+  live has_ids = store.course.has_ids()
   live columns = [
     data_table.column("student", "Student"),
+    data_table.column("student_id", "ID"),
     data_table.column("team", "Team"),
     data_table.column("team_mark", "Team mark", numeric: true),
     data_table.column("contribution", "Contribution", numeric: true),
     data_table.column("change", "Change", numeric: true),
     data_table.column("mark", "Mark", numeric: true),
     data_table.column("notes", "Notes", sortable: false, has_data: false),
-  ]
+  ].filter(column => column.field != "student_id" or @has_ids)
   live table = data_table.table(lines, line => "{line.team_id}-{line.member}", @columns)
 
   <data_table.Search table={@table} label="Find a student or team"/>
@@ -70,6 +76,7 @@ view MarkTable(lines: List<Line>) {
     view cell(line, field) {
       match field {
         "student" => <b>{line.student}</b>
+        "student_id" => "{line.student_id}"
         "team" => <button class="link" on.click={open_team(line.team_id)}>{line.team}</button>
         "team_mark" => "{line.team_mark}"
         "contribution" => "{words.contribution(line.contribution)}"

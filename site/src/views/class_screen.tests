@@ -1,6 +1,6 @@
 import csv
 import test_tabs { becomes_true, css, open_tab }
-import ../helpers { kiln_marks, marks_shown, paste_team, pick_team, trio }
+import ../helpers { give_ids, kiln_marks, marks_shown, paste_team, pick_team, trio }
 
 with test_tabs
 
@@ -104,4 +104,28 @@ test "each student has the same mark and feedback on their team's screen, their 
   tab.set_printing(true)
   expect tab.texts(css(".slip h2")) == told.map(it => it.0)
   expect tab.texts(css(".slip p")) == told.map(it => it.2)
+}
+
+test "once anyone has an ID, the table, the download and each slip give students their own" {
+  tab = open_tab("/")
+  tab.click("Remove the examples")
+  paste_team(tab, "Lanterns", "60", trio)
+  tab.click("Whole class")
+  expect tab.texts(css("thead th"))[..3] == ["Student", "Team", "Team mark"]
+
+  pick_team(tab, "Lanterns")
+  give_ids(tab, ["007", "", "=cy@example.edu"])
+  tab.click("Whole class")
+  expect tab.texts(css("thead th"))[..3] == ["Student", "ID", "Team"]
+  expect tab.texts(css("tbody td:nth-child(2)")) == ["007", "", "=cy@example.edu"]
+  tab.click("Download marks")
+  expect csv.rows(tab.downloads()[0].text(), ',').map(row => row[..6].join("|")) == [
+    "Team|Student|ID|Team mark|Contribution (%)|Mark",
+    "Lanterns|Ana|007|60.0|125.0|67.5",
+    "Lanterns|Bo||60.0|100.0|60.0",
+    "Lanterns|Cy|'=cy@example.edu|60.0|75.0|52.5",
+  ]
+
+  tab.set_printing(true)
+  expect tab.texts(css(".slip :not(p)")) == ["Ana", "ID: 007", "Bo", "Cy", "ID: =cy@example.edu"]
 }
