@@ -51,8 +51,11 @@ fn has_outside_quotes(text: Str, sign: u8) -> Bool {
 }
 
 fn split_at(text: Str, separator: csv.Separator) -> List<List<Text>> {
-  leniency = csv.Leniency { quotes: :allow_stray, trim_around_quotes: true }
-  csv.rows(csv.repair(text, separator, leniency), separator)
+  csv.rows(repaired(text, separator), separator)
+}
+
+pub fn repaired(text: Str, separator: csv.Separator) -> Text {
+  csv.repair(text, separator, csv.Leniency { quotes: :allow_stray, trim_around_quotes: true })
 }
 
 pub fn advice(error: csv.ParseError) -> Text {

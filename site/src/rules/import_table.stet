@@ -1,0 +1,167 @@
+// Reads a pasted table or a CSV file as a class list or a table of forms, whichever its top row
+// says. The cells are only trimmed here, and not yet checked.
+must not panic
+
+import csv
+import unicode
+import extra/data_table/clipboard_text
+import ./sheet
+
+// A row of a class list. A column that's left out reads as blanks.
+pub data Listing { line: Int, team: Text, student: Text, id: Text = "", mark: Text = "" }
+
+// A row of a table of forms, which has an entry for each pair of columns.
+pub data Submission { line: Int, rater: Text, entries: List<Entry> }
+pub data Entry { teammate: Text, rating: Text }
+
+// `unpaired` has any heading that's ignored because the other half of its pair is missing.
+pub type Table =
+  | nothing
+  | refused(Text)
+  | class_list(List<Listing>)
+  | forms(List<Submission>, unpaired: List<Text>)
+
+const unknown_kind = "That top row is neither kind of table. A class list has Team, Student and, optionally, ID and Team mark. A table of forms has Rater, Teammate 1, Rating 1, Teammate 2, Rating 2 and so on."
+
+type Heading = team | student | id | mark | rater | teammate(Int) | rating(Int) | other
+
+// `line` is where the row starts, since a quoted cell can run over several.
+data Row { line: Int, cells: List<Text> }
+
+const separators: List<csv.Separator> = ['\t', ',', ';']
+
+pub fn read(pasted: Str) -> Table {
+  claim terminates
+
+  text = (pasted.strip_prefix("\u{feff}") else pasted).replace("\r\n", "\n").replace("\r", "\n")
+  if text.is_blank() { return :nothing }
+
+  // A comment can have any of these in it, so only the headings can say which one parts the cells.
+  separator = separators.first_where(it => is_known(top_row(text, it).map(cell => heading(cell))))
+    else return :refused(unknown_kind)
+  rows = split(text, separator) catch error {
+    return :refused("Line {error.line}: {sheet.advice(error)}")
+  }
+
+  top = rows.first() else return :nothing
+  headings = top.cells.map(cell => heading(cell))
+  is_forms = are_for_forms(headings)
+  for column, it in headings {
+    if it.is_used(is_forms) and headings[..column].has(it) {
+      return :refused("Two columns are headed “{top.cells[column]}”. Rename or remove one.")
+    }
+  }
+
+  if not is_forms {
+    return :class_list(rows[1..].filter_map(row => listing(row, headings)))
+  }
+
+  numbers = pairs(headings)
+  :forms(
+    rows[1..].filter_map(row => submission(row, headings, numbers)),
+    top.cells.filter(cell => is_unpaired(heading(cell), numbers)),
+  )
+}
+
+fn heading(cell: Str) -> Heading {
+  key = unicode.name_key(cell)
+  if number_after(key, "teammate") is some(number) { return :teammate(number) }
+  if number_after(key, "rating") is some(number) { return :rating(number) }
+  match key {
+    "team" => :team
+    "student" => :student
+    "id" => :id
+    "team mark" => :mark
+    "rater" => :rater
+    else => :other
+  }
+}
+
+fn number_after(key: Str, word: Str) -> Int? {
+  (try key.strip_prefix(word)).trim().parse_digits(10)
+}
+
+fn is_known(headings: [Heading]) -> Bool {
+  (headings.has(:team) and headings.has(:student)) or are_for_forms(headings)
+}
+
+fn are_for_forms(headings: [Heading]) -> Bool { headings.has(:rater) and pairs(headings).size >= 2 }
+
+// Returns the numbers that both a teammate's column and a rating's have.
+fn pairs(headings: [Heading]) -> List<Int> {
+  headings.filter_map(it => match it {
+    :teammate(number) if headings.has(:rating(number)) => some(number)
+    else => none
+  })
+}
+
+table Heading.is_used(self, is_forms: Bool) -> Bool {
+  :team or :student or :id or :mark    | false => true
+  :rater or :teammate(_) or :rating(_) | true  => true
+  _                                    | _     => false
+}
+
+fn is_unpaired(it: Heading, numbers: [Int]) -> Bool {
+  it is :teammate(number) | :rating(number) and not numbers.has(number)
+}
+
+// These two return none for a row that's empty in every column that matters.
+fn listing(row: Row, headings: [Heading]) -> Listing? {
+  found = Listing {
+    line: row.line,
+    team: row.under(:team, headings),
+    student: row.under(:student, headings),
+    id: row.under(:id, headings),
+    mark: row.under(:mark, headings),
+  }
+
+  if found == (Listing { line: row.line, team: "", student: "" }) { none } else { found }
+}
+
+fn submission(row: Row, headings: [Heading], numbers: [Int]) -> Submission? {
+  rater = row.under(:rater, headings)
+  entries = numbers.map(number => Entry {
+    teammate: row.under(:teammate(number), headings),
+    rating: row.under(:rating(number), headings),
+  })
+
+  if rater == "" and entries.all(it => it.teammate == "" and it.rating == "") { return none }
+  Submission { line: row.line, rater, entries }
+}
+
+// An export often leaves off a row's last cells if they're blank.
+fn Row.under(self, wanted: Heading, headings: [Heading]) -> Text {
+  @cells.get(headings.find(wanted) else return "") else ""
+}
+
+fn top_row(text: Str, separator: csv.Separator) -> List<Text> {
+  repaired = sheet.repaired(text, separator)
+  var reader = csv.reader(repaired, separator)
+  while (reader.next() catch _ { return [] }) {
+    if reader.row.any(cell => not cell.is_blank()) { return reader.row }
+  }
+
+  []
+}
+
+// Returns the rows that aren't empty.
+fn split(text: Str, separator: csv.Separator) -> List<Row> {
+  all = if separator == '\t' {
+    clipboard_text.read(text)
+  } else {
+    repaired = sheet.repaired(text, separator)
+    var reader = csv.reader_with_blank_lines(repaired, separator)
+    reader.read_all()
+  }
+
+  var rows = List<Row>(), line = 1
+  for cells in all {
+    if cells.any(cell => not cell.is_blank()) {
+      rows.push(Row { line, cells: cells.map(cell => Text(unicode.trim(cell))) })
+    }
+
+    line += 1 + cells.sum(cell => cell.bytes.count(byte => byte == '\n'))
+  }
+
+  rows
+}
