@@ -29,6 +29,8 @@ pub fn read_backup(text: Str) -> Course? {
   if repeated_id(course.ids()) is none { course } else { none }
 }
 
+pub fn Course.own_teams(self) -> List<Team> { @teams.filter(it => not it.is_example) }
+
 // Returns each student's ID, blank or not.
 pub fn Course.ids(self) -> List<Text> { @teams.flat_map(it => it.ids()) }
 
@@ -58,6 +60,7 @@ pub fn Course.add(edit self, take team: Team) -> Int {
   claim @teams.last() is some(added)
     and added.id == result
     and added.name == team.name
+    and added.is_example == team.is_example
     and added.mark == team.mark
     and added.members == team.members
     and added.ids() == team.ids()

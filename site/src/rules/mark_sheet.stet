@@ -104,7 +104,9 @@ pub fn as_csv(course: Course) -> Text {
   var out = csv.Writer.for_people(',', columns: [:words, :words])
   has_ids = course.has_ids()
   out.write_row(with_id(headings, "ID", has_ids))
-  for line in lines(course) { out.write_row(with_id(cells_of(line), line.student_id, has_ids)) }
+  for line in lines(course) {
+    out.write_row(with_id(cells_of(line), line.student_id, has_ids))
+  }
 
   "\u{feff}{out.take_text()}"
 }

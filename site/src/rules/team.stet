@@ -37,6 +37,9 @@ pub fn Team.new(take name: Text, mark: Mark, take members: List<Text>, take grid
   Team { name, mark, members, grid }
 }
 
+// Students are then added with `regroup`.
+pub fn Team.empty(take name: Text) -> Team { Team(name, 0, [], Grid.of([]) else never) }
+
 // A member who has no ID has a blank one.
 pub fn Team.id_of(self, member: Size) -> Text {
   require member < @members.size
