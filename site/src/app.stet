@@ -8,6 +8,7 @@ import ./store
 import ./views/backup { UnreadableNotice }
 import ./views/class_screen { ClassScreen }
 import ./views/findings
+import ./views/import_dialog { ImportDialog }
 import ./views/paste_dialog { PasteDialog }
 import ./views/rating_grid
 import ./views/settings { Settings }
@@ -65,6 +66,7 @@ view Page() {
       }
     </main>
     <PasteDialog/>
+    <ImportDialog/>
     <dialog.ConfirmDialog/>
     <toasts.ToastList/>
     <tooltips.Tooltips/>

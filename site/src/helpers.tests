@@ -38,3 +38,30 @@ pub fn ids_shown(tab: BrowserTab) -> List<Text> {
   tab.click("Cancel")
   ids
 }
+
+pub const owls_and_foxes = """
+  Team,Student,ID,Team mark
+  Owls,Ana,007,50
+  Owls,Bo,008,
+  Foxes,"Lee, Dee",011,65
+  Owls,Cy,009,50
+  Foxes,Ana,012,
+  Foxes,Eve,013,
+  Foxes,Flo,014,
+  """
+
+// The table is written with commas, and is pasted with the separator.
+pub fn preview(tab: BrowserTab, table: Str, separator: Str = ",") {
+  tab.click("Import class")
+  tab.type("Table", table.replace(",", separator).replace("Lee{separator} Dee", "Lee, Dee"))
+}
+
+pub fn import_table(tab: BrowserTab, table: Str, separator: Str = ",") {
+  preview(tab, table, separator: separator)
+  tab.click("Import")
+}
+
+pub fn marks_of(tab: BrowserTab, team: Str) -> List<Text> {
+  pick_team(tab, team)
+  marks_shown(tab)
+}

@@ -85,6 +85,13 @@ pub fn restore(backup: Course) {
   })
 }
 
+// `imported` has to have been worked out from the class as it's now shown.
+pub fn take_import(imported: Course) -> Bool {
+  if not change(it => it = copy imported) { return false }
+  show_class()
+  true
+}
+
 pub fn remove_examples() { change(it => it.teams.retain(other => not other.is_example)) }
 
 pub fn add_examples() {

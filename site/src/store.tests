@@ -1,5 +1,5 @@
 import test_tabs { BrowserTab, css, open_tab }
-import ./helpers { paste_team, enter, kiln_marks, marks_shown, pick_team, trio }
+import ./helpers { paste_team, enter, kiln_marks, marks_shown, owls_and_foxes, pick_team, trio }
 
 with test_tabs
 
@@ -120,6 +120,7 @@ test "no control changes a class that this tab hasn't shown, and each says so" {
     ["Paste ratings", "Ratings={trio}", "Replace ratings"],
     ["Add a team", "Ratings={trio}", "Mark out of 100=60", "Add team"],
     ["Whole class", "Delete all teams", "Delete"],
+    ["Import class", "Table={owls_and_foxes}", "Import"],
   )
   take_steps(tab, steps)
   expect tab.stored(:local, "course") == theirs and tab.texts(css("nav .name"))[2] == "Day Bus"

@@ -21,6 +21,7 @@ li { min-width: 0; margin: 0; }
 
 @media (max-width: 52rem) {
   nav { grid-template-columns: 1fr 1fr; }
+  nav > .entry { grid-column: 1 / -1; }
   h2 { display: none; }
   ul { display: flex; grid-area: 2 / 1 / 3 / -1; overflow-x: auto; }
   li { flex: none; }

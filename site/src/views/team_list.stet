@@ -1,5 +1,6 @@
 import icons { Icon }
 import ../store
+import ./import_dialog
 import ./paste_dialog
 
 pub view TeamList() {
@@ -39,5 +40,6 @@ pub view TeamList() {
     <button class="primary" on.click={paste_dialog.open(none)}>
       <Icon name={icons.plus}/>"Add a team"
     </button>
+    <button on.click={import_dialog.open()}><Icon name={icons.file_up}/>"Import class"</button>
   </nav>
 }
