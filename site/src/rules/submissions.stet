@@ -1,0 +1,107 @@
+// Brings a table of forms into the class. Each row is read by itself, and goes in whole or not at
+// all.
+must not panic
+
+import ./course { Course }
+import ./directory { Student }
+import ./grid { Rating, read_rating }
+import ./import_table { Entry, Submission }
+import ./paste
+import ./sheet
+import ./team { Block }
+
+// The lecturer's word on whom a cell means. `entry` is none for the rater's cell. It lapses if its
+// row, or its student, is no longer just the same.
+pub data Pick { row: Submission, entry: Size?, student: Student }
+
+// A cell that names someone. A pick only counts if the cell is unknown or ambiguous.
+pub data Mention { entry: Size?, written: Text, matches: List<Student>, picked: Student? }
+
+pub fn Mention.is_clear(self) -> Bool { @matches.size == 1 }
+
+pub fn Mention.student(self) -> Student? {
+  if @matches is [only] { only } else { @picked }
+}
+
+// Teammates aren't sought until the rater is known. `problems` has all that's wrong besides people
+// who weren't found, and `form` is none if the row is skipped.
+pub data Reading {
+  row: Submission,
+  rater: Mention,
+  teammates: List<Mention> = [],
+  problems: List<Text>,
+  form: Form? = none,
+}
+
+// It has a rating or a blank for each member of the rater's team.
+pub data Form { rater: Student, ratings: List<Rating?> }
+
+pub data Import { readings: List<Reading>, after: Course }
+
+pub fn import_into(course: Course, rows: [Submission], picks: [Pick]) -> Import {
+  claim terminates
+
+  class = directory.students(course)
+  readings = rows.map(row => read_row(row, class, picks))
+  Import { readings, after: with_forms(course, readings.filter_map(it => it.form)) }
+}
+
+fn with_forms(course: Course, forms: [Form]) -> Course {
+  var after = copy course
+  for form in forms {
+    after.teams[form.rater.team].rate(Block {
+      top: form.rater.member,
+      left: 0,
+      rows: [form.ratings],
+    })
+  }
+
+  after
+}
+
+fn read_row(row: Submission, class: [Student], picks: [Pick]) -> Reading {
+  mention = seek(row.rater, class, row, none, picks)
+  var problems = rating_problems(row.entries)
+  rater = mention.student() else return Reading { row, rater: mention, problems }
+
+  team = class.filter(it => it.team == rater.team)
+  var teammates = List<Mention>(), listed = List<Size>()
+  var ratings: List<Rating?> = List.filled(rater.team_size, none)
+  for index, entry in row.entries {
+    if entry.teammate.is_empty() { continue }
+    sought = seek(entry.teammate, team, row, index, picks)
+    teammates.push(sought)
+    teammate = sought.student() else continue
+    if listed.count(it => it == teammate.member) == 1 {
+      problems.push("{teammate.name} is listed twice.")
+    }
+
+    listed.push(teammate.member)
+    ratings[teammate.member] = read_rating(entry.rating)
+  }
+
+  is_sound = problems.is_empty() and listed.size == teammates.size
+  form = if is_sound { some(Form { rater, ratings }) } else { none }
+  Reading { row, rater: mention, teammates, problems, form }
+}
+
+fn seek(written: Str, among: [Student], row: Submission, entry: Size?, picks: [Pick]) -> Mention {
+  pick: read Pick? =
+    picks.last_where(it => it.row == row and it.entry == entry and among.has(it.student))
+  Mention { entry, written, matches: directory.matches(written, among), picked: pick?.student }
+}
+
+fn rating_problems(entries: [Entry]) -> List<Text> {
+  given = entries.filter(it => not sheet.is_blank(it.rating))
+  if given.is_empty() { return ["It has no ratings."] }
+
+  var problems = List<Text>()
+  for it in given {
+    if it.teammate.is_empty() { problems.push("“{it.rating}” is a rating of nobody.") }
+    if not sheet.is_rating(it.rating) {
+      problems.push(paste.Problem.not_a_rating(it.rating).message())
+    }
+  }
+
+  problems
+}
