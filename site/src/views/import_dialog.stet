@@ -4,11 +4,18 @@ import widgets/toasts
 import ../rules/class_list
 import ../rules/course { Course }
 import ../rules/import_table { Table }
+import ../rules/submissions { Import }
 import ../store
+import ./forms_preview { FormsPreview }
 import ./list_preview { ListChanges, ListProblems }
 
 // What the table would do to the class as it is now.
-type Plan = nothing | refused(Text) | bad_list(List<class_list.Problem>) | list(Course)
+type Plan =
+  | nothing
+  | refused(Text)
+  | bad_list(List<class_list.Problem>)
+  | list(Course)
+  | forms(Import, unpaired: List<Text>)
 
 // It's the text that the dialog opened with, or none while it's closed.
 var request: Text? = none
@@ -28,7 +35,11 @@ view ImportForm(first_text: Str) {
 
   live table = import_table.read(@text)
   live plan = plan_for(@table, store.course)
-  live imported: Course? = if @plan is :list(after) { after } else { none }
+  live imported: Course? = match @plan {
+    :list(after) => after
+    :forms(found, _) => found.after
+    else => none
+  }
 
   fn submit() {
     after = @imported else return
@@ -50,13 +61,15 @@ view ImportForm(first_text: Str) {
         value={edit @text}
       ></textarea>
     </label>
+    if @imported == store.course { <p class="alert" role="status">"Nothing would change."</p> }
     match @plan {
       :nothing => {}
       :refused(reason) => <p class="alert warning" role="status">{reason}</p>
       :bad_list(problems) => <ListProblems problems={problems}/>
       :list(after) => <ListChanges before={store.course} after={after}/>
+      :forms(found, unpaired) =>
+        <FormsPreview before={store.course} found={found} unpaired={unpaired}/>
     }
-    if @imported == store.course { <p class="alert" role="status">"Nothing would change."</p> }
     <footer>
       <button type="button" on.click={@request = none}>"Cancel"</button>
       <button class="primary" disabled={@imported is none or @imported == store.course}>
@@ -68,9 +81,10 @@ view ImportForm(first_text: Str) {
 
 fn plan_for(table: Table, course: Course) -> Plan {
   match table {
-    :nothing | :forms(_, _) => :nothing
+    :nothing => :nothing
     :refused(reason) => :refused(reason)
     :class_list(rows) =>
       :list(class_list.applied(course, rows) catch refusal { return :bad_list(refusal.problems) })
+    :forms(rows, unpaired) => :forms(submissions.import_into(course, rows, []), unpaired)
   }
 }

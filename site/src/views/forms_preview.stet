@@ -1,0 +1,82 @@
+// What a table of forms would change, and which of its rows are skipped.
+import ../rules/course { Course }
+import ../rules/directory { Student }
+import ../rules/forms_summary
+import ../rules/submissions { Import, Mention, Reading }
+import ./words
+
+pub view FormsPreview(before: Course, found: Import, unpaired: List<Text>) {
+  live summary = forms_summary.summary(before, found)
+  live skipped = found.readings.count(it => it.form is none)
+
+  <p class="summary" role="status">
+    "This table has {@summary.new.size.with_noun("new form", "new forms")}."
+    if @skipped > 0 { " {@skipped.with_noun("line is", "lines are")} skipped." }
+  </p>
+  if before.teams.all(it => it.is_example) {
+    <p class="alert warning">
+      "Forms are only matched with your own teams, and there are none yet. Import a class list first."
+    </p>
+  }
+  for index, heading in unpaired key index {
+    <p class="alert warning">
+      "The column “{heading}” is ignored, since the other half of its pair is missing."
+    </p>
+  }
+  <Students class="changed" title="Existing ratings would change" students={@summary.changed}/>
+  if not @summary.repeats.is_empty() {
+    <section class="repeats">
+      <h3>"Submitted more than once"</h3>
+      <ul>
+        for index, it in @summary.repeats key index {
+          <li>
+            "{label(it.student)}, on lines {words.listed(it.lines.map(line => "{line}"))}. "
+            if it.used is some(line) { "Line {line} is used." } else { "None is used." }
+          </li>
+        }
+      </ul>
+    </section>
+  }
+  <ul class="problems" aria-label="Problems">
+    for reading in found.readings key reading.row.line {
+      if reading.form is none { <Problems reading={reading}/> }
+    }
+  </ul>
+  <Students class="missing" title="Would still have no form" students={@summary.missing}/>
+}
+
+view Students(title: Str, students: List<Student>, ...section) {
+  if students.is_empty() { return }
+
+  <section ...>
+    <h3>"{title}: {students.size}"</h3>
+    <ul class="names">
+      for student in students key (student.team, student.member) { <li>{label(student)}</li> }
+    </ul>
+  </section>
+}
+
+view Problems(reading: Reading) {
+  <li>
+    <b>"Line {reading.row.line} is skipped"</b>
+    for mention in [reading.rater] + reading.teammates key mention.entry {
+      if not mention.is_clear() { <p>{doubt(mention, reading)}</p> }
+    }
+    for index, problem in reading.problems key index { <p>{problem}</p> }
+  </li>
+}
+
+fn doubt(mention: Mention, reading: Reading) -> Text {
+  who = if mention.entry is none { "The rater “{mention.written}”" } else { "“{mention.written}”" }
+  if not mention.matches.is_empty() {
+    return "{who} could be {mention.matches.map(it => label(it)).join(" or ")}."
+  }
+
+  if mention.entry is not none and reading.rater.student() is some(rater) {
+    return "{who} isn’t in {rater.team_name}."
+  }
+
+  if mention.written.is_empty() { "It has no rater." } else { "{who} isn’t in the class." }
+}
+
+fn label(student: Student) -> Text { "{student.name} ({student.team_name})" }

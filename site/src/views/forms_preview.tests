@@ -1,0 +1,124 @@
+import test_tabs { BrowserTab, css, open_tab }
+import ../helpers { enter, import_table, marks_of, marks_shown, owls_and_foxes, pick_team, preview }
+
+with test_tabs
+
+const top = "Timestamp,RATER,Teammate 1,Rating 1,Teammate 2,Rating 2,Teammate 3,Rating 3,Comments"
+
+const first_forms =
+  "{top}\n9:00,008,Ana,1,Cy,1,Bo,5,\n9:05,cy,Bo,10,007,9,,,good team\n9:10,Bo,Cy,2,ana,9,,,"
+
+const late_form = "{top}\n9:40,007,Bo,10,Cy,2,,,"
+
+const flawed_forms = """
+  Rater,Teammate 1,Rating 1,Teammate 2,Rating 2,Teammate 3,Rating 3
+  Ana,Eve,4,Flo,3,011,5
+  Eve,Ana,4,Bo,4,Flo,1
+  Flo,Ana,4,012,4,Eve,4
+  011,Ana,4,Eve,4,Flo,3
+  011,Ana,1,Eve,four,Flo,1
+  """
+
+fn open_class() -> BrowserTab {
+  tab = open_tab("/")
+  import_table(tab, owls_and_foxes)
+  tab
+}
+
+// Returns the grid of Owls, with a row for each rater.
+fn owls_grid(tab: BrowserTab, names: [Text]) -> List<Text> {
+  pick_team(tab, "Owls")
+  names.map(rater => names.map(member => tab.value("{rater}’s rating of {member}")).join(","))
+}
+
+test "forms are previewed, go in by ID or name, and are undone in one step" {
+  tab = open_class()
+  preview(tab, first_forms, separator: each(",", "\t"))
+  expect tab.texts(css(".import .summary")) == ["This table has 2 new forms."]
+  expect tab.count(css(".import :is(.problems li, .changed, .alert)")) == 0
+  expect tab.texts(css(".repeats li")) == ["Bo (Owls), on lines 2 and 4. Line 4 is used."]
+  expect tab.texts(css(".missing li"))
+    == ["Ana (Owls)", "Lee, Dee (Foxes)", "Ana (Foxes)", "Eve (Foxes)", "Flo (Foxes)"]
+  tab.click("Import")
+  expect owls_grid(tab, ["Ana", "Bo", "Cy"]) == [",,", "9,,2", "9,10,"]
+  expect marks_shown(tab) == ["57.3", "56.8", "36.0"]
+  expect marks_of(tab, "Foxes") == ["65.0", "65.0", "65.0", "65.0"]
+  tab.click("Undo")
+  expect owls_grid(tab, ["Ana", "Bo", "Cy"]) == [",,", ",,", ",,"]
+}
+
+test "a late form leaves the others, and the preview says whose ratings would change" {
+  separator = each(",", "\t")
+  tab = open_class()
+  import_table(tab, first_forms)
+  pick_team(tab, "Owls")
+  tab.click("Use Cy’s form")
+  import_table(tab, late_form, separator: separator)
+  expect owls_grid(tab, ["Ana", "Bo", "Cy"]) == [",10,2", "9,,2", "9,10,"]
+  expect marks_shown(tab) == ["57.9", "58.5", "35.0"] and not tab.is_checked("Use Cy’s form")
+  tab.click("Use Cy’s form")
+  expect marks_shown(tab) == ["57.3", "59.0", "35.0"]
+
+  preview(tab, late_form, separator: separator)
+  expect tab.is_visible("Nothing would change.") and tab.is_disabled("Import")
+  tab.click("Cancel")
+  enter(tab, "Ana’s rating of Cy", "3")
+  preview(tab, late_form, separator: separator)
+  expect tab.texts(css(".changed :is(h3, li)"))
+    == ["Existing ratings would change: 1", "Ana (Owls)"]
+  expect tab.texts(css(".import .summary")) == ["This table has 0 new forms."]
+  expect not tab.is_visible("Nothing would change.")
+}
+
+test "unsound rows are listed and skipped, and the others go in" {
+  tab = open_class()
+  preview(tab, flawed_forms, separator: each(",", "\t"))
+  expect tab.texts(css(".import .summary")) == ["This table has 1 new form. 4 lines are skipped."]
+  expect tab.texts(css(".problems :is(b, p)")) == [
+    "Line 2 is skipped",
+    "The rater “Ana” could be Ana (Owls) or Ana (Foxes).",
+    "Line 3 is skipped",
+    "“Bo” isn’t in Foxes.",
+    "Line 4 is skipped",
+    "Ana is listed twice.",
+    "Line 6 is skipped",
+    "“four” isn't a rating. Use a number from 0 to 1,000,000, with up to two decimals.",
+  ]
+  expect tab.texts(css(".repeats li")) == ["Lee, Dee (Foxes), on lines 5 and 6. Line 5 is used."]
+  tab.click("Import")
+  expect marks_of(tab, "Foxes") == ["65.0", "67.5", "67.5", "59.9"]
+  expect tab.texts(css(".contributions td"))[0] == "Unrated"
+  expect marks_of(tab, "Owls") == ["50.0", "50.0", "50.0"]
+}
+
+test "a later class list renames, adds and marks, with every rating where it was" {
+  tab = open_class()
+  import_table(tab, first_forms)
+  import_table(tab, late_form)
+  preview(
+    tab,
+    "id,student,team,team mark\n008,Bob,Owls,60\n010,Gus,owls,",
+    separator: each(",", "\t"),
+  )
+  expect tab.texts(css(".import .summary"))
+    == ["This class list has 0 new teams and 1 new student."]
+  expect tab.texts(css(".import :is(dt, dd)"))
+    == ["Owls", "The team mark goes from 50 to 60.", "Bo becomes Bob.", "New: Gus (010)."]
+  tab.click("Import")
+  expect owls_grid(tab, ["Ana", "Bob", "Cy", "Gus"]) == [",10,2,", "9,,2,", "9,10,,", ",,,"]
+  expect marks_shown(tab) == ["68.8", "70.0", "45.0", "60.0"]
+  expect tab.texts(css(".contributions td"))[3] == "Unrated"
+  expect marks_of(tab, "Foxes") == ["65.0", "65.0", "65.0", "65.0"]
+}
+
+test "she's told to import a class list first, and of a column that has no partner" {
+  tab = open_tab("/")
+  preview(tab, "Rater,Teammate 1,Rating 1,Teammate 2,Rating 2,Rating 3\nAmara,Ben,4,Dev,1\n,Ben,4")
+  expect tab.texts(css(".import .alert")) == [
+    "Nothing would change.",
+    "Forms are only matched with your own teams, and there are none yet. Import a class list first.",
+    "The column “Rating 3” is ignored, since the other half of its pair is missing.",
+  ]
+  expect tab.texts(css(".problems p"))
+    == ["The rater “Amara” isn’t in the class.", "It has no rater."]
+}
