@@ -33,6 +33,8 @@ pub data Reading {
   form: Form? = none,
 }
 
+pub fn Reading.mentions(self) -> List<Mention> { [@rater] + @teammates }
+
 // It has a rating or a blank for each member of the rater's team.
 pub data Form { rater: Student, ratings: List<Rating?> }
 

@@ -2,10 +2,12 @@
 import ../rules/course { Course }
 import ../rules/directory { Student }
 import ../rules/forms_summary
-import ../rules/submissions { Import, Mention, Reading }
+import ../rules/submissions { Import, Mention, Pick, Reading }
+import ./student_picker { StudentPicker }
 import ./words
 
-pub view FormsPreview(before: Course, found: Import, unpaired: List<Text>) {
+pub view FormsPreview(before: Course, found: Import, unpaired: List<Text>, edit picks: List<Pick>) {
+  live class = directory.students(before)
   live summary = forms_summary.summary(before, found)
   live skipped = found.readings.count(it => it.form is none)
 
@@ -39,7 +41,10 @@ pub view FormsPreview(before: Course, found: Import, unpaired: List<Text>) {
   }
   <ul class="problems" aria-label="Problems">
     for reading in found.readings key reading.row.line {
-      if reading.form is none { <Problems reading={reading}/> }
+      // A row that a pick has mended stays here, so that the pick can be checked and changed.
+      if reading.form is none or not reading.mentions().all(it => it.is_clear()) {
+        <Problems reading={reading} class={@class} picks={edit @picks}/>
+      }
     }
   </ul>
   <Students class="missing" title="Would still have no form" students={@summary.missing}/>
@@ -56,11 +61,32 @@ view Students(title: Str, students: List<Student>, ...section) {
   </section>
 }
 
-view Problems(reading: Reading) {
-  <li>
-    <b>"Line {reading.row.line} is skipped"</b>
-    for mention in [reading.rater] + reading.teammates key mention.entry {
-      if not mention.is_clear() { <p>{doubt(mention, reading)}</p> }
+view Problems(reading: Reading, class: List<Student>, edit picks: List<Pick>) {
+  live team = class.filter(it => it.team == reading.rater.student()?.team)
+
+  fn pick(entry: Size?, student: Student?) {
+    @picks.retain(it => it.row != reading.row or it.entry != entry)
+    if student is some(meant) {
+      @picks.push(Pick { row: reading.row, entry, student: meant })
+    }
+  }
+
+  <li class.skipped={reading.form is none}>
+    <b>
+      "Line {reading.row.line} is {if reading.form is none { "skipped" } else { "no longer skipped" }}"
+    </b>
+    for mention in reading.mentions() key mention.entry {
+      if mention.is_clear() { continue }
+      who = if mention.entry is none { "the rater" } else { "“{mention.written}”" }
+      <div class="doubt">
+        <p>{doubt(mention, reading)}</p>
+        <StudentPicker
+          label="Who is {who} on line {reading.row.line}?"
+          mention={mention}
+          among={if mention.entry is none { class } else { @team }}
+          on.pick={pick(mention.entry, value)}
+        />
+      </div>
     }
     for index, problem in reading.problems key index { <p>{problem}</p> }
   </li>

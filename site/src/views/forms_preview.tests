@@ -1,4 +1,4 @@
-import test_tabs { BrowserTab, css, open_tab }
+import test_tabs { BrowserTab, css, open_tab, role }
 import ../helpers { enter, import_table, marks_of, marks_shown, owls_and_foxes, pick_team, preview }
 
 with test_tabs
@@ -121,4 +121,63 @@ test "she's told to import a class list first, and of a column that has no partn
   ]
   expect tab.texts(css(".problems p"))
     == ["The rater “Amara” isn’t in the class.", "It has no rater."]
+}
+
+fn pick(tab: BrowserTab, question: Str, student: Str) {
+  tab.click(question)
+  tab.click(role(:option, student))
+}
+
+test "picking who was meant brings that row in" {
+  tab = open_class()
+  preview(tab, flawed_forms)
+  tab.click("Who is the rater on line 2?")
+  expect tab.texts(css(".import [role=option]"))[..3]
+    == ["Ana (Owls, 007)", "Ana (Foxes, 012)", "Bo (Owls, 008)"]
+  tab.click(role(:option, "Ana (Foxes, 012)"))
+  expect tab.texts(css(".import .summary")) == ["This table has 2 new forms. 3 lines are skipped."]
+  expect tab.texts(css(".problems b"))[0] == "Line 2 is no longer skipped"
+  tab.click("Import")
+  expect marks_of(tab, "Foxes") == ["71.0", "66.1", "65.2", "57.7"]
+  expect marks_of(tab, "Owls") == ["50.0", "50.0", "50.0"]
+}
+
+test "a teammate is picked from the rater's team, for one row, and the pick can be taken back" {
+  tab = open_class()
+  table = "{top}\n,Bob,Anna,3,Cy,1\n,Cy,Anna,2,Bo,5"
+  preview(tab, table)
+  tab.type("Who is the rater on line 2?", "008")
+  tab.press("enter")
+  expect tab.texts(css(".problems b")) == ["Line 2 is skipped", "Line 3 is skipped"]
+  pick(tab, "Who is the rater on line 2?", "Bo (Owls, 008)")
+  tab.click("Who is “Anna” on line 2?")
+  expect tab.texts(css(".import [role=option]"))
+    == ["Ana (Owls, 007)", "Bo (Owls, 008)", "Cy (Owls, 009)"]
+  tab.click(role(:option, "Ana (Owls, 007)"))
+  expect tab.texts(css(".problems b")) == ["Line 2 is no longer skipped", "Line 3 is skipped"]
+
+  pick(tab, "Who is “Anna” on line 3?", "Bo (Owls, 008)")
+  expect tab.is_visible("Bo is listed twice.")
+  tab.type("Who is “Anna” on line 3?", "")
+  expect not tab.is_visible("Bo is listed twice.")
+
+  // A pick outlasts a change to another row, but never moves to one.
+  is_moved = each(false, true)
+  tab.type("Table", if is_moved { table.replace("Bob", "Flora") } else { "{table}\n,Eve" })
+  expect tab.is_disabled("Import") == is_moved
+  if is_moved { return }
+  tab.click("Import")
+  expect owls_grid(tab, ["Ana", "Bo", "Cy"]) == [",,", "3,,1", ",,"]
+}
+
+test "a pick lapses if another tab puts someone else in that student's place" {
+  first = open_class()
+  preview(first, flawed_forms)
+  pick(first, "Who is the rater on line 2?", "Ana (Foxes, 012)")
+  second = open_tab("/")
+  pick_team(second, "Foxes")
+  second.click("Edit team")
+  second.click("Remove student 1")
+  second.click("Save")
+  expect first.value("Who is the rater on line 2?") == ""
 }

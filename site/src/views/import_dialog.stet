@@ -4,7 +4,7 @@ import widgets/toasts
 import ../rules/class_list
 import ../rules/course { Course }
 import ../rules/import_table { Table }
-import ../rules/submissions { Import }
+import ../rules/submissions { Import, Pick }
 import ../store
 import ./forms_preview { FormsPreview }
 import ./list_preview { ListChanges, ListProblems }
@@ -32,9 +32,10 @@ pub view ImportDialog() {
 
 view ImportForm(first_text: Str) {
   var text = Text(first_text)
+  var picks = List<Pick>()
 
   live table = import_table.read(@text)
-  live plan = plan_for(@table, store.course)
+  live plan = plan_for(@table, store.course, @picks)
   live imported: Course? = match @plan {
     :list(after) => after
     :forms(found, _) => found.after
@@ -48,7 +49,8 @@ view ImportForm(first_text: Str) {
     toasts.show("Imported. Undo takes it all back.", kind: :success)
   }
 
-  <form on.submit={submit()}>
+  // It isn't a form, since Enter in a student's picker would then import the table.
+  <div class="body">
     <h2>"Import a class list, or its forms"</h2>
     <label>
       "Table"
@@ -68,23 +70,23 @@ view ImportForm(first_text: Str) {
       :bad_list(problems) => <ListProblems problems={problems}/>
       :list(after) => <ListChanges before={store.course} after={after}/>
       :forms(found, unpaired) =>
-        <FormsPreview before={store.course} found={found} unpaired={unpaired}/>
+        <FormsPreview before={store.course} found={found} unpaired={unpaired} picks={edit @picks}/>
     }
     <footer>
-      <button type="button" on.click={@request = none}>"Cancel"</button>
-      <button class="primary" disabled={@imported is none or @imported == store.course}>
+      <button on.click={@request = none}>"Cancel"</button>
+      <button class="primary" on.click={submit()} disabled={@imported is none or @imported == store.course}>
         "Import"
       </button>
     </footer>
-  </form>
+  </div>
 }
 
-fn plan_for(table: Table, course: Course) -> Plan {
+fn plan_for(table: Table, course: Course, picks: [Pick]) -> Plan {
   match table {
     :nothing => :nothing
     :refused(reason) => :refused(reason)
     :class_list(rows) =>
       :list(class_list.applied(course, rows) catch refusal { return :bad_list(refusal.problems) })
-    :forms(rows, unpaired) => :forms(submissions.import_into(course, rows, []), unpaired)
+    :forms(rows, unpaired) => :forms(submissions.import_into(course, rows, picks), unpaired)
   }
 }
