@@ -1,6 +1,6 @@
 // Takes a class list or a table of forms, shows what it would change, and then imports it.
+import uploads
 import widgets/dialog
-import widgets/toasts
 import ../rules/class_list
 import ../rules/course { Course }
 import ../rules/import_table { Table }
@@ -8,6 +8,7 @@ import ../rules/submissions { Import, Pick }
 import ../store
 import ./forms_preview { FormsPreview }
 import ./list_preview { ListChanges, ListProblems }
+import ./samples { Samples }
 
 // What the table would do to the class as it is now.
 type Plan =
@@ -17,22 +18,25 @@ type Plan =
   | list(Course)
   | forms(Import, unpaired: List<Text>)
 
-// It's the text that the dialog opened with, or none while it's closed.
-var request: Text? = none
+var is_open = false
+var text = ""
 
-pub fn open(text: Str = "") { @request = text }
+pub fn open(table: Str = "") {
+  @is_open = true
+  @text = table
+}
 
 pub view ImportDialog() {
-  if @request is some(text) {
-    <dialog.AlertDialog class="import" aria-label="Import a table" on.close={@request = none}>
-      <ImportForm first_text={text}/>
+  if @is_open {
+    <dialog.AlertDialog class="import" aria-label="Import a table" on.close={@is_open = false}>
+      <ImportForm/>
     </dialog.AlertDialog>
   }
 }
 
-view ImportForm(first_text: Str) {
-  var text = Text(first_text)
+view ImportForm() {
   var picks = List<Pick>()
+  var is_unreadable = false
 
   live table = import_table.read(@text)
   live plan = plan_for(@table, store.course, @picks)
@@ -42,11 +46,17 @@ view ImportForm(first_text: Str) {
     else => none
   }
 
+  action open_file(file: File) {
+    restart if running
+
+    contents = await Files.read_text(file)
+    @text = contents else ""
+    @is_unreadable = contents is none
+  }
+
   fn submit() {
     after = @imported else return
-    if not store.take_import(after) { return }
-    @request = none
-    toasts.show("Imported. Undo takes it all back.", kind: :success)
+    if store.take_import(after) { @is_open = false }
   }
 
   // It isn't a form, since Enter in a student's picker would then import the table.
@@ -63,18 +73,41 @@ view ImportForm(first_text: Str) {
         value={edit @text}
       ></textarea>
     </label>
+    <div>
+      <uploads.FileButton
+        class="small"
+        accept=".csv,.tsv,.txt"
+        multiple={false}
+        on.files={if value.first() is some(file) { open_file(file) }}
+      >
+        "Open a CSV file"
+      </uploads.FileButton>
+    </div>
+    if @is_unreadable and @plan is :nothing {
+      <p class="alert warning" role="status">
+        "That file can’t be read. Save it as “CSV UTF-8”, or copy its cells and paste them here."
+      </p>
+    }
     if @imported == store.course { <p class="alert" role="status">"Nothing would change."</p> }
     match @plan {
-      :nothing => {}
+      :nothing => <Samples on.choose={@text = value}/>
       :refused(reason) => <p class="alert warning" role="status">{reason}</p>
       :bad_list(problems) => <ListProblems problems={problems}/>
       :list(after) => <ListChanges before={store.course} after={after}/>
-      :forms(found, unpaired) =>
-        <FormsPreview before={store.course} found={found} unpaired={unpaired} picks={edit @picks}/>
+      :forms(found, unpaired) => <FormsPreview
+        before={store.course}
+        found={found}
+        unpaired={unpaired}
+        picks={edit @picks}
+      />
     }
     <footer>
-      <button on.click={@request = none}>"Cancel"</button>
-      <button class="primary" on.click={submit()} disabled={@imported is none or @imported == store.course}>
+      <button on.click={@is_open = false}>"Cancel"</button>
+      <button
+        class="primary"
+        on.click={submit()}
+        disabled={@imported is none or @imported == store.course}
+      >
         "Import"
       </button>
     </footer>

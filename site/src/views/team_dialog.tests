@@ -131,3 +131,10 @@ test "saving a team that has no IDs, unchanged, is no step" {
   give_ids(tab, [" "])
   expect tab.count(css("dialog")) == 0 and tab.is_disabled("Undo")
 }
+
+test "names and IDs fit side by side on a phone" {
+  tab = open_tab("/")
+  tab.resize(390, 800)
+  tab.click("Edit team")
+  expect not tab.overflows_horizontally(css("dialog"))
+}

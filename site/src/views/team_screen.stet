@@ -9,7 +9,7 @@ import ./notes { Notes }
 import ./paste_dialog
 import ./rating_grid { RatingGrid }
 import ./team_dialog { TeamDialog }
-import ./welcome { ExampleNotice }
+import ./welcome { ExampleNotice, ImportOffer }
 import ./what_ifs { WhatIfs }
 
 pub view TeamScreen(team: Team) {
@@ -20,6 +20,7 @@ pub view TeamScreen(team: Team) {
       <b>"Turn a team’s mark into a fair mark for each member."</b>
       " This team is an example: change any rating and watch."
     </ExampleNotice>
+    if store.course.teams.all(it => it.is_example) { <ImportOffer/> }
   }
   <TeamHeader team={team}/>
   <div class="overview">

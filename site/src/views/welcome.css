@@ -6,3 +6,7 @@
 .invitation > :global(svg) { width: 3rem; height: 3rem; color: var(--primary-text); stroke-width: 1.25; }
 .invitation :is(h1, p) { max-width: 27rem; margin: 0; }
 .invitation p { color: var(--muted-foreground); }
+
+.panel.offer { flex-flow: row wrap; align-items: center; padding-block: 0.7rem; }
+.pitch { display: grid; flex: 1 1 14rem; gap: 0.5rem; justify-items: start; font-size: 0.875rem; }
+.pitch p { margin: 0; }

@@ -1,0 +1,87 @@
+import csv
+import test_tabs { BrowserTab, css, open_tab }
+import ../helpers { marks_of, owls_and_foxes }
+
+with test_tabs
+
+test "the first screen offers the import, with a sample of each table that can be tried" {
+  tab = open_tab("/")
+  if each(false, true) { tab.click("Remove the examples") }
+  expect tab.texts(css(".offer pre")).map(it => it.first_bytes(12))
+    == ["Team,Student", "Rater,Teamma"]
+  tab.click("Try it: A class list")
+  tab.click("Import")
+  tab.click("Import class")
+  tab.click("Try it: A table of forms")
+  expect tab.texts(css(".import .summary")) == ["This table has 3 new forms."]
+  tab.click("Import")
+  expect marks_of(tab, "Wrens") == ["66.3", "68.0", "57.7"] and tab.count(css(".offer")) == 0
+}
+
+fn open_file(tab: BrowserTab, contents: [u8]) {
+  tab.add_file("export.csv", "text/csv", contents)
+  tab.type(css(".import input[type=file]"), "export.csv")
+}
+
+test "a file that isn't UTF-8 is refused, and doesn't leave the last table to be imported" {
+  tab = open_tab("/")
+  tab.click("Import your class")
+  open_file(tab, owls_and_foxes.bytes)
+  expect not tab.is_disabled("Import")
+  open_file(tab, concat(["Team,Student\nOwls,Zo", [u8(0xeb)]]))
+  expect tab.has_text(css(".import .alert"), "CSV UTF-8") and tab.is_disabled("Import")
+}
+
+test "a paste that misses the field doesn't reach the page, which would take it for a grid" {
+  tab = open_tab("/")
+  tab.click("Import class")
+  tab.paste(css(each(".import h2", ".import footer button:enabled")), owls_and_foxes)
+  expect tab.count(css("dialog")) == 1 and tab.count(css(".import")) == 1
+}
+
+fn is_on_a_phones_screen(tab: BrowserTab, button: Str) -> Bool {
+  box = tab.bounding_box(button)
+  box.x >= 0 and box.x + box.width <= 390 and box.y >= 0 and box.y + box.height <= 700
+}
+
+test "300 students and 290 forms each go in as one file, on a phone" {
+  set_time_limit(3m)
+  var list = "\u{feff}Team,Student,ID,Team mark\r\n", forms = "Rater", missing = List<Text>()
+  for pair in 1..=4 { forms.add(",Teammate {pair},Rating {pair}") }
+  for student in 0..300 {
+    list.add("Team {student / 5},Student {student},{student.zero_pad(4)},62\r\n")
+    if student % 31 == 0 {
+      missing.push("Student {student} (Team {student / 5})")
+      continue
+    }
+
+    forms.add("\r\n{student.zero_pad(4)}")
+    for step in 1..=4 {
+      forms.add(",Student {student / 5 * 5 + (student + step) % 5},4")
+    }
+  }
+
+  tab = open_tab("/")
+  tab.resize(390, 700)
+  for (file, summary) in [
+    (list, "60 new teams and 300 new students"),
+    (forms, "has 290 new forms."),
+  ] {
+    tab.click("Import class")
+    open_file(tab, file.bytes)
+    expect tab.has_text(css(".import .summary"), summary)
+    expect is_on_a_phones_screen(tab, "Import") and is_on_a_phones_screen(tab, "Cancel")
+    expect not tab.overflows_horizontally(css(".import"))
+    expect tab.count(css(".toast")) == 0  // One would cover those buttons.
+    if file == forms {
+      expect missing.size == 10 and tab.texts(css(".missing li")) == missing
+    }
+
+    tab.click("Import")
+  }
+
+  expect tab.texts(css(".stats dd")) == ["300", "0 of 60", "10", "0"]
+  tab.click("Download marks")
+  expect csv.rows(tab.downloads()[0].text(), ',')[1..].map(row => row[5])
+    == List.filled(300, Text("62.0"))
+}
