@@ -58,22 +58,28 @@ pub fn applied(course: Course, rows: [Listing]) -> Course {
   next
 }
 
-// Each student is still in their place, known by their ID if they had one and otherwise by their
-// name. Every rating and set-aside decision is as it was, and a newcomer has none.
+// Each student is still in their place. Every rating and set-aside decision is as it was, and a
+// newcomer has none.
 spec fn keeps(before: Team, after: Team) -> Bool {
   after.id == before.id
     and after.name == before.name
     and after.members.size >= before.members.size
-    and every member, id in before.ids() {
-      if id == "" {
-        after.members[member] == before.members[member]
-      } else {
-        after.ids()[member] == id
-      }
+    and every member in 0..before.members.size {
+      is_still(before, member, after.members[member], after.id_of(member))
     }
     and every rater, form in after.grid.forms {
       form.is_set_aside == before.grid.is_aside(rater)
         and every member, rating in form.ratings { rating == before.grid.written(rater, member) }
+    }
+}
+
+// A student is known by their ID if they had one, and otherwise by their name.
+spec fn is_still(before: Team, member: Size, name: Str, id: Str) -> Bool {
+  member < before.members.size
+    and if before.id_of(member) == "" {
+      name == before.members[member]
+    } else {
+      id == before.id_of(member)
     }
 }
 
@@ -169,6 +175,8 @@ data Listed { seat: Seat, line: Int? }
 
 // Returns the team's students as the rows leave them.
 fn seated(before: Team, group: Group) -> (List<Listed>, List<Problem>) {
+  claim are_in_place(result.0, before)
+
   ids = before.ids()
   var seats = List.filled_by(ids.size, member => Listed {
     seat: Seat { name: before.members[member], id: ids[member], was: member },
@@ -177,6 +185,8 @@ fn seated(before: Team, group: Group) -> (List<Listed>, List<Problem>) {
 
   var problems = List<Problem>()
   for row in group.rows {
+    invariant are_in_place(seats, before)
+
     by_id = ids.find_where(id => is_same_id(id, row.id))
     member = by_id else before.member_called(row.student) else {
       seats.push(Listed { seat: Seat { name: row.student, id: row.id, was: none }, line: row.line })
@@ -200,6 +210,16 @@ fn seated(before: Team, group: Group) -> (List<Listed>, List<Problem>) {
   }
 
   (seats, problems)
+}
+
+spec fn are_in_place(seats: [Listed], before: Team) -> Bool {
+  seats.size >= before.members.size and every member, it in seats {
+    if member < before.members.size {
+      it.seat.was == member and is_still(before, member, it.seat.name, it.seat.id)
+    } else {
+      it.seat.was is none
+    }
+  }
 }
 
 fn roster_problems(seats: [Listed], group: Group) -> List<Problem> {

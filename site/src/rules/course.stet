@@ -38,7 +38,9 @@ pub fn Course.has_ids(self) -> Bool { @ids().any(id => not id.is_empty()) }
 
 spec fn are_distinct(ids: [Text]) -> Bool {
   every later, id in ids {
-    every earlier in 0..later { not is_same_id(ids[earlier], id) }
+    every earlier in 0..later {
+      id == "" or ids[earlier] == "" or unicode.name_key(ids[earlier]) != unicode.name_key(id)
+    }
   }
 }
 
@@ -46,7 +48,16 @@ fn repeated_id(ids: [Text]) -> Text? {
   claim (result is none) == are_distinct(ids)
 
   var seen = Set<Text>()
-  for id in ids {
+  for done, id in ids {
+    invariant are_distinct(ids[..done])
+    invariant every earlier in ids[..done] {
+      earlier.is_empty() or seen.has(unicode.name_key(earlier))
+    }
+
+    invariant every name in seen {
+      any earlier in ids[..done] { not earlier.is_empty() and unicode.name_key(earlier) == name }
+    }
+
     if not id.is_empty() and not seen.add(unicode.name_key(id)) { return id }
   }
 

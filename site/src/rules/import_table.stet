@@ -160,7 +160,7 @@ fn split(text: Str, separator: csv.Separator) -> List<Row> {
       rows.push(Row { line, cells: cells.map(cell => Text(unicode.trim(cell))) })
     }
 
-    line += 1 + cells.sum(cell => cell.bytes.count(byte => byte == '\n'))
+    line += cells.join("").bytes.count(byte => byte == '\n') + 1
   }
 
   rows

@@ -10,6 +10,8 @@ import ./paste
 import ./sheet
 import ./team { Block }
 
+part proofs/submissions
+
 // The lecturer's word on whom a cell means. `entry` is none for the rater's cell. It lapses if its
 // row, or its student, is no longer just the same.
 pub data Pick { row: Submission, entry: Size?, student: Student }
@@ -42,15 +44,64 @@ pub data Import { readings: List<Reading>, after: Course }
 
 pub fn import_into(course: Course, rows: [Submission], picks: [Pick]) -> Import {
   claim terminates
+  claim result.readings == rows.map(row => read_row(row, directory.students(course), picks))
+  claim has_taken(course, result.readings.filter_map(it => it.form), result.after)
+
+  // Only the rater of a sound row has any rating changed, and never in an example.
+  claim every place, team in course.teams {
+    every rater, form in team.grid.forms {
+      result.after.teams[place].grid.forms[rater] == form
+        or (not team.is_example
+          and any it in result.readings { it.form is some(sound) and sound.is_by(place, rater) })
+    }
+  }
 
   class = directory.students(course)
   readings = rows.map(row => read_row(row, class, picks))
   Import { readings, after: with_forms(course, readings.filter_map(it => it.form)) }
 }
 
+// Each student has their last form among these, or else the one that they had. Nothing else
+// differs.
+spec fn has_taken(before: Course, forms: [Form], after: Course) -> Bool {
+  after.policy == before.policy
+    and after.sensitivity == before.sensitivity
+    and after.teams.size == before.teams.size
+    and every place, team in before.teams {
+      after.teams[place].is_same_apart_from_grid(team) and every rater, form in team.grid.forms {
+        after.teams[place].grid.forms[rater].is_set_aside == form.is_set_aside
+          and after.teams[place].grid.forms[rater].ratings
+            == latest(forms, place, rater, form.ratings)
+      }
+    }
+}
+
+spec fn latest(forms: [Form], team: Int, rater: Int, before: [Rating?]) -> [Rating?] {
+  claim result == before or any it in forms { it.is_by(team, rater) }
+
+  last = forms.last() else return before
+  if last.is_by(team, rater) {
+    last.ratings
+  } else {
+    latest(forms[..forms.size - 1], team, rater, before)
+  }
+}
+
+spec fn Form.is_by(self, team: Int, rater: Int) -> Bool {
+  @rater.team == team and @rater.member == rater
+}
+
 fn with_forms(course: Course, forms: [Form]) -> Course {
+  proved require every it in forms {
+    it.rater.is_in(course) and it.ratings.size == it.rater.team_size
+  }
+
+  claim has_taken(course, forms, result)
+
   var after = copy course
-  for form in forms {
+  for done, form in forms {
+    invariant has_taken(course, forms[..done], after)
+
     after.teams[form.rater.team].rate(Block {
       top: form.rater.member,
       left: 0,
@@ -62,6 +113,14 @@ fn with_forms(course: Course, forms: [Form]) -> Course {
 }
 
 fn read_row(row: Submission, class: [Student], picks: [Pick]) -> Reading {
+  proved require every one in class {
+    every other in class { one.team != other.team or other.member < one.team_size }
+  }
+
+  claim if result.form is some(form) {
+    class.has(form.rater) and form.ratings.size == form.rater.team_size
+  }
+
   mention = seek(row.rater, class, row, none, picks)
   var problems = rating_problems(row.entries)
   rater = mention.student() else return Reading { row, rater: mention, problems }
@@ -88,9 +147,26 @@ fn read_row(row: Submission, class: [Student], picks: [Pick]) -> Reading {
 }
 
 fn seek(written: Str, among: [Student], row: Submission, entry: Size?, picks: [Pick]) -> Mention {
+  claim if result.student() is some(it) { is_named(written, it, among, row, entry, picks) }
+
   pick: read Pick? =
     picks.last_where(it => it.row == row and it.entry == entry and among.has(it.student))
   Mention { entry, written, matches: directory.matches(written, among), picked: pick?.student }
+}
+
+// The page never guesses. Either the cell can only mean this student, or the lecturer picked them.
+spec fn is_named(
+  written: Str,
+  student: Student,
+  among: [Student],
+  row: Submission,
+  entry: Size?,
+  picks: [Pick],
+) -> Bool {
+  among.has(student)
+    and (directory.is_meant_by(written, student, among) or any it in picks {
+      it.row == row and it.entry == entry and it.student == student
+    })
 }
 
 fn rating_problems(entries: [Entry]) -> List<Text> {

@@ -119,7 +119,7 @@ spec fn Block.over(self, rater: Int, member: Int, under: Rating?) -> Rating? {
 pub fn Team.rate(edit self, block: Block) {
   require block.fits(@members.size)
   spec before = old @grid.forms
-  claim @has_heading_of(old self) and @has_students_of(old self)
+  claim @is_same_apart_from_grid(old self)
   claim every rater, form in @grid.forms {
     form.is_set_aside == before[rater].is_set_aside and every member, rating in form.ratings {
       rating == block.over(rater, member, before[rater].ratings[member])
@@ -142,7 +142,7 @@ pub fn Team.rate(edit self, block: Block) {
 pub fn Team.set_aside(edit self, raters: [Size], is_set_aside: Bool) {
   require raters.all(rater => rater < @members.size)
   spec before = old @grid.forms
-  claim @has_heading_of(old self) and @has_students_of(old self)
+  claim @is_same_apart_from_grid(old self)
   claim every rater, form in @grid.forms {
     form.ratings == before[rater].ratings
       and form.is_set_aside
@@ -244,9 +244,12 @@ fn Team.has_ratings_by(self, name: Str) -> Bool {
 }
 
 spec fn Team.has_heading_of(self, other: Team) -> Bool {
-  @id == other.id and @name == other.name and @mark == other.mark
+  @id == other.id
+    and @name == other.name
+    and @mark == other.mark
+    and @is_example == other.is_example
 }
 
-spec fn Team.has_students_of(self, other: Team) -> Bool {
-  @members == other.members and @student_ids == other.student_ids
+pub spec fn Team.is_same_apart_from_grid(self, other: Team) -> Bool {
+  @has_heading_of(other) and @members == other.members and @student_ids == other.student_ids
 }
