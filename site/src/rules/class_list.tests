@@ -1,3 +1,5 @@
+import json
+import ./course { read_backup }
 import ./examples { example_course }
 import ./helpers { grid_of, team_of }
 
@@ -161,7 +163,7 @@ test "a list does what the plain rules say, and doing it again changes nothing" 
     }
 
     expect model(students, rows) == students_of(after)
-    expect applied(after, rows) == after
+    expect applied(after, rows) == after and read_backup(json.encode(after)) == after
     sound = rows
   }
 }

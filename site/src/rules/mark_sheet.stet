@@ -114,6 +114,11 @@ pub fn as_csv(course: Course) -> Text {
 // The ID goes after the student, once anyone in the class has one.
 fn with_id(take cells: List<Text>, id: Str, has_ids: Bool) -> List<Text> {
   require cells.size >= 2
+  claim if has_ids {
+    result[..2] == (old cells)[..2] and result[2] == id and result[3..] == (old cells)[2..]
+  } else {
+    result == old cells
+  }
 
   if has_ids { cells.insert(2, id) }
   cells

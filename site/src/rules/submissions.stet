@@ -118,7 +118,19 @@ fn read_row(row: Submission, class: [Student], picks: [Pick]) -> Reading {
   }
 
   claim if result.form is some(form) {
-    class.has(form.rater) and form.ratings.size == form.rater.team_size
+    is_named(row.rater, form.rater, class, row, none, picks)
+      and form.ratings.size == form.rater.team_size
+  }
+
+  // Every rating in the row goes to the teammate who's named beside it, and there are no others.
+  claim if result.form is some(form) {
+    is_read_from(form.ratings, row, class.filter(it => it.team == form.rater.team), picks)
+  }
+
+  claim if result.form is not none {
+    every it in row.entries {
+      sheet.is_blank(it.rating) or (it.teammate != "" and sheet.is_rating(it.rating))
+    }
   }
 
   mention = seek(row.rater, class, row, none, picks)
@@ -126,27 +138,53 @@ fn read_row(row: Submission, class: [Student], picks: [Pick]) -> Reading {
   rater = mention.student() else return Reading { row, rater: mention, problems }
 
   team = class.filter(it => it.team == rater.team)
-  var teammates = List<Mention>(), listed = List<Size>()
-  var ratings: List<Rating?> = List.filled(rater.team_size, none)
-  for index, entry in row.entries {
-    if entry.teammate.is_empty() { continue }
-    sought = seek(entry.teammate, team, row, index, picks)
-    teammates.push(sought)
-    teammate = sought.student() else continue
-    if listed.count(it => it == teammate.member) == 1 {
-      problems.push("{teammate.name} is listed twice.")
-    }
+  cells =
+    List.filled_by(row.entries.size, at => seek(row.entries[at].teammate, team, row, at, picks))
+  members = cells.map(it => it.student()?.member)
+  repeated = team.filter(it => is_repeated(it.member, members))
+  problems.append(repeated.map(it => "{it.name} is listed twice."))
+  ratings = List.filled_by(rater.team_size, member => {
+    read_rating(row.entries[try members.find(member)].rating)
+  })
 
-    listed.push(teammate.member)
-    ratings[teammate.member] = read_rating(entry.rating)
+  teammates = cells.filter(it => not it.written.is_empty())
+  is_sound = problems.is_empty() and teammates.all(it => it.student() is not none)
+  prove every at, cell in cells {
+    if is_sound and cell.student() is some(it) {
+      team.has(it)
+        and members.find(it.member) == at
+        and ratings[it.member] == read_rating(row.entries[at].rating)
+    }
   }
 
-  is_sound = problems.is_empty() and listed.size == teammates.size
   form = if is_sound { some(Form { rater, ratings }) } else { none }
   Reading { row, rater: mention, teammates, problems, form }
 }
 
+fn is_repeated(member: Size, members: [Size?]) -> Bool {
+  claim result or every at, it in members { it != member or members.find(member) == at }
+
+  members.find(member) is some(first) and members[first + 1..].has(member)
+}
+
+spec fn is_read_from(ratings: [Rating?], row: Submission, team: [Student], picks: [Pick]) -> Bool {
+  every index, entry in row.entries {
+    entry.teammate == "" or read_rating(entry.rating) is none or any it in team {
+      is_named(entry.teammate, it, team, row, index, picks)
+        and ratings.get(it.member) == some(read_rating(entry.rating))
+    }
+  }
+    and every member, rating in ratings {
+      rating is none or any index, entry in row.entries {
+        rating == read_rating(entry.rating) and any it in team {
+          it.member == member and is_named(entry.teammate, it, team, row, index, picks)
+        }
+      }
+    }
+}
+
 fn seek(written: Str, among: [Student], row: Submission, entry: Size?, picks: [Pick]) -> Mention {
+  claim result.written == written
   claim if result.student() is some(it) { is_named(written, it, among, row, entry, picks) }
 
   pick: read Pick? =
@@ -170,6 +208,12 @@ spec fn is_named(
 }
 
 fn rating_problems(entries: [Entry]) -> List<Text> {
+  claim if result.is_empty() {
+    every it in entries {
+      sheet.is_blank(it.rating) or (it.teammate != "" and sheet.is_rating(it.rating))
+    }
+  }
+
   given = entries.filter(it => not sheet.is_blank(it.rating))
   if given.is_empty() { return ["It has no ratings."] }
 
