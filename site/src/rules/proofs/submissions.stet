@@ -1,12 +1,19 @@
 part of submissions
 
 // Importing the rows in batches, in order, ends the same as importing them at once.
-pub proof fn batches_end_the_same(course: Course, rows: [Submission], cut: Size, picks: [Pick]) {
+pub proof fn batches_end_the_same(
+  course: Course,
+  rows: [Submission],
+  cut: Size,
+  picks: [Pick],
+  first: Import,
+  second: Import,
+  whole: Import,
+) {
   require cut <= rows.size
-
-  spec first = import_into(course, rows[..cut], picks)
-  spec second = import_into(first.after, rows[cut..], picks)
-  spec whole = import_into(course, rows, picks)
+  require first == import_into(course, rows[..cut], picks)
+  require second == import_into(first.after, rows[cut..], picks)
+  require whole == import_into(course, rows, picks)
   claim second.after == whole.after
 
   directory.ratings_are_ignored(course, first.after)
@@ -19,9 +26,15 @@ pub proof fn batches_end_the_same(course: Course, rows: [Submission], cut: Size,
 }
 
 // Importing them twice ends the same as importing them once.
-pub proof fn twice_ends_the_same(course: Course, rows: [Submission], picks: [Pick]) {
-  spec once = import_into(course, rows, picks)
-  spec twice = import_into(once.after, rows, picks)
+pub proof fn twice_ends_the_same(
+  course: Course,
+  rows: [Submission],
+  picks: [Pick],
+  once: Import,
+  twice: Import,
+) {
+  require once == import_into(course, rows, picks)
+  require twice == import_into(once.after, rows, picks)
   claim twice.after == once.after
 
   directory.ratings_are_ignored(course, once.after)
