@@ -1,5 +1,7 @@
 // What a table of forms would do, for its preview. It's read off the class before and after, so it
 // can't differ from what the import does.
+must not panic
+
 import ./course { Course }
 import ./directory { Student }
 import ./grid { Rating }
@@ -16,6 +18,9 @@ pub data Summary {
 }
 
 pub fn summary(before: Course, found: Import) -> Summary {
+  require found.after.teams.map(it => it.members.size) == before.teams.map(it => it.members.size)
+  claim terminates
+
   class = directory.students(before)
   Summary {
     new: class.filter(it => not has_form(it, before) and has_form(it, found.after)),
@@ -27,11 +32,19 @@ pub fn summary(before: Course, found: Import) -> Summary {
   }
 }
 
+spec fn has_place(student: Student, course: Course) -> Bool {
+  course.teams.get(student.team) is some(team) and student.member < team.members.size
+}
+
 fn ratings_by(student: Student, course: Course) -> [Rating?] {
+  proved require has_place(student, course)
+
   course.teams[student.team].grid.forms[student.member].ratings
 }
 
 fn has_form(student: Student, course: Course) -> Bool {
+  proved require has_place(student, course)
+
   ratings_by(student, course).any(rating => rating is not none)
 }
 

@@ -69,7 +69,7 @@ view ImportForm() {
         wrap="off"
         spellcheck="false"
         aria-label="Table"
-        placeholder="Paste a table, with its headings in the top row."
+        placeholder="Paste it with its headings."
         value={edit @text}
       ></textarea>
     </label>
