@@ -185,8 +185,6 @@ fn seated(before: Team, group: Group) -> (List<Listed>, List<Problem>) {
 
   var problems = List<Problem>()
   for row in group.rows {
-    invariant are_in_place(seats, before)
-
     by_id = ids.find_where(id => is_same_id(id, row.id))
     member = by_id else before.member_called(row.student) else {
       seats.push(Listed { seat: Seat { name: row.student, id: row.id, was: none }, line: row.line })

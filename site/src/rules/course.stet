@@ -49,7 +49,6 @@ fn repeated_id(ids: [Text]) -> Text? {
 
   var seen = Set<Text>()
   for done, id in ids {
-    invariant are_distinct(ids[..done])
     invariant every earlier in ids[..done] {
       earlier.is_empty() or seen.has(unicode.name_key(earlier))
     }

@@ -44,10 +44,6 @@ pub proof fn ratings_are_ignored(before: Course, after: Course) {
   require after.teams.size == before.teams.size
   require every place, team in before.teams { after.teams[place].is_same_apart_from_grid(team) }
   claim students(after) == students(before)
-
-  prove every place, team in before.teams {
-    students_of(after.teams[place], place) == students_of(team, place)
-  }
 }
 
 pub spec fn Student.is_in(self, course: Course) -> Bool {

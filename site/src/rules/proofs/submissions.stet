@@ -20,7 +20,6 @@ pub proof fn batches_end_the_same(
   prove whole.readings == first.readings + second.readings
   (early, late) =
     (first.readings.filter_map(it => it.form), second.readings.filter_map(it => it.form))
-  prove whole.readings.filter_map(it => it.form) == early + late
   taken_in_turn(course, early, first.after, late, second.after)
   only_one_end(course, early + late, second.after, whole.after)
 }
@@ -39,8 +38,6 @@ pub proof fn twice_ends_the_same(
 
   directory.ratings_are_ignored(course, once.after)
   prove twice.readings == once.readings
-  forms = once.readings.filter_map(it => it.form)
-  only_one_end(course, forms, twice.after, once.after)
 }
 
 proof fn latest_again(forms: [Form], team: Int, rater: Int, before: [Rating?]) {
