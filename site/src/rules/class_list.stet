@@ -27,6 +27,7 @@ data Group {
 }
 
 pub fn applied(course: Course, rows: [Listing]) -> Course {
+  spec hers = course.teams.filter(it => not it.is_example)
   claim terminates
   claim if succeeds {
     result.policy == course.policy and result.sensitivity == course.sensitivity
@@ -34,9 +35,8 @@ pub fn applied(course: Course, rows: [Listing]) -> Course {
 
   // The examples go. Her own teams come first, in their order, and lose nothing.
   claim if succeeds {
-    every it in result.teams { not it.is_example } and every place, it in course.own_teams() {
-      result.teams.get(place) is some(after) and keeps(it, after)
-    }
+    every it in result.teams { not it.is_example }
+      and every place, it in hers { result.teams.get(place) is some(after) and keeps(it, after) }
   }
 
   own = course.own_teams()

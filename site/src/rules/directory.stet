@@ -20,6 +20,11 @@ pub data Student {
 // Returns everyone outside the examples.
 pub fn students(course: Course) -> List<Student> {
   claim every it in result { it.is_in(course) }
+  claim every place, team in course.teams {
+    team.is_example or every member in 0..team.members.size {
+      any it in result { it.team == place and it.member == member }
+    }
+  }
 
   List
     .filled_by(course.teams.size, place => students_of(course.teams[place], place))

@@ -165,7 +165,11 @@ pub fn Team.paste_again(edit self, pasted: Team) {
       and form.is_set_aside == (old self).has_set_aside(@members[rater])
   }
 
-  claim every member, name in @members { @id_of(member) == (old self).id_by_name(name) }
+  claim every member, name in @members {
+    any was, it in old @members {
+      is_same_name(it, name) and @id_of(member) == (old self).id_of(was)
+    } or (@id_of(member) == "" and every it in old @members { not is_same_name(it, name) })
+  }
 
   // The warning that she's given first names just those whose ratings are now gone.
   claim every name: Text {
