@@ -149,29 +149,50 @@ what the page draws from it.
   are called.
 - A student's feedback states their own mark, their team's, where they stood and what that changed,
   and nothing else. So it never mentions a flag, or a form that was set aside.
-- The class list, from which the slips are printed, has one line for each student, with their own
-  name, mark and feedback. Each row of the CSV below its headings is made from one such line. That
-  none is left out of the CSV, and how its cells are quoted, are only tested.
+- The mark sheet, from which the slips are printed, has one line for each student, with their own
+  name, ID, mark and feedback. Each row of the CSV below its headings is made from one such line.
+  That none is left out of the CSV, when it has an ID column, and how its cells are quoted, are only
+  tested.
 
 **Changes**
 
 - Changing a rating, or pasting a block of them, changes only those cells. Setting a form aside
   changes no rating and no other form. A change to one team leaves the others alone.
 - When students are renamed, added or removed, each rating and set-aside form stays with its
-  students. That the dialog reports who was who is only tested.
+  students. That the dialog reports who was who, and their IDs, is only tested.
 - Pasting again takes the new ratings, and sets aside just the forms whose students' names were set
   aside before. Whether two spellings are one name is only tested.
 - The warning before pasting again lists just the students who have given ratings and will have none
   afterwards. That the dialog shows that list is only tested.
+- Pasting again gives each student the ID that their name had before, if any. The warning about IDs
+  lists just those who have one and whose names aren't in the new paste.
 - Once pasted text has been cut into names and cells, each cell becomes the rating by its row's
   student of its column's, and a student with no row has no ratings. Cutting it up, leaving out
   totals, finding the names, turning it round and reading a number are only tested.
 - A paste or a backup that's accepted has 2 to 16 students in a team, and no blank or repeated name.
+  A backup that's accepted has no repeated ID.
+
+**Imports**
+
+These start from a table that has been cut into rows and columns, which is only tested.
+
+- **Outside the examples, a class list never loses a rating or a set-aside decision, or moves one to
+  another student.** Each team and student stays in their place. A student keeps their ID or, if
+  they had none, their name, and a newcomer has no ratings. No example is left.
+- **Importing forms changes only the ratings given by the raters of its sound rows,** and never an
+  example's. Each of those raters gets their last sound row as their whole form.
+- **Importing the rows in batches, in order, or importing them twice, ends the same as importing
+  them once,** given the same picks.
+- In a row that goes in, each rating goes to the teammate who's named beside it, and the form has no
+  others. The rater and each rated teammate are the only student with that ID or, failing that, that
+  name, or else were picked for that cell. A row with a bad rating, or a rating of nobody, never
+  goes in. The other reasons to skip a row, and that a sound one goes in, are only tested.
 
 **Crashes**
 
-- The rules' code can't crash, on any pasted text, backup or grid, unless memory runs out. Reading a
-  paste or a backup, reviewing a team and writing the CSV always come to an end.
+- The rules' code can't crash, on any pasted text, imported table, backup or grid, unless memory
+  runs out. Reading a paste or a backup, importing, reviewing a team and writing the CSV always come
+  to an end.
 
 ### Checked as it runs
 
@@ -187,6 +208,11 @@ Besides what's named above:
   compared with a plain version on generated grids of ratings from 0 to 9, and with figures worked
   out separately. That also tests that leveling a form before it's divided, as method.stet and the
   code do, comes to the same as the steps above.
+- **That an imported class has the marks and flags that pasting its grids would give.** Generated
+  teams are brought in both ways, and compared.
+- Which student a class list's row means, which lists are refused, and that an accepted one leaves
+  no repeated name or ID. Both imports are compared with plain versions, on generated tables. What a
+  preview says is only tested too.
 - That a sound paste or backup is accepted, and that the page asks when numbers could be labels.
 - That each control asks for the right change, and saving, undo, the download and the printout.
 - That a tab never saves over a class that it hasn't shown, and an open dialog never undoes another
@@ -238,13 +264,37 @@ Besides what's named above:
 - In a small team, a student may guess from their mark what others said. The lecturer is warned when
   a mark rests on just one teammate's rating.
 
+For imports and IDs:
+
+- **The download writes an ID as it is, so that it can be matched.** A spreadsheet that opens the
+  file directly may show 007 as 7, so bring that column in as text. Only an ID that could run as a
+  formula gets a ' before it.
+- A class list's rows are matched with the class as it was before. So two students can swap names,
+  but renaming Bo and adding a new Bo takes two imports.
+- A team that's matched, or a student who's matched by name, keeps their spelling, and so does an
+  ID. A list can't name a team if a backup has given two teams that name.
+- "Submitted more than once" counts skipped rows too, and says which line is used.
+- A pick lasts while its row and its student stay the same. It isn't saved, so the same row needs it
+  again in a later import.
+- In a table of forms, a dash, x or n/a is a blank rating, as it is in a grid. As a teammate, it's
+  an unknown person.
+- Cells can be separated by tabs, commas or semicolons, and a file has to be UTF-8. A short row ends
+  in blanks, and cells beyond the last heading are ignored. A problem's line is the line of text
+  where its row starts, counting blank lines and those inside a quoted comment.
+- A table is refused if a heading that's used is repeated, or if a quotation mark isn't closed where
+  commas or semicolons separate the cells. A Teammate or Rating column without its partner is
+  ignored, and the preview says so. A top row that fits both kinds is read as forms.
+- After an import, the page shows Whole class. An example becomes the lecturer's own if she gives
+  one of its students an ID.
+
 ## The code
 
 site/src/rules has the rules, with no state or views, and their proofs. Start at method.stet,
-footing.stet, filling.stet and marks.stet. site/src/store.stet has the state, and site/src/views
-draws it.
+footing.stet, filling.stet and marks.stet. Importing is in import_table.stet, class_list.stet and
+submissions.stet. site/src/store.stet has the state, and site/src/views draws it.
 
-The page uses Stet's look, data tables, dialogs, toasts, tooltips, shortcuts, uploads, icons and
-undo. The ratings grid and its preview are plain tables, and not extra/data_table's grid, which
-edits a record's fixed fields and never a list. Here the columns are the students, and the rows have
-to stay in the columns' order. The grid does use that package's cell moves and clipboard reader.
+The page uses Stet's look, data tables, dialogs, toasts, tooltips, shortcuts, combobox, uploads,
+icons and undo. The ratings grid and its preview are plain tables, and not extra/data_table's grid,
+which edits a record's fixed fields and never a list. Here the columns are the students, and the
+rows have to stay in the columns' order. The grid does use that package's cell moves and clipboard
+reader. An import's preview is lists of sentences, with no columns to sort, so it has no data table.
