@@ -8,13 +8,20 @@ Chromium.
     stet run --watch    # serves it at http://127.0.0.1:8080, and needs Node 22.15 or later
     stet release        # writes the site to site/dist
 
+## An open question
+
+**With Whole marks on, should a team mark of 71.5 become 72 for a team whose ratings are all
+equal?** The brief says that they get exactly the team mark, and the request for whole marks doesn't
+lift that. So they keep 71.5, and the page says so. Entering a whole team mark makes every mark in
+that team whole. "Whole marks", below, has the other cases.
+
 ## Using it
 
 1. **Paste a team's ratings** from a spreadsheet, with a row for each rater, and give the team's
    mark. Any scale will do, and a missing form can be left out. Four examples show the way. Or use
    **Import class** for a whole class list, and then for its forms as they come in.
 2. **Set your limits:** how much of the mark follows the ratings, and the most that anyone can gain
-   or lose.
+   or lose. Switch on **Whole marks** if your records take no decimals.
 3. **Read the flags,** and each mark with one rater removed. If you decide that a form is unfair,
    set it aside. The last 200 changes can be undone, until a reload or a change in another tab.
 4. **Hand out the marks.** Copy a student's explanation, or go to Whole class to download a CSV,
@@ -45,6 +52,8 @@ Rating 2 and so on.
 - A row is skipped whole if it has an unknown or ambiguous person, a teammate listed twice, a rating
   of nobody, a bad rating, or no ratings. The page never guesses at a name, but the lecturer can
   pick who was meant, for that row alone.
+- The preview gives the rater's name and team with each line that it lists, if they're known or
+  picked.
 - A student's last sound row replaces their whole form. Other students keep theirs, and a form
   that's set aside stays so.
 
@@ -91,6 +100,31 @@ shown, and used, as 80.0%. That's because each division drops what's below a mil
 and 0.00005 of a point is added back so that a true half isn't lost. Filling magnifies what was
 dropped if all of a student's teammates get next to nothing, as with ratings of 1 beside 1,000,000,
 and their contributions can then differ from those that exact fractions give.
+
+### Whole marks
+
+This switch is for the whole class, and starts off, as it does in older classes and backups. It's
+saved, backed up and undone like the other settings.
+
+While it's on, the mark above, with its one decimal, is **rounded to the nearest whole number, and a
+half goes up.** So 74.46 is first 74.5, and then 75. It's written as 75 on every screen, in the
+download and in the feedback. The change from the team mark, the marks with one rater removed and
+the flags all go by the rounded marks, so a flag can come or go with the switch. Ratings,
+contributions and team marks stay as they are.
+
+If the team mark is whole, that's all. If it has a decimal, rounding could break a rule that the
+page keeps, and just there the rule wins:
+
+- **A mark is rounded the other way** if it would pass a limit, or land on the wrong side of the
+  team mark. With a team mark of 60.5 and a gain of at most 10, 70.5 becomes 70. With a team mark of
+  71.3, a student above 100% whose mark is 71.4 gets 72, since 71 would cost them marks.
+- **A student keeps the team mark, with its decimal,** if nothing may move their mark: they're at
+  exactly 100% or unrated, the weight is 0, or the limit on their side is 0. The team's screen and
+  Whole class then say that some marks aren't whole.
+- A limit of 10 may then leave a gain of 9.5. The feedback calls that the most that anyone "in your
+  team" can gain, and likewise for a loss.
+
+### Flags
 
 A **pair** is flagged if each puts the other above their own average, and well above where every
 other rater does, comparing only the people whom both forms rate. There has to be at least one such
@@ -286,6 +320,8 @@ For imports and IDs:
   ignored, and the preview says so. A top row that fits both kinds is read as forms.
 - After an import, the page shows Whole class. An example becomes the lecturer's own if she gives
   one of its students an ID.
+- On a narrow screen, the samples beside the offer to import are folded away until she asks for
+  them. The dialog's own always show.
 
 ## The code
 
