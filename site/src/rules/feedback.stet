@@ -62,6 +62,8 @@ spec fn change_words(change: Int, limit: marks.Limit?) -> [u8] {
   noun = if change.abs() == 10 { " mark" } else { " marks" }
   verb + figure(change.abs()) + noun + match limit {
     none => "."
+    some(:max_gain) if change % 10 != 0 => ", which is the most that anyone in your team can gain."
+    some(:max_loss) if change % 10 != 0 => ", which is the most that anyone in your team can lose."
     some(:max_gain) => ", which is the most that anyone can gain."
     some(:max_loss) => ", which is the most that anyone can lose."
     some(:full_marks) => ", which brings you to full marks."
@@ -95,10 +97,13 @@ fn effect(outcome: Outcome, team_mark: Mark) -> Text {
 
   change = outcome.mark - team_mark
   if change == 0 { return "You keep the team mark." }
+
+  // A whole mark stops short of the limit if the team mark has a decimal. Other teams' may not.
+  anyone = if change.units % 10 == 0 { "anyone" } else { "anyone in your team" }
   ending = match outcome.held_by {
     none => ""
-    some(:max_gain) => ", which is the most that anyone can gain"
-    some(:max_loss) => ", which is the most that anyone can lose"
+    some(:max_gain) => ", which is the most that {anyone} can gain"
+    some(:max_loss) => ", which is the most that {anyone} can lose"
     some(:full_marks) => ", which brings you to full marks"
   }
 

@@ -22,6 +22,26 @@ test "a student whose mark met a limit is told so" {
     .ends_with("That adds 4 marks, which brings you to full marks.")
 }
 
+test "with whole marks, the change follows from the rounded mark" {
+  told = explanations_of(uneven, 60, policy: Policy { has_whole_marks: true })
+  expect told[0].starts_with("Your mark is 68. ") and told[0].ends_with("That adds 8 marks.")
+  expect told[2].starts_with("Your mark is 53. ") and told[2].ends_with("That takes off 7 marks.")
+}
+
+test "a whole mark that stops short of a limit isn't called the most for the whole class" {
+  policy = Policy { max_gain: 1, max_loss: 2, has_whole_marks: true }
+  held = explanations_of(uneven, 60.5, policy: policy)
+  expect held[0].ends_with(
+    "That adds 0.5 marks, which is the most that anyone in your team can gain."
+  )
+  expect held[1].starts_with("Your mark is 60.5.") and held[1].ends_with("You keep the team mark.")
+  expect held[2].ends_with(
+    "That takes off 1.5 marks, which is the most that anyone in your team can lose."
+  )
+  expect explanations_of(uneven, 60, policy: policy)[0]
+    .ends_with("That adds 1 mark, which is the most that anyone can gain.")
+}
+
 test "a student whom nobody rated isn't told that they were average" {
   expect explanations_of("- 3 1 / - - - / - - -", 60)[0].ends_with("so you keep the team mark.")
 }

@@ -25,6 +25,7 @@ pub data Policy {
   max_gain: UpTo100 = 10,
   max_loss: UpTo100 = 15,
   counts_self: Bool = false,
+  has_whole_marks: Bool = false,
 }
 
 pub type Limit = max_gain | max_loss | full_marks
@@ -64,7 +65,7 @@ fn outcome(standing: Amount?, team_mark: Mark, policy: Policy) -> Outcome {
   claim if standing is none or standing == even { result.mark == team_mark }
 
   share = standing else return Outcome { contribution: none, mark: team_mark }
-  adjust(team_mark, as_percent(share), policy)
+  award(team_mark, as_percent(share), policy)
 }
 
 // Shares have been rounded down a few times by now. So a hair is added back, and one that's exactly
@@ -72,6 +73,63 @@ fn outcome(standing: Amount?, team_mark: Mark, policy: Policy) -> Outcome {
 pub fn as_percent(share: Amount) -> Contribution {
   (tenth, hair) = (even / 1000, 50)
   Tenths.units((share + tenth / 2 + hair) / tenth)
+}
+
+// Returns the mark that a student is given, which is rounded if the lecturer wants whole marks.
+pub fn award(team_mark: Mark, contribution: Contribution, policy: Policy) -> Outcome {
+  spec to_a_tenth = adjust(team_mark, contribution, policy)
+  claim result.contribution == contribution and result.held_by == to_a_tenth.held_by
+  claim if policy.has_whole_marks {
+    is_made_whole(result.mark, to_a_tenth.mark, team_mark, contribution, policy)
+  } else {
+    result == to_a_tenth
+  }
+
+  // Rounding never takes a mark past a limit or across the team mark, or moves it by a whole mark.
+  claim is_within_limits(result.mark, team_mark, policy)
+  claim if contribution >= 100 { result.mark >= team_mark }
+  claim if contribution <= 100 { result.mark <= team_mark }
+  claim if policy.weight == 0 { result.mark == team_mark }
+  claim (result.mark.units - to_a_tenth.mark.units).abs() < 10
+
+  adjusted = adjust(team_mark, contribution, policy)
+  if not policy.has_whole_marks { return adjusted }
+
+  // These are in whole marks. They only change the nearest one if the team mark has a decimal.
+  gain = if contribution > 100 and policy.weight > 0 { policy.max_gain } else { 0 }
+  loss = if contribution < 100 and policy.weight > 0 { policy.max_loss } else { 0 }
+  (lowest, highest) = ((team_mark.units + 9) / 10 - loss, team_mark.units / 10 + gain)
+  if lowest > highest { return adjusted }
+  nearest = (adjusted.mark.units + 5) / 10
+  Outcome { ..adjusted, mark: Tenths.units(nearest.clamp(lowest, highest) * 10) }
+}
+
+// The mark is the nearest whole one that the student may have, and the higher of two that are as
+// near. If there's none, they keep the team mark.
+spec fn is_made_whole(
+  mark: Mark,
+  to_a_tenth: Mark,
+  team_mark: Mark,
+  contribution: Contribution,
+  policy: Policy,
+) -> Bool {
+  off = (mark.units - to_a_tenth.units).abs()
+  (mark.units % 10 == 0 or mark == team_mark)
+    and may_have(mark.units, team_mark, contribution, policy)
+    and every whole in 0..=100 {
+      other_off = (whole * 10 - to_a_tenth.units).abs()
+      if may_have(whole * 10, team_mark, contribution, policy) {
+        mark.units % 10 == 0
+          and (off < other_off or (off == other_off and mark.units >= whole * 10))
+      }
+    }
+}
+
+spec fn may_have(tenths: Int, team_mark: Mark, contribution: Contribution, policy: Policy) -> Bool {
+  change = tenths - team_mark.units
+  change == 0
+    or (policy.weight > 0 and contribution > 100 and 0 < change <= policy.max_gain * 10)
+    or (policy.weight > 0 and contribution < 100 and 0 < -change <= policy.max_loss * 10)
 }
 
 // The mark is worked out from the rounded contribution that the page shows, so that anyone can
@@ -121,7 +179,7 @@ pub spec fn is_within_limits(mark: Mark, team_mark: Mark, policy: Policy) -> Boo
 
 pub spec fn follows_contribution(outcome: Outcome, team_mark: Mark, policy: Policy) -> Bool {
   match outcome.contribution {
-    some(contribution) => outcome == adjust(team_mark, contribution, policy)
+    some(contribution) => outcome == award(team_mark, contribution, policy)
     none => outcome.mark == team_mark and outcome.held_by is none
   }
 }

@@ -136,6 +136,35 @@ test "whatever a student does with their own form, their contribution is what te
   expect ((after else 0) - (before else 0)).abs() <= 0.1
 }
 
+const whole_marks = Policy { has_whole_marks: true }
+
+fn whole_mark(team_mark: Mark, contribution: Contribution, policy: Policy = whole_marks) -> Mark {
+  award(team_mark, contribution, policy).mark
+}
+
+test "a whole mark is the nearest to the mark with its decimal, and a half goes up" {
+  expect marks_of("- 3 1 / 50 - 50 / 9 3 -", 60, whole_marks) == [68, 60, 53]
+
+  // The formula gives 74.46, which is 74.5 before it's made whole.
+  expect whole_mark(68, 119) == 75 and whole_mark(68, 118.9) == 74
+  expect whole_mark(60.5, 125) == 68 and whole_mark(60.5, 75) == 53
+  expect whole_mark(99.9, 150) == 100 and whole_mark(0.4, 0) == 0
+}
+
+test "a mark is rounded the other way rather than pass a limit, or cross the team mark" {
+  expect whole_mark(60.5, 150) == 70 and whole_mark(60.4, 20) == 46
+  expect whole_mark(71.3, 100.3) == 72 and whole_mark(71.7, 99.7) == 71
+}
+
+test "a mark that nothing may move stays the team mark, with its decimal" {
+  expect marks_of("- 7 7 / - - - / 7 7 -", 71.5, whole_marks) == [71.5, 71.5, 71.5]
+  expect marks_of("- - - / - - - / 9 10 -", 50.2, whole_marks) == [49, 52, 50.2]
+  uneven = "- 3 1 / 50 - 50 / 9 3 -"
+  expect marks_of(uneven, 60.5, Policy { ..whole_marks, weight: 0 }) == [60.5, 60.5, 60.5]
+  expect marks_of(uneven, 60.5, Policy { ..whole_marks, max_gain: 0 }) == [60.5, 60.5, 53]
+  expect marks_of(uneven, 60.5, Policy { ..whole_marks, max_loss: 0 }) == [68, 60.5, 60.5]
+}
+
 // The method as it would be done in a spreadsheet.
 fn plain_contributions(rows: [List<Rating?>], counts_self: Bool) -> List<F64?> {
   var forms = List<List<F64?>>()

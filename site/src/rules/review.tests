@@ -55,9 +55,10 @@ test "no mark swings without someone being flagged for it" (
   ratings: List<Small?>,
   team_mark: Mark,
   max_loss: Small,
+  has_whole_marks: Bool,
 ) {
-  found =
-    review(square(dealt(size, ratings)), team_mark, Policy { max_loss }, Sensitivity { swing: 2 })
+  policy = Policy { max_loss, has_whole_marks }
+  found = review(square(dealt(size, ratings)), team_mark, policy, Sensitivity { swing: 2 })
   has_swing = found.what_ifs.any(what_if => {
     List
       .filled_by(size, member => what_if.outcomes[member].mark - found.outcomes[member].mark)

@@ -27,6 +27,7 @@ pub fn Setting.apply(self, amount: Int, edit course: Course) {
   require @allows(amount)
   claim @amount_in(course) == amount and course.teams == old course.teams
   claim course.policy.counts_self == old course.policy.counts_self
+  claim course.policy.has_whole_marks == old course.policy.has_whole_marks
   claim every other: Setting {
     other == self or other.amount_in(course) == other.amount_in(old course)
   }

@@ -103,7 +103,20 @@ pub proof fn more_never_earns_less(
   policy: Policy,
 ) {
   require less <= more
-  claim adjust(team_mark, less, policy).mark <= adjust(team_mark, more, policy).mark
+  claim award(team_mark, less, policy).mark <= award(team_mark, more, policy).mark
+}
+
+// Whole marks changes no contribution. If the team mark is whole, each mark is the one from before,
+// rounded to the nearest whole number with a half going up.
+pub proof fn whole_marks_are_the_others_rounded(ratings: Grid, team_mark: Mark, policy: Policy) {
+  spec off = outcomes(ratings, team_mark, Policy { ..policy, has_whole_marks: false })
+  spec on = outcomes(ratings, team_mark, Policy { ..policy, has_whole_marks: true })
+  claim every member, it in on { it.contribution == off[member].contribution }
+  claim every member, it in on {
+    if team_mark.units % 10 == 0 {
+      it.mark.units % 10 == 0 and -5 < it.mark.units - off[member].mark.units <= 5
+    }
+  }
 }
 
 // A student whom every form rates at least as highly as a teammate never gets the lower mark.
