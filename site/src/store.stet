@@ -43,6 +43,8 @@ pub fn set(setting: Setting, amount: Int) {
 
 pub fn count_self_ratings(counts_self: Bool) { change(it => it.policy.counts_self = counts_self) }
 
+pub fn give_whole_marks(is_on: Bool) { change(it => it.policy.has_whole_marks = is_on) }
+
 pub fn add_team(added: Team) -> Bool {
   if not change(it => _ = it.add(added)) { return false }
   if @course.teams.last() is some(newest) { show_team(newest.id) }

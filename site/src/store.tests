@@ -110,6 +110,7 @@ test "no control changes a class that this tab hasn't shown, and each says so" {
     ["Undo"],
     ["Redo"],
     ["Count self-ratings"],
+    ["Whole marks"],
     ["Most that anyone can gain=3"],
     ["Team mark=70"],
     ["Amara’s rating of Ben=1"],

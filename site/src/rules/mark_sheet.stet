@@ -96,7 +96,7 @@ pub fn as_csv(course: Course) -> Text {
   claim terminates
   claim before csv.Writer.write_row(_, cells) {
     cells == with_id(headings, "ID", course.has_ids()) or any line in lines(course) {
-      cells == with_id(cells_of(line), line.student_id, course.has_ids())
+      cells == with_id(cells_of(line, course.policy), line.student_id, course.has_ids())
     }
   }
 
@@ -105,7 +105,7 @@ pub fn as_csv(course: Course) -> Text {
   has_ids = course.has_ids()
   out.write_row(with_id(headings, "ID", has_ids))
   for line in lines(course) {
-    out.write_row(with_id(cells_of(line), line.student_id, has_ids))
+    out.write_row(with_id(cells_of(line, course.policy), line.student_id, has_ids))
   }
 
   "\u{feff}{out.take_text()}"
@@ -124,20 +124,25 @@ fn with_id(take cells: List<Text>, id: Str, has_ids: Bool) -> List<Text> {
   cells
 }
 
-fn cells_of(line: Line) -> List<Text> {
+fn cells_of(line: Line, policy: marks.Policy) -> List<Text> {
   claim result is [team, student, team_mark, percent, mark, explanation]
     and team == line.team
     and student == line.student
     and explanation == line.explanation
     and team_mark == to_one_place(line.team_mark)
-    and mark == to_one_place(line.mark)
+    and if policy.has_whole_marks and line.mark.units % 10 == 0 {
+      mark == signed_decimal(line.mark.units / 10)
+    } else {
+      mark == to_one_place(line.mark)
+    }
     and match line.contribution {
       some(it) => percent == to_one_place(it)
       none => percent == ""
     }
 
   contribution = line.contribution.map(it => "{it}") else ""
-  [line.team, line.student, "{line.team_mark}", contribution, "{line.mark}", line.explanation]
+  written = policy.written(line.mark)
+  [line.team, line.student, "{line.team_mark}", contribution, written, line.explanation]
 }
 
 spec fn to_one_place(number: Tenths) -> [u8] {

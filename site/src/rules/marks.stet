@@ -28,6 +28,11 @@ pub data Policy {
   has_whole_marks: Bool = false,
 }
 
+// Writes a student's mark, or a change in one, as 57.0, or as 57 if marks are whole.
+pub fn Policy.written(self, number: Tenths) -> Text {
+  if @has_whole_marks and number.units % 10 == 0 { "{number.units / 10}" } else { "{number}" }
+}
+
 pub type Limit = max_gain | max_loss | full_marks
 
 // `contribution` is none for a member whom nobody rated.

@@ -81,7 +81,7 @@ view MarkTable(lines: List<Line>) {
         "team_mark" => "{line.team_mark}"
         "contribution" => "{words.contribution(line.contribution)}"
         "change" => <span class={words.direction(line.change)}>{words.change(line.change)}</span>
-        "mark" => <b class="final">"{line.mark}"</b>
+        "mark" => <b class="final">{words.mark(line.mark)}</b>
         else => <Badges line={line}/>
       }
     }

@@ -85,6 +85,7 @@ test "a form that's been set aside is noted beside its student" {
 test "each student has the same mark and feedback on their team's screen, their slip and the download" {
   tab = open_tab("/")
   tab.click("Set both forms aside")
+  if each(false, true) { tab.click("Whole marks") }
   paste_team(tab, "Lanterns", "60", trio.replace("Ana", "Ben").replace("Bo", "Li, Bo \"Jr\""))
   var told = List<(Text, Text, Text)>()
   for team in tab.texts(css("nav .name")) {
@@ -98,6 +99,7 @@ test "each student has the same mark and feedback on their team's screen, their 
 
   expect told.size == 21
   tab.click("Whole class")
+  expect tab.texts(css(".final")) == told.map(it => it.1)
   tab.click(css("th button", text: "Mark"))
   tab.click("Download marks")
   expect csv.rows(tab.downloads()[0].text(), ',')[1..].map(row => (row[1], row[4], row[5])) == told

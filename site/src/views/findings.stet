@@ -6,6 +6,7 @@ import ../rules/review { Driver, Review }
 import ../rules/team { Team }
 import ../store
 import ./web { Web }
+import ./words
 
 pub view Findings(team: Team, review: Review) {
   live can_check_pairs = pairs.can_check(team.grid, store.course.policy.counts_self)
@@ -60,9 +61,9 @@ view PairFlag(team: Team, review: Review, pair: Pair) {
       <p>"You’ve set both forms aside."</p>
     } else {
       <p>
-        "Without their forms, {@first} would get " <b>"{@without[pair.first].mark}"</b>
-        " and {@second} " <b>"{@without[pair.second].mark}"</b>
-        ", not {review.outcomes[pair.first].mark} and {review.outcomes[pair.second].mark}."
+        "Without their forms, {@first} would get " <b>{words.mark(@without[pair.first].mark)}</b>
+        " and {@second} " <b>{words.mark(@without[pair.second].mark)}</b>
+        ", not {words.mark(review.outcomes[pair.first].mark)} and {words.mark(review.outcomes[pair.second].mark)}."
       </p>
     }
     <SetAsideButton team={team} raters={[pair.first, pair.second]} sets_aside={not @is_set_aside}>
@@ -93,8 +94,8 @@ view DriverFlag(team: Team, review: Review, driver: Driver) {
     </h3>
     <p>
       "Without {@rater}’s form, {team.members[driver.member]} would get "
-      <b>"{driver.mark_without}"</b>
-      ", not {@mark}."
+      <b>{words.mark(driver.mark_without)}</b>
+      ", not {words.mark(@mark)}."
     </p>
     <SetAsideButton team={team} raters={[driver.rater]} sets_aside={true}>
       "Set {@rater}’s form aside"

@@ -155,7 +155,7 @@ view Results(team: Team, review: Review) {
       for member, outcome in review.outcomes key member {
         change = outcome.mark - team.mark
         <td>
-          <strong>"{outcome.mark}"</strong>
+          <strong>{words.mark(outcome.mark)}</strong>
           <small class={words.direction(change)}>
             {words.change(change)} if outcome.held_by is not none { " limit" }
           </small>

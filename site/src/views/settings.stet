@@ -24,6 +24,15 @@ pub view Settings() {
         />
         "Count self-ratings"
       </label>
+      <label class="switch">
+        <input
+          type="checkbox"
+          role="switch"
+          checked={store.course.policy.has_whole_marks}
+          on.change={store.give_whole_marks(checked)}
+        />
+        "Whole marks"
+      </label>
     </details>
     <details>
       <summary class="eyebrow">"When to flag"</summary>

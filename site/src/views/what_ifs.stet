@@ -47,7 +47,7 @@ pub view WhatIfs(team: Team, review: Review) {
       view cell(line, field) {
         match field {
           "name" => <b>{line.name}</b>
-          "mark" => <b>"{line.mark}"</b>
+          "mark" => <b>{words.mark(line.mark)}</b>
           "scale" => <Spread
             team_mark={team.mark}
             review={review}
@@ -92,7 +92,7 @@ view MarkWithout(mark: Mark, without: Mark) {
   live move = without - mark
 
   <span class="without" class.swing={is_swing(@move, store.course.sensitivity.swing)}>
-    "{without} " <small class={words.direction(@move)}>{words.change(@move)}</small>
+    "{words.mark(without)} " <small class={words.direction(@move)}>{words.change(@move)}</small>
   </span>
 }
 
@@ -112,7 +112,7 @@ view Spread(team_mark: Mark, review: Review, member: Size, scale: Scale) {
   outcome = review.outcomes.get(member) else return
   (low, high) = review.spread(member)
 
-  <div class="spread" role="img" aria-label="From {low} to {high}">
+  <div class="spread" role="img" aria-label="From {words.mark(low)} to {words.mark(high)}">
     <span class="team-line" style.left="{scale.place(team_mark)}%"></span>
     <span
       class="band"

@@ -1,6 +1,7 @@
 // How numbers and lists are written on the page.
 import ../rules/grid { Rating }
-import ../rules/marks { Contribution, Tenths }
+import ../rules/marks { Contribution, Mark, Tenths }
+import ../store
 
 // Writes 4.50 as "4.5", and a blank as nothing.
 pub fn rating(value: Rating?) -> Text {
@@ -11,8 +12,12 @@ pub fn rating(value: Rating?) -> Text {
 
 pub fn contribution(value: Contribution?) -> Text { value.map(it => "{it}%") else "Unrated" }
 
+// A student's mark. A team's is written in the same way whether or not marks are whole.
+pub fn mark(value: Mark) -> Text { store.course.policy.written(value) }
+
 pub fn change(marks: Tenths) -> Text {
-  if marks > 0 { "+{marks}" } else if marks < 0 { "−{marks.abs()}" } else { "±0" }
+  amount = store.course.policy.written(marks.abs())
+  if marks > 0 { "+{amount}" } else if marks < 0 { "−{amount}" } else { "±0" }
 }
 
 pub fn direction(marks: Tenths) -> Literal {
