@@ -204,6 +204,8 @@ pub fn Review.unpaired_drivers(self) -> List<Driver> {
 
 pub fn Review.flag_count(self) -> Int { @pairs.size + @unpaired_drivers().size }
 
+pub fn Review.has_decimals(self) -> Bool { @outcomes.any(it => it.mark.units % 10 != 0) }
+
 pub fn Review.is_paired(self, one: Size, other: Size) -> Bool {
   one != other and @pairs.any(pair => pair.has(one) and pair.has(other))
 }

@@ -6,10 +6,15 @@ import ../rules/mark_sheet { Line }
 import ../store
 import ./backup { Backup }
 import ./welcome { ExampleNotice }
+import ./whole_marks { DecimalNotice }
 import ./words
 
 pub view ClassScreen() {
   live lines = mark_sheet.lines(store.course)
+  live teams_with_decimals = List
+    .filled_by(store.reviews.size, index => index)
+    .filter(index => store.reviews[index].has_decimals())
+    .map(index => store.course.teams[index].name)
 
   fn download() {
     Files.download(File([mark_sheet.as_csv(store.course)], "marks.csv"))
@@ -44,7 +49,10 @@ pub view ClassScreen() {
       <div><dt>"Marks at a limit"</dt><dd>"{@lines.count(line => line.is_at_limit)}"</dd></div>
     </dl>
   </section>
-  <section class="panel on-screen" aria-label="Marks"><MarkTable lines={@lines}/></section>
+  <section class="panel on-screen" aria-label="Marks">
+    <DecimalNotice teams={@teams_with_decimals}/>
+    <MarkTable lines={@lines}/>
+  </section>
   <div class="on-screen"><Backup/></div>
   <div class="slips">
     for line in @lines key (line.team_id, line.member) {

@@ -40,6 +40,20 @@ pub view MethodDialog(on.close) {
         "Nobody gains more than {@policy.max_gain}, loses more than {@policy.max_loss} or goes above 100."
       </li>
     </ol>
+    <h2>"Whole marks"</h2>
+    <ul>
+      <li>
+        <b>"This switch is {if @policy.has_whole_marks { "on" } else { "off" }}. "</b>
+        "While it’s on, each mark is worked out to one decimal as above, and then rounded to the nearest whole number. "
+        "A half goes up, so 57.4 becomes 57 and 57.5 becomes 58. "
+        "The feedback, the marks with one rater removed and the flags all go by the rounded marks."
+      </li>
+      <li>
+        <b>"If a team mark has a decimal, "</b>
+        "a mark is rounded the other way where it would pass your limits or cross the team mark. "
+        "A student keeps that team mark exactly if they’re at 100% or unrated, or if your limits let nothing move their mark."
+      </li>
+    </ul>
     <h2>"When a flag is raised"</h2>
     <ul>
       <li>

@@ -11,3 +11,12 @@ test "the method is explained with the lecturer's own numbers" with test_tabs {
   tab.click("Close")
   expect tab.count(css("dialog")) == 0
 }
+
+test "whole marks are explained, whether they're on or off" with test_tabs {
+  tab = open_tab("/")
+  state = each("on", "off")
+  if state == "on" { tab.click("Whole marks") }
+  tab.click("How it works")
+  expect tab.has_text(css(".method"), "This switch is {state}.")
+  expect tab.has_text(css(".method"), "rounded to the nearest whole number. A half goes up")
+}

@@ -11,6 +11,7 @@ import ./rating_grid { RatingGrid }
 import ./team_dialog { TeamDialog }
 import ./welcome { ExampleNotice, ImportOffer }
 import ./what_ifs { WhatIfs }
+import ./whole_marks { DecimalNotice }
 
 pub view TeamScreen(team: Team) {
   live review = store.course.review_of(team)
@@ -23,6 +24,7 @@ pub view TeamScreen(team: Team) {
     if store.course.teams.all(it => it.is_example) { <ImportOffer/> }
   }
   <TeamHeader team={team}/>
+  if @review.has_decimals() { <DecimalNotice teams={[team.name]}/> }
   <div class="overview">
     <RatingGrid team={team} review={@review}/>
     <Findings team={team} review={@review}/>

@@ -1,0 +1,1 @@
+.decimals { margin: 0; }
