@@ -72,9 +72,14 @@ view Problems(reading: Reading, class: List<Student>, edit picks: List<Pick>) {
   }
 
   <li class.skipped={reading.form is none}>
-    <b>
-      "Line {reading.row.line} is {if reading.form is none { "skipped" } else { "no longer skipped" }}"
-    </b>
+    <div class="line">
+      <b>
+        "Line {reading.row.line} is {if reading.form is none { "skipped" } else { "no longer skipped" }}"
+      </b>
+      if reading.rater.student() is some(rater) {
+        ": the form of {rater.name} in {rater.team_name}"
+      }
+    </div>
     for mention in reading.mentions() key mention.entry {
       if mention.is_clear() { continue }
       who = if mention.entry is none { "the rater" } else { "“{mention.written}”" }

@@ -128,6 +128,32 @@ fn pick(tab: BrowserTab, question: Str, student: Str) {
   tab.click(role(:option, student))
 }
 
+test "a listed line says whose form it is, once its rater is known" {
+  tab = open_tab("/")
+  import_table(tab, "Team,Student,Team mark\nFoxes,Ana,65\nFoxes,Eve,\nFoxes,Flo,")
+  preview(
+    tab,
+    "Rater,Teammate 1,Rating 1,Teammate 2,Rating 2\nEve,Anna,4,Flo,3\nFlo,Ana,four,Eve,4\nZed,Ana,4,Eve,4",
+  )
+  expect tab.texts(css(".problems .line")) == [
+    "Line 2 is skipped: the form of Eve in Foxes",
+    "Line 3 is skipped: the form of Flo in Foxes",
+    "Line 4 is skipped",
+  ]
+  expect tab.is_visible("The rater “Zed” isn’t in the class.")
+  pick(tab, "Who is the rater on line 4?", "Ana (Foxes)")
+  expect tab.texts(css(".problems .line"))[2]
+    == "Line 4 is no longer skipped: the form of Ana in Foxes"
+}
+
+test "a rater who's given by ID is named, and an ambiguous one isn't" {
+  tab = open_class()
+  preview(tab, flawed_forms)
+  lines = tab.texts(css(".problems .line"))
+  expect lines[0] == "Line 2 is skipped"
+  expect lines[3] == "Line 6 is skipped: the form of Lee, Dee in Foxes"
+}
+
 test "picking who was meant brings that row in" {
   tab = open_class()
   preview(tab, flawed_forms)
