@@ -73,7 +73,8 @@ dialog h2 { margin: 0; font-size: 1.5rem; }
 @media (max-width: 52rem) {
   .app { grid-template-columns: minmax(0, 1fr); padding-inline: 0.75rem; }
   .top-bar { margin-bottom: 0.75rem; }
-  .sidebar { gap: 0.5rem; margin-bottom: 1rem; }
+  .sidebar { gap: 0.5rem; margin-bottom: 0.25rem; }
+  main { gap: 0.6rem; }
   .panel { padding: 0.9rem 0.75rem; }
 }
 

@@ -138,7 +138,8 @@ fn draw_saved_team(size: Size, ratings: [Rating?], name: Str, mark: Mark, policy
   sensitivity = Sensitivity { pair_gap: 1, swing: 1 }
   tab.store(:local, "course", json.encode(Course { teams: [saved], policy, sensitivity }))
 
-  expected = marks.outcomes(saved.grid, mark, policy).map(it => "{it.mark}")
+  expected = marks.outcomes(saved.grid, mark, policy)
+    .map(it => "{it.mark}")
     .map(it => if policy.has_whole_marks { it.replace(".0", "") } else { it })
   expect marks_shown(tab) == expected
   tab.click("Same footing")

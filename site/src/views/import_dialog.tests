@@ -1,5 +1,5 @@
 import csv
-import test_tabs { BrowserTab, css, open_tab }
+import test_tabs { BrowserTab, css, open_blank_tab, open_tab }
 import ../helpers { marks_of, owls_and_foxes }
 
 with test_tabs
@@ -16,6 +16,29 @@ test "the first screen offers the import, with a sample of each table that can b
   expect tab.texts(css(".import .summary")) == ["This table has 3 new forms."]
   tab.click("Import")
   expect marks_of(tab, "Wrens") == ["66.3", "68.0", "57.7"] and tab.count(css(".offer")) == 0
+}
+
+fn samples_shown(tab: BrowserTab) -> Int {
+  ["Team,Student,ID", "Rater,Teammate 1"].count(top => tab.screen().contains(top))
+}
+
+test "on a phone the samples start folded, so the offer and the top of the grid both show" {
+  tab = open_blank_tab()
+  if each(false, true) { tab.add_touch_screen() }
+  tab.resize(390, 800)
+  tab.visit("/")
+  for part in [css(".offer"), css(".ratings thead")] {
+    box = tab.bounding_box(part)
+    expect box.y >= 0 and box.y + box.height <= 800
+  }
+
+  expect tab.is_visible("Import your class") and samples_shown(tab) == 0
+  tab.click("Show samples")
+  expect samples_shown(tab) == 2 and not tab.overflows_horizontally(css("html"))
+  tab.click("Hide samples")
+  expect samples_shown(tab) == 0
+  tab.resize(1280, 800)
+  expect samples_shown(tab) == 2 and not tab.is_visible("Show samples")
 }
 
 fn open_file(tab: BrowserTab, contents: [u8]) {

@@ -10,3 +10,11 @@
 .panel.offer { flex-flow: row wrap; align-items: center; padding-block: 0.7rem; }
 .pitch { display: grid; flex: 1 1 14rem; gap: 0.5rem; justify-items: start; font-size: 0.875rem; }
 .pitch p { margin: 0; }
+
+.fold { display: contents; }
+.unfold { display: none; }
+
+@media (max-width: 52rem) {
+  .fold:not(.unfolded) { display: none; }
+  .unfold { display: inline-flex; }
+}

@@ -13,12 +13,26 @@ pub view ExampleNotice(children: view()) {
 }
 
 pub view ImportOffer() {
+  // This only matters on a narrow screen, where the samples would push the example's grid away.
+  var is_unfolded = false
+
   <section class="panel offer" aria-label="Importing">
     <div class="pitch">
       <p>"Have a whole class? Import its list, and then its forms as they come in."</p>
-      <button class="small" on.click={import_dialog.open()}>"Import your class"</button>
+      <div class="row">
+        <button class="small" on.click={import_dialog.open()}>"Import your class"</button>
+        <button
+          class="small unfold"
+          aria-expanded={@is_unfolded}
+          on.click={@is_unfolded = not @is_unfolded}
+        >
+          if @is_unfolded { "Hide samples" } else { "Show samples" }
+        </button>
+      </div>
     </div>
-    <Samples on.choose={import_dialog.open(table: value)}/>
+    <div class="fold" class.unfolded={@is_unfolded}>
+      <Samples on.choose={import_dialog.open(table: value)}/>
+    </div>
   </section>
 }
 
