@@ -136,8 +136,8 @@ and if the person whom they move most is their partner in a pair, the pair's fla
 
 ### Proved
 
-These hold for every grid and setting. They're about the code in site/src/rules, and stop short of
-what the page draws from it.
+These hold for every grid and setting, with Whole marks on or off. They're about the code in
+site/src/rules, and stop short of what the page draws from it.
 
 **Marks**
 
@@ -148,10 +148,16 @@ what the page draws from it.
 - **Holding back ratings doesn't pay, if the others' forms are all in.** When self-ratings are off
   and every teammate's form is complete and in use, nothing about a student's own form changes their
   contribution: not its ratings, its blanks, its absence or its being set aside. Rounding may move
-  it by a tenth of a point at most. If a teammate's form has gaps too, it can move further.
+  it by a tenth of a point at most, which can still tip a whole mark. If a teammate's form has gaps
+  too, it can move further.
 - If every form is complete and in use, filling changes no contribution, even by rounding.
 - Each contribution is the one described above, and each mark follows from its own student's by the
   formula. method.stet states the method, with its rounding, and shares no code with the marking.
+- With Whole marks off, that mark isn't rounded any further. The switch changes no contribution.
+- **With it on and a whole team mark, each mark is the nearest whole number to the one with it off,
+  and a half goes up.** With any team mark, it's the nearest that's within the limits and on the
+  student's own side of the team mark, or the team mark if there's none. Rounding moves it by less
+  than 1.
 - No mark goes past the lecturer's limits, or outside 0 to 100.
 - A greater contribution never earns a lower mark, and 100% or more never loses marks.
 - If the same forms rate two students, and each puts one at least as high, that one never gets the
@@ -185,8 +191,8 @@ what the page draws from it.
   and nothing else. So it never mentions a flag, or a form that was set aside.
 - The mark sheet, from which the slips are printed, has one line for each student, with their own
   name, ID, mark and feedback. Each row of the CSV below its headings is made from one such line.
-  That none is left out of the CSV, when it has an ID column, and how its cells are quoted, are only
-  tested.
+  Its mark has one decimal, unless Whole marks is on and the mark is whole. That none is left out of
+  the CSV, when it has an ID column, and how its cells are quoted, are only tested.
 
 **Changes**
 
@@ -248,6 +254,8 @@ Besides what's named above:
   no repeated name or ID. Both imports are compared with plain versions, on generated tables. What a
   preview says is only tested too.
 - That a sound paste or backup is accepted, and that the page asks when numbers could be labels.
+- That the screens show the same mark as the feedback, the slips and the download, that switching
+  Whole marks on and off loses nothing, and the warning about marks that aren't whole.
 - That each control asks for the right change, and saving, undo, the download and the printout.
 - That a tab never saves over a class that it hasn't shown, and an open dialog never undoes another
   tab's change. The lecturer is told instead. Two saves within a few milliseconds can still collide.
