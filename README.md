@@ -136,8 +136,13 @@ and if the person whom they move most is their partner in a pair, the pair's fla
 
 ### Proved
 
-These hold for every grid and setting, with Whole marks on or off. They're about the code in
-site/src/rules, and stop short of what the page draws from it.
+These hold for every grid and setting, with Whole marks on or off. They share two gaps:
+
+- **Reading text is only tested.** That's cutting a paste or a file into cells, finding its headings
+  and names, reading a number, and deciding that two spellings are one name. If text is misread, the
+  rules below hold for the misreading. REVIEWS.md has cases where that gives wrong marks.
+- **The screens and dialogs are only tested.** That's what they show, and that each one asks for the
+  change that the lecturer meant.
 
 **Marks**
 
@@ -151,37 +156,39 @@ site/src/rules, and stop short of what the page draws from it.
   it by a tenth of a point at most, which can still tip a whole mark. If a teammate's form has gaps
   too, it can move further.
 - If every form is complete and in use, filling changes no contribution, even by rounding.
-- Each contribution is the one described above, and each mark follows from its own student's by the
-  formula. method.stet states the method, with its rounding, and shares no code with the marking.
-- With Whole marks off, that mark isn't rounded any further. The switch changes no contribution.
-- **With it on and a whole team mark, each mark is the nearest whole number to the one with it off,
-  and a half goes up.** With any team mark, it's the nearest that's within the limits and on the
-  student's own side of the team mark, or the team mark if there's none. Rounding moves it by less
-  than 1.
+- Each contribution follows "How a mark is made". The proof uses the statement of that method in
+  method.stet, which shares no code with the marking.
+- With Whole marks off, each mark is the formula's, to the nearest tenth, unless a limit holds it.
+  Which way it goes when it's exactly between two tenths is only tested.
+- **With Whole marks on and a whole team mark, that mark is rounded to the nearest whole number, and
+  a half goes up.** If the team mark has a decimal, it's rounded to the nearest one that neither
+  passes a limit nor crosses the team mark. If there's none, the student keeps the team mark.
+- Whole marks changes no contribution, and moves a mark by less than 1.
 - No mark goes past the lecturer's limits, or outside 0 to 100.
-- A greater contribution never earns a lower mark, and 100% or more never loses marks.
-- If the same forms rate two students, and each puts one at least as high, that one never gets the
-  lower mark. Without self-ratings, that only covers two who didn't rate each other. Otherwise a
-  student who's rated higher can get the lower mark, as Bo does above.
+- Within a team, a greater contribution never earns a lower mark, and 100% or more never loses
+  marks.
+- A student whom every form rates at least as high as a teammate never gets the lower mark, if
+  exactly the same forms rate them both. Without self-ratings, that leaves out any two where one
+  rated the other. There the higher rated can get the lower mark, as Bo does above.
 - The ratings never lift a whole team, or lower it. Of those who were rated, someone gets at least
   the team mark, and someone at most that. The limits can still move the team's average.
 
 **Flags**
 
-- A pair, or a rater, is flagged if they meet the rule above, and only then. If a rater drives
-  several marks, the flag names one of them, and that it's the one moved most is only tested.
-- The "nearest other rater" that a pair's flag quotes is the one whom they lead by least.
-- A team always has a flag if removing any one form would move any mark by the threshold.
+- A pair, or a rater, is flagged if they meet the rule under "Flags" above, and only then. If a
+  rater drives several marks, the flag names one. That it's the one moved most is only tested.
+- The "nearest other rater" that a pair's flag quotes is the one whose rating comes closest.
+- A team always has a flag if removing any one form would move any mark by the threshold. The flag
+  may not mention that mark, and several friends who together move marks may get no flag.
 - Each form that counts has its marks "with one rater removed", and they're the marks that setting
   it aside would give.
 - A student who rates everyone the same is never flagged as half of a pair, and no pair is flagged
   if all the raters give each member the same rating.
 - **A flag alone never changes a mark.** The marks beside the flags are those that come from the
   ratings, the forms that were set aside, the team mark and the limits, at any flag threshold.
-- **Only the lecturer sets a form aside.** A new team has none set aside, and in the whole page only
-  the "Use form" switch and a flag's button can reach the code that does it. That those two wait to
-  be pressed is only tested. Pasting again carries her decisions over, and undo, a backup and
-  another tab bring their own.
+- **Only the lecturer sets a form aside.** A new team has none set aside, and only the "Use form"
+  switch and a flag's button can set one aside. Her earlier decisions can come back by pasting
+  again, undo, a backup or another tab.
 
 **Feedback**
 
@@ -189,44 +196,44 @@ site/src/rules, and stop short of what the page draws from it.
   are called.
 - A student's feedback states their own mark, their team's, where they stood and what that changed,
   and nothing else. So it never mentions a flag, or a form that was set aside.
-- The mark sheet, from which the slips are printed, has one line for each student, with their own
-  name, ID, mark and feedback. Each row of the CSV below its headings is made from one such line.
-  Its mark has one decimal, unless Whole marks is on and the mark is whole. That none is left out of
-  the CSV, when it has an ID column, and how its cells are quoted, are only tested.
+- The slips are printed from a list that has each student once, with their own name, ID, mark and
+  feedback.
+- Each student's row in the download comes from that list. Its mark has one decimal, unless Whole
+  marks is on and the mark is whole. Three things about the download are only tested: that everyone
+  is in it once, whether it has an ID column, and how its cells are quoted.
 
 **Changes**
 
 - Changing a rating, or pasting a block of them, changes only those cells. Setting a form aside
   changes no rating and no other form. A change to one team leaves the others alone.
 - When students are renamed, added or removed, each rating and set-aside form stays with its
-  students. That the dialog reports who was who, and their IDs, is only tested.
-- Pasting again takes the new ratings, and sets aside just the forms whose students' names were set
-  aside before. Whether two spellings are one name is only tested.
-- The warning before pasting again lists just the students who have given ratings and will have none
-  afterwards. That the dialog shows that list is only tested.
-- Pasting again gives each student the ID that their name had before, if any. The warning about IDs
-  lists just those who have one and whose names aren't in the new paste.
-- Once pasted text has been cut into names and cells, each cell becomes the rating by its row's
-  student of its column's, and a student with no row has no ratings. Cutting it up, leaving out
-  totals, finding the names, turning it round and reading a number are only tested.
+  students.
+- Pasting again takes the new ratings. Each student keeps their ID, and their form stays set aside
+  or in use, going by their name.
+- Before pasting again, the warnings name just the students who would lose their whole form, and
+  those who would lose their ID. A student who has neither can be dropped with no warning.
+- Each pasted cell becomes the rating that its row's student gave its column's, and a student with
+  no row has no ratings. Leaving out totals, and turning the grid round when raters are in columns,
+  are only tested.
 - A paste or a backup that's accepted has 2 to 16 students in a team, and no blank or repeated name.
   A backup that's accepted has no repeated ID.
 
 **Imports**
 
-These start from a table that has been cut into rows and columns, which is only tested.
-
 - **Outside the examples, a class list never loses a rating or a set-aside decision, or moves one to
   another student.** Each team and student stays in their place. A student keeps their ID or, if
-  they had none, their name, and a newcomer has no ratings. No example is left.
+  they had none, their name, and a newcomer has no ratings. No example is left. That each team mark,
+  name and ID in the list reaches the right team or student is only tested.
 - **Importing forms changes only the ratings given by the raters of its sound rows,** and never an
   example's. Each of those raters gets their last sound row as their whole form.
 - **Importing the rows in batches, in order, or importing them twice, ends the same as importing
   them once,** given the same picks.
 - In a row that goes in, each rating goes to the teammate who's named beside it, and the form has no
-  others. The rater and each rated teammate are the only student with that ID or, failing that, that
-  name, or else were picked for that cell. A row with a bad rating, or a rating of nobody, never
-  goes in. The other reasons to skip a row, and that a sound one goes in, are only tested.
+  others.
+- The page never guesses who's meant. The rater and each rated teammate is either the only match for
+  that ID or name, or the lecturer's pick.
+- A row with a bad rating, or a rating of nobody, never goes in. The other reasons to skip a row,
+  and that a sound one goes in, are only tested.
 
 **Crashes**
 
