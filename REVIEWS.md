@@ -94,3 +94,78 @@ Most of these follow from choices that README.md states. Each could hurt someone
   formulas in IDs. Without IDs, importing that download as a class list offers a second team, `'01`.
 - **Ctrl+Z in a cell can undo the wrong thing.** Type a rating, press Enter, paste a row elsewhere
   and press Ctrl+Z. The row stays, and the typed rating goes back to what it was.
+
+## 2027-01-09, second review, of f59ab97
+
+I looked where the review above didn't, in the built page in Chromium. The code hasn't changed, so
+its three bugs stand. I too wrote the clipboard's text by hand.
+
+These were sound:
+
+- 600 random teams under random limits and thresholds, with decimal team marks and Whole marks. The
+  team's screen matched a separate model of README.md's rules, in exact fractions, for every mark,
+  11,445 marks with one rater removed, 160 pair flags and 489 rater flags.
+- Doubling a form, and equal ratings with gaps, each in 200 teams with ratings from 0 to 1,000,000.
+- 150 tables of forms with shuffled columns and awkward comments, properly quoted, with all three
+  separators. Files that aren't UTF-8 are refused, and odd names come back from a backup.
+- Sorting and searching the class, picking who was meant, printing 300 slips, 16 students on a phone,
+  a frozen tab, the Back button, blocked storage, a saved class cut short, double clicks, and 1,500
+  random clicks and entries.
+
+### Bugs, worst first
+
+The settings are the defaults, and ⏎ is a newline.
+
+**1. A pasted column that has just one rating gives it to the wrong rater.** Add a team `Ana,Bo,Cy`,
+with a mark of 60. Ana has no form, Bo gave Ana 5 and Cy 2, and Cy gave Ana 4 and Bo 3. Copy each
+student's column of three cells, paste it into the top cell of their column, and press Tab:
+
+    Ana's column   ⏎5⏎4⏎
+    Bo's column    ⏎⏎3⏎
+    Cy's column    ⏎2⏎⏎
+
+- Right: each rating lands in its own row, and the marks are 68.6, 60.9 and 50.6. Ana's column does
+  go in that way. The page gives those marks if the three columns are pasted together, or if the
+  blank cells have dashes.
+- Seen: the 3 and the 2 both land in Ana's row, with no message. Ana now has a form that she never
+  handed in, and Bo's and Cy's have "Too few ratings". The marks are **60.0, 66.0 and 54.0,** and a
+  flag says "Ana is raising Bo's mark". It's the same with CR LF.
+
+**2. A list of names is refused, with the wrong advice, if a name has a comma.** Add a team says to
+"list just the names to start with an empty grid". Paste this column into it:
+
+    Lee, Dee
+    Li, Ana
+    Ng, Bo
+    Wu, Cy
+
+- Right: a team of those four, as such names give when they're in a row with tabs, or in quotes.
+  Failing that, it should say that the commas are the trouble.
+- Seen: **"A team needs at least two students."** No choice of the three boxes gets it in. With
+  `Ana⏎Bo⏎Lee, Dee⏎Cy`, it says that the grid has "4 rows of ratings and 1 column". Nothing is lost.
+
+### For the owner to decide
+
+Each of these was seen, and could hurt someone.
+
+- **When the strongest student has no form, a rating of 1 out of 10 can earn marks.** With a mark of
+  60 and no form from Ana, Bo gives Ana 10 and Cy 0, and Cy gives Ana 10 and Bo 1. Bo gets 62.7, and
+  is told that the ratings put him "above the team's average". Had Cy given him 0, he'd get 45. That
+  follows the method for filling gaps, but it's far more than README.md's warning suggests.
+- **Students who rated everyone the same can be flagged for "lowering" a mark.** With a mark of 60
+  and no form from Ana, Bo gives Ana 1, and every other rating is 5. Besides Bo's flag, the page says
+  that Cy is lowering Dee's mark and Dee is lowering Cy's, and offers to set their forms aside.
+- **A team's only form can get an all clear.** With a mark of 60, only Ana has a form: 9, 8 and 7.
+  Her teammates get 63.1, 60.1 and 56.8, under "No pair or single rater is driving these marks."
+- **The sample class list becomes a real team.** Press its Try it and Import, and then import a real
+  list. Wrens stays, and Mia, Noor and Theo are in the download with no notice. A real student with
+  the ID 041 gets the list refused.
+- **Importing the export again can undo a student's correction.** Eve's rows are `Eve,Ana,1,Flo,5`
+  and then `Eve,Anna,5,Flo,5`. Pick Ana for "Anna", and import. Picks aren't kept, so the next import
+  puts the 1 back, unless she picks again. The preview does say that Eve's ratings would change.
+- **A doubled space makes a second student, who looks the same.** Without IDs, a later class list
+  that has two spaces in Ana Li previews "New: Ana Li", and the download has a mark for each.
+- **One copied cell joins the rating that's there,** where a row or a column replaces it. Click
+  Amara's 8 for Ben in Solar Kiln, and paste `5⏎`. It's saved as 85, and Ben goes from 67.6 to 78.0.
+- **One Undo can take back two changes to a limit.** Type 5 for the most that anyone can gain,
+  download the marks, and then type 20. Undo gives 10, and Redo 20, so the 5 doesn't come back.
