@@ -8,13 +8,6 @@ Chromium.
     stet run --watch    # serves it at http://127.0.0.1:8080, and needs Node 22.15 or later
     stet release        # writes the site to site/dist
 
-## An open question
-
-**With Whole marks on, should a team mark of 71.5 become 72 for a team whose ratings are all
-equal?** The brief says that they get exactly the team mark, and the request for whole marks doesn't
-lift that. So they keep 71.5, and the page says so. Entering a whole team mark makes every mark in
-that team whole. "Whole marks", below, has the other cases.
-
 ## Using it
 
 1. **Paste a team's ratings** from a spreadsheet, with a row for each rater, and give the team's
@@ -112,15 +105,16 @@ download and in the feedback. The change from the team mark, the marks with one 
 the flags all go by the rounded marks, so a flag can come or go with the switch. Ratings,
 contributions and team marks stay as they are.
 
-If the team mark is whole, that's all. If it has a decimal, rounding could break a rule that the
-page keeps, and just there the rule wins:
+If the team mark is whole, that's all. If it has a decimal, **rounding never passes a limit or
+crosses the team mark, and equal ratings still get exactly the team mark:**
 
 - **A mark is rounded the other way** if it would pass a limit, or land on the wrong side of the
   team mark. With a team mark of 60.5 and a gain of at most 10, 70.5 becomes 70. With a team mark of
-  71.3, a student above 100% whose mark is 71.4 gets 72, since 71 would cost them marks.
+  71.3, a student above 100% whose mark is 71.4 gets 72, since 71 would cost them marks. With a
+  team mark of 68.9, a 68.5 becomes 68.
 - **A student keeps the team mark, with its decimal,** if nothing may move their mark: they're at
-  exactly 100% or unrated, the weight is 0, or the limit on their side is 0. The team's screen and
-  Whole class then say that some marks aren't whole.
+  exactly 100% or unrated, the weight is 0, or the limit on their side is 0. So equal ratings at
+  71.5 keep 71.5. The team's screen and Whole class then say that some marks aren't whole.
 - A limit of 10 may then leave a gain of 9.5. The feedback calls that the most that anyone "in your
   team" can gain, and likewise for a loss.
 

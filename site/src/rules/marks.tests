@@ -154,6 +154,7 @@ test "a whole mark is the nearest to the mark with its decimal, and a half goes 
 test "a mark is rounded the other way rather than pass a limit, or cross the team mark" {
   expect whole_mark(60.5, 150) == 70 and whole_mark(60.4, 20) == 46
   expect whole_mark(71.3, 100.3) == 72 and whole_mark(71.7, 99.7) == 71
+  expect whole_mark(68.9, 98.8, policy: Policy {}) == 68.5 and whole_mark(68.9, 98.8) == 68
 }
 
 test "a mark that nothing may move stays the team mark, with its decimal" {
