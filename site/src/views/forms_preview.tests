@@ -207,3 +207,53 @@ test "a pick lapses if another tab puts someone else in that student's place" {
   second.click("Save")
   expect first.value("Who is the rater on line 2?") == ""
 }
+
+fn open_foxes() -> BrowserTab {
+  tab = open_tab("/")
+  import_table(tab, "Team,Student,Team mark\nFoxes,Ana,60\nFoxes,Eve\nFoxes,Flo\nFoxes,Gus")
+  tab
+}
+
+test "a comment of two lines leaves its form whole, though another has quotation marks" {
+  tab = open_foxes()
+  table = """
+    Rater,Teammate 1,Rating 1,Teammate 2,Rating 2,Comment,Teammate 3,Rating 3
+    Ana,Eve,4,Flo,4,"Good
+    work",Gus,1
+    Eve,Ana,4,Flo,4,A "star",Gus,4
+    """
+  preview(tab, table, separator: "\t")
+  expect tab.texts(css(".import .summary")) == ["This table has 2 new forms."]
+  tab.click("Import")
+  expect marks_of(tab, "Foxes") == ["58.6", "68.1", "63.3", "50.0"]
+}
+
+fn with_comments(first: Str, second: Str, third: Str) -> Text {
+  """
+    Rater,Teammate 1,Rating 1,Teammate 2,Rating 2,Teammate 3,Rating 3,Comment
+    Ana,Eve,4,Flo,4,Gus,4,{first}
+    Eve,Ana,4,Flo,4,Gus,1,{second}
+    Flo,Ana,4,Eve,4,Gus,2,{third}
+    """
+}
+
+test "quotation marks that would swallow forms are refused, with the line of the first" {
+  tab = open_foxes()
+  saved = tab.stored(:local, "course")
+  table = each(
+    with_comments("\"Great team", "ok", "broke the screen 5\""),
+    with_comments("\"", "\"", "ok"),
+  )
+  preview(tab, table, separator: "\t")
+  expect tab.texts(css(".import .alert"))
+    == ["Line 2: A quotation mark there would swallow other cells. Remove it."]
+  expect tab.is_disabled("Import") and tab.stored(:local, "course") == saved
+}
+
+test "with either of those marks removed, all the forms go in" {
+  tab = open_foxes()
+  (first, third) =
+    each(("Great team", "broke the screen 5\""), ("\"Great team", "broke the screen 5"))
+  import_table(tab, with_comments(first, "ok", third), separator: "\t")
+  expect marks_of(tab, "Foxes") == ["66.1", "61.4", "63.2", "49.3"]
+}

@@ -130,3 +130,12 @@ test "a preview follows what another tab does, and the import keeps it" {
   first.click("Import")
   expect marks_of(second, "Owls") == ["56.3", "50.0", "43.7"]
 }
+
+test "a list can have both a note of two lines and a name with quotation marks" {
+  tab = open_tab("/")
+  list = "Team,Student,Team mark,Notes\nOwls,Ana,60,\"Joined\nlate\"\nOwls,Robert \"Bob\" Li,60,"
+  preview(tab, list, separator: "\t")
+  expect tab.count(css(".problems li")) == 0
+  tab.click("Import")
+  expect download(tab)[1..].map(row => row[..2].join("|")) == ["Owls|Ana", "Owls|Robert \"Bob\" Li"]
+}
