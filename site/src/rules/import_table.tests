@@ -63,3 +63,82 @@ test "a quotation mark that isn't closed is refused, with its line" {
 }
 
 expect read(" \n\t") == :nothing
+
+type Piece = mark | word | line_break | tab
+
+table Piece.text(self) -> Str {
+  :mark       => "\""
+  :word       => "so so"
+  :line_break => "\n"
+  :tab        => "\t"
+}
+
+data Comment { pieces: List<Piece>, is_quoted: Bool } where pieces.size <= 4
+
+// A spreadsheet has to quote a cell that has a line break or a tab, and may leave any other bare.
+fn Comment.is_bare(self) -> Bool {
+  not (@is_quoted or @pieces.has(:line_break) or @pieces.has(:tab))
+}
+
+fn Comment.written(self) -> Text {
+  text = @pieces.map(it => Text(it.text())).join("")
+  if @is_bare() { text } else { "\"{text.replace("\"", "\"\"")}\"" }
+}
+
+// Such a comment is never a reason to refuse a table.
+fn Comment.is_harmless(self) -> Bool {
+  not @pieces.has(:tab) and not (@is_bare() and @pieces.first() == :mark)
+}
+
+// Each * is a place for a comment. A spreadsheet puts the ' before an ID to keep it as text.
+const commented: List<Text> = [
+  "Why|Team|Student|How|ID|Notes\n*|Owls|Ana|*|'007|*\n*|Owls|Robert \"Bob\" Li|*||*\n*|Owls|\"Lee, Dee\"|*|9|*",
+  "Team|Student|Notes\nOwls|Ana|*\nOwls|\"Lee, Dee\"|*\nOwls|Cy|*\n",
+  "Why|Rater|Teammate 1|Rating 1|How|Teammate 2|Rating 2|Notes\n*|Ana|Bo|1|*|Cy|2|*\n*|Bo|Ana|3|*|Cy|4|*\n*|Cy|Bo|5",
+]
+
+fn filled(template: Str, comments: [Text]) -> Text {
+  var text = ""
+  for place, part in template.replace("|", "\t").split('*').list() {
+    text.add("{part}{comments.get(place) else ""}")
+  }
+
+  text
+}
+
+// Returns the students or the ratings, without their lines.
+fn contents(table: Table) -> List<List<Text>> {
+  match table {
+    :class_list(rows) => rows.map(it => [it.team, it.student, it.id, it.mark])
+    :forms(rows, _) =>
+      rows.map(row => [row.rater] + row.entries.flat_map(it => [it.teammate, it.rating]))
+    else => []
+  }
+}
+
+test "with tabs, no comment changes what goes in, unless the table is refused for its quotation mark" (
+  one: Comment,
+  other: Comment,
+  rest: Comment,
+) {
+  for template in commented {
+    expected = contents(read(filled(template, [])))
+    expect expected.size == 3
+    places = template.bytes.count(byte => byte == '*')
+    for later in 0..places {
+      for earlier in 0..later {
+        comments = List.filled_by(places, place => {
+          (if place == earlier { one } else if place == later { other } else { rest }).written()
+        })
+
+        table = read(filled(template, comments))
+        if table is :refused(reason) {
+          expect reason.contains("quotation mark")
+          expect not (one.is_harmless() and other.is_harmless() and rest.is_harmless())
+        } else {
+          expect contents(table) == expected
+        }
+      }
+    }
+  }
+}
