@@ -27,6 +27,11 @@ Headings may be in any order and letter case, and other columns and empty rows a
 usual limits apply, and example teams are never matched. A preview first lists every problem, with
 its line, and what would change. One Undo takes back a whole import.
 
+**In a table with tabs,** each cell is judged on its own. It's quoted if it begins and ends with a
+quotation mark, and any between them are doubled. It may then have several lines. All other
+quotation marks are ordinary text. **A quoted cell can't contain a tab,** since nobody could tell a
+comment from swallowed ratings. Such a table is refused, with the line of the mark to remove.
+
 **A class list** has Team, Student and, optionally, ID and Team mark.
 
 - A row means the student with its ID, who takes the row's name; or else that team's student of that
@@ -254,6 +259,10 @@ Besides what's named above:
 - Which student a class list's row means, which lists are refused, and that an accepted one leaves
   no repeated name or ID. Both imports are compared with plain versions, on generated tables. What a
   preview says is only tested too.
+- That no comment changes what a table with tabs brings in. Generated comments are tried in every
+  pair of places, and the cutting into cells is compared with a plain version. One case is beyond
+  any reader: if a line ends in a quotation mark that's left open, and the next starts with a
+  comment, the text can be just that of another sound table, and is read as that.
 - That a sound paste or backup is accepted, and that the page asks when numbers could be labels.
 - That the screens show the same mark as the feedback, the slips and the download, that switching
   Whole marks on and off loses nothing, and the warning about marks that aren't whole.
@@ -327,6 +336,9 @@ For imports and IDs:
 - A table is refused if a heading that's used is repeated, or if a quotation mark isn't closed where
   commas or semicolons separate the cells. A Teammate or Rating column without its partner is
   ignored, and the preview says so. A top row that fits both kinds is read as forms.
+- With tabs, a comment that ends one line can also run into one that starts the next, with no tab
+  between them. So if the first column is ignored, a table is refused in the same way when a row has
+  both a quoted cell of several lines and two or more cells filled beyond the last heading.
 - After an import, the page shows Whole class. An example becomes the lecturer's own if she gives
   one of its students an ID.
 - On a narrow screen, the samples beside the offer to import are folded away until she asks for
@@ -335,11 +347,12 @@ For imports and IDs:
 ## The code
 
 site/src/rules has the rules, with no state or views, and their proofs. Start at method.stet,
-footing.stet, filling.stet and marks.stet. Importing is in import_table.stet, class_list.stet and
-submissions.stet. site/src/store.stet has the state, and site/src/views draws it.
+footing.stet, filling.stet and marks.stet. Importing is in import_table.stet, tabbed.stet,
+class_list.stet and submissions.stet. site/src/store.stet has the state, and site/src/views draws it.
 
 The page uses Stet's look, data tables, dialogs, toasts, tooltips, shortcuts, combobox, uploads,
 icons and undo. The ratings grid and its preview are plain tables, and not extra/data_table's grid,
 which edits a record's fixed fields and never a list. Here the columns are the students, and the
 rows have to stay in the columns' order. The grid does use that package's cell moves and clipboard
-reader. An import's preview is lists of sentences, with no columns to sort, so it has no data table.
+reader. An import doesn't use that reader, which judges a whole text's quotation marks at once. Its
+preview is lists of sentences, with no columns to sort, so it has no data table.

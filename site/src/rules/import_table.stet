@@ -4,8 +4,8 @@ must not panic
 
 import csv
 import unicode
-import extra/data_table/clipboard_text
 import ./sheet
+import ./tabbed
 
 // A row of a class list. A column that's left out reads as blanks.
 pub data Listing { line: Int, team: Text, student: Text, id: Text = "", mark: Text = "" }
@@ -37,14 +37,21 @@ pub fn read(pasted: Str) -> Table {
   if text.is_blank() { return :nothing }
 
   // A comment can have any of these in it, so only the headings can say which one parts the cells.
-  separator = separators.first_where(it => is_known(top_row(text, it).map(cell => heading(cell))))
-    else return :refused(unknown_kind)
-  rows = split(text, separator) catch error {
+  // If none fits, it may be that a quotation mark has swallowed some headings between tabs.
+  separator =
+    separators.first_where(it => is_known(top_row(text, it).map(cell => heading(cell)))) else '\t'
+  written = split(text, separator) catch error {
     return :refused("Line {error.line}: {sheet.advice(error)}")
   }
 
-  top = rows.first() else return :nothing
+  rows = numbered(written)
+  top = rows.first() else return :refused(unknown_kind)
   headings = top.cells.map(cell => heading(cell))
+  if separator == '\t' and swallowing_line(written, headings) is some(line) {
+    return :refused("Line {line}: A quotation mark there would swallow other cells. Remove it.")
+  }
+
+  if not is_known(headings) { return :refused(unknown_kind) }
   is_forms = are_for_forms(headings)
   for column, it in headings {
     if it.is_used(is_forms) and headings[..column].has(it) {
@@ -134,29 +141,52 @@ fn Row.under(self, wanted: Heading, headings: [Heading]) -> Text {
   @cells.get(headings.find(wanted) else return "") else ""
 }
 
+// Returns the line of the first quoted cell that could as well be two comments, with all that lies
+// between them. Usually that includes a tab. But if the first column is ignored, a comment that
+// ends one line can run into one that starts the next, whose other cells land beyond the headings.
+fn swallowing_line(written: [List<Text>], headings: [Heading]) -> Int? {
+  may_start_with_comment = headings.first()?.is_used(are_for_forms(headings)) == false
+  for row, cells in written {
+    beyond = cells[min(headings.size, cells.size)..].count(cell => not cell.is_blank())
+    may_be_two_rows = may_start_with_comment and beyond >= 2
+    for column, cell in cells {
+      if cell.has('\t') or (may_be_two_rows and column > 0 and cell.has('\n')) {
+        earlier = written[..row].flat_map(it => it) + cells[..column]
+        return row + 1 + earlier.join("").bytes.count(byte => byte == '\n')
+      }
+    }
+  }
+
+  none
+}
+
 fn top_row(text: Str, separator: csv.Separator) -> List<Text> {
+  if separator == '\t' {
+    return tabbed.rows(text).first_where(row => has_text(row)) else []
+  }
+
   repaired = sheet.repaired(text, separator)
   var reader = csv.reader(repaired, separator)
   while (reader.next() catch _ { return [] }) {
-    if reader.row.any(cell => not cell.is_blank()) { return reader.row }
+    if has_text(reader.row) { return reader.row }
   }
 
   []
 }
 
-// Returns the rows that aren't empty.
-fn split(text: Str, separator: csv.Separator) -> List<Row> {
-  all = if separator == '\t' {
-    clipboard_text.read(text)
-  } else {
-    repaired = sheet.repaired(text, separator)
-    var reader = csv.reader_with_blank_lines(repaired, separator)
-    reader.read_all()
-  }
+fn split(text: Str, separator: csv.Separator) -> List<List<Text>> {
+  if separator == '\t' { return tabbed.rows(text) }
 
+  repaired = sheet.repaired(text, separator)
+  var reader = csv.reader_with_blank_lines(repaired, separator)
+  reader.read_all()
+}
+
+// Returns the rows that aren't empty.
+fn numbered(written: [List<Text>]) -> List<Row> {
   var rows = List<Row>(), line = 1
-  for cells in all {
-    if cells.any(cell => not cell.is_blank()) {
+  for cells in written {
+    if has_text(cells) {
       rows.push(Row { line, cells: cells.map(cell => Text(unicode.trim(cell))) })
     }
 
@@ -165,3 +195,5 @@ fn split(text: Str, separator: csv.Separator) -> List<Row> {
 
   rows
 }
+
+fn has_text(cells: [Text]) -> Bool { cells.any(cell => not cell.is_blank()) }

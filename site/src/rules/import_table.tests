@@ -21,7 +21,9 @@ test "with tabs, a name needs no quotes, and may have one that isn't closed" {
 test "each teammate goes with the rating of the same number, whatever a comment holds" {
   text = "\nRating 10|\"Why; and,\thow?\"|teammate 2|RATER|Team|Student|Teammate 10|Rating 2\n"
     + "4|\"one;\ttwo,\n\"\"three\"\"\"|Bo|Ana|Owls||Cy|3\n|late\n|||Bo"
-  expect read(text.replace("|", each(",", ";", "\t"))) == :forms(
+  separator = each(",", ";", "\t")
+  allowed = if separator == "\t" { text.replace("\t", " ") } else { text }
+  expect read(allowed.replace("|", separator)) == :forms(
     [
       Submission { line: 3, rater: "Ana", entries: [entry("Bo", "3"), entry("Cy", "4")] },
       Submission { line: 6, rater: "Bo", entries: [entry("", ""), entry("", "")] },
@@ -62,6 +64,26 @@ test "a quotation mark that isn't closed is refused, with its line" {
     == :refused("Line 3: A quotation mark isn't closed. Close it, or remove it.")
 }
 
+test "with tabs, a quoted cell that would swallow others is refused, with the line of its mark" {
+  (text, line) = each(
+    ("\nTeam|Student|\"Why|how?\"\nOwls|Ana", 2),
+    ("Team|\"Notes|Student\nOwls|5\"|Ana", 1),
+    ("Team|Student|Why|How\r\nOwls|Ana|\"a\r\nb\"\r\n\r\nOwls|Bo|\"c\r\nd\"|\"e\r\nOwls|Cy|5\"", 6),
+    ("Team|Student|Why|How\nOwls|Ana\n||\"|\"", 3),
+    ("Why|Team|Student|How\n|Owls|Ana|\"Good\n5\"|Owls|Bo|", 2),
+  )
+  expect read(text.replace("|", "\t"))
+    == :refused("Line {line}: A quotation mark there would swallow other cells. Remove it.")
+}
+
+test "a stray cell after a comment of two lines is no reason to refuse a table" {
+  text = each(
+    "When|Team|Student|How\n9:00|Owls|Ana|\"Good\nwork\"|5",
+    "Team|Student|How\nOwls|Ana|\"Good\nwork\"|4|5",
+  )
+  expect contents(read(text.replace("|", "\t"))) == [["Owls", "Ana", "", ""]]
+}
+
 expect read(" \n\t") == :nothing
 
 type Piece = mark | word | line_break | tab
@@ -85,9 +107,15 @@ fn Comment.written(self) -> Text {
   if @is_bare() { text } else { "\"{text.replace("\"", "\"\"")}\"" }
 }
 
+fn Comment.is_left_open(self) -> Bool { @is_bare() and @pieces.first() == :mark }
+
 // Such a comment is never a reason to refuse a table.
-fn Comment.is_harmless(self) -> Bool {
-  not @pieces.has(:tab) and not (@is_bare() and @pieces.first() == :mark)
+fn Comment.is_harmless(self) -> Bool { not @pieces.has(:tab) and not @is_left_open() }
+
+// If this starts the line after a comment that's left open, its own opening mark closes that one.
+// The text is then just that of another table, in which this comment's lines are rows.
+fn Comment.could_be_rows(self) -> Bool {
+  @pieces.has(:tab) and @pieces.has(:line_break) and @pieces.first_where(it => it != :mark) != :word
 }
 
 // Each * is a place for a comment. A spreadsheet puts the ' before an ID to keep it as text.
@@ -121,6 +149,9 @@ test "with tabs, no comment changes what goes in, unless the table is refused fo
   other: Comment,
   rest: Comment,
 ) {
+  drawn = [one, other, rest]
+  if drawn.any(it => it.is_left_open()) and drawn.any(it => it.could_be_rows()) { return }
+
   for template in commented {
     expected = contents(read(filled(template, [])))
     expect expected.size == 3
@@ -134,7 +165,7 @@ test "with tabs, no comment changes what goes in, unless the table is refused fo
         table = read(filled(template, comments))
         if table is :refused(reason) {
           expect reason.contains("quotation mark")
-          expect not (one.is_harmless() and other.is_harmless() and rest.is_harmless())
+          expect not drawn.all(it => it.is_harmless())
         } else {
           expect contents(table) == expected
         }
