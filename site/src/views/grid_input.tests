@@ -1,4 +1,4 @@
-import test_tabs { css, open_tab }
+import test_tabs { BrowserTab, css, open_tab }
 import ../helpers { kiln_marks, marks_shown, paste_team, trio }
 import ../rules/sheet
 
@@ -32,6 +32,42 @@ test "a blank in a pasted column keeps the ratings below it in line" {
   tab = open_tab("/")
   tab.paste("Amara’s rating of Ben", "1\n\n2\n")
   expect tab.value("Ben’s rating of Ben") == "" and tab.value("Chloe’s rating of Ben") == "2"
+}
+
+test "a column that has just one rating gives it to the rater in its row" {
+  ending = each("\n", "\r\n")
+  tab = open_tab("/")
+  paste_team(tab, "Lanterns", "60", "Ana,Bo,Cy")
+  for (name, column) in [("Ana", "\n5\n4\n"), ("Bo", "\n\n3\n"), ("Cy", "\n2\n\n")] {
+    tab.paste("Ana’s rating of {name}", column.replace("\n", ending))
+    tab.press("tab")
+  }
+
+  expect ratings_shown(tab, 3) == ["", "", "", "5", "", "2", "4", "3", ""]
+  expect tab.texts(css(".form-status")) == ["No form"]
+  expect marks_shown(tab) == ["68.6", "60.9", "50.6"]
+
+  tab.paste("Ana’s rating of Cy", ending.repeat(3))
+  expect tab.value("Bo’s rating of Cy") == ""
+  tab.click("Undo")
+  expect tab.value("Bo’s rating of Cy") == "2"
+}
+
+test "a single pasted rating replaces what's in the cell" {
+  tab = open_tab("/")
+  tab.click("Amara’s rating of Ben")
+  tab.paste("Amara’s rating of Ben", each("5\n", "5"))
+  tab.press("tab")
+  expect tab.value("Amara’s rating of Ben") == "5"
+  expect marks_shown(tab) == ["69.6", "65.1", "71.3", "68.0", "66.0"]
+  tab.click("Undo")
+  expect tab.value("Amara’s rating of Ben") == "8" and tab.is_disabled("Undo")
+}
+
+test "two ditto marks aren't taken for one blank, which would move the ratings after them" {
+  tab = open_tab("/")
+  tab.paste("Amara’s rating of Ben", "4|\"|\"|3".replace("|", each("\t", "\n")))
+  expect marks_shown(tab) == kiln_marks and tab.count(css(".paste .warning")) == 1
 }
 
 test "a block that doesn't fit changes nothing" {
@@ -94,7 +130,7 @@ test "any block that fits lands just there, after any question that the dialog w
   (top, left) = (4 - height, 4 - width)
   tab = open_tab("/")
   tab.click("Seed Bank")
-  before = List.filled_by(16, at => tab.value(cell_at(at / 4, at % 4)))
+  before = ratings_shown(tab, 4)
   if has_typed { tab.type(cell_at(top, left), "9") }
   tab.paste(cell_at(top, left), text)
   if sheet.guess_layout(sheet.split(text)) is :unsure(_) { tab.click("They’re ratings") }
@@ -104,6 +140,11 @@ test "any block that fits lands just there, after any question that the dialog w
     pasted = block.get(at / 4 - top)?.get(at % 4 - left)
     expect tab.value(cell_at(at / 4, at % 4)) == (pasted else earlier)
   }
+}
+
+// Returns the grid's cells, a row at a time.
+fn ratings_shown(tab: BrowserTab, size: Size) -> List<Text> {
+  List.filled_by(size * size, at => tab.value(cell_at(at / size, at % size)))
 }
 
 fn cell_at(line: Int, column: Int) -> Text { css("#rating-{line}-{column}") }
