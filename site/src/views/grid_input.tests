@@ -142,6 +142,43 @@ test "any block that fits lands just there, after any question that the dialog w
   }
 }
 
+test "any row or column lands cell for cell and is one Undo, or else she's told and nothing changes" {
+  set_time_limit(5m)
+  (between, ending) = each(("\n", "\n"), ("\r\n", "\r\n"), ("\r", "\r"), ("\n", ""), ("\t", ""))
+  tab = open_tab("/")
+  paste_team(tab, "Lanterns", "60", ",Ana,Bo,Cy\nAna,1,2,3\nBo,4,5,6\nCy,7,8,9")
+  (before, saved) = (ratings_shown(tab, 3), tab.stored(:local, "course"))
+  var pastes: List<List<Text>> = [[]]
+  for _ in 0..3 {
+    pastes = pastes.flat_map(cells => [cells + [""], cells + ["10"], cells + ["\""]])
+    for cells in pastes {
+      // Without its line break, a blank last line isn't there.
+      text = cells.join(between) + ending
+      if text == "" or (ending == "" and text.ends_with("\n")) { continue }
+
+      tab.paste(cell_at(0, 0), text)
+      if tab.count(css("dialog")) > 0 {
+        expect cells.has("\"")
+        tab.click("Cancel")
+      } else if cells.has("\"") {
+        tab.press("tab")
+        expect cells.size == 1 and tab.has_text(css(".toasts"), "isn't a rating")
+      } else {
+        tab.press("tab")
+        var expected = copy before
+        for at, cell in cells {
+          expected[if between == "\t" { at } else { at * 3 }] = cell
+        }
+
+        expect ratings_shown(tab, 3) == expected
+        tab.click("Undo")
+      }
+
+      expect tab.stored(:local, "course") == saved
+    }
+  }
+}
+
 // Returns the grid's cells, a row at a time.
 fn ratings_shown(tab: BrowserTab, size: Size) -> List<Text> {
   List.filled_by(size * size, at => tab.value(cell_at(at / size, at % size)))
