@@ -20,6 +20,10 @@ Chromium.
 4. **Hand out the marks.** Copy a student's explanation, or go to Whole class to download a CSV,
    print feedback slips or save a backup.
 
+**You can also paste into a cell** of a team's grid. Each pasted line keeps its row, however many
+are blank, and a blank clears its cell. A final line break only ends the last line. A single rating
+replaces what's in the cell. Each paste is one Undo.
+
 ## Importing a class
 
 Import class takes a pasted table or a CSV file, whose top row says which of two kinds it is.
@@ -263,6 +267,8 @@ Besides what's named above:
   pair of places, and the cutting into cells is compared with a plain version. One case is beyond
   any reader: if a line ends in a quotation mark that's left open, and the next starts with a
   comment, the text can be just that of another sound table, and is read as that.
+- That what's pasted into a cell lands cell for cell, as one Undo. Every row and column of up to
+  three ratings, blanks and ditto marks is tried, and so are generated blocks.
 - That a sound paste or backup is accepted, and that the page asks when numbers could be labels.
 - That the screens show the same mark as the feedback, the slips and the download, that switching
   Whole marks on and off loses nothing, and the warning about marks that aren't whole.
@@ -295,7 +301,8 @@ Besides what's named above:
   student.** The corner between two edges of names heads nothing. Saved teams and the edit dialog
   can have a student of any name.
 - A block that's pasted into a cell is checked for labels in the same way, unless it's a single row
-  or column.
+  or column. A single cell that isn't a rating replaces the cell's text, and is refused as if it had
+  been typed. In any pasted grid, two ditto marks (") are refused, and aren't one quoted cell.
 - The class is saved in the browser's local storage, so a browser that's killed can lose a minute's
   work. What's in a dialog that hasn't been submitted isn't kept.
 - A backup may repeat a team's name.

@@ -24,7 +24,7 @@ pub fn split(text: Str) -> Cells {
 }
 
 fn split_rows(text: Str) -> List<List<Text>> {
-  if text.has('\t') { return clipboard_text.read(text) }
+  if text.has('\t') { return copied_rows(text) }
   if has_outside_quotes(text, ';') { return split_at(text, ';') }
   if text.has(',') { return split_at(text, ',') }
 
@@ -38,6 +38,20 @@ fn split_rows(text: Str) -> List<List<Text>> {
   } else {
     [Text(line)]
   })
+}
+
+// Returns a row for each line that's been copied from a spreadsheet, even a blank one.
+pub fn copied_rows(copied: Str) -> List<List<Text>> {
+  text = copied.replace("\r\n", "\n").replace("\r", "\n")
+  rows = clipboard_text.read(text)
+  if not rows.any(row => row.any(cell => is_between_dittos(cell))) { return rows }
+  text.lines().map(line => line.split('\t').list().map(cell => Text(cell)))
+}
+
+// Two cells that each have just a quotation mark read as one quoted cell, which would move all the
+// ratings after them.
+fn is_between_dittos(cell: Str) -> Bool {
+  cell.bytes.first() is some('\t' | '\n') and cell.bytes.last() is some('\t' | '\n')
 }
 
 fn has_outside_quotes(text: Str, sign: u8) -> Bool {

@@ -1,7 +1,6 @@
 // What the keyboard and the clipboard do in a cell of the grid.
 import browser
 import extra/data_table/cells { Cell, Move }
-import extra/data_table/clipboard_text
 import widgets/toasts
 import ../rules/paste
 import ../rules/sheet
@@ -43,18 +42,23 @@ fn move_for(key: KeyEvent, text_size: Size) -> Move? {
   }
 }
 
-// A block of ratings goes in from this cell on. Anything that may have names in it needs the
-// dialog.
+// A rating, or a block of them, goes in from this cell on. Anything larger than a cell that may
+// have names in it needs the dialog.
 pub fn paste_at(pasted: TextEvent, cell: Cell, team: Team) {
-  if not pasted.text.has('\t') and pasted.text.trim().lines().size <= 1 { return }
+  if pasted.text.is_empty() { return }
+  input = input_at(cell) else return
+  rows = sheet.copied_rows(pasted.text)
+
+  // Other text is left for her to mend, as if it were typed. It mustn't join what's in the cell.
+  if rows is [[only]] and not sheet.is_rating(only) and not sheet.is_blank(only) {
+    return input.select()
+  }
+
   pasted.prevent_default()
 
   // Anything that's half typed would otherwise be entered over the paste, when the focus leaves.
-  if input_at(cell) is some(input) {
-    input.value = words.rating(team.grid.forms[cell.line].ratings[cell.column])
-  }
+  input.value = words.rating(team.grid.forms[cell.line].ratings[cell.column])
 
-  rows = clipboard_text.read(pasted.text)
   ratings = rows.map(row => paste.read_row(row)) catch _ {
     return paste_dialog.open(team, text: pasted.text)
   }

@@ -64,6 +64,15 @@ test "a single pasted rating replaces what's in the cell" {
   expect tab.value("Amara’s rating of Ben") == "8" and tab.is_disabled("Undo")
 }
 
+test "pasted text that isn't a rating doesn't join the cell's to make one" {
+  tab = open_tab("/")
+  tab.paste("Amara’s rating of Ben", ".")
+  tab.press("tab")
+  expect tab.has_text(css(".toasts"), "“.” isn't a rating")
+  tab.paste("Amara’s rating of Ben", "")
+  expect tab.value("Amara’s rating of Ben") == "8" and tab.is_disabled("Undo")
+}
+
 test "two ditto marks aren't taken for one blank, which would move the ratings after them" {
   tab = open_tab("/")
   tab.paste("Amara’s rating of Ben", "4|\"|\"|3".replace("|", each("\t", "\n")))
@@ -112,7 +121,7 @@ test "what was half typed in a cell doesn't overwrite a block that's pasted ther
   expect tab.value("Amara’s rating of Amara") == "" and tab.value("Amara’s rating of Ben") == "1"
 }
 
-type Side = Int where 2 <= it <= 4
+type Side = Int where 1 <= it <= 4
 type Score = Int where 1 <= it <= 4
 
 test "any block that fits lands just there, after any question that the dialog would ask" (
@@ -133,7 +142,8 @@ test "any block that fits lands just there, after any question that the dialog w
   before = ratings_shown(tab, 4)
   if has_typed { tab.type(cell_at(top, left), "9") }
   tab.paste(cell_at(top, left), text)
-  if sheet.guess_layout(sheet.split(text)) is :unsure(_) { tab.click("They’re ratings") }
+  is_asked = height > 1 and width > 1 and sheet.guess_layout(sheet.split(text)) is :unsure(_)
+  if is_asked { tab.click("They’re ratings") }
   tab.focus("Team mark")
 
   for at, earlier in before {

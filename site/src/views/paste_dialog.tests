@@ -327,6 +327,12 @@ test "wherever a quotation mark is left open, and whatever else is quoted, that'
   }
 }
 
+test "two ditto marks in the last row don't move the rating after them" {
+  tab = open_tab("/")
+  tab.paste(css("h1"), "\tAna\tBo\tCy\tDee\nAna\t\t4\t4\t4\nDee\t\"\t\"\t3\t\n")
+  expect tab.has_text(css(".paste .warning"), "“\"” isn't a rating")
+}
+
 test "IDs go by name when a grid is pasted again, and she's warned of one that would be lost" {
   tab = open_tab("/")
   paste_team(tab, "Owls", "60", trio)
