@@ -113,6 +113,26 @@ test "a block goes where it was pasted once she says that it's all ratings" {
   expect tab.count(css("dialog")) == 0 and tab.value("Dev’s rating of Elif") == "5"
 }
 
+const unlabeled = "\t5\t4\t3\n5\t\t2\t2\n4\t5\t\t1\n3\t5\t4\t"
+
+test "a block is previewed if she's changed the mark in the dialog, or said that raters are in columns" {
+  tab = open_tab("/")
+  paste_team(tab, "Lanterns", "50", "Ana,Bo,Cy,Dee")
+  saved = tab.stored(:local, "course")
+  tab.paste("Ana’s rating of Ana", unlabeled)
+  tab.type("Mark out of 100", "60")
+  (is_turned, previewed, marks) = each(
+    (true, "– 5 4 3 5 – 5 5", "67.0 58.5 55.0 59.5"),
+    (false, "– 5 4 3 5 – 2 2", "66.2 70.0 56.7 47.2"),
+  )
+  if is_turned { tab.click("Raters are in columns") }
+  tab.click("They’re ratings")
+  expect tab.stored(:local, "course") == saved
+  expect tab.texts(css(".preview tbody td"))[..8].join(" ") == previewed
+  tab.click("Replace ratings")
+  expect marks_shown(tab).join(" ") == marks
+}
+
 test "what was half typed in a cell doesn't overwrite a block that's pasted there" {
   tab = open_tab("/")
   tab.type("Amara’s rating of Amara", "8")
