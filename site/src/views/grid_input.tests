@@ -133,6 +133,32 @@ test "a block is previewed if she's changed the mark in the dialog, or said that
   expect marks_shown(tab).join(" ") == marks
 }
 
+test "once she's changed anything in the dialog, it goes on just as it does under Paste ratings" {
+  set_time_limit(5m)
+  (is_turned, is_renamed, is_marked) = (each(false, true), each(false, true), each(false, true))
+  if not (is_turned or is_renamed or is_marked) { return }
+
+  // The second fits from the cell, but isn't a whole grid.
+  text = each(Text(unlabeled), Text("3\t\t4\t5\n4\t5\t\t3\n5\t4\t4\t1"))
+  var outcomes = List<(List<Text>, Text?)>()
+  for way in ["cell", "button"] {
+    tab = open_tab("/", browser: way)
+    tab.click("Seed Bank")
+    if way == "button" { tab.click("Paste ratings") }
+    tab.paste(if way == "button" { Text("Ratings") } else { cell_at(0, 0) }, text)
+    if is_turned { tab.click("Raters are in columns") }
+    if is_renamed { tab.type("Team name", "Kites") }
+    if is_marked { tab.type("Mark out of 100", "60") }
+    tab.click("They’re ratings")
+    expect tab.stored(:local, "course") is none
+    shown = tab.texts(css(".paste :is(th, td, .alert)"))
+    tab.click("Replace ratings")
+    outcomes.push((shown, tab.stored(:local, "course")))
+  }
+
+  expect outcomes[0] == outcomes[1] and (outcomes[0].1 is not none) == (text == unlabeled)
+}
+
 test "what was half typed in a cell doesn't overwrite a block that's pasted there" {
   tab = open_tab("/")
   tab.type("Amara’s rating of Amara", "8")
