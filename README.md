@@ -22,7 +22,10 @@ Chromium.
 
 **You can also paste into a cell** of a team's grid. Each pasted line keeps its row, however many
 are blank, and a blank clears its cell. A final line break only ends the last line. A single rating
-replaces what's in the cell. Each paste is one Undo.
+replaces what's in the cell. Each paste is one Undo. If the page asks whether a block's numbers are
+labels, "They're ratings" puts it straight in. But if you've changed anything in that dialog, such
+as "Raters are in columns" or the team's name or mark, it goes on as under Paste ratings: it shows
+the preview, and waits for Replace ratings.
 
 ## Importing a class
 

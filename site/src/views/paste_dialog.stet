@@ -9,7 +9,8 @@ import ../store
 import ./words
 
 // `earlier` is the team to replace, as it was when the dialog opened, or none for a new team.
-// `block` is where the text goes if it was pasted into a cell, and she says that it's all ratings.
+// `block` is where the text goes if it was pasted into a cell, and she says that it's all ratings
+// without changing anything in the dialog.
 data Request { earlier: Team?, text: Text, block: Block? }
 
 // Where the lecturer says the names are. It lapses if other text brings a different guess.
@@ -45,6 +46,11 @@ view PasteForm(earlier: Team?, first_text: Str, block: Block?) {
   var problem = ""
 
   live is_outdated = earlier is some(team) and not store.course.teams.has(team)
+  live is_untouched = earlier is some(team)
+    and @text == first_text
+    and @name == team.name
+    and @mark == plain(team.mark)
+    and not @raters_are_columns
   live split = split_up(@text)
   live cells = @split.cells
   live guess = sheet.guess_layout(@cells)
@@ -69,7 +75,7 @@ view PasteForm(earlier: Team?, first_text: Str, block: Block?) {
   }
 
   fn answer(chosen: Layout) {
-    is_block = chosen == sheet.no_names and @text == first_text and not @is_outdated
+    is_block = chosen == sheet.no_names and @is_untouched and not @is_outdated
     if is_block and earlier is some(team) and block is some(ratings) {
       if store.rate(team, ratings) { @request = none }
     } else {
