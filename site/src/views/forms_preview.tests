@@ -257,3 +257,26 @@ test "with either of those marks removed, all the forms go in" {
   import_table(tab, with_comments(first, "ok", third), separator: "\t")
   expect marks_of(tab, "Foxes") == ["66.1", "61.4", "63.2", "49.3"]
 }
+
+test "the preview names the ignored columns that have something in them" {
+  tab = open_foxes()
+  table = """
+    Rater,Teammate 1,Rating 1,Teammate 2,Rating 2,Teammate 3 (if any),Rating 3 (if any),Notes
+    Ana,Eve,4,Flo,4,Gus,1,
+    Eve,Ana,4,Flo,4,Gus,4,
+    """
+  preview(tab, table)
+  expect tab.texts(css(".import .summary")) == ["This table has 2 new forms."]
+  expect tab.texts(css(".import .alert"))
+    == ["The columns “Teammate 3 (if any)” and “Rating 3 (if any)” are ignored."]
+
+  is_mended = each(false, true)
+  if is_mended {
+    tab.type("Table", table.replace("(if any)", ""))
+    expect tab.count(css(".import .alert")) == 0
+  }
+
+  tab.click("Import")
+  expect marks_of(tab, "Foxes").join(" ")
+    == if is_mended { "58.6 68.1 63.3 50.0" } else { "60.0 60.0 60.0 60.0" }
+}

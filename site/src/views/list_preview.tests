@@ -136,6 +136,24 @@ test "a list can have both a note of two lines and a name with quotation marks" 
   list = "Team,Student,Team mark,Notes\nOwls,Ana,60,\"Joined\nlate\"\nOwls,Robert \"Bob\" Li,60,"
   preview(tab, list, separator: "\t")
   expect tab.count(css(".problems li")) == 0
+  expect tab.texts(css(".import .alert")) == ["The column “Notes” is ignored."]
   tab.click("Import")
   expect download(tab)[1..].map(row => row[..2].join("|")) == ["Owls|Ana", "Owls|Robert \"Bob\" Li"]
+}
+
+test "the preview warns of a line that has something under no heading" {
+  tab = open_tab("/")
+  preview(tab, "Team,Student,Team mark\nOwls,Hal,64,5\nOwls,Ivy,,")
+  expect tab.texts(css(".import dd"))[0] == "A new team, with a mark of 64."
+  expect tab.texts(css(".import .alert"))
+    == ["Line 2 has something under no heading, which is ignored."]
+  tab.click("Import")
+  expect marks_of(tab, "Owls") == ["64.0", "64.0"]
+}
+
+test "a list that's refused still names its ignored columns, which may be the cause" {
+  tab = open_tab("/")
+  preview(tab, "Team,Student,Mark,Notes,Notes\nOwls,Hal,64,a,b\nOwls,Ivy")
+  expect tab.texts(css(".problems li")) == ["Line 2: Owls is new, and needs a team mark."]
+  expect tab.texts(css(".import .warning")) == ["The columns “Mark” and “Notes” are ignored."]
 }
