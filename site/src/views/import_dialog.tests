@@ -1,6 +1,6 @@
 import csv
 import test_tabs { BrowserTab, css, open_blank_tab, open_tab }
-import ../helpers { marks_of, owls_and_foxes }
+import ../helpers { import_table, marks_of, owls_and_foxes }
 
 with test_tabs
 
@@ -60,6 +60,69 @@ test "a paste that misses the field doesn't reach the page, which would take it 
   tab.click("Import class")
   tab.paste(css(each(".import h2", ".import footer button:enabled")), owls_and_foxes)
   expect tab.count(css("dialog")) == 1 and tab.count(css(".import")) == 1
+}
+
+const spare_headings: List<Text> = ["Notes", "Rating 3 (if any)", "Rating 4", "", " "]
+
+type Choice = Int where 0 <= it <= 5
+
+// `filled` says which of the three lines after the top row have something in the column.
+data Spare { heading: Choice, place: Choice, filled: (Bool, Bool, Bool) }
+type Spares = List<Spare> where it.size <= 4
+
+test "the preview mentions just the cells that are dropped, and the same things go in" (
+  is_forms: Bool,
+  is_tabbed: Bool,
+  spares: Spares,
+  has_cell_beyond: Bool,
+) {
+  set_time_limit(5m)
+  plain = if is_forms {
+    "Rater,Teammate 1,Rating 1,Teammate 2,Rating 2\nAna,Bo,1,Cy,2\n,,,,\nBo,Ana,3,Cy,4"
+  } else {
+    "Team,Student,Team mark\nOwls,Di,60\n,,\nOwls,Ed,"
+  }
+
+  headings = spare_headings + [if is_forms { Text("Team") } else { Text("Rater") }]
+  var rows = plain.lines().map(line => line.split(',').list().map(cell => Text(cell)))
+  for spare in spares {
+    heading = headings[spare.heading]
+    if rows[0].has(heading) { continue }
+    (first, second, third) = spare.filled
+    place = min(spare.place, rows[0].size)
+    rows[0].insert(place, heading)
+    for line, is_filled in [first, second, third] {
+      rows[line + 1].insert(place, if is_filled { "lost" } else { " " })
+    }
+  }
+
+  rows[3].push(if has_cell_beyond { "lost" } else { "" })
+  tab = open_tab("/")
+  import_table(tab, "Team,Student,Team mark\nOwls,Ana,50\nOwls,Bo\nOwls,Cy")
+  tab.click("Import class")
+  tab.paste("Table", rows.map(row => row.join(if is_tabbed { "\t" } else { "," })).join("\n"))
+
+  told = tab.texts(css(".import .alert"))
+  for column, heading in rows[0] {
+    is_half_a_pair = is_forms and heading == "Rating 4"
+    is_dropped = not heading.is_blank() and rows.any(row => row[column] == "lost")
+    expect told.join("").split_text("“{heading}”").list().size - 1
+      == if is_dropped or is_half_a_pair { 1 } else { 0 }
+  }
+
+  about_lines = told.filter(it => it.contains("under no heading")).join("")
+  for index, row in rows {
+    is_dropped = List
+      .filled_by(row.size, column => column)
+      .any(column => row[column] == "lost" and (rows[0].get(column) else "").is_blank())
+    expect about_lines.contains("{index + 1}") == is_dropped
+  }
+
+  tab.click("Import")
+  with_spares = tab.stored(:local, "course")
+  tab.click("Undo")
+  import_table(tab, plain)
+  expect tab.stored(:local, "course") == with_spares
 }
 
 fn is_on_a_phones_screen(tab: BrowserTab, button: Str) -> Bool {
