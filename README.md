@@ -32,7 +32,9 @@ the preview, and waits for Replace ratings.
 Import class takes a pasted table or a CSV file, whose top row says which of two kinds it is.
 Headings may be in any order and letter case, and other columns and empty rows are ignored. The
 usual limits apply, and example teams are never matched. A preview first lists every problem, with
-its line, and what would change. One Undo takes back a whole import.
+its line, and what would change. It names each ignored column that has anything in it, once, and
+warns of the lines that have something under no heading. Neither stops the import. One Undo takes
+back a whole import.
 
 **In a table with tabs,** each cell is judged on its own. It's quoted if it begins and ends with a
 quotation mark, and any between them are doubled. It may then have several lines. All other
@@ -240,6 +242,9 @@ These hold for every grid and setting, with Whole marks on or off. They share tw
   that ID or name, or the lecturer's pick.
 - A row with a bad rating, or a rating of nobody, never goes in. The other reasons to skip a row,
   and that a sound one goes in, are only tested.
+- Any filled cell under a heading that the import doesn't use, or under none, is reported by its
+  heading or its line. Which headings are used, the notice of half a pair, and that nothing else is
+  reported are only tested.
 
 **Crashes**
 
@@ -345,7 +350,8 @@ For imports and IDs:
   where its row starts, counting blank lines and those inside a quoted comment.
 - A table is refused if a heading that's used is repeated, or if a quotation mark isn't closed where
   commas or semicolons separate the cells. A Teammate or Rating column without its partner is
-  ignored, and the preview says so. A top row that fits both kinds is read as forms.
+  ignored, and the preview says so even if it's empty. Ignored columns that have the same heading
+  are named once between them. A top row that fits both kinds is read as forms.
 - With tabs, a comment that ends one line can also run into one that starts the next, with no tab
   between them. So if the first column is ignored, a table is refused in the same way when a row has
   both a quoted cell of several lines and two or more cells filled beyond the last heading.

@@ -15,7 +15,7 @@ fn class() -> Course {
 // The rows are separated by slashes, and the first is line 2.
 fn listed(rows: Str) -> List<Listing> {
   text = "Team,Student,ID,Team mark\n" + rows.replace(" / ", "\n")
-  :class_list(found) = import_table.read(text) else panic("it's a class list")
+  :class_list(found, _) = import_table.read(text) else panic("it's a class list")
   found
 }
 

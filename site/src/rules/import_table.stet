@@ -14,12 +14,17 @@ pub data Listing { line: Int, team: Text, student: Text, id: Text = "", mark: Te
 pub data Submission { line: Int, rater: Text, entries: List<Entry> }
 pub data Entry { teammate: Text, rating: Text }
 
-// `unpaired` has any heading that's ignored because the other half of its pair is missing.
+// What's in a table but isn't read: the headings of ignored columns that have something in them,
+// and the lines that have something under no heading.
+pub data Ignored { columns: List<Text> = [], lines: List<Int> = [] }
+
+// `unpaired` has any heading that's ignored because the other half of its pair is missing. Those
+// aren't in Ignored too.
 pub type Table =
   | nothing
   | refused(Text)
-  | class_list(List<Listing>)
-  | forms(List<Submission>, unpaired: List<Text>)
+  | class_list(List<Listing>, Ignored)
+  | forms(List<Submission>, Ignored, unpaired: List<Text>)
 
 const unknown_kind = "That top row is neither kind of table. A class list has Team, Student and, optionally, ID and Team mark. A table of forms has Rater, Teammate 1, Rating 1, Teammate 2, Rating 2 and so on."
 
@@ -59,13 +64,15 @@ pub fn read(pasted: Str) -> Table {
     }
   }
 
+  ignored = ignored_in(rows[1..], top, headings.map(it => it.is_used(is_forms)))
   if not is_forms {
-    return :class_list(rows[1..].filter_map(row => listing(row, headings)))
+    return :class_list(rows[1..].filter_map(row => listing(row, headings)), ignored)
   }
 
   numbers = pairs(headings)
   :forms(
     rows[1..].filter_map(row => submission(row, headings, numbers)),
+    ignored,
     top.cells.filter(cell => is_unpaired(heading(cell), numbers)),
   )
 }
@@ -112,6 +119,42 @@ fn is_unpaired(it: Heading, numbers: [Int]) -> Bool {
   it is :teammate(number) | :rating(number) and not numbers.has(number)
 }
 
+fn ignored_in(rows: [Row], top: Row, is_used: [Bool]) -> Ignored {
+  proved require is_used.size == top.cells.size
+
+  // Whatever isn't under a heading that's used is reported, by its heading or else by its line.
+  claim every row in rows {
+    every column, cell in row.cells {
+      cell == ""
+        or if top.at(column) == "" {
+          result.lines.has(row.line)
+        } else {
+          is_used[column] or result.columns.has(top.at(column))
+        }
+    }
+  }
+
+  var columns = List<Text>()
+  for column, name in top.cells {
+    invariant every earlier, it in top.cells[..column] {
+      it == "" or is_used[earlier] or columns.has(it) or every row in rows { row.at(earlier) == "" }
+    }
+
+    if name == "" or is_used[column] or columns.has(name) { continue }
+    if rows.any(row => row.at(column) != "") { columns.push(name) }
+  }
+
+  Ignored { columns, lines: rows.filter(row => row.has_unheaded_text(top)).map(row => row.line) }
+}
+
+fn Row.has_unheaded_text(self, top: Row) -> Bool {
+  for column, cell in @cells {
+    if cell != "" and top.at(column) == "" { return true }
+  }
+
+  false
+}
+
 // These two return none for a row that's empty in every column that matters.
 fn listing(row: Row, headings: [Heading]) -> Listing? {
   found = Listing {
@@ -136,10 +179,12 @@ fn submission(row: Row, headings: [Heading], numbers: [Int]) -> Submission? {
   Submission { line: row.line, rater, entries }
 }
 
-// An export often leaves off a row's last cells if they're blank.
 fn Row.under(self, wanted: Heading, headings: [Heading]) -> Text {
-  @cells.get(headings.find(wanted) else return "") else ""
+  @at(headings.find(wanted) else return "")
 }
+
+// An export often leaves off a row's last cells if they're blank.
+fn Row.at(self, column: Size) -> Text { @cells.get(column) else "" }
 
 // Returns the line of the first quoted cell that could as well be two comments, with all that lies
 // between them. Usually that includes a tab. But if the first column is ignored, a comment that

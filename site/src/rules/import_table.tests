@@ -3,19 +3,26 @@ fn entry(teammate: Str, rating: Str) -> Entry { Entry { teammate, rating } }
 test "a class list reads the same with any separator, line ending and order of headings" {
   (separator, ending) = (each(",", ";", "\t"), each("\n", "\r\n", "\r"))
   text = "\u{feff} id |Notes|STUDENT|Team Mark|team\n007|a|Ana|50|Owls\n\n||||\n|b|||\n||\"Lee, Dee\"|| Foxes\n008||Bo"
-  expect read(text.replace("|", separator).replace("\n", ending)) == :class_list([
-    Listing { line: 2, team: "Owls", student: "Ana", id: "007", mark: "50" },
-    Listing { line: 6, team: "Foxes", student: "Lee, Dee" },
-    Listing { line: 7, team: "", student: "Bo", id: "008" },
-  ])
+  expect read(text.replace("|", separator).replace("\n", ending))
+    == :class_list(
+      [
+        Listing { line: 2, team: "Owls", student: "Ana", id: "007", mark: "50" },
+        Listing { line: 6, team: "Foxes", student: "Lee, Dee" },
+        Listing { line: 7, team: "", student: "Bo", id: "008" },
+      ],
+      Ignored { columns: ["Notes"] },
+    )
 }
 
 test "with tabs, a name needs no quotes, and may have one that isn't closed" {
   name = each("Lee, Dee", "Lee; Dee", "\"Dee")
-  expect read("Team\tStudent\nFoxes\t{name}\nFoxes\tEve\n") == :class_list([
-    Listing { line: 2, team: "Foxes", student: name },
-    Listing { line: 3, team: "Foxes", student: "Eve" },
-  ])
+  expect read("Team\tStudent\nFoxes\t{name}\nFoxes\tEve\n") == :class_list(
+    [
+      Listing { line: 2, team: "Foxes", student: name },
+      Listing { line: 3, team: "Foxes", student: "Eve" },
+    ],
+    Ignored {},
+  )
 }
 
 test "each teammate goes with the rating of the same number, whatever a comment holds" {
@@ -28,16 +35,21 @@ test "each teammate goes with the rating of the same number, whatever a comment 
       Submission { line: 3, rater: "Ana", entries: [entry("Bo", "3"), entry("Cy", "4")] },
       Submission { line: 6, rater: "Bo", entries: [entry("", ""), entry("", "")] },
     ],
+    Ignored {
+      columns: [if separator == "\t" { "Why; and, how?" } else { "Why; and,\thow?" }, "Team"],
+    },
     [],
   )
 }
 
 test "half a pair is ignored, and named" {
   text = "Rater,Teammate 1,Rating 1,Teammate 2,Rating 2,Teammate 3,Rating 4\nAna,Bo,1,Cy,2,Di,3"
-  expect read(text) == :forms(
-    [Submission { line: 2, rater: "Ana", entries: [entry("Bo", "1"), entry("Cy", "2")] }],
-    ["Teammate 3", "Rating 4"],
-  )
+  expect read(text)
+    == :forms(
+      [Submission { line: 2, rater: "Ana", entries: [entry("Bo", "1"), entry("Cy", "2")] }],
+      Ignored {},
+      ["Teammate 3", "Rating 4"],
+    )
 }
 
 test "a top row of neither kind is refused, with the headings of both" {
@@ -56,7 +68,7 @@ test "a heading that's repeated is refused, unless its column is ignored" {
   expect read("Team,Student,student")
     == :refused("Two columns are headed “student”. Rename or remove one.")
   expect read("Rater,Teammate 1,Rating 1,Teammate 2,Rating 2,Rating 1") is :refused(_)
-  expect read("Team,Student,Notes,Notes,Rater,Rater,,") == :class_list([])
+  expect read("Team,Student,Notes,Notes,Rater,Rater,,") == :class_list([], Ignored {})
 }
 
 test "a quotation mark that isn't closed is refused, with its line" {
@@ -137,8 +149,8 @@ fn filled(template: Str, comments: [Text]) -> Text {
 // Returns the students or the ratings, without their lines.
 fn contents(table: Table) -> List<List<Text>> {
   match table {
-    :class_list(rows) => rows.map(it => [it.team, it.student, it.id, it.mark])
-    :forms(rows, _) =>
+    :class_list(rows, _) => rows.map(it => [it.team, it.student, it.id, it.mark])
+    :forms(rows, _, _) =>
       rows.map(row => [row.rater] + row.entries.flat_map(it => [it.teammate, it.rating]))
     else => []
   }

@@ -35,7 +35,8 @@ test "forms are previewed, go in by ID or name, and are undone in one step" {
   tab = open_class()
   preview(tab, first_forms, separator: each(",", "\t"))
   expect tab.texts(css(".import .summary")) == ["This table has 2 new forms."]
-  expect tab.count(css(".import :is(.problems li, .changed, .alert)")) == 0
+  expect tab.count(css(".import :is(.problems li, .changed)")) == 0
+  expect tab.texts(css(".import .alert")) == ["The columns “Timestamp” and “Comments” are ignored."]
   expect tab.texts(css(".repeats li")) == ["Bo (Owls), on lines 2 and 4. Line 4 is used."]
   expect tab.texts(css(".missing li"))
     == ["Ana (Owls)", "Lee, Dee (Foxes)", "Ana (Foxes)", "Eve (Foxes)", "Flo (Foxes)"]

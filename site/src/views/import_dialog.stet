@@ -3,12 +3,13 @@ import uploads
 import widgets/dialog
 import ../rules/class_list
 import ../rules/course { Course }
-import ../rules/import_table { Table }
+import ../rules/import_table { Ignored, Table }
 import ../rules/submissions { Import, Pick }
 import ../store
 import ./forms_preview { FormsPreview }
 import ./list_preview { ListChanges, ListProblems }
 import ./samples { Samples }
+import ./words
 
 // What the table would do to the class as it is now.
 type Plan =
@@ -89,6 +90,9 @@ view ImportForm() {
       </p>
     }
     if @imported == store.course { <p class="alert" role="status">"Nothing would change."</p> }
+    if @table is :class_list(_, ignored) | :forms(_, ignored, _) {
+      <IgnoredCells ignored={ignored}/>
+    }
     match @plan {
       :nothing => <Samples on.choose={@text = value}/>
       :refused(reason) => <p class="alert warning" role="status">{reason}</p>
@@ -114,12 +118,34 @@ view ImportForm() {
   </div>
 }
 
+view IgnoredCells(ignored: Ignored) {
+  columns = words.listed(ignored.columns.map(heading => "“{heading}”"))
+  lines = words.listed(ignored.lines.map(line => "{line}"))
+
+  if not ignored.columns.is_empty() {
+    <p class="alert warning" role="status">
+      if ignored.columns.size == 1 {
+        "The column {columns} is"
+      } else {
+        "The columns {columns} are"
+      }
+      " ignored."
+    </p>
+  }
+  if not ignored.lines.is_empty() {
+    <p class="alert warning" role="status">
+      if ignored.lines.size == 1 { "Line {lines} has" } else { "Lines {lines} have" }
+      " something under no heading, which is ignored."
+    </p>
+  }
+}
+
 fn plan_for(table: Table, course: Course, picks: [Pick]) -> Plan {
   match table {
     :nothing => :nothing
     :refused(reason) => :refused(reason)
-    :class_list(rows) =>
+    :class_list(rows, _) =>
       :list(class_list.applied(course, rows) catch refusal { return :bad_list(refusal.problems) })
-    :forms(rows, unpaired) => :forms(submissions.import_into(course, rows, picks), unpaired)
+    :forms(rows, _, unpaired) => :forms(submissions.import_into(course, rows, picks), unpaired)
   }
 }

@@ -1,6 +1,6 @@
 import csv
 import test_tabs { BrowserTab, css, open_blank_tab, open_tab }
-import ../helpers { import_table, marks_of, owls_and_foxes }
+import ../helpers { marks_of, owls_and_foxes }
 
 with test_tabs
 
@@ -97,10 +97,16 @@ test "the preview mentions just the cells that are dropped, and the same things 
   }
 
   rows[3].push(if has_cell_beyond { "lost" } else { "" })
+  pasted = rows.map(row => row.join(if is_tabbed { "\t" } else { "," })).join("\n")
+  match (import_table.read(pasted), import_table.read(plain)) {
+    (:class_list(found, _), :class_list(expected, _)) => expect found == expected
+    (:forms(found, _, _), :forms(expected, _, _)) => expect found == expected
+    else => panic("it's the same kind of table")
+  }
+
   tab = open_tab("/")
-  import_table(tab, "Team,Student,Team mark\nOwls,Ana,50\nOwls,Bo\nOwls,Cy")
   tab.click("Import class")
-  tab.paste("Table", rows.map(row => row.join(if is_tabbed { "\t" } else { "," })).join("\n"))
+  tab.paste("Table", pasted)
 
   told = tab.texts(css(".import .alert"))
   for column, heading in rows[0] {
@@ -117,12 +123,6 @@ test "the preview mentions just the cells that are dropped, and the same things 
       .any(column => row[column] == "lost" and (rows[0].get(column) else "").is_blank())
     expect about_lines.contains("{index + 1}") == is_dropped
   }
-
-  tab.click("Import")
-  with_spares = tab.stored(:local, "course")
-  tab.click("Undo")
-  import_table(tab, plain)
-  expect tab.stored(:local, "course") == with_spares
 }
 
 fn is_on_a_phones_screen(tab: BrowserTab, button: Str) -> Bool {
