@@ -19,6 +19,29 @@ test "pasting onto the page opens the dialog, which shows how the grid was read"
   expect tab.texts(css(".preview tbody td")) == ["–", "3", "1", "No form", "9", "3", "–"]
 }
 
+test "Ctrl+V on the page enters a grid once" {
+  set_time_limit(3m)
+  tab = open_tab("/")
+
+  // This moves the test to Chromium. Only its real keys and clipboard paste into a field that gets
+  // the focus during the paste.
+  _ = tab.bounding_box(css("h1"))
+  if each(true, false) { tab.click("Remove the examples") }
+  grid = each(Text(trio), Text(trio[..trio.size - 1]))
+  tab.click("Add a team")
+  tab.paste("Ratings", grid)
+  tab.press("ctrl+a")
+  tab.press("ctrl+c")
+  tab.click("Cancel")
+  if each(true, false) { tab.click(css("h1")) }  // Otherwise a button has the focus.
+
+  tab.press("ctrl+v")
+  expect tab.value("Ratings") == grid and tab.count(css(".preview")) == 1
+  tab.type("Mark out of 100", "60")
+  tab.click("Add team")
+  expect marks_shown(tab) == ["67.5", "60.0", "52.5"]
+}
+
 test "a grid whose raters are in columns can be turned round" {
   tab = open_tab("/")
   tab.click("Add a team")
