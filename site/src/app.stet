@@ -48,10 +48,18 @@ view Page() {
     }
   }
 
+  fn paste_on_page(pasted: TextEvent) {
+    if pasted.in_text_field { return }
+
+    // The browser would go on to paste it into the dialog's field, which takes the focus.
+    pasted.prevent_default()
+    paste_dialog.open(none, text: pasted.text)
+  }
+
   <div
     class="app"
     on.keydown={press(event)}
-    on.paste={if not event.in_text_field { paste_dialog.open(none, text: event.text) }}
+    on.paste={paste_on_page(event)}
   >
     <TopBar/>
     <aside class="sidebar"><TeamList/><Settings/></aside>
