@@ -134,8 +134,8 @@ view IgnoredCells(ignored: Ignored) {
   }
   if not ignored.lines.is_empty() {
     <p class="alert warning" role="status">
-      if ignored.lines.size == 1 { "Line {lines} has" } else { "Lines {lines} have" }
-      " something under no heading, which is ignored."
+      "Something under no heading is ignored, on "
+      if ignored.lines.size == 1 { "line {lines}." } else { "lines {lines}." }
     </p>
   }
 }

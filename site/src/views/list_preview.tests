@@ -145,8 +145,7 @@ test "the preview warns of a line that has something under no heading" {
   tab = open_tab("/")
   preview(tab, "Team,Student,Team mark\nOwls,Hal,64,5\nOwls,Ivy,,")
   expect tab.texts(css(".import dd"))[0] == "A new team, with a mark of 64."
-  expect tab.texts(css(".import .alert"))
-    == ["Line 2 has something under no heading, which is ignored."]
+  expect tab.texts(css(".import .alert")) == ["Something under no heading is ignored, on line 2."]
   tab.click("Import")
   expect marks_of(tab, "Owls") == ["64.0", "64.0"]
 }
