@@ -148,7 +148,7 @@ These hold for every grid and setting, with Whole marks on or off. They share tw
 
 - **Reading text is only tested.** That's cutting a paste or a file into cells, finding its headings
   and names, reading a number, and deciding that two spellings are one name. If text is misread, the
-  rules below hold for the misreading. REVIEWS.md has cases where that gives wrong marks.
+  rules below hold for the misreading. That can give wrong marks, as a column headed Sum does.
 - **The screens and dialogs are only tested.** That's what they show, and that each one asks for the
   change that the lecturer meant.
 
@@ -242,9 +242,9 @@ These hold for every grid and setting, with Whole marks on or off. They share tw
   that ID or name, or the lecturer's pick.
 - A row with a bad rating, or a rating of nobody, never goes in. The other reasons to skip a row,
   and that a sound one goes in, are only tested.
-- Any filled cell under a heading that the import doesn't use, or under none, is reported by its
-  heading or its line. Which headings are used, the notice of half a pair, and that nothing else is
-  reported are only tested.
+- Given which columns are used, every other cell that has something in it is listed as ignored, by
+  its heading or else its line. Deciding which are used, the notice of half a pair, showing that
+  list, and that nothing else is in it are only tested.
 
 **Crashes**
 
@@ -272,9 +272,10 @@ Besides what's named above:
   no repeated name or ID. Both imports are compared with plain versions, on generated tables. What a
   preview says is only tested too.
 - That no comment changes what a table with tabs brings in. Generated comments are tried in every
-  pair of places, and the cutting into cells is compared with a plain version. One case is beyond
-  any reader: if a line ends in a quotation mark that's left open, and the next starts with a
-  comment, the text can be just that of another sound table, and is read as that.
+  pair of places, and the cutting into cells is compared with a plain version. There's one gap. If a
+  line's last comment leaves a quotation mark open, and the next line starts with a comment, the
+  text can be exactly that of another sound table, and is read as that. It takes a line that's
+  short, or a comment that has both a tab and a line break.
 - That what's pasted into a cell lands cell for cell, as one Undo. Every row and column of up to
   three ratings, blanks and ditto marks is tried, and so are generated blocks.
 - That a sound paste or backup is accepted, and that the page asks when numbers could be labels.
@@ -310,7 +311,9 @@ Besides what's named above:
   can have a student of any name.
 - A block that's pasted into a cell is checked for labels in the same way, unless it's a single row
   or column. A single cell that isn't a rating replaces the cell's text, and is refused as if it had
-  been typed. In any pasted grid, two ditto marks (") are refused, and aren't one quoted cell.
+  been typed.
+- In a pasted row, column or grid with tabs, two ditto marks (") aren't read as one quoted cell. In
+  place of ratings, they're refused.
 - The class is saved in the browser's local storage, so a browser that's killed can lose a minute's
   work. What's in a dialog that hasn't been submitted isn't kept.
 - A backup may repeat a team's name.
@@ -364,7 +367,8 @@ For imports and IDs:
 
 site/src/rules has the rules, with no state or views, and their proofs. Start at method.stet,
 footing.stet, filling.stet and marks.stet. Importing is in import_table.stet, tabbed.stet,
-class_list.stet and submissions.stet. site/src/store.stet has the state, and site/src/views draws it.
+class_list.stet and submissions.stet. site/src/store.stet has the state, and site/src/views draws
+it.
 
 The page uses Stet's look, data tables, dialogs, toasts, tooltips, shortcuts, combobox, uploads,
 icons and undo. The ratings grid and its preview are plain tables, and not extra/data_table's grid,
