@@ -56,11 +56,7 @@ view Page() {
     paste_dialog.open(none, text: pasted.text)
   }
 
-  <div
-    class="app"
-    on.keydown={press(event)}
-    on.paste={paste_on_page(event)}
-  >
+  <div class="app" on.keydown={press(event)} on.paste={paste_on_page(event)}>
     <TopBar/>
     <aside class="sidebar"><TeamList/><Settings/></aside>
     <main>
