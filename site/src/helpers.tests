@@ -1,3 +1,4 @@
+import csv
 import test_tabs { BrowserTab, css }
 
 // The marks under the grid's columns.
@@ -64,4 +65,26 @@ pub fn import_table(tab: BrowserTab, table: Str, separator: Str = ",") {
 pub fn marks_of(tab: BrowserTab, team: Str) -> List<Text> {
   pick_team(tab, team)
   marks_shown(tab)
+}
+
+// These go through the buttons of Whole class. The first returns the rows of the CSV.
+pub fn download_marks(tab: BrowserTab) -> List<List<Text>> {
+  csv.rows(download(tab, "Download marks"), ',')
+}
+
+pub fn save_backup(tab: BrowserTab) -> Text { download(tab, "Save a backup") }
+
+// The page may then ask whether to replace the class.
+pub fn open_backup(tab: BrowserTab, text: Str) {
+  tab.click("Whole class")
+  tab.add_file("class.json", "application/json", text.bytes)
+  tab.type(css("input[type=file]"), "class.json")
+}
+
+fn download(tab: BrowserTab, button: Str) -> Text {
+  earlier = tab.downloads().size
+  tab.click("Whole class")
+  tab.click(button)
+  [file] = tab.downloads()[earlier..] else panic("a click gives one download")
+  file.text()
 }

@@ -1,5 +1,5 @@
 import test_tabs { BrowserTab, css, open_tab }
-import ../helpers { enter, marks_shown, paste_team, pick_team, trio }
+import ../helpers { enter, marks_shown, open_backup, paste_team, pick_team, save_backup, trio }
 
 with test_tabs
 
@@ -7,13 +7,10 @@ test "a backup carries the teams, the limits and the decisions to another browse
   tab = open_tab("/")
   tab.click("Set both forms aside")
   enter(tab, "Most that anyone can gain", "6")
-  tab.click("Whole class")
-  tab.click("Save a backup")
+  backup = save_backup(tab)
 
   laptop = open_tab("/", browser: "laptop")
-  laptop.click("Whole class")
-  laptop.add_file("class.json", "application/json", tab.downloads()[0].text().bytes)
-  laptop.type(css("input[type=file]"), "class.json")
+  open_backup(laptop, backup)
   pick_team(laptop, "Solar Kiln")
   expect marks_shown(laptop) == ["74.0", "62.6", "73.7", "61.0", "68.2"]
 }
@@ -21,9 +18,7 @@ test "a backup carries the teams, the limits and the decisions to another browse
 test "a backup replaces the lecturer's own teams only if she agrees" {
   tab = open_tab("/")
   paste_team(tab, "Lanterns", "60", trio)
-  tab.click("Whole class")
-  tab.add_file("class.json", "application/json", `{"teams":[]}`.bytes)
-  tab.type(css("input[type=file]"), "class.json")
+  open_backup(tab, `{"teams":[]}`)
   agrees = each(true, false)
   tab.click(if agrees { "Replace" } else { "Cancel" })
   expect tab.count(css("nav li")) == if agrees { 0 } else { 5 }
@@ -34,9 +29,7 @@ test "a file that isn't a sound backup changes nothing" {
     `{"teams":[{"name":"A","mark":60,"members":["B"],"grid":{"forms":[{"ratings":[1,2]}]}}]}`
   alone = `{"teams":[{"name":"A","mark":60,"members":["B"],"grid":{"forms":[{"ratings":[1]}]}}]}`
   tab = open_tab("/")
-  tab.click("Whole class")
-  tab.add_file("class.json", "application/json", each("Ana,Ben", "\{}", lopsided, alone).bytes)
-  tab.type(css("input[type=file]"), "class.json")
+  open_backup(tab, each("Ana,Ben", "\{}", lopsided, alone))
   expect tab.has_text(css(".toasts"), "isn’t a backup") and tab.count(css("nav li")) == 4
 }
 
@@ -53,9 +46,7 @@ test "deleting all teams leaves no name in the browser" {
 test "a backup doesn't replace her limits unasked, though she has no team of her own yet" {
   tab = open_tab("/")
   enter(tab, "Most that anyone can gain", "3")
-  tab.click("Whole class")
-  tab.add_file("class.json", "application/json", `{"teams":[]}`.bytes)
-  tab.type(css("input[type=file]"), "class.json")
+  open_backup(tab, `{"teams":[]}`)
   expect tab.is_visible("Replace this class?") and tab.value("Most that anyone can gain") == "3"
 }
 
@@ -70,9 +61,7 @@ test "whatever she has changed, she's asked before a backup replaces it" {
   )
   enter(tab, field, "7")
   hers = tab.stored(:local, "course")
-  tab.click("Whole class")
-  tab.add_file("class.json", "application/json", `{"teams":[]}`.bytes)
-  tab.type(css("input[type=file]"), "class.json")
+  open_backup(tab, `{"teams":[]}`)
   expect tab.stored(:local, "course") == hers and tab.is_visible("Replace this class?")
 }
 

@@ -1,6 +1,5 @@
-import csv
 import test_tabs { becomes_true, css, open_tab }
-import ../helpers { give_ids, kiln_marks, marks_shown, paste_team, pick_team, trio }
+import ../helpers { download_marks, give_ids, kiln_marks, marks_shown, paste_team, pick_team, trio }
 
 with test_tabs
 
@@ -39,10 +38,7 @@ test "the download has each mark and its feedback, and can't run a formula" {
   tab = open_tab("/")
   tab.click("Remove the examples")
   paste_team(tab, "=Lanterns", "60", trio)
-  tab.click("Whole class")
-  tab.click("Download marks")
-  [file] = tab.downloads() else panic("there's one download")
-  rows = csv.rows(file.text(), ',')
+  rows = download_marks(tab)
   expect rows.map(row => row[..5].join("|")) == [
     "Team|Student|Team mark|Contribution (%)|Mark",
     "'=Lanterns|Ana|60.0|125.0|67.5",
@@ -101,8 +97,7 @@ test "each student has the same mark and feedback on their team's screen, their 
   tab.click("Whole class")
   expect tab.texts(css(".final")) == told.map(it => it.1)
   tab.click(css("th button", text: "Mark"))
-  tab.click("Download marks")
-  expect csv.rows(tab.downloads()[0].text(), ',')[1..].map(row => (row[1], row[4], row[5])) == told
+  expect download_marks(tab)[1..].map(row => (row[1], row[4], row[5])) == told
   tab.set_printing(true)
   expect tab.texts(css(".slip h2")) == told.map(it => it.0)
   expect tab.texts(css(".slip p")) == told.map(it => it.2)
@@ -120,8 +115,7 @@ test "once anyone has an ID, the table, the download and each slip give students
   tab.click("Whole class")
   expect tab.texts(css("thead th"))[..3] == ["Student", "ID", "Team"]
   expect tab.texts(css("tbody td:nth-child(2)")) == ["007", "", "=cy@example.edu"]
-  tab.click("Download marks")
-  expect csv.rows(tab.downloads()[0].text(), ',').map(row => row[..6].join("|")) == [
+  expect download_marks(tab).map(row => row[..6].join("|")) == [
     "Team|Student|ID|Team mark|Contribution (%)|Mark",
     "Lanterns|Ana|007|60.0|125.0|67.5",
     "Lanterns|Bo||60.0|100.0|60.0",

@@ -1,6 +1,5 @@
-import csv
 import test_tabs { BrowserTab, css, open_blank_tab, open_tab }
-import ../helpers { marks_of, owls_and_foxes }
+import ../helpers { download_marks, marks_of, owls_and_foxes }
 
 with test_tabs
 
@@ -167,7 +166,5 @@ test "300 students and 290 forms each go in as one file, on a phone" {
   }
 
   expect tab.texts(css(".stats dd")) == ["300", "0 of 60", "10", "0"]
-  tab.click("Download marks")
-  expect csv.rows(tab.downloads()[0].text(), ',')[1..].map(row => row[5])
-    == List.filled(300, Text("62.0"))
+  expect download_marks(tab)[1..].map(row => row[5]) == List.filled(300, Text("62.0"))
 }

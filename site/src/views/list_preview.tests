@@ -1,16 +1,10 @@
-import csv
-import test_tabs { BrowserTab, css, open_tab }
+import test_tabs { css, open_tab }
 import ../helpers {
-  give_ids, ids_shown, import_table, marks_of, owls_and_foxes, paste_team, pick_team, preview, trio,
+  download_marks, give_ids, ids_shown, import_table, marks_of, open_backup, owls_and_foxes,
+  paste_team, pick_team, preview, save_backup, trio,
 }
 
 with test_tabs
-
-fn download(tab: BrowserTab) -> List<List<Text>> {
-  tab.click("Whole class")
-  tab.click("Download marks")
-  csv.rows(tab.downloads().last()?.text() else "", ',')
-}
 
 test "a first class list is previewed, replaces the examples, and is undone in one step" {
   set_time_limit(2m)
@@ -31,7 +25,7 @@ test "a first class list is previewed, replaces the examples, and is undone in o
 
   expect tab.texts(css("nav .name")) == ["Owls", "Foxes"]
   expect tab.texts(css("tbody .badge")) == List.filled(7, Text("No form"))
-  rows = download(tab)
+  rows = download_marks(tab)
   expect rows[0] == ["Team", "Student", "ID", "Team mark", "Contribution (%)", "Mark", "Feedback"]
   expect rows[1..].map(row => "{row[..3].join("|")}|{row[5]}") == [
     "Owls|Ana|007|50.0", "Owls|Bo|008|50.0", "Owls|Cy|009|50.0", "Foxes|Lee, Dee|011|65.0",
@@ -88,7 +82,7 @@ test "a list gives IDs to a team that was pasted by hand, and they stay with the
   tab = open_tab("/")
   tab.click("Remove the examples")
   paste_team(tab, "Owls", "60", trio)
-  before = download(tab)
+  before = download_marks(tab)
   expect before[0].size == 6
 
   preview(tab, "Team,Student,ID\nOwls,Cy,009\nOwls,Ana,007")
@@ -96,7 +90,7 @@ test "a list gives IDs to a team that was pasted by hand, and they stay with the
     == ["This class list has 0 new teams and 0 new students."]
   expect tab.texts(css(".import dd")) == ["Ana gets the ID 007.", "Cy gets the ID 009."]
   tab.click("Import")
-  after = download(tab)
+  after = download_marks(tab)
   expect after.map(row => row[2]) == ["ID", "007", "", "009"]
   expect after.map(row => row[..2] + row[3..]) == before
 
@@ -111,12 +105,9 @@ test "a list gives IDs to a team that was pasted by hand, and they stay with the
   expect tab.texts(css("dialog .danger")) == ["Two students have the ID “007”."]
   tab.click("Cancel")
 
-  tab.click("Whole class")
-  tab.click("Save a backup")
+  backup = save_backup(tab)
   laptop = open_tab("/", browser: "laptop")
-  laptop.click("Whole class")
-  laptop.add_file("class.json", "application/json", tab.downloads()[2].text().bytes)
-  laptop.type(css("input[type=file]"), "class.json")
+  open_backup(laptop, backup)
   pick_team(laptop, "Owls")
   expect ids_shown(laptop) == ["009", "", "007"]
 }
@@ -138,7 +129,8 @@ test "a list can have both a note of two lines and a name with quotation marks" 
   expect tab.count(css(".problems li")) == 0
   expect tab.texts(css(".import .alert")) == ["The column “Notes” is ignored."]
   tab.click("Import")
-  expect download(tab)[1..].map(row => row[..2].join("|")) == ["Owls|Ana", "Owls|Robert \"Bob\" Li"]
+  expect download_marks(tab)[1..].map(row => row[..2].join("|"))
+    == ["Owls|Ana", "Owls|Robert \"Bob\" Li"]
 }
 
 test "the preview warns of a line that has something under no heading" {

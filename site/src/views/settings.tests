@@ -1,8 +1,7 @@
-import csv
-import test_tabs { BrowserTab, css, open_tab }
+import test_tabs { css, open_tab }
 import ../helpers {
-  enter, import_table, kiln_marks, marks_of, marks_shown, owls_and_foxes, paste_team, pick_team,
-  trio,
+  download_marks, enter, import_table, kiln_marks, marks_of, marks_shown, open_backup,
+  owls_and_foxes, paste_team, pick_team, save_backup, trio,
 }
 
 with test_tabs
@@ -88,9 +87,7 @@ test "whole marks reach the class table, the download and the slips" {
   expect tab.texts(css(".final")) == ["68", "60", "53"]
   expect tab.texts(css("tbody tr:last-child td"))[..6]
     == ["Cy", "Lanterns", "60.0", "75.0%", "−7", "53"]
-  tab.click("Download marks")
-  expect csv.rows(tab.downloads()[0].text(), ',')[3][..5]
-    == ["Lanterns", "Cy", "60.0", "75.0", "53"]
+  expect download_marks(tab)[3][..5] == ["Lanterns", "Cy", "60.0", "75.0", "53"]
   tab.set_printing(true)
   slip = tab.texts(css(".slip p"))[2]
   expect slip.starts_with("Your mark is 53. ") and slip.ends_with("That takes off 7 marks.")
@@ -119,23 +116,17 @@ test "switching whole marks on and off again loses nothing" {
   expect tab.stored(:local, "course") == saved and tab.screen() == shown
 }
 
-fn open_backup(tab: BrowserTab, text: Str) {
-  tab.add_file("class.json", "application/json", text.bytes)
-  tab.type(css("input[type=file]"), "class.json")
-  tab.click("Replace")
-}
-
 test "whole marks stay on after a reload, in a backup and through an import" {
   tab = open_tab("/")
   paste_team(tab, "Lanterns", "60", trio)
   tab.click("Whole marks")
   tab.reload()
   expect tab.is_checked("Whole marks")
-  tab.click("Whole class")
-  tab.click("Save a backup")
+  backup = save_backup(tab)
   tab.click("Whole marks")
   expect not tab.is_checked("Whole marks")
-  open_backup(tab, tab.downloads()[0].text())
+  open_backup(tab, backup)
+  tab.click("Replace")
   expect tab.is_checked("Whole marks")
   import_table(tab, owls_and_foxes)
   expect tab.is_checked("Whole marks") and marks_of(tab, "Lanterns") == ["68", "60", "53"]
@@ -150,8 +141,8 @@ test "a backup or a saved class from before whole marks opens with them off" {
   tab = open_tab("/")
   tab.click("Whole marks")
   if each(true, false) {
-    tab.click("Whole class")
     open_backup(tab, older_class)
+    tab.click("Replace")
   } else {
     tab.store(:local, "course", older_class)
     tab.reload()

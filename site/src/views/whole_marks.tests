@@ -1,6 +1,5 @@
-import csv
 import test_tabs { css, open_tab }
-import ../helpers { enter, marks_of, marks_shown, paste_team, trio }
+import ../helpers { download_marks, enter, marks_of, marks_shown, paste_team, trio }
 
 with test_tabs
 
@@ -25,8 +24,7 @@ test "the class's screen names each team with such a mark, and the slips don't" 
   tab.click("Whole class")
   expect tab.has_text(css(".decimals"), "Some marks in Seed Bank and Lanterns aren’t whole.")
   expect tab.texts(css(".final"))[18..] == ["68", "60.5", "53"]
-  tab.click("Download marks")
-  expect csv.rows(tab.downloads()[0].text(), ',')[19..].map(row => row[4]) == ["68", "60.5", "53"]
+  expect download_marks(tab)[19..].map(row => row[4]) == ["68", "60.5", "53"]
   tab.set_printing(true)
   expect not tab.screen().contains("Seed Bank")
 }
