@@ -4,6 +4,11 @@ import test_tabs { BrowserTab, css }
 // The marks under the grid's columns.
 pub fn marks_shown(tab: BrowserTab) -> List<Text> { tab.texts(css(".ratings .marks strong")) }
 
+// The grid's cells among these students, with a row for each rater.
+pub fn ratings_shown(tab: BrowserTab, names: [Text]) -> List<List<Text>> {
+  names.map(rater => names.map(member => tab.value("{rater}’s rating of {member}")))
+}
+
 pub fn enter(tab: BrowserTab, field: Str, text: Str) {
   tab.type(field, text)
   tab.press("tab")

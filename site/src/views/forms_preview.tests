@@ -1,5 +1,7 @@
 import test_tabs { BrowserTab, css, open_tab, role }
-import ../helpers { enter, import_table, marks_of, marks_shown, owls_and_foxes, pick_team, preview }
+import ../helpers {
+  enter, import_table, marks_of, marks_shown, owls_and_foxes, pick_team, preview, ratings_shown,
+}
 
 with test_tabs
 
@@ -25,12 +27,6 @@ fn open_class() -> BrowserTab {
   tab
 }
 
-// Returns the grid of Owls, with a row for each rater.
-fn owls_grid(tab: BrowserTab, names: [Text]) -> List<Text> {
-  pick_team(tab, "Owls")
-  names.map(rater => names.map(member => tab.value("{rater}’s rating of {member}")).join(","))
-}
-
 test "forms are previewed, go in by ID or name, and are undone in one step" {
   tab = open_class()
   preview(tab, first_forms, separator: each(",", "\t"))
@@ -41,11 +37,13 @@ test "forms are previewed, go in by ID or name, and are undone in one step" {
   expect tab.texts(css(".missing li"))
     == ["Ana (Owls)", "Lee, Dee (Foxes)", "Ana (Foxes)", "Eve (Foxes)", "Flo (Foxes)"]
   tab.click("Import")
-  expect owls_grid(tab, ["Ana", "Bo", "Cy"]) == [",,", "9,,2", "9,10,"]
+  pick_team(tab, "Owls")
+  expect ratings_shown(tab, ["Ana", "Bo", "Cy"]) == [["", "", ""], ["9", "", "2"], ["9", "10", ""]]
   expect marks_shown(tab) == ["57.3", "56.8", "36.0"]
   expect marks_of(tab, "Foxes") == ["65.0", "65.0", "65.0", "65.0"]
   tab.click("Undo")
-  expect owls_grid(tab, ["Ana", "Bo", "Cy"]) == [",,", ",,", ",,"]
+  pick_team(tab, "Owls")
+  expect ratings_shown(tab, ["Ana", "Bo", "Cy"]) == [["", "", ""], ["", "", ""], ["", "", ""]]
 }
 
 test "a late form leaves the others, and the preview says whose ratings would change" {
@@ -55,7 +53,9 @@ test "a late form leaves the others, and the preview says whose ratings would ch
   pick_team(tab, "Owls")
   tab.click("Use Cy’s form")
   import_table(tab, late_form, separator: separator)
-  expect owls_grid(tab, ["Ana", "Bo", "Cy"]) == [",10,2", "9,,2", "9,10,"]
+  pick_team(tab, "Owls")
+  expect ratings_shown(tab, ["Ana", "Bo", "Cy"])
+    == [["", "10", "2"], ["9", "", "2"], ["9", "10", ""]]
   expect marks_shown(tab) == ["57.9", "58.5", "35.0"] and not tab.is_checked("Use Cy’s form")
   tab.click("Use Cy’s form")
   expect marks_shown(tab) == ["57.3", "59.0", "35.0"]
@@ -106,7 +106,9 @@ test "a later class list renames, adds and marks, with every rating where it was
   expect tab.texts(css(".import :is(dt, dd)"))
     == ["Owls", "The team mark goes from 50 to 60.", "Bo becomes Bob.", "New: Gus (010)."]
   tab.click("Import")
-  expect owls_grid(tab, ["Ana", "Bob", "Cy", "Gus"]) == [",10,2,", "9,,2,", "9,10,,", ",,,"]
+  pick_team(tab, "Owls")
+  expect ratings_shown(tab, ["Ana", "Bob", "Cy", "Gus"])
+    == [["", "10", "2", ""], ["9", "", "2", ""], ["9", "10", "", ""], ["", "", "", ""]]
   expect marks_shown(tab) == ["68.8", "70.0", "45.0", "60.0"]
   expect tab.texts(css(".contributions td"))[3] == "Unrated"
   expect marks_of(tab, "Foxes") == ["65.0", "65.0", "65.0", "65.0"]
@@ -194,7 +196,8 @@ test "a teammate is picked from the rater's team, for one row, and the pick can 
   expect tab.is_disabled("Import") == is_moved
   if is_moved { return }
   tab.click("Import")
-  expect owls_grid(tab, ["Ana", "Bo", "Cy"]) == [",,", "3,,1", ",,"]
+  pick_team(tab, "Owls")
+  expect ratings_shown(tab, ["Ana", "Bo", "Cy"]) == [["", "", ""], ["3", "", "1"], ["", "", ""]]
 }
 
 test "a pick lapses if another tab puts someone else in that student's place" {

@@ -1,5 +1,5 @@
-import test_tabs { BrowserTab, css, open_tab }
-import ../helpers { kiln_marks, marks_shown, paste_team, trio }
+import test_tabs { css, open_tab }
+import ../helpers { kiln_marks, marks_shown, paste_team, ratings_shown, trio }
 import ../rules/sheet
 
 with test_tabs
@@ -43,7 +43,7 @@ test "a column that has just one rating gives it to the rater in its row" {
     tab.press("tab")
   }
 
-  expect ratings_shown(tab, 3) == ["", "", "", "5", "", "2", "4", "3", ""]
+  expect ratings_shown(tab, ["Ana", "Bo", "Cy"]) == [["", "", ""], ["5", "", "2"], ["4", "3", ""]]
   expect tab.texts(css(".form-status")) == ["No form"]
   expect marks_shown(tab) == ["68.6", "60.9", "50.6"]
 
@@ -185,17 +185,19 @@ test "any block that fits lands just there, after any question that the dialog w
   (top, left) = (4 - height, 4 - width)
   tab = open_tab("/")
   tab.click("Seed Bank")
-  before = ratings_shown(tab, 4)
+  names: List<Text> = ["Omar", "Priya", "Quinn", "Rosa"]
+  var expected = ratings_shown(tab, names)
   if has_typed { tab.type(cell_at(top, left), "9") }
   tab.paste(cell_at(top, left), text)
   is_asked = height > 1 and width > 1 and sheet.guess_layout(sheet.split(text)) is :unsure(_)
   if is_asked { tab.click("They’re ratings") }
   tab.focus("Team mark")
 
-  for at, earlier in before {
-    pasted = block.get(at / 4 - top)?.get(at % 4 - left)
-    expect tab.value(cell_at(at / 4, at % 4)) == (pasted else earlier)
+  for down, row in block {
+    for across, cell in row { expected[top + down][left + across] = cell }
   }
+
+  expect ratings_shown(tab, names) == expected
 }
 
 test "any row or column lands cell for cell and is one Undo, or else she's told and nothing changes" {
@@ -203,7 +205,8 @@ test "any row or column lands cell for cell and is one Undo, or else she's told 
   (between, ending) = each(("\n", "\n"), ("\r\n", "\r\n"), ("\r", "\r"), ("\n", ""), ("\t", ""))
   tab = open_tab("/")
   paste_team(tab, "Lanterns", "60", ",Ana,Bo,Cy\nAna,1,2,3\nBo,4,5,6\nCy,7,8,9")
-  (before, saved) = (ratings_shown(tab, 3), tab.stored(:local, "course"))
+  names: List<Text> = ["Ana", "Bo", "Cy"]
+  (before, saved) = (ratings_shown(tab, names), tab.stored(:local, "course"))
   var pastes: List<List<Text>> = [[]]
   for _ in 0..3 {
     pastes = pastes.flat_map(cells => [cells + [""], cells + ["10"], cells + ["\""]])
@@ -223,21 +226,16 @@ test "any row or column lands cell for cell and is one Undo, or else she's told 
         tab.press("tab")
         var expected = copy before
         for at, cell in cells {
-          expected[if between == "\t" { at } else { at * 3 }] = cell
+          if between == "\t" { expected[0][at] = cell } else { expected[at][0] = cell }
         }
 
-        expect ratings_shown(tab, 3) == expected
+        expect ratings_shown(tab, names) == expected
         tab.click("Undo")
       }
 
       expect tab.stored(:local, "course") == saved
     }
   }
-}
-
-// Returns the grid's cells, a row at a time.
-fn ratings_shown(tab: BrowserTab, size: Size) -> List<Text> {
-  List.filled_by(size * size, at => tab.value(cell_at(at / size, at % size)))
 }
 
 fn cell_at(line: Int, column: Int) -> Text { css("#rating-{line}-{column}") }

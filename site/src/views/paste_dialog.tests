@@ -1,6 +1,6 @@
 import test_tabs { BrowserTab, css, open_tab }
 import ../helpers {
-  enter, give_ids, ids_shown, paste_team, kiln_marks, marks_shown, pick_team, trio,
+  enter, give_ids, ids_shown, kiln_marks, marks_shown, paste_team, pick_team, ratings_shown, trio,
 }
 
 with test_tabs
@@ -316,9 +316,12 @@ test "the warning names just those whose ratings are gone once she goes ahead" {
 // Those who have a rating in their row, in capitals.
 fn raters_shown(tab: BrowserTab) -> List<Text> {
   names = tab.texts(css(".note h3"))
-  names
-    .filter(rater => names.any(member => tab.value("{rater}’s rating of {member}") != ""))
-    .map(rater => rater.upper_ascii())
+  var raters = List<Text>()
+  for rater, row in ratings_shown(tab, names) {
+    if row.any(cell => cell != "") { raters.push(names[rater].upper_ascii()) }
+  }
+
+  raters
 }
 
 test "an unclosed quotation mark is refused as one" {
