@@ -46,20 +46,26 @@ pub fn ids_shown(tab: BrowserTab) -> List<Text> {
 }
 
 pub const owls_and_foxes = """
-  Team,Student,ID,Team mark
-  Owls,Ana,007,50
-  Owls,Bo,008,
-  Foxes,"Lee, Dee",011,65
-  Owls,Cy,009,50
-  Foxes,Ana,012,
-  Foxes,Eve,013,
-  Foxes,Flo,014,
+  Team|Student|ID|Team mark
+  Owls|Ana|007|50
+  Owls|Bo|008|
+  Foxes|"Lee, Dee"|011|65
+  Owls|Cy|009|50
+  Foxes|Ana|012|
+  Foxes|Eve|013|
+  Foxes|Flo|014|
   """
 
-// The table is written with commas, and is pasted with the separator.
+// A table that's tried with several separators is written with a | in place of each.
+pub fn separated(table: Str, separator: Str = ",") -> Text {
+  require separator == "," or table.has('|')
+
+  table.replace("|", separator)
+}
+
 pub fn preview(tab: BrowserTab, table: Str, separator: Str = ",") {
   tab.click("Import class")
-  tab.type("Table", table.replace(",", separator).replace("Lee{separator} Dee", "Lee, Dee"))
+  tab.type("Table", separated(table, separator: separator))
 }
 
 pub fn import_table(tab: BrowserTab, table: Str, separator: Str = ",") {

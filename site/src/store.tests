@@ -1,5 +1,7 @@
 import test_tabs { BrowserTab, css, open_tab }
-import ./helpers { paste_team, enter, kiln_marks, marks_shown, owls_and_foxes, pick_team, trio }
+import ./helpers {
+  enter, kiln_marks, marks_shown, owls_and_foxes, paste_team, pick_team, separated, trio,
+}
 
 with test_tabs
 
@@ -121,7 +123,7 @@ test "no control changes a class that this tab hasn't shown, and each says so" {
     ["Paste ratings", "Ratings={trio}", "Replace ratings"],
     ["Add a team", "Ratings={trio}", "Mark out of 100=60", "Add team"],
     ["Whole class", "Delete all teams", "Delete"],
-    ["Import class", "Table={owls_and_foxes}", "Import"],
+    ["Import class", "Table={separated(owls_and_foxes)}", "Import"],
   )
   take_steps(tab, steps)
   expect tab.stored(:local, "course") == theirs and tab.texts(css("nav .name"))[2] == "Day Bus"

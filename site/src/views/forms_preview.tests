@@ -1,24 +1,25 @@
 import test_tabs { BrowserTab, css, open_tab, role }
 import ../helpers {
   enter, import_table, marks_of, marks_shown, owls_and_foxes, pick_team, preview, ratings_shown,
+  separated,
 }
 
 with test_tabs
 
-const top = "Timestamp,RATER,Teammate 1,Rating 1,Teammate 2,Rating 2,Teammate 3,Rating 3,Comments"
+const top = "Timestamp|RATER|Teammate 1|Rating 1|Teammate 2|Rating 2|Teammate 3|Rating 3|Comments"
 
 const first_forms =
-  "{top}\n9:00,008,Ana,1,Cy,1,Bo,5,\n9:05,cy,Bo,10,007,9,,,good team\n9:10,Bo,Cy,2,ana,9,,,"
+  "{top}\n9:00|008|Ana|1|Cy|1|Bo|5|\n9:05|cy|Bo|10|007|9|||good team\n9:10|Bo|Cy|2|ana|9|||"
 
-const late_form = "{top}\n9:40,007,Bo,10,Cy,2,,,"
+const late_form = "{top}\n9:40|007|Bo|10|Cy|2|||"
 
 const flawed_forms = """
-  Rater,Teammate 1,Rating 1,Teammate 2,Rating 2,Teammate 3,Rating 3
-  Ana,Eve,4,Flo,3,011,5
-  Eve,Ana,4,Bo,4,Flo,1
-  Flo,Ana,4,012,4,Eve,4
-  011,Ana,4,Eve,4,Flo,3
-  011,Ana,1,Eve,four,Flo,1
+  Rater|Teammate 1|Rating 1|Teammate 2|Rating 2|Teammate 3|Rating 3
+  Ana|Eve|4|Flo|3|011|5
+  Eve|Ana|4|Bo|4|Flo|1
+  Flo|Ana|4|012|4|Eve|4
+  011|Ana|4|Eve|4|Flo|3
+  011|Ana|1|Eve|four|Flo|1
   """
 
 fn open_class() -> BrowserTab {
@@ -98,7 +99,7 @@ test "a later class list renames, adds and marks, with every rating where it was
   import_table(tab, late_form)
   preview(
     tab,
-    "id,student,team,team mark\n008,Bob,Owls,60\n010,Gus,owls,",
+    "id|student|team|team mark\n008|Bob|Owls|60\n010|Gus|owls|",
     separator: each(",", "\t"),
   )
   expect tab.texts(css(".import .summary"))
@@ -173,7 +174,7 @@ test "picking who was meant brings that row in" {
 
 test "a teammate is picked from the rater's team, for one row, and the pick can be taken back" {
   tab = open_class()
-  table = "{top}\n,Bob,Anna,3,Cy,1\n,Cy,Anna,2,Bo,5"
+  table = separated("{top}\n|Bob|Anna|3|Cy|1\n|Cy|Anna|2|Bo|5")
   preview(tab, table)
   tab.type("Who is the rater on line 2?", "008")
   tab.press("enter")
@@ -221,10 +222,10 @@ fn open_foxes() -> BrowserTab {
 test "a comment of two lines leaves its form whole, though another has quotation marks" {
   tab = open_foxes()
   table = """
-    Rater,Teammate 1,Rating 1,Teammate 2,Rating 2,Comment,Teammate 3,Rating 3
-    Ana,Eve,4,Flo,4,"Good
-    work",Gus,1
-    Eve,Ana,4,Flo,4,A "star",Gus,4
+    Rater|Teammate 1|Rating 1|Teammate 2|Rating 2|Comment|Teammate 3|Rating 3
+    Ana|Eve|4|Flo|4|"Good
+    work"|Gus|1
+    Eve|Ana|4|Flo|4|A "star"|Gus|4
     """
   preview(tab, table, separator: "\t")
   expect tab.texts(css(".import .summary")) == ["This table has 2 new forms."]
@@ -234,10 +235,10 @@ test "a comment of two lines leaves its form whole, though another has quotation
 
 fn with_comments(first: Str, second: Str, third: Str) -> Text {
   """
-    Rater,Teammate 1,Rating 1,Teammate 2,Rating 2,Teammate 3,Rating 3,Comment
-    Ana,Eve,4,Flo,4,Gus,4,{first}
-    Eve,Ana,4,Flo,4,Gus,1,{second}
-    Flo,Ana,4,Eve,4,Gus,2,{third}
+    Rater|Teammate 1|Rating 1|Teammate 2|Rating 2|Teammate 3|Rating 3|Comment
+    Ana|Eve|4|Flo|4|Gus|4|{first}
+    Eve|Ana|4|Flo|4|Gus|1|{second}
+    Flo|Ana|4|Eve|4|Gus|2|{third}
     """
 }
 

@@ -1,5 +1,5 @@
 import test_tabs { BrowserTab, css, open_blank_tab, open_tab }
-import ../helpers { download_marks, marks_of, owls_and_foxes }
+import ../helpers { download_marks, marks_of, owls_and_foxes, separated }
 
 with test_tabs
 
@@ -48,7 +48,7 @@ fn open_file(tab: BrowserTab, contents: [u8]) {
 test "a file that isn't UTF-8 is refused, and doesn't leave the last table to be imported" {
   tab = open_tab("/")
   tab.click("Import your class")
-  open_file(tab, owls_and_foxes.bytes)
+  open_file(tab, separated(owls_and_foxes).bytes)
   expect not tab.is_disabled("Import")
   open_file(tab, concat(["Team,Student\nOwls,Zo", [u8(0xeb)]]))
   expect tab.has_text(css(".import .alert"), "CSV UTF-8") and tab.is_disabled("Import")
@@ -57,7 +57,7 @@ test "a file that isn't UTF-8 is refused, and doesn't leave the last table to be
 test "a paste that misses the field doesn't reach the page, which would take it for a grid" {
   tab = open_tab("/")
   tab.click("Import class")
-  tab.paste(css(each(".import h2", ".import footer button:enabled")), owls_and_foxes)
+  tab.paste(css(each(".import h2", ".import footer button:enabled")), separated(owls_and_foxes))
   expect tab.count(css("dialog")) == 1 and tab.count(css(".import")) == 1
 }
 

@@ -54,13 +54,13 @@ test "a list with problems shows them all, and changes nothing" {
   import_table(tab, owls_and_foxes)
   saved = tab.stored(:local, "course")
   list = """
-    Team,Student,ID,Team mark
-    Foxes,Eve,013,70
-    Foxes,Cy,009,
-    Bats,Hal,020,70
-    Bats,Ivy,021,72
-    Moles,Jo,022,55
-    Owls,Bo,099,
+    Team|Student|ID|Team mark
+    Foxes|Eve|013|70
+    Foxes|Cy|009|
+    Bats|Hal|020|70
+    Bats|Ivy|021|72
+    Moles|Jo|022|55
+    Owls|Bo|099|
     """
   preview(tab, list, separator: each(",", "\t"))
   expect tab.texts(css(".problems li")) == [
@@ -124,7 +124,7 @@ test "a preview follows what another tab does, and the import keeps it" {
 
 test "a list can have both a note of two lines and a name with quotation marks" {
   tab = open_tab("/")
-  list = "Team,Student,Team mark,Notes\nOwls,Ana,60,\"Joined\nlate\"\nOwls,Robert \"Bob\" Li,60,"
+  list = "Team|Student|Team mark|Notes\nOwls|Ana|60|\"Joined\nlate\"\nOwls|Robert \"Bob\" Li|60|"
   preview(tab, list, separator: "\t")
   expect tab.count(css(".problems li")) == 0
   expect tab.texts(css(".import .alert")) == ["The column “Notes” is ignored."]
