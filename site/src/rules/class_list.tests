@@ -75,7 +75,7 @@ test "a name that two teams have is never guessed at" {
     == ["2: More than one team is called Owls. Rename one of them first."]
 }
 
-// The ticket's rules in its own words, on one flat list of students.
+// A plain model of the rules under "A class list" in README.md, on one flat list of students.
 data Student { team: Text, name: Text, id: Text, mark: Text }
 
 fn students_of(course: Course) -> List<Student> {

@@ -64,7 +64,8 @@ test "a pick is for its own cell of its own row, and only if that's unclear" {
   expect found.after.teams[4].grid == grid_of("- 4 3 / 9 5 2 / 9 10 -").without(2)
 }
 
-// The ticket's rules in its own words. A student is a team's position and a member's.
+// A plain model of the rules under "A table of forms" in README.md. A student is a team's position
+// and a member's.
 fn meant(written: Str, course: Course, teams: [Size]) -> (Size, Size)? {
   for by_id in [true, false] {
     var found = List<(Size, Size)>()
