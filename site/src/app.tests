@@ -1,6 +1,6 @@
 import json
 import test_tabs { css, open_tab }
-import ./helpers { enter, kiln_marks, marks_shown, paste_team, pick_team }
+import ./helpers { enter, kiln_marks, marks_shown, paste_team, pick_team, preview }
 import ./rules/course { Course }
 import ./rules/grid { Grid, Rating }
 import ./rules/marks { Mark, Policy }
@@ -75,6 +75,26 @@ test "a form that's filled in is still no form" {
   expect marks_shown(tab) == ["66.5", "53.2", "60.2", "60.2"]
   expect tab.texts(css(".form-status")) == ["No form", "No form"]
   expect tab.texts(css(".note:has(.caution) h3")) == ["Cy", "Dee"]
+}
+
+test "a lone self-rating of 0 is a form everywhere, and a team mark drops its .0 outside the table" {
+  tab = open_tab("/")
+  tab.click("Remove the examples")
+  tab.click("Add a team")
+  tab.type("Ratings", ",Ana,Bo,Cy\nAna,0,,\nBo,4.50,,1.25")
+  tab.type("Mark out of 100", "60.0")
+  expect tab.texts(css(".preview tbody td")) == ["0", "–", "–", "4.5", "–", "1.25", "No form"]
+  tab.click("Add team")
+  expect tab.texts(css(".form-status")) == ["Too few ratings", "No form"]
+  expect marks_shown(tab) == ["70.0", "60.0", "45.0"] and tab.value("Team mark") == "60"
+  expect tab.texts(css(".explanation")).all(it => it.contains("Your team's mark was 60. "))
+
+  tab.click("Whole class")
+  expect tab.texts(css(".stats > div > *"))[4..6] == ["Forms missing", "1"]
+  expect tab.texts(css("tbody td"))[..3] == ["Ana", "Team 1", "60.0"]
+  preview(tab, "Rater,Teammate 1,Rating 1,Teammate 2,Rating 2\nAna,Bo,4,Cy,3")
+  expect tab.texts(css(".import .summary")) == ["This table has 0 new forms."]
+  expect tab.texts(css(".changed li")) == ["Ana (Team 1)"]
 }
 
 test "with one form, its student is unrated and the others rest on one rating" {

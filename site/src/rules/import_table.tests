@@ -96,6 +96,11 @@ test "a stray cell after a comment of two lines is no reason to refuse a table" 
   expect contents(read(text.replace("|", "\t"))) == [["Owls", "Ana", "", ""]]
 }
 
+test "nor is it if the first column is half a pair, which isn't taken for a column of comments" {
+  text = "Rating 3|Rater|Teammate 1|Rating 1|Teammate 2|Rating 2|How\n|Ana|Bo|1|Cy|2|\"a\nb\"|4|5"
+  expect contents(read(text.replace("|", "\t"))) == [["Ana", "Bo", "1", "Cy", "2"]]
+}
+
 expect read(" \n\t") == :nothing
 
 type Piece = mark | word | line_break | tab

@@ -285,3 +285,50 @@ test "the preview names the ignored columns that have something in them" {
   expect marks_of(tab, "Foxes").join(" ")
     == if is_mended { "58.6 68.1 63.3 50.0" } else { "60.0 60.0 60.0 60.0" }
 }
+
+test "the preview gives ignored columns and lines, then the new forms, and then half a pair" {
+  tab = open_foxes()
+  table = """
+    Rater|Teammate 1|Rating 1|Teammate 2|Rating 2|Teammate 3|Notes
+    Ana|Eve|4|Flo|2|Gus|late|x
+    Eve|Ana|3|Flo|3||
+    """
+  preview(tab, table, separator: each(",", ";", "\t"))
+  expect tab.texts(css(".import :is(.alert, .summary)")) == [
+    "The column “Notes” is ignored.",
+    "Something under no heading is ignored, on line 2.",
+    "This table has 2 new forms.",
+    "The column “Teammate 3” is ignored, since the other half of its pair is missing.",
+  ]
+  tab.click("Import")
+  expect marks_of(tab, "Foxes") == ["58.0", "67.4", "54.6", "60.0"]
+}
+
+test "half a pair can't be repeated, even if it's empty" {
+  tab = open_foxes()
+  preview(tab, "Rater,Teammate 1,Rating 1,Teammate 2,Rating 2,Rating 3,Rating 3")
+  expect tab.texts(css(".import .alert"))
+    == ["Two columns are headed “Rating 3”. Rename or remove one."]
+}
+
+test "a line's number counts empty lines, and those inside a comment" {
+  tab = open_foxes()
+  table = """
+    Rater|Teammate 1|Rating 1|Teammate 2|Rating 2|Notes
+
+    Ana|Eve|4|Flo|2|"one
+    two"
+    Eve|Ana|3|Flo|3||x
+    Flo|Zed|1|Ana|1|
+    """
+  preview(tab, "{table}\"a|b\"", separator: "\t")
+  expect tab.texts(css(".import .alert"))
+    == ["Line 6: A quotation mark there would swallow other cells. Remove it."]
+
+  tab.type("Table", separated(table, separator: each("\t", ",")))
+  expect tab.texts(css(".import .alert"))
+    == ["The column “Notes” is ignored.", "Something under no heading is ignored, on line 5."]
+  expect tab.texts(css(".problems :is(b, p)")) == ["Line 6 is skipped", "“Zed” isn’t in Foxes."]
+  tab.click("Import")
+  expect marks_of(tab, "Foxes") == ["58.0", "67.4", "54.6", "60.0"]
+}

@@ -73,6 +73,18 @@ test "pasted text that isn't a rating doesn't join the cell's to make one" {
   expect tab.value("Amara’s rating of Ben") == "8" and tab.is_disabled("Undo")
 }
 
+test "only tabs part a pasted row, so a comma in it is a decimal point" {
+  tab = open_tab("/")
+  tab.paste("Amara’s rating of Ben", "4,5,6")
+  tab.press("tab")
+  expect tab.has_text(css(".toasts"), "“4,5,6” isn't a rating")
+  expect tab.value("Amara’s rating of Ben") == "8"
+
+  tab.paste("Amara’s rating of Ben", "n/a\t2,5")
+  expect tab.value("Amara’s rating of Ben") == "" and tab.value("Amara’s rating of Chloe") == "2.5"
+  expect marks_shown(tab) == ["69.6", "68.5", "63.9", "69.8", "68.1"]
+}
+
 test "two ditto marks aren't taken for one blank, which would move the ratings after them" {
   tab = open_tab("/")
   tab.paste("Amara’s rating of Ben", "4|\"|\"|3".replace("|", each("\t", "\n")))
@@ -131,6 +143,24 @@ test "a block is previewed if she's changed the mark in the dialog, or said that
   expect tab.texts(css(".preview tbody td"))[..8].join(" ") == previewed
   tab.click("Replace ratings")
   expect marks_shown(tab).join(" ") == marks
+}
+
+test "a block still goes straight in if she's changed something in the dialog, and changed it back" {
+  tab = open_tab("/")
+  paste_team(tab, "Lanterns", "50", "Ana,Bo,Cy,Dee")
+  tab.paste("Ana’s rating of Ana", unlabeled)
+  if each(true, false) {
+    tab.click("Raters are in columns")
+    tab.click("Raters are in columns")
+  } else {
+    // Where she said that another text's names are no longer counts.
+    tab.type("Ratings", trio)
+    tab.click("Names along the top")
+    tab.type("Ratings", unlabeled)
+  }
+
+  tab.click("They’re ratings")
+  expect tab.count(css("dialog")) == 0 and marks_shown(tab) == ["55.2", "58.3", "47.2", "39.3"]
 }
 
 test "once she's changed anything in the dialog, it goes on just as it does under Paste ratings" {

@@ -1,6 +1,7 @@
 import test_tabs { BrowserTab, css, open_tab }
 import ../helpers {
-  enter, give_ids, ids_shown, kiln_marks, marks_shown, paste_team, pick_team, ratings_shown, trio,
+  enter, give_ids, ids_shown, import_table, kiln_marks, marks_shown, paste_team, pick_team,
+  ratings_shown, trio,
 }
 
 with test_tabs
@@ -377,4 +378,38 @@ test "IDs go by name when a grid is pasted again, and she's warned of one that w
   expect tab.texts(css(".paste .warning")).filter(it => it.contains("ID")) == warnings
   tab.click("Replace ratings")
   expect ids_shown(tab) == ids
+}
+
+test "the notices say what's left out, and then whose ratings, set-aside form and ID would be lost" {
+  tab = open_tab("/")
+  import_table(tab, "Team,Student,ID,Team mark\nOwls,Ana,007,60\nOwls,Bo,008\nOwls,Zoë,009")
+  pick_team(tab, "Owls")
+  tab.paste("Ana’s rating of Ana", "\t3\t1\n5\t\t5\n9\t3\t")
+  tab.click("Use Zoë’s form")
+  name = each("Zoe", "ZOË")
+  tab.click("Paste ratings")
+  tab.type("Ratings", ",Ana,Bo,{name},Total\nAna,,3,1,4\nBo,5,,5,10\n{name},9,3,,12")
+  notices = tab.texts(css(".paste .alert"))
+  tab.click("Replace ratings")
+
+  left_out = "Total was left out, since it isn’t a student."
+  if name == "ZOË" {
+    expect notices == [left_out] and not tab.is_checked("Use ZOË’s form")
+    expect marks_shown(tab) == ["57.0", "70.0", "52.5"] and ids_shown(tab) == ["007", "008", "009"]
+  } else {
+    expect notices == [
+      left_out,
+      "Zoë would lose their ratings, since this grid has none from them. To add a late form and keep the rest, cancel and paste its ratings into that student’s row.",
+      "You set Zoë’s form aside, but that name isn’t in this grid. If it’s spelled differently here, their form will count again.",
+      "Zoë’s ID, 009, would be lost, since that name isn’t in this grid.",
+    ]
+    expect marks_shown(tab) == ["67.5", "60.0", "52.5"] and ids_shown(tab) == ["007", "008", ""]
+  }
+}
+
+test "a list of quoted names can have commas in them" {
+  tab = open_tab("/")
+  tab.click("Add a team")
+  tab.type("Ratings", "\"Lee, Dee\"\n\"Li, Ana\"\n\"Ng, Bo\"")
+  expect tab.texts(css(".preview tbody th")) == ["Lee, Dee", "Li, Ana", "Ng, Bo"]
 }
