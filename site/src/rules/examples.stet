@@ -1,5 +1,6 @@
 // The class that a first visit shows. Each team has a different story to tell.
 import ./course { Course }
+import ./cutting
 import ./marks { Mark }
 import ./paste
 import ./sheet
@@ -49,7 +50,10 @@ fn examples() -> Course {
 }
 
 fn example(name: Str, mark: Mark, text: Str) -> Team {
-  pasted = paste.read(sheet.split(text), sheet.both_edges) catch _ { panic("an example reads") }
+  pasted = paste.read(cutting.grid_cells(text), sheet.both_edges) catch _ {
+    panic("an example reads")
+  }
+
   var team = Team(name, mark, pasted.members else panic("an example has names"), pasted.grid)
   team.is_example = true
   team

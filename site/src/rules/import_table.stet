@@ -4,7 +4,7 @@ must not panic
 
 import csv
 import unicode
-import ./sheet
+import ./cutting
 import ./tabbed
 
 // A row of a class list. A column that's left out reads as blanks.
@@ -46,7 +46,7 @@ pub fn read(pasted: Str) -> Table {
   separator =
     separators.first_where(it => is_known(top_row(text, it).map(cell => heading(cell)))) else '\t'
   written = split(text, separator) catch error {
-    return :refused("Line {error.line}: {sheet.advice(error)}")
+    return :refused("Line {error.line}: {cutting.advice(error)}")
   }
 
   rows = numbered(written)
@@ -210,7 +210,7 @@ fn top_row(text: Str, separator: csv.Separator) -> List<Text> {
     return tabbed.rows(text).first_where(row => has_text(row)) else []
   }
 
-  repaired = sheet.repaired(text, separator)
+  repaired = cutting.repaired(text, separator)
   var reader = csv.reader(repaired, separator)
   while (reader.next() catch _ { return [] }) {
     if has_text(reader.row) { return reader.row }
@@ -222,7 +222,7 @@ fn top_row(text: Str, separator: csv.Separator) -> List<Text> {
 fn split(text: Str, separator: csv.Separator) -> List<List<Text>> {
   if separator == '\t' { return tabbed.rows(text) }
 
-  repaired = sheet.repaired(text, separator)
+  repaired = cutting.repaired(text, separator)
   var reader = csv.reader_with_blank_lines(repaired, separator)
   reader.read_all()
 }

@@ -3,9 +3,11 @@
 must not panic
 
 import unicode
+import ./cell_text
 import ./footing { max_members }
 import ./grid { Grid, Rating, read_rating }
-import ./sheet { Cells, Layout, is_rectangle, is_summary }
+import ./sheet { Cells, Layout, is_rectangle }
+import ./summaries { is_summary, without_summaries }
 
 // `members` is none if the cells had no names. `left_out` has the headings of any totals or
 // averages.
@@ -54,7 +56,7 @@ pub fn read(cells: Cells, layout: Layout) -> Pasted {
   claim if succeeds { result.is_sound() }
 
   // A margin can hide the headings, and a summary can run on into a margin.
-  (rows, left_out) = sheet.without_summaries(without_margins(evened(cells, layout), layout), layout)
+  (rows, left_out) = without_summaries(without_margins(evened(cells, layout), layout), layout)
   var table = take_names_off(without_margins(rows, layout), layout)
   if layout.raters_are_columns { table = table.transposed() }
   Pasted { ..table.read_team(), left_out }
@@ -109,7 +111,7 @@ spec fn Table.is_row_of(self, index: Int, rater: Int) -> Bool {
 
 spec fn is_read_from(ratings: [Rating?], row: [Text]) -> Bool {
   ratings.size == row.size and every member, cell in row {
-    if sheet.is_blank(cell) {
+    if cell_text.is_blank(cell) {
       ratings[member] is none
     } else {
       ratings[member] is not none and ratings[member] == read_rating(cell)
@@ -148,7 +150,9 @@ fn evened(pasted: Cells, layout: Layout) -> Rows {
     }
 
     has_ratings = not is_summary(row[0])
-      and row[if layout.has_name_column { 1 } else { 0 }..].any(cell => not sheet.is_blank(cell))
+      and row[if layout.has_name_column { 1 } else { 0 }..].any(
+        cell => not cell_text.is_blank(cell)
+      )
     is_trimmed = lacking == 1 and index == cells.size - 1 and may_end_blank(row, rows, layout)
     if has_ratings and lacking > 0 and not is_trimmed { fail Problem.short_row(index + 1) }
     rows.push(row + padding)
@@ -278,6 +282,6 @@ pub fn read_row(row: [Text]) -> List<Rating?> {
 }
 
 pub fn read_cell(cell: Str) -> Rating? {
-  if sheet.is_blank(cell) { return none }
+  if cell_text.is_blank(cell) { return none }
   read_rating(cell) else fail Problem.not_a_rating(cell)
 }

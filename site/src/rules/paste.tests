@@ -1,16 +1,18 @@
+import ./cutting
 import ./helpers { Small, TeamSize, dealt, grid_of, square }
+import ./layout_guess { guess_layout }
 
 // Reads text that the dialog wouldn't ask about.
 fn pasted(text: Str, raters_are_columns: Bool = false) -> Pasted {
-  cells = sheet.split(text)
-  :sure(layout) = sheet.guess_layout(cells) else panic("the layout is in doubt")
+  cells = cutting.grid_cells(text)
+  :sure(layout) = guess_layout(cells) else panic("the layout is in doubt")
   read(cells, Layout { ..layout, raters_are_columns })
 }
 
 // Reads text that it would ask about, with its numbers as labels and then as ratings.
 fn either_way(text: Str) -> (Pasted?, Pasted?) {
-  cells = sheet.split(text)
-  :unsure(doubt) = sheet.guess_layout(cells) else panic("the layout isn't in doubt")
+  cells = cutting.grid_cells(text)
+  :unsure(doubt) = guess_layout(cells) else panic("the layout isn't in doubt")
   (read_if_sound(cells, doubt.as_labels), read_if_sound(cells, doubt.as_ratings))
 }
 
@@ -108,7 +110,7 @@ test "a team that's labeled by numbers is never taken for another" (
     text.add("\n{labels[rater]},{written(rows[rater], ",")}")
   }
 
-  is_sure = sheet.guess_layout(sheet.split(text)) is :sure(_)
+  is_sure = guess_layout(cutting.grid_cells(text)) is :sure(_)
   found = if is_sure { pasted(text) } else { either_way(text).0 }
   expect found == Pasted { members: labels, grid: square(rows) }
 }
@@ -188,12 +190,12 @@ test "any jumble of cells is read or refused, with any layout" (
 ) {
   words = ["\t", "\n", ",", "\n", " ", "4", "-", "Ana", "Ben", "\"", "Total"]
   text = pieces.map(piece => words[piece]).join("")
-  cells = sheet.split(text) catch error {
-    expect text.has('"') and sheet.advice(error).starts_with("A quotation mark isn't closed.")
+  cells = cutting.grid_cells(text) catch error {
+    expect text.has('"') and cutting.advice(error).starts_with("A quotation mark isn't closed.")
     return
   }
 
-  _ = sheet.guess_layout(cells)
+  _ = guess_layout(cells)
   found = read(cells, layout) catch _ { return }
   expect found.grid.size() >= 2
     and (found.members?.size else found.grid.size()) == found.grid.size()
@@ -252,8 +254,8 @@ test "whatever is amiss in a grid that's labeled by numbers, no label becomes a 
     lines.push((if edges == :top { "" } else { "{label}," }) + written(given, ","))
   }
 
-  cells = sheet.split(lines.join("\n"))
-  :sure(layout) = sheet.guess_layout(cells) else return
+  cells = cutting.grid_cells(lines.join("\n"))
+  :sure(layout) = guess_layout(cells) else return
   found = read_if_sound(cells, layout)
   expect found is none or found?.members == labels
 }
@@ -265,8 +267,8 @@ test "a name can have a quote in it, or a semicolon between quotes" {
 }
 
 test "text that isn't sound CSV for another reason is refused with that reason" {
-  refusal = (sheet.split(",Ana,Ben\nAna,,4\rBen,4,").first()?.first() else "") catch error {
-    sheet.advice(error)
+  refusal = (cutting.grid_cells(",Ana,Ben\nAna,,4\rBen,4,").first()?.first() else "") catch error {
+    cutting.advice(error)
   }
 
   expect refusal == "That can't be read, since a CR isn't followed by an LF."

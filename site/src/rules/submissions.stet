@@ -2,12 +2,12 @@
 // all.
 must not panic
 
+import ./cell_text
 import ./course { Course }
 import ./directory { Student }
 import ./grid { Rating, read_rating }
 import ./import_table { Entry, Submission }
 import ./paste
-import ./sheet
 import ./team { Block }
 
 part proofs/submissions
@@ -129,7 +129,7 @@ fn read_row(row: Submission, class: [Student], picks: [Pick]) -> Reading {
 
   claim if result.form is not none {
     every it in row.entries {
-      sheet.is_blank(it.rating) or (it.teammate != "" and sheet.is_rating(it.rating))
+      cell_text.is_blank(it.rating) or (it.teammate != "" and cell_text.is_rating(it.rating))
     }
   }
 
@@ -210,17 +210,17 @@ spec fn is_named(
 fn rating_problems(entries: [Entry]) -> List<Text> {
   claim if result.is_empty() {
     every it in entries {
-      sheet.is_blank(it.rating) or (it.teammate != "" and sheet.is_rating(it.rating))
+      cell_text.is_blank(it.rating) or (it.teammate != "" and cell_text.is_rating(it.rating))
     }
   }
 
-  given = entries.filter(it => not sheet.is_blank(it.rating))
+  given = entries.filter(it => not cell_text.is_blank(it.rating))
   if given.is_empty() { return ["It has no ratings."] }
 
   var problems = List<Text>()
   for it in given {
     if it.teammate.is_empty() { problems.push("“{it.rating}” is a rating of nobody.") }
-    if not sheet.is_rating(it.rating) {
+    if not cell_text.is_rating(it.rating) {
       problems.push(paste.Problem.not_a_rating(it.rating).message())
     }
   }

@@ -1,7 +1,9 @@
 import ./class_list
+import ./cutting
 import ./examples { example_course }
 import ./helpers { Small, TeamSize, grid_of, team_of }
 import ./marks { Policy }
+import ./sheet
 import ./team { Team }
 
 // One student's name is another's ID, and the examples come first.
@@ -151,7 +153,7 @@ test "an imported team has the marks and flags that pasting its grid would give"
   listed = class_list.applied(Course { ..example_course, policy }, listings)
   course = import_into(listed, rows, []).after
 
-  pasted = paste.read(sheet.split(square), sheet.both_edges)
+  pasted = paste.read(cutting.grid_cells(square), sheet.both_edges)
   by_hand = Team("Owls", 63.5, pasted.members else panic("it has names"), pasted.grid)
   expect course.teams.map(it => (it.members, it.grid)) == [(by_hand.members, by_hand.grid)]
   expect course.review_of(course.teams[0]) == Course { teams: [], policy }.review_of(by_hand)

@@ -2,6 +2,9 @@
 import browser
 import extra/data_table/cells { Cell, Move }
 import widgets/toasts
+import ../rules/cell_text
+import ../rules/cutting
+import ../rules/layout_guess { guess_layout }
 import ../rules/paste
 import ../rules/sheet
 import ../rules/team { Block, Team }
@@ -47,10 +50,10 @@ fn move_for(key: KeyEvent, text_size: Size) -> Move? {
 pub fn paste_at(pasted: TextEvent, cell: Cell, team: Team) {
   if pasted.text.is_empty() { return }
   input = input_at(cell) else return
-  rows = sheet.copied_rows(pasted.text)
+  rows = cutting.copied_rows(pasted.text)
 
   // Other text is left for her to mend, as if it were typed. It mustn't join what's in the cell.
-  if rows is [[only]] and not sheet.is_rating(only) and not sheet.is_blank(only) {
+  if rows is [[only]] and not cell_text.is_rating(only) and not cell_text.is_blank(only) {
     return input.select()
   }
 
@@ -68,7 +71,7 @@ pub fn paste_at(pasted: TextEvent, cell: Cell, team: Team) {
 
   // A single row or column has no edge for labels to run along.
   is_grid = rows.size > 1 and rows.any(row => row.size > 1)
-  if is_grid and sheet.guess_layout(sheet.split(pasted.text)) != :sure(sheet.no_names) {
+  if is_grid and guess_layout(cutting.grid_cells(pasted.text)) != :sure(sheet.no_names) {
     return paste_dialog.open(team, text: pasted.text, block: if fits { block } else { none })
   }
 

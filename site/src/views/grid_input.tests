@@ -1,6 +1,5 @@
 import test_tabs { css, open_tab }
 import ../helpers { kiln_marks, marks_shown, paste_team, ratings_shown, trio }
-import ../rules/sheet
 
 with test_tabs
 
@@ -219,7 +218,7 @@ test "any block that fits lands just there, after any question that the dialog w
   var expected = ratings_shown(tab, names)
   if has_typed { tab.type(cell_at(top, left), "9") }
   tab.paste(cell_at(top, left), text)
-  is_asked = height > 1 and width > 1 and sheet.guess_layout(sheet.split(text)) is :unsure(_)
+  is_asked = height > 1 and width > 1 and guess_layout(cutting.grid_cells(text)) is :unsure(_)
   if is_asked { tab.click("They’re ratings") }
   tab.focus("Team mark")
 

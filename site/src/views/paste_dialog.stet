@@ -1,9 +1,11 @@
 // Takes a pasted grid, shows how it was read, and then adds a team or replaces one's ratings.
 import widgets/dialog
+import ../rules/cutting
 import ../rules/feedback { plain }
+import ../rules/layout_guess { Doubt, Guess, guess_layout }
 import ../rules/marks { mark_hint, read_mark }
 import ../rules/paste { Pasted }
-import ../rules/sheet { Cells, Doubt, Layout }
+import ../rules/sheet { Cells, Layout }
 import ../rules/team { Block, Team }
 import ../store
 import ./words
@@ -14,7 +16,7 @@ import ./words
 data Request { earlier: Team?, text: Text, block: Block? }
 
 // Where the lecturer says the names are. It lapses if other text brings a different guess.
-data Choice { guess: sheet.Guess, edges: Layout }
+data Choice { guess: Guess, edges: Layout }
 
 // There are no cells if the text couldn't be split, and `refusal` then says why.
 data Split { cells: Cells, refusal: Text? = none }
@@ -53,7 +55,7 @@ view PasteForm(earlier: Team?, first_text: Str, block: Block?) {
     and not @raters_are_columns
   live split = split_up(@text)
   live cells = @split.cells
-  live guess = sheet.guess_layout(@cells)
+  live guess = guess_layout(@cells)
   live chosen_edges: Layout? = if @choice?.guess == @guess { @choice?.edges } else { none }
   live edges = @chosen_edges else match @guess {
     :sure(found) => found
@@ -182,7 +184,10 @@ view PasteForm(earlier: Team?, first_text: Str, block: Block?) {
 }
 
 fn split_up(text: Str) -> Split {
-  cells = sheet.split(text) catch error { return Split { cells: [], refusal: sheet.advice(error) } }
+  cells = cutting.grid_cells(text) catch error {
+    return Split { cells: [], refusal: cutting.advice(error) }
+  }
+
   Split { cells }
 }
 
