@@ -4,8 +4,7 @@ must not panic
 
 import csv
 import unicode
-import ./cutting
-import ./tabbed
+import ./cutting { TableRow }
 
 // A row of a class list. A column that's left out reads as blanks.
 pub data Listing { line: Int, team: Text, student: Text, id: Text = "", mark: Text = "" }
@@ -30,37 +29,57 @@ const unknown_kind = "That top row is neither kind of table. A class list has Te
 
 type Heading = team | student | id | mark | rater | teammate(Int) | rating(Int) | other
 
-// `line` is where the row starts, since a quoted cell can run over several.
-data Row { line: Int, cells: List<Text> }
+data Refusal { reason: Text }
 
-const separators: List<csv.Separator> = ['\t', ',', ';']
+const csv_separators: List<csv.Separator> = [',', ';']
 
 pub fn read(pasted: Str) -> Table {
   claim terminates
 
-  text = (pasted.strip_prefix("\u{feff}") else pasted).replace("\r\n", "\n").replace("\r", "\n")
+  text = cutting.table_text(pasted)
   if text.is_blank() { return :nothing }
+  read_rows(cutting.tidied(cut(text))) catch refusal { :refused(refusal.reason) }
+}
 
-  // A comment can have any of these in it, so only the headings can say which one parts the cells.
-  // If none fits, it may be that a quotation mark has swallowed some headings between tabs.
-  separator =
-    separators.first_where(it => is_known(top_row(text, it).map(cell => heading(cell)))) else '\t'
-  written = split(text, separator) catch error {
-    return :refused("Line {error.line}: {cutting.advice(error)}")
+// Cuts the text in the first way that gives it a known top row.
+fn cut(text: Str) -> List<TableRow> {
+  tabbed = cutting.tabbed_table(text)
+  headings = headings_in(tabbed.first_where(row => cutting.has_text(row.cells))?.cells else [])
+  if is_known(headings) {
+    check_quotation_marks(tabbed, headings)
+    return tabbed
   }
 
-  rows = numbered(written)
-  top = rows.first() else return :refused(unknown_kind)
-  headings = top.cells.map(cell => heading(cell))
-  if separator == '\t' and swallowing_line(written, headings) is some(line) {
-    return :refused("Line {line}: A quotation mark there would swallow other cells. Remove it.")
+  for separator in csv_separators {
+    found = cutting.csv_table(text, separator, top => is_known(headings_in(top))) catch error {
+      fail Refusal { reason: "Line {error.line}: {cutting.advice(error)}" }
+    }
+
+    if found is some(rows) { return rows }
   }
 
-  if not is_known(headings) { return :refused(unknown_kind) }
+  // It's refused either way. But a quotation mark may have swallowed some headings between tabs,
+  // and then that's what she has to mend.
+  check_quotation_marks(tabbed, headings)
+  fail Refusal { reason: unknown_kind }
+}
+
+fn check_quotation_marks(tabbed: [TableRow], headings: [Heading]) {
+  first = headings.first() else return
+  may_start_with_comment = not first.is_used(are_for_forms(headings))
+  line = cutting.swallowing_line(tabbed, headings.size, may_start_with_comment) else return
+  fail Refusal {
+    reason: "Line {line}: A quotation mark there would swallow other cells. Remove it.",
+  }
+}
+
+fn read_rows(rows: [TableRow]) -> Table {
+  top = rows.first() else fail Refusal { reason: unknown_kind }
+  headings = headings_in(top.cells)
   is_forms = are_for_forms(headings)
   for column, it in headings {
     if it.is_used(is_forms) and headings[..column].has(it) {
-      return :refused("Two columns are headed “{top.cells[column]}”. Rename or remove one.")
+      fail Refusal { reason: "Two columns are headed “{top.cells[column]}”. Rename or remove one." }
     }
   }
 
@@ -76,6 +95,8 @@ pub fn read(pasted: Str) -> Table {
     top.cells.filter(cell => is_unpaired(heading(cell), numbers)),
   )
 }
+
+fn headings_in(top: [Text]) -> List<Heading> { top.map(cell => heading(cell)) }
 
 fn heading(cell: Str) -> Heading {
   key = unicode.name_key(cell)
@@ -119,7 +140,7 @@ fn is_unpaired(it: Heading, numbers: [Int]) -> Bool {
   it is :teammate(number) | :rating(number) and not numbers.has(number)
 }
 
-fn ignored_in(rows: [Row], top: Row, is_used: [Bool]) -> Ignored {
+fn ignored_in(rows: [TableRow], top: TableRow, is_used: [Bool]) -> Ignored {
   proved require is_used.size == top.cells.size
 
   // Whatever isn't under a heading that's used is reported, by its heading or else by its line.
@@ -144,11 +165,11 @@ fn ignored_in(rows: [Row], top: Row, is_used: [Bool]) -> Ignored {
     if rows.any(row => row.at(column) != "") { columns.push(name) }
   }
 
-  Ignored { columns, lines: rows.filter(row => row.has_unheaded_text(top)).map(row => row.line) }
+  Ignored { columns, lines: rows.filter(row => has_unheaded_text(row, top)).map(row => row.line) }
 }
 
-fn Row.has_unheaded_text(self, top: Row) -> Bool {
-  for column, cell in @cells {
+fn has_unheaded_text(row: TableRow, top: TableRow) -> Bool {
+  for column, cell in row.cells {
     if cell != "" and top.at(column) == "" { return true }
   }
 
@@ -156,89 +177,29 @@ fn Row.has_unheaded_text(self, top: Row) -> Bool {
 }
 
 // These two return none for a row that's empty in every column that matters.
-fn listing(row: Row, headings: [Heading]) -> Listing? {
+fn listing(row: TableRow, headings: [Heading]) -> Listing? {
   found = Listing {
     line: row.line,
-    team: row.under(:team, headings),
-    student: row.under(:student, headings),
-    id: row.under(:id, headings),
-    mark: row.under(:mark, headings),
+    team: cell_under(:team, row, headings),
+    student: cell_under(:student, row, headings),
+    id: cell_under(:id, row, headings),
+    mark: cell_under(:mark, row, headings),
   }
 
   if found == (Listing { line: row.line, team: "", student: "" }) { none } else { found }
 }
 
-fn submission(row: Row, headings: [Heading], numbers: [Int]) -> Submission? {
-  rater = row.under(:rater, headings)
+fn submission(row: TableRow, headings: [Heading], numbers: [Int]) -> Submission? {
+  rater = cell_under(:rater, row, headings)
   entries = numbers.map(number => Entry {
-    teammate: row.under(:teammate(number), headings),
-    rating: row.under(:rating(number), headings),
+    teammate: cell_under(:teammate(number), row, headings),
+    rating: cell_under(:rating(number), row, headings),
   })
 
   if rater == "" and entries.all(it => it.teammate == "" and it.rating == "") { return none }
   Submission { line: row.line, rater, entries }
 }
 
-fn Row.under(self, wanted: Heading, headings: [Heading]) -> Text {
-  @at(headings.find(wanted) else return "")
+fn cell_under(wanted: Heading, row: TableRow, headings: [Heading]) -> Text {
+  row.at(headings.find(wanted) else return "")
 }
-
-// An export often leaves off a row's last cells if they're blank.
-fn Row.at(self, column: Size) -> Text { @cells.get(column) else "" }
-
-// Returns the line of the first quoted cell that could as well be two comments, with all that lies
-// between them. Usually that includes a tab. But if the first column is ignored, a comment that
-// ends one line can run into one that starts the next, whose other cells land beyond the headings.
-fn swallowing_line(written: [List<Text>], headings: [Heading]) -> Int? {
-  may_start_with_comment = headings.first()?.is_used(are_for_forms(headings)) == false
-  for row, cells in written {
-    beyond = cells[min(headings.size, cells.size)..].count(cell => not cell.is_blank())
-    may_be_two_rows = may_start_with_comment and beyond >= 2
-    for column, cell in cells {
-      if cell.has('\t') or (may_be_two_rows and column > 0 and cell.has('\n')) {
-        earlier = written[..row].flat_map(it => it) + cells[..column]
-        return row + 1 + earlier.join("").bytes.count(byte => byte == '\n')
-      }
-    }
-  }
-
-  none
-}
-
-fn top_row(text: Str, separator: csv.Separator) -> List<Text> {
-  if separator == '\t' {
-    return tabbed.rows(text).first_where(row => has_text(row)) else []
-  }
-
-  repaired = cutting.repaired(text, separator)
-  var reader = csv.reader(repaired, separator)
-  while (reader.next() catch _ { return [] }) {
-    if has_text(reader.row) { return reader.row }
-  }
-
-  []
-}
-
-fn split(text: Str, separator: csv.Separator) -> List<List<Text>> {
-  if separator == '\t' { return tabbed.rows(text) }
-
-  repaired = cutting.repaired(text, separator)
-  var reader = csv.reader_with_blank_lines(repaired, separator)
-  reader.read_all()
-}
-
-// Returns the rows that aren't empty.
-fn numbered(written: [List<Text>]) -> List<Row> {
-  var rows = List<Row>(), line = 1
-  for cells in written {
-    if has_text(cells) {
-      rows.push(Row { line, cells: cells.map(cell => Text(unicode.trim(cell))) })
-    }
-
-    line += cells.join("").bytes.count(byte => byte == '\n') + 1
-  }
-
-  rows
-}
-
-fn has_text(cells: [Text]) -> Bool { cells.any(cell => not cell.is_blank()) }

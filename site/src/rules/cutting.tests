@@ -1,4 +1,4 @@
-test rows {
+test tabbed_rows {
   "a\t\n\nb"                     => [["a", ""], [""], ["b"]]
   "\"a\nb\"\t\"say \"\"hi\"\"\"" => [["a\nb", "say \"hi\""]]
   "\"\"\t\"\"\"\"\t\""           => [["", "\"", "\""]]
@@ -33,6 +33,6 @@ test "every text of up to seven signs is cut as the plain version cuts it" {
   var texts: List<Text> = [""]
   for _ in 0..7 {
     texts = texts.flat_map(text => ["{text}\"", "{text}\t", "{text}\n", "{text}a"])
-    for text in texts { expect rows(text) == plain_rows(text) }
+    for text in texts { expect tabbed_rows(text) == plain_rows(text) }
   }
 }
