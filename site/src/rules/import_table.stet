@@ -13,21 +13,29 @@ pub data Listing { line: Int, team: Text, student: Text, id: Text = "", mark: Te
 pub data Submission { line: Int, rater: Text, entries: List<Entry> }
 pub data Entry { teammate: Text, rating: Text }
 
-// What's in a table but isn't read: the headings of ignored columns that have something in them,
-// and the lines that have something under no heading.
-pub data Ignored { columns: List<Text> = [], lines: List<Int> = [] }
+// What's in a table but isn't read. Columns are given by their headings.
+pub data Ignored {
+  // The spare columns that have something in them.
+  spares: List<Text> = [],
+  // The Teammate and Rating columns that have no partner, even if they're empty.
+  half_pairs: List<Text> = [],
+  // The lines that have something under no heading.
+  lines: List<Int> = [],
+}
 
-// `unpaired` has any heading that's ignored because the other half of its pair is missing. Those
-// aren't in Ignored too.
 pub type Table =
   | nothing
   | refused(Text)
   | class_list(List<Listing>, Ignored)
-  | forms(List<Submission>, Ignored, unpaired: List<Text>)
+  | forms(List<Submission>, Ignored)
 
 const unknown_kind = "That top row is neither kind of table. A class list has Team, Student and, optionally, ID and Team mark. A table of forms has Rater, Teammate 1, Rating 1, Teammate 2, Rating 2 and so on."
 
 type Heading = team | student | id | mark | rater | teammate(Int) | rating(Int) | other
+
+// Only a used column is read. Half a pair was meant for a form, though, so unlike a spare column it
+// can't be repeated, and isn't expected to hold comments.
+type Role = used | half_pair | spare
 
 data Refusal { reason: Text }
 
@@ -65,8 +73,8 @@ fn cut(text: Str) -> List<TableRow> {
 }
 
 fn check_quotation_marks(tabbed: [TableRow], headings: [Heading]) {
-  first = headings.first() else return
-  may_start_with_comment = not first.is_used(are_for_forms(headings))
+  if headings.is_empty() { return }
+  may_start_with_comment = roles_of(headings)[0] == :spare
   line = cutting.swallowing_line(tabbed, headings.size, may_start_with_comment) else return
   fail Refusal {
     reason: "Line {line}: A quotation mark there would swallow other cells. Remove it.",
@@ -76,24 +84,20 @@ fn check_quotation_marks(tabbed: [TableRow], headings: [Heading]) {
 fn read_rows(rows: [TableRow]) -> Table {
   top = rows.first() else fail Refusal { reason: unknown_kind }
   headings = headings_in(top.cells)
-  is_forms = are_for_forms(headings)
+  roles = roles_of(headings)
   for column, it in headings {
-    if it.is_used(is_forms) and headings[..column].has(it) {
+    if roles[column] != :spare and headings[..column].has(it) {
       fail Refusal { reason: "Two columns are headed “{top.cells[column]}”. Rename or remove one." }
     }
   }
 
-  ignored = ignored_in(rows[1..], top, headings.map(it => it.is_used(is_forms)))
-  if not is_forms {
+  ignored = ignored_in(rows[1..], top, roles)
+  if not are_for_forms(headings) {
     return :class_list(rows[1..].filter_map(row => listing(row, headings)), ignored)
   }
 
   numbers = pairs(headings)
-  :forms(
-    rows[1..].filter_map(row => submission(row, headings, numbers)),
-    ignored,
-    top.cells.filter(cell => is_unpaired(heading(cell), numbers)),
-  )
+  :forms(rows[1..].filter_map(row => submission(row, headings, numbers)), ignored)
 }
 
 fn headings_in(top: [Text]) -> List<Heading> { top.map(cell => heading(cell)) }
@@ -130,18 +134,22 @@ fn pairs(headings: [Heading]) -> List<Int> {
   })
 }
 
-table Heading.is_used(self, is_forms: Bool) -> Bool {
-  :team or :student or :id or :mark    | false => true
-  :rater or :teammate(_) or :rating(_) | true  => true
-  _                                    | _     => false
+fn roles_of(headings: [Heading]) -> List<Role> {
+  (is_forms, numbers) = (are_for_forms(headings), pairs(headings))
+  headings.map(it => match it {
+    :team | :student | :id | :mark if not is_forms => Role.used
+    :rater if is_forms => :used
+    :teammate(number) | :rating(number) if is_forms => if numbers.has(number) {
+      :used
+    } else {
+      :half_pair
+    }
+    else => :spare
+  })
 }
 
-fn is_unpaired(it: Heading, numbers: [Int]) -> Bool {
-  it is :teammate(number) | :rating(number) and not numbers.has(number)
-}
-
-fn ignored_in(rows: [TableRow], top: TableRow, is_used: [Bool]) -> Ignored {
-  proved require is_used.size == top.cells.size
+fn ignored_in(rows: [TableRow], top: TableRow, roles: [Role]) -> Ignored {
+  proved require roles.size == top.cells.size
 
   // Whatever isn't under a heading that's used is reported, by its heading or else by its line.
   claim every row in rows {
@@ -150,22 +158,32 @@ fn ignored_in(rows: [TableRow], top: TableRow, is_used: [Bool]) -> Ignored {
         or if top.at(column) == "" {
           result.lines.has(row.line)
         } else {
-          is_used[column] or result.columns.has(top.at(column))
+          match roles[column] {
+            :used => true
+            :half_pair => result.half_pairs.has(top.at(column))
+            :spare => result.spares.has(top.at(column))
+          }
         }
     }
   }
 
-  var columns = List<Text>()
+  var spares = List<Text>(), half_pairs = List<Text>()
   for column, name in top.cells {
     invariant every earlier, it in top.cells[..column] {
-      it == "" or is_used[earlier] or columns.has(it) or every row in rows { row.at(earlier) == "" }
+      match roles[earlier] {
+        :used => true
+        :half_pair => half_pairs.has(it)
+        :spare => it == "" or spares.has(it) or every row in rows { row.at(earlier) == "" }
+      }
     }
 
-    if name == "" or is_used[column] or columns.has(name) { continue }
-    if rows.any(row => row.at(column) != "") { columns.push(name) }
+    if roles[column] == :half_pair { half_pairs.push(name) }
+    if roles[column] != :spare or name == "" or spares.has(name) { continue }
+    if rows.any(row => row.at(column) != "") { spares.push(name) }
   }
 
-  Ignored { columns, lines: rows.filter(row => has_unheaded_text(row, top)).map(row => row.line) }
+  lines = rows.filter(row => has_unheaded_text(row, top)).map(row => row.line)
+  Ignored { spares, half_pairs, lines }
 }
 
 fn has_unheaded_text(row: TableRow, top: TableRow) -> Bool {

@@ -10,7 +10,7 @@ test "a class list reads the same with any separator, line ending and order of h
         Listing { line: 6, team: "Foxes", student: "Lee, Dee" },
         Listing { line: 7, team: "", student: "Bo", id: "008" },
       ],
-      Ignored { columns: ["Notes"] },
+      Ignored { spares: ["Notes"] },
     )
 }
 
@@ -30,16 +30,16 @@ test "each teammate goes with the rating of the same number, whatever a comment 
     + "4|\"one;\ttwo,\n\"\"three\"\"\"|Bo|Ana|Owls||Cy|3\n|late\n|||Bo"
   separator = each(",", ";", "\t")
   allowed = if separator == "\t" { text.replace("\t", " ") } else { text }
-  expect read(allowed.replace("|", separator)) == :forms(
-    [
-      Submission { line: 3, rater: "Ana", entries: [entry("Bo", "3"), entry("Cy", "4")] },
-      Submission { line: 6, rater: "Bo", entries: [entry("", ""), entry("", "")] },
-    ],
-    Ignored {
-      columns: [if separator == "\t" { "Why; and, how?" } else { "Why; and,\thow?" }, "Team"],
-    },
-    [],
-  )
+  expect read(allowed.replace("|", separator))
+    == :forms(
+      [
+        Submission { line: 3, rater: "Ana", entries: [entry("Bo", "3"), entry("Cy", "4")] },
+        Submission { line: 6, rater: "Bo", entries: [entry("", ""), entry("", "")] },
+      ],
+      Ignored {
+        spares: [if separator == "\t" { "Why; and, how?" } else { "Why; and,\thow?" }, "Team"],
+      },
+    )
 }
 
 test "half a pair is ignored, and named" {
@@ -47,8 +47,7 @@ test "half a pair is ignored, and named" {
   expect read(text)
     == :forms(
       [Submission { line: 2, rater: "Ana", entries: [entry("Bo", "1"), entry("Cy", "2")] }],
-      Ignored {},
-      ["Teammate 3", "Rating 4"],
+      Ignored { half_pairs: ["Teammate 3", "Rating 4"] },
     )
 }
 
@@ -155,7 +154,7 @@ fn filled(template: Str, comments: [Text]) -> Text {
 fn contents(table: Table) -> List<List<Text>> {
   match table {
     :class_list(rows, _) => rows.map(it => [it.team, it.student, it.id, it.mark])
-    :forms(rows, _, _) =>
+    :forms(rows, _) =>
       rows.map(row => [row.rater] + row.entries.flat_map(it => [it.teammate, it.rating]))
     else => []
   }

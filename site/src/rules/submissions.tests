@@ -20,7 +20,7 @@ const top = "Rater,Teammate 1,Rating 1,Teammate 2,Rating 2,Teammate 3,Rating 3"
 
 // The rows are separated by slashes.
 fn submitted(rows: Str) -> List<Submission> {
-  :forms(found, _, _) =
+  :forms(found, _) =
     import_table.read("{top}\n{rows.replace(" / ", "\n")}") else panic("they're forms")
   found
 }
@@ -149,7 +149,7 @@ test "an imported team has the marks and flags that pasting its grid would give"
   }
 
   :class_list(listings, _) = import_table.read(list) else panic("it's a class list")
-  :forms(rows, _, _) = import_table.read(headings + forms) else panic("they're forms")
+  :forms(rows, _) = import_table.read(headings + forms) else panic("they're forms")
   listed = class_list.applied(Course { ..example_course, policy }, listings)
   course = import_into(listed, rows, []).after
 

@@ -6,7 +6,8 @@ import ../rules/submissions { Import, Mention, Pick, Reading }
 import ./student_picker { StudentPicker }
 import ./words
 
-pub view FormsPreview(before: Course, found: Import, unpaired: List<Text>, edit picks: List<Pick>) {
+// `children` are any notices about the table's columns, which go between the summary and the lists.
+pub view FormsPreview(before: Course, found: Import, edit picks: List<Pick>, children: view()) {
   live class = directory.students(before)
   live summary = forms_summary.summary(before, found)
   live skipped = found.readings.count(it => it.form is none)
@@ -20,11 +21,7 @@ pub view FormsPreview(before: Course, found: Import, unpaired: List<Text>, edit 
       "Forms are only matched with your own teams, and there are none yet. Import a class list first."
     </p>
   }
-  for index, heading in unpaired key index {
-    <p class="alert warning">
-      "The column “{heading}” is ignored, since the other half of its pair is missing."
-    </p>
-  }
+  children()
   <Students class="changed" title="Existing ratings would change" students={@summary.changed}/>
   if not @summary.repeats.is_empty() {
     <section class="repeats">

@@ -17,7 +17,7 @@ type Plan =
   | refused(Text)
   | bad_list(List<class_list.Problem>)
   | list(Course)
-  | forms(Import, unpaired: List<Text>)
+  | forms(Import)
 
 var is_open = false
 var text = ""
@@ -40,10 +40,11 @@ view ImportForm() {
   var is_unreadable = false
 
   live table = import_table.read(@text)
+  live ignored = if @table is :class_list(_, it) | :forms(_, it) { it } else { Ignored {} }
   live plan = plan_for(@table, store.course, @picks)
   live imported: Course? = match @plan {
     :list(after) => after
-    :forms(found, _) => found.after
+    :forms(found) => found.after
     else => none
   }
 
@@ -90,20 +91,15 @@ view ImportForm() {
       </p>
     }
     if @imported == store.course { <p class="alert" role="status">"Nothing would change."</p> }
-    if @table is :class_list(_, ignored) | :forms(_, ignored, _) {
-      <IgnoredCells ignored={ignored}/>
-    }
+    <IgnoredCells ignored={@ignored}/>
     match @plan {
       :nothing => <Samples on.choose={@text = value}/>
       :refused(reason) => <p class="alert warning" role="status">{reason}</p>
       :bad_list(problems) => <ListProblems problems={problems}/>
       :list(after) => <ListChanges before={store.course} after={after}/>
-      :forms(found, unpaired) => <FormsPreview
-        before={store.course}
-        found={found}
-        unpaired={unpaired}
-        picks={edit @picks}
-      />
+      :forms(found) => <FormsPreview before={store.course} found={found} picks={edit @picks}>
+        <HalfPairs ignored={@ignored}/>
+      </FormsPreview>
     }
     <footer>
       <button on.click={@is_open = false}>"Cancel"</button>
@@ -119,16 +115,12 @@ view ImportForm() {
 }
 
 view IgnoredCells(ignored: Ignored) {
-  columns = words.listed(ignored.columns.map(heading => "“{heading}”"))
+  columns = words.listed(ignored.spares.map(heading => "“{heading}”"))
   lines = words.listed(ignored.lines.map(line => "{line}"))
 
-  if not ignored.columns.is_empty() {
+  if not ignored.spares.is_empty() {
     <p class="alert warning" role="status">
-      if ignored.columns.size == 1 {
-        "The column {columns} is"
-      } else {
-        "The columns {columns} are"
-      }
+      if ignored.spares.size == 1 { "The column {columns} is" } else { "The columns {columns} are" }
       " ignored."
     </p>
   }
@@ -140,12 +132,20 @@ view IgnoredCells(ignored: Ignored) {
   }
 }
 
+view HalfPairs(ignored: Ignored) {
+  for index, heading in ignored.half_pairs key index {
+    <p class="alert warning">
+      "The column “{heading}” is ignored, since the other half of its pair is missing."
+    </p>
+  }
+}
+
 fn plan_for(table: Table, course: Course, picks: [Pick]) -> Plan {
   match table {
     :nothing => :nothing
     :refused(reason) => :refused(reason)
     :class_list(rows, _) =>
       :list(class_list.applied(course, rows) catch refusal { return :bad_list(refusal.problems) })
-    :forms(rows, _, unpaired) => :forms(submissions.import_into(course, rows, picks), unpaired)
+    :forms(rows, _) => :forms(submissions.import_into(course, rows, picks))
   }
 }

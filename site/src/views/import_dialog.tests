@@ -99,7 +99,7 @@ test "the preview mentions just the cells that are dropped, and the same things 
   pasted = rows.map(row => row.join(if is_tabbed { "\t" } else { "," })).join("\n")
   match (import_table.read(pasted), import_table.read(plain)) {
     (:class_list(found, _), :class_list(expected, _)) => expect found == expected
-    (:forms(found, _, _), :forms(expected, _, _)) => expect found == expected
+    (:forms(found, _), :forms(expected, _)) => expect found == expected
     else => panic("it's the same kind of table")
   }
 
