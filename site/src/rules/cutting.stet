@@ -84,23 +84,18 @@ pub data TableRow { line: Int, cells: List<Text> }
 // An export often leaves off a row's last cells if they're blank.
 pub fn TableRow.at(self, column: Size) -> Text { @cells.get(column) else "" }
 
-// Returns the line that the row has reached after this many of its cells.
-fn TableRow.line_after(self, count: Size) -> Int {
-  require count <= @cells.size
-
-  @line + @cells[..count].join("").bytes.count(byte => byte == '\n')
-}
-
 fn numbered(take written: List<List<Text>>) -> List<TableRow> {
   var rows = List<TableRow>(), line = 1
   for cells in take written {
-    row = TableRow { line, cells }
-    line = row.line_after(row.cells.size) + 1
-    rows.push(row)
+    breaks = line_breaks_in(cells)
+    rows.push(TableRow { line, cells })
+    line += breaks + 1
   }
 
   rows
 }
+
+inline fn line_breaks_in(cells: [Text]) -> Int { cells.join("").bytes.count(byte => byte == '\n') }
 
 // Returns the text that `tabbed_table` and `csv_table` take.
 pub fn table_text(pasted: Str) -> Text {
@@ -146,13 +141,14 @@ pub fn has_text(cells: [Text]) -> Bool { cells.any(cell => not cell.is_blank()) 
 // comments, with all that lies between them. Usually that includes a tab. But if a row may start
 // with a comment, one that ends a line can run into one that starts the next, whose other cells
 // land beyond the table's `width`.
-pub fn swallowing_line(rows: [TableRow], width: Size, may_start_with_comment: Bool) -> Int? {
+pub fn swallowing_line(rows: [TableRow], width: Size, may_start_with_comment: Bool) -> i128? {
   for row in rows {
     beyond = row.cells[min(width, row.cells.size)..].count(cell => not cell.is_blank())
     may_be_two_rows = may_start_with_comment and beyond >= 2
     for column, cell in row.cells {
       if cell.has('\t') or (may_be_two_rows and column > 0 and cell.has('\n')) {
-        return row.line_after(column)
+        // It's widened since nothing bounds a row's line, and the sum mustn't overflow.
+        return i128(row.line) + line_breaks_in(row.cells[..column])
       }
     }
   }
