@@ -172,11 +172,9 @@ pub fn Team.paste_again(edit self, pasted: Team) {
   }
 
   // The warning that she's given first names just those whose ratings are now gone.
-  claim every name: Text {
-    (old self).losing_ratings_to(pasted).has(name)
-      == ((old @members).has(name)
-        and (old self).has_ratings_by(name)
-        and not @has_ratings_by(name))
+  claim every member, name in old @members {
+    (old self).losing(:form, pasted).has(member)
+      == ((old self).has_ratings_by(name) and not @has_ratings_by(name))
   }
 
   var next = copy pasted.grid
@@ -208,29 +206,30 @@ fn Team.has_set_aside(self, name: Str) -> Bool {
   false
 }
 
-// Returns those whose forms are set aside, but who aren't among these names.
-pub fn Team.set_aside_but_not_in(self, names: [Text]) -> List<Text> {
-  @members.filter(
-    member => @has_set_aside(member) and not names.any(it => is_same_name(it, member))
-  )
-}
+// What a student can lose when a grid is pasted again: their whole form, the lecturer's decision to
+// set it aside, or their ID. The last two go if the new grid lacks their name.
+pub type Loss = form | set_aside | id
 
-// Returns the positions of those who have an ID, but aren't among these names.
-pub fn Team.losing_ids_to(self, names: [Text]) -> List<Size> {
+// Returns the positions of those who'd have this loss if `pasted` replaced the team.
+pub fn Team.losing(self, loss: Loss, pasted: Team) -> List<Size> {
   claim every member in result { member < @members.size }
   claim every member, name in @members {
-    result.has(member)
-      == (not @id_of(member).is_empty() and every it in names { not is_same_name(name, it) })
+    is_dropped = every it in pasted.members { not is_same_name(name, it) }
+    result.has(member) == match loss {
+      :form => @has_ratings_by(name) and not pasted.has_ratings_by(name)
+      :set_aside => @has_set_aside(name) and is_dropped
+      :id => not @id_of(member).is_empty() and is_dropped
+    }
   }
 
   List.filled_by(@members.size, member => Size(member)).filter(member => {
-    not @id_of(member).is_empty() and not names.any(it => is_same_name(@members[member], it))
+    name = @members[member]
+    match loss {
+      :form => @has_ratings_by(name) and not pasted.has_ratings_by(name)
+      :set_aside => @has_set_aside(name) and pasted.member_called(name) is none
+      :id => not @id_of(member).is_empty() and pasted.member_called(name) is none
+    }
   })
-}
-
-// Returns those who have given ratings, and would have given none if this were pasted over them.
-pub fn Team.losing_ratings_to(self, pasted: Team) -> List<Text> {
-  @members.filter(member => @has_ratings_by(member) and not pasted.has_ratings_by(member))
 }
 
 fn Team.has_ratings_by(self, name: Str) -> Bool {

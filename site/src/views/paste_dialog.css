@@ -6,10 +6,3 @@ textarea { width: 100%; min-height: 7rem; max-height: 11rem; font: 0.85rem/1.5 v
 .choices { display: flex; flex-wrap: wrap; gap: 0.4rem 1.2rem; }
 .choices label { font-size: 0.875rem; font-weight: 400; }
 .fields { display: grid; grid-template-columns: minmax(0, 1fr) 8rem; gap: 0.75rem; }
-
-.preview { overflow-x: auto; padding: 0.4rem 0.8rem; border-radius: 10px; background: var(--paper); }
-table { width: 100%; font-size: 0.85rem; }
-th, td { height: auto; padding: 0.25rem 0.5rem; border: 0; text-align: center; }
-th { color: var(--foreground); font-weight: 600; }
-tr > :first-child { text-align: start; }
-thead td { color: var(--muted-foreground); font-size: 0.72rem; }

@@ -8,7 +8,7 @@ import ../rules/paste { Pasted }
 import ../rules/sheet { Cells, Layout }
 import ../rules/team { Block, Team }
 import ../store
-import ./words
+import ./paste_preview { PastePreview }
 
 // `earlier` is the team to replace, as it was when the dialog opened, or none for a new team.
 // `block` is where the text goes if it was pasted into a cell, and she says that it's all ratings
@@ -142,30 +142,7 @@ view PasteForm(earlier: Team?, first_text: Str, block: Block?) {
       :nothing => {}
       :unclear(doubt) => <Question doubt={doubt} on.choose={answer(value)}/>
       :refused(reason) => <p class="alert warning" role="status">{reason}</p>
-      :ready(found, left_out) => {
-        <Preview team={found}/>
-        if not left_out.is_empty() {
-          <p class="alert" role="status">{left_out_notice(left_out)}</p>
-        }
-        losing = earlier?.losing_ratings_to(found) else []
-        if not losing.is_empty() {
-          <p class="alert warning" role="status">
-            "{words.listed(losing)} would lose their ratings, since this grid has none from them. To add a late form and keep the rest, cancel and paste its ratings into that student’s row."
-          </p>
-        }
-        for index, student in earlier?.set_aside_but_not_in(found.members) else [] key index {
-          <p class="alert warning" role="status">
-            "You set {student}’s form aside, but that name isn’t in this grid. If it’s spelled differently here, their form will count again."
-          </p>
-        }
-        if earlier is some(team) {
-          for member in team.losing_ids_to(found.members) {
-            <p class="alert warning" role="status">
-              "{team.members[member]}’s ID, {team.id_of(member)}, would be lost, since that name isn’t in this grid."
-            </p>
-          }
-        }
-      }
+      :ready(found, left_out) => <PastePreview found={found} left_out={left_out} earlier={earlier}/>
     }
     <div class="fields">
       <label>"Team name" <input autocomplete="off" value={edit @name}/></label>
@@ -209,13 +186,6 @@ fn read(cells: Cells, layout: Layout, earlier: Team?) -> Reading {
   :ready(Team("", 0, names, grid), left_out)
 }
 
-// A row and a column often have the same heading, which is only given once.
-fn left_out_notice(left_out: [Text]) -> Text {
-  headings = Set.of(left_out).keys()
-  if headings is [only] { return "{only} was left out, since it isn’t a student." }
-  "{words.listed(headings)} were left out, since they aren’t students."
-}
-
 view Question(doubt: Doubt, on.choose: Layout) {
   <p class="alert warning" role="status">
     "The numbers {doubt.numbers.join(", ")} run along an edge. Are they students’ labels, or ratings?"
@@ -248,35 +218,5 @@ view LayoutChoices(layout: Layout, edit raters_are_columns: Bool, on.choose: Lay
       <input type="checkbox" checked={edit @raters_are_columns}/>
       "Raters are in columns"
     </label>
-  </div>
-}
-
-view Preview(team: Team) {
-  <div class="preview">
-    <table aria-label="How it was read">
-      <thead>
-        <tr>
-          <td>"Rater ↓ rated →"</td> for index, name in team.members key index {
-            <th scope="col">{name}</th>
-          }
-        </tr>
-      </thead>
-      <tbody>
-        for rater, form in team.grid.forms key rater {
-          <tr>
-            <th scope="row">{team.members[rater]}</th>
-            if form.ratings.all(rating => rating is none) {
-              <td colspan={form.ratings.size} class="muted">"No form"</td>
-            } else {
-              for member, rating in form.ratings key member {
-                <td>
-                  if rating is none { "–" } else { {words.rating(rating)} }
-                </td>
-              }
-            }
-          </tr>
-        }
-      </tbody>
-    </table>
   </div>
 }
