@@ -72,7 +72,8 @@ pub fn paste_at(pasted: TextEvent, cell: Cell, team: Team) {
   // A single row or column has no edge for labels to run along.
   is_grid = rows.size > 1 and rows.any(row => row.size > 1)
   if is_grid and guess_layout(cutting.grid_cells(pasted.text)) != :sure(sheet.no_names) {
-    return paste_dialog.open(team, text: pasted.text, block: if fits { block } else { none })
+    if fits { return paste_dialog.check_block(team, block, pasted.text) }
+    return paste_dialog.open(team, text: pasted.text)
   }
 
   if not fits {
