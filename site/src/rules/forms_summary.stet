@@ -45,7 +45,7 @@ fn ratings_by(student: Student, course: Course) -> [Rating?] {
 fn has_form(student: Student, course: Course) -> Bool {
   proved require has_place(student, course)
 
-  ratings_by(student, course).any(rating => rating is not none)
+  course.teams[student.team].grid.has_form(student.member)
 }
 
 fn repeats(found: Import) -> List<Repeat> {

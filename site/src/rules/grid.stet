@@ -175,6 +175,13 @@ pub fn Grid.teammates_rating(self, member: Size, counts_self: Bool) -> Int {
   count
 }
 
+// A student has a form if any cell of their row is filled, even if it's set aside or can't count.
+pub fn Grid.has_form(self, rater: Size) -> Bool {
+  require rater < @forms.size
+
+  @forms[rater].ratings.any(rating => rating is not none)
+}
+
 pub type Status = complete | partial | too_few | missing | set_aside
 
 pub fn Grid.status(self, rater: Size, counts_self: Bool) -> Status {
@@ -182,7 +189,7 @@ pub fn Grid.status(self, rater: Size, counts_self: Bool) -> Status {
 
   count = footing.count_given(@amounts_from(rater, counts_self))
   if @forms[rater].is_set_aside { return :set_aside }
-  if @forms[rater].ratings.all(rating => rating is none) { return :missing }
+  if not @has_form(rater) { return :missing }
   if count < 2 { return :too_few }
   if count < (if counts_self { @size() } else { @size() - 1 }) { :partial } else { :complete }
 }

@@ -82,7 +82,7 @@ fn lines_for(team: Team, policy: marks.Policy) -> List<Line> {
     change: found[member].mark - team.mark,
     mark: found[member].mark,
     is_at_limit: found[member].held_by is not none,
-    has_form: team.grid.forms[member].ratings.any(rating => rating is not none),
+    has_form: team.grid.has_form(member),
     explanation: explanations[member],
   })
 }

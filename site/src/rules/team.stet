@@ -174,7 +174,7 @@ pub fn Team.paste_again(edit self, pasted: Team) {
   // The warning that she's given first names just those whose ratings are now gone.
   claim every member, name in old @members {
     (old self).losing(:form, pasted).has(member)
-      == ((old self).has_ratings_by(name) and not @has_ratings_by(name))
+      == ((old self).has_form_from(name) and not @has_form_from(name))
   }
 
   var next = copy pasted.grid
@@ -216,7 +216,7 @@ pub fn Team.losing(self, loss: Loss, pasted: Team) -> List<Size> {
   claim every member, name in @members {
     is_dropped = every it in pasted.members { not is_same_name(name, it) }
     result.has(member) == match loss {
-      :form => @has_ratings_by(name) and not pasted.has_ratings_by(name)
+      :form => @has_form_from(name) and not pasted.has_form_from(name)
       :set_aside => @has_set_aside(name) and is_dropped
       :id => not @id_of(member).is_empty() and is_dropped
     }
@@ -225,22 +225,20 @@ pub fn Team.losing(self, loss: Loss, pasted: Team) -> List<Size> {
   List.filled_by(@members.size, member => Size(member)).filter(member => {
     name = @members[member]
     match loss {
-      :form => @has_ratings_by(name) and not pasted.has_ratings_by(name)
+      :form => @has_form_from(name) and not pasted.has_form_from(name)
       :set_aside => @has_set_aside(name) and pasted.member_called(name) is none
       :id => not @id_of(member).is_empty() and pasted.member_called(name) is none
     }
   })
 }
 
-fn Team.has_ratings_by(self, name: Str) -> Bool {
+fn Team.has_form_from(self, name: Str) -> Bool {
   claim result == any rater, form in @grid.forms {
     is_same_name(@members[rater], name) and any rating in form.ratings { rating is not none }
   }
 
-  for rater, form in @grid.forms {
-    if is_same_name(@members[rater], name) and form.ratings.any(it => it is not none) {
-      return true
-    }
+  for rater, it in @members {
+    if is_same_name(it, name) and @grid.has_form(rater) { return true }
   }
 
   false

@@ -51,7 +51,7 @@ view RatingsRead(team: Team) {
         for rater, form in team.grid.forms key rater {
           <tr>
             <th scope="row">{team.members[rater]}</th>
-            if form.ratings.all(rating => rating is none) {
+            if not team.grid.has_form(rater) {
               <td colspan={form.ratings.size} class="muted">"No form"</td>
             } else {
               for member, rating in form.ratings key member {
