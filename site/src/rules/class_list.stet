@@ -8,7 +8,7 @@ import ./feedback { plain }
 import ./footing { max_members }
 import ./import_table { Listing }
 import ./marks { Mark, mark_hint, read_mark }
-import ./paste { is_same_name }
+import ./names { is_same_name }
 import ./team { Seat, Team, is_same_id }
 
 pub data Problem { line: Int, reason: Text }

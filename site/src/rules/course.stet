@@ -4,9 +4,9 @@ must not panic
 import json { Json }
 import unicode
 import ./marks { Policy }
-import ./paste { is_same_name }
+import ./names { is_roster, is_same_name, roster_problem }
 import ./review { Review, Sensitivity }
-import ./team { Team, is_same_id, roster_problem }
+import ./team { Team, is_same_id }
 
 pub data Course {
   teams: List<Team>,
@@ -21,7 +21,7 @@ pub Course is Json
 pub fn read_backup(text: Str) -> Course? {
   claim terminates
   claim if result is some(course) {
-    every it in course.teams { paste.is_roster(it.members) } and are_distinct(course.ids())
+    every it in course.teams { is_roster(it.members) } and are_distinct(course.ids())
   }
 
   course = try json.try_decode<Course>(text)

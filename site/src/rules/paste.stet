@@ -2,10 +2,10 @@
 // it can't place.
 must not panic
 
-import unicode
 import ./cell_text
 import ./footing { max_members }
 import ./grid { Grid, Rating, read_rating }
+import ./names { are_distinct, is_roster, is_same_name }
 import ./sheet { Cells, Layout, is_rectangle }
 import ./summaries { is_summary, without_summaries }
 
@@ -38,8 +38,7 @@ pub fn Problem.message(self) -> Text {
       "“{name}” appears twice along one edge. Give each student a different name."
     :unknown_rater(name) =>
       "“{name}” gave ratings, but isn't among those who were rated. Check the spelling."
-    :not_a_rating(cell) =>
-      "“{cell}” isn't a rating. Use a number from 0 to 1,000,000, with up to two decimals."
+    :not_a_rating(cell) => cell_text.not_a_rating(cell)
   }
 }
 
@@ -261,18 +260,6 @@ fn check_names(names: [Text]) {
       fail Problem.repeated_name(name)
     }
   }
-}
-
-pub spec fn is_roster(names: [Text]) -> Bool { 2 <= names.size <= 16 and are_distinct(names) }
-
-spec fn are_distinct(names: [Text]) -> Bool {
-  every later, name in names {
-    not name.is_blank() and every earlier in 0..later { not is_same_name(names[earlier], name) }
-  }
-}
-
-pub fn is_same_name(one: Str, other: Str) -> Bool {
-  unicode.name_key(one) == unicode.name_key(other)
 }
 
 pub fn read_row(row: [Text]) -> List<Rating?> {

@@ -7,7 +7,6 @@ import ./course { Course }
 import ./directory { Student }
 import ./grid { Rating, read_rating }
 import ./import_table { Entry, Submission }
-import ./paste
 import ./team { Block }
 
 part proofs/submissions
@@ -220,9 +219,7 @@ fn rating_problems(entries: [Entry]) -> List<Text> {
   var problems = List<Text>()
   for it in given {
     if it.teammate.is_empty() { problems.push("“{it.rating}” is a rating of nobody.") }
-    if not cell_text.is_rating(it.rating) {
-      problems.push(paste.Problem.not_a_rating(it.rating).message())
-    }
+    if not cell_text.is_rating(it.rating) { problems.push(cell_text.not_a_rating(it.rating)) }
   }
 
   problems

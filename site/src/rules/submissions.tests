@@ -3,6 +3,7 @@ import ./cutting
 import ./examples { example_course }
 import ./helpers { Small, TeamSize, grid_of, team_of }
 import ./marks { Policy }
+import ./paste
 import ./sheet
 import ./team { Team }
 
@@ -43,8 +44,8 @@ test "a row that's unsound is skipped, for every reason that it has" {
     ("Bo,Ana,4,007,,ANA,4", ["Ana is listed twice."]),
     ("Bo,Ana,4,,0", ["“0” is a rating of nobody."]),
     ("Bo,Ana,,Cy,n/a", ["It has no ratings."]),
-    ("Zed,,4,Cy,-1", ["“4” is a rating of nobody.", paste.Problem.not_a_rating("-1").message()]),
-    ("Bo,Ana,4,Cy,1.005", [paste.Problem.not_a_rating("1.005").message()]),
+    ("Zed,,4,Cy,-1", ["“4” is a rating of nobody.", cell_text.not_a_rating("-1")]),
+    ("Bo,Ana,4,Cy,1.005", [cell_text.not_a_rating("1.005")]),
   )
   found = import_into(class(), submitted(row), [])
   expect found.after == class() and found.readings[0].form is none

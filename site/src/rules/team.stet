@@ -3,7 +3,7 @@ import json { Json }
 import ./footing { max_members }
 import ./grid { Grid, Rating }
 import ./marks { Mark }
-import ./paste { is_same_name }
+import ./names { is_same_name }
 
 pub type Team {
   pub name: Text,
@@ -61,21 +61,6 @@ pub fn is_same_id(one: Str, other: Str) -> Bool {
 // A team with no IDs is only saved one way, so that it never seems to have changed.
 fn as_saved(take ids: List<Text>) -> List<Text> {
   if ids.all(id => id.is_empty()) { [] } else { ids }
-}
-
-// Returns why these can't be a team's students, if they can't.
-pub fn roster_problem(names: [Text]) -> Text? {
-  claim (result is none) == paste.is_roster(names)
-
-  if not (2 <= names.size <= max_members) { return "A team has 2 to {max_members} students." }
-  for index, name in names {
-    if name.is_blank() { return "Give every student a name." }
-    if names[..index].any(earlier => is_same_name(earlier, name)) {
-      return "Two students are called “{name}”."
-    }
-  }
-
-  none
 }
 
 // A member of a changed team. `was` is their position before, or none for a newcomer.

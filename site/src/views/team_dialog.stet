@@ -5,7 +5,8 @@ import unicode
 import widgets/dialog
 import widgets/toasts
 import ../rules/footing { max_members }
-import ../rules/team { Seat, Team, roster_problem }
+import ../rules/names { roster_problem }
+import ../rules/team { Seat, Team }
 import ../store
 
 // `was` is the student's position in the saved team, or none for one who's being added.
