@@ -4,10 +4,9 @@ must not panic
 
 import unicode
 import ./course { Course }
-import ./feedback { plain }
 import ./footing { max_members }
 import ./import_table { Listing }
-import ./marks { Mark, mark_hint, read_mark }
+import ./marks { Mark, mark_hint, plain, read_mark }
 import ./names { is_same_name }
 import ./team { Seat, Team, is_same_id }
 

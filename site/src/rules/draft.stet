@@ -4,9 +4,8 @@ must not panic
 
 import ./course { Course }
 import ./cutting
-import ./feedback { plain }
 import ./layout_guess { Doubt, Guess, guess_layout }
-import ./marks { mark_hint, read_mark }
+import ./marks { mark_hint, plain, read_mark }
 import ./paste { Pasted }
 import ./sheet { Cells, Layout }
 import ./team { Team }

@@ -3,7 +3,7 @@
 // It's written from the student's own outcome, which holds no text. It doesn't say how many forms
 // came in, or mention a flag or a form that was set aside, since in a small team any of those can
 // point at one person. Even the team's name is left out, as it may be a member's.
-import ./marks { Contribution, Mark, Outcome, Policy, Tenths }
+import ./marks { Contribution, Mark, Outcome, Policy, Tenths, figure, plain }
 import ./team { Team }
 
 pub fn explanations(team: Team, policy: Policy) -> List<Text> {
@@ -45,11 +45,6 @@ pub spec fn tells(text: Str, outcome: Outcome, team_mark: Mark) -> Bool {
 }
 
 // These take numbers in tenths.
-spec fn figure(tenths: Int) -> [u8] {
-  whole = signed_decimal(tenths / 10)
-  if tenths % 10 == 0 { whole } else { whole + "." + signed_decimal(tenths % 10) }
-}
-
 spec fn level_words(lead: Int) -> [u8] {
   if lead == 0 { return "level with" }
   degree = if lead.abs() >= 150 { "well " } else if lead.abs() < 50 { "slightly " } else { "" }
@@ -110,13 +105,6 @@ fn effect(outcome: Outcome, team_mark: Mark) -> Text {
   "That {if change > 0 { "adds" } else { "takes off" }} {in_marks(change.abs())}{ending}."
 }
 
-// Writes 68.0 as "68".
-pub fn plain(number: Tenths) -> Text {
-  claim if number >= 0 { result == figure(number.units) }
-
-  if number.units % 10 == 0 { "{number.units / 10}" } else { "{number}" }
-}
-
-pub fn in_marks(number: Tenths) -> Text {
+fn in_marks(number: Tenths) -> Text {
   if number == 1 { "1 mark" } else { "{plain(number)} marks" }
 }

@@ -15,6 +15,19 @@ pub const mark_hint = "A team mark is a number from 0 to 100, with up to one dec
 
 pub fn read_mark(text: Str) -> Mark? { Mark.of(try Tenths.read(text.trim().replace(",", "."))) }
 
+// Writes 68.0 as "68".
+pub fn plain(number: Tenths) -> Text {
+  claim if number >= 0 { result == figure(number.units) }
+
+  if number.units % 10 == 0 { "{number.units / 10}" } else { "{number}" }
+}
+
+// How a number of tenths should be written. The claims hold `plain`, and the feedback, to this.
+pub spec fn figure(tenths: Int) -> [u8] {
+  whole = signed_decimal(tenths / 10)
+  if tenths % 10 == 0 { whole } else { whole + "." + signed_decimal(tenths % 10) }
+}
+
 // A percentage of an even share.
 pub type Contribution = Tenths where 0 <= it <= 1600
 
@@ -30,7 +43,7 @@ pub data Policy {
 
 // Writes a student's mark, or a change in one, as 57.0, or as 57 if marks are whole.
 pub fn Policy.written(self, number: Tenths) -> Text {
-  if @has_whole_marks and number.units % 10 == 0 { "{number.units / 10}" } else { "{number}" }
+  if @has_whole_marks { plain(number) } else { "{number}" }
 }
 
 pub type Limit = max_gain | max_loss | full_marks

@@ -1,7 +1,7 @@
 // What a class list would change, or why it's refused.
 import ../rules/class_list { Problem }
 import ../rules/course { Course }
-import ../rules/feedback { plain }
+import ../rules/marks { plain }
 import ../rules/team { Team }
 import ./words
 

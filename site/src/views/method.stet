@@ -1,7 +1,6 @@
 // The method in plain words, with the lecturer's own limits filled in.
 import widgets/dialog
-import ../rules/feedback { plain }
-import ../rules/marks
+import ../rules/marks { plain }
 import ../store
 
 pub view MethodDialog(on.close) {

@@ -5,8 +5,12 @@ import ./words
 // `earlier` is the team that would be replaced, or none for a new team.
 pub view PastePreview(found: Team, left_out: List<Text>, earlier: Team?) {
   <RatingsRead team={found}/>
-  if not left_out.is_empty() { <p class="alert" role="status">{left_out_notice(left_out)}</p> }
+  if not left_out.is_empty() {
+    <p class="alert" role="status">{left_out_notice(left_out)}</p>
+  }
+
   team = earlier else return
+
   for index, warning in Loss.all.flat_map(loss => warnings(loss, team, found)) key index {
     <p class="alert warning" role="status">{warning}</p>
   }

@@ -1,7 +1,6 @@
 import icons { Icon }
 import widgets/toasts
-import ../rules/feedback { plain }
-import ../rules/marks { mark_hint, read_mark }
+import ../rules/marks { mark_hint, plain, read_mark }
 import ../rules/team { Team }
 import ../store
 import ./findings { Findings }

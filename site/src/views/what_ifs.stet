@@ -1,8 +1,7 @@
 // Each member's mark with each rater removed in turn, as figures and on a scale.
 import fields
 import extra/data_table
-import ../rules/feedback { plain }
-import ../rules/marks { Mark, Tenths }
+import ../rules/marks { Mark, Tenths, plain }
 import ../rules/review { Review, WhatIf, is_swing }
 import ../rules/team { Team }
 import ../store
