@@ -64,7 +64,7 @@ view Page() {
       if store.shows_class {
         <ClassScreen/>
       } else if store.team is some(team) {
-        <TeamScreen key={team.id} team={team}/>
+        <TeamScreen key={team.key} team={team}/>
       } else {
         <NoTeams/>
       }

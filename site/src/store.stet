@@ -19,19 +19,20 @@ pub live reviews: List<Review> = @course.teams.map(it => @course.review_of(it))
 // The examples stand in for a saved class that can't be read, until the next change replaces it.
 pub live is_unreadable = @saved.is_unreadable
 
-var chosen_id = 0
+var chosen_key = 0
 pub var shows_class = false
 
 // The first team stands in until one is chosen, and whenever the chosen one has gone.
-pub live team: Team? = @course.teams.get(@course.teams.find_where(it => it.id == @chosen_id) else 0)
+pub live team: Team? =
+  @course.teams.get(@course.teams.find_where(it => it.key == @chosen_key) else 0)
 
 pub var history = undo.History<Course>.new(max_steps: 200)
 
 // The setting that the latest step changed. More changes to it join that step, as a slider's do.
 var last_setting: Setting? = none
 
-pub fn show_team(id: Int) {
-  @chosen_id = id
+pub fn show_team(key: Int) {
+  @chosen_key = key
   @shows_class = false
 }
 
@@ -47,7 +48,7 @@ pub fn give_whole_marks(is_on: Bool) { change(it => it.policy.has_whole_marks = 
 
 pub fn add_team(added: Team) -> Bool {
   if not change(it => _ = it.add(added)) { return false }
-  if @course.teams.last() is some(newest) { show_team(newest.id) }
+  if @course.teams.last() is some(newest) { show_team(newest.key) }
   true
 }
 
@@ -68,7 +69,7 @@ pub fn edit_team(seen: Team, name: Str, seats: [Seat]) -> Bool {
   })
 }
 
-pub fn delete_team(id: Int) -> Bool { change(it => it.teams.retain(other => other.id != id)) }
+pub fn delete_team(key: Int) -> Bool { change(it => it.teams.retain(other => other.key != key)) }
 
 // The slot keeps a copy of any text that it couldn't read in full, and that has names in it too.
 pub fn delete_all_teams() {
@@ -79,7 +80,7 @@ pub fn delete_all_teams() {
 
 pub fn saved_text() -> Text? { Storage.get(:local, storage_key) }
 
-// The teams are numbered afresh, since a file's ids can't be trusted to differ.
+// The teams are numbered afresh, since a file's keys can't be trusted to differ.
 pub fn restore(backup: Course) {
   change(it => {
     it = Course { ..backup, teams: [] }
@@ -116,7 +117,7 @@ fn change_team(seen: Team, make_change: pure fn(edit Team)) -> ignorable Bool {
 fn change_one(edit latest: Course, seen: Team, make_change: pure fn(edit Team)) {
   claim latest.teams.size == old latest.teams.size and latest.policy == old latest.policy
   claim every place, it in old latest.teams {
-    (it.id == seen.id and it.members == seen.members) or latest.teams[place] == it
+    (it.key == seen.key and it.members == seen.members) or latest.teams[place] == it
   }
 
   place = latest.place_of(seen) else panic("the team has just been found")
@@ -169,9 +170,9 @@ pub fn redo_step() {
 
 // The team that's affected is brought into view, so that no mark changes unseen.
 fn go_back_to(restored: Course) {
-  changed_id = restored.teams.first_where(it => not @course.teams.has(it))?.id
+  changed_key = restored.teams.first_where(it => not @course.teams.has(it))?.key
   @last_setting = none
-  if save(restored) and changed_id is some(id) { show_team(id) }
+  if save(restored) and changed_key is some(key) { show_team(key) }
 }
 
 // Another tab has changed the class, and to undo now would erase its work.

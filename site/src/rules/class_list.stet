@@ -60,7 +60,7 @@ pub fn applied(course: Course, rows: [Listing]) -> Course {
 // Each student is still in their place. Every rating and set-aside decision is as it was, and a
 // newcomer has none.
 spec fn keeps(before: Team, after: Team) -> Bool {
-  after.id == before.id
+  after.key == before.key
     and after.name == before.name
     and after.members.size >= before.members.size
     and every member in 0..before.members.size {

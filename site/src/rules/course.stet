@@ -63,12 +63,12 @@ fn repeated_id(ids: [Text]) -> Text? {
   none
 }
 
-// Returns the id that the team is given.
+// Returns the key that the team is given.
 pub fn Course.add(edit self, take team: Team) -> Int {
-  claim every other in old @teams { other.id != result }
+  claim every other in old @teams { other.key != result }
   claim @teams.size == old @teams.size + 1 and (old @teams).is_prefix_of(@teams)
   claim @teams.last() is some(added)
-    and added.id == result
+    and added.key == result
     and added.name == team.name
     and added.is_example == team.is_example
     and added.mark == team.mark
@@ -76,24 +76,24 @@ pub fn Course.add(edit self, take team: Team) -> Int {
     and added.ids() == team.ids()
     and added.grid == team.grid
 
-  id = @unused_id()
-  team.id = id
+  key = @unused_key()
+  team.key = key
   @teams.push(team)
-  id
+  key
 }
 
-// The highest id only has no next if what's saved has been edited by hand.
-fn Course.unused_id(self) -> Int {
-  claim every it in @teams { it.id != result }
+// The highest key only has no next if what's saved has been edited by hand.
+fn Course.unused_key(self) -> Int {
+  claim every it in @teams { it.key != result }
 
-  ids = @teams.map(it => it.id)
-  if (ids.max() else 0).checked_add(1) is some(next) { return next }
-  sorted = ids.sorted()
+  keys = @teams.map(it => it.key)
+  if (keys.max() else 0).checked_add(1) is some(next) { return next }
+  sorted = keys.sorted()
   var lowest = 1
-  for done, id in sorted {
+  for done, key in sorted {
     invariant 1 <= lowest <= done + 1 and every earlier in sorted[..done] { earlier != lowest }
 
-    if id == lowest { lowest += 1 }
+    if key == lowest { lowest += 1 }
   }
 
   lowest
@@ -103,11 +103,12 @@ fn Course.unused_id(self) -> Int {
 // isn't found if another tab has just moved them.
 pub fn Course.place_of(self, seen: Team) -> Size? {
   claim match result {
-    some(place) => @teams.get(place) is some(it) and it.id == seen.id and it.members == seen.members
-    none => every it in @teams { it.id != seen.id or it.members != seen.members }
+    some(place) =>
+      @teams.get(place) is some(it) and it.key == seen.key and it.members == seen.members
+    none => every it in @teams { it.key != seen.key or it.members != seen.members }
   }
 
-  @teams.find_where(it => it.id == seen.id and it.members == seen.members)
+  @teams.find_where(it => it.key == seen.key and it.members == seen.members)
 }
 
 pub fn Course.review_of(self, team: Team) -> Review {
@@ -118,10 +119,10 @@ pub fn Course.review_of(self, team: Team) -> Review {
   review.review(team.grid, team.mark, @policy, @sensitivity)
 }
 
-// `id` is the team that wants the name, or none for a new one.
-pub fn Course.name_problem(self, name: Str, id: Int?) -> Str? {
+// `key` is that of the team that wants the name, or none for a new one.
+pub fn Course.name_problem(self, name: Str, key: Int?) -> Str? {
   if name.is_blank() { return "Give the team a name." }
-  if @teams.any(it => it.id != id and is_same_name(it.name, name)) {
+  if @teams.any(it => it.key != key and is_same_name(it.name, name)) {
     return "Another team has that name."
   }
 
@@ -129,17 +130,17 @@ pub fn Course.name_problem(self, name: Str, id: Int?) -> Str? {
 }
 
 // Returns why a team's students can't have these IDs, if they can't.
-pub fn Course.id_problem(self, ids: [Text], team_id: Int) -> Text? {
+pub fn Course.id_problem(self, ids: [Text], team_key: Int) -> Text? {
   claim (result is none)
     == (are_distinct(ids) and every other in @teams {
-      other.id == team_id or every theirs in other.ids() {
+      other.key == team_key or every theirs in other.ids() {
         every id in ids { not is_same_id(id, theirs) }
       }
     })
 
   if repeated_id(ids) is some(id) { return "Two students have the ID “{id}”." }
   for other in @teams {
-    if other.id == team_id { continue }
+    if other.key == team_key { continue }
     for member, theirs in other.ids() {
       if ids.any(id => is_same_id(id, theirs)) {
         return "{other.members[member]} of {other.name} already has the ID “{theirs}”."

@@ -39,6 +39,14 @@ test "a backup reads back the same" (
   expect read_backup(json.encode(course)) == course
 }
 
+test "a team's key is saved as its id, as it is in older classes and backups" {
+  var course = Course { teams: [lanterns()] }
+  course.teams[0].key = 7
+  text = json.encode(course)
+  expect text.contains(`"id":7`) and not text.contains("key")
+  expect read_backup(text)?.teams.first()?.key == 7
+}
+
 test "a backup that's been edited into something that the page couldn't make is refused" {
   students = `["Ana","Bo"],"grid":{"forms":[{"ratings":[1,2]},{"ratings":[3,4]}]}`
   sound = `{"policy":{"weight":50},"teams":[{"name":"A","mark":60,"members":` + students + `}]}`
@@ -61,10 +69,10 @@ test "a backup that's been edited into something that the page couldn't make is 
   expect read_backup(sound.replace(part, edited)) is none
 }
 
-test "a team can be added after one whose id was edited to the largest there is" {
+test "a team can be added after one whose key was edited to the largest there is" {
   var course = Course { teams: [lanterns(), lanterns()] }
-  course.teams[0].id = Int.max_value()
-  course.teams[1].id = 1
+  course.teams[0].key = Int.max_value()
+  course.teams[1].key = 1
   expect course.add(lanterns()) == 2
 }
 

@@ -84,7 +84,7 @@ pub fn finished(reading: Reading, fields: Fields, earlier: Team?, course: Course
     else => fail Unfinished { reason: "Paste a grid that can be read, or a list of names." }
   }
 
-  if course.name_problem(fields.name, earlier?.id) is some(reason) { fail Unfinished { reason } }
+  if course.name_problem(fields.name, earlier?.key) is some(reason) { fail Unfinished { reason } }
   team.name = fields.name.trim()
   team.mark = read_mark(fields.mark) else fail Unfinished { reason: mark_hint }
   team

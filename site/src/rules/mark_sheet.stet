@@ -9,7 +9,7 @@ import ./marks { Contribution, Mark, Tenths }
 import ./team { Team }
 
 pub data Line {
-  team_id: Int,
+  team_key: Int,
   member: Size,
   team: Text,
   student: Text,
@@ -47,7 +47,7 @@ spec fn are_the_lines(found: [Line], teams: [Team], policy: marks.Policy) -> Boo
 
 spec fn is_line_of(line: Line, team: Team, member: Int, policy: marks.Policy) -> Bool {
   outcome = marks.outcomes(team.grid, team.mark, policy).get(member) else return false
-  line.team_id == team.id
+  line.team_key == team.key
     and line.team == team.name
     and line.team_mark == team.mark
     and line.member == member
@@ -72,7 +72,7 @@ fn lines_for(team: Team, policy: marks.Policy) -> List<Line> {
   found = marks.outcomes(team.grid, team.mark, policy)
   explanations = feedback.explanations(team, policy)
   List.filled_by(team.members.size, member => Line {
-    team_id: team.id,
+    team_key: team.key,
     member,
     team: team.name,
     student: team.members[member],

@@ -10,7 +10,8 @@ pub type Team {
   pub mark: Mark,
   pub readonly members: List<Text>,
   pub readonly grid: Grid,
-  pub id: Int = 0,
+  // It tells the team from the others in its class. An "ID" is always a student's.
+  pub key: Int = 0,
   pub is_example: Bool = false,
   // It's empty if no member has an ID, as in a class that was saved before there were any.
   student_ids: List<Text> = [],
@@ -22,7 +23,7 @@ pub type Team {
     if (old @grid).uses_every_form() { @grid.uses_every_form() }
   }
 
-pub Team is Json
+pub Team is Json { key as "id" }
 
 pub fn Team.new(take name: Text, mark: Mark, take members: List<Text>, take grid: Grid) -> Team {
   require members.size == grid.forms.size
@@ -141,7 +142,7 @@ pub fn Team.set_aside(edit self, raters: [Size], is_set_aside: Bool) {
 // lecturer has set aside. Her decisions and the IDs follow the students' names, wherever their rows
 // now are.
 pub fn Team.paste_again(edit self, pasted: Team) {
-  claim @id == old @id
+  claim @key == old @key
     and @name == pasted.name
     and @mark == pasted.mark
     and @members == pasted.members
@@ -166,7 +167,7 @@ pub fn Team.paste_again(edit self, pasted: Team) {
   for rater, name in pasted.members { next.set_aside(rater, @has_set_aside(name)) }
 
   student_ids = as_saved(pasted.members.map(name => @id_by_name(name)))
-  self = Team { ..pasted, id: @id, grid: next, student_ids }
+  self = Team { ..pasted, key: @key, grid: next, student_ids }
 }
 
 fn Team.id_by_name(self, name: Str) -> Text { @id_of(@member_called(name) else return "") }
@@ -230,7 +231,7 @@ fn Team.has_form_from(self, name: Str) -> Bool {
 }
 
 spec fn Team.has_heading_of(self, other: Team) -> Bool {
-  @id == other.id
+  @key == other.key
     and @name == other.name
     and @mark == other.mark
     and @is_example == other.is_example

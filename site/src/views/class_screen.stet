@@ -55,7 +55,7 @@ pub view ClassScreen() {
   </section>
   <div class="on-screen"><Backup/></div>
   <div class="slips">
-    for line in @lines key (line.team_id, line.member) {
+    for line in @lines key (line.team_key, line.member) {
       <article class="slip">
         <h2>{line.student}</h2>
         if not line.student_id.is_empty() { <div class="student-id">"ID: {line.student_id}"</div> }
@@ -77,7 +77,7 @@ view MarkTable(lines: List<Line>) {
     data_table.column("mark", "Mark", numeric: true),
     data_table.column("notes", "Notes", sortable: false, has_data: false),
   ].filter(column => column.field != "student_id" or @has_ids)
-  live table = data_table.table(lines, line => "{line.team_id}-{line.member}", @columns)
+  live table = data_table.table(lines, line => "{line.team_key}-{line.member}", @columns)
 
   <data_table.Search table={@table} label="Find a student or team"/>
   <data_table.Table table={@table} label="Every student’s mark" empty="There are no teams yet.">
@@ -85,7 +85,7 @@ view MarkTable(lines: List<Line>) {
       match field {
         "student" => <b>{line.student}</b>
         "student_id" => "{line.student_id}"
-        "team" => <button class="link" on.click={open_team(line.team_id)}>{line.team}</button>
+        "team" => <button class="link" on.click={open_team(line.team_key)}>{line.team}</button>
         "team_mark" => "{line.team_mark}"
         "contribution" => "{words.contribution(line.contribution)}"
         "change" => <span class={words.direction(line.change)}>{words.change(line.change)}</span>
@@ -97,13 +97,13 @@ view MarkTable(lines: List<Line>) {
   <data_table.Footer table={@table}/>
 }
 
-fn open_team(id: Int) {
-  store.show_team(id)
+fn open_team(key: Int) {
+  store.show_team(key)
   Window.scroll_into_view("top")
 }
 
 view Badges(line: Line) {
-  index = store.course.teams.find_where(team => team.id == line.team_id) else return
+  index = store.course.teams.find_where(team => team.key == line.team_key) else return
   form = store.course.teams[index].grid.forms.get(line.member) else return
 
   <span class="badges">

@@ -155,7 +155,7 @@ test "a grid without names keeps the team's, if it's the right size" {
   expect tab.value("Cy’s rating of Ana") == "9"
 }
 
-test "a dialog that was opened for one team doesn't replace another that's taken its id" {
+test "a dialog that was opened for one team doesn't replace another that's taken its key" {
   first = open_tab("/")
   second = open_tab("/")
   paste_team(first, "Lanterns", "60", trio)

@@ -38,9 +38,9 @@ pub view TeamDialog(team: Team, on.close) {
       was: entry.was,
     })
 
-    if store.course.name_problem(@name, team.id) is some(reason) { return refuse(reason) }
+    if store.course.name_problem(@name, team.key) is some(reason) { return refuse(reason) }
     if roster_problem(seats.map(seat => seat.name)) is some(reason) { return refuse(reason) }
-    if store.course.id_problem(seats.map(seat => seat.id), team.id) is some(reason) {
+    if store.course.id_problem(seats.map(seat => seat.id), team.key) is some(reason) {
       return refuse(reason)
     }
 
@@ -49,7 +49,7 @@ pub view TeamDialog(team: Team, on.close) {
 
   fn delete() {
     on.close()
-    if store.delete_team(team.id) { toasts.show("Deleted {team.name}. Undo brings it back.") }
+    if store.delete_team(team.key) { toasts.show("Deleted {team.name}. Undo brings it back.") }
   }
 
   <dialog.AlertDialog aria-label="Edit team" on.close={on.close()}>

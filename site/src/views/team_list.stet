@@ -14,7 +14,7 @@ pub view TeamList() {
     </button>
     <h2 class="eyebrow">"Teams"</h2>
     <ul>
-      for index, team in store.course.teams key team.id {
+      for index, team in store.course.teams key team.key {
         flags = store.reviews[index].flag_count()
         <li>
           <button
@@ -23,9 +23,9 @@ pub view TeamList() {
               if flags > 0 { "{team.name}, {flags.with_noun("flag", "flags")}" } else { team.name }
             }
             aria-current={
-              if not store.shows_class and store.team?.id == team.id { "page" } else { "false" }
+              if not store.shows_class and store.team?.key == team.key { "page" } else { "false" }
             }
-            on.click={store.show_team(team.id)}
+            on.click={store.show_team(team.key)}
           >
             <span class="name">{team.name}</span>
             if flags > 0 {
