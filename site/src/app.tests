@@ -74,7 +74,7 @@ test "a form that's filled in is still no form" {
   paste_team(tab, "Lanterns", "60", ",Ana,Bo,Cy,Dee\nCy,5,3,,4\nDee,5,3,4,")
   expect marks_shown(tab) == ["66.5", "53.2", "60.2", "60.2"]
   expect tab.texts(css(".form-status")) == ["No form", "No form"]
-  expect tab.texts(css(".note:has(.caution) h3")) == ["Cy", "Dee"]
+  expect tab.texts(css(".feedback:has(.caution) h3")) == ["Cy", "Dee"]
 }
 
 test "a lone self-rating of 0 is a form everywhere, and a team mark drops its .0 outside the table" {
@@ -102,7 +102,7 @@ test "with one form, its student is unrated and the others rest on one rating" {
   paste_team(tab, "Lanterns", "50", ",Ana,Bo,Cy\nCy,9,10,")
   expect marks_shown(tab) == ["48.7", "51.3", "50.0"]
   expect tab.texts(css(".contributions td"))[2] == "Unrated"
-  expect tab.texts(css(".note:has(.caution) h3")) == ["Ana", "Bo"]
+  expect tab.texts(css(".feedback:has(.caution) h3")) == ["Ana", "Bo"]
 }
 
 test "the grid can show each rating as a share of its rater's average" {

@@ -54,7 +54,7 @@ fn repeats(found: Import) -> List<Repeat> {
     student = reading.rater.student() else continue
     edit repeat = by_rater.get_or_insert((student.team, student.member), Repeat { student })
     repeat.lines.push(reading.row.line)
-    if reading.form is not none { repeat.used = reading.row.line }
+    if reading.sound is not none { repeat.used = reading.row.line }
   }
 
   by_rater.values().filter(it => it.lines.size > 1)

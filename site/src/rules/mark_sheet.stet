@@ -61,12 +61,7 @@ spec fn is_line_of(line: Line, team: Team, member: Int, policy: marks.Policy) ->
 }
 
 fn lines_for(team: Team, policy: marks.Policy) -> List<Line> {
-  spec outcomes = marks.outcomes(team.grid, team.mark, policy)
   claim result.size == team.members.size
-  claim every member, line in result {
-    line.student == team.members[member] and line.mark == outcomes[member].mark
-  }
-
   claim every member, line in result { is_line_of(line, team, member, policy) }
 
   found = marks.outcomes(team.grid, team.mark, policy)

@@ -25,44 +25,44 @@ pub fn Mention.student(self) -> Student? {
 }
 
 // Teammates aren't sought until the rater is known. `problems` has all that's wrong besides people
-// who weren't found, and `form` is none if the row is skipped.
+// who weren't found, and `sound` is none if the row is skipped.
 pub data Reading {
   row: Submission,
   rater: Mention,
   teammates: List<Mention> = [],
   problems: List<Text>,
-  form: Form? = none,
+  sound: SoundRow? = none,
 }
 
 pub fn Reading.mentions(self) -> List<Mention> { [@rater] + @teammates }
 
-// It has a rating or a blank for each member of the rater's team.
-pub data Form { rater: Student, ratings: List<Rating?> }
+// A row that can go in. It has a rating or a blank for each member of the rater's team.
+pub data SoundRow { rater: Student, ratings: List<Rating?> }
 
 pub data Import { readings: List<Reading>, after: Course }
 
 pub fn import_into(course: Course, rows: [Submission], picks: [Pick]) -> Import {
   claim terminates
   claim result.readings == rows.map(row => read_row(row, directory.students(course), picks))
-  claim has_taken(course, result.readings.filter_map(it => it.form), result.after)
+  claim has_taken(course, result.readings.filter_map(it => it.sound), result.after)
 
   // Only the rater of a sound row has any rating changed, and never in an example.
   claim every place, team in course.teams {
     every rater, form in team.grid.forms {
       result.after.teams[place].grid.forms[rater] == form
         or (not team.is_example
-          and any it in result.readings { it.form is some(sound) and sound.is_by(place, rater) })
+          and any it in result.readings { it.sound is some(sound) and sound.is_by(place, rater) })
     }
   }
 
   class = directory.students(course)
   readings = rows.map(row => read_row(row, class, picks))
-  Import { readings, after: with_forms(course, readings.filter_map(it => it.form)) }
+  Import { readings, after: with_rows(course, readings.filter_map(it => it.sound)) }
 }
 
-// Each student has their last form among these, or else the one that they had. Nothing else
+// Each student's form is their last row among these, or else the one that they had. Nothing else
 // differs.
-spec fn has_taken(before: Course, forms: [Form], after: Course) -> Bool {
+spec fn has_taken(before: Course, rows: [SoundRow], after: Course) -> Bool {
   after.policy == before.policy
     and after.sensitivity == before.sensitivity
     and after.teams.size == before.teams.size
@@ -70,41 +70,41 @@ spec fn has_taken(before: Course, forms: [Form], after: Course) -> Bool {
       after.teams[place].is_same_apart_from_grid(team) and every rater, form in team.grid.forms {
         after.teams[place].grid.forms[rater].is_set_aside == form.is_set_aside
           and after.teams[place].grid.forms[rater].ratings
-            == latest(forms, place, rater, form.ratings)
+            == latest(rows, place, rater, form.ratings)
       }
     }
 }
 
-spec fn latest(forms: [Form], team: Int, rater: Int, before: [Rating?]) -> [Rating?] {
-  claim result == before or any it in forms { it.is_by(team, rater) }
+spec fn latest(rows: [SoundRow], team: Int, rater: Int, before: [Rating?]) -> [Rating?] {
+  claim result == before or any it in rows { it.is_by(team, rater) }
 
-  last = forms.last() else return before
+  last = rows.last() else return before
   if last.is_by(team, rater) {
     last.ratings
   } else {
-    latest(forms[..forms.size - 1], team, rater, before)
+    latest(rows[..rows.size - 1], team, rater, before)
   }
 }
 
-spec fn Form.is_by(self, team: Int, rater: Int) -> Bool {
+spec fn SoundRow.is_by(self, team: Int, rater: Int) -> Bool {
   @rater.team == team and @rater.member == rater
 }
 
-fn with_forms(course: Course, forms: [Form]) -> Course {
-  proved require every it in forms {
+fn with_rows(course: Course, rows: [SoundRow]) -> Course {
+  proved require every it in rows {
     it.rater.is_in(course) and it.ratings.size == it.rater.team_size
   }
 
-  claim has_taken(course, forms, result)
+  claim has_taken(course, rows, result)
 
   var after = copy course
-  for done, form in forms {
-    invariant has_taken(course, forms[..done], after)
+  for done, sound in rows {
+    invariant has_taken(course, rows[..done], after)
 
-    after.teams[form.rater.team].rate(Block {
-      top: form.rater.member,
+    after.teams[sound.rater.team].rate(Block {
+      top: sound.rater.member,
       left: 0,
-      rows: [form.ratings],
+      rows: [sound.ratings],
     })
   }
 
@@ -116,17 +116,17 @@ fn read_row(row: Submission, class: [Student], picks: [Pick]) -> Reading {
     every other in class { one.team != other.team or other.member < one.team_size }
   }
 
-  claim if result.form is some(form) {
-    is_named(row.rater, form.rater, class, row, none, picks)
-      and form.ratings.size == form.rater.team_size
+  claim if result.sound is some(sound) {
+    is_named(row.rater, sound.rater, class, row, none, picks)
+      and sound.ratings.size == sound.rater.team_size
   }
 
   // Every rating in the row goes to the teammate who's named beside it, and there are no others.
-  claim if result.form is some(form) {
-    is_read_from(form.ratings, row, class.filter(it => it.team == form.rater.team), picks)
+  claim if result.sound is some(sound) {
+    is_read_from(sound.ratings, row, class.filter(it => it.team == sound.rater.team), picks)
   }
 
-  claim if result.form is not none {
+  claim if result.sound is not none {
     every it in row.entries {
       cell_text.is_blank(it.rating) or (it.teammate != "" and cell_text.is_rating(it.rating))
     }
@@ -156,8 +156,8 @@ fn read_row(row: Submission, class: [Student], picks: [Pick]) -> Reading {
     }
   }
 
-  form = if is_sound { some(Form { rater, ratings }) } else { none }
-  Reading { row, rater: mention, teammates, problems, form }
+  sound = if is_sound { some(SoundRow { rater, ratings }) } else { none }
+  Reading { row, rater: mention, teammates, problems, sound }
 }
 
 fn is_repeated(member: Size, members: [Size?]) -> Bool {

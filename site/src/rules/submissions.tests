@@ -48,7 +48,7 @@ test "a row that's unsound is skipped, for every reason that it has" {
     ("Bo,Ana,4,Cy,1.005", [cell_text.not_a_rating("1.005")]),
   )
   found = import_into(class(), submitted(row), [])
-  expect found.after == class() and found.readings[0].form is none
+  expect found.after == class() and found.readings[0].sound is none
   expect found.readings[0].problems == problems
 }
 
@@ -63,7 +63,7 @@ test "a pick is for its own cell of its own row, and only if that's unclear" {
     Pick { row: rows[2], entry: 1, student: foxes_ana },
   ]
   found = import_into(class(), rows, picks)
-  expect found.readings.map(it => it.form is not none) == [true, false, false]
+  expect found.readings.map(it => it.sound is not none) == [true, false, false]
   expect found.after.teams[4].grid == grid_of("- 4 3 / 9 5 2 / 9 10 -").without(2)
 }
 

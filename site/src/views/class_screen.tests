@@ -87,7 +87,7 @@ test "each student has the same mark and feedback on their team's screen, their 
   for team in tab.texts(css("nav .name")) {
     pick_team(tab, team)
     (marks, notes) = (marks_shown(tab), tab.texts(css(".explanation")))
-    for member, name in tab.texts(css(".note h3")) {
+    for member, name in tab.texts(css(".feedback h3")) {
       expect notes[member].starts_with("Your mark is {marks[member].replace(".0", "")}. ")
       told.push((name, marks[member], notes[member]))
     }

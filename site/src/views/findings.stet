@@ -5,7 +5,7 @@ import ../rules/pairs { Pair, points }
 import ../rules/review { Driver, Review }
 import ../rules/team { Team }
 import ../store
-import ./web { Web }
+import ./diagram { Diagram }
 import ./words
 
 pub view Findings(team: Team, review: Review) {
@@ -14,7 +14,7 @@ pub view Findings(team: Team, review: Review) {
 
   <section class="panel findings" aria-label="Flags">
     <header><h2>"Flags"</h2><p class="legend">"A flag alone never changes a mark."</p></header>
-    <Web team={team} review={review}/>
+    <Diagram team={team} review={review}/>
     for pair in review.pairs key (pair.first, pair.second) {
       <PairFlag team={team} review={review} pair={pair}/>
     }

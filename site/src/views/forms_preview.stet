@@ -10,7 +10,7 @@ import ./words
 pub view FormsPreview(before: Course, found: Import, edit picks: List<Pick>, children: view()) {
   live class = directory.students(before)
   live summary = forms_summary.summary(before, found)
-  live skipped = found.readings.count(it => it.form is none)
+  live skipped = found.readings.count(it => it.sound is none)
 
   <p class="summary" role="status">
     "This table has {@summary.new.size.with_noun("new form", "new forms")}."
@@ -39,7 +39,7 @@ pub view FormsPreview(before: Course, found: Import, edit picks: List<Pick>, chi
   <ul class="problems" aria-label="Problems">
     for reading in found.readings key reading.row.line {
       // A row that a pick has mended stays here, so that the pick can be checked and changed.
-      if reading.form is none or not reading.mentions().all(it => it.is_clear()) {
+      if reading.sound is none or not reading.mentions().all(it => it.is_clear()) {
         <Problems reading={reading} class={@class} picks={edit @picks}/>
       }
     }
@@ -68,10 +68,10 @@ view Problems(reading: Reading, class: List<Student>, edit picks: List<Pick>) {
     }
   }
 
-  <li class.skipped={reading.form is none}>
+  <li class.skipped={reading.sound is none}>
     <div class="line">
       <b>
-        "Line {reading.row.line} is {if reading.form is none { "skipped" } else { "no longer skipped" }}"
+        "Line {reading.row.line} is {if reading.sound is none { "skipped" } else { "no longer skipped" }}"
       </b>
       if reading.rater.student() is some(rater) {
         ": the form of {rater.name} in {rater.team_name}"

@@ -316,7 +316,7 @@ test "the warning names just those whose ratings are gone once she goes ahead" {
 
 // Those who have a rating in their row, in capitals.
 fn raters_shown(tab: BrowserTab) -> List<Text> {
-  names = tab.texts(css(".note h3"))
+  names = tab.texts(css(".feedback h3"))
   var raters = List<Text>()
   for rater, row in ratings_shown(tab, names) {
     if row.any(cell => cell != "") { raters.push(names[rater].upper_ascii()) }

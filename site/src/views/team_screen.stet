@@ -3,8 +3,8 @@ import widgets/toasts
 import ../rules/marks { mark_hint, plain, read_mark }
 import ../rules/team { Team }
 import ../store
+import ./feedback_panel { FeedbackPanel }
 import ./findings { Findings }
-import ./notes { Notes }
 import ./paste_dialog
 import ./rating_grid { RatingGrid }
 import ./team_dialog { TeamDialog }
@@ -29,7 +29,7 @@ pub view TeamScreen(team: Team) {
     <Findings team={team} review={@review}/>
   </div>
   <WhatIfs team={team} review={@review}/>
-  <Notes team={team}/>
+  <FeedbackPanel team={team}/>
 }
 
 view TeamHeader(team: Team) {

@@ -1,9 +1,9 @@
 import icons { Icon }
 import ../store
-import ./method { MethodDialog }
+import ./how_it_works { HowItWorks }
 
 pub view TopBar() {
-  var shows_method = false
+  var is_explaining = false
 
   <header id="top" class="top-bar">
     <p class="title"><Icon name={icons.grid_3x3}/>"Peer Rating Grid"</p>
@@ -25,9 +25,9 @@ pub view TopBar() {
     >
       <Icon name={icons.redo_2}/>
     </button>
-    <button class="ghost" aria-label="How it works" on.click={@shows_method = true}>
+    <button class="ghost" aria-label="How it works" on.click={@is_explaining = true}>
       <Icon name={icons.book_open}/><span class="wide-only">"How it works"</span>
     </button>
   </header>
-  if @shows_method { <MethodDialog on.close={@shows_method = false}/> }
+  if @is_explaining { <HowItWorks on.close={@is_explaining = false}/> }
 }

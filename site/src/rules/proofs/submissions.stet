@@ -19,7 +19,7 @@ pub proof fn batches_end_the_same(
   directory.ratings_are_ignored(course, first.after)
   prove whole.readings == first.readings + second.readings
   (early, late) =
-    (first.readings.filter_map(it => it.form), second.readings.filter_map(it => it.form))
+    (first.readings.filter_map(it => it.sound), second.readings.filter_map(it => it.sound))
   taken_in_turn(course, early, first.after, late, second.after)
   only_one_end(course, early + late, second.after, whole.after)
 }
@@ -40,24 +40,36 @@ pub proof fn twice_ends_the_same(
   prove twice.readings == once.readings
 }
 
-proof fn latest_again(forms: [Form], team: Int, rater: Int, before: [Rating?]) {
-  about latest(forms, team, rater, latest(forms, team, rater, before))
-  claim latest(forms, team, rater, latest(forms, team, rater, before))
-    == latest(forms, team, rater, before)
+proof fn latest_again(rows: [SoundRow], team: Int, rater: Int, before: [Rating?]) {
+  about latest(rows, team, rater, latest(rows, team, rater, before))
+  claim latest(rows, team, rater, latest(rows, team, rater, before))
+    == latest(rows, team, rater, before)
 }
 
-proof fn latest_in_turn(early: [Form], late: [Form], team: Int, rater: Int, before: [Rating?]) {
+proof fn latest_in_turn(
+  early: [SoundRow],
+  late: [SoundRow],
+  team: Int,
+  rater: Int,
+  before: [Rating?],
+) {
   about latest(late, team, rater, latest(early, team, rater, before))
   claim latest(early + late, team, rater, before)
     == latest(late, team, rater, latest(early, team, rater, before))
 }
 
-proof fn taken_in_turn(start: Course, early: [Form], middle: Course, late: [Form], end: Course) {
+proof fn taken_in_turn(
+  start: Course,
+  early: [SoundRow],
+  middle: Course,
+  late: [SoundRow],
+  end: Course,
+) {
   require has_taken(start, early, middle) and has_taken(middle, late, end)
   claim has_taken(start, early + late, end)
 }
 
-proof fn only_one_end(start: Course, forms: [Form], one: Course, other: Course) {
-  require has_taken(start, forms, one) and has_taken(start, forms, other)
+proof fn only_one_end(start: Course, rows: [SoundRow], one: Course, other: Course) {
+  require has_taken(start, rows, one) and has_taken(start, rows, other)
   claim one == other
 }

@@ -3,12 +3,12 @@ import widgets/dialog
 import ../rules/marks { plain }
 import ../store
 
-pub view MethodDialog(on.close) {
+pub view HowItWorks(on.close) {
   live policy = store.course.policy
   live sensitivity = store.course.sensitivity
   live example: marks.Tenths = 60 + marks.earned_change(60, 110, @policy.weight)
 
-  <dialog.Dialog class="method" aria-label="How it works" on.close={on.close()}>
+  <dialog.Dialog class="how-it-works" aria-label="How it works" on.close={on.close()}>
     <h2 tabindex="-1" autofocus>"How a mark is made"</h2>
     <ol>
       <li>

@@ -6,7 +6,7 @@ test "a student's feedback can be read and copied" {
   tab = open_tab("/")
   tab.click("Night Bus")
   told = "Your mark is 47. Your team's mark was 62. Taken together, the peer ratings put your contribution well below the team's average. That takes off 15 marks, which is the most that anyone can lose."
-  expect tab.texts(css(".note h3"))[2] == "Mateo" and tab.texts(css(".explanation"))[2] == told
+  expect tab.texts(css(".feedback h3"))[2] == "Mateo" and tab.texts(css(".explanation"))[2] == told
   tab.click("Copy Mateo’s feedback")
   expect tab.copied() == told
 }
@@ -26,5 +26,5 @@ test "the lecturer is warned when a mark rests on one teammate" {
   tab.click("Night Bus")
   expect tab.count(css(".caution")) == 0
   tab.click("Use Nia’s form")
-  expect tab.texts(css(".note:has(.caution) h3")) == ["Kofi", "Lena"]
+  expect tab.texts(css(".feedback:has(.caution) h3")) == ["Kofi", "Lena"]
 }

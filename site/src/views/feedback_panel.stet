@@ -5,7 +5,7 @@ import ../rules/feedback
 import ../rules/team { Team }
 import ../store
 
-pub view Notes(team: Team) {
+pub view FeedbackPanel(team: Team) {
   live explanations = feedback.explanations(team, store.course.policy)
 
   <section class="panel" aria-label="Feedback">
@@ -13,16 +13,16 @@ pub view Notes(team: Team) {
       <h2>"What each student is told"</h2>
       <p class="legend">"It never names a rater, or mentions a flag or a missing form."</p>
     </header>
-    <div class="notes">
+    <div class="feedback-cards">
       for member, text in @explanations key member {
         name = team.members[member]
-        <article class="note">
+        <article class="feedback">
           <header>
             <h3>{name}</h3>
             <button
               class="ghost small"
               aria-label="Copy {name}’s feedback"
-              on.click={copy_note(name, text)}
+              on.click={copy_feedback(name, text)}
             >
               <Icon name={icons.copy_icon}/>"Copy"
             </button>
@@ -39,7 +39,7 @@ pub view Notes(team: Team) {
   </section>
 }
 
-action copy_note(name: Text, text: Text) {
+action copy_feedback(name: Text, text: Text) {
   queue if running
 
   if await Clipboard.write(text) {

@@ -1,5 +1,5 @@
-.web { margin: 0; text-align: center; }
-.web figcaption { padding-top: 0.3rem; }
+.diagram { margin: 0; text-align: center; }
+.diagram figcaption { padding-top: 0.3rem; }
 svg { display: block; width: 100%; max-width: 21rem; margin-inline: auto; overflow: visible; }
 .ring { fill: none; stroke: var(--border); stroke-dasharray: 2 4; }
 

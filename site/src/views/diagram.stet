@@ -15,11 +15,11 @@ const dot_radius = 8.0
 
 data Point { x: F64, y: F64 }
 
-pub view Web(team: Team, review: Review) {
+pub view Diagram(team: Team, review: Review) {
   live shares = team.grid.shares(store.course.policy.counts_self)
   live size = team.members.size
 
-  <figure class="web" class.crowded={@size > 7}>
+  <figure class="diagram" class.crowded={@size > 7}>
     <svg viewBox="0 0 320 212" role="group" aria-label="Who rates whom above their own average">
       <circle class="ring" cx={center.x} cy={center.y} r={ring_radius}/>
       for rater, row in @shares key rater {
