@@ -82,12 +82,8 @@ view PasteForm(request: Request) {
 
   live earlier = request.purpose.earlier()
   live has_changed_elsewhere = is_outdated(@earlier)
-
-  // These two are named so that typing a name or a mark doesn't read the grid again.
-  live text = @fields.text
-  live raters_are_columns = @fields.raters_are_columns
-  live pasted = Draft(@text)
-  live reading = @pasted.read(@choice, @raters_are_columns, @earlier)
+  live pasted = Draft(@fields.text)
+  live reading = @pasted.read(@choice, @fields.raters_are_columns, @earlier)
 
   fn choose(edges: Layout) {
     @choice = @pasted.choose(edges)
