@@ -16,6 +16,16 @@ test "the first visit shows an example team's contributions and marks" {
   expect tab.texts(css(".ratings .marks small")) == ["+1.6", "−0.4", "+2.4", "−0.7", "−2.9"]
 }
 
+test "the team that README.md begins with gets the marks that it shows" {
+  tab = open_tab("/")
+  tab.click("Add a team")
+  tab.paste("Ratings", "Rater,Ana,Bo,Cy\nAna,,3,1\nBo,5,,5\nCy,9,3,\n")
+  tab.type("Mark out of 100", "60")
+  tab.click("Add team")
+  expect tab.texts(css(".contributions td")) == ["125.0%", "100.0%", "75.0%"]
+  expect marks_shown(tab) == ["67.5", "60.0", "52.5"]
+}
+
 test "a changed rating changes the marks, and is still there after a reload" {
   tab = open_tab("/")
   enter(tab, "Amara’s rating of Ben", "4")
