@@ -217,7 +217,13 @@ fn rating_problems(entries: [Entry]) -> List<Text> {
   if given.is_empty() { return ["It has no ratings."] }
 
   var problems = List<Text>()
-  for it in given {
+  for done, it in given {
+    invariant if problems.is_empty() {
+      every earlier in given[..done] {
+        earlier.teammate != "" and cell_text.is_rating(earlier.rating)
+      }
+    }
+
     if it.teammate.is_empty() { problems.push("“{it.rating}” is a rating of nobody.") }
     if not cell_text.is_rating(it.rating) { problems.push(cell_text.not_a_rating(it.rating)) }
   }
